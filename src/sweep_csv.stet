@@ -1,0 +1,148 @@
+// Reads a table from CSV that has a header, and then one row for each run, in any order.
+import csv
+import leb128
+import system
+import ./axes { Axes, Axis }
+import ./sweep { Sweep }
+
+pub type Problem =
+  | malformed(line: Int, csv.ErrorKind)
+  | no_rows
+  | no_such_column(Text)
+  | not_finite(line: Int, cell: Text)
+  | repeated_run(Text)
+  | missing_runs(rows: Int, needed: Int, first_missing: Text)
+
+pub Problem is Shown {
+  fn text(self) -> Text {
+    match self {
+      :malformed(line, kind) => "line {line}: {kind.message()}"
+      :no_rows => "there are no runs in it"
+      :no_such_column(name) => "no column is named '{name}'"
+      :not_finite(line, cell) => "line {line}: '{cell}' isn't a finite number"
+      :repeated_run(run) => "there's more than one row for {run}"
+      :missing_runs(rows, needed, run) =>
+        "it has {rows} rows for {needed} combinations of settings, and none for {run}"
+    }
+  }
+}
+
+// The coordinates that one setting's column has had so far, in the order they first came.
+type Column { coordinates: List<Text> = [], positions: Map<Text, Int> = Map(), latest: Int = 0 }
+
+fn Column.position_of(edit self, cell: Str) -> Int {
+  // Most cells repeat the one above, which saves a lookup.
+  if @coordinates.get(@latest) is some(above) and above == cell { return @latest }
+
+  @latest = @positions.get_or_insert(cell, @coordinates.size)
+  if @latest == @coordinates.size { @coordinates.push(cell) }
+  @latest
+}
+
+// Takes the input a line at a time, so that the text never has to be in memory all at once.
+pub unique type Reader {
+  rows: csv.LineReader,
+  value_name: Text?,
+  value_column: Int = 0,
+  columns: List<Column> = [],
+  // Each row's position along each axis, as varints. Where a row belongs isn't known until the
+  // last row has been read.
+  positions: List<u8> = [],
+  values: List<F64> = [],
+}
+
+// The values are in the named column, or else in the last one.
+pub fn Reader.new(value_name: Text?) -> Reader {
+  var rows = csv.named_line_reader(',')
+  rows.max_row_bytes = system.no_limit
+  Reader { rows, value_name }
+}
+
+// The line has to come with its ending, which may be part of a quoted cell.
+pub fn Reader.add_line(edit self, line: [u8]) fails Problem {
+  match @rows.add_line(line) {
+    :row => @add_row()
+    :need_input => {}
+    :invalid(kind) => fail :malformed(@rows.line, kind)
+  }
+}
+
+fn Reader.add_row(edit self) fails Problem {
+  if @values.is_empty() { @start_columns() }
+
+  for k, cell in @rows.row {
+    if k == @value_column {
+      value = finite_number(cell) else fail :not_finite(@rows.line, cell)
+      @values.push(value)
+    } else {
+      leb128.put(edit @positions, u64(@columns[k].position_of(cell)))
+    }
+  }
+}
+
+fn Reader.start_columns(edit self) fails Problem {
+  @columns = List.filled(@rows.names.size, Column {})
+  @value_column = if @value_name is some(name) {
+    @rows.names.find(name) else fail :no_such_column(name)
+  } else {
+    @rows.names.size - 1
+  }
+}
+
+fn finite_number(cell: Str) -> F64? {
+  number = try cell.trim().to_float()
+  if number.is_finite() { number } else { none }
+}
+
+pub fn Reader.finish(take self) -> Sweep fails Problem | axes.Problem {
+  if @rows.end() is :invalid(kind) { fail Problem.malformed(@rows.line, kind) }
+  if @values.is_empty() { fail Problem.no_rows }
+
+  var list = List<Axis>()
+  for k, column in @columns {
+    if k != @value_column {
+      list.push(Axis { name: @rows.names[k], coordinates: column.coordinates })
+    }
+  }
+
+  found = Axes(list, @rows.names[@value_column])
+  entries = entries_of(@positions, found.lengths())
+  if entries.size < found.entry_count {
+    fail Problem.missing_runs(entries.size, found.entry_count, found.describe(first_gap(entries)))
+  }
+
+  // There are enough rows, so if none of them is repeated, none is missing.
+  var values = List.filled(found.entry_count, F64.nan())
+  for row, entry in entries {
+    if not values[entry].is_nan() { fail Problem.repeated_run(found.describe(entry)) }
+    values[entry] = @values[row]
+  }
+
+  Sweep { axes: found, values }
+}
+
+// Returns the entry that each row is for.
+fn entries_of(positions: [u8], lengths: [Int]) -> List<Int> {
+  var entries = List<Int>(), at = 0
+  while at < positions.size {
+    var entry = 0
+    for length in lengths {
+      position = leb128.read(positions, edit at) else panic("a row has a position for each axis")
+      entry = entry * length + Int(position)
+    }
+
+    entries.push(entry)
+  }
+
+  entries
+}
+
+// Returns the lowest entry that isn't in the list.
+fn first_gap(entries: [Int]) -> Int {
+  var is_present = List.filled(entries.size, false)
+  for entry in entries {
+    if entry < entries.size { is_present[entry] = true }
+  }
+
+  is_present.find(false) else entries.size
+}
