@@ -1,0 +1,145 @@
+// A slice of a table: some of the coordinates of each axis, in every combination.
+import ./axes { Axes, Axis }
+
+// For each axis, the positions of the chosen coordinates, in rising order.
+pub data Selection { positions: List<List<Int>> }
+
+pub type Problem = no_such_axis(pick: Text) | no_such_coordinate(pick: Text)
+
+pub Problem is Shown {
+  fn text(self) -> Text {
+    match self {
+      :no_such_axis(pick) => "'{pick}' isn't NAME=COORDINATE for any of the table's settings"
+      :no_such_coordinate(pick) => "'{pick}' isn't one of that setting's coordinates"
+    }
+  }
+}
+
+pub fn whole(lengths: [Int]) -> Selection {
+  Selection { positions: lengths.map(length => List.filled_by(length, i => i)) }
+}
+
+// Each pick is NAME=COORDINATE. An axis that no pick names keeps all of its coordinates.
+pub fn of_picks(from: Axes, picks: [Text]) -> Selection fails Problem {
+  var chosen = whole(from.lengths())
+  found = picks.map(pick => locate(from, pick))
+  for k, edit positions in chosen.positions {
+    picked = Set.of(found.filter(((axis, _)) => axis == k).map(((_, position)) => position))
+    if not picked.is_empty() { positions.retain(position => picked.has(position)) }
+  }
+
+  chosen
+}
+
+// Returns a pick's axis and its position there. A name may contain "=", so each one is tried.
+fn locate(from: Axes, pick: Str) -> (Int, Int) fails Problem {
+  var has_axis = false
+  for k, axis in from.list {
+    coordinate = pick.strip_prefix("{axis.name}=") else continue
+    has_axis = true
+    if find_coordinate(axis, coordinate) is some(position) { return (k, position) }
+  }
+
+  fail if has_axis { :no_such_coordinate(pick) } else { :no_such_axis(pick) }
+}
+
+// A number may be spelled another way, as 0.1 for 1e-01, if just one coordinate equals it.
+fn find_coordinate(axis: Axis, wanted: Str) -> Int? {
+  if axis.coordinates.find(wanted) is some(position) { return position }
+
+  number = try wanted.to_float()
+  first = try axis.coordinates.find_where(text => text.to_float() == number)
+  if axis.coordinates.count(text => text.to_float() == number) == 1 { first } else { none }
+}
+
+pub fn Selection.lengths(self) -> List<Int> { @positions.map(positions => positions.size) }
+
+pub fn Selection.entry_count(self) -> Int { product(@lengths()) }
+
+pub fn product(lengths: [Int]) -> Int {
+  var count = 1
+  for length in lengths { count *= length }
+  count
+}
+
+// Returns the axes that the slice has as a table of its own.
+pub fn Selection.axes_in(self, from: Axes) -> List<Axis> {
+  List.filled_by(from.list.size, k => Axis {
+    name: from.list[k].name,
+    coordinates: @positions[k].map(position => from.list[k].coordinates[position]),
+  })
+}
+
+// Returns the offset of each selected entry, in a table whose axes have these strides.
+pub fn Selection.offsets(self, strides: [Int]) -> List<Int> { offsets_of(@positions, strides) }
+
+fn offsets_of(positions: [List<Int>], strides: [Int]) -> List<Int> {
+  var offsets: List<Int> = [0]
+  for k, along_axis in positions {
+    var longer = List<Int>()
+    longer.reserve(offsets.size * along_axis.size)
+    for offset in offsets {
+      for position in along_axis { longer.push(offset + position * strides[k]) }
+    }
+
+    offsets = longer
+  }
+
+  offsets
+}
+
+// Returns the same entries with their axes in another order. Axis k of the result is order[k].
+pub fn transposed(values: [F64], lengths: [Int], order: [Int]) -> List<F64> {
+  old_strides = axes.strides(lengths)
+  strides = order.map(axis => old_strides[axis])
+  positions = whole(order.map(axis => lengths[axis])).positions
+
+  // Two short lists of offsets stand in for one that would be as long as the table.
+  var split = order.size, run = 1
+  while split > 0 and run < 4096 {
+    split -= 1
+    run *= positions[split].size
+  }
+
+  starts = offsets_of(positions[..split], strides[..split])
+  within_run = offsets_of(positions[split..], strides[split..])
+  var moved = List.filled(values.size, 0.0)
+  moved.parallel_chunks(run, (first, edit part) => {
+    start = starts[first / run]
+    for i, edit value in part { value = values[start + within_run[i]] }
+  })
+
+  moved
+}
+
+// A selection cut into pieces that follow one another, so that it needn't be in memory at once.
+// Each piece has one position on the axes before `axis`, `span` on that one, and all of the rest.
+pub type Pieces { all: Selection, axis: Int, span: Int, counts: List<Int> }
+
+pub fn Selection.pieces(self, max_entries: Int) -> Pieces {
+  require max_entries > 0
+
+  lengths = @lengths()
+  strides = axes.strides(lengths)
+  axis = strides.find_where(stride => stride <= max_entries) else panic("the last stride is 1")
+  span = max_entries / strides[axis]
+  Pieces { all: self, axis, span, counts: lengths[..axis] + [lengths[axis].ceil_div(span)] }
+}
+
+pub fn Pieces.count(self) -> Int { product(@counts) }
+
+pub fn Pieces.at(self, index: Int) -> Selection {
+  places = axes.positions_of(index, @counts)
+  Selection {
+    positions: List.filled_by(@all.positions.size, k => {
+      along_axis = @all.positions[k]
+      if k < @axis {
+        [along_axis[places[k]]]
+      } else if k == @axis {
+        copy along_axis.chunk_up_to(places[k], @span)
+      } else {
+        along_axis
+      }
+    }),
+  }
+}

@@ -1,0 +1,54 @@
+fn sample() -> Axes {
+  list = [
+    Axis { name: "a", coordinates: ["3", "1e-01", "2", "2.0"] },
+    Axis { name: "a=b", coordinates: ["x", "y=z"] },
+  ]
+
+  Axes(list, "v")
+}
+
+fn picked(picks: [Text]) -> List<List<Int>> { of_picks(sample(), picks).positions }
+
+test "picked coordinates keep the table's order, and come once" {
+  expect picked([]) == [[0, 1, 2, 3], [0, 1]]
+  expect picked(["a=2", "a=3", "a=2"]) == [[0, 2], [0, 1]]
+  expect picked(["a=b=y=z"]) == [[0, 1, 2, 3], [1]]
+}
+
+test "a number may be spelled another way, unless that's ambiguous" {
+  expect picked(["a=0.1"])[0] == [1]
+  expect picked(["a=2.0"])[0] == [3]
+  expect picked(["a=2.00"]) fails :no_such_coordinate("a=2.00")
+}
+
+test "a pick that names nothing is refused" {
+  expect picked(["c=1"]) fails :no_such_axis("c=1")
+  expect picked(["a"]) fails :no_such_axis("a")
+  expect picked(["a=7"]) fails :no_such_coordinate("a=7")
+}
+
+test "offsets are in the order of the slice" {
+  expect Selection { positions: [[0, 2], [1, 3]] }.offsets([4, 1]) == [1, 3, 9, 11]
+}
+
+test "the pieces have each entry once, in order, and none is too large" {
+  chosen = Selection { positions: [[0, 2, 3], [1], [0, 1, 2, 4, 5], [1, 2]] }
+  strides = axes.strides([4, 2, 6, 3])
+  max_entries = each(1..33)
+  pieces = chosen.pieces(max_entries)
+  offsets = List.filled_by(pieces.count(), index => pieces.at(index).offsets(strides))
+  expect offsets.all(piece => piece.size <= max_entries)
+  expect offsets.flatten() == chosen.offsets(strides)
+}
+
+test "a transposed table has each value under the same coordinates" {
+  expect transposed([1.0, 2.0, 3.0, 4.0, 5.0, 6.0], [2, 3], [1, 0])
+    == [1.0, 4.0, 2.0, 5.0, 3.0, 6.0]
+
+  // This one is long enough to be moved in several runs.
+  moved = transposed(List.filled_by(70 * 3 * 65, i => F64(i)), [70, 3, 65], [1, 2, 0])
+  for entry, value in moved {
+    at = axes.positions_of(entry, [3, 65, 70])
+    expect value == F64((at[2] * 3 + at[0]) * 65 + at[1])
+  }
+}
