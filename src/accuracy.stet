@@ -1,0 +1,74 @@
+// Measures how far one table is from another, for values of any size from 5e-324 to 1.8e308.
+import math
+
+// The relative error that a user allows. At 1, a table of zeros would do.
+pub type Limit = F64 where 0.0 <= it < 1.0, "must be at least 0 and less than 1"
+
+// `relative` is the norm of the differences divided by the norm of the original.
+pub data Accuracy { relative: F64, rms: F64, largest: F64 }
+
+// The norm of some numbers. `squares` adds them up after scaling by `scale_for(largest)`, since
+// their own squares could overflow or vanish.
+pub type Norm { pub readonly largest: F64 = 0.0, squares: F64 = 0.0 }
+
+// Returns a power of two, as its exponent, that brings this number close to 1.
+pub fn scale_for(largest: F64) -> Int { -largest.frexp().1.clamp(-1000, 1000) }
+
+pub fn Norm.zero() -> Norm { Norm {} }
+
+pub fn Norm.of(values: [F64]) -> Norm {
+  var norm = Norm {}
+  for block in values.chunks(4096) { norm.add(norm_of_block(block)) }
+  norm
+}
+
+// A block that has a NaN counts as infinite, so that it can't pass for a small error.
+simd fn norm_of_block(values: [F64]) -> Norm {
+  var largest = 0.0
+  for value in values {
+    largest = if value.abs() > largest { value.abs() } else { largest }
+  }
+
+  factor = F64(1).ldexp(scale_for(largest))
+  squares = math.sum_of(values, value => (value * factor) * (value * factor))
+  if squares.is_finite() { Norm { largest, squares } } else { infinite }
+}
+
+const infinite = Norm { largest: F64.infinity(), squares: F64.infinity() }
+
+pub fn Norm.of_differences(found: [F64], original: [F64]) -> Norm {
+  require found.size == original.size
+
+  var norm = Norm {}, block = [0.0; 4096]
+  for start in 0..found.size by block.size {
+    count = min(block.size, found.size - start)
+    for i in 0..count { block[i] = found[start + i] - original[start + i] }
+    norm.add(norm_of_block(block[..count]))
+  }
+
+  norm
+}
+
+pub fn Norm.add(edit self, other: Norm) {
+  largest = max(@largest, other.largest)
+  @squares = @squares_at(scale_for(largest)) + other.squares_at(scale_for(largest))
+  @largest = largest
+}
+
+// Returns the sum of the squares of the numbers, after each is multiplied by 2^scale.
+pub fn Norm.squares_at(self, scale: Int) -> F64 {
+  @squares.ldexp(2 * (scale - scale_for(@largest)))
+}
+
+pub fn Accuracy.of(differences: Norm, original: Norm, entry_count: Int) -> Accuracy {
+  if differences.largest == 0.0 { return Accuracy { relative: 0.0, rms: 0.0, largest: 0.0 } }
+
+  scale = scale_for(differences.largest)
+  ratio = (differences.squares / original.squares).sqrt().ldexp(scale_for(original.largest) - scale)
+  Accuracy {
+    // An error too small for a float still isn't none, and mustn't meet a limit of 0.
+    relative: max(ratio, F64.from_bits(1)),
+    rms: (differences.squares / F64(entry_count)).sqrt().ldexp(-scale),
+    largest: differences.largest,
+  }
+}
