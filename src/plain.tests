@@ -1,0 +1,55 @@
+import random
+import ./accuracy { Accuracy }
+
+fn round_trip(values: [F64], rounding: Rounding) -> List<F64> {
+  bytes = encode(values, Norm.of(values), rounding)
+  stored = decode(bytes, values.size) else panic("what was encoded decodes")
+  stored.values_at(List.filled_by(values.size, i => i))
+}
+
+fn error_of(values: [F64], rounding: Rounding) -> F64 {
+  differences = Norm.of_differences(round_trip(values, rounding), values)
+  Accuracy.of(differences, Norm.of(values), values.size).relative
+}
+
+fn chosen(values: [F64], limit: Limit) -> Rounding { choose(values, Norm.of(values), limit) }
+
+test "the format, worked by hand" {
+  values = [1.0, 2.5, 1.5, 2.0, 2.5]
+  expect chosen(values, 0.0) == :grid(Grid { width: 2, low: 1.0, step: 0.5 })
+  expect encode(values, Norm.of(values), chosen(values, 0.0))
+    == concat([[2], F64(1).bits().le_bytes(), F64(0.5).bits().le_bytes(), [0b10_01_11_00, 0b11]])
+}
+
+test "the chosen width meets the limit, and one bit less doesn't" {
+  var rng = random.new(1)
+  unit = each(1e-300, 1.0, 1.7e308)
+  values = List.filled_by(300, _ => (2.0 * rng.float() - 1.0) * unit)
+  limit = each(0.1, 1e-3, 1e-11)
+  :grid(grid) = chosen(values, limit) else panic("a grid is enough")
+  expect error_of(values, :grid(grid)) <= limit
+
+  step = grid.step * (F64((1 << grid.width) - 1) / F64((1 << (grid.width - 1)) - 1))
+  expect error_of(values, :grid(Grid { ..grid, width: grid.width - 1, step })) > limit
+}
+
+test "a constant table takes no bits" {
+  values = List.filled(7, each(0.0, 0.1, -1e308, 5e-324))
+  expect chosen(values, 0.0).width() == 0
+  expect round_trip(values, chosen(values, 0.0)) == values
+}
+
+test "a limit of 0 keeps floats of the narrowest kind that's exact" {
+  doubles = [1.0, 0.1, 1e-9, -7.3]
+  singles = doubles.map(value => F64(F32(value)))
+  expect chosen(doubles, 0.0) == :f64 and round_trip(doubles, :f64) == doubles
+  expect chosen(singles, 0.0) == :f32 and round_trip(singles, :f32) == singles
+}
+
+test "bytes of the wrong length or kind are refused" {
+  values = [1.0, 2.0, 4.0]
+  bytes = encode(values, Norm.of(values), chosen(values, 0.0))
+  for size in 0..bytes.size { expect decode(bytes[..size], 3) is none }
+  expect decode(bytes + [0], 3) is none
+  expect decode([53] + bytes[1..], 1) is none
+}
