@@ -1,0 +1,115 @@
+// The packed file. Numbers are little-endian, a count is a LEB128 varint, and a text is a count of
+// bytes and then its UTF-8.
+//
+//   4 bytes   "TTPK"
+//   1 byte    the format's version, 1
+//   24 bytes  the measured relative, root-mean-square and largest errors, as floats
+//   a text    the name of the values
+//   a count   of axes. Each has its name, a count of coordinates and those, all as texts
+//   1 byte    0 for a plainly rounded table
+//   the body  as plain.stet describes
+//   4 bytes   the CRC-32 of all that came before
+import crc
+import cursor
+import leb128
+import ./accuracy { Accuracy }
+import ./axes { Axes, Axis }
+import ./plain { Plain }
+import ./selection { Selection }
+
+const magic = "TTPK"
+const version: u8 = 1
+
+pub table Problem | message: Str {
+  not_packed      | "it isn't a packed table"
+  unknown_version | "it was packed by another version of this program"
+  bad_checksum    | "it's damaged or incomplete: the checksum is wrong"
+  malformed       | "it's damaged: its parts don't fit together"
+}
+
+pub Problem is Shown {
+  fn text(self) -> Text { @message }
+}
+
+pub table Method | tag: u8 {
+  plain          | 0
+}
+
+pub type Body = plain(Plain)
+
+pub data Archive { axes: Axes, accuracy: Accuracy, body: Body }
+
+pub fn encode(shape: Axes, measured: Accuracy, method: Method, body: [u8]) -> List<u8> {
+  var out = concat([magic, [version]])
+  out.put_le64s([measured.relative, measured.rms, measured.largest], number => number.bits())
+  cursor.put_length_prefixed(edit out, shape.value_name)
+  leb128.put(edit out, u64(shape.list.size))
+  for axis in shape.list {
+    cursor.put_length_prefixed(edit out, axis.name)
+    leb128.put(edit out, u64(axis.coordinates.size))
+    for coordinate in axis.coordinates { cursor.put_length_prefixed(edit out, coordinate) }
+  }
+
+  out.push(method.tag)
+  out.extend(body)
+  out.put_le32(crc.crc32(0, out))
+  out
+}
+
+pub fn decode(file: [u8]) -> Archive fails Problem {
+  if not file.starts_with(magic) { fail :not_packed }
+  if file.size < magic.size + 1 + 4 { fail :bad_checksum }
+  if file[magic.size] != version { fail :unknown_version }
+
+  contents = file[..file.size - 4]
+  if crc.crc32(0, contents) != file.load_le32(contents.size) { fail :bad_checksum }
+  read_parts(contents[magic.size + 1..]) catch _ { fail :malformed }
+}
+
+fn read_parts(bytes: [u8]) -> Archive {
+  var input = cursor.new(bytes)
+  measured = Accuracy {
+    relative: F64.from_bits(input.le64()),
+    rms: F64.from_bits(input.le64()),
+    largest: F64.from_bits(input.le64()),
+  }
+
+  shape = read_axes(edit input)
+  tag = input.u8()
+  method = Method.all.first_where(each => each.tag == tag) else fail Problem.malformed
+  body = decode_body(shape, method, input.rest) else fail Problem.malformed
+  Archive { axes: shape, accuracy: measured, body }
+}
+
+// No list is sized by a count from the file, so a false count only runs out of input.
+fn read_axes(edit input: cursor.Cursor) -> Axes {
+  value_name = read_text(edit input)
+  var list = List<Axis>()
+  for _ in 0..input.varint_size() {
+    var axis = Axis { name: read_text(edit input), coordinates: [] }
+    for _ in 0..input.varint_size() { axis.coordinates.push(read_text(edit input)) }
+    list.push(axis)
+  }
+
+  Axes(list, value_name)
+}
+
+fn read_text(edit input: cursor.Cursor) -> Text {
+  input.length_prefixed().utf8() else fail Problem.malformed
+}
+
+pub fn decode_body(shape: Axes, method: Method, bytes: [u8]) -> Body? {
+  from bytes
+
+  match method {
+    :plain => :plain(try plain.decode(bytes, shape.entry_count))
+  }
+}
+
+// Returns the selected entries, with the last axis changing fastest. Every value that's printed or
+// measured comes from here.
+pub fn Body.values(self, lengths: [Int], chosen: Selection) -> List<F64> {
+  match self {
+    :plain(stored) => stored.values_at(chosen.offsets(axes.strides(lengths)))
+  }
+}

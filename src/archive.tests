@@ -1,0 +1,56 @@
+import ./accuracy { Norm }
+
+const measured = Accuracy { relative: 0.25, rms: 0.5, largest: 2.0 }
+
+fn plain_file(shape: Axes) -> List<u8> {
+  values = List.filled_by(shape.entry_count, i => F64(i))
+  encode(shape, measured, :plain, plain.encode(values, Norm.of(values), :f32))
+}
+
+fn sample() -> List<u8> {
+  plain_file(axes.numbered([2, 3]) catch _ { panic("they're valid") })
+}
+
+fn resealed(contents: [u8]) -> List<u8> { concat([contents, crc.crc32(0, contents).le_bytes()]) }
+
+test "the format, worked by hand" {
+  shape = Axes([Axis { name: "a", coordinates: ["x", "yz"] }], "v")
+  errors = [0.25, 0.5, 2.0].flat_map(number => number.bits().le_bytes().list())
+  expect encode(shape, measured, :plain, [7])
+    == resealed(concat(["TTPK", [1], errors, [1, 'v', 1, 1, 'a', 2, 1, 'x', 2, 'y', 'z', 0, 7]]))
+}
+
+test "any names and coordinates come back exactly" (first: Axis, second: Axis, value_name: Text) {
+  shape = Axes([first, second], value_name) catch _ { return }
+  file = plain_file(shape)
+  opened = decode(file)
+  expect opened.axes.list == [first, second] and opened.axes.value_name == value_name
+  expect opened.accuracy == measured
+}
+
+test "a slice has the selected entries" {
+  file = sample()
+  expect decode(file).body.values([2, 3], Selection { positions: [[1], [0, 2]] }) == [3.0, 5.0]
+}
+
+test "a file with any one bit flipped is refused" {
+  var file = sample()
+  for bit in 0..8 * file.size {
+    file[bit / 8] ^= u8(1) << (bit % 8)
+    expect decode(file) fails _
+    file[bit / 8] ^= u8(1) << (bit % 8)
+  }
+}
+
+test "a file that's cut short or has more at its end is refused, even with a right checksum" {
+  file = sample()
+  for size in 0..file.size { expect decode(file[..size]) fails _ }
+  for size in 5..file.size - 4 { expect decode(resealed(file[..size])) fails :malformed }
+  expect decode(resealed(file[..file.size - 4] + [0])) fails :malformed
+}
+
+test "the refusal says what kind of file it is" {
+  expect decode("a,b\n1,2\n") fails :not_packed
+  expect decode(resealed(concat(["TTPK", [2]]))) fails :unknown_version
+  expect decode(sample()[..40]) fails :bad_checksum
+}
