@@ -70,6 +70,13 @@ pub fn Selection.axes_in(self, from: Axes) -> List<Axis> {
   })
 }
 
+// Returns the number of the first selected entry, in a table whose axes have these lengths.
+pub fn Selection.first_entry(self, lengths: [Int]) -> Int {
+  var entry = 0
+  for k, length in lengths { entry = entry * length + @positions[k][0] }
+  entry
+}
+
 // Returns the offset of each selected entry, in a table whose axes have these strides.
 pub fn Selection.offsets(self, strides: [Int]) -> List<Int> { offsets_of(@positions, strides) }
 
@@ -111,6 +118,9 @@ pub fn transposed(values: [F64], lengths: [Int], order: [Int]) -> List<F64> {
 
   moved
 }
+
+// How many entries are extracted at a time.
+pub const piece_entries = 1 << 19
 
 // A selection cut into pieces that follow one another, so that it needn't be in memory at once.
 // Each piece has one position on the axes before `axis`, `span` on that one, and all of the rest.

@@ -1,0 +1,61 @@
+import ./samples
+
+type Length = Int where 1 <= it <= 5
+type Finite = F64 where it.is_finite()
+
+fn unpacked(file: [u8]) -> List<F64> {
+  opened = archive.decode(file) catch _ { panic("it was just packed") }
+  lengths = opened.axes.lengths()
+  opened.body.values(lengths, selection.whole(lengths))
+}
+
+test "noise is stored plainly, within the limit and with its true error" {
+  original = samples.noise([6, 5, 7], 1)
+  limit = each(0.5, 1e-2, 1e-7, 1e-14)
+  file = pack(original, limit)
+  error = samples.relative_error(unpacked(file), original.values)
+  expect error <= limit
+  expect archive.decode(file).accuracy.relative.is_near(error, error * 1e-12)
+  expect archive.decode(file).body is :plain(_)
+}
+
+test "a limit of 0 gives back any finite values" (first: Finite, rest: List<Finite>) {
+  values = [first] + rest
+  expect unpacked(pack(samples.of_values([values.size], values), 0.0)) == values
+}
+
+test "a limit of 0 keeps a value whose square is lost beside the others" {
+  values = [1e300, 0.0, 1e-300]
+  expect unpacked(pack(samples.of_values([3], values), 0.0)) == values
+}
+
+test "any finite table packs under any limit" (
+  lengths: [Length; 3],
+  first: Finite,
+  rest: List<Finite>,
+  limit: Limit,
+) {
+  pattern = [first] + rest
+  values = List.filled_by(selection.product(lengths), i => pattern[i % pattern.size])
+  file = pack(samples.of_values(lengths, values), limit)
+  expect archive.decode(file).accuracy.relative <= limit
+  expect unpacked(file).all(value => value.is_finite())
+}
+
+test "the last check refuses other axes, other values, a false report and a missed limit" {
+  original = samples.noise([2, 3], 1)
+  file = pack(original, 0.1)
+  expect is_faithful(file, original, 0.1)
+  expect not is_faithful(file, samples.of_values([3, 2], original.values), 0.1)
+  expect not is_faithful(file, samples.noise([2, 3], 2), 0.1)
+  expect not is_faithful(file, original, 0.001)
+  expect not is_faithful(file[1..], original, 0.1)
+
+  honest = round_plainly(original, Norm.of(original.values), 0.1)
+  flattering = Accuracy { ..honest.measured, relative: honest.measured.relative / 2.0 }
+  expect not is_faithful(
+    archive.encode(original.axes, flattering, :plain, honest.body),
+    original,
+    0.1,
+  )
+}

@@ -1,0 +1,37 @@
+// Tables that several modules' tests use.
+import random
+import ./axes
+import ./selection
+import ./sweep { Sweep }
+
+pub fn of_values(lengths: [Int], values: [F64]) -> Sweep {
+  Sweep { axes: axes.numbered(lengths) catch _ { panic("no axis is empty") }, values }
+}
+
+// The function is given each setting as a number from 0 up to 1.
+pub fn of_function(lengths: [Int], f: fn([F64]) -> F64) -> Sweep {
+  values = List.filled_by(selection.product(lengths), entry => {
+    positions = axes.positions_of(entry, lengths)
+    f(List.filled_by(lengths.size, k => F64(positions[k]) / F64(lengths[k])))
+  })
+
+  of_values(lengths, values)
+}
+
+pub fn noise(lengths: [Int], seed: Int) -> Sweep {
+  var rng = random.new(seed)
+  of_values(lengths, List.filled_by(selection.product(lengths), _ => rng.normal()))
+}
+
+// The relative error in the obvious way, for values whose squares are ordinary floats.
+pub fn relative_error(found: [F64], original: [F64]) -> F64 {
+  require found.size == original.size
+
+  var differences = 0.0, total = 0.0
+  for i, value in original {
+    differences += (found[i] - value) * (found[i] - value)
+    total += value * value
+  }
+
+  (differences / total).sqrt()
+}
