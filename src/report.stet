@@ -1,0 +1,42 @@
+// Describes a packed file for people.
+import ./accuracy { Accuracy }
+import ./archive { Archive }
+
+pub fn describe(opened: Archive, file_size: Size) -> Text {
+  count = opened.axes.entry_count
+  shape = opened.axes.list.map(axis => "{printable(axis.name)}[{axis.coordinates.size}]")
+  bits = 8.0 * F64(file_size) / F64(count)
+  [
+    "values:         {printable(opened.axes.value_name)}\n",
+    "axes:           {shape.join(" ")}\n",
+    "entries:        {count.with_commas()}\n",
+    "file size:      {file_size.with_commas()} bytes, {bits.to_fixed(3)} bits an entry\n",
+    describe_body(opened),
+    describe_accuracy(opened.accuracy),
+  ].join("")
+}
+
+fn describe_body(opened: Archive) -> Text {
+  match opened.body {
+    :plain(stored) => "stored as:      a plain table, {stored.rounding.width()} bits an entry\n"
+  }
+}
+
+// The errors are printed in full, since a rounded one could seem to be above or below a limit.
+pub fn describe_accuracy(measured: Accuracy) -> Text {
+  [
+    "relative error: {measured.relative}\n",
+    "rms error:      {measured.rms}\n",
+    "largest error:  {measured.largest}\n",
+  ].join("")
+}
+
+// A name from someone else's file mustn't be able to drive the terminal, or forge a line.
+fn printable(name: Str) -> Text {
+  var shown = ""
+  for c in name.chars {
+    shown.push_char(if c.is_unsafe_to_print() or c == '\n' { '?' } else { c })
+  }
+
+  shown
+}
