@@ -2,17 +2,21 @@
 import cli
 import io
 import system
-import ./accuracy { Limit }
+import ./accuracy { Limit, Norm }
 import ./archive
 import ./packer
 import ./report
+import ./selection
 import ./sweep { Sweep }
 import ./sweep_csv
 
 // Stores the results of a parameter sweep as a chain of small rounded matrices.
 type Command =
   | pack(input: cli.FileOrDash, Pack)  // pack a table into one file
-  | info(packed: cli.File)             // print a packed file's shape, size and measured error
+  | info(packed: cli.File)  // print a packed file's shape, size and measured error
+  | get(packed: cli.File, picks: List<Text>)  // print one value. Each pick is NAME=COORDINATE
+  | slice(packed: cli.File, picks: List<Text>, Extract)  // write what's picked, or the whole table
+  | verify(packed: cli.File, original: cli.FileOrDash)  // measure the error again
 
 data Pack {
   out: cli.File,  // the packed file to write
@@ -20,21 +24,33 @@ data Pack {
   value: Text?,   // the CSV column that has the results, if it isn't the last
 }
 
+data Extract {
+  out: cli.File?,  // where to write, in place of standard output
+}
+
 Command is cli.Cli
+Extract is cli.Cli { out as "-o --out FILE" }
 
 Pack is cli.Cli {
   out as "-o --out FILE", error as "-e --error LIMIT", value as "--value NAME"
 }
 
-type OutputIsInput {}
+type Refusal = output_is_input | not_picked(Text) | other_axes | other_error
 
-OutputIsInput is Shown {
-  fn text(self) -> Text { "the output would overwrite an input" }
+Refusal is Shown {
+  fn text(self) -> Text {
+    match self {
+      :output_is_input => "the output would overwrite an input"
+      :not_picked(name) => "pick one coordinate of '{name}', or use slice"
+      :other_axes => "the two tables don't have the same axes in the same order"
+      :other_error => "that's more than the error that the packed file reports"
+    }
+  }
 }
 
 fn refuse_overwriting(input: Path?, output: Path?) {
   if input is some(from) and output is some(to) and io.is_same_file(from, to) {
-    fail OutputIsInput {}
+    fail Refusal.output_is_input
   }
 }
 
@@ -67,10 +83,48 @@ fn print_info(file: [u8]) {
   io.write_stdout(report.describe(archive.decode(file), file.size))
 }
 
+fn print_value(file: [u8], picks: [Text]) {
+  opened = archive.decode(file)
+  chosen = selection.of_picks(opened.axes, picks)
+  if chosen.positions.find_where(positions => positions.size > 1) is some(k) {
+    fail Refusal.not_picked(opened.axes.list[k].name)
+  }
+
+  io.write_stdout("{opened.body.values(opened.axes.lengths(), chosen)[0]}\n")
+}
+
+fn write_slice(packed: Path, picks: [Text], options: Extract) {
+  refuse_overwriting(packed, options.out?.path())
+  file = io.read(packed)
+  opened = archive.decode(file)
+  pieces = selection.of_picks(opened.axes, picks).pieces(selection.piece_entries)
+  io.save_or_print(options.out?.path(), add => {
+    add(sweep_csv.header(opened.axes))
+    for index in 0..pieces.count() {
+      piece = pieces.at(index)
+      values = opened.body.values(opened.axes.lengths(), piece)
+      for block in sweep_csv.row_blocks(piece.axes_in(opened.axes), values) { add(block) }
+    }
+  })
+}
+
+fn verify(file: [u8], input: Path?) {
+  opened = archive.decode(file)
+  original = read_sweep(input, opened.axes.value_name)
+  if original.axes != opened.axes { fail Refusal.other_axes }
+
+  measured = packer.measure(opened.body, original, Norm.of(original.values))
+  io.write_stdout(report.describe_accuracy(measured))
+  if not (measured.relative <= opened.accuracy.relative) { fail Refusal.other_error }
+}
+
 fn run(command: Command) {
   match command {
     :pack(input, options) => pack(input.path(), options)
     :info(packed) => print_info(io.read(packed.path()))
+    :get(packed, picks) => print_value(io.read(packed.path()), picks)
+    :slice(packed, picks, options) => write_slice(packed.path(), picks, options)
+    :verify(packed, original) => verify(io.read(packed.path()), original.path())
   }
 }
 

@@ -54,6 +54,39 @@ test "standard input, with no last line ending, gives the same file" with scenar
   })
 }
 
+test "get prints one value, once each axis is picked" with scenarios {
+  with_packed(() => {
+    expect run_command("get runs.ttp drag=high mass=2") == CommandResult { stdout: "2.5\n" }
+    expect run_command("get runs.ttp drag=0.1 mass=1") == CommandResult { stdout: "1.5\n" }
+    expect run_command("get runs.ttp mass=1")
+      == refusal("pick one coordinate of 'drag', or use slice")
+    expect run_command("get runs.ttp mass=3 drag=high")
+      == refusal("'mass=3' isn't one of that setting's coordinates")
+  })
+}
+
+test "slice writes what's picked, or the whole table" with scenarios {
+  with_packed(() => {
+    expect run_command("slice runs.ttp") == CommandResult { stdout: runs }
+    expect run_command("slice runs.ttp drag=high -o high.csv") == CommandResult {}
+    expect read_file("high.csv") == "mass,drag,range\n2,high,2.5\n1,high,2\n"
+    expect run_command("slice runs.ttp speed=1")
+      == refusal("'speed=1' isn't NAME=COORDINATE for any of the table's settings")
+  })
+}
+
+test "verify accepts the table that was packed, and refuses another" with scenarios {
+  with_packed(() => {
+    expect run_command("verify runs.ttp runs.csv")
+      == CommandResult { stdout: "relative error: 0\nrms error:      0\nlargest error:  0\n" }
+    expect run_command("verify runs.ttp -", input: runs.replace("high", "low"))
+      == refusal("the two tables don't have the same axes in the same order")
+
+    changed = run_command("verify runs.ttp -", input: runs.replace("2.5", "3.5"))
+    expect changed.exit_code == 1 and changed.stdout.ends_with("0.5\nlargest error:  1\n")
+  })
+}
+
 test "a table that's refused leaves no file" with scenarios {
   with_tool(() => {
     expect run_command("pack - -o a.ttp -e 0.1", input: runs.replace("2,high,2.5\n", ""))
@@ -71,7 +104,9 @@ test "a limit has to be at least 0 and less than 1" with scenarios {
 }
 
 test "the input is never overwritten" with scenarios {
-  with_tool(() => {
+  with_packed(() => {
+    expect run_command("slice runs.ttp -o runs.ttp")
+      == refusal("the output would overwrite an input")
     expect run_command("pack runs.csv -o ./runs.csv -e 0.1")
       == refusal("the output would overwrite an input")
     expect read_file("runs.csv") == runs
@@ -102,10 +137,15 @@ test "whatever fails, the packed file is the old one or the new one" with scenar
   ]))
 }
 
+test "whatever fails, a slice is saved whole or not at all" with scenarios {
+  with_packed(() => check_all_or_nothing("slice runs.ttp -o all.csv"))
+}
+
 table Concurrent | arguments: Str {
   pack_coarsely  | "pack runs.csv -o runs.ttp -e 0.5"
   pack_exactly   | "pack runs.csv -o runs.ttp -e 0"
   info           | "info runs.ttp"
+  slice          | "slice runs.ttp -o all.csv"
 }
 
 test "two commands at once act as if one ran after the other" (

@@ -1,8 +1,10 @@
-// Reads a table from CSV that has a header, and then one row for each run, in any order.
+// A table as CSV that has a header, and then one row for each run. They're read in any order.
 import csv
 import leb128
+import parallel
 import system
 import ./axes { Axes, Axis }
+import ./selection
 import ./sweep { Sweep }
 
 pub type Problem =
@@ -145,4 +147,51 @@ fn first_gap(entries: [Int]) -> Int {
   }
 
   is_present.find(false) else entries.size
+}
+
+// Returns one line of CSV.
+pub fn row_of(cells: [Text]) -> Text {
+  var line = ""
+  csv.add_exact_row(edit line, cells, ',', line_ending: :lf)
+  line
+}
+
+pub fn header(shape: Axes) -> Text {
+  row_of(shape.list.map(axis => axis.name) + [shape.value_name])
+}
+
+const rows_per_block = 8192
+
+// Returns the rows for a table's values, in blocks that are formatted on all cores.
+pub fn row_blocks(list: [Axis], values: [F64]) -> List<Text> {
+  require values.size == selection.product(list.map(axis => axis.coordinates.size))
+
+  cells = list.map(axis => axis.coordinates.map(text => leading_cell(text)))
+  parallel.filled_by(values.size.ceil_div(rows_per_block), block => {
+    format_rows(cells, block * rows_per_block, values.chunk_up_to(block, rows_per_block))
+  })
+}
+
+// Returns a cell that's quoted if it has to be, and followed by its comma.
+fn leading_cell(text: Str) -> Text {
+  var cell = row_of([text, ""])
+  _ = cell.pop()
+  cell
+}
+
+fn format_rows(cells: [List<Text>], first_entry: Int, values: [F64]) -> Text {
+  var positions = axes.positions_of(first_entry, cells.map(column => column.size)), out = ""
+  for value in values {
+    for k, column in cells { out.add(column[positions[k]]) }
+    out.add_f64(value)
+    out.push('\n')
+
+    for k in reverse 0..cells.size {
+      positions[k] += 1
+      if positions[k] < cells[k].size { break }
+      positions[k] = 0
+    }
+  }
+
+  out
 }

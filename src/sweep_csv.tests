@@ -55,3 +55,27 @@ test "input that isn't a table of finite numbers is refused" {
   expect parse("a,v\n1,2,3\n") fails Problem.malformed(2, :wrong_cell_count)
   expect parse("a,v\n\"1,2\n") fails Problem.malformed(2, :unclosed_quote)
 }
+
+type Finite = F64 where it.is_finite()
+
+fn written(shape: Axes, values: [F64]) -> Text {
+  header(shape) + row_blocks(shape.list, values).join("")
+}
+
+test "any names, coordinates and values read back exactly" (
+  names: [Text; 3],
+  first: [Text; 2],
+  second: [Text; 3],
+  values: [Finite; 6],
+) {
+  list = [Axis { name: names[0], coordinates: first }, Axis { name: names[1], coordinates: second }]
+  shape = Axes(list, names[2]) catch _ { return }
+  numbers = values.map(value => F64(value))
+  expect parse(written(shape, numbers)) == Sweep { axes: shape, values: numbers }
+}
+
+test "rows carry on correctly from one block to the next" {
+  shape = axes.numbered([7, 50, 30])
+  values = List.filled_by(shape.entry_count, i => F64(i))
+  expect parse(written(shape, values)) == Sweep { axes: shape, values }
+}

@@ -13,3 +13,4 @@ awk 'BEGIN {
 grep -q '^entries: *10$' report
 cat runs.csv | "$PROGRAM" pack - -o piped.ttp -e 0 > /dev/null
 cmp file.ttp piped.ttp
+"$PROGRAM" slice file.ttp | cmp - runs.csv
