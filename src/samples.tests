@@ -1,6 +1,7 @@
 // Tables that several modules' tests use.
 import random
 import ./axes
+import ./matrix { Matrix }
 import ./selection
 import ./sweep { Sweep }
 
@@ -21,6 +22,11 @@ pub fn of_function(lengths: [Int], f: fn([F64]) -> F64) -> Sweep {
 pub fn noise(lengths: [Int], seed: Int) -> Sweep {
   var rng = random.new(seed)
   of_values(lengths, List.filled_by(selection.product(lengths), _ => rng.normal()))
+}
+
+pub fn noisy_matrix(rows: Size, columns: Size, seed: Int) -> Matrix {
+  var rng = random.new(seed)
+  Matrix { rows, columns, cells: List.filled_by(rows * columns, _ => rng.normal()) }
 }
 
 // The relative error in the obvious way, for values whose squares are ordinary floats.
