@@ -17,6 +17,8 @@ pub fn Matrix.with_columns(take self, columns: Size) -> Matrix {
   Matrix { rows: @cells.size / columns, columns, cells: @cells }
 }
 
+pub fn Matrix.negated(self) -> Matrix { Matrix { ..self, cells: @cells.map(x => -x) } }
+
 pub fn Matrix.transposed(self) -> Matrix {
   Matrix { rows: @columns, columns: @rows, cells: transpose(@cells, @rows, @columns) }
 }

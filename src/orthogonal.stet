@@ -1,0 +1,173 @@
+// Orthonormal bases and singular values. Nothing here squares a matrix, so components as weak as
+// 1e-15 of the strongest are still found.
+import math
+import ./matrix { Matrix }
+
+// Modified Gram-Schmidt. A row with no more than `floor` left of its length becomes zeros. Returns
+// the upper triangle whose cell (i, j) is how much of the new row i was in the old row j.
+fn orthonormalize(edit rows: Matrix, floor: F64) -> Matrix {
+  (count, size) = (rows.rows, rows.columns)
+  var triangle = Matrix.zeros(count, count)
+  var vectors = List.filled_by(count, i => (copy rows.row(i), 0.0))
+  for i in 0..count {
+    var unit = vectors[i].0.take()
+    length = math.dot(unit, unit).sqrt()
+    for edit x in unit {
+      x = if length > floor { x / length } else { 0.0 }
+    }
+
+    rows.cells.chunk(i, size).copy_from(unit)
+    if length <= floor { continue }
+
+    vectors[i + 1..].parallel_chunks(65_536.ceil_div(size), (_, edit later) => {
+      for edit vector in later { vector.1 = remove_component(edit vector.0, unit) }
+    })
+
+    triangle.cells[i * count + i] = length
+    for j in i + 1..count { triangle.cells[i * count + j] = vectors[j].1 }
+  }
+
+  triangle
+}
+
+// Returns how much of `unit` it removed.
+simd fn remove_component(edit vector: [F64], unit: [F64]) -> F64 {
+  require vector.size == unit.size
+
+  amount = math.dot(vector, unit)
+  for i in 0..vector.size { vector[i] = (-amount).mul_add(unit[i], vector[i]) }
+  amount
+}
+
+// A vector this short may have lost bits to underflow in the sum of its squares.
+const too_short = 1e-140
+
+// Returns orthonormal rows for what the candidates add to the span of the basis's orthonormal rows.
+pub fn new_directions(basis: Matrix, take candidates: Matrix) -> Matrix {
+  require basis.columns == candidates.columns
+
+  // One round leaves rounding errors that point along the basis. A row that loses half of its
+  // length in the second was nothing else.
+  for floor in [too_short, 0.5] {
+    if basis.rows > 0 {
+      overlap = basis.times(candidates.transposed()).transposed().negated()
+      matrix.add_product(edit candidates.cells, overlap.cells, basis.cells, basis.columns)
+    }
+
+    _ = orthonormalize(edit candidates, floor)
+  }
+
+  kept = candidates.cells.chunks(basis.columns).filter(row => row.any(x => x != 0.0))
+  Matrix { rows: kept.size, columns: basis.columns, cells: kept.flat_map(row => copy row) }
+}
+
+// Singular values, largest first, and a row of `directions` with the right singular vector of each.
+pub data Spectrum { strengths: List<F64>, directions: Matrix }
+
+// Leaves out the components whose strength is no more than `floor`.
+pub fn spectrum(of: Matrix, floor: F64) -> Spectrum {
+  require floor >= too_short
+
+  // The triangle has the same singular values and vectors, and is smaller and nearer to diagonal.
+  var columns = of.transposed()
+  triangle = orthonormalize(edit columns, too_short)
+  var vectors = make_orthogonal(triangle, floor)
+  vectors.sort_by(vector => -vector.squares)
+  vectors.truncate(of.rows)
+
+  strengths = vectors.map(vector => vector.squares.sqrt())
+  var cells = List<F64>()
+  for i, vector in vectors { cells.append(vector.cells.map(x => x / strengths[i])) }
+  Spectrum { strengths, directions: Matrix { rows: vectors.size, columns: of.columns, cells } }
+}
+
+type Vector { cells: List<F64>, squares: F64 }
+
+// Vectors that are rotated together while they're in the cache.
+type Group { vectors: List<Vector>, has_turned: Bool = false }
+
+const group_size = 16
+
+// Jacobi's method needs about 10 sweeps. If it were stopped early, the train would be less accurate
+// than it's predicted to be, which measuring it would show.
+const max_sweeps = 40
+
+// One-sided Jacobi: rotates pairs of rows until all are orthogonal. Returns those above `floor`.
+fn make_orthogonal(rows: Matrix, floor: F64) -> List<Vector> {
+  var vectors = List.filled_by(rows.rows, i => Vector { cells: copy rows.row(i), squares: 0.0 })
+  var is_settled = false
+  for sweep in 0..=max_sweeps {
+    for edit vector in vectors { vector.squares = math.dot(vector.cells, vector.cells) }
+    vectors.retain(vector => vector.squares > floor * floor)
+    if is_settled or sweep == max_sweeps { break }
+
+    vectors.sort_by(vector => -vector.squares)
+    var groups =
+      vectors.chunks(group_size).map(some_vectors => Group { vectors: copy some_vectors })
+    rotate_all_pairs(edit groups, floor)
+    is_settled = not groups.any(group => group.has_turned)
+    vectors = groups.flat_map(group => group.vectors)
+  }
+
+  vectors
+}
+
+fn rotate_all_pairs(edit groups: [Group], floor: F64) {
+  groups.parallel_each((_, edit group) => {
+    for i in 0..group.vectors.size {
+      for j in i + 1..group.vectors.size {
+        if group.vectors.edit_two(i, j, (a, b) => rotate(edit a, edit b, floor)) {
+          group.has_turned = true
+        }
+      }
+    }
+  })
+
+  // Neighbors meet and swap places, at even and odd places in turn, until each has passed all the
+  // others. The meetings in one round are independent.
+  for round in 0..groups.size {
+    groups[round % 2..].parallel_chunks(2, (_, edit pair) => {
+      if pair.size == 2 {
+        pair.edit_two(0, 1, (first, second) => rotate_across(edit first, edit second, floor))
+        pair.swap(0, 1)
+      }
+    })
+  }
+}
+
+fn rotate_across(edit first: Group, edit second: Group, floor: F64) {
+  for edit a in first.vectors {
+    for edit b in second.vectors {
+      if rotate(edit a, edit b, floor) { first.has_turned = true }
+    }
+  }
+}
+
+// Turns two vectors in their plane so that they're orthogonal. Returns false if they already were.
+simd fn rotate(edit a: Vector, edit b: Vector, floor: F64) -> Bool {
+  if min(a.squares, b.squares) <= floor * floor { return false }
+  overlap = math.dot(a.cells, b.cells)
+  tolerance = 2.0 * F64.epsilon() * F64(a.cells.size).sqrt()
+  if overlap.abs() <= tolerance * a.squares.sqrt() * b.squares.sqrt() { return false }
+
+  ratio = (b.squares - a.squares) / (2.0 * overlap)
+  tangent = F64(1).copysign(ratio) / (ratio.abs() + ratio.hypot(1.0))
+  cosine = 1.0 / (1.0 + tangent * tangent).sqrt()
+  turn(edit a.cells, edit b.cells, cosine, cosine * tangent)
+  a.add_squares(-tangent * overlap)
+  b.add_squares(tangent * overlap)
+  true
+}
+
+inline fn turn(edit a: [F64], edit b: [F64], cosine: F64, sine: F64) {
+  require a.size == b.size
+
+  for i in 0..a.size {
+    (a[i], b[i]) = (cosine.mul_add(a[i], -sine * b[i]), cosine.mul_add(b[i], sine * a[i]))
+  }
+}
+
+// If the change cancels most of the sum, too few of its digits are left, so it's added up again.
+fn Vector.add_squares(edit self, change: F64) {
+  @squares = if change > -0.99 * @squares { @squares + change } else { math.dot(@cells, @cells) }
+}

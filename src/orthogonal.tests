@@ -1,0 +1,57 @@
+import ./samples
+
+fn is_orthonormal(rows: Matrix) -> Bool {
+  for i in 0..rows.rows {
+    for j in 0..=i {
+      expected = if i == j { 1.0 } else { 0.0 }
+      if not math.dot(rows.row(i), rows.row(j)).is_near(expected, 1e-14) { return false }
+    }
+  }
+
+  true
+}
+
+fn random_basis(rows: Size, columns: Size, seed: Int) -> Matrix {
+  new_directions(Matrix.zeros(0, columns), samples.noisy_matrix(rows, columns, seed))
+}
+
+test "new directions are orthogonal to the basis, and there are no more than there's room for" {
+  basis = random_basis(5, 9, 1)
+  count = each(1, 4, 7)
+  added = new_directions(basis, samples.noisy_matrix(count, 9, 2))
+  expect added.rows == min(count, 4)
+  expect is_orthonormal(Matrix {
+    rows: 5 + added.rows,
+    columns: 9,
+    cells: basis.cells + added.cells,
+  })
+}
+
+test "zeros and repeats add no direction" {
+  candidates = Matrix { rows: 3, columns: 2, cells: [0.0, 0.0, 0.0, 2.0, 0.0, -5.0] }
+  expect new_directions(Matrix.zeros(0, 2), candidates).cells == [0.0, 1.0]
+}
+
+test "a spectrum worked by hand" {
+  found = spectrum(Matrix { rows: 2, columns: 2, cells: [3.0, 0.0, 4.0, 5.0] }, 1e-15)
+  expect found.strengths[0].is_near(F64(45).sqrt(), 1e-14)
+  expect found.strengths[1].is_near(F64(5).sqrt(), 1e-14)
+  expect found.directions.cells.all(x => x.abs().is_near(F64(0.5).sqrt(), 1e-15))
+}
+
+test "known singular values are found, from 1 down to 1e-13, in tall and wide matrices" {
+  (rows, columns) = each((40, 40), (90, 53), (53, 90))
+  strengths = List.filled_by(40, i => F64(10).pow(-F64(i) / 3.0))
+  var right = random_basis(40, columns, 1)
+  for i, edit x in right.cells { x *= strengths[i / columns] }
+
+  found = spectrum(random_basis(40, rows, 2).transposed().times(right), 1e-15)
+  expect found.strengths.size == 40 and is_orthonormal(found.directions)
+  for i, strength in strengths {
+    expect found.strengths[i].is_near(strength, 1e-16 + 1e-14 * strength)
+  }
+}
+
+test "a matrix of zeros has no components" {
+  expect spectrum(Matrix.zeros(3, 2), 1e-15).strengths == []
+}
