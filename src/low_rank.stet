@@ -28,12 +28,15 @@ pub fn split(take rest: Matrix, goal: Goal) -> Split? {
     return Split { basis: identity(rest.columns), weights: rest, lost: 0.0 }
   }
 
-  full_rank = min(rest.rows, rest.columns)
-  top_rank = min(full_rank, goal.max_rank)
+  // This may be more than the number of rows, since a block's weakest directions may be mostly
+  // rounding error, which a later block makes up for.
+  top_rank = min(rest.columns, goal.max_rank)
+  may_run_out = top_rank < min(rest.rows, rest.columns)
   var basis = Matrix.zeros(0, rest.columns), blocks = List<Block>(), rng = random.new(1)
   var lost = F64.infinity()
   while basis.rows < top_rank {
-    count = min((basis.rows / 16 * 8).clamp(min_block, max_block), top_rank - basis.rows)
+    room = min(top_rank - basis.rows, rest.rows)
+    count = min((basis.rows / 16 * 8).clamp(min_block, max_block), room)
     directions = orthogonal.new_directions(basis, strong_rows(rest, count, edit rng))
     if directions.rows == 0 { break }
 
@@ -51,7 +54,7 @@ pub fn split(take rest: Matrix, goal: Goal) -> Split? {
     // Each further direction would gain less than these did. Noise under the allowance stops here,
     // since the bits for such directions would buy more as precision for the others.
     if lost <= goal.negligible or gain * F64(basis.rows) <= (goal.allowed - lost) / 2.0 { break }
-    if top_rank < full_rank and lost - gain * F64(top_rank - basis.rows) > goal.allowed { break }
+    if may_run_out and lost - gain * F64(top_rank - basis.rows) > goal.allowed { break }
   }
 
   if lost > goal.allowed { return none }

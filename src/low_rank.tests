@@ -39,3 +39,12 @@ test "it gives up only if the rank that's allowed is too low" {
   expect split(original, goal_for(original, 1e-6, 0)) is none
   expect split(original, goal_for(original, 1e-6, 44)) is not none
 }
+
+test "a wide matrix keeps components that are too weak for its first block to see" {
+  var mixes = samples.noisy_matrix(12, 12, 1)
+  for at, edit x in mixes.cells { x *= F64(0.1).powi(at % 12) }
+
+  original = mixes.times(samples.noisy_matrix(12, 100, 2))
+  found = split(original, goal_for(original, 1e-13, 1000)) else panic("there's room")
+  expect error_of(found, original) <= 1e-13
+}
