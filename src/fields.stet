@@ -1,4 +1,5 @@
 // Numbers that are packed into bit fields, lowest bit first.
+import leb128
 import cursor/low_bits
 
 // A wider code would count steps that are finer than a float can tell apart.
@@ -21,6 +22,32 @@ pub inline fn get(bytes: [u8], bit: Int, width: Width) -> Int {
   require bit >= 0
 
   Int(low_bits.peek_at(bytes, bit) & u64(largest_code(width)))
+}
+
+// Writes a signed number in an Exp-Golomb code: 1 bit for 0, 3 for 1 or -1, 5 up to 3, and so on.
+pub fn put_small(edit writer: low_bits.Writer, number: i16) {
+  code = leb128.zigzag(number) + 1
+  extra_bits = code.bit_width() - 1
+  writer.unary(u32(extra_bits))
+  writer.put(Int(code) - (1 << extra_bits), extra_bits)
+}
+
+// Returns none if the input ends, or if the number is too large.
+pub fn read_small(edit reader: low_bits.Reader) -> i16? {
+  extra_bits = reader.unary() catch _ { return none }
+  if extra_bits > 16 { return none }
+  low = reader.unsigned(extra_bits) catch _ { return none }
+  i16.of(leb128.from_zigzag(u64((1 << extra_bits) + low - 1)))
+}
+
+test "small numbers read back" (numbers: List<i16>) {
+  var writer = low_bits.Writer.new()
+  for number in numbers { put_small(edit writer, number) }
+
+  bytes = writer.finish()
+  var reader = low_bits.reader(bytes)
+  for number in numbers { expect read_small(edit reader) == number }
+  expect read_small(edit reader) is none
 }
 
 test "fields of any widths read back" (items: List<(u64, Width)>) {
