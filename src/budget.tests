@@ -1,0 +1,51 @@
+import ./matrix { Matrix }
+import ./samples
+import ./selection
+
+fn width_of(fiber: [F64]) -> Int { choose_width(fiber, 1.0, 1.0).0 }
+
+test "a fiber gets the width that pays for itself" {
+  expect width_of([0.3, -0.2]) == 0
+  expect width_of([0.6, -0.9]) == 1
+  expect width_of([7.9, -3.0]) == 4
+  expect width_of([8.01, -3.0]) == 4  // Clipping the peak costs less than another bit.
+  expect width_of([9.0, -3.0]) == 5
+  expect width_of([1e30]) == fields.max_width
+}
+
+fn with_strengths(length: Size, strengths: [F64]) -> Core {
+  Core { length, cells: Matrix.zeros(0, 0), strengths }
+}
+
+test "trimming stays within its allowance, keeps one component, and prefers the costly ones" {
+  cores = [with_strengths(2, [9.0, 2.0]), with_strengths(2, [9.0, 2.0]), with_strengths(50, [1.0])]
+  expect trim(cores, 3.9) == ([1, 2, 2, 1], 0.0)
+  expect trim(cores, 4.0) == ([1, 2, 1, 1], 4.0)
+  expect trim(cores, 1000.0) == ([1, 1, 1, 1], 8.0)
+}
+
+test "the search ends just under the edge, from either side" {
+  edge = each(1e-9, 0.97, 1.0, 3.0, 1e9)
+  found = largest_passing(1.0, 1.5, unit => unit <= edge) else panic("some units pass")
+  expect edge / 1.04 <= found <= edge
+}
+
+test "the search ends if everything or nothing passes" {
+  expect largest_passing(1.0, 1.5, _ => false) is none
+  expect largest_passing(1.0, 1.5, _ => true) is not none
+}
+
+test "a plan's real size is as predicted, and its real error is close to the allowance" {
+  lengths = [7, 6, 8, 7]
+  values = samples.of_function(lengths, x => 1.0 / (0.3 + x[0] * x[3] + x[1] + x[2] * x[2])).values
+  limit = each(1e-2, 1e-4, 1e-7, 1e-11)
+  allowance = math.dot(values, values) * limit * limit
+  factors = factoring.factor(values, lengths, allowance, 1 << 20) else panic("there's room")
+  found = plan(factors, [0, 1, 2, 3], 0, allowance) else panic("it can be met")
+
+  bytes = found.encode(found.unit)
+  stored = train.decode(bytes, lengths) else panic("it's well formed")
+  error = samples.relative_error(stored.values(selection.whole(lengths)), values)
+  expect bytes.size == found.size
+  expect 0.8 * limit <= error <= 1.1 * limit
+}
