@@ -6,8 +6,8 @@
 //   24 bytes  the measured relative, root-mean-square and largest errors, as floats
 //   a text    the name of the values
 //   a count   of axes. Each has its name, a count of coordinates and those, all as texts
-//   1 byte    0 for a plainly rounded table
-//   the body  as plain.stet describes
+//   1 byte    0 for a plainly rounded table, or 1 for a train
+//   the body  as plain.stet or train.stet describes
 //   4 bytes   the CRC-32 of all that came before
 import crc
 import cursor
@@ -16,6 +16,7 @@ import ./accuracy { Accuracy }
 import ./axes { Axes, Axis }
 import ./plain { Plain }
 import ./selection { Selection }
+import ./train { Train }
 
 const magic = "TTPK"
 const version: u8 = 1
@@ -33,9 +34,10 @@ pub Problem is Shown {
 
 pub table Method | tag: u8 {
   plain          | 0
+  train          | 1
 }
 
-pub type Body = plain(Plain)
+pub type Body = plain(Plain) | train(Train)
 
 pub data Archive { axes: Axes, accuracy: Accuracy, body: Body }
 
@@ -103,6 +105,7 @@ pub fn decode_body(shape: Axes, method: Method, bytes: [u8]) -> Body? {
 
   match method {
     :plain => :plain(try plain.decode(bytes, shape.entry_count))
+    :train => :train(try train.decode(bytes, shape.lengths()))
   }
 }
 
@@ -111,5 +114,6 @@ pub fn decode_body(shape: Axes, method: Method, bytes: [u8]) -> Body? {
 pub fn Body.values(self, lengths: [Int], chosen: Selection) -> List<F64> {
   match self {
     :plain(stored) => stored.values_at(chosen.offsets(axes.strides(lengths)))
+    :train(stored) => stored.values(chosen)
   }
 }

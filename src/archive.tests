@@ -1,4 +1,6 @@
 import ./accuracy { Norm }
+import ./packer
+import ./samples
 
 const measured = Accuracy { relative: 0.25, rms: 0.5, largest: 2.0 }
 
@@ -47,6 +49,19 @@ test "a file that's cut short or has more at its end is refused, even with a rig
   for size in 0..file.size { expect decode(file[..size]) fails _ }
   for size in 5..file.size - 4 { expect decode(resealed(file[..size])) fails :malformed }
   expect decode(resealed(file[..file.size - 4] + [0])) fails :malformed
+}
+
+test "a forged train with a right checksum is refused or read, and never crashes" {
+  file = packer.pack(samples.of_function([6, 5, 6], x => (x[0] + x[1] * x[2]).sin()), 0.01)
+  expect decode(file).body is :train(_)
+  for bit in 0..8 * (file.size - 4) {
+    var forged = copy file[..file.size - 4]
+    forged[bit / 8] ^= u8(1) << (bit % 8)
+    sealed = resealed(forged)
+    opened = decode(sealed) catch _ { continue }
+    lengths = opened.axes.lengths()
+    expect opened.body.values(lengths, selection.whole(lengths)).size == opened.axes.entry_count
+  }
 }
 
 test "the refusal says what kind of file it is" {

@@ -47,6 +47,27 @@ test "pack prints what info does" with scenarios {
   })
 }
 
+// The range is mass * drag, whose matrices are all 1 x 1.
+fn product_runs() -> Text {
+  rows = List.filled_by(400, i => "{i / 20 + 1},sea,{i % 20 + 1},{(i / 20 + 1) * (i % 20 + 1)}\n")
+  "mass,place,drag,range\n{rows.join("")}"
+}
+
+test "a train is described, verified and read" with scenarios {
+  with_tool(() => {
+    write_file("product.csv", product_runs())
+    printed = run_command("pack product.csv -o a.ttp -e 1e-5").stdout
+    expect printed.contains("a tensor train\n  mass:         20 matrices of 1 x 1, ")
+
+    verified = run_command("verify a.ttp product.csv")
+    expect verified.exit_code == 0 and printed.ends_with(verified.stdout)
+
+    value = run_command("get a.ttp drag=6 mass=7").stdout
+    expect (value.trim().to_float() else panic("it's a number")).is_near(42.0, 0.01)
+    expect run_command("slice a.ttp mass=7").stdout.contains("\n7,sea,6,{value}")
+  })
+}
+
 test "standard input, with no last line ending, gives the same file" with scenarios {
   with_packed(() => {
     expect run_command("pack - -o b.ttp -e 0.01", input: runs.trim()).exit_code == 0

@@ -2,6 +2,9 @@
 import parallel
 import ./accuracy { Accuracy, Limit, Norm }
 import ./archive { Body, Method }
+import ./budget { Plan }
+import ./factoring
+import ./layout
 import ./plain
 import ./selection
 import ./sweep { Sweep }
@@ -10,10 +13,19 @@ import ./sweep { Sweep }
 type Candidate { method: Method, body: List<u8>, measured: Accuracy }
 
 pub fn pack(original: Sweep, limit: Limit) -> List<u8> {
-  best = round_plainly(original, Norm.of(original.values), limit)
+  norm = Norm.of(original.values)
+  best = smaller(round_plainly(original, norm, limit), round_as_train(original, norm, limit))
   file = archive.encode(original.axes, best.measured, best.method, best.body)
   if not is_faithful(file, original, limit) { panic("the packed file failed its last check") }
   file
+}
+
+// A train has to save something, so a tie goes to the plain table.
+fn smaller(take first: Candidate, take other: Candidate?) -> Candidate {
+  match take other {
+    some(second) if second.body.size < first.body.size => second
+    else => first
+  }
 }
 
 // Opens the file as a user would, and compares all that it holds with the original.
@@ -55,4 +67,40 @@ fn round_plainly(original: Sweep, norm: Norm, limit: Limit) -> Candidate {
     if candidate.measured.relative <= limit { return candidate }
     min_width = rounding.width() + 1
   }
+}
+
+// Below this, the rounding in a chain of products is itself more than the limit.
+const min_train_limit = 1e-15
+
+// A train with more numbers than the table has entries seldom saves anything, and takes long to
+// find. Up to this size it's quick, so it's tried anyway.
+const always_affordable = 1 << 20
+
+fn round_as_train(original: Sweep, norm: Norm, limit: Limit) -> Candidate? {
+  plan = try plan_train(original, norm, limit)
+
+  // The plan's error is only a prediction, so its unit is corrected by measuring.
+  var best: Candidate? = none
+  _ = budget.largest_passing(plan.unit, budget.fine_ratio, unit => {
+    candidate = Candidate.of(:train, plan.encode(unit), original, norm)
+    if not (candidate.measured.relative <= limit) { return false }
+    best = smaller(candidate, best.take())
+    true
+  })
+
+  best
+}
+
+fn plan_train(original: Sweep, norm: Norm, limit: Limit) -> Plan? {
+  order = layout.varying_axes(original.axes.lengths())
+  if order.size < 2 or limit < min_train_limit or norm.largest == 0.0 { return none }
+
+  scale = accuracy.scale_for(norm.largest)
+  allowance = norm.squares_at(scale) * limit * limit
+  factor = F64(1).ldexp(scale)
+  values = original.values.map(value => value * factor)
+  lengths = order.map(axis => original.axes.lengths()[axis])
+  max_numbers = max(original.values.size, always_affordable)
+  factors = try factoring.factor(values, lengths, allowance, max_numbers)
+  budget.plan(factors, order, -scale, allowance)
 }

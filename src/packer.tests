@@ -9,14 +9,48 @@ fn unpacked(file: [u8]) -> List<F64> {
   opened.body.values(lengths, selection.whole(lengths))
 }
 
-test "noise is stored plainly, within the limit and with its true error" {
+test "noise is stored plainly unless a train is smaller, within the limit and with its true error" {
   original = samples.noise([6, 5, 7], 1)
   limit = each(0.5, 1e-2, 1e-7, 1e-14)
   file = pack(original, limit)
   error = samples.relative_error(unpacked(file), original.values)
   expect error <= limit
   expect archive.decode(file).accuracy.relative.is_near(error, error * 1e-12)
-  expect archive.decode(file).body is :plain(_)
+
+  // At the loosest limit a train really is smaller, since it can give some cells no bits at all.
+  plainly = round_plainly(original, Norm.of(original.values), limit)
+  plain_file = archive.encode(original.axes, plainly.measured, :plain, plainly.body)
+  expect if limit == 0.5 { file.size < plain_file.size } else { file == plain_file }
+}
+
+fn smooth(lengths: [Int], unit: F64 = 1.0) -> Sweep {
+  samples.of_function(lengths, x => unit / (1.0 + x[0] * x[x.size - 1] + x.sum()))
+}
+
+test "a smooth table is stored as a smaller train, just within the limit and with its true error" {
+  original = smooth([7, 6, 1, 8, 7])
+  limit = each(1e-2, 1e-4, 1e-8, 1e-12)
+  file = pack(original, limit)
+  error = samples.relative_error(unpacked(file), original.values)
+  expect 0.7 * limit <= error <= limit
+  expect archive.decode(file).accuracy.relative.is_near(error, error * 1e-12)
+  expect archive.decode(file).body is :train(_)
+  expect file.size < round_plainly(original, Norm.of(original.values), limit).body.size
+}
+
+test "a train works for values of any size" {
+  unit = each(1e-310, 1e-200, -1e200, 1.7e308)
+  file = pack(smooth([9, 8, 7], unit), 1e-3)
+  expect archive.decode(file).body is :train(_)
+  found = unpacked(file).map(value => value / unit)
+  expect samples.relative_error(found, smooth([9, 8, 7]).values) <= 1e-3
+}
+
+test "a table of zeros with one spike keeps the spike" {
+  var values = List.filled(9 * 9 * 9, 0.0)
+  values[each(0, 400, 728)] = 1.0
+  expect samples.relative_error(unpacked(pack(samples.of_values([9, 9, 9], values), 1e-6)), values)
+    <= 1e-6
 }
 
 test "a limit of 0 gives back any finite values" (first: Finite, rest: List<Finite>) {

@@ -1,6 +1,7 @@
 // Describes a packed file for people.
 import ./accuracy { Accuracy }
 import ./archive { Archive }
+import ./layout { CoreLayout }
 
 pub fn describe(opened: Archive, file_size: Size) -> Text {
   count = opened.axes.entry_count
@@ -19,7 +20,18 @@ pub fn describe(opened: Archive, file_size: Size) -> Text {
 fn describe_body(opened: Archive) -> Text {
   match opened.body {
     :plain(stored) => "stored as:      a plain table, {stored.rounding.width()} bits an entry\n"
+    :train(stored) => {
+      lines = stored.layout.cores.map(core => describe_core(core, opened.axes.list[core.axis].name))
+      "stored as:      a tensor train\n{lines.join("")}"
+    }
   }
+}
+
+fn describe_core(core: CoreLayout, name: Str) -> Text {
+  widest = core.widths.max() else panic("a matrix has a cell")
+  mean = F64(core.matrix_bits()) / F64(core.widths.size)
+  sizes = "{core.length} matrices of {core.left_rank} x {core.right_rank()}"
+  "  {"{printable(name)}:".pad_end(13)} {sizes}, {mean.to_fixed(1)} bits a cell, at most {widest}\n"
 }
 
 // The errors are printed in full, since a rounded one could seem to be above or below a limit.
