@@ -5,6 +5,7 @@ import ./archive { Body, Method }
 import ./budget { Plan }
 import ./factoring
 import ./layout
+import ./orders
 import ./plain
 import ./selection
 import ./sweep { Sweep }
@@ -91,16 +92,27 @@ fn round_as_train(original: Sweep, norm: Norm, limit: Limit) -> Candidate? {
   best
 }
 
+// Factors the table in several orders, and returns the plan that's smallest.
 fn plan_train(original: Sweep, norm: Norm, limit: Limit) -> Plan? {
-  order = layout.varying_axes(original.axes.lengths())
-  if order.size < 2 or limit < min_train_limit or norm.largest == 0.0 { return none }
+  varying = layout.varying_axes(original.axes.lengths())
+  if varying.size < 2 or limit < min_train_limit or norm.largest == 0.0 { return none }
 
+  lengths = original.axes.lengths().filter(length => length > 1)
   scale = accuracy.scale_for(norm.largest)
-  allowance = norm.squares_at(scale) * limit * limit
   factor = F64(1).ldexp(scale)
-  values = original.values.map(value => value * factor)
-  lengths = order.map(axis => original.axes.lengths()[axis])
-  max_numbers = max(original.values.size, always_affordable)
-  factors = try factoring.factor(values, lengths, allowance, max_numbers)
-  budget.plan(factors, order, -scale, allowance)
+  allowance = norm.squares_at(scale) * limit * limit
+  var best: Plan? = none, max_numbers = max(original.values.size, always_affordable)
+  for order in orders.propose(original.values, lengths, factor, limit) {
+    values = selection.transposed(original.values, lengths, order, factor)
+    factors =
+      factoring.factor(values, order.map(k => lengths[k]), allowance, max_numbers) else continue
+    plan = budget.plan(factors, order.map(k => varying[k]), -scale, allowance) else continue
+    if best is some(earlier) and earlier.size <= plan.size { continue }
+    best = plan
+
+    // An order that needs several times the numbers won't win, so it isn't worth finishing.
+    max_numbers = min(max_numbers, max(4 * factors.number_count, always_affordable))
+  }
+
+  best
 }

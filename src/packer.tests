@@ -38,6 +38,16 @@ test "a smooth table is stored as a smaller train, just within the limit and wit
   expect file.size < round_plainly(original, Norm.of(original.values), limit).body.size
 }
 
+test "a table whose settings come in a bad order packs as small as in a good one" {
+  lengths = [6, 1, 6, 6, 6]
+  good = samples.of_function(lengths, x => (9.0 * x[0] * x[2]).cos() * (7.0 * x[3] * x[4]).cos())
+  bad = samples.of_function(lengths, x => (9.0 * x[0] * x[3]).cos() * (7.0 * x[2] * x[4]).cos())
+  file = pack(bad, 1e-6)
+  expect file.size <= pack(good, 1e-6).size * 11 / 10
+  expect archive.decode(file).axes == bad.axes
+  expect samples.relative_error(unpacked(file), bad.values) <= 1e-6
+}
+
 test "a train works for values of any size" {
   unit = each(1e-310, 1e-200, -1e200, 1.7e308)
   file = pack(smooth([9, 8, 7], unit), 1e-3)

@@ -96,7 +96,8 @@ fn offsets_of(positions: [List<Int>], strides: [Int]) -> List<Int> {
 }
 
 // Returns the same entries with their axes in another order. Axis k of the result is order[k].
-pub fn transposed(values: [F64], lengths: [Int], order: [Int]) -> List<F64> {
+// Each value is multiplied by `factor` on the way.
+pub fn transposed(values: [F64], lengths: [Int], order: [Int], factor: F64 = 1.0) -> List<F64> {
   old_strides = axes.strides(lengths)
   strides = order.map(axis => old_strides[axis])
   positions = whole(order.map(axis => lengths[axis])).positions
@@ -113,7 +114,7 @@ pub fn transposed(values: [F64], lengths: [Int], order: [Int]) -> List<F64> {
   var moved = List.filled(values.size, 0.0)
   moved.parallel_chunks(run, (first, edit part) => {
     start = starts[first / run]
-    for i, edit value in part { value = values[start + within_run[i]] }
+    for i, edit value in part { value = values[start + within_run[i]] * factor }
   })
 
   moved

@@ -110,8 +110,5 @@ pub fn Train.values(self, chosen: Selection) -> List<F64> {
 
   by_axis = cores.sorted_indexes((a, b) => a.axis < b.axis)
   lengths: List<Int> = cores.map(core => Int(chosen.positions[core.axis].size))
-  var values = selection.transposed(left.times(right).cells, lengths, by_axis)
-  factor = F64(1).ldexp(@layout.exponent)
-  for edit value in values { value *= factor }
-  values
+  selection.transposed(left.times(right).cells, lengths, by_axis, F64(1).ldexp(@layout.exponent))
 }
