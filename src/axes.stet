@@ -50,14 +50,16 @@ pub fn Axes.new(take list: List<Axis>, value_name: Str) -> Axes fails Problem {
   Axes { list, value_name, entry_count }
 }
 
+pub const default_value_name = "value"
+
 // Returns axes named axis0, axis1 and so on, whose coordinates count from 0.
-pub fn numbered(lengths: [Int]) -> Axes fails Problem {
+pub fn numbered(lengths: [Int], value_name: Str = default_value_name) -> Axes fails Problem {
   list = List.filled_by(lengths.size, k => Axis {
     name: "axis{k}",
     coordinates: List.filled_by(lengths[k], i => "{i}"),
   })
 
-  Axes(list, "value")
+  Axes(list, value_name)
 }
 
 fn first_repeat(texts: [Text]) -> Text? {

@@ -9,30 +9,38 @@ import ./report
 import ./selection
 import ./sweep { Sweep }
 import ./sweep_csv
+import ./axes { Axes }
+import ./npy
 
 // Stores the results of a parameter sweep as a chain of small rounded matrices.
 type Command =
-  | pack(input: cli.FileOrDash, Pack)  // pack a table into one file
+  | pack(input: cli.FileOrDash, Pack)  // pack a CSV or .npy table into one file
   | info(packed: cli.File)  // print a packed file's shape, size and measured error
   | get(packed: cli.File, picks: List<Text>)  // print one value. Each pick is NAME=COORDINATE
   | slice(packed: cli.File, picks: List<Text>, Extract)  // write what's picked, or the whole table
+  | axes(packed: cli.File, picks: List<Text>)  // print the names and coordinates
   | verify(packed: cli.File, original: cli.FileOrDash)  // measure the error again
 
 data Pack {
-  out: cli.File,  // the packed file to write
-  error: Limit,   // the relative error to allow over the whole table, such as 1e-4
-  value: Text?,   // the CSV column that has the results, if it isn't the last
+  out: cli.File,    // the packed file to write
+  error: Limit,     // the relative error to allow over the whole table, such as 1e-4
+  value: Text?,     // the CSV column that has the results, if it isn't the last
+  axes: cli.File?,  // a .npy's labels: CSV with a row of NAME,COORDINATE... for each axis
 }
 
 data Extract {
   out: cli.File?,  // where to write, in place of standard output
+  npy: Bool,       // write a NumPy array in place of CSV
 }
 
 Command is cli.Cli
 Extract is cli.Cli { out as "-o --out FILE" }
 
 Pack is cli.Cli {
-  out as "-o --out FILE", error as "-e --error LIMIT", value as "--value NAME"
+  out as "-o --out FILE",
+  error as "-e --error LIMIT",
+  value as "--value NAME",
+  axes as "--axes FILE"
 }
 
 type Refusal = output_is_input | not_picked(Text) | other_axes | other_error
@@ -42,7 +50,7 @@ Refusal is Shown {
     match self {
       :output_is_input => "the output would overwrite an input"
       :not_picked(name) => "pick one coordinate of '{name}', or use slice"
-      :other_axes => "the two tables don't have the same axes in the same order"
+      :other_axes => "the table has other axes or coordinates, or has them in another order"
       :other_error => "that's more than the error that the packed file reports"
     }
   }
@@ -54,11 +62,35 @@ fn refuse_overwriting(input: Path?, output: Path?) {
   }
 }
 
-fn read_sweep(path: Path?, value_name: Text?) -> Sweep {
-  var input = io.reader_or_stdin(path), rows = sweep_csv.Reader(value_name)
+// Reads CSV or an array. `labels` are used only for an array, since CSV has its own.
+fn read_sweep(path: Path?, value_name: Text?, labels: Axes?) -> Sweep {
+  var input = io.reader_or_stdin(path)
+  _ = input.fill(npy.prefix_size)
+  if input.buffered().starts_with(npy.magic) {
+    read_array(edit input, value_name else axes.default_value_name, labels)
+  } else {
+    read_rows(edit input, value_name)
+  }
+}
 
-  // A quoted cell's own line endings have to reach the CSV reader, which `each_line` would prevent.
-  var searched = 0
+fn read_array(edit input: io.Reader, value_name: Str, labels: Axes?) -> Sweep {
+  header_size = npy.header_size(input.buffered())
+  _ = input.fill(header_size)
+  header = npy.parse_header(input.buffered())
+  input.skip(header_size)
+
+  var values = List<F64>()
+  while input.fill(header.item.size) >= header.item.size {
+    input.skip(header.add_values(input.buffered(), edit values))
+  }
+
+  if not input.buffered().is_empty() { fail npy.Problem.wrong_length }
+  header.finish(values, labels, value_name)
+}
+
+// A quoted cell's own line endings have to reach the CSV reader, which `each_line` would prevent.
+fn read_rows(edit input: io.Reader, value_name: Text?) -> Sweep {
+  var rows = sweep_csv.Reader(value_name), searched = 0
   while input.fill(searched + 1) > searched {
     text = input.buffered()
     whole_lines = if text[searched..].find_last('\n') is some(at) { searched + at + 1 } else { 0 }
@@ -71,9 +103,17 @@ fn read_sweep(path: Path?, value_name: Text?) -> Sweep {
   rows.finish()
 }
 
+fn read_labels(path: Path?, value_name: Text?) -> Axes? {
+  sweep_csv.decode_labels(io.read_text(try path), value_name else axes.default_value_name)
+}
+
 fn pack(input: Path?, options: Pack) {
   refuse_overwriting(input, options.out.path())
-  original = read_sweep(input, options.value)
+  refuse_overwriting(options.axes?.path(), options.out.path())
+  labels = read_labels(options.axes?.path(), options.value)
+  original = read_sweep(input, options.value, labels)
+  if labels is some(given) and given.list != original.axes.list { fail Refusal.other_axes }
+
   file = packer.pack(original, options.error)
   io.save(options.out.path(), file)
   print_info(file)
@@ -97,20 +137,36 @@ fn write_slice(packed: Path, picks: [Text], options: Extract) {
   refuse_overwriting(packed, options.out?.path())
   file = io.read(packed)
   opened = archive.decode(file)
-  pieces = selection.of_picks(opened.axes, picks).pieces(selection.piece_entries)
+  chosen = selection.of_picks(opened.axes, picks)
+  pieces = chosen.pieces(selection.piece_entries)
   io.save_or_print(options.out?.path(), add => {
-    add(sweep_csv.header(opened.axes))
+    if options.npy {
+      add(npy.encode_header(chosen.lengths()))
+    } else {
+      add(sweep_csv.header(opened.axes))
+    }
+
     for index in 0..pieces.count() {
       piece = pieces.at(index)
       values = opened.body.values(opened.axes.lengths(), piece)
-      for block in sweep_csv.row_blocks(piece.axes_in(opened.axes), values) { add(block) }
+      if options.npy {
+        add(npy.encode_values(values))
+      } else {
+        for block in sweep_csv.row_blocks(piece.axes_in(opened.axes), values) { add(block) }
+      }
     }
   })
 }
 
+fn print_axes(file: [u8], picks: [Text]) {
+  opened = archive.decode(file)
+  chosen = selection.of_picks(opened.axes, picks)
+  io.write_stdout(sweep_csv.encode_labels(chosen.axes_in(opened.axes)))
+}
+
 fn verify(file: [u8], input: Path?) {
   opened = archive.decode(file)
-  original = read_sweep(input, opened.axes.value_name)
+  original = read_sweep(input, opened.axes.value_name, opened.axes)
   if original.axes != opened.axes { fail Refusal.other_axes }
 
   measured = packer.measure(opened.body, original, Norm.of(original.values))
@@ -124,6 +180,7 @@ fn run(command: Command) {
     :info(packed) => print_info(io.read(packed.path()))
     :get(packed, picks) => print_value(io.read(packed.path()), picks)
     :slice(packed, picks, options) => write_slice(packed.path(), picks, options)
+    :axes(packed, picks) => print_axes(io.read(packed.path()), picks)
     :verify(packed, original) => verify(io.read(packed.path()), original.path())
   }
 }

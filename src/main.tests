@@ -101,10 +101,43 @@ test "verify accepts the table that was packed, and refuses another" with scenar
     expect run_command("verify runs.ttp runs.csv")
       == CommandResult { stdout: "relative error: 0\nrms error:      0\nlargest error:  0\n" }
     expect run_command("verify runs.ttp -", input: runs.replace("high", "low"))
-      == refusal("the two tables don't have the same axes in the same order")
+      == refusal("the table has other axes or coordinates, or has them in another order")
 
     changed = run_command("verify runs.ttp -", input: runs.replace("2.5", "3.5"))
     expect changed.exit_code == 1 and changed.stdout.ends_with("0.5\nlargest error:  1\n")
+  })
+}
+
+test "a table goes out as an array and its labels, and comes back the same" with scenarios {
+  with_packed(() => {
+    expect run_command("axes runs.ttp mass=1")
+      == CommandResult { stdout: "mass,1\ndrag,0.10,high\n" }
+    write_file("axes.csv", run_command("axes runs.ttp").stdout)
+    expect run_command("slice runs.ttp --npy -o runs.npy") == CommandResult {}
+    expect run_command("verify runs.ttp runs.npy").exit_code == 0
+    expect run_command("pack runs.npy --axes axes.csv --value range -o b.ttp -e 0.01").exit_code
+      == 0
+    expect read_file_bytes("b.ttp") == read_file_bytes("runs.ttp")
+    expect run_command("pack runs.npy --axes axes.csv -o axes.csv -e 0.01")
+      == refusal("the output would overwrite an input")
+  })
+}
+
+test "an array with no labels has numbered axes, and has to end with a whole value" with scenarios {
+  with_tool(() => {
+    array = npy.encode_header([1, 2]) + npy.encode_values([4.0, 5.0])
+    expect run_command("pack - -o a.ttp -e 0", input: array).exit_code == 0
+    expect run_command("slice a.ttp").stdout == "axis0,axis1,value\n0,0,4\n0,1,5\n"
+    expect run_command("pack - -o a.ttp -e 0", input: array + [0])
+      == refusal("the .npy file doesn't have as many values as its header says")
+  })
+}
+
+test "labels that disagree with a CSV's own are refused" with scenarios {
+  with_tool(() => {
+    write_file("axes.csv", "mass,1,2\ndrag,0.10,high\n")
+    expect run_command("pack runs.csv --axes axes.csv -o a.ttp -e 0.01")
+      == refusal("the table has other axes or coordinates, or has them in another order")
   })
 }
 

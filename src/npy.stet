@@ -87,9 +87,9 @@ pub fn Header.add_values(self, bytes: [u8], edit values: List<F64>) -> Int {
 }
 
 // If there are no labels, the axes are numbered.
-pub fn Header.finish(self, take values: List<F64>, labels: Axes?) -> Sweep {
+pub fn Header.finish(self, take values: List<F64>, labels: Axes?, value_name: Str) -> Sweep {
   if values.size != @entry_count { fail Problem.wrong_length }
-  shape = labels else axes.numbered(@lengths)
+  shape = labels else axes.numbered(@lengths, value_name)
   if shape.lengths() != @lengths { fail Problem.other_shape(@lengths, shape.lengths()) }
 
   if @is_fortran_order {

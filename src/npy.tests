@@ -10,7 +10,7 @@ fn parse(file: [u8], labels: Axes? = none) -> Sweep {
   header = parse_header(file)
   var values = List<F64>()
   _ = header.add_values(file[header_size(file)..], edit values)
-  header.finish(values, labels)
+  header.finish(values, labels, "value")
 }
 
 const six = [1.0, 2.0, 3.0, 4.0, 5.0, 6.5]

@@ -195,3 +195,13 @@ fn format_rows(cells: [List<Text>], first_entry: Int, values: [F64]) -> Text {
 
   out
 }
+
+// An array has no labels, so they go in a file beside it. That has a row for each axis, with its
+// name and then its coordinates.
+pub fn encode_labels(list: [Axis]) -> Text {
+  list.map(axis => row_of([axis.name] + axis.coordinates)).join("")
+}
+
+pub fn decode_labels(text: Str, value_name: Str) -> Axes {
+  Axes(csv.rows(text, ',').map(row => Axis { name: row[0], coordinates: row[1..] }), value_name)
+}
