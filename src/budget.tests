@@ -40,7 +40,8 @@ test "a plan's real size is as predicted, and its real error is close to the all
   values = samples.of_function(lengths, x => 1.0 / (0.3 + x[0] * x[3] + x[1] + x[2] * x[2])).values
   limit = each(1e-2, 1e-4, 1e-7, 1e-11)
   allowance = math.dot(values, values) * limit * limit
-  factors = factoring.factor(values, lengths, allowance, 1 << 20) else panic("there's room")
+  effort = factoring.Effort { free_rank: 100, max_numbers: 0 }
+  factors = factoring.factor(values, lengths, allowance, effort) else panic("there's room")
   found = plan(factors, [0, 1, 2, 3], 0, allowance) else panic("it can be met")
 
   bytes = found.encode(found.unit)

@@ -18,6 +18,10 @@ pub data Factors {
   number_count: Int,  // How many numbers the factoring had to hold.
 }
 
+// When to give up. A link may always have `free_rank`, and more if the cores stay within about
+// `max_numbers`.
+pub data Effort { free_rank: Int, max_numbers: Int }
+
 // The share of the allowance that may be lost here, which leaves the rest for rounding.
 const max_lost_share = 0.95
 
@@ -25,13 +29,8 @@ const max_lost_share = 0.95
 const negligible_share = 0.01
 
 // `allowance` is a sum of squares. The values have to be scaled so that the largest is near 1.
-// Returns none if the cores would need more than about `max_numbers`, or if they'd be all zeros.
-pub fn factor(
-  take values: List<F64>,
-  lengths: [Int],
-  allowance: F64,
-  max_numbers: Int,
-) -> Factors? {
+// Returns none if that takes too much effort, or if the cores would be all zeros.
+pub fn factor(take values: List<F64>, lengths: [Int], allowance: F64, effort: Effort) -> Factors? {
   require lengths.size >= 2, allowance >= 1e-200
 
   // Each step splits one axis off the right of what remains.
@@ -46,7 +45,7 @@ pub fn factor(
     goal = Goal {
       negligible: negligible_share * allowance / F64(lengths.size),
       allowed: max_lost_share * allowance - lost,
-      max_rank: (max_numbers - number_count) / component_size,
+      max_rank: max(effort.free_rank, (effort.max_numbers - number_count) / component_size),
     }
 
     found = try low_rank.split(rest, goal)

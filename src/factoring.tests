@@ -4,9 +4,11 @@ import ./samples
 import ./selection
 import ./sweep { Sweep }
 
-fn factors_of(original: Sweep, limit: F64, max_numbers: Int = 1 << 20) -> Factors? {
+const ample = Effort { free_rank: 0, max_numbers: 1 << 20 }
+
+fn factors_of(original: Sweep, limit: F64, effort: Effort = ample) -> Factors? {
   allowance = math.dot(original.values, original.values) * limit * limit
-  factor(original.values, original.axes.lengths(), allowance, max_numbers)
+  factor(original.values, original.axes.lengths(), allowance, effort)
 }
 
 // Multiplies the chain out for each entry, as `Factors` describes it.
@@ -61,6 +63,8 @@ test "a change to one cell changes the table by the same amount" {
   )
 }
 
-test "it gives up when the cores would hold too many numbers" {
-  expect factors_of(samples.noise([6, 6, 6, 6], 1), 1e-3, max_numbers: 1296) is none
+test "it gives up when the cores would hold too many numbers, unless its ranks are free" {
+  original = samples.noise([6, 6, 6, 6], 1)
+  expect factors_of(original, 1e-3, Effort { free_rank: 0, max_numbers: 1296 }) is none
+  expect factors_of(original, 1e-3, Effort { free_rank: 36, max_numbers: 1296 }) is not none
 }

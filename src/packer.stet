@@ -3,7 +3,7 @@ import parallel
 import ./accuracy { Accuracy, Limit, Norm }
 import ./archive { Body, Method }
 import ./budget { Plan }
-import ./factoring
+import ./factoring { Effort }
 import ./layout
 import ./orders
 import ./plain
@@ -73,9 +73,12 @@ fn round_plainly(original: Sweep, norm: Norm, limit: Limit) -> Candidate {
 // Below this, the rounding in a chain of products is itself more than the limit.
 const min_train_limit = 1e-15
 
-// A train with more numbers than the table has entries seldom saves anything, and takes long to
-// find. Up to this size it's quick, so it's tried anyway.
-const always_affordable = 1 << 20
+// A train with more numbers than the table has entries can still be smaller, since most of them
+// need few bits. But the work grows with the cube of the rank, so it's only tried up to this one.
+const free_rank = 1024
+
+// Once there's one train, other orders only get what's quick, or likely to win.
+const rival_free_rank = 64
 
 fn round_as_train(original: Sweep, norm: Norm, limit: Limit) -> Candidate? {
   plan = try plan_train(original, norm, limit)
@@ -101,17 +104,16 @@ fn plan_train(original: Sweep, norm: Norm, limit: Limit) -> Plan? {
   scale = accuracy.scale_for(norm.largest)
   factor = F64(1).ldexp(scale)
   allowance = norm.squares_at(scale) * limit * limit
-  var best: Plan? = none, max_numbers = max(original.values.size, always_affordable)
+  var best: Plan? = none, effort = Effort { free_rank, max_numbers: original.values.size }
   for order in orders.propose(original.values, lengths, factor, limit) {
     values = selection.transposed(original.values, lengths, order, factor)
-    factors =
-      factoring.factor(values, order.map(k => lengths[k]), allowance, max_numbers) else continue
+    factors = factoring.factor(values, order.map(k => lengths[k]), allowance, effort) else continue
     plan = budget.plan(factors, order.map(k => varying[k]), -scale, allowance) else continue
     if best is some(earlier) and earlier.size <= plan.size { continue }
     best = plan
 
-    // An order that needs several times the numbers won't win, so it isn't worth finishing.
-    max_numbers = min(max_numbers, max(4 * factors.number_count, always_affordable))
+    max_numbers = min(effort.max_numbers, 3 * factors.number_count)
+    effort = Effort { free_rank: rival_free_rank, max_numbers }
   }
 
   best

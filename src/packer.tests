@@ -48,6 +48,14 @@ test "a table whose settings come in a bad order packs as small as in a good one
   expect samples.relative_error(unpacked(file), bad.values) <= 1e-6
 }
 
+test "a train that has more numbers than the table is still used if it's smaller" {
+  lengths: List<Int> = each([3, 700], [700, 3])
+  original = samples.of_function(lengths, x => 1.0 / (1.0 + x[0] + x[1]))
+  file = pack(original, 1e-8)
+  :train(stored) = archive.decode(file).body else panic("it's a train")
+  expect stored.layout.cores.sum(core => core.length * core.widths.size) > original.values.size
+}
+
 test "a train works for values of any size" {
   unit = each(1e-310, 1e-200, -1e200, 1.7e308)
   file = pack(smooth([9, 8, 7], unit), 1e-3)
