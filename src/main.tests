@@ -17,7 +17,8 @@ const runs_info = """
   values:         range
   axes:           mass[2] drag[2]
   entries:        4
-  file size:      85 bytes, 170.000 bits an entry
+  file size:      85 bytes
+  compression:    0.4 to 1, against 64-bit floats
   stored as:      a plain table, 2 bits an entry
   relative error: 0
   rms error:      0

@@ -6,12 +6,13 @@ import ./layout { CoreLayout }
 pub fn describe(opened: Archive, file_size: Size) -> Text {
   count = opened.axes.entry_count
   shape = opened.axes.list.map(axis => "{printable(axis.name)}[{axis.coordinates.size}]")
-  bits = 8.0 * F64(file_size) / F64(count)
+  ratio = 8.0 * F64(count) / F64(file_size)
   [
     "values:         {printable(opened.axes.value_name)}\n",
     "axes:           {shape.join(" ")}\n",
     "entries:        {count.with_commas()}\n",
-    "file size:      {file_size.with_commas()} bytes, {bits.to_fixed(3)} bits an entry\n",
+    "file size:      {file_size.with_commas()} bytes\n",
+    "compression:    {ratio.to_fixed(1)} to 1, against 64-bit floats\n",
     describe_body(opened),
     describe_accuracy(opened.accuracy),
   ].join("")
