@@ -42,8 +42,19 @@ pub type Body = plain(Plain) | train(Train)
 pub data Archive { axes: Axes, accuracy: Accuracy, body: Body }
 
 pub fn encode(shape: Axes, measured: Accuracy, method: Method, body: [u8]) -> List<u8> {
+  claim result.size == 34 + encode_axes(shape).size + body.size
+
   var out = concat([magic, [version]])
   out.put_le64s([measured.relative, measured.rms, measured.largest], number => number.bits())
+  out.append(encode_axes(shape))
+  out.push(method.tag)
+  out.extend(body)
+  out.put_le32(crc.crc32(0, out))
+  out
+}
+
+fn encode_axes(shape: Axes) -> List<u8> {
+  var out = List<u8>()
   cursor.put_length_prefixed(edit out, shape.value_name)
   leb128.put(edit out, u64(shape.list.size))
   for axis in shape.list {
@@ -52,13 +63,12 @@ pub fn encode(shape: Axes, measured: Accuracy, method: Method, body: [u8]) -> Li
     for coordinate in axis.coordinates { cursor.put_length_prefixed(edit out, coordinate) }
   }
 
-  out.push(method.tag)
-  out.extend(body)
-  out.put_le32(crc.crc32(0, out))
   out
 }
 
 pub fn decode(file: [u8]) -> Archive fails Problem {
+  claim if succeeds { is_sealed(file) }
+
   if not file.starts_with(magic) { fail :not_packed }
   if file.size < magic.size + 1 + 4 { fail :bad_checksum }
   if file[magic.size] != version { fail :unknown_version }
@@ -66,6 +76,19 @@ pub fn decode(file: [u8]) -> Archive fails Problem {
   contents = file[..file.size - 4]
   if crc.crc32(0, contents) != file.load_le32(contents.size) { fail :bad_checksum }
   read_parts(contents[magic.size + 1..]) catch _ { fail :malformed }
+}
+
+spec fn is_sealed(file: [u8]) -> Bool {
+  file.size >= 4 and crc.crc32_of(0, file[..file.size - 4]) == file.load_le32(file.size - 4)
+}
+
+// A file that opens no longer does after any one of its bytes is changed.
+pub proof fn damage_is_refused(file: [u8], at: Int, byte: u8) {
+  require 0 <= at < file.size, byte != file[at], is_sealed(file)
+
+  claim not is_sealed(file.with_item_at(at, byte))
+
+  if at < file.size - 4 { crc.crc32_shows_change(0, file[..file.size - 4], at, byte) }
 }
 
 fn read_parts(bytes: [u8]) -> Archive {

@@ -12,6 +12,12 @@ import ./sweep_csv
 import ./axes { Axes }
 import ./npy
 
+// A packed file is only saved once it has passed the packer's check.
+claim before io.save(_, file, _) { packer.pack returned file }
+
+// Files are written in just these two ways, which both replace a file whole or not at all.
+claim never uses files except [files.read, io.save, io.save_or_print]
+
 // Stores the results of a parameter sweep as a chain of small rounded matrices.
 type Command =
   | pack(input: cli.FileOrDash, Pack)  // pack a CSV or .npy table into one file

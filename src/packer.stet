@@ -14,11 +14,20 @@ import ./sweep { Sweep }
 type Candidate { method: Method, body: List<u8>, measured: Accuracy }
 
 pub fn pack(original: Sweep, limit: Limit) -> List<u8> {
+  claim is_faithful(result, original, limit)
+  claim if plain_file(original, limit) returns plainly { result.size <= plainly.size }
+
   norm = Norm.of(original.values)
   best = smaller(round_plainly(original, norm, limit), round_as_train(original, norm, limit))
   file = archive.encode(original.axes, best.measured, best.method, best.body)
   if not is_faithful(file, original, limit) { panic("the packed file failed its last check") }
   file
+}
+
+// The file that rounding alone would give. Only claims and tests use it.
+fn plain_file(original: Sweep, limit: Limit) -> List<u8> {
+  plainly = round_plainly(original, Norm.of(original.values), limit)
+  archive.encode(original.axes, plainly.measured, plainly.method, plainly.body)
 }
 
 // A train has to save something, so a tie goes to the plain table.

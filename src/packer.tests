@@ -18,9 +18,8 @@ test "noise is stored plainly unless a train is smaller, within the limit and wi
   expect archive.decode(file).accuracy.relative.is_near(error, error * 1e-12)
 
   // At the loosest limit a train really is smaller, since it can give some cells no bits at all.
-  plainly = round_plainly(original, Norm.of(original.values), limit)
-  plain_file = archive.encode(original.axes, plainly.measured, :plain, plainly.body)
-  expect if limit == 0.5 { file.size < plain_file.size } else { file == plain_file }
+  plainly = plain_file(original, limit)
+  expect if limit == 0.5 { file.size < plainly.size } else { file == plainly }
 }
 
 fn smooth(lengths: [Int], unit: F64 = 1.0) -> Sweep {
