@@ -22,10 +22,10 @@ const magic = "TTPK"
 const version: u8 = 1
 
 pub table Problem | message: Str {
-  not_packed      | "it isn't a packed table"
-  unknown_version | "it was packed by another version of this program"
-  bad_checksum    | "it's damaged or incomplete: the checksum is wrong"
-  malformed       | "it's damaged: its parts don't fit together"
+  not_packed      | "the file isn't a packed table"
+  unknown_version | "the file was packed by another version of this program"
+  bad_checksum    | "the file is damaged or incomplete: the checksum is wrong"
+  malformed       | "the file is damaged: its parts don't fit together"
 }
 
 pub Problem is Shown {

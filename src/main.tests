@@ -145,7 +145,9 @@ test "labels that disagree with a CSV's own are refused" with scenarios {
 test "a table that's refused leaves no file" with scenarios {
   with_tool(() => {
     expect run_command("pack - -o a.ttp -e 0.1", input: runs.replace("2,high,2.5\n", ""))
-      == refusal("it has 3 rows for 4 combinations of settings, and none for mass=2 drag=high")
+      == refusal(
+        "the table has 3 rows for 4 combinations of settings, and none for mass=2 drag=high"
+      )
     expect run_command("pack runs.csv -o a.ttp -e 0.1 --value drag")
       == refusal("line 3: 'high' isn't a finite number")
     expect read_file_bytes("a.ttp") is none
@@ -172,10 +174,10 @@ test "a missing, foreign or damaged file is reported" with scenarios {
   with_packed(() => {
     expect run_command("info x")
       == CommandResult { exit_code: 3, stderr: "ttpack: \"x\": no such file or folder\n" }
-    expect run_command("info runs.csv") == refusal("it isn't a packed table")
+    expect run_command("info runs.csv") == refusal("the file isn't a packed table")
     write_file("cut.ttp", (read_file_bytes("runs.ttp") else panic("it was packed"))[..60])
     expect run_command("info cut.ttp")
-      == refusal("it's damaged or incomplete: the checksum is wrong")
+      == refusal("the file is damaged or incomplete: the checksum is wrong")
   })
 }
 

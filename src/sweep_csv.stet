@@ -19,12 +19,12 @@ pub Problem is Shown {
   fn text(self) -> Text {
     match self {
       :malformed(line, kind) => "line {line}: {kind.message()}"
-      :no_rows => "there are no runs in it"
+      :no_rows => "the table has no rows"
       :no_such_column(name) => "no column is named '{name}'"
       :not_finite(line, cell) => "line {line}: '{cell}' isn't a finite number"
       :repeated_run(run) => "there's more than one row for {run}"
       :missing_runs(rows, needed, run) =>
-        "it has {rows} rows for {needed} combinations of settings, and none for {run}"
+        "the table has {rows} rows for {needed} combinations of settings, and none for {run}"
     }
   }
 }
