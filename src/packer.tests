@@ -110,3 +110,22 @@ test "the last check refuses other axes, other values, a false report and a miss
     0.1,
   )
 }
+
+type Digits = Int where 0 <= it <= 14
+
+test "any mix of structure and noise is within its limit, with its true error" (
+  lengths: [Length; 4],
+  noise_digits: Digits,
+  limit_digits: Digits,
+  seed: u8,
+) {
+  var original = smooth(lengths)
+  noise = samples.noise(lengths, seed).values
+  for i, value in noise { original.values[i] += value * F64(0.1).powi(noise_digits) }
+
+  limit = 0.9 * F64(0.1).powi(limit_digits)
+  file = pack(original, limit)
+  error = samples.relative_error(unpacked(file), original.values)
+  expect error <= limit
+  expect archive.decode(file).accuracy.relative.is_near(error, error * 1e-12)
+}
