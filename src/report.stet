@@ -1,6 +1,7 @@
 // Describes a packed file for people.
 import ./accuracy { Accuracy }
 import ./archive { Archive }
+import ./axes { Axes }
 import ./layout { CoreLayout }
 
 pub fn describe(opened: Archive, file_size: Size) -> Text {
@@ -21,18 +22,25 @@ pub fn describe(opened: Archive, file_size: Size) -> Text {
 fn describe_body(opened: Archive) -> Text {
   match opened.body {
     :plain(stored) => "stored as:      a plain table, {stored.rounding.width()} bits an entry\n"
-    :train(stored) => {
-      lines = stored.layout.cores.map(core => describe_core(core, opened.axes.list[core.axis].name))
-      "stored as:      a tensor train\n{lines.join("")}"
-    }
+    :train(stored) =>
+      "stored as:      a tensor train\n{describe_cores(stored.layout.cores, opened.axes)}"
   }
 }
 
-fn describe_core(core: CoreLayout, name: Str) -> Text {
-  widest = core.widths.max() else panic("a matrix has a cell")
-  mean = F64(core.matrix_bits()) / F64(core.widths.size)
-  sizes = "{core.length} matrices of {core.left_rank} x {core.right_rank()}"
-  "  {"{printable(name)}:".pad_end(13)} {sizes}, {mean.to_fixed(1)} bits a cell, at most {widest}\n"
+fn describe_cores(cores: [CoreLayout], shape: Axes) -> Text {
+  names = cores.map(core => "{printable(shape.list[core.axis].name)}:")
+  var name_width = 13, lines = ""
+  for name in names { name_width = max(name_width, name.char_count()) }
+
+  for k, core in cores {
+    widest = core.widths.max() else panic("a matrix has a cell")
+    mean = F64(core.matrix_bits()) / F64(core.widths.size)
+    lines.add("  {names[k].pad_end(name_width)} ")
+    lines.add("{core.length} matrices of {core.left_rank} x {core.right_rank()}, ")
+    lines.add("{mean.to_fixed(1)} bits a cell, at most {widest}\n")
+  }
+
+  lines
 }
 
 // The errors are printed in full, since a rounded one could seem to be above or below a limit.
