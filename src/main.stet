@@ -114,6 +114,8 @@ fn read_labels(path: Path?, value_name: Text?) -> Axes? {
 }
 
 fn pack(input: Path?, options: Pack) {
+  claim never uses files except [files.read, io.save]
+
   refuse_overwriting(input, options.out.path())
   refuse_overwriting(options.axes?.path(), options.out.path())
   labels = read_labels(options.axes?.path(), options.value)
