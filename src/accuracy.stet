@@ -1,5 +1,7 @@
 // Measures how far one table is from another, for values of any size from 5e-324 to 1.8e308.
 import math
+import parallel
+import ./selection
 
 // The relative error that a user allows. At 1, a table of zeros would do.
 pub type Limit = F64 where 0.0 <= it < 1.0, "must be at least 0 and less than 1"
@@ -18,17 +20,31 @@ pub fn Norm.zero() -> Norm { Norm {} }
 
 pub fn Norm.of(values: [F64]) -> Norm {
   var norm = Norm {}
-  for block in values.chunks(4096) { norm.add(norm_of_block(block)) }
+  blocks = values.chunks(selection.block_size).list()
+  for part in parallel.map(blocks, block => norm_of_block(block)) { norm.add(part) }
   norm
 }
 
 // A block that has a NaN counts as infinite, so that it can't pass for a small error.
-simd fn norm_of_block(values: [F64]) -> Norm {
-  var largest = 0.0
-  for value in values {
-    largest = if value.abs() > largest { value.abs() } else { largest }
+simd fn norm_of_block(values: [F64]) -> Norm { scaled_norm(values, largest_of(values)) }
+
+inline fn largest_of(values: [F64]) -> F64 {
+  var lanes = [0.0; 32], at = 0, largest = 0.0
+  while at + 32 <= values.size {
+    for j in 0..32 { lanes[j] = larger(values[at + j].abs(), lanes[j]) }
+    at += 32
   }
 
+  for lane in lanes { largest = larger(lane, largest) }
+  for value in values[at..] { largest = larger(value.abs(), largest) }
+  largest
+}
+
+inline fn larger(value: F64, largest: F64) -> F64 {
+  if value > largest { value } else { largest }
+}
+
+inline fn scaled_norm(values: [F64], largest: F64) -> Norm {
   factor = F64(1).ldexp(scale_for(largest))
   squares = math.sum_of(values, value => (value * factor) * (value * factor))
   if squares.is_finite() { Norm { largest, squares } } else { infinite }
@@ -36,14 +52,16 @@ simd fn norm_of_block(values: [F64]) -> Norm {
 
 const infinite = Norm { largest: F64.infinity(), squares: F64.infinity() }
 
-pub fn Norm.of_differences(found: [F64], original: [F64]) -> Norm {
+pub simd fn Norm.of_differences(found: [F64], original: [F64]) -> Norm {
   require found.size == original.size
 
-  var norm = Norm {}, block = [0.0; 4096]
+  var norm = Norm {}, block = [0.0; selection.block_size]
   for start in 0..found.size by block.size {
     count = min(block.size, found.size - start)
-    for i in 0..count { block[i] = found[start + i] - original[start + i] }
-    norm.add(norm_of_block(block[..count]))
+    (these, those) = (found[start..][..count], original[start..][..count])
+    edit differences = block[..count]
+    for i in 0..count { differences[i] = these[i] - those[i] }
+    norm.add(norm_of_block(differences))
   }
 
   norm

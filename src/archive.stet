@@ -14,6 +14,7 @@ import cursor
 import leb128
 import ./accuracy { Accuracy }
 import ./axes { Axes, Axis }
+import ./halves { Halves }
 import ./plain { Plain }
 import ./selection { Selection }
 import ./train { Train }
@@ -132,11 +133,30 @@ pub fn decode_body(shape: Axes, method: Method, bytes: [u8]) -> Body? {
   }
 }
 
-// Returns the selected entries, with the last axis changing fastest. Every value that's printed or
-// measured comes from here.
+// Returns the selected entries, with the last axis changing fastest.
 pub fn Body.values(self, lengths: [Int], chosen: Selection) -> List<F64> {
+  var values = List<F64>()
+  @reader(lengths, chosen).each_block(chosen, block => values.extend(block))
+  values
+}
+
+// What a slice's pieces share. Every value that's printed or measured comes from here.
+pub type Reader = plain(Plain, strides: List<Int>) | train(Halves)
+
+pub fn Body.reader(self, lengths: [Int], chosen: Selection) -> Reader {
+  from self
+
   match self {
-    :plain(stored) => stored.values_at(chosen.offsets(axes.strides(lengths)))
-    :train(stored) => stored.values(chosen)
+    :plain(stored) => :plain(stored, axes.strides(lengths))
+    :train(stored) => :train(stored.halves(chosen))
+  }
+}
+
+// Passes on the entries of one of the slice's pieces, with the last axis changing fastest. Each
+// block but the last has `selection.block_size` of them.
+pub fn Reader.each_block(self, piece: Selection, use: fn([F64])) {
+  match self {
+    :plain(stored, strides) => stored.each_block(piece, strides, use)
+    :train(both) => both.each_block(piece, use)
   }
 }

@@ -1,3 +1,4 @@
+import ./archive
 import ./matrix { Matrix }
 import ./samples
 import ./selection
@@ -46,7 +47,10 @@ test "a plan's real size is as predicted, and its real error is close to the all
 
   bytes = found.encode(found.unit)
   stored = train.decode(bytes, lengths) else panic("it's well formed")
-  error = samples.relative_error(stored.values(selection.whole(lengths)), values)
+  error = samples.relative_error(
+    archive.Body.train(stored).values(lengths, selection.whole(lengths)),
+    values,
+  )
   expect bytes.size == found.size
   expect 0.8 * limit <= error <= 1.1 * limit
 }

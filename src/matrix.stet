@@ -39,69 +39,123 @@ pub fn transpose(cells: [F64], rows: Size, columns: Size) -> List<F64> {
 // Returns how many rows make a job that's worth giving to a core, and that stays in its cache.
 pub fn rows_per_job(columns: Size) -> Size { max(64, (32_768 / (columns + 1)).round_up(tile_rows)) }
 
-pub fn Matrix.times(self, other: Matrix) -> Matrix {
+pub fn Matrix.times(self, other: Matrix) -> Matrix { @times_panels(Panels.of(other)) }
+
+pub fn Matrix.times_transposed(self, other: Matrix) -> Matrix {
+  @times_panels(Panels.of_transposed(other))
+}
+
+fn Matrix.times_panels(self, other: Panels) -> Matrix {
   require @columns == other.rows, other.columns > 0
 
   var cells = List.filled(@rows * other.columns, 0.0)
   job_size = rows_per_job(max(@columns, other.columns)) * other.columns
   cells.parallel_chunks(job_size, (first, edit part) => {
     left = @cells[first / other.columns * @columns..][..part.size / other.columns * @columns]
-    add_product(edit part, left, other.cells, other.columns)
+    multiply(edit part, left, other, other.whole())
   })
 
   Matrix { rows: @rows, columns: other.columns, cells }
 }
 
-const tile_rows = 4
-const tile_columns = 8
-const panel_depth = 256
+// A tile of a product fills 16 of the 32 registers of AVX-512.
+const tile_rows = 8
+pub const panel_width = 16
 
-type Lanes = [F64; tile_columns]
+// How many rows of a panel stay in the nearest cache.
+pub const panel_depth = 256
 
-// Adds left * right to out. `right` and `out` have this many columns.
+type Lanes = [F64; panel_width]
+
+// The right side of a product, in upright panels that are each stored whole.
+pub type Panels { pub readonly rows: Size, pub readonly columns: Size, lanes: List<Lanes> }
+
+// Some of the rows and columns of `Panels`. The first column has to be the first of a panel.
+pub data Window { top: Size, rows: Size, first_column: Size, columns: Size }
+
+pub fn Panels.whole(self) -> Window {
+  Window { top: 0, rows: @rows, first_column: 0, columns: @columns }
+}
+
+pub fn Panels.of(matrix: Matrix) -> Panels {
+  panels_by(
+    matrix.rows,
+    matrix.columns,
+    (first, edit panel) => copy_columns(edit panel, matrix, first),
+  )
+}
+
+pub fn Panels.of_transposed(matrix: Matrix) -> Panels {
+  Panels.of_columns(matrix.columns, matrix.rows, j => j, matrix.cells)
+}
+
+// Column j is the chunk of `cells` whose number is `chunk_of(j)`.
+pub fn Panels.of_columns(
+  rows: Size,
+  columns: Size,
+  chunk_of: pure fn(Int) -> Int,
+  cells: [F64],
+) -> Panels {
+  panels_by(rows, columns, (first, edit panel) => {
+    for top in 0..rows by panel_depth {
+      edit part = panel[top..min(top + panel_depth, rows)]
+      for j in 0..min(panel_width, columns - first) {
+        column = cells[chunk_of(first + j) * rows + top..][..part.size]
+        for k in 0..part.size { part[k][j] = column[k] }
+      }
+    }
+  })
+}
+
+// `fill` is given a panel's first column, and the panel.
+fn panels_by(rows: Size, columns: Size, fill: pure fn(Int, edit [Lanes])) -> Panels {
+  var lanes = List.filled(rows * columns.ceil_div(panel_width), [0.0; panel_width])
+  if rows > 0 {
+    lanes.parallel_chunks(2048.round_up(rows), (start, edit job) => {
+      for k in 0..job.size / rows {
+        fill((start / rows + k) * panel_width, edit job.chunk(k, rows))
+      }
+    })
+  }
+
+  Panels { rows, columns, lanes }
+}
+
+simd fn copy_columns(edit panel: [Lanes], from: Matrix, first: Int) {
+  width = min(panel_width, from.columns - first)
+  for k in 0..panel.size { panel[k] = load(from.cells, k * from.columns + first, width) }
+}
+
+// Sets `out` to left * right, within a window of `right`. If that doesn't start at the top, it goes
+// on from the sums that are in `out`.
 //
 // Each cell takes its terms strictly in order, by fused multiply-adds. So it comes out the same to
 // the last bit whatever rows and columns are computed beside it, and on every processor. That's why
 // an entry that's extracted alone has just the error that was measured for the whole table.
-pub simd fn add_product(edit out: [F64], left: [F64], right: [F64], columns: Size) {
-  require columns > 0, out.size % columns == 0, right.size % columns == 0
-  require left.size == out.size / columns * (right.size / columns)
+pub simd fn multiply(edit out: [F64], left: [F64], right: Panels, window: Window) {
+  require window.columns > 0, window.first_column % panel_width == 0
+  require left.size == out.size / window.columns * window.rows
 
-  rows = out.size / columns
-  inner = right.size / columns
-  var buffer = [[0.0; tile_columns]; panel_depth]
-  for start in 0..inner by panel_depth {
-    depth = min(panel_depth, inner - start)
-    for column in 0..columns by tile_columns {
-      width = min(tile_columns, columns - column)
-      for k in 0..depth {
-        buffer[k] = load(right, (start + k) * columns + column, width)
-      }
-
-      panel = buffer[..depth]
-      for top in 0..rows by tile_rows {
+  (rows, inner, columns) = (out.size / window.columns, window.rows, window.columns)
+  for column in 0..columns by panel_width {
+    width = min(panel_width, columns - column)
+    top = (window.first_column + column) / panel_width * right.rows + window.top
+    for start in 0..inner by panel_depth {
+      panel = right.lanes[top + start..][..min(panel_depth, inner - start)]
+      for row in 0..rows by tile_rows {
         // Past the last row, a tile repeats that row, and then doesn't store it.
-        last = min(tile_rows, rows - top) - 1
-        var sums = [[0.0; tile_columns]; tile_rows]
-        for i in 0..tile_rows {
-          sums[i] = load(out, (top + min(i, last)) * columns + column, width)
-        }
-
-        first = left[top * inner + start..][..panel.size]
-        second = left[(top + min(1, last)) * inner + start..][..panel.size]
-        third = left[(top + min(2, last)) * inner + start..][..panel.size]
-        fourth = left[(top + last) * inner + start..][..panel.size]
-        for k in 0..panel.size {
-          lanes = panel[k]
-          factors = [first[k], second[k], third[k], fourth[k]]
+        last = min(tile_rows, rows - row) - 1
+        var sums = [[0.0; panel_width]; tile_rows]
+        if window.top + start > 0 {
           for i in 0..tile_rows {
-            for j in 0..tile_columns { sums[i][j] = factors[i].mul_add(lanes[j], sums[i][j]) }
+            sums[i] = load(out, (row + min(i, last)) * columns + column, width)
           }
         }
 
+        add_to_tile(edit sums, left[row * inner + start..], inner, last, panel)
         for i in 0..tile_rows {
           if i <= last {
-            store(edit out, (top + i) * columns + column, width, sums[i])
+            store(edit out, (row + i) * columns + column, width, sums[i])
           }
         }
       }
@@ -109,13 +163,38 @@ pub simd fn add_product(edit out: [F64], left: [F64], right: [F64], columns: Siz
   }
 }
 
+inline fn add_to_tile(
+  edit sums: [Lanes; tile_rows],
+  left: [F64],
+  stride: Int,
+  last: Int,
+  panel: [Lanes],
+) {
+  a = left[..panel.size]
+  b = left[min(1, last) * stride..][..panel.size]
+  c = left[min(2, last) * stride..][..panel.size]
+  d = left[min(3, last) * stride..][..panel.size]
+  e = left[min(4, last) * stride..][..panel.size]
+  f = left[min(5, last) * stride..][..panel.size]
+  g = left[min(6, last) * stride..][..panel.size]
+  h = left[last * stride..][..panel.size]
+  for k in 0..panel.size {
+    lanes = panel[k]
+    factors = [a[k], b[k], c[k], d[k], e[k], f[k], g[k], h[k]]
+    for i in 0..tile_rows {
+      for j in 0..panel_width { sums[i][j] = factors[i].mul_add(lanes[j], sums[i][j]) }
+    }
+  }
+}
+
+// The lanes past `width` have whatever comes next, if there's anything, since that's quicker.
 inline fn load(cells: [F64], at: Int, width: Int) -> Lanes {
-  var lanes = [0.0; tile_columns]
-  if width == tile_columns {
-    from = cells[at..][..tile_columns]
-    for j in 0..tile_columns { lanes[j] = from[j] }
+  var lanes = [0.0; panel_width]
+  if at + panel_width <= cells.size {
+    from = cells[at..][..panel_width]
+    for j in 0..panel_width { lanes[j] = from[j] }
   } else {
-    for j in 0..tile_columns {
+    for j in 0..panel_width {
       lanes[j] = if j < width { cells[at + j] } else { 0.0 }
     }
   }
@@ -124,12 +203,26 @@ inline fn load(cells: [F64], at: Int, width: Int) -> Lanes {
 }
 
 inline fn store(edit cells: [F64], at: Int, width: Int, lanes: Lanes) {
-  if width == tile_columns {
-    edit to = cells[at..][..tile_columns]
-    for j in 0..tile_columns { to[j] = lanes[j] }
+  if at + panel_width <= cells.size {
+    edit to = cells[at..][..panel_width]
+    if width == panel_width {
+      for j in 0..panel_width { to[j] = lanes[j] }
+    } else {
+      for j in 0..panel_width {
+        to[j] = if j < width { lanes[j] } else { to[j] }
+      }
+    }
   } else {
-    for j in 0..tile_columns {
+    for j in 0..panel_width {
       if j < width { cells[at + j] = lanes[j] }
     }
   }
+}
+
+// Adds left * right to out. `right` and `out` have this many columns.
+pub fn add_product(edit out: [F64], left: [F64], right: [F64], columns: Size) {
+  panels = Panels.of(Matrix { rows: right.size / columns, columns, cells: right })
+  var product = List.filled(out.size, 0.0)
+  multiply(edit product, left, panels, panels.whole())
+  for i, edit x in out { x += product[i] }
 }

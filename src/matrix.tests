@@ -14,9 +14,11 @@ fn plain_product(left: Matrix, right: Matrix) -> List<F64> {
 }
 
 test "a product has exactly the plain version's bits, at every edge of a tile, panel and job" {
-  left = samples.noisy_matrix(each(1, 2, 3, 4, 5, 131), each(1, 7, 256, 257), 1)
-  right = samples.noisy_matrix(left.columns, each(1, 7, 8, 9, 17), 2)
-  expect left.times(right).cells == plain_product(left, right)
+  left = samples.noisy_matrix(each(1, 2, 3, 4, 5, 8, 9, 131), each(1, 7, 256, 257), 1)
+  right = samples.noisy_matrix(left.columns, each(1, 7, 8, 9, 16, 17), 2)
+  expected = plain_product(left, right)
+  expect left.times(right).cells == expected
+  expect left.times_transposed(right.transposed()).cells == expected
 }
 
 test "a product is added to what's there" {

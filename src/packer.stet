@@ -50,11 +50,16 @@ pub fn is_faithful(file: [u8], original: Sweep, limit: Limit) -> Bool {
 pub fn measure(body: Body, original: Sweep, norm: Norm) -> Accuracy {
   lengths = original.axes.lengths()
   pieces = selection.whole(lengths).pieces(selection.piece_entries)
+  reader = body.reader(lengths, selection.whole(lengths))
   norms = parallel.filled_by(pieces.count(), index => {
     piece = pieces.at(index)
-    found = body.values(lengths, piece)
-    start = piece.first_entry(lengths)
-    Norm.of_differences(found, original.values[start..start + found.size])
+    var sum = Norm.zero(), at = piece.first_entry(lengths)
+    reader.each_block(piece, found => {
+      sum.add(Norm.of_differences(found, original.values[at..][..found.size]))
+      at += found.size
+    })
+
+    sum
   })
 
   var differences = Norm.zero()

@@ -3,11 +3,13 @@
 //   1 byte    0 to 52 for a grid of that width, 0xF4 for 32-bit floats or 0xF8 for 64-bit floats
 //   16 bytes  only for a grid: `low` and `step`, as floats. An entry is low + code * step
 //   the rest  the codes or the floats, in the order of the entries
+import arrays
 import cursor
 import math
 import cursor/low_bits
 import ./accuracy { Limit, Norm }
 import ./fields { Width }
+import ./selection { Selection }
 
 pub data Grid { width: Width, low: F64, step: F64 }
 
@@ -131,11 +133,57 @@ fn read_rounding(edit input: cursor.Cursor) -> Rounding? {
   :grid(Grid { width, low: F64.from_bits(input.le64()), step: F64.from_bits(input.le64()) })
 }
 
-pub simd fn Plain.values_at(self, entries: [Int]) -> List<F64> {
+inline fn Plain.value_at(self, entry: Int) -> F64 {
   match @rounding {
-    :grid(grid) =>
-      entries.map(entry => grid.value_of(fields.get(@codes, entry * grid.width, grid.width)))
-    :f32 => entries.map(entry => F64(F32.from_bits(@codes.load_le32(entry * 4))))
-    :f64 => entries.map(entry => F64.from_bits(@codes.load_le64(entry * 8)))
+    :grid(grid) => grid.value_of(fields.get(@codes, entry * grid.width, grid.width))
+    :f32 => F64(F32.from_bits(@codes.load_le32(entry * 4)))
+    :f64 => F64.from_bits(@codes.load_le64(entry * 8))
   }
+}
+
+pub simd fn Plain.values_at(self, entries: [Int]) -> List<F64> {
+  entries.map(entry => @value_at(entry))
+}
+
+// Passes on the selected entries, in blocks as `archive.Reader.each_block` describes.
+pub fn Plain.each_block(self, chosen: Selection, strides: [Int], use: fn([F64])) {
+  var first = 0, last = 0
+  for k, positions in chosen.positions {
+    first += positions[0] * strides[k]
+    last += positions[positions.size - 1] * strides[k]
+  }
+
+  count = chosen.entry_count()
+  if last - first >= count {
+    for entries in chosen.offsets(strides).chunks(selection.block_size) { use(@values_at(entries)) }
+    return
+  }
+
+  var block = List.filled(min(count, selection.block_size), 0.0)
+  for start in 0..count by block.size {
+    block.truncate(count - start)
+    @read_stretch(first + start, edit block)
+    use(block)
+  }
+}
+
+// Fills `out` with the entries that start at this one.
+simd fn Plain.read_stretch(self, first: Size, edit out: [F64]) {
+  var done = 0
+  if @rounding is :grid(grid) and grid.width <= 14 {
+    // Four codes fit in a word, wherever the first starts.
+    mask = u64(fields.largest_code(grid.width))
+    shifts = arrays.map([0, 1, 2, 3], j => u64(j * grid.width))
+    var bit = first * grid.width
+    while done + 4 <= out.size and bit / 8 + 8 <= @codes.size {
+      word = @codes.load_le64(bit / 8) >> (bit % 8)
+      var codes = [i32(0); 4]
+      for j in 0..4 { codes[j] = i32.wrap((word >> Int(shifts[j] & 63)) & mask) }
+      for j in 0..4 { out[done + j] = F64(codes[j]).mul_add(grid.step, grid.low) }
+      done += 4
+      bit += 4 * grid.width
+    }
+  }
+
+  for i in done..out.size { out[i] = @value_at(first + i) }
 }

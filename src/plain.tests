@@ -53,3 +53,19 @@ test "bytes of the wrong length or kind are refused" {
   expect decode(bytes + [0], 3) is none
   expect decode([53] + bytes[1..], 1) is none
 }
+
+test "a stretch or a slice has the entries that are read one at a time" (
+  width: Width,
+  first: u8,
+  stride: u8,
+) {
+  values = List.filled_by(4500, i => F64(i).sin())
+  grid = Grid { width, low: -1.0, step: 2.0 / F64(1 << width) }
+  bytes = encode(values, Norm.of(values), :grid(grid))
+  stored = decode(bytes, values.size) else panic("what was encoded decodes")
+  entries =
+    List.filled_by(values.size, i => i).filter(i => i >= first and i % (1 + stride % 2) == 0)
+  var found = List<F64>()
+  stored.each_block(Selection { positions: [entries] }, [1], block => found.extend(block))
+  expect found == stored.values_at(entries)
+}

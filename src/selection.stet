@@ -120,8 +120,11 @@ pub fn transposed(values: [F64], lengths: [Int], order: [Int], factor: F64 = 1.0
   moved
 }
 
-// How many entries are extracted at a time.
+// How many entries a core extracts at a time, and how many of those are passed on at once. Errors
+// are added up in these same groups, so with others an old file's error would differ in its last
+// bits.
 pub const piece_entries = 1 << 19
+pub const block_size = 4096
 
 // A selection cut into pieces that follow one another, so that it needn't be in memory at once.
 // Each piece has one position on the axes before `axis`, `span` on that one, and all of the rest.

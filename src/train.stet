@@ -6,7 +6,8 @@
 import cursor/low_bits
 import ./fields { Width }
 import ./layout { Layout }
-import ./matrix { Matrix }
+import ./halves { Half, Halves }
+import ./matrix { Matrix, Panels }
 import ./selection { Selection }
 
 // Returns how many steps from zero a code's value is.
@@ -44,7 +45,12 @@ pub fn encode(shape: Layout, cell_at: fn(Int, Int, Int, Int) -> F64) -> List<u8>
 }
 
 // The codes stay where they are until they're asked for. `starts` has each core's first bit.
-pub type Train { pub readonly layout: Layout, starts: List<Int>, codes: [u8] }
+pub type Train {
+  pub readonly layout: Layout,
+  starts: List<Int>,
+  matrix_bits: List<Int>,
+  codes: [u8],
+}
 
 // Returns none unless the bytes are just one train, for a table of this shape.
 pub fn decode(bytes: [u8], lengths: [Int]) -> Train? {
@@ -53,62 +59,81 @@ pub fn decode(bytes: [u8], lengths: [Int]) -> Train? {
   (shape, codes) = try layout.decode(bytes, lengths)
   if (code_bits(shape) + 7) / 8 != codes.size { return none }
 
+  matrix_bits = shape.cores.map(core => core.matrix_bits())
   var starts = List<Int>(), bit = 0
-  for core in shape.cores {
+  for k, core in shape.cores {
     starts.push(bit)
-    bit += core.length * core.matrix_bits()
+    bit += core.length * matrix_bits[k]
   }
 
-  Train { layout: shape, starts, codes }
+  Train { layout: shape, starts, matrix_bits, codes }
 }
 
-// Returns the chosen matrices of core k, with row a of the i-th in row `a * positions.size + i`.
-fn Train.core_cells(self, k: Int, positions: [Int]) -> Matrix {
+// Reads the matrix of core k at this position.
+fn Train.read_matrix(self, k: Int, position: Int, steps: [F64], edit cells: [F64]) {
   core = @layout.cores[k]
-  steps = core.scales.map(scale => layout.step_of(@layout.unit, scale))
-  matrix_bits = core.matrix_bits()
-  var cells = List.filled(core.left_rank * positions.size * steps.size, 0.0)
-  for i, position in positions {
-    var bit = @starts[k] + position * matrix_bits
-    for a in 0..core.left_rank {
-      edit row = cells.chunk(a * positions.size + i, steps.size)
-      for b, width in core.widths.chunk(a, steps.size) {
-        row[b] = steps_of(fields.get(@codes, bit, width), width) * steps[b]
-        bit += width
-      }
+  var bit = @starts[k] + position * @matrix_bits[k]
+  for a in 0..core.left_rank {
+    edit row = cells.chunk(a, steps.size)
+    for b, width in core.widths.chunk(a, steps.size) {
+      row[b] = steps_of(fields.get(@codes, bit, width), width) * steps[b]
+      bit += width
     }
   }
-
-  Matrix { rows: core.left_rank * positions.size, columns: steps.size, cells }
 }
 
 // Returns the link that divides the whole table most evenly, as the number of cores before it. It
 // mustn't depend on what's selected, since multiplying in another order changes the last bits.
-fn Train.middle(self) -> Int {
-  lengths: List<Int> = @layout.cores.map(core => Int(core.length))
+pub fn middle(lengths: [Int]) -> Int {
   links = List.filled_by(lengths.size - 1, k => k + 1)
   links.min_by(k => max(selection.product(lengths[..k]), selection.product(lengths[k..])))
     else panic("a train has two cores or more")
 }
 
-// Returns the selected entries, in the table's own order of axes. It multiplies only the selected
-// matrices, inward from both ends, so that entries share nearly all of the work.
-pub fn Train.values(self, chosen: Selection) -> List<F64> {
-  cores = @layout.cores
-  middle = @middle()
-  var left = Matrix { rows: 1, columns: 1, cells: [1.0] }
-  var right = copy left
-  for k, core in cores[..middle] {
-    cells = @core_cells(k, chosen.positions[core.axis]).with_rows(core.left_rank)
-    left = left.times(cells).with_columns(core.right_rank())
+type End = left | right
+
+// Multiplies the chosen matrices from one end to the middle.
+fn Train.half(self, end: End, chosen: Selection) -> Half {
+  count = @layout.cores.size
+  link = middle(@layout.cores.map(core => Int(core.length)))
+  var vectors = Matrix { rows: 1, columns: 1, cells: [1.0] }
+  var strides = List.filled(chosen.positions.size, 0)
+  for step in 0..if end is :left { link } else { count - link } {
+    k = if end is :left { step } else { count - 1 - step }
+    axis = @layout.cores[k].axis
+    strides[axis] = vectors.rows
+    vectors = @extended(vectors, end, k, chosen.positions[axis])
   }
 
-  for k in reverse middle..cores.size {
-    cells = @core_cells(k, chosen.positions[cores[k].axis])
-    right = cells.times(right).with_rows(cores[k].left_rank)
-  }
+  Half { vectors, strides }
+}
 
-  by_axis = cores.sorted_indexes((a, b) => a.axis < b.axis)
-  lengths: List<Int> = cores.map(core => Int(chosen.positions[core.axis].size))
-  selection.transposed(left.times(right).cells, lengths, by_axis, F64(1).ldexp(@layout.exponent))
+// Returns the products of all the vectors with the first position's matrix, then the next's.
+fn Train.extended(self, vectors: Matrix, end: End, k: Int, positions: [Int]) -> Matrix {
+  core = @layout.cores[k]
+  steps = core.scales.map(scale => layout.step_of(@layout.unit, scale))
+  columns = if end is :left { core.right_rank() } else { core.left_rank }
+  size = vectors.rows * columns
+  var cells = List.filled(positions.size * size, 0.0)
+  cells.parallel_chunks(16_384.ceil_div(size + core.widths.size) * size, (first, edit part) => {
+    var one = Matrix.zeros(core.left_rank, core.right_rank())
+    for i in 0..part.size / size {
+      @read_matrix(k, positions[first / size + i], steps, edit one.cells)
+      panels = if end is :left { Panels.of(one) } else { Panels.of_transposed(one) }
+      matrix.multiply(edit part.chunk(i, size), vectors.cells, panels, panels.whole())
+    }
+  })
+
+  Matrix { rows: positions.size * vectors.rows, columns, cells }
+}
+
+// Multiplies only the selected matrices, inward from both ends, so that entries share nearly all of
+// the work.
+pub fn Train.halves(self, chosen: Selection) -> Halves {
+  // The table's last axis goes across, so that neighboring entries are computed side by side.
+  last = @layout.cores.find_max_by(core => core.axis) else panic("a train has cores")
+  is_left = last < middle(@layout.cores.map(core => Int(core.length)))
+  (across, down): (End, End) = if is_left { (:left, :right) } else { (:right, :left) }
+  columns = halves.Columns.of(@half(across, chosen), chosen.lengths())
+  Halves(chosen, @half(down, chosen), columns, F64(1).ldexp(@layout.exponent))
 }
