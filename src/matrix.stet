@@ -1,4 +1,5 @@
-// Dense matrices, stored row by row, and their product.
+// Dense matrices, stored row by row, and their products.
+import parallel
 
 pub data Matrix { rows: Size, columns: Size, cells: List<F64> } where cells.size == rows * columns
 
@@ -16,6 +17,8 @@ pub fn Matrix.with_rows(take self, rows: Size) -> Matrix {
 pub fn Matrix.with_columns(take self, columns: Size) -> Matrix {
   Matrix { rows: @cells.size / columns, columns, cells: @cells }
 }
+
+pub fn Matrix.trace(self) -> F64 { List.filled_by(@rows, i => @row(i)[i]).sum() }
 
 pub fn Matrix.negated(self) -> Matrix { Matrix { ..self, cells: @cells.map(x => -x) } }
 
@@ -56,6 +59,77 @@ fn Matrix.times_panels(self, other: Panels) -> Matrix {
   })
 
   Matrix { rows: @rows, columns: other.columns, cells }
+}
+
+// The number is fixed so that the sums, and so the packed file, are the same on any machine.
+const summed_parts = 8
+
+// Returns the dot product of each of these columns with each of the other's.
+pub fn Matrix.transposed_times(self, other: Matrix) -> Matrix {
+  require @rows == other.rows, @columns > 0, other.columns > 0
+
+  if @columns * other.columns > 128 * 128 { return @transposed().times(other) }
+
+  // Padding lets whole tiles be added, and is cut off at the end.
+  stride = other.columns.round_up(panel_width)
+  job_rows = (8192 / (@columns + other.columns)).clamp(64, 256)
+  jobs = @rows.ceil_div(job_rows)
+  sums = parallel.fold(
+    jobs,
+    (jobs * @columns * stride / 4096).clamp(1, summed_parts),
+    List.filled(@columns.round_up(tile_rows) * stride, 0.0),
+    (edit sum, job) => {
+      top = job * job_rows
+      add_dots(edit sum, self, other, top, min(job_rows, @rows - top))
+    },
+    (edit sum, take more) => {
+      for i, edit x in sum { x += more[i] }
+    },
+  )
+
+  Matrix { rows: sums.size / stride, columns: stride, cells: sums }.corner(@columns, other.columns)
+}
+
+// Returns the first rows of the first columns.
+pub fn Matrix.corner(self, rows: Size, columns: Size) -> Matrix {
+  var cells = List<F64>()
+  cells.reserve(rows * columns)
+  for i in 0..rows { cells.extend(@row(i)[..columns]) }
+  Matrix { rows, columns, cells }
+}
+
+simd fn add_dots(edit out: [F64], left: Matrix, right: Matrix, top: Size, rows: Size) {
+  stride = right.columns.round_up(panel_width)
+  for column in 0..right.columns by panel_width {
+    for row in 0..left.columns by tile_rows {
+      var sums = [[0.0; panel_width]; tile_rows]
+      for i in 0..tile_rows {
+        sums[i] = load(out, (row + i) * stride + column, panel_width)
+      }
+
+      // The last few rows would run past the end of the cells.
+      whole_rows = (left.rows - panel_width - top).clamp(0, rows)
+      for k in top..top + whole_rows {
+        factors = left.cells[k * left.columns + row..][..tile_rows]
+        lanes = right.cells[k * right.columns + column..][..panel_width]
+        for i in 0..tile_rows {
+          for j in 0..panel_width { sums[i][j] = factors[i].mul_add(lanes[j], sums[i][j]) }
+        }
+      }
+
+      for k in top + whole_rows..top + rows {
+        lanes = load(right.cells, k * right.columns + column, right.columns - column)
+        for i in 0..tile_rows {
+          factor = left.cells[k * left.columns + min(row + i, left.columns - 1)]
+          for j in 0..panel_width { sums[i][j] = factor.mul_add(lanes[j], sums[i][j]) }
+        }
+      }
+
+      for i in 0..tile_rows {
+        store(edit out, (row + i) * stride + column, panel_width, sums[i])
+      }
+    }
+  }
 }
 
 // A tile of a product fills 16 of the 32 registers of AVX-512.

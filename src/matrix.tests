@@ -21,6 +21,13 @@ test "a product has exactly the plain version's bits, at every edge of a tile, p
   expect left.times_transposed(right.transposed()).cells == expected
 }
 
+test "the dot products of columns are the plain version's, but for rounding" {
+  left = samples.noisy_matrix(each(1, 16, 17, 600), each(1, 8, 9), 1)
+  right = samples.noisy_matrix(left.rows, each(1, 16, 35), 2)
+  expected = plain_product(left.transposed(), right)
+  expect samples.relative_error(left.transposed_times(right).cells, expected) <= 1e-14
+}
+
 test "a product is added to what's there" {
   var out = [10.0, 20.0]
   add_product(edit out, [1.0, 2.0], [3.0, 4.0, 5.0, 6.0], 2)

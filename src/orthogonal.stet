@@ -1,6 +1,6 @@
-// Orthonormal bases and singular values. Nothing here squares a matrix, so components as weak as
-// 1e-15 of the strongest are still found.
+// Orthonormal bases and singular values.
 import math
+import ./eigen
 import ./matrix { Matrix }
 
 // Modified Gram-Schmidt. A row with no more than `floor` left of its length becomes zeros. Returns
@@ -68,6 +68,20 @@ pub data Spectrum { strengths: List<F64>, directions: Matrix }
 pub fn spectrum(of: Matrix, floor: F64) -> Spectrum {
   require floor >= too_short
 
+  // Squaring the matrix is far quicker, but blurs what's under 1e-8 of the whole.
+  dots = of.transposed_times(of)
+  if floor * floor < 1e-17 * dots.trace() { return fine_spectrum(of, floor) }
+
+  found = eigen.decompose(dots)
+  count = min(of.rows, found.values.count(squares => squares > floor * floor))
+  Spectrum {
+    strengths: found.values[..count].map(squares => squares.sqrt()),
+    directions: found.vectors.corner(of.columns, count).transposed(),
+  }
+}
+
+// Finds components as weak as 1e-15 of the strongest.
+fn fine_spectrum(of: Matrix, floor: F64) -> Spectrum {
   // The triangle has the same singular values and vectors, and is smaller and nearer to diagonal.
   var columns = of.transposed()
   triangle = orthonormalize(edit columns, too_short)

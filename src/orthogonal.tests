@@ -52,6 +52,16 @@ test "known singular values are found, from 1 down to 1e-13, in tall and wide ma
   }
 }
 
+test "the quick spectrum agrees with the fine one, above its floor" {
+  var of = samples.noisy_matrix(each(5, 60), 30, 1)
+  for at, edit x in of.cells { x *= F64(0.5).powi(at % 30) }
+
+  quick = spectrum(of, 1e-5)
+  fine = fine_spectrum(of, 1e-15).strengths.filter(strength => strength > 1e-5)
+  expect quick.strengths.size == fine.size and is_orthonormal(quick.directions)
+  for i, strength in fine { expect quick.strengths[i].is_near(strength, 1e-3 * strength) }
+}
+
 test "a matrix of zeros has no components" {
   expect spectrum(Matrix.zeros(3, 2), 1e-15).strengths == []
 }
