@@ -42,7 +42,8 @@ test "a plan's real size is as predicted, and its real error is close to the all
   limit = each(1e-2, 1e-4, 1e-7, 1e-11)
   allowance = math.dot(values, values) * limit * limit
   effort = factoring.Effort { free_rank: 100, max_numbers: 0 }
-  factors = factoring.factor(values, lengths, allowance, effort) else panic("there's room")
+  factors = samples.factors(samples.of_values(lengths, values), allowance, effort)
+    else panic("there's room")
   found = plan(factors, [0, 1, 2, 3], 0, allowance) else panic("it can be met")
 
   bytes = found.encode(found.unit)

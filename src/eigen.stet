@@ -1,6 +1,5 @@
 // The eigenvalues and eigenvectors of a symmetric matrix, by Householder's reduction and then the
 // QL method. Each value is right to within about 1e-16 of the largest.
-import math
 import ./matrix { Matrix }
 
 // The values, largest first, and a column of `vectors` for each.
@@ -59,7 +58,7 @@ fn reduce(edit cells: [F64], size: Size) -> (List<F64>, List<F64>) {
 // Turns a vector into the mirror m for which I - mm' reflects it to its first axis, and returns
 // where it lands there. A vector of nearly nothing becomes zeros, which reflect nothing.
 pub simd fn make_mirror(edit vector: [F64]) -> F64 {
-  length = math.dot(vector, vector).sqrt()
+  length = matrix.dot(vector, vector).sqrt()
   if length <= negligible {
     vector.fill(0.0)
     return 0.0
@@ -79,7 +78,7 @@ fn reflect_both_ways(edit rows: [F64], size: Size, mirror: [F64], edit change: [
     dot_with_rows(edit part, rows[first * size..], size, mirror)
   })
 
-  along = 0.5 * math.dot(change, mirror)
+  along = 0.5 * matrix.dot(change, mirror)
   for i, edit x in change { x -= along * mirror[i] }
   rows.parallel_chunks(job_rows * size, (start, edit part) => {
     subtract_products(edit part, size, start / size, mirror, change)
@@ -88,7 +87,7 @@ fn reflect_both_ways(edit rows: [F64], size: Size, mirror: [F64], edit change: [
 
 simd fn dot_with_rows(edit dots: [F64], rows: [F64], size: Size, mirror: [F64]) {
   for i, edit dot in dots {
-    dot = math.dot(rows.chunk(i, size)[size - mirror.size..], mirror)
+    dot = matrix.dot(rows.chunk(i, size)[size - mirror.size..], mirror)
   }
 }
 

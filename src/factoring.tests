@@ -8,7 +8,7 @@ const ample = Effort { free_rank: 0, max_numbers: 1 << 20 }
 
 fn factors_of(original: Sweep, limit: F64, effort: Effort = ample) -> Factors? {
   allowance = math.dot(original.values, original.values) * limit * limit
-  factor(original.values, original.axes.lengths(), allowance, effort)
+  samples.factors(original, allowance, effort)
 }
 
 // Multiplies the chain out for each entry, as `Factors` describes it.

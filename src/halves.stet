@@ -103,15 +103,7 @@ simd fn Product.copy_to(self, edit out: [F64], first: Int, factor: F64) {
   var index = first / @run, within = first % @run, filled = 0
   while filled < out.size {
     count = min(@run - within, out.size - filled)
-    from = @cells[@starts[index] + within..][..count]
-    edit to = out[filled..][..count]
-    var at = 0
-    while at + 8 <= count {
-      for j in 0..8 { to[at + j] = from[at + j] * factor }
-      at += 8
-    }
-
-    for j in at..count { to[j] = from[j] * factor }
+    matrix.copy_scaled(edit out[filled..][..count], @cells[@starts[index] + within..], factor)
     (index, within, filled) = (index + 1, 0, filled + count)
   }
 }

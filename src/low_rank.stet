@@ -1,13 +1,17 @@
 // Splits a large matrix into a product of two thin ones, in time that grows with their rank.
 //
-// It finds a block of strong directions from random mixes of the rows, subtracts them from the
-// matrix, and repeats. What's left is measured and not estimated, so bad luck can only raise the
-// rank.
+// It finds a block of strong directions in a sample of the rows, projects every row on them, and
+// repeats with the rows that have the most left. What's left is measured and not estimated, so bad
+// luck can only raise the rank.
 import math
 import parallel
 import random
+import ./eigen { Eigen }
 import ./matrix { Matrix }
+import ./noise
 import ./orthogonal
+import ./remainder { Remainder }
+import ./view { View }
 
 // Each of the errors is a sum of squares.
 pub data Goal {
@@ -16,116 +20,208 @@ pub data Goal {
   max_rank: Int,
 }
 
-// The matrix is `weights * basis`, apart from an error of `lost`. The basis has orthonormal rows.
-pub data Split { weights: Matrix, basis: Matrix, lost: F64 }
+// The matrix is `weights * basis'`, apart from an error of `lost`. The basis has orthonormal
+// columns. Those of the weights have `strengths` for lengths. They're orthogonal and the strongest
+// come first, except among the ones for noise, where that would gain next to nothing.
+pub data Split {
+  weights: Matrix,
+  basis: Matrix,
+  strengths: List<F64>,
+  lost: F64,
+  has_noise: Bool = false,
+}
 
-const min_block = 16
-const max_block = 64
+// Why there's no split: it would take more than the goal's rank, perhaps because of noise.
+pub type Stop = rank | noise
 
-// Returns none if it would take more than the goal's rank, or if the matrix is all zeros.
-pub fn split(take rest: Matrix, goal: Goal) -> Split? {
-  if rest.columns <= min(min_block, min(rest.rows, goal.max_rank)) {
-    return Split { basis: identity(rest.columns), weights: rest, lost: 0.0 }
+// A matrix with no more columns than this is decomposed whole.
+const max_narrow = 128
+
+pub fn split_matrix(take whole: Matrix, goal: Goal) -> Split fails Stop {
+  if whole.columns > max_narrow { return split(View.of(whole), goal) }
+  turned(whole, Matrix.identity(whole.columns), 0.0, goal)
+}
+
+// Once this share of what's allowed is left, it isn't worth another pass over the matrix.
+const settled_share = 0.02
+
+pub fn split(take of: View, goal: Goal) -> Split fails Stop {
+  if of.columns() <= max_narrow {
+    return turned(of.to_matrix(), Matrix.identity(of.columns()), 0.0, goal)
   }
 
-  // This may be more than the number of rows, since a block's weakest directions may be mostly
-  // rounding error, which a later block makes up for.
-  top_rank = min(rest.columns, goal.max_rank)
-  may_run_out = top_rank < min(rest.rows, rest.columns)
-  var basis = Matrix.zeros(0, rest.columns), blocks = List<Block>(), rng = random.new(1)
-  var lost = F64.infinity()
-  while basis.rows < top_rank {
-    room = min(top_rank - basis.rows, rest.rows)
-    count = min((basis.rows / 16 * 8).clamp(min_block, max_block), room)
-    directions = orthogonal.new_directions(basis, strong_rows(rest, count, edit rng))
-    if directions.rows == 0 { break }
+  (rows, columns) = (of.rows(), of.columns())
+  top_rank = min(columns, goal.max_rank)
+  may_run_out = top_rank < min(rows, columns)
+  var rest = Remainder(of), rng = random.new(1)
 
-    block = subtract_along(edit rest, directions)
-    basis = Matrix {
-      ..basis,
-      rows: basis.rows + directions.rows,
-      cells: basis.cells + directions.cells,
+  // In a small matrix, it's cheap to see first which rows matter.
+  if rows * columns <= 1 << 22 { rest.extend(Matrix.zeros(columns, 0), goal.negligible) }
+
+  while rest.rank() < top_rank and rest.lost > max(goal.negligible, settled_share * goal.allowed) {
+    sample = Sample.of(rest, min((rest.rank() / 32 * 16).clamp(64, 128), columns / 4), edit rng)
+    above_floor = noise.count_above_floor(sample.eigen.values, columns)
+    if above_floor == 0 and rest.lost.is_finite() {
+      excess = noise.excess_overlap(sample.columns, sample.dots)
+      if is_enough(rest, noise_band(rest) * (1.0 + max(excess, 0.0)), goal) { break }
+      if is_hopeless(rest, excess, goal) { fail :noise }
+
+      // Bits are better spent on every direction than on some, if most are needed or all are alike.
+      is_most_needed = rest.lost > goal.allowed * if rows >= 4 * columns { 1.0 } else { 2.0 }
+      if excess < 1.0 and top_rank == columns and is_most_needed { return completed(rest, goal) }
     }
 
-    lost = block.sum(job => job.lost)
-    gain = block.sum(job => job.gained) / F64(directions.rows)
-    blocks.push(block)
+    candidates = candidates_in(sample, above_floor, rest, goal, edit rng)
+    directions = orthogonal.new_directions(
+      [copy rest.basis],
+      candidates.corner(columns, min(candidates.columns, top_rank - rest.rank())),
+    )
 
-    // Each further direction would gain less than these did. Noise under the allowance stops here,
-    // since the bits for such directions would buy more as precision for the others.
-    if lost <= goal.negligible or gain * F64(basis.rows) <= (goal.allowed - lost) / 2.0 { break }
-    if may_run_out and lost - gain * F64(top_rank - basis.rows) > goal.allowed { break }
+    before = rest.lost
+    if directions.columns == 0 and before.is_finite() { break }
+    rest.extend(directions, goal.negligible)
+
+    // Each further direction would gain less than these did.
+    gain = (before - rest.lost) / F64(directions.columns)
+    if is_enough(rest, gain, goal) { break }
+    if may_run_out and rest.lost - gain * F64(top_rank - rest.rank()) > goal.allowed { break }
   }
 
-  if lost > goal.allowed { return none }
-  rows = rest.rows
-  rest = Matrix.zeros(0, 0)  // Its memory is needed for the weights.
-  Split { weights: side_by_side(blocks, rows, basis.rows), basis, lost }
+  turned(rest.weights, rest.basis, rest.lost, goal)
 }
 
-fn identity(size: Size) -> Matrix {
-  cells = List.filled_by(size * size, at => if at / size == at % size { 1.0 } else { 0.0 })
-  Matrix { rows: size, columns: size, cells }
+// Whether the bits for a direction with this gain would buy more as precision for the others.
+fn is_enough(rest: Remainder, gain: F64, goal: Goal) -> Bool {
+  gain * F64(rest.rank()) <= (goal.allowed - rest.lost) / 3.0
 }
 
-// The number is fixed so that the sums, and so the packed file, are the same on any machine.
-const summed_parts = 16
+// Some of a remainder's rows as columns, their dot products, and the eigenvalues of those.
+type Sample { columns: Matrix, dots: Matrix, eigen: Eigen }
 
-// Returns (A * probes)' * A, whose rows lean toward the strongest of A's right singular vectors.
-fn strong_rows(of: Matrix, count: Size, edit rng: random.Rng) -> Matrix {
-  probes = List.filled_by(of.columns * count, _ => rng.float() - 0.5)
-  job_rows = matrix.rows_per_job(of.columns)
-  cells = parallel.fold(
-    of.rows.ceil_div(job_rows),
-    summed_parts,
-    List.filled(count * of.columns, 0.0),
-    (edit sum, job) => {
-      part = of.cells.chunk_up_to(job, job_rows * of.columns)
-      rows = part.size / of.columns
-      var mixes = List.filled(rows * count, 0.0)
-      matrix.add_product(edit mixes, part, probes, count)
-      matrix.add_product(edit sum, matrix.transpose(mixes, rows, count), part, of.columns)
-    },
-    (edit sum, take more) => {
-      for i, edit x in sum { x += more[i] }
-    },
-  )
-
-  Matrix { rows: count, columns: of.columns, cells }
+fn Sample.of(rest: Remainder, count: Size, edit rng: random.Rng) -> Sample {
+  draw = rest.draw(count, edit rng)
+  columns = rest.drawn(draw.rows, draw.scales).transposed()
+  dots = columns.transposed_times(columns)
+  Sample { eigen: eigen.decompose(dots), dots, columns }
 }
 
-// What one job subtracted from its rows, and the sums of the squares of that and of what it left.
-type Job { weights: Matrix, gained: F64, lost: F64 }
-type Block = List<Job>
+// Returns the sample's strongest directions, as columns.
+fn candidates_in(
+  sample: Sample,
+  above_floor: Size?,
+  rest: Remainder,
+  goal: Goal,
+  edit rng: random.Rng,
+) -> Matrix {
+  values = sample.eigen.values
 
-fn subtract_along(edit rest: Matrix, directions: Matrix) -> Block {
-  (columns, count) = (rest.columns, directions.rows)
-  (across, opposite) = (directions.transposed(), directions.negated())
-  job_size = matrix.rows_per_job(columns) * columns
-  size = rest.cells.size
-  bounds = List.filled_by(size.ceil_div(job_size) + 1, job => min(job * job_size, size))
-  parallel.map_parts(edit rest.cells, bounds, (_, edit part) => {
-    var weights = Matrix.zeros(part.size / columns, count)
-    matrix.add_product(edit weights.cells, part, across.cells, count)
-    matrix.add_product(edit part, weights.cells, opposite.cells, columns)
-    Job { gained: math.dot(weights.cells, weights.cells), lost: math.dot(part, part), weights }
-  })
+  // Those that are too weak to find beside the strongest are left for the next sample.
+  var count = values.count(value => value > 1e-12 * values[0]), dropped = 0.0
+  while count > 0 and dropped + values[count - 1] <= 0.1 * goal.negligible {
+    count -= 1
+    dropped += values[count]
+  }
+
+  // A panel's worth of directions costs no more to project on than fewer do.
+  has_floor = above_floor is some(above) and (above > 0 or not rest.lost.is_finite())
+  if has_floor {
+    count = min(count, max(above_floor else 0, 1).round_up(matrix.panel_width))
+  }
+
+  if count == 0 { return Matrix.zeros(sample.columns.rows, 0) }
+
+  var mixes = sample.eigen.vectors.corner(values.size, count)
+  mixes.scale_columns(values[..count].map(value => 1.0 / value.sqrt()))
+  candidates = sample.columns.times(mixes)
+  is_blurred = has_floor and values[values.size / 2] * F64(values.size) > 0.05 * goal.allowed
+  if is_blurred { sharpened(candidates, rest, edit rng) } else { candidates }
 }
 
-fn side_by_side(blocks: [Block], rows: Size, rank: Size) -> Matrix {
-  job_size = blocks[0][0].weights.rows * rank
-  var cells = List.filled(rows * rank, 0.0)
-  cells.parallel_chunks(job_size, (first, edit part) => {
-    var column = 0
-    for block in blocks {
-      weights = block[first / job_size].weights
-      for i in 0..weights.rows {
-        part[i * rank + column..][..weights.columns].copy_from(weights.row(i))
-      }
+// Directions from a few noisy rows have those rows' noise in them. A step of power iteration over
+// many more rows averages it out.
+fn sharpened(directions: Matrix, rest: Remainder, edit rng: random.Rng) -> Matrix {
+  draw = rest.draw(1024, edit rng)
+  panels = matrix.Panels.of(directions)
+  parallel
+    .fold(
+      draw.rows.size.ceil_div(remainder.job_rows),
+      8,
+      Matrix.zeros(directions.columns, directions.rows),
+      (edit sum, job) => {
+        rows = rest.drawn(
+          draw.rows.chunk_up_to(job, remainder.job_rows),
+          draw.scales.chunk_up_to(job, remainder.job_rows),
+        )
 
-      column += weights.columns
-    }
-  })
+        sum.add(rows.times_panels(panels).transposed().times(rows))
+      },
+      (edit sum, take more) => sum.add(more),
+    )
+    .transposed()
+}
 
-  Matrix { rows, columns: rank, cells }
+// Whether what's left is noise, and far more than the goal's rank could take out.
+fn is_hopeless(rest: Remainder, excess_overlap: F64, goal: Goal) -> Bool {
+  (rows, columns) = (rest.of.rows(), rest.of.columns())
+  share = F64(goal.max_rank) / F64(min(rows, columns))
+  if share >= 1.0 or rest.lost <= goal.allowed or excess_overlap > min(0.8 / share, 1.6) {
+    return false
+  }
+
+  var rng = random.new(2)
+  even_sample = rest.pick(List.filled_by(64, _ => rng.below(rows)))
+  noise.left_after(share, even_sample) * F64(rows * columns) > 3.0 * goal.allowed
+}
+
+// Keeps all of the noise, in directions that are each nearly along one column. Those are quick to
+// find, and take few bits.
+fn completed(rest: Remainder, goal: Goal) -> Split fails Stop {
+  var strong = Matrix.zeros(rest.of.columns(), 0)
+  if rest.rank() > 0 {
+    found = orthogonal.spectrum(rest.weights, floor_of(goal))
+    count = found.strengths.count(strength => strength * strength > noise_band(rest))
+    strong = rest.basis.times_transposed(found.directions.corner(max(count, 1), rest.rank()))
+  }
+
+  mirrors = orthogonal.Mirrors.of(strong)
+  weights = mirrors.reflect_rows(rest.of.to_matrix())
+  Split {
+    basis: mirrors.reflect_rows(Matrix.identity(strong.rows)),
+    strengths: weights.column_squares().map(squares => max(squares.sqrt(), floor_of(goal))),
+    weights,
+    lost: 0.0,
+    has_noise: true,
+  }
+}
+
+// The most that any direction could gain, if what's left is noise.
+fn noise_band(rest: Remainder) -> F64 {
+  (rows, columns) = (F64(rest.of.rows()), F64(rest.of.columns()))
+  rest.lost * (1.0 / rows.sqrt() + 1.0 / columns.sqrt()).powi(2)
+}
+
+// A component that's weaker than this is as good as none.
+fn floor_of(goal: Goal) -> F64 { 0.1 * goal.negligible.sqrt() }
+
+// Turns the basis to the singular vectors of the weights, and drops the ones that don't matter.
+fn turned(weights: Matrix, basis: Matrix, already_lost: F64, goal: Goal) -> Split fails Stop {
+  if already_lost > goal.allowed or basis.columns == 0 { fail :rank }
+
+  found = orthogonal.spectrum(weights, floor_of(goal))
+  var rank = found.strengths.size, dropped = 0.0
+  while rank > 0 {
+    weakest = found.strengths[rank - 1].powi(2)
+    if rank <= goal.max_rank and (rank == 1 or dropped + weakest > goal.negligible) { break }
+    dropped += weakest
+    rank -= 1
+  }
+
+  if rank == 0 or already_lost + dropped > goal.allowed { fail :rank }
+  directions = found.directions.corner(rank, basis.columns)
+  Split {
+    weights: weights.times_transposed(directions),
+    basis: basis.times_transposed(directions),
+    strengths: found.strengths[..rank],
+    lost: already_lost + dropped,
+  }
 }

@@ -12,15 +12,23 @@ fn goal_for(of: Matrix, limit: F64, max_rank: Int) -> Goal {
 }
 
 fn error_of(found: Split, original: Matrix) -> F64 {
-  samples.relative_error(found.weights.times(found.basis).cells, original.cells)
+  samples.relative_error(found.weights.times_transposed(found.basis).cells, original.cells)
 }
 
 test "a matrix of low rank is split to nearly full precision, whatever its shape" {
-  (rows, columns, rank) = each((50, 5, 3), (3, 50, 3), (70, 90, 20), (1700, 20, 2), (30, 30, 30))
+  (rows, columns, rank) = each(
+    (50, 5, 3),
+    (3, 50, 3),
+    (70, 90, 20),
+    (1700, 20, 2),
+    (30, 30, 30),
+    (150, 140, 50),
+    (5, 300, 5),
+  )
   original = of_rank(rows, columns, rank)
-  found = split(original, goal_for(original, 1e-12, 1000)) else panic("there's room")
+  found = split_matrix(original, goal_for(original, 1e-12, 1000))
   expect error_of(found, original) <= 1e-12
-  expect found.basis.rows <= rank + min_block
+  expect found.basis.columns == rank
 }
 
 test "noise that's under the allowance is left out, and counted as lost" {
@@ -28,23 +36,47 @@ test "noise that's under the allowance is left out, and counted as lost" {
   noise = samples.noisy_matrix(150, 150, 3)
   for i, edit x in original.cells { x += 0.01 * noise.cells[i] }
 
-  found = split(original, goal_for(original, 0.01, 1000)) else panic("there's room")
-  expect found.basis.rows <= 2 * min_block
+  found = split_matrix(original, goal_for(original, 0.01, 1000))
+  expect found.basis.columns <= 32
   expect error_of(found, original).is_near((found.lost / squares(original)).sqrt(), 1e-12)
 }
 
 test "it gives up only if the rank that's allowed is too low" {
-  original = of_rank(80, 80, 40)
-  expect split(original, goal_for(original, 1e-6, 39)) is none
-  expect split(original, goal_for(original, 1e-6, 0)) is none
-  expect split(original, goal_for(original, 1e-6, 44)) is not none
+  size = each(80, 160)
+  original = of_rank(size, size, 40)
+  expect split_matrix(original, goal_for(original, 1e-6, 39)) fails :rank
+  expect split_matrix(original, goal_for(original, 1e-6, 0)) fails :rank
+  expect split_matrix(original, goal_for(original, 1e-6, 44)).basis.columns == 40
 }
 
 test "a wide matrix keeps components that are too weak for its first block to see" {
   var mixes = samples.noisy_matrix(12, 12, 1)
   for at, edit x in mixes.cells { x *= F64(0.1).powi(at % 12) }
 
-  original = mixes.times(samples.noisy_matrix(12, 100, 2))
-  found = split(original, goal_for(original, 1e-13, 1000)) else panic("there's room")
+  original = mixes.times(samples.noisy_matrix(12, each(100, 200), 2))
+  found = split_matrix(original, goal_for(original, 1e-13, 1000))
   expect error_of(found, original) <= 1e-13
+}
+
+fn with_noise(rows: Size, columns: Size, level: F64) -> Matrix {
+  var original = of_rank(rows, columns, 3)
+  noise = samples.noisy_matrix(rows, columns, 3)
+  for i, edit x in original.cells { x += level * F64(3).sqrt() * noise.cells[i] }
+  original
+}
+
+test "noise that's far over the allowance is kept whole, if the rank allows that" {
+  original = with_noise(160, 140, 1e-3)
+  found = split_matrix(original, goal_for(original, 1e-4, 140))
+  expect found.has_noise and error_of(found, original) <= 1e-14
+  expect found.strengths[2] > 100.0 * found.strengths[3]
+  expect split_matrix(original, goal_for(original, 1e-4, 70)) fails :noise
+}
+
+test "rows that a sample would miss are still found" {
+  var original = of_rank(400, 140, 2)
+  for i in [7, 211, 399] { original.cells[i * 140 + i / 3] += 1.0 }
+
+  found = split_matrix(original, goal_for(original, 1e-5, 140))
+  expect found.basis.columns == 5 and error_of(found, original) <= 1e-5
 }

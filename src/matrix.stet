@@ -7,6 +7,30 @@ pub fn Matrix.zeros(rows: Size, columns: Size) -> Matrix {
   Matrix { rows, columns, cells: List.filled(rows * columns, 0.0) }
 }
 
+pub fn Matrix.identity(size: Size) -> Matrix {
+  var square = Matrix.zeros(size, size)
+  for i in 0..size { square.cells[i * size + i] = 1.0 }
+  square
+}
+
+pub fn side_by_side(parts: [Matrix]) -> Matrix {
+  var whole = Matrix.zeros(parts[0].rows, parts.sum(part => part.columns))
+  columns = whole.columns
+  if columns == 0 { return whole }
+
+  whole.cells.parallel_chunks(65_536.round_up(columns), (first, edit job) => {
+    var at = 0
+    for i in first / columns..(first + job.size) / columns {
+      for part in parts {
+        job[at..][..part.columns].copy_from(part.row(i))
+        at += part.columns
+      }
+    }
+  })
+
+  whole
+}
+
 pub fn Matrix.row(self, index: Int) -> [F64] { @cells.chunk(index, @columns) }
 
 // Returns the same cells in the same order, as a matrix with this many rows.
@@ -21,6 +45,32 @@ pub fn Matrix.with_columns(take self, columns: Size) -> Matrix {
 pub fn Matrix.trace(self) -> F64 { List.filled_by(@rows, i => @row(i)[i]).sum() }
 
 pub fn Matrix.negated(self) -> Matrix { Matrix { ..self, cells: @cells.map(x => -x) } }
+
+pub simd fn Matrix.add(edit self, other: Matrix) { add_scaled(edit @cells, other.cells, 1.0) }
+
+pub simd fn Matrix.scale_rows(edit self, factors: [F64]) {
+  for i, factor in factors {
+    for edit x in @cells.chunk(i, @columns) { x *= factor }
+  }
+}
+
+pub simd fn Matrix.scale_columns(edit self, factors: [F64]) {
+  for i in 0..@rows {
+    edit row = @cells.chunk(i, @columns)[..factors.size]
+    for j in 0..factors.size { row[j] *= factors[j] }
+  }
+}
+
+// Returns the sum of the squares of each column.
+pub simd fn Matrix.column_squares(self) -> List<F64> {
+  var sums = List.filled(@columns, 0.0)
+  for i in 0..@rows {
+    row = @row(i)[..sums.size]
+    for j in 0..sums.size { sums[j] = row[j].mul_add(row[j], sums[j]) }
+  }
+
+  sums
+}
 
 pub fn Matrix.transposed(self) -> Matrix {
   Matrix { rows: @columns, columns: @rows, cells: transpose(@cells, @rows, @columns) }
@@ -48,7 +98,7 @@ pub fn Matrix.times_transposed(self, other: Matrix) -> Matrix {
   @times_panels(Panels.of_transposed(other))
 }
 
-fn Matrix.times_panels(self, other: Panels) -> Matrix {
+pub fn Matrix.times_panels(self, other: Panels) -> Matrix {
   require @columns == other.rows, other.columns > 0
 
   var cells = List.filled(@rows * other.columns, 0.0)
@@ -59,6 +109,23 @@ fn Matrix.times_panels(self, other: Panels) -> Matrix {
   })
 
   Matrix { rows: @rows, columns: other.columns, cells }
+}
+
+pub fn Matrix.add_product(edit self, left: Matrix, right: Matrix) {
+  require left.rows == @rows, left.columns == right.rows, right.columns == @columns > 0
+
+  panels = Panels.of(right)
+  @cells.parallel_chunks(
+    rows_per_job(max(left.columns, right.columns)) * right.columns,
+    (first, edit part) => {
+      rows = left.cells[first / right.columns * left.columns..]
+      add_product(edit part, rows[..part.size / right.columns * left.columns], panels)
+    },
+  )
+}
+
+pub fn add_product(edit out: [F64], left: [F64], right: Panels) {
+  multiply(edit out, left, right, Window { ..right.whole(), adds: true })
 }
 
 // The number is fixed so that the sums, and so the packed file, are the same on any machine.
@@ -145,7 +212,8 @@ type Lanes = [F64; panel_width]
 pub type Panels { pub readonly rows: Size, pub readonly columns: Size, lanes: List<Lanes> }
 
 // Some of the rows and columns of `Panels`. The first column has to be the first of a panel.
-pub data Window { top: Size, rows: Size, first_column: Size, columns: Size }
+// With `adds`, a product is added to what's there.
+pub data Window { top: Size, rows: Size, first_column: Size, columns: Size, adds: Bool = false }
 
 pub fn Panels.whole(self) -> Window {
   Window { top: 0, rows: @rows, first_column: 0, columns: @columns }
@@ -200,8 +268,7 @@ simd fn copy_columns(edit panel: [Lanes], from: Matrix, first: Int) {
   for k in 0..panel.size { panel[k] = load(from.cells, k * from.columns + first, width) }
 }
 
-// Sets `out` to left * right, within a window of `right`. If that doesn't start at the top, it goes
-// on from the sums that are in `out`.
+// Puts left * right in `out`, within a window of `right`.
 //
 // Each cell takes its terms strictly in order, by fused multiply-adds. So it comes out the same to
 // the last bit whatever rows and columns are computed beside it, and on every processor. That's why
@@ -220,7 +287,7 @@ pub simd fn multiply(edit out: [F64], left: [F64], right: Panels, window: Window
         // Past the last row, a tile repeats that row, and then doesn't store it.
         last = min(tile_rows, rows - row) - 1
         var sums = [[0.0; panel_width]; tile_rows]
-        if window.top + start > 0 {
+        if window.adds or start > 0 {
           for i in 0..tile_rows {
             sums[i] = load(out, (row + min(i, last)) * columns + column, width)
           }
@@ -293,10 +360,60 @@ inline fn store(edit cells: [F64], at: Int, width: Int, lanes: Lanes) {
   }
 }
 
-// Adds left * right to out. `right` and `out` have this many columns.
-pub fn add_product(edit out: [F64], left: [F64], right: [F64], columns: Size) {
-  panels = Panels.of(Matrix { rows: right.size / columns, columns, cells: right })
-  var product = List.filled(out.size, 0.0)
-  multiply(edit product, left, panels, panels.whole())
-  for i, edit x in out { x += product[i] }
+// Returns the dot product, with its terms added in 32 lanes.
+pub inline fn dot(a: [F64], b: [F64]) -> F64 {
+  require a.size == b.size
+
+  var lanes = [0.0; 32], at = 0
+  while at + 32 <= a.size {
+    for j in 0..32 { lanes[j] = a[at + j].mul_add(b[at + j], lanes[j]) }
+    at += 32
+  }
+
+  var eight = [0.0; 8]
+  for j in 0..8 {
+    eight[j] = (lanes[j] + lanes[j + 8]) + (lanes[j + 16] + lanes[j + 24])
+  }
+
+  while at + 8 <= a.size {
+    for j in 0..8 { eight[j] = a[at + j].mul_add(b[at + j], eight[j]) }
+    at += 8
+  }
+
+  var four = [0.0; 4]
+  for j in 0..4 { four[j] = eight[j] + eight[j + 4] }
+  var sum = (four[0] + four[2]) + (four[1] + four[3])
+  while at < a.size {
+    sum = a[at].mul_add(b[at], sum)
+    at += 1
+  }
+
+  sum
+}
+
+pub simd fn squares(values: [F64]) -> F64 { dot(values, values) }
+
+pub inline fn add_scaled(edit to: [F64], from: [F64], factor: F64) {
+  require to.size == from.size
+
+  for j in 0..to.size { to[j] = factor.mul_add(from[j], to[j]) }
+}
+
+// Fills `to` from the start of `from`. It's made for short runs, where a plain loop is slow to
+// start.
+pub inline fn copy_scaled(edit to: [F64], from: [F64], factor: F64) {
+  require to.size <= from.size
+
+  var at = 0
+  while at + 8 <= to.size {
+    var lanes = [0.0; 8]
+    for j in 0..8 { lanes[j] = from[at + j] * factor }
+    for j in 0..8 { to[at + j] = lanes[j] }
+    at += 8
+  }
+
+  while at < to.size {
+    to[at] = from[at] * factor
+    at += 1
+  }
 }

@@ -30,7 +30,12 @@ test "the dot products of columns are the plain version's, but for rounding" {
 
 test "a product is added to what's there" {
   var out = [10.0, 20.0]
-  add_product(edit out, [1.0, 2.0], [3.0, 4.0, 5.0, 6.0], 2)
+  add_product(edit out, [1.0, 2.0], Panels.of(Matrix {
+    rows: 2,
+    columns: 2,
+    cells: [3.0, 4.0, 5.0, 6.0],
+  }))
+
   expect out == [23.0, 36.0]
 }
 

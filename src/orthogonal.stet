@@ -42,23 +42,98 @@ simd fn remove_component(edit vector: [F64], unit: [F64]) -> F64 {
 // A vector this short may have lost bits to underflow in the sum of its squares.
 const too_short = 1e-140
 
-// Returns orthonormal rows for what the candidates add to the span of the basis's orthonormal rows.
-pub fn new_directions(basis: Matrix, take candidates: Matrix) -> Matrix {
-  require basis.columns == candidates.columns
+// Returns orthonormal columns for what the candidates add to the span of the blocks' orthonormal
+// columns.
+pub fn new_directions(blocks: [Matrix], take candidates: Matrix) -> Matrix {
+  // A column that loses half of its length is left with rounding errors that point along the
+  // others, so it takes a second round. One that loses half in that too was nothing else.
+  for least_share in [1e-13, 0.25] {
+    if candidates.columns == 0 { break }
 
-  // One round leaves rounding errors that point along the basis. A row that loses half of its
-  // length in the second was nothing else.
-  for floor in [too_short, 0.5] {
-    if basis.rows > 0 {
-      overlap = basis.times(candidates.transposed()).transposed().negated()
-      matrix.add_product(edit candidates.cells, overlap.cells, basis.cells, basis.columns)
+    before = candidates.column_squares()
+    for block in blocks {
+      if block.columns > 0 {
+        candidates.add_product(block, block.transposed_times(candidates).negated())
+      }
     }
 
-    _ = orthonormalize(edit candidates, floor)
+    dots = candidates.transposed_times(candidates)
+    floors = List.filled_by(dots.rows, j => {
+      least_share * if least_share < 0.25 { dots.row(j)[j] } else { before[j] }
+    })
+
+    (mixes, squares) = orthonormal_mixes(dots, floors)
+    if mixes.rows == 0 { return Matrix.zeros(candidates.rows, 0) }
+    candidates = candidates.times_transposed(mixes)
+    if List.filled_by(before.size, j => squares[j] / before[j]).all(share => share >= 0.25) {
+      break
+    }
   }
 
-  kept = candidates.cells.chunks(basis.columns).filter(row => row.any(x => x != 0.0))
-  Matrix { rows: kept.size, columns: basis.columns, cells: kept.flat_map(row => copy row) }
+  candidates
+}
+
+// Gram-Schmidt, from the vectors' dot products alone. Returns a row of mixes for each vector that
+// has more than its floor left, and the squares that each has left.
+simd fn orthonormal_mixes(dots: Matrix, floors: [F64]) -> (Matrix, List<F64>) {
+  size = dots.rows
+  var mixes = List<F64>(), overlaps = List<F64>(), left = List<F64>()
+  for j in 0..size {
+    var mix = List.filled(size, 0.0), overlap = copy dots.row(j)
+    mix[j] = 1.0
+    for k in 0..mixes.size / size {
+      amount = -overlaps[k * size + j]
+      matrix.add_scaled(edit mix, mixes.chunk(k, size), amount)
+      matrix.add_scaled(edit overlap, overlaps.chunk(k, size), amount)
+    }
+
+    left.push(overlap[j])
+    if overlap[j] > max(floors[j], too_short * too_short) {
+      scale = 1.0 / overlap[j].sqrt()
+      mixes.append(mix.map(x => x * scale))
+      overlaps.append(overlap.map(x => x * scale))
+    }
+  }
+
+  (Matrix { rows: mixes.size / size, columns: size, cells: mixes }, left)
+}
+
+// Reflections that take some orthonormal directions to the first axes, and move the other axes as
+// little as they can. Mirror k has zeros before its cell k.
+pub type Mirrors { mirrors: Matrix }
+
+pub fn Mirrors.of(directions: Matrix) -> Mirrors {
+  var mirrors = directions.transposed()
+  size = mirrors.columns
+  for k in 0..mirrors.rows {
+    mirrors.cells.edit_split((k + 1) * size, (earlier, later) => {
+      edit mirror = earlier[k * size..]
+      mirror[..k].fill(0.0)
+      _ = eigen.make_mirror(edit mirror[k..])
+      reflect(edit later, mirror, size)
+    })
+  }
+
+  Mirrors { mirrors }
+}
+
+pub fn Mirrors.reflect_rows(self, take rows: Matrix) -> Matrix {
+  size = @mirrors.columns
+  rows.cells.parallel_chunks(32_768.round_up(size), (_, edit part) => {
+    reflect(edit part, @mirrors.cells, size)
+  })
+
+  rows
+}
+
+// Both the rows and the mirrors have this size.
+simd fn reflect(edit rows: [F64], mirrors: [F64], size: Size) {
+  for i in 0..rows.size / size {
+    edit row = rows.chunk(i, size)
+    for mirror in mirrors.chunks(size) {
+      matrix.add_scaled(edit row, mirror, -matrix.dot(row, mirror))
+    }
+  }
 }
 
 // Singular values, largest first, and a row of `directions` with the right singular vector of each.

@@ -12,13 +12,13 @@ fn is_orthonormal(rows: Matrix) -> Bool {
 }
 
 fn random_basis(rows: Size, columns: Size, seed: Int) -> Matrix {
-  new_directions(Matrix.zeros(0, columns), samples.noisy_matrix(rows, columns, seed))
+  new_directions([], samples.noisy_matrix(rows, columns, seed).transposed()).transposed()
 }
 
 test "new directions are orthogonal to the basis, and there are no more than there's room for" {
   basis = random_basis(5, 9, 1)
   count = each(1, 4, 7)
-  added = new_directions(basis, samples.noisy_matrix(count, 9, 2))
+  added = new_directions([basis.transposed()], samples.noisy_matrix(9, count, 2)).transposed()
   expect added.rows == min(count, 4)
   expect is_orthonormal(Matrix {
     rows: 5 + added.rows,
@@ -29,7 +29,16 @@ test "new directions are orthogonal to the basis, and there are no more than the
 
 test "zeros and repeats add no direction" {
   candidates = Matrix { rows: 3, columns: 2, cells: [0.0, 0.0, 0.0, 2.0, 0.0, -5.0] }
-  expect new_directions(Matrix.zeros(0, 2), candidates).cells == [0.0, 1.0]
+  expect new_directions([], candidates.transposed()).cells == [0.0, 1.0]
+}
+
+test "mirrors take some directions to the first axes" {
+  directions = random_basis(each(0, 1, 4), 9, 1)
+  mirrors = Mirrors.of(directions.transposed())
+  expect is_orthonormal(mirrors.reflect_rows(Matrix.identity(9)))
+  for at, x in mirrors.reflect_rows(directions).cells {
+    expect x.abs().is_near(if at / 9 == at % 9 { 1.0 } else { 0.0 }, 1e-14)
+  }
 }
 
 test "a spectrum worked by hand" {

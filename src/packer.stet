@@ -3,8 +3,8 @@ import parallel
 import ./accuracy { Accuracy, Limit, Norm }
 import ./archive { Body, Method }
 import ./budget { Plan }
-import ./factoring { Effort }
-import ./layout
+import ./factoring { Effort, Job, Middle }
+import ./layout { Exponent }
 import ./orders
 import ./plain
 import ./selection
@@ -118,17 +118,77 @@ fn plan_train(original: Sweep, norm: Norm, limit: Limit) -> Plan? {
   scale = accuracy.scale_for(norm.largest)
   factor = F64(1).ldexp(scale)
   allowance = norm.squares_at(scale) * limit * limit
-  var best: Plan? = none, effort = Effort { free_rank, max_numbers: original.values.size }
-  for order in orders.propose(original.values, lengths, factor, limit) {
-    values = selection.transposed(original.values, lengths, order, factor)
-    factors = factoring.factor(values, order.map(k => lengths[k]), allowance, effort) else continue
-    plan = budget.plan(factors, order.map(k => varying[k]), -scale, allowance) else continue
-    if best is some(earlier) and earlier.size <= plan.size { continue }
-    best = plan
+  effort = Effort { free_rank, max_numbers: original.values.size }
+  var job = Job { values: original.values, lengths, factor, allowance, effort }
+  var waiting = orders.propose(original.values, lengths, factor, limit)
+  while not waiting.is_empty() {
+    order = waiting.remove(0)
+    cut = factoring.cut_of(order, lengths)
+    middle = job.split_at(cut) catch stop {
+      // Noise is the same in any order, so only one whose ranks are lower by its shape could do
+      // better.
+      waiting.retain(other => {
+        other_cut = factoring.cut_of(other, lengths)
+        if stop is :noise {
+          entries_in(other_cut, lengths) < entries_in(cut, lengths)
+        } else {
+          other_cut != cut
+        }
+      })
 
-    max_numbers = min(effort.max_numbers, 3 * factors.number_count)
-    effort = Effort { free_rank: rival_free_rank, max_numbers }
+      continue
+    }
+
+    (first, number_count) = plan_order(job, middle, order, varying, -scale) else continue
+    if middle.has_noise() { return first }
+
+    job.effort = Effort {
+      free_rank: rival_free_rank,
+      max_numbers: min(effort.max_numbers, 3 * number_count),
+    }
+
+    rivals = parallel.map(
+      waiting.group_by(other => factoring.cut_of(other, lengths)).entry_list(),
+      group => {
+        if group.key == cut {
+          return plan_orders(job, middle, group.value, varying, -scale)
+        }
+
+        own = job.split_at(group.key) catch _ { return [] }
+        plan_orders(job, own, group.value, varying, -scale)
+      },
+    )
+
+    return ([first] + rivals.flatten()).min_by(plan => plan.size)
   }
 
-  best
+  none
+}
+
+fn entries_in(cut: [Int], lengths: [Int]) -> Int { selection.product(cut.map(k => lengths[k])) }
+
+fn plan_orders(
+  job: Job,
+  middle: Middle,
+  some_orders: [List<Int>],
+  varying: [Int],
+  exponent: Exponent,
+) -> List<Plan> {
+  parallel
+    .map(some_orders, order => plan_order(job, middle, order, varying, exponent))
+    .filter_map(found => found?.0)
+}
+
+// Returns the plan, and how many numbers its factors have. `varying` has the table's own number for
+// each of the job's axes.
+fn plan_order(
+  job: Job,
+  middle: Middle,
+  order: [Int],
+  varying: [Int],
+  exponent: Exponent,
+) -> (Plan, Int)? {
+  factors = job.factor_halves(middle, order) catch _ { return none }
+  number_count = factors.number_count
+  (try budget.plan(factors, order.map(k => varying[k]), exponent, job.allowance), number_count)
 }

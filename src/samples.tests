@@ -1,6 +1,7 @@
 // Tables that several modules' tests use.
 import random
 import ./axes
+import ./factoring { Effort, Factors, Job }
 import ./matrix { Matrix }
 import ./selection
 import ./sweep { Sweep }
@@ -27,6 +28,15 @@ pub fn noise(lengths: [Int], seed: Int) -> Sweep {
 pub fn noisy_matrix(rows: Size, columns: Size, seed: Int) -> Matrix {
   var rng = random.new(seed)
   Matrix { rows, columns, cells: List.filled_by(rows * columns, _ => rng.normal()) }
+}
+
+// Factors the table in its own order.
+pub fn factors(original: Sweep, allowance: F64, effort: Effort) -> Factors? {
+  lengths = original.axes.lengths()
+  order = List.filled_by(lengths.size, k => k)
+  job = Job { values: original.values, lengths, factor: 1.0, allowance, effort }
+  middle = job.split_at(factoring.cut_of(order, lengths)) catch _ { return none }
+  job.factor_halves(middle, order) catch _ { return none }
 }
 
 // The relative error in the obvious way, for values whose squares are ordinary floats.
