@@ -1,6 +1,7 @@
 // Measures how far one table is from another, for values of any size from 5e-324 to 1.8e308.
 import math
 import parallel
+import ./matrix
 import ./selection
 
 // The relative error that a user allows. At 1, a table of zeros would do.
@@ -26,23 +27,7 @@ pub fn Norm.of(values: [F64]) -> Norm {
 }
 
 // A block that has a NaN counts as infinite, so that it can't pass for a small error.
-simd fn norm_of_block(values: [F64]) -> Norm { scaled_norm(values, largest_of(values)) }
-
-inline fn largest_of(values: [F64]) -> F64 {
-  var lanes = [0.0; 32], at = 0, largest = 0.0
-  while at + 32 <= values.size {
-    for j in 0..32 { lanes[j] = larger(values[at + j].abs(), lanes[j]) }
-    at += 32
-  }
-
-  for lane in lanes { largest = larger(lane, largest) }
-  for value in values[at..] { largest = larger(value.abs(), largest) }
-  largest
-}
-
-inline fn larger(value: F64, largest: F64) -> F64 {
-  if value > largest { value } else { largest }
-}
+simd fn norm_of_block(values: [F64]) -> Norm { scaled_norm(values, matrix.largest(values)) }
 
 inline fn scaled_norm(values: [F64], largest: F64) -> Norm {
   factor = F64(1).ldexp(scale_for(largest))

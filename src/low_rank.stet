@@ -6,6 +6,7 @@
 import math
 import parallel
 import random
+import ./coarse { Coarse }
 import ./eigen { Eigen }
 import ./matrix { Matrix }
 import ./noise
@@ -45,6 +46,9 @@ pub fn split_matrix(take whole: Matrix, goal: Goal) -> Split fails Stop {
 // Once this share of what's allowed is left, it isn't worth another pass over the matrix.
 const settled_share = 0.02
 
+// Until the rank is this high, what stands out above a floor is taken by itself.
+const max_spikes = 48
+
 pub fn split(take of: View, goal: Goal) -> Split fails Stop {
   if of.columns() <= max_narrow {
     return turned(of.to_matrix(), Matrix.identity(of.columns()), 0.0, goal)
@@ -63,7 +67,7 @@ pub fn split(take of: View, goal: Goal) -> Split fails Stop {
     above_floor = noise.count_above_floor(sample.eigen.values, columns)
     if above_floor == 0 and rest.lost.is_finite() {
       excess = noise.excess_overlap(sample.columns, sample.dots)
-      if is_enough(rest, noise_band(rest) * (1.0 + max(excess, 0.0)), goal) { break }
+      if is_enough(rest, noise_band(rest.of, rest.lost) * (1.0 + max(excess, 0.0)), goal) { break }
       if is_hopeless(rest, excess, goal) { fail :noise }
 
       // Bits are better spent on every direction than on some, if most are needed or all are alike.
@@ -71,9 +75,14 @@ pub fn split(take of: View, goal: Goal) -> Split fails Stop {
       if excess < 1.0 and top_rank == columns and is_most_needed { return completed(rest, goal) }
     }
 
+    is_flat = above_floor == 0 or (above_floor is not none and rest.rank() >= max_spikes)
+    if is_flat and rest.lost <= 16.0 * goal.allowed {
+      return finished_coarsely(rest, goal, edit rng)
+    }
+
     candidates = candidates_in(sample, above_floor, rest, goal, edit rng)
     directions = orthogonal.new_directions(
-      [copy rest.basis],
+      [rest.basis],
       candidates.corner(columns, min(candidates.columns, top_rank - rest.rank())),
     )
 
@@ -123,9 +132,8 @@ fn candidates_in(
   }
 
   // A panel's worth of directions costs no more to project on than fewer do.
-  has_floor = above_floor is some(above) and (above > 0 or not rest.lost.is_finite())
-  if has_floor {
-    count = min(count, max(above_floor else 0, 1).round_up(matrix.panel_width))
+  if above_floor is some(above) and rest.rank() < max_spikes and (above > 0 or rest.rank() == 0) {
+    count = min(count, max(above, 1).round_up(matrix.panel_width))
   }
 
   if count == 0 { return Matrix.zeros(sample.columns.rows, 0) }
@@ -133,7 +141,8 @@ fn candidates_in(
   var mixes = sample.eigen.vectors.corner(values.size, count)
   mixes.scale_columns(values[..count].map(value => 1.0 / value.sqrt()))
   candidates = sample.columns.times(mixes)
-  is_blurred = has_floor and values[values.size / 2] * F64(values.size) > 0.05 * goal.allowed
+  is_blurred =
+    above_floor is not none and values[values.size / 2] * F64(values.size) > 0.05 * goal.allowed
   if is_blurred { sharpened(candidates, rest, edit rng) } else { candidates }
 }
 
@@ -179,7 +188,7 @@ fn completed(rest: Remainder, goal: Goal) -> Split fails Stop {
   var strong = Matrix.zeros(rest.of.columns(), 0)
   if rest.rank() > 0 {
     found = orthogonal.spectrum(rest.weights, floor_of(goal))
-    count = found.strengths.count(strength => strength * strength > noise_band(rest))
+    count = found.strengths.count(strength => strength * strength > noise_band(rest.of, rest.lost))
     strong = rest.basis.times_transposed(found.directions.corner(max(count, 1), rest.rank()))
   }
 
@@ -194,10 +203,124 @@ fn completed(rest: Remainder, goal: Goal) -> Split fails Stop {
   }
 }
 
-// The most that any direction could gain, if what's left is noise.
-fn noise_band(rest: Remainder) -> F64 {
-  (rows, columns) = (F64(rest.of.rows()), F64(rest.of.columns()))
-  rest.lost * (1.0 / rows.sqrt() + 1.0 / columns.sqrt()).powi(2)
+// The most that any direction could gain, if what's left is noise with this sum of squares. With a
+// side of -1, it's the least.
+fn noise_band(of: View, lost: F64, side: F64 = 1.0) -> F64 {
+  lost * (1.0 / F64(of.rows()).sqrt() + side / F64(of.columns()).sqrt()).powi(2)
+}
+
+// Some directions, their weights, and the sum of the squares of each one's weights.
+type Block { basis: Matrix, weights: Matrix, gains: List<F64> }
+
+fn bases_of(first: Matrix, blocks: [Block]) -> List<read Matrix> {
+  List.filled_by(1 + blocks.size, k => if k == 0 { first } else { blocks[k - 1].basis })
+}
+
+fn weights_of(first: Matrix, blocks: [Block]) -> List<read Matrix> {
+  List.filled_by(1 + blocks.size, k => if k == 0 { first } else { blocks[k - 1].weights })
+}
+
+// A direction is worth its bits if its gain times the rank is more than this times what's left over
+// for rounding. Noise gets two bits a cell at most, so it needs far less left over.
+const strong_leeway = 0.7
+const noise_leeway = 2.5
+
+// Takes the strongest directions out of a remainder whose spectrum is nearly flat. There a sample
+// says little, and only power iteration on the whole of it finds good ones.
+fn finished_coarsely(rest: Remainder, goal: Goal, edit rng: random.Rng) -> Split fails Stop {
+  (blocks, strong_count) = coarse_blocks(rest, goal, edit rng)
+  var lost = max(rest.lost - blocks.sum(block => math.sum(block.gains)), 0.0)
+
+  // The first block of noise may still have something that belongs with the strong directions.
+  turning = blocks.first_items(strong_count + 1)
+  first = turned(
+    matrix.side_by_side(weights_of(rest.weights, turning)),
+    matrix.side_by_side(bases_of(rest.basis, turning)),
+    lost,
+    goal,
+  )
+
+  if strong_count == blocks.size { return first }
+
+  later = blocks[turning.size..]
+  var gains =
+    first.strengths.map(strength => strength * strength) + later.flat_map(block => block.gains)
+  lost = first.lost
+  while gains.size > 1
+      and gains[gains.size - 1] * F64(gains.size)
+        < noise_leeway * (goal.allowed - lost - gains[gains.size - 1]) {
+    lost += gains.pop() else panic("there's a gain")
+  }
+
+  Split {
+    weights: matrix.first_columns(weights_of(first.weights, later), gains.size),
+    basis: matrix.first_columns(bases_of(first.basis, later), gains.size),
+    strengths: gains.map(gain => max(gain.sqrt(), floor_of(goal))),
+    lost,
+    has_noise: gains[gains.size - 1] <= 2.5 * noise_band(rest.of, rest.lost)
+      and rest.lost > goal.allowed,
+  }
+}
+
+// Returns the blocks, and how many of the first ones stand out above the noise.
+fn coarse_blocks(rest: Remainder, goal: Goal, edit rng: random.Rng) -> (List<Block>, Size)
+    fails Stop {
+  top_rank = min(min(rest.of.rows(), rest.of.columns()), goal.max_rank)
+  bytes = Coarse.of(rest)
+  var starts = rest.draw(top_rank - rest.rank(), edit rng).rows
+  rng.shuffle(edit starts)
+
+  lowest = noise_band(rest.of, rest.lost, -1.0)
+  var blocks = List<Block>(), strong_count: Size = 0, count = 64
+  var rank: Int = rest.rank(), lost = rest.lost, gain = 0.9 * noise_band(rest.of, lost)
+  while count > 0 and not starts.is_empty() {
+    start = bytes.as_columns(starts.split_off(max(starts.size - count, 0)))
+    bases = bases_of(rest.basis, blocks)
+    candidates = iterated(bytes, start, bases[1..=strong_count], lowest, 0.9 * gain)
+    basis = orthogonal.new_directions(bases, candidates)
+    if basis.columns == 0 { break }
+
+    weights = bytes.times(basis)
+    gains = weights.column_squares()
+    is_noise =
+      strong_count < blocks.size or gains.all(each => each <= 2.5 * noise_band(rest.of, lost))
+    (rank, lost) = (rank + gains.size, max(lost - math.sum(gains), 0.0))
+    if not is_noise { strong_count += 1 }
+
+    // Each further direction would gain less than the later half of these did.
+    gain = math.sum(gains[gains.size / 2..]) / F64(gains.size - gains.size / 2)
+    blocks.push(Block { basis, weights, gains })
+    if top_rank == goal.max_rank and lost - gain * F64(top_rank - rank) > goal.allowed {
+      fail if is_noise { :noise } else { :rank }
+    }
+
+    leeway = if is_noise { noise_leeway } else { strong_leeway }
+    needed = (F64(rank) / leeway + (lost - goal.allowed) / gain) / (1.0 - 1.0 / noise_leeway)
+    count = needed.to_int_clamped(0, 128).round_up(32)
+  }
+
+  (blocks, strong_count)
+}
+
+// Two steps of power iteration, shifted as Chebyshev's are, to damp the directions whose gains are
+// from `low` to `high`. They keep clear of the `strong` ones, which would swamp the others.
+fn iterated(
+  bytes: Coarse,
+  take vectors: Matrix,
+  strong: [read Matrix],
+  low: F64,
+  high: F64,
+) -> Matrix {
+  for place in [0.19, 0.65] {
+    if not strong.is_empty() { vectors = orthogonal.new_directions(strong, vectors) }
+    if vectors.columns == 0 { break }
+
+    var next = bytes.transposed_times(bytes.times(vectors))
+    next.add(vectors, -(low + place * (high - low)))
+    vectors = next
+  }
+
+  vectors
 }
 
 // A component that's weaker than this is as good as none.

@@ -73,6 +73,20 @@ test "noise that's far over the allowance is kept whole, if the rank allows that
   expect split_matrix(original, goal_for(original, 1e-4, 70)) fails :noise
 }
 
+test "noise that's just over the allowance is partly taken out, in nearly the best directions" {
+  original = with_noise(170, 150, 1.2e-3)
+  goal = goal_for(original, 1e-3, 150)
+  found = split_matrix(original, goal)
+  expect found.has_noise and found.lost < goal.allowed and found.basis.columns < 50
+  expect (error_of(found, original).powi(2) * squares(original)).is_near(
+    found.lost,
+    0.01 * found.lost,
+  )
+
+  best = orthogonal.spectrum(original, 1e-4).strengths[found.basis.columns..]
+  expect found.lost <= 1.1 * math.dot(best, best)
+}
+
 test "rows that a sample would miss are still found" {
   var original = of_rank(400, 140, 2)
   for i in [7, 211, 399] { original.cells[i * 140 + i / 3] += 1.0 }

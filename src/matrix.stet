@@ -13,17 +13,22 @@ pub fn Matrix.identity(size: Size) -> Matrix {
   square
 }
 
-pub fn side_by_side(parts: [Matrix]) -> Matrix {
-  var whole = Matrix.zeros(parts[0].rows, parts.sum(part => part.columns))
-  columns = whole.columns
+pub fn side_by_side(parts: [read Matrix]) -> Matrix {
+  first_columns(parts, parts.sum(part => part.columns))
+}
+
+// Returns this many columns of the parts, side by side.
+pub fn first_columns(parts: [read Matrix], columns: Size) -> Matrix {
+  var whole = Matrix.zeros(parts[0].rows, columns)
   if columns == 0 { return whole }
 
   whole.cells.parallel_chunks(65_536.round_up(columns), (first, edit job) => {
-    var at = 0
-    for i in first / columns..(first + job.size) / columns {
+    for i in 0..job.size / columns {
+      var at = 0
       for part in parts {
-        job[at..][..part.columns].copy_from(part.row(i))
-        at += part.columns
+        cells = part.row(first / columns + i).first_items(columns - at)
+        job[i * columns + at..][..cells.size].copy_from(cells)
+        at += cells.size
       }
     }
   })
@@ -46,7 +51,9 @@ pub fn Matrix.trace(self) -> F64 { List.filled_by(@rows, i => @row(i)[i]).sum() 
 
 pub fn Matrix.negated(self) -> Matrix { Matrix { ..self, cells: @cells.map(x => -x) } }
 
-pub simd fn Matrix.add(edit self, other: Matrix) { add_scaled(edit @cells, other.cells, 1.0) }
+pub simd fn Matrix.add(edit self, other: Matrix, factor: F64 = 1.0) {
+  add_scaled(edit @cells, other.cells, factor)
+}
 
 pub simd fn Matrix.scale_rows(edit self, factors: [F64]) {
   for i, factor in factors {
@@ -389,6 +396,23 @@ pub inline fn dot(a: [F64], b: [F64]) -> F64 {
   }
 
   sum
+}
+
+// Returns the largest size of the values, leaving out any NaN.
+pub inline fn largest(values: [F64]) -> F64 {
+  var lanes = [0.0; 32], at = 0, found = 0.0
+  while at + 32 <= values.size {
+    for j in 0..32 { lanes[j] = larger(values[at + j].abs(), lanes[j]) }
+    at += 32
+  }
+
+  for lane in lanes { found = larger(lane, found) }
+  for value in values[at..] { found = larger(value.abs(), found) }
+  found
+}
+
+inline fn larger(value: F64, other: F64) -> F64 {
+  if value > other { value } else { other }
 }
 
 pub simd fn squares(values: [F64]) -> F64 { dot(values, values) }

@@ -44,7 +44,7 @@ const too_short = 1e-140
 
 // Returns orthonormal columns for what the candidates add to the span of the blocks' orthonormal
 // columns.
-pub fn new_directions(blocks: [Matrix], take candidates: Matrix) -> Matrix {
+pub fn new_directions(blocks: [read Matrix], take candidates: Matrix) -> Matrix {
   // A column that loses half of its length is left with rounding errors that point along the
   // others, so it takes a second round. One that loses half in that too was nothing else.
   for least_share in [1e-13, 0.25] {
