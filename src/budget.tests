@@ -1,25 +1,16 @@
+import math
 import ./archive
 import ./matrix { Matrix }
 import ./samples
 import ./selection
-
-fn width_of(fiber: [F64]) -> Int { choose_width(fiber, 1.0, 1.0).0 }
-
-test "a fiber gets the width that pays for itself" {
-  expect width_of([0.3, -0.2]) == 0
-  expect width_of([0.6, -0.9]) == 1
-  expect width_of([7.9, -3.0]) == 4
-  expect width_of([8.01, -3.0]) == 4  // Clipping the peak costs less than another bit.
-  expect width_of([9.0, -3.0]) == 5
-  expect width_of([1e30]) == fields.max_width
-}
 
 fn with_strengths(length: Size, strengths: [F64]) -> Core {
   Core { length, cells: Matrix.zeros(0, 0), strengths }
 }
 
 test "trimming stays within its allowance, keeps one component, and prefers the costly ones" {
-  cores = [with_strengths(2, [9.0, 2.0]), with_strengths(2, [9.0, 2.0]), with_strengths(50, [1.0])]
+  owned = [with_strengths(2, [9.0, 2.0]), with_strengths(2, [9.0, 2.0]), with_strengths(50, [1.0])]
+  cores: List<read Core> = owned.map(core => core)
   expect trim(cores, 3.9) == ([1, 2, 2, 1], 0.0)
   expect trim(cores, 4.0) == ([1, 2, 1, 1], 4.0)
   expect trim(cores, 1000.0) == ([1, 1, 1, 1], 8.0)
@@ -44,9 +35,10 @@ test "a plan's real size is as predicted, and its real error is close to the all
   effort = factoring.Effort { free_rank: 100, max_numbers: 0 }
   factors = samples.factors(samples.of_values(lengths, values), allowance, effort)
     else panic("there's room")
-  found = plan(factors, [0, 1, 2, 3], 0, allowance) else panic("it can be met")
+  budget = Budget(factors, [0, 1, 2, 3], 0)
+  found = budget.plan(allowance) else panic("it can be met")
 
-  bytes = found.encode(found.unit)
+  bytes = budget.encode(found)
   stored = train.decode(bytes, lengths) else panic("it's well formed")
   error = samples.relative_error(
     archive.Body.train(stored).values(lengths, selection.whole(lengths)),

@@ -58,7 +58,7 @@ pub fn cut_of(order: [Int], lengths: [Int]) -> List<Int> {
 
 // The table in two halves, which serve for every order that has this cut. Only this step reads the
 // table. Each half has a row for each of its entries, and columns whose lengths are `strengths`.
-pub type Middle { across: List<Int>, halves: Split }
+pub type Middle { pub readonly across: List<Int>, halves: Split }
 
 pub fn Job.split_at(self, across: [Int]) -> Middle fails Stop {
   seen = View.of_table(@values, @lengths, across, @factor)

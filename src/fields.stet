@@ -17,6 +17,14 @@ pub inline fn put(edit writer: low_bits.Writer, code: Int, width: Width) {
   writer.put(code >> 32, width - 32)
 }
 
+// Adds this many of the bytes' first bits.
+pub fn put_bits(edit writer: low_bits.Writer, bytes: [u8], count: Int) {
+  for bit in 0..count by 32 {
+    width = Width(min(32, count - bit))
+    put(edit writer, get(bytes, bit, width), width)
+  }
+}
+
 // Reads the field that starts at this bit.
 pub inline fn get(bytes: [u8], bit: Int, width: Width) -> Int {
   require bit >= 0

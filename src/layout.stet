@@ -22,7 +22,7 @@ pub data CoreLayout {
   length: Size,
   left_rank: Size,
   scales: List<Scale>,
-  widths: List<Width>,
+  widths: List<u8>,  // Each is a Width.
 }
 
 // An entry is 2^exponent times the product of one matrix from each core.
@@ -45,12 +45,12 @@ pub fn varying_axes(lengths: [Int]) -> List<Int> {
 }
 
 // Guesses a width from those above it and to its left, among the ones that come earlier.
-fn guess_width(earlier: [Width], columns: Size) -> Int {
+fn guess_width(earlier: [u8], columns: Size) -> Int {
   at = earlier.size
   if at == 0 { return 0 }
   if at < columns { return earlier[at - 1] }
   if at % columns == 0 { return earlier[at - columns] }
-  (earlier[at - 1] + earlier[at - columns]) / 2
+  (Int(earlier[at - 1]) + earlier[at - columns]) / 2
 }
 
 pub fn Layout.encode(self) -> List<u8> {
@@ -69,7 +69,10 @@ pub fn Layout.encode(self) -> List<u8> {
     }
 
     for at, width in core.widths {
-      fields.put_small(edit writer, i16(width - guess_width(core.widths[..at], core.right_rank())))
+      fields.put_small(
+        edit writer,
+        i16(Int(width) - guess_width(core.widths[..at], core.right_rank())),
+      )
     }
   }
 
@@ -129,12 +132,12 @@ fn read_scales(edit reader: low_bits.Reader, count: Size) -> List<Scale>? {
   scales
 }
 
-fn read_widths(edit reader: low_bits.Reader, rows: Size, columns: Size) -> List<Width>? {
-  var widths = List<Width>()
+fn read_widths(edit reader: low_bits.Reader, rows: Size, columns: Size) -> List<u8>? {
+  var widths = List<u8>()
   for _ in 0..rows {
     for _ in 0..columns {
       change = try fields.read_small(edit reader)
-      widths.push(try Width.of(guess_width(widths, columns) + change))
+      widths.push(u8(try Width.of(guess_width(widths, columns) + change)))
     }
   }
 

@@ -5,9 +5,27 @@ fn sample(scales: [Scale; 6], widths: [Width; 11]) -> Layout {
     unit: 0.5,
     exponent: -3,
     cores: [
-      CoreLayout { axis: 2, length: 2, left_rank: 1, scales: scales[..2], widths: widths[..2] },
-      CoreLayout { axis: 0, length: 3, left_rank: 2, scales: scales[2..5], widths: widths[2..8] },
-      CoreLayout { axis: 3, length: 4, left_rank: 3, scales: scales[5..], widths: widths[8..] },
+      CoreLayout {
+        axis: 2,
+        length: 2,
+        left_rank: 1,
+        scales: scales[..2],
+        widths: widths[..2].map(x => u8(x)),
+      },
+      CoreLayout {
+        axis: 0,
+        length: 3,
+        left_rank: 2,
+        scales: scales[2..5],
+        widths: widths[2..8].map(x => u8(x)),
+      },
+      CoreLayout {
+        axis: 3,
+        length: 4,
+        left_rank: 3,
+        scales: scales[5..],
+        widths: widths[8..].map(x => u8(x)),
+      },
     ],
   }
 }

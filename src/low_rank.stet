@@ -223,7 +223,7 @@ fn weights_of(first: Matrix, blocks: [Block]) -> List<read Matrix> {
 // A direction is worth its bits if its gain times the rank is more than this times what's left over
 // for rounding. Noise gets two bits a cell at most, so it needs far less left over.
 const strong_leeway = 0.7
-const noise_leeway = 2.5
+const noise_leeway = 3.1
 
 // Takes the strongest directions out of a remainder whose spectrum is nearly flat. There a sample
 // says little, and only power iteration on the whole of it finds good ones.

@@ -336,7 +336,7 @@ inline fn add_to_tile(
 }
 
 // The lanes past `width` have whatever comes next, if there's anything, since that's quicker.
-inline fn load(cells: [F64], at: Int, width: Int) -> Lanes {
+pub inline fn load(cells: [F64], at: Int, width: Int) -> Lanes {
   var lanes = [0.0; panel_width]
   if at + panel_width <= cells.size {
     from = cells[at..][..panel_width]

@@ -2,11 +2,8 @@
 import parallel
 import ./accuracy { Accuracy, Limit, Norm }
 import ./archive { Body, Method }
-import ./budget { Plan }
-import ./factoring { Effort, Job, Middle }
-import ./layout { Exponent }
-import ./orders
 import ./plain
+import ./planner
 import ./selection
 import ./sweep { Sweep }
 
@@ -84,111 +81,25 @@ fn round_plainly(original: Sweep, norm: Norm, limit: Limit) -> Candidate {
   }
 }
 
-// Below this, the rounding in a chain of products is itself more than the limit.
-const min_train_limit = 1e-15
-
-// A train with more numbers than the table has entries can still be smaller, since most of them
-// need few bits. But the work grows with the cube of the rank, so it's only tried up to this one.
-const free_rank = 1024
-
-// Once there's one train, other orders only get what's quick, or likely to win.
-const rival_free_rank = 64
+// A plan's error is only a prediction, so if measuring shows that it's off, another is made.
+const max_plans = 8
 
 fn round_as_train(original: Sweep, norm: Norm, limit: Limit) -> Candidate? {
-  plan = try plan_train(original, norm, limit)
+  var planned = try planner.plan_train(original, norm, limit), best: Candidate? = none
+  for attempt in 1..=max_plans {
+    candidate = Candidate.of(:train, planned.factored.encode(planned.plan), original, norm)
+    unspent = planned.allowance * (1.0 - (candidate.measured.relative / limit).powi(2))
+    if candidate.measured.relative <= limit {
+      best = smaller(candidate, best.take())
 
-  // The plan's error is only a prediction, so its unit is corrected by measuring.
-  var best: Candidate? = none
-  _ = budget.largest_passing(plan.unit, budget.fine_ratio, unit => {
-    candidate = Candidate.of(:train, plan.encode(unit), original, norm)
-    if not (candidate.measured.relative <= limit) { return false }
-    best = smaller(candidate, best.take())
-    true
-  })
-
-  best
-}
-
-// Factors the table in several orders, and returns the plan that's smallest.
-fn plan_train(original: Sweep, norm: Norm, limit: Limit) -> Plan? {
-  varying = layout.varying_axes(original.axes.lengths())
-  if varying.size < 2 or limit < min_train_limit or norm.largest == 0.0 { return none }
-
-  lengths = original.axes.lengths().filter(length => length > 1)
-  scale = accuracy.scale_for(norm.largest)
-  factor = F64(1).ldexp(scale)
-  allowance = norm.squares_at(scale) * limit * limit
-  effort = Effort { free_rank, max_numbers: original.values.size }
-  var job = Job { values: original.values, lengths, factor, allowance, effort }
-  var waiting = orders.propose(original.values, lengths, factor, limit)
-  while not waiting.is_empty() {
-    order = waiting.remove(0)
-    cut = factoring.cut_of(order, lengths)
-    middle = job.split_at(cut) catch stop {
-      // Noise is the same in any order, so only one whose ranks are lower by its shape could do
-      // better.
-      waiting.retain(other => {
-        other_cut = factoring.cut_of(other, lengths)
-        if stop is :noise {
-          entries_in(other_cut, lengths) < entries_in(cut, lengths)
-        } else {
-          other_cut != cut
-        }
-      })
-
-      continue
+      // That would buy less than a tenth of a bit for each number.
+      if attempt > 1 or unspent <= 0.14 * planned.plan.rounding_error { break }
+    } else if best is not none {
+      break
     }
 
-    (first, number_count) = plan_order(job, middle, order, varying, -scale) else continue
-    if middle.has_noise() { return first }
-
-    job.effort = Effort {
-      free_rank: rival_free_rank,
-      max_numbers: min(effort.max_numbers, 3 * number_count),
-    }
-
-    rivals = parallel.map(
-      waiting.group_by(other => factoring.cut_of(other, lengths)).entry_list(),
-      group => {
-        if group.key == cut {
-          return plan_orders(job, middle, group.value, varying, -scale)
-        }
-
-        own = job.split_at(group.key) catch _ { return [] }
-        plan_orders(job, own, group.value, varying, -scale)
-      },
-    )
-
-    return ([first] + rivals.flatten()).min_by(plan => plan.size)
+    if not planned.correct(unspent, attempt) { break }
   }
 
-  none
-}
-
-fn entries_in(cut: [Int], lengths: [Int]) -> Int { selection.product(cut.map(k => lengths[k])) }
-
-fn plan_orders(
-  job: Job,
-  middle: Middle,
-  some_orders: [List<Int>],
-  varying: [Int],
-  exponent: Exponent,
-) -> List<Plan> {
-  parallel
-    .map(some_orders, order => plan_order(job, middle, order, varying, exponent))
-    .filter_map(found => found?.0)
-}
-
-// Returns the plan, and how many numbers its factors have. `varying` has the table's own number for
-// each of the job's axes.
-fn plan_order(
-  job: Job,
-  middle: Middle,
-  order: [Int],
-  varying: [Int],
-  exponent: Exponent,
-) -> (Plan, Int)? {
-  factors = job.factor_halves(middle, order) catch _ { return none }
-  number_count = factors.number_count
-  (try budget.plan(factors, order.map(k => varying[k]), exponent, job.allowance), number_count)
+  best
 }

@@ -3,6 +3,7 @@
 //
 // A cell's values are a step apart and centered on zero, so a width of 1 gives half a step either
 // way, and a width of 0 gives zero.
+import parallel
 import cursor/low_bits
 import ./fields { Width }
 import ./layout { Layout }
@@ -28,16 +29,27 @@ fn code_bits(shape: Layout) -> i128 {
 pub fn encoded_size(shape: Layout) -> Int { shape.encode().size + Int((code_bits(shape) + 7) / 8) }
 
 // `cell_at(core, position, row, column)` gives the number to be rounded into each cell.
-pub fn encode(shape: Layout, cell_at: fn(Int, Int, Int, Int) -> F64) -> List<u8> {
+pub fn encode(shape: Layout, cell_at: pure fn(Int, Int, Int, Int) -> F64) -> List<u8> {
   var writer = low_bits.Writer.append_to(shape.encode())
   for k, core in shape.cores {
     steps = core.scales.map(scale => layout.step_of(shape.unit, scale))
-    for position in 0..core.length {
-      for a in 0..core.left_rank {
-        for b, width in core.widths.chunk(a, steps.size) {
-          fields.put(edit writer, nearest_code(cell_at(k, position, a, b) / steps[b], width), width)
+    (span, matrix_bits) = (16_384.ceil_div(core.widths.size), core.matrix_bits())
+    parts = parallel.filled_by(core.length.ceil_div(span), job => {
+      var part = low_bits.Writer.new()
+      for position in job * span..min((job + 1) * span, core.length) {
+        for a in 0..core.left_rank {
+          for b, width in core.widths.chunk(a, steps.size) {
+            code = nearest_code(cell_at(k, position, a, b) / steps[b], Width(width))
+            fields.put(edit part, code, Width(width))
+          }
         }
       }
+
+      part.finish()
+    })
+
+    for job, part in parts {
+      fields.put_bits(edit writer, part, min(span, core.length - job * span) * matrix_bits)
     }
   }
 
@@ -76,7 +88,7 @@ fn Train.read_matrix(self, k: Int, position: Int, steps: [F64], edit cells: [F64
   for a in 0..core.left_rank {
     edit row = cells.chunk(a, steps.size)
     for b, width in core.widths.chunk(a, steps.size) {
-      row[b] = steps_of(fields.get(@codes, bit, width), width) * steps[b]
+      row[b] = steps_of(fields.get(@codes, bit, Width(width)), Width(width)) * steps[b]
       bit += width
     }
   }

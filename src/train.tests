@@ -15,7 +15,7 @@ fn random_layout(seed: Int) -> Layout {
       length: lengths[axis],
       left_rank: ranks[k],
       scales: List.filled_by(ranks[k + 1], _ => layout.Scale(rng.below(9) - 4)),
-      widths: List.filled_by(ranks[k] * ranks[k + 1], _ => Width([0, 1, 5, 33, 52][rng.below(5)])),
+      widths: List.filled_by(ranks[k] * ranks[k + 1], _ => u8([0, 1, 5, 33, 52][rng.below(5)])),
     }
   })
 
@@ -51,7 +51,7 @@ fn Train.plain_matrix(self, k: Int, position: Int) -> Matrix {
   var bit = @starts[k] + position * core.matrix_bits(), cells = List<F64>()
   for at, width in core.widths {
     step = layout.step_of(@layout.unit, core.scales[at % core.right_rank()])
-    cells.push(steps_of(fields.get(@codes, bit, width), width) * step)
+    cells.push(steps_of(fields.get(@codes, bit, Width(width)), Width(width)) * step)
     bit += width
   }
 
@@ -126,7 +126,7 @@ fn any_layout(of_table: [Int], seed: Int) -> Layout {
     rank = 1 + rng.below(min(on_left, selection.product(of_table) / on_left))
     scales = List.filled_by(rank, _ => layout.Scale(rng.below(9) - 4))
     widths = List.filled_by(left_rank * rank, _ => {
-      Width(if rng.below(8) == 0 { rng.below(widest + 1) } else { usual })
+      u8(if rng.below(8) == 0 { rng.below(widest + 1) } else { usual })
     })
 
     cores.push(CoreLayout { axis, length: of_table[axis], left_rank, scales, widths })

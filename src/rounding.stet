@@ -1,0 +1,251 @@
+// Chooses the bit widths for a core's cells, at a given unit.
+//
+// A fiber is one cell's numbers at every position along the axis, which share a width. Each gets
+// the width that pays for itself. The fibers of neighboring columns are worked on side by side.
+import parallel
+import ./factoring { Core }
+import ./fields { Width }
+import ./layout { CoreLayout, Scale }
+import ./matrix
+
+const group_size = matrix.panel_width
+
+type Lanes = [F64; group_size]
+
+pub type Fibers {
+  axis: Size,
+  pub readonly core: Core,
+  scales: List<Scale>,
+  // What a step is in each column's cells, at a unit of 1. It's near 1, but for the scale's
+  // rounding.
+  steps: List<F64>,
+}
+
+pub fn Fibers.of(take core: Core, axis: Size) -> Fibers {
+  scales = core.strengths.map(strength => {
+    quarters = (-4.0 * strength.log2()).round().to_int() else panic("a strength is positive")
+    Scale(quarters)
+  })
+
+  steps = List.filled_by(scales.size, b => core.strengths[b] * layout.step_of(1.0, scales[b]))
+  Fibers { axis, core, scales, steps }
+}
+
+// The error of rounding some fibers, in units squared, and about how many bits they and their
+// widths take.
+pub data Cost { error: F64 = 0.0, bits: F64 = 0.0 }
+
+pub fn Cost.add(edit self, other: Cost, weight: F64 = 1.0) {
+  @error += weight * other.error
+  @bits += weight * other.bits
+}
+
+// A core with more numbers than this is estimated from some of its rows.
+const max_sampled = 1 << 15
+
+// Estimates the cost of the core, trimmed to these ranks.
+pub fn Fibers.estimate(self, left_rank: Size, right_rank: Size, unit: F64) -> Cost {
+  count = min(left_rank, max(max_sampled / (@core.length * right_rank), 8))
+  var cost = Cost {}, widths = List.filled(right_rank, u8(0))
+  for k in 0..count {
+    row = (2 * k + 1) * left_rank / (2 * count)
+    cost.add(
+      @round_row(row, unit, may_share(left_rank, right_rank), edit widths),
+      F64(left_rank) / F64(count),
+    )
+  }
+
+  cost
+}
+
+// Returns the layout of the core, trimmed to these ranks, and its cost.
+pub fn Fibers.round(self, left_rank: Size, right_rank: Size, unit: F64) -> (CoreLayout, Cost) {
+  job_rows = max_sampled.ceil_div(@core.length * right_rank)
+  bounds =
+    List.filled_by(left_rank.ceil_div(job_rows) + 1, k => min(k * job_rows, left_rank) * right_rank)
+  var widths = List.filled(left_rank * right_rank, u8(0)), total = Cost {}
+  costs = parallel.map_parts(edit widths, bounds, (job, edit part) => {
+    var cost = Cost {}
+    for i in 0..part.size / right_rank {
+      cost.add(
+        @round_row(
+          job * job_rows + i,
+          unit,
+          may_share(left_rank, right_rank),
+          edit part.chunk(i, right_rank),
+        )
+      )
+    }
+
+    cost
+  })
+
+  for cost in costs { total.add(cost) }
+  scales = copy @scales[..right_rank]
+  (CoreLayout { axis: @axis, length: @core.length, left_rank, scales, widths }, total)
+}
+
+// In a large core, neighbors are much alike. Giving them one width saves the bits that would tell
+// them apart, and the time to read those.
+fn may_share(left_rank: Size, right_rank: Size) -> Bool { left_rank * right_rank > 8192 }
+
+// Rounding leaves an error of 1/12 of a step squared, and a bit changes that at a rate of 2 ln 2.
+const error_per_bit = 0.11552453009332421
+
+simd fn Fibers.round_row(self, row: Int, unit: F64, is_sharing: Bool, edit widths: [u8]) -> Cost {
+  (length, stride) = (@core.length, @steps.size)
+  cells = @core.cells.cells[row * length * stride..]
+  var cost = Cost {}, previous = -1.0
+  for first in 0..widths.size by group_size {
+    count = min(group_size, widths.size - first)
+    steps = load(@steps, first)
+    var group = Group {
+      cells: cells[first..],
+      length,
+      stride,
+      per_step: [0.0; group_size],
+      weights: [0.0; group_size],
+    }
+
+    for j in 0..group_size {
+      group.per_step[j] = if j < count { 1.0 / (steps[j] * unit) } else { 0.0 }
+      group.weights[j] = if j < count { steps[j] * steps[j] } else { 0.0 }
+    }
+
+    var choice = group.own_widths()
+    if previous < 0.0 { previous = choice.widths[0] }
+    var bits = F64(length) * sum(choice.widths), extra = change_bits(choice.widths, previous, count)
+    if is_sharing and extra > 0.0 {
+      shared = group.shared_width(sum(choice.widths) / F64(count))
+      shared_bits = F64(length * count) * shared.widths[0]
+      if sum(shared.errors) - sum(choice.errors)
+          <= error_per_bit * (bits + 3.0 * extra - shared_bits) {
+        (choice, bits) = (shared, shared_bits)
+        extra = if shared.widths[0] == previous { 0.0 } else { 2.0 }
+      }
+    }
+
+    for j, edit width in widths[first..][..count] {
+      width = u8(choice.widths[j].to_int_clamped(0, 255))
+    }
+
+    cost.add(Cost { error: sum(choice.errors), bits: bits + F64(count) + extra })
+    previous = choice.widths[count - 1]
+  }
+
+  cost
+}
+
+// Some fibers side by side. `weights` has the error of being one step off, and a lane that has no
+// fiber has zeros.
+type Group { cells: [F64], length: Size, stride: Size, per_step: Lanes, weights: Lanes }
+
+type Choice { widths: Lanes, errors: Lanes }
+
+// Returns how many steps from zero the numbers at this position are.
+inline fn Group.steps_at(self, position: Int) -> Lanes {
+  var lanes = load(@cells, position * @stride)
+  for j in 0..group_size { lanes[j] = lanes[j].abs() * @per_step[j] }
+  lanes
+}
+
+inline fn Group.own_widths(self) -> Choice {
+  var peaks = [1.0; group_size]
+  var best = Choice { widths: [0.0; group_size], errors: [0.0; group_size] }
+  var tops = [0.0; group_size]
+  for position in 0..@length {
+    steps = @steps_at(position)
+    for j in 0..group_size {
+      tops[j] = if steps[j] > tops[j] { steps[j] } else { tops[j] }
+    }
+
+    for j in 0..group_size { best.errors[j] = steps[j].mul_add(steps[j], best.errors[j]) }
+  }
+
+  // A width of w reaches 2^(w - 1) steps. It may pay to be a bit short of the peak, and to clip
+  // that.
+  var narrow = [0.0; group_size], wide = [0.0; group_size]
+  for j in 0..group_size {
+    peak = if tops[j] < 1.0 { 1.0 } else if tops[j] > largest_peak { largest_peak } else { tops[j] }
+    exponent = peak.bits() >> 52
+    peaks[j] = F64.from_bits(exponent << 52)
+    narrow[j] = F64(i32.wrap(exponent)) - 1022.0
+    wide[j] = narrow[j] + 1.0
+    best.errors[j] *= @weights[j]
+  }
+
+  (narrow_errors, wide_errors) = @errors(peaks)
+  @keep_better(edit best, narrow, narrow_errors)
+  @keep_better(edit best, wide, wide_errors)
+  best
+}
+
+// The wider of the two widths for this is the widest that there is.
+const largest_peak = F64(1 << (fields.max_width - 2))
+
+inline fn Group.keep_better(self, edit best: Choice, widths: Lanes, errors: Lanes) {
+  price = error_per_bit * F64(@length)
+  for j in 0..group_size {
+    is_better = errors[j] + price * widths[j] < best.errors[j] + price * best.widths[j]
+    best.widths[j] = if is_better { widths[j] } else { best.widths[j] }
+    best.errors[j] = if is_better { errors[j] } else { best.errors[j] }
+  }
+}
+
+// Returns the better of the two widths on either side of this mean, for all of the fibers.
+inline fn Group.shared_width(self, mean: F64) -> Choice {
+  narrow = mean.to_int_clamped(1, fields.max_width - 1)
+  (narrow_errors, wide_errors) = @errors([F64(1 << (narrow - 1)); group_size])
+  var count = 0.0
+  for weight in @weights {
+    count += if weight > 0.0 { 1.0 } else { 0.0 }
+  }
+
+  if sum(narrow_errors) - sum(wide_errors) <= error_per_bit * F64(@length) * count {
+    Choice { widths: [F64(narrow); group_size], errors: narrow_errors }
+  } else {
+    Choice { widths: [F64(narrow + 1); group_size], errors: wide_errors }
+  }
+}
+
+// Returns each fiber's error at the width that has this many steps each way, and at the next.
+inline fn Group.errors(self, reaches: Lanes) -> (Lanes, Lanes) {
+  var narrow = [0.0; group_size], wide = [0.0; group_size]
+  for position in 0..@length {
+    steps = @steps_at(position)
+    for j in 0..group_size {
+      nearest = steps[j].floor() + 0.5
+      (near_end, far_end) = (reaches[j] - 0.5, 2.0 * reaches[j] - 0.5)
+      narrow_miss = steps[j] - if nearest < near_end { nearest } else { near_end }
+      wide_miss = steps[j] - if nearest < far_end { nearest } else { far_end }
+      narrow[j] = narrow_miss.mul_add(narrow_miss, narrow[j])
+      wide[j] = wide_miss.mul_add(wide_miss, wide[j])
+    }
+  }
+
+  for j in 0..group_size {
+    (narrow[j], wide[j]) = (narrow[j] * @weights[j], wide[j] * @weights[j])
+  }
+
+  (narrow, wide)
+}
+
+// About how many bits the layout spends on these widths, beyond one for each.
+inline fn change_bits(widths: Lanes, previous: F64, count: Int) -> F64 {
+  var bits = [0.0; group_size]
+  for j in 0..group_size {
+    change = (widths[j] - if j == 0 { previous } else { widths[max(j - 1, 0)] }).abs()
+    bits[j] = if j >= count or change == 0.0 { 0.0 } else if change == 1.0 { 2.0 } else { 4.0 }
+  }
+
+  sum(bits)
+}
+
+inline fn sum(lanes: Lanes) -> F64 {
+  var eight = [0.0; 8], four = [0.0; 4]
+  for j in 0..8 { eight[j] = lanes[j] + lanes[j + 8] }
+  for j in 0..4 { four[j] = eight[j] + eight[j + 4] }
+  (four[0] + four[2]) + (four[1] + four[3])
+}
+
+inline fn load(cells: [F64], at: Int) -> Lanes { matrix.load(cells, at, cells.size - at) }
