@@ -27,9 +27,10 @@ pub fn Norm.of(values: [F64]) -> Norm {
 }
 
 // A block that has a NaN counts as infinite, so that it can't pass for a small error.
-simd fn norm_of_block(values: [F64]) -> Norm { scaled_norm(values, matrix.largest(values)) }
+simd fn norm_of_block(values: [F64]) -> Norm { Norm.of_block(values, matrix.largest(values)) }
 
-inline fn scaled_norm(values: [F64], largest: F64) -> Norm {
+// `largest` is the largest size among the values.
+pub inline fn Norm.of_block(values: [F64], largest: F64) -> Norm {
   factor = F64(1).ldexp(scale_for(largest))
   squares = math.sum_of(values, value => (value * factor) * (value * factor))
   if squares.is_finite() { Norm { largest, squares } } else { infinite }

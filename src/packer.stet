@@ -2,40 +2,35 @@
 import parallel
 import ./accuracy { Accuracy, Limit, Norm }
 import ./archive { Body, Method }
-import ./plain
+import ./plain { Summary }
 import ./planner
 import ./selection
 import ./sweep { Sweep }
 
-// One way to store the table, and the error that it was measured to have.
-type Candidate { method: Method, body: List<u8>, measured: Accuracy }
+// A finished file, and the error that it was measured to have.
+type Candidate { file: List<u8>, measured: Accuracy }
 
 pub fn pack(original: Sweep, limit: Limit) -> List<u8> {
-  claim is_faithful(result, original, limit)
-  claim if plain_file(original, limit) returns plainly { result.size <= plainly.size }
+  tested claim is_faithful(result, original, limit)
+  tested claim if plain_file(original, limit) returns plainly { result.size <= plainly.size }
 
-  norm = Norm.of(original.values)
-  best = smaller(round_plainly(original, norm, limit), round_as_train(original, norm, limit))
-  file = archive.encode(original.axes, best.measured, best.method, best.body)
-  if not is_faithful(file, original, limit) { panic("the packed file failed its last check") }
-  file
+  summary = Summary.of(original.values)
+  as_train = round_as_train(original, summary.norm, limit)
+    else return round_plainly(original, summary, limit)
+  if plain.needs_more_than(as_train.size, original.values, summary, limit) { return as_train }
+
+  // A train has to save something, so a tie goes to the plain table.
+  plainly = round_plainly(original, summary, limit)
+  if as_train.size < plainly.size { as_train } else { plainly }
 }
 
 // The file that rounding alone would give. Only claims and tests use it.
 fn plain_file(original: Sweep, limit: Limit) -> List<u8> {
-  plainly = round_plainly(original, Norm.of(original.values), limit)
-  archive.encode(original.axes, plainly.measured, plainly.method, plainly.body)
+  round_plainly(original, Summary.of(original.values), limit)
 }
 
-// A train has to save something, so a tie goes to the plain table.
-fn smaller(take first: Candidate, take other: Candidate?) -> Candidate {
-  match take other {
-    some(second) if second.body.size < first.body.size => second
-    else => first
-  }
-}
-
-// Opens the file as a user would, and compares all that it holds with the original.
+// Opens the file as a user would, and compares all that it holds with the original. Only claims and
+// tests use it.
 pub fn is_faithful(file: [u8], original: Sweep, limit: Limit) -> Bool {
   opened = archive.decode(file) catch _ { return false }
   opened.axes == original.axes
@@ -64,19 +59,28 @@ pub fn measure(body: Body, original: Sweep, norm: Norm) -> Accuracy {
   Accuracy.of(differences, norm, original.values.size)
 }
 
-fn Candidate.of(method: Method, take bytes: List<u8>, original: Sweep, norm: Norm) -> Candidate {
+// The error goes in the file's header, so the body is measured first. The finished file is then
+// opened, and has to have that very body.
+fn Candidate.of(method: Method, bytes: [u8], original: Sweep, norm: Norm) -> Candidate {
   body = archive.decode_body(original.axes, method, bytes) else panic("a new body is well formed")
   measured = measure(body, original, norm)
-  Candidate { method, body: bytes, measured }
+  file = archive.encode(original.axes, measured, method, bytes)
+  opened = archive.decode(file) catch _ { panic("a new file is well formed") }
+  if opened.axes != original.axes or opened.accuracy != measured or opened.body != body {
+    panic("the packed file failed its last check")
+  }
+
+  Candidate { file, measured }
 }
 
 // This ends because the last rounding that `choose` offers is exact.
-fn round_plainly(original: Sweep, norm: Norm, limit: Limit) -> Candidate {
+fn round_plainly(original: Sweep, summary: Summary, limit: Limit) -> List<u8> {
   var min_width = 0
   loop {
-    rounding = plain.choose(original.values, norm, limit, min_width)
-    candidate = Candidate.of(:plain, plain.encode(original.values, norm, rounding), original, norm)
-    if candidate.measured.relative <= limit { return candidate }
+    rounding = plain.choose(original.values, summary, limit, min_width)
+    bytes = plain.encode(original.values, summary.norm, rounding)
+    candidate = Candidate.of(:plain, bytes, original, summary.norm)
+    if candidate.measured.relative <= limit { return candidate.file }
     min_width = rounding.width() + 1
   }
 }
@@ -84,13 +88,14 @@ fn round_plainly(original: Sweep, norm: Norm, limit: Limit) -> Candidate {
 // A plan's error is only a prediction, so if measuring shows that it's off, another is made.
 const max_plans = 8
 
-fn round_as_train(original: Sweep, norm: Norm, limit: Limit) -> Candidate? {
-  var planned = try planner.plan_train(original, norm, limit), best: Candidate? = none
+fn round_as_train(original: Sweep, norm: Norm, limit: Limit) -> List<u8>? {
+  var planned = try planner.plan_train(original, norm, limit), best: List<u8>? = none
   for attempt in 1..=max_plans {
     candidate = Candidate.of(:train, planned.factored.encode(planned.plan), original, norm)
     unspent = planned.allowance * (1.0 - (candidate.measured.relative / limit).powi(2))
     if candidate.measured.relative <= limit {
-      best = smaller(candidate, best.take())
+      if best is some(earlier) and earlier.size <= candidate.file.size { break }
+      best = candidate.file
 
       // That would buy less than a tenth of a bit for each number.
       if attempt > 1 or unspent <= 0.14 * planned.plan.rounding_error { break }

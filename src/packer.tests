@@ -34,7 +34,8 @@ test "a smooth table is stored as a smaller train, just within the limit and wit
   expect 0.7 * limit <= error <= limit
   expect archive.decode(file).accuracy.relative.is_near(error, error * 1e-12)
   expect archive.decode(file).body is :train(_)
-  expect file.size < round_plainly(original, Norm.of(original.values), limit).body.size
+  plainly = plain.choose(original.values, Summary.of(original.values), limit)
+  expect file.size < plain.encode(original.values, Norm.of(original.values), plainly).size
 }
 
 test "a table whose settings come in a bad order packs as small as in a good one" {
@@ -102,13 +103,11 @@ test "the last check refuses other axes, other values, a false report and a miss
   expect not is_faithful(file, original, 0.001)
   expect not is_faithful(file[1..], original, 0.1)
 
-  honest = round_plainly(original, Norm.of(original.values), 0.1)
+  rounding = plain.choose(original.values, Summary.of(original.values), 0.1)
+  body = plain.encode(original.values, Norm.of(original.values), rounding)
+  honest = Candidate.of(:plain, body, original, Norm.of(original.values))
   flattering = Accuracy { ..honest.measured, relative: honest.measured.relative / 2.0 }
-  expect not is_faithful(
-    archive.encode(original.axes, flattering, :plain, honest.body),
-    original,
-    0.1,
-  )
+  expect not is_faithful(archive.encode(original.axes, flattering, :plain, body), original, 0.1)
 }
 
 type Digits = Int where 0 <= it <= 14

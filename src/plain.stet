@@ -6,9 +6,10 @@
 import arrays
 import cursor
 import math
-import cursor/low_bits
+import parallel
 import ./accuracy { Limit, Norm }
 import ./fields { Width }
+import ./matrix
 import ./selection { Selection }
 
 pub data Grid { width: Width, low: F64, step: F64 }
@@ -29,87 +30,183 @@ pub fn Rounding.width(self) -> Int {
 
 inline fn Grid.value_of(self, code: Int) -> F64 { F64(code).mul_add(@step, @low) }
 
-// `factor` is a power of two that keeps the subtraction from overflowing.
-inline fn Grid.nearest_code(self, value: F64, factor: F64) -> Int {
-  steps = (value * factor - @low * factor) / (@step * factor)
-  steps.round_half_even().to_int_clamped(0, fields.largest_code(@width))
+// Returns the code as a float. `factor` is a power of two that keeps the subtraction from
+// overflowing.
+inline fn Grid.nearest_code(self, value: F64, factor: F64) -> F64 {
+  steps = ((value * factor - @low * factor) / (@step * factor)).round_half_even()
+  largest = F64(fields.largest_code(@width))
+  if steps > 0.0 {
+    if steps < largest { steps } else { largest }
+  } else {
+    0.0
+  }
+}
+
+// What one pass over a table finds.
+pub data Summary { norm: Norm, low: F64, high: F64, mean: F64 }
+
+pub fn Summary.of(values: [F64]) -> Summary {
+  require values.size > 0
+
+  blocks = values.chunks(selection.block_size).list()
+  parts = parallel.map(blocks, block => summary_of_block(block))
+  var whole = Summary { ..parts[0], norm: Norm.zero() }
+  for part in parts {
+    whole.norm.add(part.norm)
+    (whole.low, whole.high) = (min(whole.low, part.low), max(whole.high, part.high))
+  }
+
+  factor = whole.factor()
+  sum = math.sum_of_pairs(parts, blocks, (part, block) => part.mean * factor * F64(block.size))
+  Summary { ..whole, mean: (sum / F64(values.size) / factor).clamp(whole.low, whole.high) }
+}
+
+simd fn summary_of_block(values: [F64]) -> Summary {
+  var lows = [values[0]; 16], highs = [values[0]; 16], at = 0
+  while at + 16 <= values.size {
+    for j in 0..16 {
+      lows[j] = if values[at + j] < lows[j] { values[at + j] } else { lows[j] }
+    }
+
+    for j in 0..16 {
+      highs[j] = if values[at + j] > highs[j] { values[at + j] } else { highs[j] }
+    }
+
+    at += 16
+  }
+
+  var low = values[0], high = values[0]
+  for j in 0..16 { (low, high) = (min(low, lows[j]), max(high, highs[j])) }
+  for value in values[at..] { (low, high) = (min(low, value), max(high, value)) }
+
+  norm = Norm.of_block(values, max(low.abs(), high.abs()))
+  factor = F64(1).ldexp(accuracy.scale_for(norm.largest))
+  mean = math.sum_of(values, value => value * factor) / F64(values.size) / factor
+  Summary { norm, low, high, mean: mean.clamp(low, high) }
+}
+
+fn Summary.factor(self) -> F64 { F64(1).ldexp(accuracy.scale_for(@norm.largest)) }
+
+fn Summary.grid(self, width: Width) -> Grid {
+  if width == 0 { return Grid { width, low: @mean, step: 0.0 } }
+
+  factor = @factor()
+  Grid { width, low: @low, step: (@high * factor - @low * factor) / F64((1 << width) - 1) / factor }
 }
 
 // Returns the narrowest rounding of at least `min_width` bits that should meet the limit.
-pub fn choose(values: [F64], norm: Norm, limit: Limit, min_width: Int = 0) -> Rounding {
-  require values.size > 0
-
-  scale = accuracy.scale_for(norm.largest)
-  factor = F64(1).ldexp(scale)
-  allowance = norm.squares_at(scale) * limit * limit
-  (low, high) = bounds(values)
+pub fn choose(values: [F64], summary: Summary, limit: Limit, min_width: Int = 0) -> Rounding {
   fits_f32 = values.all(value => F64(F32(value)) == value)
 
   // Values may lie right on a narrow grid and between the points of a wider one, so each is tried.
   for width in min_width..=if fits_f32 { 31 } else { fields.max_width } {
-    grid = if width == 0 {
-      mean = math.sum_of(values, value => value * factor) / F64(values.size) / factor
-      Grid { width, low: mean.clamp(low, high), step: 0.0 }
-    } else {
-      Grid { width, low, step: (high * factor - low * factor) / F64((1 << width) - 1) / factor }
-    }
-
-    if is_within(grid, values, factor, allowance) { return :grid(grid) }
+    if is_within(width, values, summary, limit) { return :grid(summary.grid(width)) }
   }
 
   if fits_f32 { :f32 } else { :f64 }
 }
 
-simd fn bounds(values: [F64]) -> (F64, F64) {
-  var low = F64.infinity(), high = -F64.infinity()
-  for value in values {
-    low = if value < low { value } else { low }
-    high = if value > high { value } else { high }
+// Whether every rounding that `choose` might return takes more than this many bytes. That's quick
+// to see if the size is small, since narrow grids fail early.
+pub fn needs_more_than(size: Size, values: [F64], summary: Summary, limit: Limit) -> Bool {
+  for width in 0..=fields.max_width {
+    if values.size * width > 8 * size { return width <= 32 }
+    if is_within(width, values, summary, limit) { return false }
   }
 
-  (low, high)
+  false
 }
 
-// Stops as soon as the allowance is spent, which for most widths is in the first block.
-simd fn is_within(grid: Grid, values: [F64], factor: F64, allowance: F64) -> Bool {
-  var spent = 0.0
-  for block in values.chunks(1024) {
-    spent += math.sum_of(block, value => {
-      difference = (grid.value_of(grid.nearest_code(value, factor)) - value) * factor
-      difference * difference
-    })
+// A multiple of 8, so that a job's codes start on a byte.
+const job_size = 1 << 15
 
+// Stops as soon as the allowance is spent, which for most widths is in the first batch.
+fn is_within(width: Width, values: [F64], summary: Summary, limit: Limit) -> Bool {
+  (grid, factor) = (summary.grid(width), summary.factor())
+  allowance = summary.norm.squares_at(accuracy.scale_for(summary.norm.largest)) * limit * limit
+  var spent = 0.0, at = 0
+  while at < values.size {
+    batch = values[at..].first_items(at.clamp(job_size, 64 * job_size))
+    spent += math.sum(
+      parallel.map(batch.chunks(job_size).list(), job => grid.error_in(job, factor))
+    )
     if not (spent <= allowance) { return false }
+    at += batch.size
   }
 
   true
 }
 
-pub simd fn encode(values: [F64], norm: Norm, rounding: Rounding) -> List<u8> {
-  var out = List<u8>()
+simd fn Grid.error_in(self, values: [F64], factor: F64) -> F64 {
+  var sum = 0.0, differences = [0.0; 512]
+  for block in values.chunks(differences.size) {
+    edit these = differences[..block.size]
+    for i, value in block {
+      these[i] = (@nearest_code(value, factor).mul_add(@step, @low) - value) * factor
+    }
+
+    sum += matrix.dot(these, these)
+  }
+
+  sum
+}
+
+pub fn encode(values: [F64], norm: Norm, rounding: Rounding) -> List<u8> {
+  var header = List<u8>()
   match rounding {
     :grid(grid) => {
-      out.push(u8(grid.width))
-      out.put_le64s([grid.low, grid.step], number => number.bits())
-
-      factor = F64(1).ldexp(accuracy.scale_for(norm.largest))
-      var writer = low_bits.Writer.append_to(out)
-      for value in values {
-        fields.put(edit writer, grid.nearest_code(value, factor), grid.width)
-      }
-
-      return writer.finish()
+      header.push(u8(grid.width))
+      header.put_le64s([grid.low, grid.step], number => number.bits())
     }
-    :f32 => {
-      out.push(f32_tag)
-      out.put_le32s(values, value => F32(value).bits())
+    :f32 => header.push(f32_tag)
+    :f64 => header.push(f64_tag)
+  }
+
+  width = rounding.width()
+  if width == 0 { return header }
+
+  factor = F64(1).ldexp(accuracy.scale_for(norm.largest))
+  var out = List.filled(header.size + (values.size * width + 7) / 8, u8(0))
+  out[..header.size].copy_from(header)
+  out[header.size..].parallel_chunks(job_size / 8 * width, (first, edit part) => {
+    part.copy_from(codes_of(values[first * 8 / width..].first_items(job_size), rounding, factor))
+  })
+
+  out
+}
+
+simd fn codes_of(values: [F64], rounding: Rounding, factor: F64) -> List<u8> {
+  var out = List<u8>()
+  match rounding {
+    :grid(grid) => return grid.codes_of(values, factor)
+    :f32 => out.put_le32s(values, value => F32(value).bits())
+    :f64 => out.put_le64s(values, value => value.bits())
+  }
+
+  out
+}
+
+// A whole number below this is in the lowest bits of their sum.
+const code_base = F64(1 << fields.max_width)
+
+inline fn Grid.codes_of(self, values: [F64], factor: F64) -> List<u8> {
+  size = (values.size * @width + 7) / 8
+  var out = List.filled(size + 8, u8(0)), codes = [u64(0); 512], bit: Size = 0, pending: u64 = 0
+  for block in values.chunks(codes.size) {
+    for i, value in block {
+      codes[i] = (@nearest_code(value, factor) + code_base).bits() ^ code_base.bits()
     }
-    :f64 => {
-      out.push(f64_tag)
-      out.put_le64s(values, value => value.bits())
+
+    // Each store has the bits of the last byte so far, and a code, which together fit in a word.
+    for code in codes[..block.size] {
+      pending |= code <<% (bit % 8)
+      out.store_le64(bit / 8, pending)
+      pending >>= (bit % 8 + @width) & 56
+      bit += @width
     }
   }
 
+  out.truncate(size)
   out
 }
 

@@ -1,4 +1,5 @@
 import random
+import cursor/low_bits
 import ./accuracy { Accuracy }
 
 fn round_trip(values: [F64], rounding: Rounding) -> List<F64> {
@@ -12,7 +13,7 @@ fn error_of(values: [F64], rounding: Rounding) -> F64 {
   Accuracy.of(differences, Norm.of(values), values.size).relative
 }
 
-fn chosen(values: [F64], limit: Limit) -> Rounding { choose(values, Norm.of(values), limit) }
+fn chosen(values: [F64], limit: Limit) -> Rounding { choose(values, Summary.of(values), limit) }
 
 test "the format, worked by hand" {
   values = [1.0, 2.5, 1.5, 2.0, 2.5]
@@ -68,4 +69,35 @@ test "a stretch or a slice has the entries that are read one at a time" (
   var found = List<F64>()
   stored.each_block(Selection { positions: [entries] }, [1], block => found.extend(block))
   expect found == stored.values_at(entries)
+}
+
+// One code at a time, as this program first wrote them.
+fn plain_codes(values: [F64], grid: Grid) -> List<u8> {
+  var writer = low_bits.Writer.new()
+  for value in values {
+    steps = ((value - grid.low) / grid.step).round_half_even()
+    fields.put(edit writer, steps.to_int_clamped(0, fields.largest_code(grid.width)), grid.width)
+  }
+
+  writer.finish()
+}
+
+test "the codes are the plain version's, at any width" (width: Width, count: u8) {
+  values = List.filled_by(1 + 3 * Int(count), i => F64(i).sin())
+  grid = Grid { width, low: -0.9, step: 1.7 / F64(1 << width) }
+  expect encode(values, Norm.of(values), :grid(grid))[17..] == plain_codes(values, grid)
+}
+
+test "a table that takes several jobs has the plain version's summary and codes" {
+  values = List.filled_by(2 * job_size + 5, i => F64(i).sin() + F64(i) / 1e4)
+  summary = Summary.of(values)
+  expect summary.norm == Norm.of(values)
+  expect summary.low == values.min() and summary.high == values.max()
+  expect summary.mean.is_near(values.sum() / F64(values.size), 1e-12)
+
+  :grid(grid) = chosen(values, 1e-3) else panic("a grid is enough")
+  bytes = encode(values, summary.norm, :grid(grid))
+  expect bytes[17..] == plain_codes(values, grid)
+  expect needs_more_than(bytes.size - 18, values, summary, 1e-3)
+  expect not needs_more_than(bytes.size, values, summary, 1e-3)
 }
