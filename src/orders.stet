@@ -6,8 +6,11 @@
 import math
 import parallel
 import random
+import ./accuracy { Norm }
 import ./axes
+import ./matrix { Matrix }
 import ./selection
+import ./summary { Summary }
 
 // A set of axes, with a bit for each. A table can't have more than 56 that vary.
 type AxisSet = u64
@@ -18,18 +21,19 @@ const sample_size = 192
 
 // Returns the positions of some entries. Half are drawn by their squares, so that a table whose
 // weight is all in one corner isn't taken for empty.
-fn sample_entries(values: [F64], lengths: [Int], factor: F64) -> List<List<Int>> {
+fn sample_entries(values: [F64], lengths: [Int], norms: [Norm], scale: Int) -> List<List<Int>> {
   var rng = random.new(1)
-  block_size = values.size.isqrt()
-  blocks = values.chunks(block_size).list()
-  weights = parallel.map(blocks, block => math.sum_of(block, x => (x * factor) * (x * factor)))
+  weights = norms.map(norm => norm.squares_at(scale))
+  factor = F64(1).ldexp(scale)
   List.filled_by(sample_size, i => {
     entry = if i % 2 == 0 {
       rng.below(values.size)
     } else {
       block = rng.weighted(weights) else panic("the table isn't all zeros")
-      within = rng.weighted(blocks[block].map(x => (x * factor) * (x * factor)))
-      block * block_size + (within else panic("the block has weight"))
+      within = rng.weighted(
+        values.chunk_up_to(block, selection.block_size).map(x => (x * factor) * (x * factor))
+      )
+      block * selection.block_size + (within else panic("the block has weight"))
     }
 
     axes.positions_of(entry, lengths)
@@ -39,21 +43,39 @@ fn sample_entries(values: [F64], lengths: [Int], factor: F64) -> List<List<Int>>
 // `factor` brings the largest value near 1.
 type Sampler { values: [F64], lengths: [Int], factor: F64, limit: F64, entries: List<List<Int>> }
 
-// Returns the distinct offsets that the sampled entries have along these axes alone.
-fn Sampler.offsets(self, side: AxisSet) -> List<Int> {
+// Returns the distinct offsets that the first sampled entries have along these axes alone.
+fn Sampler.offsets(self, side: AxisSet, count: Size) -> List<Int> {
   strides = axes.strides(@lengths)
-  var offsets = Set<Int>()
-  for positions in @entries {
+  var offsets = @entries[..count].map(positions => {
     var offset = 0
     for k, position in positions {
-      if side & bit_of(k) != 0 { offset += position * strides[k] }
+      offset += if side & bit_of(k) != 0 { position * strides[k] } else { 0 }
     }
 
-    offsets.add(offset)
+    offset
+  })
+
+  offsets.sort()
+  offsets.dedup()
+  offsets
+}
+
+fn Sampler.cells(self, side: AxisSet, count: Size) -> Matrix {
+  (rows, columns) = (@offsets(side, count), @offsets(~side, count))
+  var sample = Matrix.zeros(rows.size, columns.size)
+  for i, row in rows {
+    next = rows[min(i + 1, rows.size - 1)]
+    for j, edit x in sample.cells.chunk(i, columns.size) {
+      @values.prefetch(next + columns[j])
+      x = @values[row + columns[j]] * @factor
+    }
   }
 
-  offsets.keys()
+  sample
 }
+
+// A sample this small is tried first. It's enough to show a low rank, or noise.
+const small_sample_size = 64
 
 // Estimates the rank between these axes and the others.
 fn Sampler.rank(self, side: AxisSet) -> F64 {
@@ -61,30 +83,48 @@ fn Sampler.rank(self, side: AxisSet) -> F64 {
     if side & bit_of(k) != 0 { @lengths[k] } else { 1 }
   }))
 
-  columns = @offsets(~side)
-  rows = @offsets(side).map(row => columns.map(column => @values[row + column] * @factor))
-  estimate_rank(rows, @limit).clamp(1.0, F64(min(on_side, @values.size / on_side)))
-}
-
-// Takes the longest row out of all the others, until what's left is within the limit. A sample
-// can't show a rank near its own size, so at half of that the decay so far is extrapolated.
-simd fn estimate_rank(take rows: List<List<F64>>, limit: F64) -> F64 {
-  var squares = rows.map(row => math.dot(row, row))
-  total = math.sum(squares)
-  for rank in 0..sample_size / 2 {
-    if math.sum(squares) <= total * limit * limit or rows.is_empty() { return F64(rank) }
-
-    longest = squares.find_max_by(each => each) else panic("there's a row")
-    pivot = rows.swap_remove(longest)
-    pivot_squares = squares.swap_remove(longest)
-    for i, edit row in rows {
-      amount = math.dot(row, pivot) / pivot_squares
-      for j, edit x in row { x -= amount * pivot[j] }
-      squares[i] = math.dot(row, row)
-    }
+  // Rows are read more quickly if the last axis goes across.
+  down = if side & bit_of(@lengths.size - 1) != 0 { ~side } else { side }
+  var shares = shares_left(@cells(down, small_sample_size), @limit, small_sample_size / 2)
+  is_noise =
+    shares.size > small_sample_size / 2 and shares[shares.size / 2] < 3.5 * shares[shares.size - 1]
+  if shares.size > small_sample_size / 5 and not is_noise {
+    shares = shares_left(@cells(down, sample_size), @limit, sample_size / 2)
   }
 
-  F64(sample_size / 2) * max(1.0, (limit * limit).ln() / (math.sum(squares) / total).ln())
+  rank_from(shares, @limit).clamp(1.0, F64(min(on_side, @values.size / on_side)))
+}
+
+// Takes the longest row out of all the others, until what's left is within the limit or the steps
+// run out. Returns the share of the squares that's left at each rank, from 0.
+simd fn shares_left(take sample: Matrix, limit: F64, max_steps: Int) -> List<F64> {
+  var squares = List.filled_by(sample.rows, i => matrix.dot(sample.row(i), sample.row(i)))
+  total = math.sum(squares)
+  var shares: List<F64> = [if total > 0.0 { 1.0 } else { 0.0 }]
+  while shares.size <= max_steps and shares[shares.size - 1] > limit * limit {
+    longest = squares.find_max_by(each => each) else panic("there's a row")
+    (pivot, per_pivot) = (copy sample.row(longest), -1.0 / squares[longest])
+    squares[longest] = 0.0
+    for i, edit left in squares {
+      if left == 0.0 { continue }
+
+      edit row = sample.cells.chunk(i, sample.columns)
+      overlap = matrix.dot(row, pivot)
+      matrix.add_scaled(edit row, pivot, overlap * per_pivot)
+      left = matrix.dot(row, row)
+    }
+
+    shares.push(math.sum(squares) / total)
+  }
+
+  shares
+}
+
+// A sample can't show a rank near its own size, so past half of that the decay is extrapolated.
+fn rank_from(shares: [F64], limit: F64) -> F64 {
+  left = shares[shares.size - 1]
+  if left <= limit * limit { return F64(shares.size - 1) }
+  F64(sample_size / 2) * max(1.0, (limit * limit).ln() / left.ln())
 }
 
 // The first axes of a train, the rank after them, and how many numbers their cores have.
@@ -97,6 +137,10 @@ const prefixes_per_set = 6
 fn search(lengths: [Int], rank_of: pure fn(AxisSet) -> F64) -> List<Prefix> {
   max_sets = max(4, 70 * 8 * 8 / (lengths.size * lengths.size))
   var beam: List<Prefix> = [Prefix { order: [], used: 0, rank: 1.0, numbers: 0.0 }]
+
+  // A set of axes has the same rank as all the others do.
+  var ranks = Map<AxisSet, F64>()
+  every_axis = bit_of(lengths.size) - 1
   for _ in lengths {
     var extensions = Map<AxisSet, List<(Prefix, Int)>>()
     for prefix in beam {
@@ -106,8 +150,13 @@ fn search(lengths: [Int], rank_of: pure fn(AxisSet) -> F64) -> List<Prefix> {
       }
     }
 
-    var groups = parallel.map(extensions.entry_list(), entry => {
-      rank = rank_of(entry.key)
+    unknown = Set.of(extensions.map((set, _) => min(set, set ^ every_axis)))
+      .keys()
+      .filter(set => not ranks.has(set))
+    for k, rank in parallel.map(unknown, set => rank_of(set)) { ranks[unknown[k]] = rank }
+
+    var groups = extensions.entry_list().map(entry => {
+      rank = ranks[min(entry.key, entry.key ^ every_axis)]
       prefixes = entry.value.map(((prefix, axis)) => Prefix {
         order: prefix.order + [axis],
         used: entry.key,
@@ -128,12 +177,12 @@ fn search(lengths: [Int], rank_of: pure fn(AxisSet) -> F64) -> List<Prefix> {
 const max_proposed = 3
 
 // Returns the most promising orders first, and always includes the table's own or its reverse.
-// `factor` has to bring the largest value near 1.
-pub fn propose(values: [F64], lengths: [Int], factor: F64, limit: F64) -> List<List<Int>> {
+pub fn propose(values: [F64], lengths: [Int], summary: Summary, limit: F64) -> List<List<Int>> {
   require lengths.all(length => length > 1), values.size == selection.product(lengths)
 
-  entries = sample_entries(values, lengths, factor)
-  sampler = Sampler { values, lengths, factor, limit, entries }
+  scale = accuracy.scale_for(summary.norm.largest)
+  entries = sample_entries(values, lengths, summary.blocks, scale)
+  sampler = Sampler { values, lengths, factor: F64(1).ldexp(scale), limit, entries }
 
   // A train and its reverse have the same matrices, so only one of them is tried.
   var orders = List<List<Int>>()

@@ -2,7 +2,7 @@ import ./samples
 import ./sweep { Sweep }
 
 fn proposed(original: Sweep, limit: F64) -> List<List<Int>> {
-  propose(original.values, original.axes.lengths(), 1.0, limit)
+  propose(original.values, original.axes.lengths(), Summary.of(original.values), limit)
 }
 
 fn are_neighbors(order: [Int], a: Int, b: Int) -> Bool {
@@ -45,8 +45,8 @@ test "the search finds a hidden chain, even among more axes than it can try ever
 
 test "a rank is counted exactly when it's low, and extrapolated when the sample can't show it" {
   low = samples.noisy_matrix(30, 7, 1).times(samples.noisy_matrix(7, 40, 2))
-  expect estimate_rank(List.filled_by(30, i => copy low.row(i)), 1e-9) == 7.0
+  expect rank_from(shares_left(low, 1e-9, sample_size / 2), 1e-9) == 7.0
 
   full = samples.noisy_matrix(110, 110, 1)
-  expect estimate_rank(List.filled_by(110, i => copy full.row(i)), 1e-9) > 110.0
+  expect rank_from(shares_left(full, 1e-9, sample_size / 2), 1e-9) > 110.0
 }

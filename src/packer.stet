@@ -2,9 +2,10 @@
 import parallel
 import ./accuracy { Accuracy, Limit, Norm }
 import ./archive { Body, Method }
-import ./plain { Summary }
+import ./plain
 import ./planner
 import ./selection
+import ./summary { Summary }
 import ./sweep { Sweep }
 
 // A finished file, and the error that it was measured to have.
@@ -15,8 +16,8 @@ pub fn pack(original: Sweep, limit: Limit) -> List<u8> {
   tested claim if plain_file(original, limit) returns plainly { result.size <= plainly.size }
 
   summary = Summary.of(original.values)
-  as_train = round_as_train(original, summary.norm, limit)
-    else return round_plainly(original, summary, limit)
+  as_train =
+    round_as_train(original, summary, limit) else return round_plainly(original, summary, limit)
   if plain.needs_more_than(as_train.size, original.values, summary, limit) { return as_train }
 
   // A train has to save something, so a tie goes to the plain table.
@@ -88,10 +89,10 @@ fn round_plainly(original: Sweep, summary: Summary, limit: Limit) -> List<u8> {
 // A plan's error is only a prediction, so if measuring shows that it's off, another is made.
 const max_plans = 8
 
-fn round_as_train(original: Sweep, norm: Norm, limit: Limit) -> List<u8>? {
-  var planned = try planner.plan_train(original, norm, limit), best: List<u8>? = none
+fn round_as_train(original: Sweep, summary: Summary, limit: Limit) -> List<u8>? {
+  var planned = try planner.plan_train(original, summary, limit), best: List<u8>? = none
   for attempt in 1..=max_plans {
-    candidate = Candidate.of(:train, planned.factored.encode(planned.plan), original, norm)
+    candidate = Candidate.of(:train, planned.factored.encode(planned.plan), original, summary.norm)
     unspent = planned.allowance * (1.0 - (candidate.measured.relative / limit).powi(2))
     if candidate.measured.relative <= limit {
       if best is some(earlier) and earlier.size <= candidate.file.size { break }

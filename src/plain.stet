@@ -11,6 +11,7 @@ import ./accuracy { Limit, Norm }
 import ./fields { Width }
 import ./matrix
 import ./selection { Selection }
+import ./summary { Summary }
 
 pub data Grid { width: Width, low: F64, step: F64 }
 
@@ -42,56 +43,12 @@ inline fn Grid.nearest_code(self, value: F64, factor: F64) -> F64 {
   }
 }
 
-// What one pass over a table finds.
-pub data Summary { norm: Norm, low: F64, high: F64, mean: F64 }
+fn grid_for(summary: Summary, width: Width) -> Grid {
+  if width == 0 { return Grid { width, low: summary.mean, step: 0.0 } }
 
-pub fn Summary.of(values: [F64]) -> Summary {
-  require values.size > 0
-
-  blocks = values.chunks(selection.block_size).list()
-  parts = parallel.map(blocks, block => summary_of_block(block))
-  var whole = Summary { ..parts[0], norm: Norm.zero() }
-  for part in parts {
-    whole.norm.add(part.norm)
-    (whole.low, whole.high) = (min(whole.low, part.low), max(whole.high, part.high))
-  }
-
-  factor = whole.factor()
-  sum = math.sum_of_pairs(parts, blocks, (part, block) => part.mean * factor * F64(block.size))
-  Summary { ..whole, mean: (sum / F64(values.size) / factor).clamp(whole.low, whole.high) }
-}
-
-simd fn summary_of_block(values: [F64]) -> Summary {
-  var lows = [values[0]; 16], highs = [values[0]; 16], at = 0
-  while at + 16 <= values.size {
-    for j in 0..16 {
-      lows[j] = if values[at + j] < lows[j] { values[at + j] } else { lows[j] }
-    }
-
-    for j in 0..16 {
-      highs[j] = if values[at + j] > highs[j] { values[at + j] } else { highs[j] }
-    }
-
-    at += 16
-  }
-
-  var low = values[0], high = values[0]
-  for j in 0..16 { (low, high) = (min(low, lows[j]), max(high, highs[j])) }
-  for value in values[at..] { (low, high) = (min(low, value), max(high, value)) }
-
-  norm = Norm.of_block(values, max(low.abs(), high.abs()))
-  factor = F64(1).ldexp(accuracy.scale_for(norm.largest))
-  mean = math.sum_of(values, value => value * factor) / F64(values.size) / factor
-  Summary { norm, low, high, mean: mean.clamp(low, high) }
-}
-
-fn Summary.factor(self) -> F64 { F64(1).ldexp(accuracy.scale_for(@norm.largest)) }
-
-fn Summary.grid(self, width: Width) -> Grid {
-  if width == 0 { return Grid { width, low: @mean, step: 0.0 } }
-
-  factor = @factor()
-  Grid { width, low: @low, step: (@high * factor - @low * factor) / F64((1 << width) - 1) / factor }
+  Summary { low, high, .. } = summary
+  factor = summary.factor()
+  Grid { width, low, step: (high * factor - low * factor) / F64((1 << width) - 1) / factor }
 }
 
 // Returns the narrowest rounding of at least `min_width` bits that should meet the limit.
@@ -100,7 +57,7 @@ pub fn choose(values: [F64], summary: Summary, limit: Limit, min_width: Int = 0)
 
   // Values may lie right on a narrow grid and between the points of a wider one, so each is tried.
   for width in min_width..=if fits_f32 { 31 } else { fields.max_width } {
-    if is_within(width, values, summary, limit) { return :grid(summary.grid(width)) }
+    if is_within(width, values, summary, limit) { return :grid(grid_for(summary, width)) }
   }
 
   if fits_f32 { :f32 } else { :f64 }
@@ -122,7 +79,7 @@ const job_size = 1 << 15
 
 // Stops as soon as the allowance is spent, which for most widths is in the first batch.
 fn is_within(width: Width, values: [F64], summary: Summary, limit: Limit) -> Bool {
-  (grid, factor) = (summary.grid(width), summary.factor())
+  (grid, factor) = (grid_for(summary, width), summary.factor())
   allowance = summary.norm.squares_at(accuracy.scale_for(summary.norm.largest)) * limit * limit
   var spent = 0.0, at = 0
   while at < values.size {

@@ -1,12 +1,13 @@
 // Factors a table in several orders, and picks the one whose plan is smallest.
 import parallel
-import ./accuracy { Limit, Norm }
+import ./accuracy { Limit }
 import ./budget { Budget, Plan }
 import ./factoring { Effort, Job, Middle }
 import ./layout { Exponent }
 import ./low_rank { Stop }
 import ./orders
 import ./selection
+import ./summary { Summary }
 import ./sweep { Sweep }
 
 // Below this, the rounding in a chain of products is itself more than the limit.
@@ -26,7 +27,8 @@ pub data Planned { factored: Budget, plan: Plan, target: F64, allowance: F64, nu
 // `varying` has the table's own number for each of the job's axes.
 type Planner { job: Job, varying: List<Int>, exponent: Exponent }
 
-pub fn plan_train(original: Sweep, norm: Norm, limit: Limit) -> Planned? {
+pub fn plan_train(original: Sweep, summary: Summary, limit: Limit) -> Planned? {
+  norm = summary.norm
   varying = layout.varying_axes(original.axes.lengths())
   if varying.size < 2 or limit < min_train_limit or norm.largest == 0.0 { return none }
 
@@ -41,7 +43,7 @@ pub fn plan_train(original: Sweep, norm: Norm, limit: Limit) -> Planned? {
   }
 
   planner = Planner { job, varying, exponent: -scale }
-  var waiting = orders.propose(original.values, lengths, job.factor, limit)
+  var waiting = orders.propose(original.values, lengths, summary, limit)
   while not waiting.is_empty() {
     order = waiting.remove(0)
     middle = job.split_at(factoring.cut_of(order, lengths)) catch stop {
