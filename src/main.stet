@@ -5,9 +5,9 @@ import system
 import ./accuracy { Limit, Norm }
 import ./archive
 import ./packer
+import ./reading
 import ./report
 import ./selection
-import ./sweep { Sweep }
 import ./sweep_csv
 import ./axes { Axes }
 import ./npy
@@ -68,47 +68,6 @@ fn refuse_overwriting(input: Path?, output: Path?) {
   }
 }
 
-// Reads CSV or an array. `labels` are used only for an array, since CSV has its own.
-fn read_sweep(path: Path?, value_name: Text?, labels: Axes?) -> Sweep {
-  var input = io.reader_or_stdin(path)
-  _ = input.fill(npy.prefix_size)
-  if input.buffered().starts_with(npy.magic) {
-    read_array(edit input, value_name else axes.default_value_name, labels)
-  } else {
-    read_rows(edit input, value_name)
-  }
-}
-
-fn read_array(edit input: io.Reader, value_name: Str, labels: Axes?) -> Sweep {
-  header_size = npy.header_size(input.buffered())
-  _ = input.fill(header_size)
-  header = npy.parse_header(input.buffered())
-  input.skip(header_size)
-
-  var values = List<F64>()
-  while input.fill(header.item.size) >= header.item.size {
-    input.skip(header.add_values(input.buffered(), edit values))
-  }
-
-  if not input.buffered().is_empty() { fail npy.Problem.wrong_length }
-  header.finish(values, labels, value_name)
-}
-
-// A quoted cell's own line endings have to reach the CSV reader, which `each_line` would prevent.
-fn read_rows(edit input: io.Reader, value_name: Text?) -> Sweep {
-  var rows = sweep_csv.Reader(value_name), searched = 0
-  while input.fill(searched + 1) > searched {
-    text = input.buffered()
-    whole_lines = if text[searched..].find_last('\n') is some(at) { searched + at + 1 } else { 0 }
-    for line in text[..whole_lines].split_inclusive('\n') { rows.add_line(line) }
-    searched = text.size - whole_lines
-    input.skip(whole_lines)
-  }
-
-  if searched > 0 { rows.add_line(input.buffered()) }
-  rows.finish()
-}
-
 fn read_labels(path: Path?, value_name: Text?) -> Axes? {
   sweep_csv.decode_labels(io.read_text(try path), value_name else axes.default_value_name)
 }
@@ -119,7 +78,7 @@ fn pack(input: Path?, options: Pack) {
   refuse_overwriting(input, options.out.path())
   refuse_overwriting(options.axes?.path(), options.out.path())
   labels = read_labels(options.axes?.path(), options.value)
-  original = read_sweep(input, options.value, labels)
+  original = reading.read_sweep(input, options.value, labels)
   if labels is some(given) and given.list != original.axes.list { fail Refusal.other_axes }
 
   file = packer.pack(original, options.error)
@@ -174,7 +133,7 @@ fn print_axes(file: [u8], picks: [Text]) {
 
 fn verify(file: [u8], input: Path?) {
   opened = archive.decode(file)
-  original = read_sweep(input, opened.axes.value_name, opened.axes)
+  original = reading.read_sweep(input, opened.axes.value_name, opened.axes)
   if original.axes != opened.axes { fail Refusal.other_axes }
 
   measured = packer.measure(opened.body, original, Norm.of(original.values))

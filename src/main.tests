@@ -134,6 +134,20 @@ test "an array with no labels has numbered axes, and has to end with a whole val
   })
 }
 
+test "a large array is read from a file just as it is from a pipe" with scenarios {
+  with_tool(() => {
+    array = npy.encode_header([70_001]) + npy.encode_values(List.filled_by(70_001, i => F64(i % 7)))
+    write_file("large.npy", array)
+    expect run_command("pack large.npy -o a.ttp -e 0").exit_code == 0
+    expect run_command("pack - -o b.ttp -e 0", input: array).exit_code == 0
+    expect read_file_bytes("a.ttp") == read_file_bytes("b.ttp")
+
+    write_file("large.npy", array[..array.size - 8])
+    expect run_command("pack large.npy -o a.ttp -e 0")
+      == refusal("the .npy file doesn't have as many values as its header says")
+  })
+}
+
 test "labels that disagree with a CSV's own are refused" with scenarios {
   with_tool(() => {
     write_file("axes.csv", "mass,1,2\ndrag,0.10,high\n")

@@ -1,4 +1,6 @@
 // NumPy's .npy files, for arrays of little-endian floats.
+import math
+import parallel
 import ./axes { Axes }
 import ./selection
 import ./sweep { Sweep }
@@ -77,14 +79,23 @@ fn between(text: [u8], start: [u8], end: u8) -> [u8]? {
 
 // Adds each whole value in the bytes, and returns how many bytes that took.
 pub fn Header.add_values(self, bytes: [u8], edit values: List<F64>) -> Int {
-  whole = bytes[..bytes.size - bytes.size % @item.size]
-  values.append(match @item {
-    :f32 => whole.load_le32s(bits => F64(F32.from_bits(bits)))
-    :f64 => whole.load_le64s(bits => F64.from_bits(bits))
-  })
-
-  whole.size
+  (first, count) = (values.size, bytes.size / @item.size)
+  values.grow_by(count, 0.0)
+  @item.decode(bytes[..count * @item.size], edit values[first..])
+  count * @item.size
 }
+
+pub simd fn Item.decode(self, bytes: [u8], edit values: [F64]) {
+  require bytes.size == values.size * @size
+
+  match self {
+    :f32 => for i in 0..values.size { values[i] = F64(F32.from_bits(bytes.load_le32(4 * i))) }
+    :f64 => for i in 0..values.size { values[i] = F64.from_bits(bytes.load_le64(8 * i)) }
+  }
+}
+
+// Anything finite times 0 is 0.
+simd fn are_finite(values: [F64]) -> Bool { math.sum_of(values, value => value * 0.0) == 0.0 }
 
 // If there are no labels, the axes are numbered.
 pub fn Header.finish(self, take values: List<F64>, labels: Axes?, value_name: Str) -> Sweep {
@@ -97,7 +108,8 @@ pub fn Header.finish(self, take values: List<F64>, labels: Axes?, value_name: St
     values = selection.transposed(values, @lengths.reversed(), backward)
   }
 
-  if values.find_where(value => not value.is_finite()) is some(entry) {
+  if not parallel.map(values.chunks(1 << 16).list(), part => are_finite(part)).all(each => each) {
+    entry = values.find_where(value => not value.is_finite()) else panic("one isn't finite")
     fail Problem.not_finite(shape.describe(entry))
   }
 

@@ -1,0 +1,84 @@
+// Reads a table from a file or a pipe. A large file is read on all cores, if it's an ordinary one.
+// Anything else is read in order, and so is a file that has something wrong, to say what that is.
+import cores
+import io
+import ./axes { Axes }
+import ./npy
+import ./sweep { Sweep }
+import ./sweep_csv
+
+// Reads CSV or an array. `labels` are used only for an array, since CSV has its own.
+pub fn read_sweep(path: Path?, value_name: Text?, labels: Axes?) -> Sweep {
+  var input = io.reader_or_stdin(path)
+  _ = input.fill(npy.prefix_size)
+  if input.buffered().starts_with(npy.magic) {
+    read_array(edit input, path, value_name else axes.default_value_name, labels)
+  } else {
+    read_rows(edit input, value_name)
+  }
+}
+
+// How much a core reads at a time, which stays in its cache.
+const chunk_size = 1 << 19
+
+// Opens the input again to be read out of order, if it's a file that's large enough to gain by
+// that.
+fn reopen(input: io.Reader, path: Path?) -> io.File? {
+  if try input.size() > chunk_size { io.open(try path) } else { none }
+}
+
+fn read_array(edit input: io.Reader, path: Path?, value_name: Str, labels: Axes?) -> Sweep {
+  header_size = npy.header_size(input.buffered())
+  _ = input.fill(header_size)
+  header = npy.parse_header(input.buffered())
+  input.skip(header_size)
+  if reopen(input, path) is some(file)
+      and file.size() - header_size == header.entry_count * header.item.size {
+    return header.finish(read_values(file, header_size, header), labels, value_name)
+  }
+
+  var values = List<F64>()
+  while input.fill(header.item.size) >= header.item.size {
+    input.skip(header.add_values(input.buffered(), edit values))
+  }
+
+  if not input.buffered().is_empty() { fail npy.Problem.wrong_length }
+  header.finish(values, labels, value_name)
+}
+
+fn read_values(file: io.File, start: Size, header: npy.Header) -> List<F64> {
+  // Chunks are put in place one at a time, so first the system is made to find the memory on all
+  // cores.
+  var values = List.filled(header.entry_count, 0.0)
+  values.parallel_chunks(1 << 18, (_, edit part) => {
+    for at in 0..part.size by 512 { part[at] = 1.0 }
+  })
+
+  count = chunk_size / header.item.size
+  firsts = List.filled_by(header.entry_count.ceil_div(count), k => k * count)
+  cores.fold(
+    firsts,
+    :any_order,
+    values,
+    first => {
+      size = min(count, header.entry_count - first) * header.item.size
+      (first, file.read_exact(start + first * header.item.size, size) else fail file.error(:busy))
+    },
+    (edit all, take chunk) => header.item.decode(chunk.1, edit all[chunk.0..].first_items(count)),
+  )
+}
+
+// A quoted cell's own line endings have to reach the CSV reader, which `each_line` would prevent.
+fn read_rows(edit input: io.Reader, value_name: Text?) -> Sweep {
+  var rows = sweep_csv.Reader(value_name), searched = 0
+  while input.fill(searched + 1) > searched {
+    text = input.buffered()
+    whole_lines = if text[searched..].find_last('\n') is some(at) { searched + at + 1 } else { 0 }
+    for line in text[..whole_lines].split_inclusive('\n') { rows.add_line(line) }
+    searched = text.size - whole_lines
+    input.skip(whole_lines)
+  }
+
+  if searched > 0 { rows.add_line(input.buffered()) }
+  rows.finish()
+}
