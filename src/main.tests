@@ -148,6 +148,22 @@ test "a large array is read from a file just as it is from a pipe" with scenario
   })
 }
 
+test "a large CSV file is read just as it is from a pipe, and so is a mistake in it"
+    with scenarios {
+  with_tool(() => {
+    name = "n".repeat(1000)
+    text = "a,b,v\n" + List.filled_by(600, i => "{name}{i / 20},{i % 20},{i % 7}\n").join("")
+    write_file("large.csv", text)
+    expect run_command("pack large.csv -o a.ttp -e 0").exit_code == 0
+    expect run_command("pack - -o b.ttp -e 0", input: text).exit_code == 0
+    expect read_file_bytes("a.ttp") == read_file_bytes("b.ttp")
+
+    write_file("large.csv", text + "x,y,z\n")
+    expect run_command("pack large.csv -o a.ttp -e 0")
+      == refusal("line 602: 'z' isn't a finite number")
+  })
+}
+
 test "labels that disagree with a CSV's own are refused" with scenarios {
   with_tool(() => {
     write_file("axes.csv", "mass,1,2\ndrag,0.10,high\n")

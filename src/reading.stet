@@ -3,6 +3,8 @@
 import cores
 import io
 import ./axes { Axes }
+import ./csv_chunks
+import ./csv_joining { Joiner, Opening }
 import ./npy
 import ./sweep { Sweep }
 import ./sweep_csv
@@ -13,6 +15,8 @@ pub fn read_sweep(path: Path?, value_name: Text?, labels: Axes?) -> Sweep {
   _ = input.fill(npy.prefix_size)
   if input.buffered().starts_with(npy.magic) {
     read_array(edit input, path, value_name else axes.default_value_name, labels)
+  } else if reopen(input, path) is some(file) and read_in_chunks(file, value_name) is some(found) {
+    found
   } else {
     read_rows(edit input, value_name)
   }
@@ -66,6 +70,36 @@ fn read_values(file: io.File, start: Size, header: npy.Header) -> List<F64> {
     },
     (edit all, take chunk) => header.item.decode(chunk.1, edit all[chunk.0..].first_items(count)),
   )
+}
+
+// A chunk is read with this much after it, for the rest of its last row.
+const overlap = 4096
+
+type Unusual {}
+
+// Returns none if the text has to be read in order.
+fn read_in_chunks(file: io.File, value_name: Text?) -> Sweep? {
+  size = file.size()
+  opening = try Opening.of(try file.read_exact(0, min(chunk_size / 4, size)), value_name)
+  starts = List.filled_by((size - opening.rows_start).ceil_div(chunk_size), k => {
+    opening.rows_start + k * chunk_size
+  })
+
+  joined = cores.fold(
+    starts,
+    :in_order,
+    try Joiner(opening, size),
+    start => {
+      (first, end) = (max(start - csv_chunks.margin, 0), min(start + chunk_size, size))
+      text = file.read_exact(first, min(end + overlap, size) - first) else fail Unusual {}
+      opening.read(text, start - first, end - first, end + overlap >= size) else fail Unusual {}
+    },
+    (edit joiner, take chunk) => if not joiner.add(chunk) { fail Unusual {} },
+  ) catch Unusual {} {
+    return none
+  }
+
+  joined.finish()
 }
 
 // A quoted cell's own line endings have to reach the CSV reader, which `each_line` would prevent.

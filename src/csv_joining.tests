@@ -1,0 +1,104 @@
+import random
+import ./sweep_csv
+
+fn plainly(text: [u8], value_name: Text?) -> Sweep? {
+  var reader = sweep_csv.Reader(value_name)
+  for line in text.split_inclusive('\n') {
+    reader.add_line(line) catch _ { return none }
+  }
+
+  reader.finish() catch _ { return none }
+}
+
+fn in_chunks(text: [u8], value_name: Text?, opening_size: Size, chunk_size: Size) -> Sweep? {
+  opening = try Opening.of(text.first_items(opening_size), value_name)
+  var joiner = try Joiner(opening, text.size)
+  for start in opening.rows_start..text.size by chunk_size {
+    chunk = try opening.read(text, start, min(start + chunk_size, text.size), true)
+    if not joiner.add(chunk) { return none }
+  }
+
+  joiner.finish()
+}
+
+// A sound table, with its values in the column "v".
+fn any_table(edit rng: random.Rng) -> Text {
+  lengths = List.filled_by(1 + rng.below(3), _ => 1 + rng.below([3, 6, 40][rng.below(3)]))
+  prefixes = lengths.map(_ => ["", "0.", "é ", "a_long_name_", "x".repeat(70)][rng.below(5)])
+  (place, ending) = (rng.below(lengths.size + 1), ["\n", "\r\n"][rng.below(2)])
+  (order, is_quoting) = (rng.below(3), rng.below(4) == 0)
+  count = min(selection.product(lengths), 200)
+  kept = if count < 200 { lengths } else { lengths.map(length => min(length, 5)) }
+  var rows = List.filled_by(selection.product(kept), entry => {
+    positions = if order == 0 {
+      axes.positions_of(entry, kept.reversed()).reversed()
+    } else {
+      axes.positions_of(entry, kept)
+    }
+
+    var cells = List.filled_by(kept.size, k => {
+      if is_quoting and rng.below(2) == 0 {
+        "\"{prefixes[k]}{positions[k]}\""
+      } else {
+        "{prefixes[k]}{positions[k]}"
+      }
+    })
+
+    cells.insert(place, ["{rng.normal()}", "{entry}", " 1e-07 "][rng.below(3)])
+    cells.join(",") + ending + if rng.below(30) == 0 { ending } else { "" }
+  })
+
+  if order == 1 { rng.shuffle(edit rows) }
+  var names = List.filled_by(kept.size, k => "\"s,{k}\"")
+  names.insert(place, "v")
+  text = names.join(",") + ending + rows.join("")
+  if rows.size > 1 and rng.below(2) == 0 { text.trim_suffix(ending) } else { text }
+}
+
+test "an ordinary table is read as the plain reader does, however it's cut" (seed: u32, cut: u8) {
+  var rng = random.new(seed)
+  text = any_table(edit rng)
+  found = in_chunks(text, "v", 300 + 2 * Int(cut), 7 + 3 * Int(cut))
+  expect found is not none and found == plainly(text, "v")
+}
+
+test "a damaged table is given up on, or read as the plain reader does" (seed: u32, cut: u8) {
+  var rng = random.new(seed)
+  original = any_table(edit rng)
+  for _ in 0..4 {
+    var text = copy original.bytes
+    at = rng.below(text.size)
+    insertions: List<List<u8>> = [
+      [],
+      [','],
+      ['"'],
+      ['\r'],
+      ['\n'],
+      ['0'],
+      [0xFF],
+      [0],
+      [' '],
+      [0xEF, 0xBB, 0xBF],
+    ]
+    text.replace_range(at, at + rng.below(2), insertions[rng.below(insertions.size)])
+    found = in_chunks(text, "v", 300 + 2 * Int(cut), 7 + 3 * Int(cut))
+    expect found is none or found == plainly(text, "v")
+  }
+}
+
+test "a missing or repeated run, or a value that isn't finite, is given up on" {
+  rows = each(
+    "1,1,0\n1,2,0\n2,2,0\n",
+    "1,1,0\n1,2,0\n2,2,0\n1,2,0\n",
+    "1,1,0\n1,1,0\n",
+    "1,1,0\n1,2,1e999\n",
+    "1,1,0\n1,2,3\r",
+  )
+  expect in_chunks("a,b,v\n" + rows, none, 12, 5) is none
+}
+
+test "a setting may have more coordinates than the hash table first has room for" {
+  text = "a,v\n" + List.filled_by(1500, i => "run{i},{i}\n").join("")
+  found = in_chunks(text, none, 100, 9000)
+  expect found is not none and found == plainly(text, none)
+}
