@@ -2,6 +2,7 @@
 import arrays
 import hint
 import masks
+import ./fields { small_float }
 
 // How many bytes before a number's end have to be in the text.
 pub const margin = 40
@@ -117,11 +118,6 @@ inline fn times_power(eights: [u64; window / 8], power: Wide) -> F64 {
   is_sure = (rounded == product + (rest - doubt)) & (small_float(eights[0]) == 0.0) & (top < 1000.0)
   if is_sure { rounded } else { F64.nan() }
 }
-
-// Converts a number under 2^52 in a way that any vector unit can.
-inline fn small_float(number: u64) -> F64 { F64.from_bits(number | two_to_52.bits()) - two_to_52 }
-
-const two_to_52 = 4503599627370496.0
 
 const min_exponent = -99 - window
 

@@ -9,6 +9,13 @@ pub type Width = Int where 0 <= it <= max_width
 
 pub inline fn largest_code(width: Width) -> Int { (1 << width) - 1 }
 
+const two_to_52 = 4503599627370496.0
+
+// Converts a number under 2^52 in a way that any vector unit can.
+pub inline fn small_float(number: u64) -> F64 {
+  F64.from_bits(number | two_to_52.bits()) - two_to_52
+}
+
 pub inline fn put(edit writer: low_bits.Writer, code: Int, width: Width) {
   require 0 <= code <= largest_code(width)
 
@@ -40,12 +47,21 @@ pub fn put_small(edit writer: low_bits.Writer, number: i16) {
   writer.put(Int(code) - (1 << extra_bits), extra_bits)
 }
 
+// Returns the number that these bits start with, and how many of them it takes, unless it's too
+// large.
+pub inline fn small_at(bits: u64) -> (Int, Int)? {
+  extra_bits = bits.trailing_zeros()
+  if extra_bits > 16 { return none }
+
+  low = (bits >> (extra_bits + 1)) & ((u64(1) << extra_bits) - 1)
+  (leb128.from_zigzag((u64(1) << extra_bits) + low - 1), 2 * extra_bits + 1)
+}
+
 // Returns none if the input ends, or if the number is too large.
 pub fn read_small(edit reader: low_bits.Reader) -> i16? {
-  extra_bits = reader.unary() catch _ { return none }
-  if extra_bits > 16 { return none }
-  low = reader.unsigned(extra_bits) catch _ { return none }
-  i16.of(leb128.from_zigzag(u64((1 << extra_bits) + low - 1)))
+  (number, size) = try small_at(reader.peek())
+  reader.skip(size) catch _ { return none }
+  i16.of(number)
 }
 
 test "small numbers read back" (numbers: List<i16>) {

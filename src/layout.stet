@@ -7,6 +7,7 @@
 //             and in the code of `fields.put_small`. Zeros fill the last byte
 import cursor
 import leb128
+import masks
 import cursor/low_bits
 import ./fields { Width }
 import ./selection
@@ -30,7 +31,21 @@ pub data Layout { unit: F64, exponent: Exponent, cores: List<CoreLayout> }
 
 pub fn CoreLayout.right_rank(self) -> Size { @scales.size }
 
-pub fn CoreLayout.matrix_bits(self) -> Int { @widths.sum(width => Int(width)) }
+pub simd fn CoreLayout.matrix_bits(self) -> Int {
+  var total = 0
+  for part in @widths.chunks(1 << 16) {
+    var sum: u32 = 0
+    for i in 0..part.size {
+      invariant sum <= 255 * i
+
+      sum += part[i]
+    }
+
+    total += sum
+  }
+
+  total
+}
 
 const quarter_powers = [1.0, 1.189207115002721, 1.4142135623730951, 1.681792830507429]
 
@@ -132,14 +147,46 @@ fn read_scales(edit reader: low_bits.Reader, count: Size) -> List<Scale>? {
   scales
 }
 
-fn read_widths(edit reader: low_bits.Reader, rows: Size, columns: Size) -> List<u8>? {
-  var widths = List<u8>()
-  for _ in 0..rows {
-    for _ in 0..columns {
-      change = try fields.read_small(edit reader)
-      widths.push(u8(try Width.of(guess_width(widths, columns) + change)))
+// How many widths are looked at together.
+const stride = 64
+
+simd fn read_widths(edit reader: low_bits.Reader, rows: Size, columns: Size) -> List<u8>? {
+  // Each width takes at least a bit, so a false rank can't take much memory.
+  if columns > reader.remaining() / rows { return none }
+
+  var widths = List.filled(rows * columns + stride, u8(0))
+  for row in 0..rows {
+    var at = row * columns
+    end = at + columns
+    while at < end {
+      // A 1 means that the guess is right. Under a row of the same width, that's a run of it.
+      bits = reader.peek()
+      if bits & 255 == 255 and row > 0 and at > row * columns {
+        (left, above) = (widths[at - 1], widths[at - columns..][..stride])
+        alike = masks.bitmask_x64(k => (above[k] == left) | (above[k] == left + 1))
+        count = min((~(bits & alike)).trailing_zeros(), min(end - at, 56))
+        if count > 0 {
+          edit run = widths[at..][..stride]
+          for k in 0..stride { run[k] = left }
+          reader.skip(count) catch _ { return none }
+          at += count
+          continue
+        }
+      }
+
+      (change, size) = try fields.small_at(bits)
+      reader.skip(size) catch _ { return none }
+      guess = if row > 0 and at > row * columns {
+        (Int(widths[at - 1]) + widths[at - columns]) / 2
+      } else {
+        guess_width(widths[..at], columns)
+      }
+
+      widths[at] = u8(try Width.of(guess + change))
+      at += 1
     }
   }
 
+  widths.truncate(rows * columns)
   widths
 }

@@ -55,3 +55,36 @@ test "a step doubles with each 4 of its scale" {
   scale = each(-9..9)
   expect step_of(3.0, scale).is_near(3.0 * (F64(scale) / 4.0).exp2(), 1e-14)
 }
+
+type Side = Int where 1 <= it <= 70
+
+test "widths that are mostly alike read back, in runs of any length" (
+  rows: Side,
+  columns: Side,
+  usual: u8,
+  others: List<(u16, u8)>,
+) {
+  var widths = List.filled(rows * columns, usual % 50)
+  for (at, change) in others { widths[Int(at) % widths.size] = usual % 50 + change % 3 }
+
+  cores = [
+    CoreLayout {
+      axis: 0,
+      length: 70,
+      left_rank: 1,
+      scales: List.filled(rows, 0),
+      widths: List.filled(rows, 1),
+    },
+    CoreLayout { axis: 1, length: 70, left_rank: rows, scales: List.filled(columns, 0), widths },
+    CoreLayout {
+      axis: 2,
+      length: 70,
+      left_rank: columns,
+      scales: [0],
+      widths: List.filled(columns, 1),
+    },
+  ]
+
+  shape = Layout { unit: 1.0, exponent: 0, cores }
+  expect decode(shape.encode(), [70, 70, 70])?.0 == shape
+}

@@ -22,11 +22,16 @@ pub inline fn nearest_code(steps: F64, width: Width) -> Int {
   (steps.floor() + (reach(width) + 0.5)).to_int_clamped(0, fields.largest_code(width))
 }
 
-fn code_bits(shape: Layout) -> i128 {
-  shape.cores.sum(core => i128(core.length) * i128(core.matrix_bits()))
+fn code_bytes(shape: Layout, matrix_bits: [Int]) -> i128 {
+  (
+    List.filled_by(shape.cores.size, k => i128(shape.cores[k].length) * i128(matrix_bits[k])).sum()
+      + 7
+  ) / 8
 }
 
-pub fn encoded_size(shape: Layout) -> Int { shape.encode().size + Int((code_bits(shape) + 7) / 8) }
+pub fn encoded_size(shape: Layout) -> Int {
+  shape.encode().size + Int(code_bytes(shape, shape.cores.map(core => core.matrix_bits())))
+}
 
 // `cell_at(core, position, row, column)` gives the number to be rounded into each cell.
 pub fn encode(shape: Layout, cell_at: pure fn(Int, Int, Int, Int) -> F64) -> List<u8> {
@@ -69,9 +74,9 @@ pub fn decode(bytes: [u8], lengths: [Int]) -> Train? {
   from bytes
 
   (shape, codes) = try layout.decode(bytes, lengths)
-  if (code_bits(shape) + 7) / 8 != codes.size { return none }
-
   matrix_bits = shape.cores.map(core => core.matrix_bits())
+  if code_bytes(shape, matrix_bits) != codes.size { return none }
+
   var starts = List<Int>(), bit = 0
   for k, core in shape.cores {
     starts.push(bit)
@@ -81,16 +86,101 @@ pub fn decode(bytes: [u8], lengths: [Int]) -> Train? {
   Train { layout: shape, starts, matrix_bits, codes }
 }
 
-// Reads the matrix of core k at this position.
-fn Train.read_matrix(self, k: Int, position: Int, steps: [F64], edit cells: [F64]) {
-  core = @layout.cores[k]
-  var bit = @starts[k] + position * @matrix_bits[k]
-  for a in 0..core.left_rank {
-    edit row = cells.chunk(a, steps.size)
-    for b, width in core.widths.chunk(a, steps.size) {
-      row[b] = steps_of(fields.get(@codes, bit, Width(width)), Width(width)) * steps[b]
-      bit += width
+// Reads a row of cells that starts at this bit, and returns the bit after it.
+inline fn read_row(codes: [u8], start: Size, widths: [u8], steps: [F64], edit row: [F64]) -> Size {
+  require widths.size == row.size, steps.size == row.size
+
+  var bit = start, at = 0
+  while at < row.size {
+    // Eight codes of up to 7 bits are all in one word.
+    if at + 8 <= row.size
+        and widths.load_le64(at) & 0xF8F8_F8F8_F8F8_F8F8 == 0
+        and bit / 8 + 8 <= codes.size {
+      ends = widths.load_le64(at) *% 0x0101_0101_0101_0101
+      word = codes.load_le64(bit / 8) >> (bit % 8)
+      var lanes = [0.0; 8]
+      for j in 0..8 {
+        largest = (u64(1) << Int(widths[at + j] & 7)) - 1
+        code = (word >> Int(((ends <<% 8) >> (8 * j)) & 63)) & largest
+        lanes[j] =
+          fields.small_float(largest).mul_add(-0.5, fields.small_float(code)) * steps[at + j]
+      }
+
+      for j in 0..8 { row[at + j] = lanes[j] }
+      (bit, at) = (bit + Int(ends >> 56), at + 8)
+    } else {
+      width = Width(widths[at])
+      row[at] = steps_of(fields.get(codes, bit, width), width) * steps[at]
+      (bit, at) = (bit + width, at + 1)
     }
+  }
+
+  bit
+}
+
+fn Train.first_bit(self, k: Int, position: Int) -> Size { @starts[k] + position * @matrix_bits[k] }
+
+// Reads the matrix of core k at this position.
+simd fn Train.read_matrix(self, k: Int, position: Int, steps: [F64], edit cells: [F64]) {
+  core = @layout.cores[k]
+  var bit = @first_bit(k, position)
+  for a in 0..core.left_rank {
+    bit = read_row(
+      @codes,
+      bit,
+      core.widths.chunk(a, steps.size),
+      steps,
+      edit cells.chunk(a, steps.size),
+    )
+  }
+}
+
+// Sets `out` to the vector times that matrix, which is never in memory. This and the next add their
+// terms in the same order as `matrix.multiply`.
+simd fn Train.vector_times(
+  self,
+  vector: [F64],
+  k: Int,
+  position: Int,
+  steps: [F64],
+  edit out: [F64],
+) {
+  var bit = @first_bit(k, position), row = List.filled(steps.size, 0.0)
+  for a, x in vector {
+    bit = read_row(@codes, bit, @layout.cores[k].widths.chunk(a, steps.size), steps, edit row)
+    matrix.add_scaled(edit out, row, x)
+  }
+}
+
+// Sets `out` to that matrix times the vector. Eight rows' sums overlap, since each waits on itself.
+simd fn Train.times_vector(
+  self,
+  vector: [F64],
+  k: Int,
+  position: Int,
+  steps: [F64],
+  edit out: [F64],
+) {
+  size = vector.size
+  var bit = @first_bit(k, position), rows = List.filled(8 * size, 0.0)
+  for top in 0..out.size by 8 {
+    count = min(8, out.size - top)
+    for i in 0..count {
+      bit = read_row(
+        @codes,
+        bit,
+        @layout.cores[k].widths.chunk(top + i, size),
+        steps,
+        edit rows.chunk(i, size),
+      )
+    }
+
+    var sums = [0.0; 8]
+    for b, x in vector {
+      for i in 0..8 { sums[i] = rows[i * size + b].mul_add(x, sums[i]) }
+    }
+
+    out[top..][..count].copy_from(sums[..count])
   }
 }
 
@@ -128,9 +218,21 @@ fn Train.extended(self, vectors: Matrix, end: End, k: Int, positions: [Int]) -> 
   size = vectors.rows * columns
   var cells = List.filled(positions.size * size, 0.0)
   cells.parallel_chunks(16_384.ceil_div(size + core.widths.size) * size, (first, edit part) => {
+    own = positions[first / size..][..part.size / size]
+    if vectors.rows == 1 {
+      for i, position in own {
+        match end {
+          :left => @vector_times(vectors.cells, k, position, steps, edit part.chunk(i, size))
+          :right => @times_vector(vectors.cells, k, position, steps, edit part.chunk(i, size))
+        }
+      }
+
+      return
+    }
+
     var one = Matrix.zeros(core.left_rank, core.right_rank())
-    for i in 0..part.size / size {
-      @read_matrix(k, positions[first / size + i], steps, edit one.cells)
+    for i, position in own {
+      @read_matrix(k, position, steps, edit one.cells)
       panels = if end is :left { Panels.of(one) } else { Panels.of_transposed(one) }
       matrix.multiply(edit part.chunk(i, size), vectors.cells, panels, panels.whole())
     }

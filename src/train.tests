@@ -149,6 +149,8 @@ test "any piece of any train has the plain version's bits" (sizes: [Length; 4], 
   for i in 0..found.size by 1 + found.size / 16 {
     positions = axes.positions_of(piece.first_entry(of_table) + i, of_table)
     expect found[i].bits() == stored.plain_value(positions).bits()
+    alone = stored.values(Selection { positions: positions.map(position => [position]) })
+    expect alone[0].bits() == found[i].bits()
   }
 }
 
