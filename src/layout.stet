@@ -161,7 +161,7 @@ simd fn read_widths(edit reader: low_bits.Reader, rows: Size, columns: Size) -> 
     while at < end {
       // A 1 means that the guess is right. Under a row of the same width, that's a run of it.
       bits = reader.peek()
-      if bits & 255 == 255 and row > 0 and at > row * columns {
+      if bits & 15 == 15 and row > 0 and at > row * columns {
         (left, above) = (widths[at - 1], widths[at - columns..][..stride])
         alike = masks.bitmask_x64(k => (above[k] == left) | (above[k] == left + 1))
         count = min((~(bits & alike)).trailing_zeros(), min(end - at, 56))

@@ -7,6 +7,7 @@ import ./factoring { Core }
 import ./fields { Width }
 import ./layout { CoreLayout, Scale }
 import ./matrix
+import ./train
 
 const group_size = matrix.panel_width
 
@@ -45,14 +46,12 @@ const max_sampled = 1 << 15
 
 // Estimates the cost of the core, trimmed to these ranks.
 pub fn Fibers.estimate(self, left_rank: Size, right_rank: Size, unit: F64) -> Cost {
+  usual = @usual_width(left_rank, right_rank, unit)
   count = min(left_rank, max(max_sampled / (@core.length * right_rank), 8))
   var cost = Cost {}, widths = List.filled(right_rank, u8(0))
   for k in 0..count {
     row = (2 * k + 1) * left_rank / (2 * count)
-    cost.add(
-      @round_row(row, unit, may_share(left_rank, right_rank), edit widths),
-      F64(left_rank) / F64(count),
-    )
+    cost.add(@round_row(row, unit, usual, edit widths), F64(left_rank) / F64(count))
   }
 
   cost
@@ -60,6 +59,7 @@ pub fn Fibers.estimate(self, left_rank: Size, right_rank: Size, unit: F64) -> Co
 
 // Returns the layout of the core, trimmed to these ranks, and its cost.
 pub fn Fibers.round(self, left_rank: Size, right_rank: Size, unit: F64) -> (CoreLayout, Cost) {
+  usual = @usual_width(left_rank, right_rank, unit)
   job_rows = max_sampled.ceil_div(@core.length * right_rank)
   bounds =
     List.filled_by(left_rank.ceil_div(job_rows) + 1, k => min(k * job_rows, left_rank) * right_rank)
@@ -67,14 +67,7 @@ pub fn Fibers.round(self, left_rank: Size, right_rank: Size, unit: F64) -> (Core
   costs = parallel.map_parts(edit widths, bounds, (job, edit part) => {
     var cost = Cost {}
     for i in 0..part.size / right_rank {
-      cost.add(
-        @round_row(
-          job * job_rows + i,
-          unit,
-          may_share(left_rank, right_rank),
-          edit part.chunk(i, right_rank),
-        )
-      )
+      cost.add(@round_row(job * job_rows + i, unit, usual, edit part.chunk(i, right_rank)))
     }
 
     cost
@@ -85,14 +78,29 @@ pub fn Fibers.round(self, left_rank: Size, right_rank: Size, unit: F64) -> (Core
   (CoreLayout { axis: @axis, length: @core.length, left_rank, scales, widths }, total)
 }
 
-// In a large core, neighbors are much alike. Giving them one width saves the bits that would tell
-// them apart, and the time to read those.
-fn may_share(left_rank: Size, right_rank: Size) -> Bool { left_rank * right_rank > 8192 }
+// A large core of noise has much the same width everywhere. Keeping to that one saves the bits that
+// would tell its cells apart, and the time to read those.
+fn Fibers.usual_width(self, left_rank: Size, right_rank: Size, unit: F64) -> Width? {
+  if left_rank * right_rank <= 8192 { return none }
+
+  var widths = List.filled(3 * right_rank, u8(0)), counts = [0; 256]
+  for k in 0..3 {
+    _ = @round_row((2 * k + 1) * left_rank / 6, unit, none, edit widths.chunk(k, right_rank))
+  }
+
+  for width in widths { counts[width] += 1 }
+
+  usual = counts.find_max_by(count => count) else panic("there are counts")
+  if usual > 0 and counts[usual] * 5 >= widths.size * 2 { Width(usual) } else { none }
+}
+
+// How many bits another width has to save, to be used in place of the usual one.
+const bits_to_differ = 20.0
 
 // Rounding leaves an error of 1/12 of a step squared, and a bit changes that at a rate of 2 ln 2.
 const error_per_bit = 0.11552453009332421
 
-simd fn Fibers.round_row(self, row: Int, unit: F64, is_sharing: Bool, edit widths: [u8]) -> Cost {
+simd fn Fibers.round_row(self, row: Int, unit: F64, usual: Width?, edit widths: [u8]) -> Cost {
   (length, stride) = (@core.length, @steps.size)
   cells = @core.cells.cells[row * length * stride..]
   var cost = Cost {}, previous = -1.0
@@ -113,23 +121,24 @@ simd fn Fibers.round_row(self, row: Int, unit: F64, is_sharing: Bool, edit width
     }
 
     var choice = group.own_widths()
-    if previous < 0.0 { previous = choice.widths[0] }
-    var bits = F64(length) * sum(choice.widths), extra = change_bits(choice.widths, previous, count)
-    if is_sharing and extra > 0.0 {
-      shared = group.shared_width(sum(choice.widths) / F64(count))
-      shared_bits = F64(length * count) * shared.widths[0]
-      if sum(shared.errors) - sum(choice.errors)
-          <= error_per_bit * (bits + 3.0 * extra - shared_bits) {
-        (choice, bits) = (shared, shared_bits)
-        extra = if shared.widths[0] == previous { 0.0 } else { 2.0 }
+    if usual is some(width) {
+      var widths_here = [0.0; group_size]
+      for j in 0..group_size {
+        widths_here[j] = if j < count { F64(width) } else { 0.0 }
       }
+
+      errors = group.errors([train.reach(width) + 0.5; group_size]).0
+      group.keep_better(edit choice, widths_here, errors, bits_to_differ)
     }
 
+    if previous < 0.0 { previous = choice.widths[0] }
+    bits =
+      F64(length) * sum(choice.widths) + F64(count) + change_bits(choice.widths, previous, count)
     for j, edit width in widths[first..][..count] {
       width = u8(choice.widths[j].to_int_clamped(0, 255))
     }
 
-    cost.add(Cost { error: sum(choice.errors), bits: bits + F64(count) + extra })
+    cost.add(Cost { error: sum(choice.errors), bits })
     previous = choice.widths[count - 1]
   }
 
@@ -183,28 +192,19 @@ inline fn Group.own_widths(self) -> Choice {
 // The wider of the two widths for this is the widest that there is.
 const largest_peak = F64(1 << (fields.max_width - 2))
 
-inline fn Group.keep_better(self, edit best: Choice, widths: Lanes, errors: Lanes) {
+inline fn Group.keep_better(
+  self,
+  edit best: Choice,
+  widths: Lanes,
+  errors: Lanes,
+  bonus_bits: F64 = 0.0,
+) {
   price = error_per_bit * F64(@length)
   for j in 0..group_size {
-    is_better = errors[j] + price * widths[j] < best.errors[j] + price * best.widths[j]
+    is_better = errors[j] + price * widths[j] - error_per_bit * bonus_bits
+      < best.errors[j] + price * best.widths[j]
     best.widths[j] = if is_better { widths[j] } else { best.widths[j] }
     best.errors[j] = if is_better { errors[j] } else { best.errors[j] }
-  }
-}
-
-// Returns the better of the two widths on either side of this mean, for all of the fibers.
-inline fn Group.shared_width(self, mean: F64) -> Choice {
-  narrow = mean.to_int_clamped(1, fields.max_width - 1)
-  (narrow_errors, wide_errors) = @errors([F64(1 << (narrow - 1)); group_size])
-  var count = 0.0
-  for weight in @weights {
-    count += if weight > 0.0 { 1.0 } else { 0.0 }
-  }
-
-  if sum(narrow_errors) - sum(wide_errors) <= error_per_bit * F64(@length) * count {
-    Choice { widths: [F64(narrow); group_size], errors: narrow_errors }
-  } else {
-    Choice { widths: [F64(narrow + 1); group_size], errors: wide_errors }
   }
 }
 

@@ -1,7 +1,6 @@
 import math
 import ./matrix { Matrix }
 import ./samples
-import ./train
 
 fn of_cells(length: Size, take cells: Matrix) -> Fibers {
   Fibers.of(Core { length, strengths: List.filled(cells.columns, 1.0), cells }, 0)
