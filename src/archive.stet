@@ -15,7 +15,7 @@ import leb128
 import ./accuracy { Accuracy }
 import ./axes { Axes, Axis }
 import ./halves { Halves }
-import ./plain { Plain }
+import ./plain { Plain, Rounding }
 import ./selection { Selection }
 import ./train { Train }
 
@@ -94,6 +94,12 @@ pub proof fn damage_is_refused(file: [u8], at: Int, byte: u8) {
 
 fn read_parts(bytes: [u8]) -> Archive {
   var input = cursor.new(bytes)
+  (measured, shape, method) = read_header(edit input)
+  body = decode_body(shape, method, input.rest) else fail Problem.malformed
+  Archive { axes: shape, accuracy: measured, body }
+}
+
+fn read_header(edit input: cursor.Cursor) -> (Accuracy, Axes, Method) {
   measured = Accuracy {
     relative: F64.from_bits(input.le64()),
     rms: F64.from_bits(input.le64()),
@@ -102,9 +108,23 @@ fn read_parts(bytes: [u8]) -> Archive {
 
   shape = read_axes(edit input)
   tag = input.u8()
-  method = Method.all.first_where(each => each.tag == tag) else fail Problem.malformed
-  body = decode_body(shape, method, input.rest) else fail Problem.malformed
-  Archive { axes: shape, accuracy: measured, body }
+  (measured, shape, Method.all.first_where(each => each.tag == tag) else fail Problem.malformed)
+}
+
+// Reads the start of a plain file of this size, and returns its axes, its rounding and where its
+// codes start. None of that can be trusted until the checksum has been checked.
+pub fn decode_plain_head(head: [u8], file_size: Size) -> (Axes, Rounding, Size)? {
+  var input = cursor.new(try head.strip_prefix(concat([magic, [version]])))
+  (_, shape, method) = read_header(edit input) catch _ { return none }
+  if method is not :plain { return none }
+
+  rounding = try (plain.read_rounding(edit input) catch _ { return none })
+  start = head.size - input.remaining()
+  if start + rounding.codes_size(shape.entry_count) + 4 == file_size {
+    (shape, rounding, start)
+  } else {
+    none
+  }
 }
 
 // No list is sized by a count from the file, so a false count only runs out of input.

@@ -7,9 +7,9 @@ import ./archive
 import ./packer
 import ./reading
 import ./report
-import ./selection
+import ./selection { Selection }
 import ./sweep_csv
-import ./axes { Axes }
+import ./axes { Axes, Axis }
 import ./npy
 
 // A packed file is only saved once it has passed the packer's check.
@@ -90,39 +90,63 @@ fn print_info(file: [u8]) {
   io.write_stdout(report.describe(archive.decode(file), file.size))
 }
 
-fn print_value(file: [u8], picks: [Text]) {
-  opened = archive.decode(file)
-  chosen = selection.of_picks(opened.axes, picks)
-  if chosen.positions.find_where(positions => positions.size > 1) is some(k) {
-    fail Refusal.not_picked(opened.axes.list[k].name)
+fn print_value(packed: Path, picks: [Text]) {
+  if reading.skim(packed, picks) is some(few) {
+    refuse_several(few.axes, few.chosen)
+    return io.write_stdout("{few.values[0]}\n")
   }
 
+  file = io.read(packed)
+  opened = archive.decode(file)
+  chosen = selection.of_picks(opened.axes, picks)
+  refuse_several(opened.axes, chosen)
   io.write_stdout("{opened.body.values(opened.axes.lengths(), chosen)[0]}\n")
+}
+
+fn refuse_several(shape: Axes, chosen: Selection) {
+  if chosen.positions.find_where(positions => positions.size > 1) is some(k) {
+    fail Refusal.not_picked(shape.list[k].name)
+  }
 }
 
 fn write_slice(packed: Path, picks: [Text], options: Extract) {
   refuse_overwriting(packed, options.out?.path())
+  if reading.skim(packed, picks) is some(few) {
+    return io.save_or_print(options.out?.path(), add => {
+      add(header_of(few.axes, few.chosen, options))
+      add_values(few.chosen.axes_in(few.axes), few.values, options, add)
+    })
+  }
+
   file = io.read(packed)
   opened = archive.decode(file)
   chosen = selection.of_picks(opened.axes, picks)
   pieces = chosen.pieces(selection.piece_entries)
   io.save_or_print(options.out?.path(), add => {
-    if options.npy {
-      add(npy.encode_header(chosen.lengths()))
-    } else {
-      add(sweep_csv.header(opened.axes))
-    }
-
+    add(header_of(opened.axes, chosen, options))
     for index in 0..pieces.count() {
       piece = pieces.at(index)
-      values = opened.body.values(opened.axes.lengths(), piece)
-      if options.npy {
-        add(npy.encode_values(values))
-      } else {
-        for block in sweep_csv.row_blocks(piece.axes_in(opened.axes), values) { add(block) }
-      }
+      add_values(
+        piece.axes_in(opened.axes),
+        opened.body.values(opened.axes.lengths(), piece),
+        options,
+        add,
+      )
     }
   })
+}
+
+fn header_of(shape: Axes, chosen: Selection, options: Extract) -> List<u8> {
+  if options.npy {
+    npy.encode_header(chosen.lengths())
+  } else {
+    sweep_csv.header(shape).into_bytes()
+  }
+}
+
+fn add_values(list: [Axis], values: [F64], options: Extract, add: fn([u8]) fails io.Error) {
+  if options.npy { return add(npy.encode_values(values)) }
+  for block in sweep_csv.row_blocks(list, values) { add(block) }
 }
 
 fn print_axes(file: [u8], picks: [Text]) {
@@ -145,7 +169,7 @@ fn run(command: Command) {
   match command {
     :pack(input, options) => pack(input.path(), options)
     :info(packed) => print_info(io.read(packed.path()))
-    :get(packed, picks) => print_value(io.read(packed.path()), picks)
+    :get(packed, picks) => print_value(packed.path(), picks)
     :slice(packed, picks, options) => write_slice(packed.path(), picks, options)
     :axes(packed, picks) => print_axes(io.read(packed.path()), picks)
     :verify(packed, original) => verify(io.read(packed.path()), original.path())

@@ -29,6 +29,8 @@ pub fn Rounding.width(self) -> Int {
   }
 }
 
+pub fn Rounding.codes_size(self, entry_count: Size) -> Int { (entry_count * @width() + 7) / 8 }
+
 inline fn Grid.value_of(self, code: Int) -> F64 { F64(code).mul_add(@step, @low) }
 
 // Returns the code as a float. `factor` is a power of two that keeps the subtraction from
@@ -123,7 +125,7 @@ pub fn encode(values: [F64], norm: Norm, rounding: Rounding) -> List<u8> {
   if width == 0 { return header }
 
   factor = F64(1).ldexp(accuracy.scale_for(norm.largest))
-  var out = List.filled(header.size + (values.size * width + 7) / 8, u8(0))
+  var out = List.filled(header.size + rounding.codes_size(values.size), u8(0))
   out[..header.size].copy_from(header)
   out[header.size..].parallel_chunks(job_size / 8 * width, (first, edit part) => {
     part.copy_from(codes_of(values[first * 8 / width..].first_items(job_size), rounding, factor))
@@ -174,11 +176,11 @@ pub type Plain { pub readonly rounding: Rounding, codes: [u8] }
 pub fn decode(bytes: [u8], entry_count: Size) -> Plain? {
   var input = cursor.new(bytes)
   rounding = try (read_rounding(edit input) catch _ { return none })
-  if input.remaining() != (entry_count * rounding.width() + 7) / 8 { return none }
+  if input.remaining() != rounding.codes_size(entry_count) { return none }
   Plain { rounding, codes: input.rest }
 }
 
-fn read_rounding(edit input: cursor.Cursor) -> Rounding? {
+pub fn read_rounding(edit input: cursor.Cursor) -> Rounding? {
   tag = input.u8()
   if tag == f32_tag { return :f32 }
   if tag == f64_tag { return :f64 }
@@ -187,12 +189,17 @@ fn read_rounding(edit input: cursor.Cursor) -> Rounding? {
   :grid(Grid { width, low: F64.from_bits(input.le64()), step: F64.from_bits(input.le64()) })
 }
 
-inline fn Plain.value_at(self, entry: Int) -> F64 {
-  match @rounding {
-    :grid(grid) => grid.value_of(fields.get(@codes, entry * grid.width, grid.width))
-    :f32 => F64(F32.from_bits(@codes.load_le32(entry * 4)))
-    :f64 => F64.from_bits(@codes.load_le64(entry * 8))
+// Returns the value whose code starts at this bit.
+pub inline fn Rounding.value_at(self, codes: [u8], bit: Int) -> F64 {
+  match self {
+    :grid(grid) => grid.value_of(fields.get(codes, bit, grid.width))
+    :f32 => F64(F32.from_bits(codes.load_le32(bit / 8)))
+    :f64 => F64.from_bits(codes.load_le64(bit / 8))
   }
+}
+
+inline fn Plain.value_at(self, entry: Int) -> F64 {
+  @rounding.value_at(@codes, entry * @rounding.width())
 }
 
 pub simd fn Plain.values_at(self, entries: [Int]) -> List<F64> {

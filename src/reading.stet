@@ -6,6 +6,8 @@ import ./axes { Axes }
 import ./csv_chunks
 import ./csv_joining { Joiner, Opening }
 import ./npy
+import ./selection { Selection }
+import ./skimming { Skimmer, Stretch }
 import ./sweep { Sweep }
 import ./sweep_csv
 
@@ -115,4 +117,44 @@ fn read_rows(edit input: io.Reader, value_name: Text?) -> Sweep {
 
   if searched > 0 { rows.add_line(input.buffered()) }
   rows.finish()
+}
+
+// Some of a table's entries, with the last axis changing fastest.
+pub data Skimmed { axes: Axes, chosen: Selection, values: List<F64> }
+
+// Below this, a packed file is read whole in less time than it takes to start the other cores.
+const min_skimmed_size = 3 << 20
+
+const skim_buffer_size = 1 << 16
+const stretch_size = 1 << 21
+
+// Returns none unless it's a large plain file that's sound, and the picks are of few entries.
+pub fn skim(packed: Path, picks: [Text]) -> Skimmed? {
+  stat = try (io.stat(packed) catch _ { return none })
+  size = Size(stat.size)
+  if stat.kind is not :file or size < min_skimmed_size { return none }
+
+  file = io.open(packed)
+  head = try file.read_exact(0, skim_buffer_size)
+  skimmer = try Skimmer(head, file.size(), picks)
+  var first = Stretch.at(0)
+  skimmer.add(edit first, head)
+
+  starts =
+    List.filled_by((size - head.size).ceil_div(stretch_size), k => head.size + k * stretch_size)
+  others = cores.map(starts, start => {
+    var stretch = Stretch.at(start), buffer = List.filled(skim_buffer_size, u8(0))
+    for at in start..min(start + stretch_size, size) by buffer.size {
+      count = file.read_at(at, edit buffer)
+      skimmer.add(edit stretch, buffer[..count])
+    }
+
+    stretch
+  })
+
+  Skimmed {
+    values: try skimmer.values([first] + others),
+    axes: skimmer.axes,
+    chosen: skimmer.chosen,
+  }
 }

@@ -141,5 +141,16 @@ def main():
     run("pack", "slice.csv", "-o", "slice.ttp", "-e", "0")
     assert array.array("d", run("slice", "slice.ttp", "--npy")[128:]) == found[8**7 : 2 * 8**7]
 
+    # That file is large and plain, so it's skimmed for a few entries, and damage anywhere shows.
+    picks = [f"{name}=0.00" for name in NAMES[1:]]
+    assert float(run("get", "slice.ttp", *picks)) == found[2 * 8**7 - 1]
+    few = array.array("d", run("slice", "slice.ttp", "--npy", *picks[1:])[128:])
+    assert few == found[8**7 + 8**6 - 1 : 2 * 8**7 : 8**6]
+    damaged = bytearray(open("slice.ttp", "rb").read())
+    damaged[len(damaged) // 2] ^= 1
+    open("damaged.ttp", "wb").write(damaged)
+    refusal = subprocess.run([os.environ["PROGRAM"], "get", "damaged.ttp", *picks], capture_output=True)
+    assert refusal.returncode == 1 and b"checksum is wrong" in refusal.stderr
+
 
 main()

@@ -1,0 +1,54 @@
+import ./accuracy { Accuracy, Norm }
+import ./fields { Width }
+import ./plain { Grid }
+
+fn file_of(rounding: Rounding) -> List<u8> {
+  shape = axes.numbered([5, 7]) catch _ { panic("they're valid") }
+  values = List.filled_by(35, i => F64(i).sin())
+  measured = Accuracy { relative: 0.5, rms: 0.5, largest: 0.5 }
+  archive.encode(shape, measured, :plain, plain.encode(values, Norm.of(values), rounding))
+}
+
+// The file comes in stretches of this size, which each come in two pieces.
+fn skimmed(file: [u8], picks: [Text], size: Size) -> List<F64>? {
+  skimmer = try Skimmer(file, file.size, picks)
+  skimmer.values(List.filled_by(file.size.ceil_div(size), k => {
+    bytes = file.chunk_up_to(k, size)
+    var stretch = Stretch.at(k * size)
+    skimmer.add(edit stretch, bytes[..bytes.size / 3])
+    skimmer.add(edit stretch, bytes[bytes.size / 3..])
+    stretch
+  }))
+}
+
+test "skimming gives what opening the whole file does, however it's cut" (width: Width, cut: u8) {
+  grid = Grid { width, low: -1.0, step: 2.0 / F64(1 << width) }
+  file = file_of([Rounding.grid(grid), :grid(grid), :f32, :f64][cut % 4])
+  all_picks: List<List<Text>> = [[], ["axis1=3"], ["axis0=0", "axis1=0"], ["axis0=4", "axis1=6"]]
+  for picks in all_picks {
+    opened = archive.decode(file)
+    expected = opened.body.values([5, 7], selection.of_picks(opened.axes, picks))
+    expect skimmed(file, picks, 1 + Int(cut)) == expected
+  }
+}
+
+test "it gives up on a file with any one bit flipped, or with any part missing" {
+  var file = file_of(:grid(Grid { width: 9, low: -1.0, step: 0.004 }))
+  for bit in 0..8 * file.size {
+    file[bit / 8] ^= u8(1) << (bit % 8)
+    expect skimmed(file, ["axis0=1"], 50) is none
+    file[bit / 8] ^= u8(1) << (bit % 8)
+  }
+
+  for size in 0..file.size { expect skimmed(file[..size], [], 50) is none }
+
+  skimmer = Skimmer(file, file.size, []) else panic("it's sound")
+  var stretch = Stretch.at(0)
+  skimmer.add(edit stretch, file[..file.size - 1])
+  expect skimmer.values([stretch]) is none
+}
+
+test "two checksums make that of both parts" (first: List<u8>, second: List<u8>) {
+  expect shifted(crc.crc32(0, first), second.size) ^ crc.crc32(0, second)
+    == crc.crc32(0, first + second)
+}
