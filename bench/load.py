@@ -63,6 +63,7 @@ def main():
         if not os.path.exists(table):
             run([MAKE_SWEEP, settings, length, shape, noise * limits[k], form], table)
 
+        run(["/bin/cat", table])  # The disk isn't what's being timed.
         line = f"{name:16}"
         for step, batch in zip(STEPS, commands(table, form, settings, length, limits[k])):
             times, memories = zip(*[run([PROGRAM, *command]) for command in batch])

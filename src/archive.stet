@@ -155,9 +155,7 @@ pub fn decode_body(shape: Axes, method: Method, bytes: [u8]) -> Body? {
 
 // Returns the selected entries, with the last axis changing fastest.
 pub fn Body.values(self, lengths: [Int], chosen: Selection) -> List<F64> {
-  var values = List<F64>()
-  @reader(lengths, chosen).each_block(chosen, block => values.extend(block))
-  values
+  @reader(lengths, chosen).values(chosen)
 }
 
 // What a slice's pieces share. Every value that's printed or measured comes from here.
@@ -172,6 +170,14 @@ pub fn Body.reader(self, lengths: [Int], chosen: Selection) -> Reader {
   }
 }
 
+// Returns how many entries a piece needs, for them to be extracted at nearly full speed.
+pub fn Reader.least_piece(self) -> Int {
+  match self {
+    :plain(_, _) => 1
+    :train(both) => 256 * min(both.rank(), 512)
+  }
+}
+
 // Passes on the entries of one of the slice's pieces, with the last axis changing fastest. Each
 // block but the last has `selection.block_size` of them.
 pub fn Reader.each_block(self, piece: Selection, use: fn([F64])) {
@@ -179,4 +185,11 @@ pub fn Reader.each_block(self, piece: Selection, use: fn([F64])) {
     :plain(stored, strides) => stored.each_block(piece, strides, use)
     :train(both) => both.each_block(piece, use)
   }
+}
+
+pub fn Reader.values(self, piece: Selection) -> List<F64> {
+  var values = List<F64>()
+  values.reserve(piece.entry_count())
+  @each_block(piece, block => values.extend(block))
+  values
 }

@@ -36,10 +36,13 @@ pub fn Halves.new(
   Halves { chosen, rows, columns, factor }
 }
 
-// Passes on the entries of a piece of the slice, in blocks as `Body.Reader.each_block` describes.
+pub fn Halves.rank(self) -> Size { @rows.vectors.columns }
+
+// Passes on the entries of a piece of the slice, in blocks as `archive.Reader.each_block`
+// describes.
 pub fn Halves.each_block(self, piece: Selection, use: fn([F64])) {
   // A product stays in the cache, unless the rank is so high that reading the columns costs more.
-  parts = piece.pieces(1024 * @rows.vectors.columns.clamp(64, 512))
+  parts = piece.pieces(1024 * @rank().clamp(64, 512))
   var product = Product {}, block = List.filled(min(piece.entry_count(), selection.block_size), 0.0)
   var filled = 0
   for index in 0..parts.count() {

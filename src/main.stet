@@ -1,4 +1,4 @@
-// The command line, and all reading and writing of files.
+// The command line, and what each command does.
 import cli
 import io
 import system
@@ -9,8 +9,8 @@ import ./reading
 import ./report
 import ./selection { Selection }
 import ./sweep_csv
-import ./axes { Axes, Axis }
-import ./npy
+import ./axes { Axes }
+import ./writing
 
 // A packed file is only saved once it has passed the packer's check.
 claim before io.save(_, file, _) { packer.pack returned file }
@@ -111,42 +111,15 @@ fn refuse_several(shape: Axes, chosen: Selection) {
 
 fn write_slice(packed: Path, picks: [Text], options: Extract) {
   refuse_overwriting(packed, options.out?.path())
+  format: writing.Format = if options.npy { :npy } else { :csv }
   if reading.skim(packed, picks) is some(few) {
-    return io.save_or_print(options.out?.path(), add => {
-      add(header_of(few.axes, few.chosen, options))
-      add_values(few.chosen.axes_in(few.axes), few.values, options, add)
-    })
+    return writing.write_values(options.out?.path(), format, few.axes, few.chosen, few.values)
   }
 
   file = io.read(packed)
   opened = archive.decode(file)
   chosen = selection.of_picks(opened.axes, picks)
-  pieces = chosen.pieces(selection.piece_entries)
-  io.save_or_print(options.out?.path(), add => {
-    add(header_of(opened.axes, chosen, options))
-    for index in 0..pieces.count() {
-      piece = pieces.at(index)
-      add_values(
-        piece.axes_in(opened.axes),
-        opened.body.values(opened.axes.lengths(), piece),
-        options,
-        add,
-      )
-    }
-  })
-}
-
-fn header_of(shape: Axes, chosen: Selection, options: Extract) -> List<u8> {
-  if options.npy {
-    npy.encode_header(chosen.lengths())
-  } else {
-    sweep_csv.header(shape).into_bytes()
-  }
-}
-
-fn add_values(list: [Axis], values: [F64], options: Extract, add: fn([u8]) fails io.Error) {
-  if options.npy { return add(npy.encode_values(values)) }
-  for block in sweep_csv.row_blocks(list, values) { add(block) }
+  writing.write_slice(options.out?.path(), format, opened, chosen)
 }
 
 fn print_axes(file: [u8], picks: [Text]) {

@@ -1,4 +1,5 @@
 // These tests run the real main on a simulated machine.
+import ./npy
 import server/scenarios {
   CommandResult, check_all_or_nothing, check_concurrent, read_file, read_file_bytes, run_command,
   write_file,
@@ -222,6 +223,29 @@ test "whatever fails, the packed file is the old one or the new one" with scenar
   with_packed(() => check_all_or_nothing("pack runs.csv -o runs.ttp -e 0.5", reads: [
     "info runs.ttp",
   ]))
+}
+
+fn with_large_packed(scene: fn(Str)) {
+  with_tool(() => {
+    text = "a,b,v\n" + List.filled_by(17_000, i => "{i / 100},{i % 100},{i % 7}\n").join("")
+    expect run_command("pack - -o large.ttp -e 0.01", input: text).exit_code == 0
+    scene(text)
+  })
+}
+
+test "a slice of several pieces is printed or saved in order" with scenarios {
+  with_large_packed(text => {
+    printed = run_command("slice large.ttp").stdout
+    expect run_command("slice large.ttp -o all.csv") == CommandResult {}
+    expect read_file("all.csv") == printed
+    expect printed.lines().map(line => line.cut_last(',').0)
+      == text.lines().map(line => line.cut_last(',').0)
+    expect run_command("verify large.ttp all.csv").stdout.starts_with("relative error: 0\n")
+  })
+}
+
+test "whatever fails, a large slice is saved whole or not at all" with scenarios {
+  with_large_packed(_ => check_all_or_nothing("slice large.ttp --npy -o all.npy"))
 }
 
 test "whatever fails, a slice is saved whole or not at all" with scenarios {

@@ -77,6 +77,17 @@ pub fn Selection.first_entry(self, lengths: [Int]) -> Int {
   entry
 }
 
+// Returns where a piece of this slice starts, among the slice's own entries.
+pub fn Selection.number_of(self, piece: Selection) -> Int {
+  var entry = 0
+  for k, positions in @positions {
+    entry = entry * positions.size
+      + positions.partition_point(position => position < piece.positions[k][0])
+  }
+
+  entry
+}
+
 // Returns the offset of each selected entry, in a table whose axes have these strides.
 pub fn Selection.offsets(self, strides: [Int]) -> List<Int> { offsets_of(@positions, strides) }
 

@@ -1,10 +1,8 @@
 // A table as CSV that has a header, and then one row for each run. They're read in any order.
 import csv
 import leb128
-import parallel
 import system
 import ./axes { Axes, Axis }
-import ./selection
 import ./sweep { Sweep }
 
 pub type Problem =
@@ -160,16 +158,15 @@ pub fn header(shape: Axes) -> Text {
   row_of(shape.list.map(axis => axis.name) + [shape.value_name])
 }
 
-const rows_per_block = 8192
+// Each axis's coordinates, as the cells that begin a row.
+pub type Rows { cells: List<List<Text>>, pub readonly usual_size: Int }
 
-// Returns the rows for a table's values, in blocks that are formatted on all cores.
-pub fn row_blocks(list: [Axis], values: [F64]) -> List<Text> {
-  require values.size == selection.product(list.map(axis => axis.coordinates.size))
-
+pub fn Rows.new(list: [Axis]) -> Rows {
   cells = list.map(axis => axis.coordinates.map(text => leading_cell(text)))
-  parallel.filled_by(values.size.ceil_div(rows_per_block), block => {
-    format_rows(cells, block * rows_per_block, values.chunk_up_to(block, rows_per_block))
-  })
+  Rows {
+    usual_size: 24 + cells.sum(column => column.sum(cell => cell.size) / column.size + 1),
+    cells,
+  }
 }
 
 // Returns a cell that's quoted if it has to be, and followed by its comma.
@@ -179,21 +176,44 @@ fn leading_cell(text: Str) -> Text {
   cell
 }
 
-fn format_rows(cells: [List<Text>], first_entry: Int, values: [F64]) -> Text {
-  var positions = axes.positions_of(first_entry, cells.map(column => column.size)), out = ""
-  for value in values {
-    for k, column in cells { out.add(column[positions[k]]) }
-    out.add_f64(value)
-    out.push('\n')
+// Adds the rows for a table's values, from the entry numbered `first`.
+pub fn Rows.add_to(self, edit bytes: List<u8>, first: Int, values: [F64]) {
+  var out = ""
+  var positions = axes.positions_of(first, @cells.map(column => column.size))
+  last = @cells.size - 1
 
-    for k in reverse 0..cells.size {
-      positions[k] += 1
-      if positions[k] < cells[k].size { break }
-      positions[k] = 0
+  // All but the last setting's cells are put together once for each run of rows.
+  var start = "", ends = List.filled(@cells.size, 0), changed = 0, done = 0
+  while done < values.size {
+    start.truncate(ends[changed])
+    for k in changed..last {
+      start.add(@cells[k][positions[k]])
+      ends[k + 1] = start.size
+    }
+
+    run = @cells[last][positions[last]..].first_items(values.size - done)
+    for i, cell in run {
+      out.add(start)
+      out.add(cell)
+      out.add_f64(values[done + i])
+      out.push('\n')
+    }
+
+    if out.size >= 8192 or done + run.size == values.size {
+      bytes.extend(out)
+      out.clear()
+    }
+
+    done += run.size
+    changed = last
+    loop {
+      positions[changed] = 0
+      if changed == 0 { break }
+      changed -= 1
+      positions[changed] += 1
+      if positions[changed] < @cells[changed].size { break }
     }
   }
-
-  out
 }
 
 // An array has no labels, so they go in a file beside it. That has a row for each axis, with its

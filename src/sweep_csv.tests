@@ -58,8 +58,14 @@ test "input that isn't a table of finite numbers is refused" {
 
 type Finite = F64 where it.is_finite()
 
-fn written(shape: Axes, values: [F64]) -> Text {
-  header(shape) + row_blocks(shape.list, values).join("")
+fn written(shape: Axes, values: [F64]) -> List<u8> {
+  var bytes = header(shape).into_bytes()
+  rows = Rows(shape.list)
+  for first in 0..values.size by 1001 {
+    rows.add_to(edit bytes, first, values[first..].first_items(1001))
+  }
+
+  bytes
 }
 
 test "any names, coordinates and values read back exactly" (

@@ -14,3 +14,16 @@ grep -q '^entries: *10$' report
 cat runs.csv | "$PROGRAM" pack - -o piped.ttp -e 0 > /dev/null
 cmp file.ttp piped.ttp
 "$PROGRAM" slice file.ttp | cmp - runs.csv
+
+# A slice of many pieces is the same in a file, on standard output and through a named pipe.
+awk 'BEGIN { print "a,b,v"; for (i = 0; i < 200000; i++) print int(i / 400) "," i % 400 "," i % 512 }' > many.csv
+"$PROGRAM" pack many.csv -o many.ttp -e 0 > /dev/null
+"$PROGRAM" slice many.ttp -o saved.csv
+cmp saved.csv many.csv
+"$PROGRAM" slice many.ttp | cmp - many.csv
+"$PROGRAM" slice many.ttp -o /dev/stdout > printed.csv
+cmp printed.csv many.csv
+mkfifo pipe
+"$PROGRAM" slice many.ttp -o pipe &
+cmp pipe many.csv
+wait $!
