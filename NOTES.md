@@ -7,7 +7,7 @@
 - **What does a table look like on the way in?** The spec names no format. We read CSV with a row
   for each run, and NumPy's .npy.
 - **How hard should it look before deciding that factoring saves nothing?** It gives up on an order
-  that needs a rank above 1,024 and also about as many numbers as the table has entries. So a table
+  that needs a rank above 1,280 and also about as many numbers as the table has entries. So a table
   of many millions of entries, whose noise is well above the limit, is stored plainly. A train might
   halve that file, but would take minutes or hours to find.
 

@@ -126,7 +126,11 @@ fn Job.peel(self, half: Matrix, strengths: [F64], outward: [Int], allowed: F64) 
   for axis in reverse outward[1..] {
     length = @lengths[axis]
     rest = rest.with_columns(length * outer.size)
-    goal = @goal(rest.rows, rest.columns, allowed - side.lost, side.numbers)
+    goal = Goal {
+      ..@goal(rest.rows, rest.columns, allowed - side.lost, side.numbers),
+      is_half: true,
+    }
+
     Split { weights, basis, strengths: inner, lost, .. } = take low_rank.split_matrix(rest, goal)
     var weighted = basis.transposed()
     weighted.scale_rows(inner)

@@ -19,6 +19,8 @@ pub data Goal {
   negligible: F64,  // There's no point in getting below this.
   allowed: F64,     // It has to get below this.
   max_rank: Int,
+  // Whether the matrix is a factor of another, and so holds little to spare.
+  is_half: Bool = false,
 }
 
 // The matrix is `weights * basis'`, apart from an error of `lost`. The basis has orthonormal
@@ -70,9 +72,9 @@ pub fn split(take of: View, goal: Goal) -> Split fails Stop {
       if is_enough(rest, noise_band(rest.of, rest.lost) * (1.0 + max(excess, 0.0)), goal) { break }
       if is_hopeless(rest, excess, goal) { fail :noise }
 
-      // Bits are better spent on every direction than on some, if most are needed or all are alike.
-      is_most_needed = rest.lost > goal.allowed * if rows >= 4 * columns { 1.0 } else { 2.0 }
-      if excess < 1.0 and top_rank == columns and is_most_needed { return completed(rest, goal) }
+      if excess < 1.0 and top_rank == columns and is_all_worth_keeping(rest, goal) {
+        return completed(rest, goal)
+      }
     }
 
     is_flat = above_floor == 0 or (above_floor is not none and rest.rank() >= max_spikes)
@@ -102,6 +104,14 @@ pub fn split(take of: View, goal: Goal) -> Split fails Stop {
 // Whether the bits for a direction with this gain would buy more as precision for the others.
 fn is_enough(rest: Remainder, gain: F64, goal: Goal) -> Bool {
   gain * F64(rest.rank()) <= (goal.allowed - rest.lost) / 3.0
+}
+
+// Bits are better spent on every direction of noise than on some, if all are alike or most are
+// needed. They're more alike the taller the matrix is.
+fn is_all_worth_keeping(rest: Remainder, goal: Goal) -> Bool {
+  tallness = rest.of.rows() / rest.of.columns()
+  if not goal.is_half { return tallness >= 16 and rest.lost > goal.allowed }
+  rest.lost > goal.allowed * if tallness >= 4 { 1.0 } else { 2.0 }
 }
 
 // Some of a remainder's rows as columns, their dot products, and the eigenvalues of those.

@@ -65,9 +65,9 @@ fn with_noise(rows: Size, columns: Size, level: F64) -> Matrix {
   original
 }
 
-test "noise that's far over the allowance is kept whole, if the rank allows that" {
+test "a half's noise that's far over the allowance is kept whole, if the rank allows that" {
   original = with_noise(160, 140, 1e-3)
-  found = split_matrix(original, goal_for(original, 1e-4, 140))
+  found = split_matrix(original, Goal { ..goal_for(original, 1e-4, 140), is_half: true })
   expect found.has_noise and error_of(found, original) <= 1e-14
   expect found.strengths[2] > 100.0 * found.strengths[3]
   expect split_matrix(original, goal_for(original, 1e-4, 70)) fails :noise
@@ -85,6 +85,12 @@ test "noise that's just over the allowance is partly taken out, in nearly the be
 
   best = orthogonal.spectrum(original, 1e-4).strengths[found.basis.columns..]
   expect found.lost <= 1.1 * math.dot(best, best)
+}
+
+test "a square table's noise is never kept whole when part of it will do" {
+  original = with_noise(170, 150, 1.5e-3)
+  found = split_matrix(original, goal_for(original, 1e-3, 150))
+  expect found.basis.columns < 100 and error_of(found, original) <= 1e-3
 }
 
 test "rows that a sample would miss are still found" {

@@ -15,7 +15,7 @@ const min_train_limit = 1e-15
 
 // A train with more numbers than the table has entries can still be smaller, since most of them
 // need few bits. But the work grows with the cube of the rank, so it's only tried up to this one.
-const free_rank = 1024
+const free_rank = 1280
 
 // Once there's one train, other orders only get what's quick, or likely to win.
 const rival_free_rank = 64

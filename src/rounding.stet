@@ -44,14 +44,19 @@ pub fn Cost.add(edit self, other: Cost, weight: F64 = 1.0) {
 // A core with more numbers than this is estimated from some of its rows.
 const max_sampled = 1 << 15
 
+// A long axis is estimated from about this many of its positions.
+const max_positions = 4096
+
 // Estimates the cost of the core, trimmed to these ranks.
 pub fn Fibers.estimate(self, left_rank: Size, right_rank: Size, unit: F64) -> Cost {
   usual = @usual_width(left_rank, right_rank, unit)
   count = min(left_rank, max(max_sampled / (@core.length * right_rank), 8))
+  every = (@core.length / max_positions) | 1
+  weight = F64(left_rank * @core.length) / F64(count * (@core.length / every))
   var cost = Cost {}, widths = List.filled(right_rank, u8(0))
   for k in 0..count {
     row = (2 * k + 1) * left_rank / (2 * count)
-    cost.add(@round_row(row, unit, usual, edit widths), F64(left_rank) / F64(count))
+    cost.add(@round_row(row, unit, usual, edit widths, every), weight)
   }
 
   cost
@@ -91,7 +96,7 @@ fn Fibers.usual_width(self, left_rank: Size, right_rank: Size, unit: F64) -> Wid
   for width in widths { counts[width] += 1 }
 
   usual = counts.find_max_by(count => count) else panic("there are counts")
-  if usual > 0 and counts[usual] * 5 >= widths.size * 2 { Width(usual) } else { none }
+  if usual > 0 and counts[usual] * 5 >= widths.size * 3 { Width(usual) } else { none }
 }
 
 // How many bits another width has to save, to be used in place of the usual one.
@@ -100,9 +105,17 @@ const bits_to_differ = 20.0
 // Rounding leaves an error of 1/12 of a step squared, and a bit changes that at a rate of 2 ln 2.
 const error_per_bit = 0.11552453009332421
 
-simd fn Fibers.round_row(self, row: Int, unit: F64, usual: Width?, edit widths: [u8]) -> Cost {
-  (length, stride) = (@core.length, @steps.size)
-  cells = @core.cells.cells[row * length * stride..]
+// Looks at one position in `every`.
+simd fn Fibers.round_row(
+  self,
+  row: Int,
+  unit: F64,
+  usual: Width?,
+  edit widths: [u8],
+  every: Int = 1,
+) -> Cost {
+  (length, stride) = (@core.length / every, @steps.size * every)
+  cells = @core.cells.cells[row * @core.length * @steps.size..]
   var cost = Cost {}, previous = -1.0
   for first in 0..widths.size by group_size {
     count = min(group_size, widths.size - first)

@@ -66,3 +66,12 @@ test "a large core of noise has nearly all its widths alike, and is estimated cl
   expect cost.error.is_near(total, 1e-6)
   expect fibers.estimate(70, 125, 1.0).error.is_near(total, 0.03 * total)
 }
+
+test "a long axis is estimated closely from some of its positions" {
+  var cells = samples.noisy_matrix(3 * max_positions + 7, 2, 1)
+  cells.scale_columns([100.0, 3.0])
+  fibers = of_cells(cells.rows, cells)
+  (estimated, exact) = (fibers.estimate(1, 2, 1.0), fibers.round(1, 2, 1.0).1)
+  expect estimated.error.is_near(exact.error, 0.03 * exact.error)
+  expect estimated.bits.is_near(exact.bits, 0.01 * exact.bits)
+}
