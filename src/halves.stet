@@ -72,6 +72,9 @@ type Product {
   run: Int = 1,
 }
 
+// How many numbers of the rows are gathered at a time, which stay in the cache.
+const band_size = 1 << 16
+
 fn Halves.multiply(self, part: Selection, edit product: Product) {
   var first_row = 0, first_column = 0
   for k, positions in part.positions {
@@ -82,14 +85,19 @@ fn Halves.multiply(self, part: Selection, edit product: Product) {
 
   lengths = part.lengths()
   rows = selection.whole(@rows.own(lengths)).offsets(@rows.strides)
-  product.left.clear()
-  for row in rows { product.left.extend(@rows.vectors.row(first_row + row)) }
-
   skipped = first_column % matrix.panel_width
   columns = skipped + part.entry_count() / rows.size
   product.cells.grow_to(rows.size * columns, 0.0)
   window = Window { ..@columns.panels.whole(), first_column: first_column - skipped, columns }
-  matrix.multiply(edit product.cells[..rows.size * columns], product.left, @columns.panels, window)
+  band_rows = max(band_size / @rank(), 64).round_up(8)
+  for top in 0..rows.size by band_rows {
+    band = rows[top..].first_items(band_rows)
+    product.left.clear()
+    for row in band { product.left.extend(@rows.vectors.row(first_row + row)) }
+    edit out = product.cells[top * columns..][..band.size * columns]
+    matrix.multiply(edit out, product.left, @columns.panels, window)
+  }
+
   if product.shape == (lengths, skipped) { return }
 
   // A run is along the last axes, as far back as they all go across.
