@@ -41,9 +41,27 @@ pub type Stop = rank | noise
 const max_narrow = 128
 
 pub fn split_matrix(take whole: Matrix, goal: Goal) -> Split fails Stop {
-  if whole.columns > max_narrow { return split(View.of(whole), goal) }
-  turned(whole, Matrix.identity(whole.columns), 0.0, goal)
+  if whole.columns <= max_narrow {
+    return turned(whole, Matrix.identity(whole.columns), 0.0, goal)
+  }
+
+  match take search(View.of(whole), goal) {
+    :part(found) => found
+    :all(strong) => completed(whole, strong, goal)
+  }
 }
+
+pub fn split(of: View, goal: Goal) -> Split fails Stop {
+  if of.columns() <= max_narrow { return split_matrix(of.to_matrix(), goal) }
+
+  match take search(of, goal) {
+    :part(found) => found
+    :all(strong) => completed(of.to_matrix(), strong, goal)
+  }
+}
+
+// What's worth keeping of a matrix. If it's all, `strong` has the directions above the noise.
+type Kept = part(Split) | all(strong: Matrix)
 
 // Once this share of what's allowed is left, it isn't worth another pass over the matrix.
 const settled_share = 0.02
@@ -51,11 +69,7 @@ const settled_share = 0.02
 // Until the rank is this high, what stands out above a floor is taken by itself.
 const max_spikes = 48
 
-pub fn split(take of: View, goal: Goal) -> Split fails Stop {
-  if of.columns() <= max_narrow {
-    return turned(of.to_matrix(), Matrix.identity(of.columns()), 0.0, goal)
-  }
-
+fn search(take of: View, goal: Goal) -> Kept fails Stop {
   (rows, columns) = (of.rows(), of.columns())
   top_rank = min(columns, goal.max_rank)
   may_run_out = top_rank < min(rows, columns)
@@ -73,13 +87,13 @@ pub fn split(take of: View, goal: Goal) -> Split fails Stop {
       if is_hopeless(rest, excess, goal) { fail :noise }
 
       if excess < 1.0 and top_rank == columns and is_all_worth_keeping(rest, goal) {
-        return completed(rest, goal)
+        return :all(above_noise(rest, goal))
       }
     }
 
     is_flat = above_floor == 0 or (above_floor is not none and rest.rank() >= max_spikes)
     if is_flat and rest.lost <= 16.0 * goal.allowed {
-      return finished_coarsely(rest, goal, edit rng)
+      return :part(finished_coarsely(rest, goal, edit rng))
     }
 
     candidates = candidates_in(sample, above_floor, rest, goal, edit rng)
@@ -98,7 +112,7 @@ pub fn split(take of: View, goal: Goal) -> Split fails Stop {
     if may_run_out and rest.lost - gain * F64(top_rank - rest.rank()) > goal.allowed { break }
   }
 
-  turned(rest.weights, rest.basis, rest.lost, goal)
+  :part(turned(rest.weights, rest.basis, rest.lost, goal))
 }
 
 // Whether the bits for a direction with this gain would buy more as precision for the others.
@@ -192,18 +206,20 @@ fn is_hopeless(rest: Remainder, excess_overlap: F64, goal: Goal) -> Bool {
   noise.left_after(share, even_sample) * F64(rows * columns) > 3.0 * goal.allowed
 }
 
-// Keeps all of the noise, in directions that are each nearly along one column. Those are quick to
-// find, and take few bits.
-fn completed(rest: Remainder, goal: Goal) -> Split fails Stop {
-  var strong = Matrix.zeros(rest.of.columns(), 0)
-  if rest.rank() > 0 {
-    found = orthogonal.spectrum(rest.weights, floor_of(goal))
-    count = found.strengths.count(strength => strength * strength > noise_band(rest.of, rest.lost))
-    strong = rest.basis.times_transposed(found.directions.corner(max(count, 1), rest.rank()))
-  }
+// Returns the directions found so far that stand out above the noise, as columns.
+fn above_noise(rest: Remainder, goal: Goal) -> Matrix {
+  if rest.rank() == 0 { return Matrix.zeros(rest.of.columns(), 0) }
 
+  found = orthogonal.spectrum(rest.weights, floor_of(goal))
+  count = found.strengths.count(strength => strength * strength > noise_band(rest.of, rest.lost))
+  rest.basis.times_transposed(found.directions.corner(max(count, 1), rest.rank()))
+}
+
+// Keeps the strong directions and all of the noise, in directions that are each nearly along one
+// column. Those are quick to find, and take few bits.
+fn completed(take whole: Matrix, strong: Matrix, goal: Goal) -> Split {
   mirrors = orthogonal.Mirrors.of(strong)
-  weights = mirrors.reflect_rows(rest.of.to_matrix())
+  weights = mirrors.reflect_rows(whole)
   Split {
     basis: mirrors.reflect_rows(Matrix.identity(strong.rows)),
     strengths: weights.column_squares().map(squares => max(squares.sqrt(), floor_of(goal))),
