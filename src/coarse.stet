@@ -1,7 +1,6 @@
 // A remainder rounded to a byte a cell, whose products are right to about 1% and many times
 // quicker. That's plenty for finding directions in noise, since those are stored in about two bits
 // a cell.
-import arrays
 import parallel
 import ./matrix { Matrix }
 import ./remainder { Remainder }
@@ -114,8 +113,7 @@ pub fn Coarse.as_columns(self, rows: [Int]) -> Matrix {
   picked
 }
 
-// Up to 32 columns of the right side of a product. `offsets` are their products with a row of
-// zeros.
+// Some columns of a product's right side. `offsets` are their products with a row of zeros.
 type Panel { steps: List<PanelStep>, scales: [F64; panel_width], offsets: [F64; panel_width] }
 
 // Each row is multiplied by its factor first.
@@ -133,7 +131,9 @@ simd fn Panel.of(from: Matrix, first: Size, row_factors: [F64]) -> Panel {
     }
   }
 
-  factors = arrays.map(largest, each => factor_for(each))
+  var factors = [0.0; panel_width], scales = [0.0; panel_width]
+  for j, size in largest { (factors[j], scales[j]) = (factor_for(size), size / 127.0) }
+
   var steps = List.filled(from.rows.round_up(band_rows) / depth, [i8(0); depth * panel_width])
   var offsets = [0.0; panel_width]
   for k in 0..from.rows.ceil_div(depth) {
@@ -156,11 +156,8 @@ simd fn Panel.of(from: Matrix, first: Size, row_factors: [F64]) -> Panel {
     }
   }
 
-  Panel {
-    steps,
-    scales: arrays.map(largest, each => each / 127.0),
-    offsets: arrays.map(offsets, sum => sum * F64(zero)),
-  }
+  for edit offset in offsets { offset *= F64(zero) }
+  Panel { steps, scales, offsets }
 }
 
 // The lanes past the row's end have whatever comes next, and their products are never stored.
@@ -181,7 +178,8 @@ inline fn lanes_at(from: Matrix, row: Int, first: Int) -> [F64; panel_width] {
 
 type Sums = [[F64; panel_width]; tile_rows]
 
-// A step adds less than 2^17 to a sum, so this many fit in 32 bits with room to spare.
+// A step adds at most 4 * 255 * 128 to a sum, which is under 2^17. So this many stay under 2^29,
+// and the `+%` below never wraps. It's there because the processor's instruction has no guard.
 const max_steps = 4096
 
 simd fn add_steps(edit totals: Sums, tile: [TileStep], panel: [PanelStep]) {

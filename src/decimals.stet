@@ -1,6 +1,4 @@
 // Reads the usual spellings of a float with no branch on how many digits they have.
-import arrays
-import hint
 import masks
 import ./fields { small_float }
 
@@ -53,8 +51,6 @@ pub simd fn read_all(text: [u8], spans: [Span], edit numbers: [F64]) -> Bool {
 }
 
 fn read_plainly(cell: [u8]) -> F64? {
-  hint.no_inline()
-
   number = try cell.trim().to_float()
   if number.is_finite() and not cell.has('\r') and not cell.has('\n') { number } else { none }
 }
@@ -142,4 +138,7 @@ fn power_of_ten(exponent: Int) -> Wide {
   power
 }
 
-const lane_numbers: [u8; window] = arrays.filled_by(k => u8(k))
+const lane_numbers: [u8; window] = [
+  0, 1, 2, 3, 4, 5, 6, 7, 8, 9, 10, 11, 12, 13, 14, 15, 16, 17, 18, 19, 20, 21, 22, 23, 24, 25, 26,
+  27, 28, 29, 30, 31,
+]

@@ -38,8 +38,7 @@ pub fn Halves.new(
 
 pub fn Halves.rank(self) -> Size { @rows.vectors.columns }
 
-// Passes on the entries of a piece of the slice, in blocks as `archive.Reader.each_block`
-// describes.
+// Passes on the entries of a piece of the slice, as `archive.Reader.each_block` describes.
 pub fn Halves.each_block(self, piece: Selection, use: fn([F64])) {
   // A product stays in the cache, unless the rank is so high that reading the columns costs more.
   parts = piece.pieces(1024 * @rank().clamp(64, 512))

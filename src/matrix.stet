@@ -38,11 +38,7 @@ pub fn first_columns(parts: [read Matrix], columns: Size) -> Matrix {
 
 pub fn Matrix.row(self, index: Int) -> [F64] { @cells.chunk(index, @columns) }
 
-// Returns the same cells in the same order, as a matrix with this many rows.
-pub fn Matrix.with_rows(take self, rows: Size) -> Matrix {
-  Matrix { rows, columns: @cells.size / rows, cells: @cells }
-}
-
+// Returns the same cells in the same order, as a matrix with this many columns.
 pub fn Matrix.with_columns(take self, columns: Size) -> Matrix {
   Matrix { rows: @cells.size / columns, columns, cells: @cells }
 }
@@ -423,8 +419,7 @@ pub inline fn add_scaled(edit to: [F64], from: [F64], factor: F64) {
   for j in 0..to.size { to[j] = factor.mul_add(from[j], to[j]) }
 }
 
-// Fills `to` from the start of `from`. It's made for short runs, where a plain loop is slow to
-// start.
+// Fills `to` from the start of `from`. It's for short runs, where a plain loop is slow to start.
 pub inline fn copy_scaled(edit to: [F64], from: [F64], factor: F64) {
   require to.size <= from.size
 

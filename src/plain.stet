@@ -3,7 +3,6 @@
 //   1 byte    0 to 52 for a grid of that width, 0xF4 for 32-bit floats or 0xF8 for 64-bit floats
 //   16 bytes  only for a grid: `low` and `step`, as floats. An entry is low + code * step
 //   the rest  the codes or the floats, in the order of the entries
-import arrays
 import cursor
 import math
 import parallel
@@ -234,7 +233,7 @@ simd fn Plain.read_stretch(self, first: Size, edit out: [F64]) {
   if @rounding is :grid(grid) and grid.width <= 14 {
     // Four codes fit in a word, wherever the first starts.
     mask = u64(fields.largest_code(grid.width))
-    shifts = arrays.map([0, 1, 2, 3], j => u64(j * grid.width))
+    shifts = [0, u64(grid.width), u64(2 * grid.width), u64(3 * grid.width)]
     var bit = first * grid.width
     while done + 4 <= out.size and bit / 8 + 8 <= @codes.size {
       word = @codes.load_le64(bit / 8) >> (bit % 8)

@@ -27,8 +27,7 @@ pub fn read_sweep(path: Path?, value_name: Text?, labels: Axes?) -> Sweep {
 // How much a core reads at a time, which stays in its cache.
 const chunk_size = 1 << 19
 
-// Opens the input again to be read out of order, if it's a file that's large enough to gain by
-// that.
+// Opens the input again to be read out of order, if it's a file and large enough to gain by that.
 fn reopen(input: io.Reader, path: Path?) -> io.File? {
   if try input.size() > chunk_size { io.open(try path) } else { none }
 }
@@ -53,8 +52,7 @@ fn read_array(edit input: io.Reader, path: Path?, value_name: Str, labels: Axes?
 }
 
 fn read_values(file: io.File, start: Size, header: npy.Header) -> List<F64> {
-  // Chunks are put in place one at a time, so first the system is made to find the memory on all
-  // cores.
+  // Chunks are put in place one at a time, so first all the cores have the system find the memory.
   var values = List.filled(header.entry_count, 0.0)
   values.parallel_chunks(1 << 18, (_, edit part) => {
     for at in 0..part.size by 512 { part[at] = 1.0 }

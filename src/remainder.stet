@@ -32,8 +32,7 @@ pub fn Remainder.new(take of: View) -> Remainder {
 
 pub fn Remainder.rank(self) -> Size { @basis.columns }
 
-// Adds directions that are orthonormal to the basis, and measures what's left, to within
-// `precision`.
+// Adds directions that are orthonormal to the basis, and measures what's left to this precision.
 pub fn Remainder.extend(edit self, directions: Matrix, precision: F64) {
   (weights, squares) = @of.project(directions)
   @weights = matrix.side_by_side([@weights, weights])

@@ -17,8 +17,7 @@ pub type Fibers {
   axis: Size,
   pub readonly core: Core,
   scales: List<Scale>,
-  // What a step is in each column's cells, at a unit of 1. It's near 1, but for the scale's
-  // rounding.
+  // What a step is in each column's cells, at a unit of 1. It's 1 but for the scale's rounding.
   steps: List<F64>,
 }
 
@@ -184,8 +183,7 @@ inline fn Group.own_widths(self) -> Choice {
     for j in 0..group_size { best.errors[j] = steps[j].mul_add(steps[j], best.errors[j]) }
   }
 
-  // A width of w reaches 2^(w - 1) steps. It may pay to be a bit short of the peak, and to clip
-  // that.
+  // A width of w reaches 2^(w - 1) steps. It may pay to be a bit short, and to clip the peak.
   var narrow = [0.0; group_size], wide = [0.0; group_size]
   for j in 0..group_size {
     peak = if tops[j] < 1.0 { 1.0 } else if tops[j] > largest_peak { largest_peak } else { tops[j] }

@@ -107,8 +107,7 @@ fn offsets_of(positions: [List<Int>], strides: [Int]) -> List<Int> {
 }
 
 // Returns the same entries with their axes in another order. Axis k of the result is order[k].
-// Each value is multiplied by `factor` on the way.
-pub fn transposed(values: [F64], lengths: [Int], order: [Int], factor: F64 = 1.0) -> List<F64> {
+pub fn transposed(values: [F64], lengths: [Int], order: [Int]) -> List<F64> {
   old_strides = axes.strides(lengths)
   strides = order.map(axis => old_strides[axis])
   positions = whole(order.map(axis => lengths[axis])).positions
@@ -125,15 +124,14 @@ pub fn transposed(values: [F64], lengths: [Int], order: [Int], factor: F64 = 1.0
   var moved = List.filled(values.size, 0.0)
   moved.parallel_chunks(run, (first, edit part) => {
     start = starts[first / run]
-    for i, edit value in part { value = values[start + within_run[i]] * factor }
+    for i, edit value in part { value = values[start + within_run[i]] }
   })
 
   moved
 }
 
 // How many entries a core extracts at a time, and how many of those are passed on at once. Errors
-// are added up in these same groups, so with others an old file's error would differ in its last
-// bits.
+// are added up in these same groups, so with others an old file's error would differ slightly.
 pub const piece_entries = 1 << 19
 pub const block_size = 4096
 
