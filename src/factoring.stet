@@ -68,7 +68,7 @@ pub fn Job.split_at(self, across: [Int]) -> Middle fails Stop {
   Middle { across, halves }
 }
 
-// Whether it took noise to meet the allowance. No order has less of that than another.
+// Whether it took noise to meet the allowance.
 pub fn Middle.has_noise(self) -> Bool { @halves.has_noise }
 
 // Factors both halves, each from its end of the train inward.

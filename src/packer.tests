@@ -128,3 +128,13 @@ test "any mix of structure and noise is within its limit, with its true error" (
   expect error <= limit
   expect archive.decode(file).accuracy.relative.is_near(error, error * 1e-12)
 }
+
+test "noise doesn't stop an order with other lengths from being tried" {
+  set_time_limit(120s)
+  var original = samples.noise([2, 140, 300], 1)
+  for edit value in original.values { value = 1.0 + 2e-3 * value }
+
+  planned =
+    planner.plan_train(original, Summary.of(original.values), 1e-3) else panic("it's a train")
+  expect planned.plan.shape.cores[1].length == 300
+}

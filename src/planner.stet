@@ -51,8 +51,10 @@ pub fn plan_train(original: Sweep, summary: Summary, limit: Limit) -> Planned? {
       continue
     }
 
-    // Noise is the same in any order, and takes nearly all of the bits.
-    if middle.has_noise() { return planner.plan(middle, order) }
+    // Noise takes nearly all of the bits, and as many in any order that has the same lengths.
+    if middle.has_noise() {
+      waiting.retain(other => other.map(k => lengths[k]) != order.map(k => lengths[k]))
+    }
 
     first = planner.plan(middle, order) else continue
     return planner.best_of(first, middle, waiting)
