@@ -19,6 +19,7 @@ pub type Fibers {
   scales: List<Scale>,
   // What a step is in each column's cells, at a unit of 1. It's 1 but for the scale's rounding.
   steps: List<F64>,
+  every: Int,  // One position in this many is enough for an estimate.
 }
 
 pub fn Fibers.of(take core: Core, axis: Size) -> Fibers {
@@ -28,7 +29,28 @@ pub fn Fibers.of(take core: Core, axis: Size) -> Fibers {
   })
 
   steps = List.filled_by(scales.size, b => core.strengths[b] * layout.step_of(1.0, scales[b]))
-  Fibers { axis, core, scales, steps }
+  Fibers { axis, every: sampling_stride(core), core, scales, steps }
+}
+
+// A long axis is estimated from about this many of its positions.
+const max_positions = 4096
+
+// Returns 1 unless such a sample has its share of each fiber's squares. It wouldn't with spikes.
+fn sampling_stride(core: Core) -> Int {
+  every = (core.length / max_positions) | 1
+  if every == 1 { return 1 }
+
+  columns = core.cells.columns
+  for cells in core.cells.cells.chunks(core.length * columns) {
+    for b in 0..columns {
+      var all = 0.0, sampled = 0.0
+      for at in b..cells.size by columns { all += cells[at] * cells[at] }
+      for at in b..cells.size by columns * every { sampled += cells[at] * cells[at] }
+      if (sampled * F64(every) - all).abs() > 0.25 * all { return 1 }
+    }
+  }
+
+  every
 }
 
 // The error of rounding some fibers, in units squared, and about how many bits they and their
@@ -43,19 +65,15 @@ pub fn Cost.add(edit self, other: Cost, weight: F64 = 1.0) {
 // A core with more numbers than this is estimated from some of its rows.
 const max_sampled = 1 << 15
 
-// A long axis is estimated from about this many of its positions.
-const max_positions = 4096
-
 // Estimates the cost of the core, trimmed to these ranks.
 pub fn Fibers.estimate(self, left_rank: Size, right_rank: Size, unit: F64) -> Cost {
   usual = @usual_width(left_rank, right_rank, unit)
   count = min(left_rank, max(max_sampled / (@core.length * right_rank), 8))
-  every = (@core.length / max_positions) | 1
-  weight = F64(left_rank * @core.length) / F64(count * (@core.length / every))
+  weight = F64(left_rank * @core.length) / F64(count * (@core.length / @every))
   var cost = Cost {}, widths = List.filled(right_rank, u8(0))
   for k in 0..count {
     row = (2 * k + 1) * left_rank / (2 * count)
-    cost.add(@round_row(row, unit, usual, edit widths, every), weight)
+    cost.add(@round_row(row, unit, usual, edit widths, @every), weight)
   }
 
   cost

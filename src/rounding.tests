@@ -75,3 +75,10 @@ test "a long axis is estimated closely from some of its positions" {
   expect estimated.error.is_near(exact.error, 0.03 * exact.error)
   expect estimated.bits.is_near(exact.bits, 0.01 * exact.bits)
 }
+
+test "a long axis with a spike is estimated from all of its positions" {
+  var cells = samples.noisy_matrix(3 * max_positions + 7, 1, 1)
+  cells.cells[7] = 1e6
+  fibers = of_cells(cells.rows, cells)
+  expect fibers.estimate(1, 1, 1.0) == fibers.round(1, 1, 1.0).1
+}
