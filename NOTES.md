@@ -7,9 +7,13 @@
 - **What does a table look like on the way in?** The spec names no format. We read CSV with a row
   for each run, and NumPy's .npy.
 - **How hard should it look before deciding that factoring saves nothing?** It gives up on an order
-  that needs a rank above 1,280 and also about as many numbers as the table has entries. So a table
-  of many millions of entries, whose noise is well above the limit, is stored plainly. A train might
-  halve that file, but would take minutes or hours to find.
+  that needs a rank above 1,280 and also about as many numbers as the table has entries. It may tell
+  that from a sample, if what's left looks like noise. So a table of many millions of entries, whose
+  noise is well above the limit, is stored plainly. A train might halve that file, but would take
+  far longer to find and to read.
+- **How much space is speed worth?** Noise that's above the limit is fitted with directions that are
+  good and not the best. That takes a tenth of the time or less, and the file may be 10% to 25%
+  larger than it could be.
 
 ## Rules that must always hold
 1. The values that I get back are within the error limit that I asked for.
@@ -32,8 +36,10 @@
   are named by `--value`, or else "value". With CSV, `--axes` has to agree with the table.
 - Up to three orders that a sample suggests are tried, and the table's own. Once one has given a
   train, another is dropped if it needs a rank above 64 and also three times as many numbers, or as
-  many as the table has entries.
+  many as the table has entries. If noise had to be fitted, orders with the same lengths as that
+  train's aren't tried.
 - Settings with one coordinate have no matrices. A table with fewer than two that vary, or a limit
   near the precision of a float (under about 1e-14), is stored plainly.
-- The same input and limit always give the same file, on any number of cores.
+- The same input and limit always give the same file, on any number of cores. Another version of
+  the program may pack other bytes, but reads the same values from any file.
 - An output file that already exists is replaced.

@@ -14,18 +14,18 @@ That turns 9 MB of CSV into 5 KB, and prints:
     values:         amplitude
     axes:           mass[8] frequency[12] damper_mass[6] stiffness[8] damper_stiffness[6] friction[8]
     entries:        221,184
-    file size:      5,137 bytes
-    compression:    344.5 to 1, against 64-bit floats
+    file size:      5,096 bytes
+    compression:    347.2 to 1, against 64-bit floats
     stored as:      a tensor train
       damper_mass:      6 matrices of 1 x 6, 9.7 bits a cell, at most 15
       damper_stiffness: 6 matrices of 6 x 13, 5.5 bits a cell, at most 15
-      frequency:        12 matrices of 13 x 27, 3.6 bits a cell, at most 15
-      stiffness:        8 matrices of 27 x 18, 3.7 bits a cell, at most 15
-      mass:             8 matrices of 18 x 4, 5.6 bits a cell, at most 15
+      frequency:        12 matrices of 13 x 26, 3.7 bits a cell, at most 15
+      stiffness:        8 matrices of 26 x 17, 4.0 bits a cell, at most 15
+      mass:             8 matrices of 17 x 4, 5.8 bits a cell, at most 15
       friction:         8 matrices of 4 x 1, 10.8 bits a cell, at most 15
-    relative error: 0.0009789705906426698
-    rms error:      0.00015616091465914662
-    largest error:  0.002879921077665326
+    relative error: 0.0009963898107713815
+    rms error:      0.00015893954904709376
+    largest error:  0.0031634807423851496
 
 Values and slices come from just the matrices that they need. A setting that you don't pick keeps
 all of its coordinates, so `slice` with no picks gives back the whole table.
@@ -55,31 +55,39 @@ The exit code is 1 for a table, file or pick that's refused, 2 for a wrong comma
 file can't be read or written.
 
 ## Speed
-Packing holds the table in memory, and usually takes 25 to 30 bytes an entry. On four cores:
+Packing holds the table in memory, and usually takes 9 to 12 bytes an entry, or 17 if it has to fit
+noise. From an array, on four cores with AVX-512:
 
-| Table | Limit | Packs in | To |
-|-|-|-|-|
-| 8^8 entries (134 MB), smooth | 1e-4 | 0.6 s | 1 KB |
-| 8^8, with a sharp front | 1e-4 | 3 s | 65 KB |
-| 10^8 (800 MB), with a sharp front | 1e-4 | 13 s | 87 KB |
-| 8^8, pure noise | 1e-2 | 12 s | 19 MB, plain |
-| 8^8, with noise just above the limit | 1e-3 | 80 s | 3.5 MB |
+| Table | Limit | Packs in | To | Verifies in | One value |
+|-|-|-|-|-|-|
+| 8^8 entries (134 MB), smooth | 1e-4 | 0.1 s | 1 KB | 0.04 s | 0.7 ms |
+| 8^8, with a sharp front | 1e-3 | 0.15 s | 20 KB | 0.05 s | 0.7 ms |
+| 8^8, with noise just above the limit | 1e-3 | 0.7 s | 1.4 MB | 0.25 s | 3 ms |
+| 8^8, with noise of ten times the limit | 1e-4 | 0.13 s | 27 MB, plain | 0.04 s | 2 ms |
 
-CSV is read at 200 MB a second. From the 65 KB file, one value takes 2 ms and all of them 0.1 s.
+A table of 10^8 entries with a sharp front packs in 0.8 s. The whole of an 8^8 table is written as
+an array in 0.1 to 0.3 s, and as 1 GB of CSV about as fast as the disk takes it.
+
+A CSV file is read at about 5 GB a second. It's 200 MB a second, with three times the memory, if it
+comes from standard input or has unusual rows, such as a comma inside quotes. bench/load.py times a
+whole batch.
 
 ## How sure it is
-**Checked on every run.** Before it saves, `pack` opens the finished file and extracts every entry.
-The axes have to equal those that it read, and the error has to be the reported one and within the
-limit. It's proved that `pack` saves only a file that has passed this check. The check's own
-arithmetic is only tested, and so is that `pack` always finds such a file.
+**Checked on every run.** Before it saves, `pack` extracts every entry from the rounded table, and
+the error has to be within the limit. It then opens the finished file, which has to have the axes
+that it read, that very table and that error. It's proved that `pack` saves only what the packer
+returns. That the packer returns only a file that passes these checks is only tested, and so are the
+checks' own arithmetic, and that it always finds such a file.
 
-**Proved.**
-- A packed file is never larger than the plainly rounded table that this program would write. That
-  the plain table is as narrow as it can be is only tested.
-- If any one byte of a file that opens is changed, the file is refused.
+**Proved.** If any one byte of a file that opens is changed, the file is refused when it's opened
+whole. `get` and a small `slice` read a plain file of over 3 MB in stretches. They check the same
+checksum, but that's only tested.
 
 **Only tested.**
-- CSV and arrays are read and written exactly, and a missing or repeated run is refused.
+- A packed file is never larger than the plainly rounded table that this program would write, and
+  that table is as narrow as it can be.
+- CSV and arrays are read and written exactly, and a missing or repeated run is refused. A large
+  file, which is read on all cores, gives just what reading it in order does.
 - An entry has the same bits alone, in a slice and in the whole table.
 - The factoring, the choice of order and the bit widths are good ones.
 - A file that's cut short is refused, and a forged one doesn't crash the program.

@@ -158,7 +158,7 @@ pub fn Body.values(self, lengths: [Int], chosen: Selection) -> List<F64> {
   @reader(lengths, chosen).values(chosen)
 }
 
-// What a slice's pieces share. Every value that's printed or measured comes from here.
+// What a slice's pieces share. Every value that's measured, or printed from a train, is from here.
 pub type Reader = plain(Plain, strides: List<Int>) | train(Halves)
 
 pub fn Body.reader(self, lengths: [Int], chosen: Selection) -> Reader {
