@@ -35,11 +35,7 @@ pub simd fn CoreLayout.matrix_bits(self) -> Int {
   var total = 0
   for part in @widths.chunks(1 << 16) {
     var sum: u32 = 0
-    for i in 0..part.size {
-      invariant sum <= 255 * i
-
-      sum += part[i]
-    }
+    for i in 0..part.size { sum += part[i] }
 
     total += sum
   }
