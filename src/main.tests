@@ -49,6 +49,28 @@ test "pack prints what info does" with scenarios {
   })
 }
 
+test "a table that factoring can't shrink is stored plainly" with scenarios {
+  with_tool(() => {
+    small = "a,t,v\n2,9,0\n2,1,3\n1,9,2\n1,1,1\n"
+    errors = "relative error: 0\nrms error:      0\nlargest error:  0\n"
+    described = """
+      values:         v
+      axes:           a[2] t[2]
+      entries:        4
+      file size:      69 bytes
+      compression:    0.5 to 1, against 64-bit floats
+      stored as:      a plain table, 2 bits an entry
+      {errors}
+      """
+
+    write_file("s.csv", small)
+    expect run_command("pack s.csv -o s.ttp -e 1e-3") == CommandResult { stdout: described }
+    expect run_command("slice s.ttp") == CommandResult { stdout: small }
+    expect run_command("axes s.ttp") == CommandResult { stdout: "a,2,1\nt,9,1\n" }
+    expect run_command("verify s.ttp s.csv") == CommandResult { stdout: errors }
+  })
+}
+
 // The range is mass * drag, whose matrices are all 1 x 1.
 fn product_runs() -> Text {
   rows = List.filled_by(400, i => "{i / 20 + 1},sea,{i % 20 + 1},{(i / 20 + 1) * (i % 20 + 1)}\n")
