@@ -92,6 +92,9 @@ pub data Plan { shape: Layout, size: Int, error: F64, rounding_error: F64 }
 const trim_shares = [0.01, 0.15, 0.3, 0.45, 0.6, 0.75, 0.9]
 
 pub fn Budget.plan(self, allowance: F64) -> Plan? {
+  // `Planned.correct` can take nine tenths of the rounding error off, and no more.
+  tested claim if result is some(plan) { plan.error - 0.1 * plan.rounding_error <= allowance }
+
   left = allowance - @lost
   if not (left > 0.0) { return none }
 

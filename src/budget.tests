@@ -47,3 +47,17 @@ test "a plan's real size is as predicted, and its real error is close to the all
   expect bytes.size == found.size
   expect 0.8 * limit <= error <= 1.1 * limit
 }
+
+test "a plan meets its allowance even if a sample of a long axis is nothing like the rest" {
+  // The sampled positions all have one value, which some units round with no error.
+  length = 3 * 4096
+  noise = samples.noise([length], each(1..4)).values
+  wave = List.filled_by(length, i => if i % 3 == 0 { 1.0 } else { noise[i] })
+  values = wave + wave
+  allowance = math.dot(values, values) * each(1e-2, 1e-6)
+  effort = factoring.Effort { free_rank: 100, max_numbers: 0 }
+  factors = samples.factors(samples.of_values([2, length], values), allowance, effort)
+    else panic("there's room")
+  found = Budget(factors, [0, 1], 0).plan(allowance) else panic("it can be met")
+  expect 0.5 * allowance <= found.error <= 1.1 * allowance
+}

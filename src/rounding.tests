@@ -82,3 +82,18 @@ test "a long axis with a spike is estimated from all of its positions" {
   fibers = of_cells(cells.rows, cells)
   expect fibers.estimate(1, 1, 1.0) == fibers.round(1, 1, 1.0).1
 }
+
+test "a core is estimated closely, however many of its rows are strong" {
+  (length, rows, strong) = (each(4100, 1100), 40, each(1, 2, 3, 7, 20, 39))
+  var cells = samples.noisy_matrix(rows * length, 1, 1)
+  cells.scale_rows(List.filled_by(cells.rows, at => if at / length < strong {
+    500.0
+  } else {
+    0.01
+  }))
+
+  fibers = of_cells(length, cells)
+  (estimated, exact) = (fibers.estimate(rows, 1, 1.0), fibers.round(rows, 1, 1.0).1)
+  expect estimated.error.is_near(exact.error, 0.05 * exact.error)
+  expect estimated.bits.is_near(exact.bits, 0.1 * exact.bits)
+}
