@@ -20,6 +20,8 @@ pub type Fibers {
   // What a step is in each column's cells, at a unit of 1. It's 1 but for the scale's rounding.
   steps: List<F64>,
   every: Int,  // One position in this many is enough for an estimate.
+  // The sum of the squares of each row of fibers.
+  row_squares: List<F64>,
 }
 
 pub fn Fibers.of(take core: Core, axis: Size) -> Fibers {
@@ -29,7 +31,8 @@ pub fn Fibers.of(take core: Core, axis: Size) -> Fibers {
   })
 
   steps = List.filled_by(scales.size, b => core.strengths[b] * layout.step_of(1.0, scales[b]))
-  Fibers { axis, every: sampling_stride(core), core, scales, steps }
+  row_squares = core.cells.cells.chunks(core.length * steps.size).map(row => matrix.squares(row))
+  Fibers { axis, every: sampling_stride(core), core, scales, steps, row_squares }
 }
 
 // A long axis is estimated from about this many of its positions.
@@ -65,18 +68,25 @@ pub fn Cost.add(edit self, other: Cost, weight: F64 = 1.0) {
 // A core with more numbers than this is estimated from some of its rows.
 const max_sampled = 1 << 15
 
-// Estimates the cost of the core, trimmed to these ranks.
+// Estimates the cost of the core, trimmed to these ranks. A few strong rows can have nearly all of
+// it, so a row only stands for a run of others that are about its size.
 pub fn Fibers.estimate(self, left_rank: Size, right_rank: Size, unit: F64) -> Cost {
   usual = @usual_width(left_rank, right_rank, unit)
-  count = min(left_rank, max(max_sampled / (@core.length * right_rank), 8))
-  weight = F64(left_rank * @core.length) / F64(count * (@core.length / @every))
-  var cost = Cost {}, widths = List.filled(right_rank, u8(0))
-  for k in 0..count {
-    row = (2 * k + 1) * left_rank / (2 * count)
-    cost.add(@round_row(row, unit, usual, edit widths, @every), weight)
+  max_run = left_rank.ceil_div(max(max_sampled / (@core.length * right_rank), 8))
+  per_position = F64(@core.length) / F64(@core.length / @every)
+  var cost = Cost {}, widths = List.filled(right_rank, u8(0)), first = 0
+  while first < left_rank {
+    run = count_alike(@row_squares[first..left_rank].first_items(max_run))
+    cost.add(@round_row(first + run / 2, unit, usual, edit widths, @every), F64(run) * per_position)
+    first += run
   }
 
   cost
+}
+
+// Counts the leading rows that are from half to twice the first one's size, given their squares.
+fn count_alike(squares: [F64]) -> Size {
+  squares.find_where(each => 4.0 * each < squares[0] or each > 4.0 * squares[0]) else squares.size
 }
 
 // Returns the layout of the core, trimmed to these ranks, and its cost.
