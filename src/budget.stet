@@ -67,15 +67,24 @@ pub fn largest_passing(start: F64, first_stride: F64, passes: fn(F64) -> Bool) -
 // One way to spend an allowance. `ranks` has the rank at each link, with a 1 at either end.
 type Choice { share: F64, ranks: List<Int>, trimmed: F64, unit: F64, bits: F64 }
 
+// Whether a choice is costed from a sample of each large core, or from all of it.
+type Costing = sampled | exact
+
 // Trims with this share of what's left to spend, and rounds with the rest.
-fn Budget.choose(self, left: F64, share: F64, guess: F64?) -> Choice? {
+fn Budget.choose(self, costing: Costing, left: F64, share: F64, guess: F64?) -> Choice? {
   (ranks, trimmed) = trim(@cores.map(fibers => fibers.core), share * left)
   count = List.filled_by(@cores.size, k => ranks[k] * @cores[k].core.length * ranks[k + 1]).sum()
   start = guess else (12.0 * (left - trimmed) / F64(count)).sqrt()
   var bits = 0.0
   unit = try largest_passing(start, if guess is none { 1.15 } else { 1.05 }, unit => {
     var cost = Cost {}
-    for k, core in @cores { cost.add(core.estimate(ranks[k], ranks[k + 1], unit)) }
+    for k, core in @cores {
+      cost.add(match costing {
+        :sampled => core.estimate(ranks[k], ranks[k + 1], unit)
+        :exact => core.round(ranks[k], ranks[k + 1], unit).1
+      })
+    }
+
     passes = trimmed + cost.error * unit * unit <= left
     if passes { bits = cost.bits }
     passes
@@ -91,16 +100,25 @@ pub data Plan { shape: Layout, size: Int, error: F64, rounding_error: F64 }
 // The shares of the allowance that trimming is first tried with.
 const trim_shares = [0.01, 0.15, 0.3, 0.45, 0.6, 0.75, 0.9]
 
+// A plan may be over its allowance by this share of its rounding error, which measuring corrects.
+const max_excess_share = 0.08
+
 pub fn Budget.plan(self, allowance: F64) -> Plan? {
   // `Planned.correct` can take nine tenths of the rounding error off, and no more.
   tested claim if result is some(plan) { plan.error - 0.1 * plan.rounding_error <= allowance }
 
+  quick = try @plan_by(:sampled, allowance)
+  if quick.error <= allowance + max_excess_share * quick.rounding_error { return quick }
+  @plan_by(:exact, allowance)
+}
+
+fn Budget.plan_by(self, costing: Costing, allowance: F64) -> Plan? {
   left = allowance - @lost
   if not (left > 0.0) { return none }
 
   var best: Choice? = none, shares: List<F64> = trim_shares.list()
   for reach in [0.075, 0.025, 0.0] {
-    var options = parallel.map(shares, share => @choose(left, share, best?.unit))
+    var options = parallel.map(shares, share => @choose(costing, left, share, best?.unit))
     options.push(best)
     leader = try options.filter_map(option => option).min_by(option => option.bits)
     shares = [leader.share - reach, leader.share + reach].filter(share => 0.0 < share < 1.0)
