@@ -15,12 +15,17 @@ def decay(a, b, c, d, e, f):
     return (a + b + c + d + e) * math.exp(-a * f / 4096)
 
 
+def wave(*settings):
+    return math.sin(sum(settings))
+
+
 # The lengths, the result without its noise, the limit, and the most bytes that the file may take.
 CASES = [
     ([4, 4, 4, 2000], product, 1e-3, 15_000),
     ([5, 5, 5, 4096], product, 1e-3, 32_000),
     ([2, 3, 2, 3, 2, 4096], decay, 2e-3, 36_000),
     ([4, 4, 4, 4, 10000], product, 1e-3, 80_000),
+    ([100, 8, 8, 8, 2], wave, 6e-4, 1_300),
 ]
 
 
