@@ -100,3 +100,11 @@ test "rows that a sample would miss are still found" {
   found = split_matrix(original, goal_for(original, 1e-5, 140))
   expect found.basis.columns == 5 and error_of(found, original) <= 1e-5
 }
+
+test "noise that's under the allowance adds nothing to the rank, whatever the shape" {
+  (rows, columns) = each((400, 20), (200, 100), (170, 150))
+  original = with_noise(rows, columns, each(3e-4, 8e-4))
+  found = split_matrix(original, goal_for(original, 1e-3, columns))
+  expect found.basis.columns == 3
+  expect error_of(found, original).is_near((found.lost / squares(original)).sqrt(), 1e-9)
+}

@@ -12,14 +12,14 @@ import random
 import struct
 import subprocess
 
-TABLES = 100
+TABLES = 120
 
 
 def draw_lengths(rng):
-    lengths, least = [], rng.choice([10, 30, 100])
+    lengths, least = [], rng.choice([10, 30, 100, 500])
     while math.prod(lengths) < least:
         lengths.append(rng.randint(2, 5 if lengths else rng.choice([5, 40])))
-    long = max(300, rng.randint(60_000, 200_000) // math.prod(lengths))
+    long = max(60, rng.randint(60_000, 200_000) // math.prod(lengths))
     lengths.insert(rng.randint(0, len(lengths)), long)
     return lengths
 
@@ -47,7 +47,8 @@ def pack(lengths, values, limit):
 def fault_in(seed):
     rng = random.Random(seed)
     lengths, rank = draw_lengths(rng), rng.randint(1, 3)
-    limit, share = rng.choice([1e-8, 1e-5, 1e-3, 1e-2, 0.1, 0.6]), rng.uniform(0.05, 0.95)
+    limit = rng.choice([1e-8, 1e-5, 1e-3, 1e-2, 0.1, 0.6])
+    share = rng.uniform(rng.choice([0.05, 0.8]), 0.97)
     clean = list(map(sum, zip(*[draw_product(rng, lengths) for _ in range(rank)])))
 
     # The noise is the same size everywhere, or in proportion to each value.
