@@ -42,11 +42,11 @@ const max_narrow = 128
 
 pub fn split_matrix(take whole: Matrix, goal: Goal) -> Split fails Stop {
   if whole.columns <= max_narrow {
-    return turned(whole, Matrix.identity(whole.columns), 0.0, goal)
+    return without_noise(turned(whole, Matrix.identity(whole.columns), 0.0, goal), goal)
   }
 
   match take search(View.of(whole), goal) {
-    :part(found) => found
+    :part(found) => without_noise(found, goal)
     :all(strong) => completed(whole, strong, goal)
   }
 }
@@ -55,9 +55,35 @@ pub fn split(of: View, goal: Goal) -> Split fails Stop {
   if of.columns() <= max_narrow { return split_matrix(of.to_matrix(), goal) }
 
   match take search(of, goal) {
-    :part(found) => found
+    :part(found) => without_noise(found, goal)
     :all(strong) => completed(of.to_matrix(), strong, goal)
   }
+}
+
+// The weakest components are taken for noise if none has more than this share of their squares.
+const flat_share = 0.25
+
+// Drops the noise that isn't worth its bits. Here that counts as lost once. If it were kept, it
+// would be in every link of the train, and count again at each one that trimmed it.
+fn without_noise(take found: Split, goal: Goal) -> Split {
+  if found.has_noise { return found }
+
+  gains = found.strengths.map(strength => strength * strength)
+  for rank in 1..gains.size {
+    dropped = math.sum(gains[rank..])
+    lost = found.lost + dropped
+    if gains[rank] <= flat_share * dropped
+        and gains[rank] * F64(rank) < strong_leeway * (goal.allowed - lost) {
+      return Split {
+        weights: matrix.first_columns([found.weights], rank),
+        basis: matrix.first_columns([found.basis], rank),
+        strengths: found.strengths[..rank],
+        lost,
+      }
+    }
+  }
+
+  found
 }
 
 // What's worth keeping of a matrix. If it's all, `strong` has the directions above the noise.

@@ -101,10 +101,15 @@ test "rows that a sample would miss are still found" {
   expect found.basis.columns == 5 and error_of(found, original) <= 1e-5
 }
 
-test "noise that's under the allowance adds nothing to the rank, whatever the shape" {
+test "noise that's well under the allowance adds nothing to the rank, whatever the shape" {
   (rows, columns) = each((400, 20), (200, 100), (170, 150))
-  original = with_noise(rows, columns, each(3e-4, 8e-4))
-  found = split_matrix(original, goal_for(original, 1e-3, columns))
+  original = with_noise(rows, columns, 1e-3)
+  level = samples.relative_error(of_rank(rows, columns, 3).cells, original.cells)
+  goal = goal_for(original, level / each(0.3, 0.8, 0.9), columns)
+  found = split_matrix(original, goal)
   expect found.basis.columns == 3
-  expect error_of(found, original).is_near((found.lost / squares(original)).sqrt(), 1e-9)
+
+  // All of it counts as lost, but for any components under the floor.
+  uncounted = error_of(found, original).powi(2) * squares(original) - found.lost
+  expect -1e-6 * found.lost <= uncounted <= F64(columns) * floor_of(goal).powi(2)
 }
