@@ -26,6 +26,7 @@ CASES = [
     ([2, 3, 2, 3, 2, 4096], decay, 2e-3, 36_000),
     ([4, 4, 4, 4, 10000], product, 1e-3, 80_000),
     ([100, 8, 8, 8, 2], wave, 6e-4, 1_300),
+    ([5, 5, 2000, 2, 2], wave, 7e-4, 18_000),
 ]
 
 
