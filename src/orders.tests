@@ -50,3 +50,12 @@ test "a rank is counted exactly when it's low, and extrapolated when the sample 
   full = samples.noisy_matrix(110, 110, 1)
   expect rank_from(shares_left(full, 1e-9, sample_size / 2), 1e-9) > 110.0
 }
+
+test "a long axis is tried at an end, wherever it stands and whatever the sample suggests" {
+  place = each(0..5)
+  var lengths: List<Int> = [2, 3, 2, 3]
+  lengths.insert(place, 60)
+  orders = proposed(samples.noise(lengths, 1), each(0.9, 1e-3))
+  expect orders.all(order => order.sorted() == [0, 1, 2, 3, 4])
+  expect orders.any(order => order[0] == place or order[4] == place)
+}
