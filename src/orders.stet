@@ -176,6 +176,12 @@ fn search(lengths: [Int], rank_of: pure fn(AxisSet) -> F64) -> List<Prefix> {
 
 const max_proposed = 3
 
+// Returns the axis that's at least four times as long as any other, if there is one.
+fn long_axis(lengths: [Int]) -> Int? {
+  longest = try lengths.find_max_by(length => length)
+  if lengths.count(length => 4 * length > lengths[longest]) == 1 { longest } else { none }
+}
+
 // Returns the most promising orders first, and always includes the table's own or its reverse.
 pub fn propose(values: [F64], lengths: [Int], summary: Summary, limit: F64) -> List<List<Int>> {
   require lengths.all(length => length > 1), values.size == selection.product(lengths)
@@ -193,5 +199,13 @@ pub fn propose(values: [F64], lengths: [Int], summary: Summary, limit: F64) -> L
   }
 
   orders.push_unique(List.filled_by(lengths.size, k => k))
+
+  // A long axis's core is most of the file, and is smallest at an end, where it has one link. A
+  // sample can miss that, if it takes noise near the limit for rank.
+  if long_axis(lengths) is some(long)
+      and not orders.any(order => order.first() == long or order.last() == long) {
+    orders.push(orders[0].filter(axis => axis != long) + [long])
+  }
+
   orders
 }
