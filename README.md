@@ -90,6 +90,9 @@ checksum, but that's only tested.
   file, which is read on all cores, gives just what reading it in order does.
 - An entry has the same bits alone, in a slice and in the whole table.
 - The factoring, the choice of order and the bit widths are good ones.
+- A table of low rank is stored as a train if its noise is under the limit, and takes about the
+  space that it would without the noise, at what's left of the limit. test/noise_under_limit.py
+  draws such tables, with noise of up to 97% of the limit.
 - A file that's cut short is refused, and a forged one doesn't crash the program.
 - An input that you name is never overwritten, and a crash or a full disk leaves the old file or the
   new one.
