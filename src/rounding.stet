@@ -22,6 +22,8 @@ pub type Fibers {
   every: Int,  // One position in this many is enough for an estimate.
   // The sum of the squares of each row of fibers.
   row_squares: List<F64>,
+  // Each fiber's largest size, which decides its width. It's empty unless positions are skipped.
+  tops: List<F64>,
 }
 
 pub fn Fibers.of(take core: Core, axis: Size) -> Fibers {
@@ -32,7 +34,19 @@ pub fn Fibers.of(take core: Core, axis: Size) -> Fibers {
 
   steps = List.filled_by(scales.size, b => core.strengths[b] * layout.step_of(1.0, scales[b]))
   row_squares = core.cells.cells.chunks(core.length * steps.size).map(row => matrix.squares(row))
-  Fibers { axis, every: sampling_stride(core), core, scales, steps, row_squares }
+  every = sampling_stride(core)
+  tops = if every > 1 { tops_of(core) } else { List<F64>() }
+  Fibers { axis, core, scales, steps, every, row_squares, tops }
+}
+
+fn tops_of(core: Core) -> List<F64> {
+  var tops = List.filled(core.cells.cells.size / core.length, 0.0)
+  for i in 0..core.cells.rows {
+    cells = core.cells.row(i)
+    for b, edit top in tops.chunk(i / core.length, cells.size) { top = max(top, cells[b].abs()) }
+  }
+
+  tops
 }
 
 // A long axis is estimated from about this many of its positions.
@@ -160,7 +174,8 @@ simd fn Fibers.round_row(
       group.weights[j] = if j < count { steps[j] * steps[j] } else { 0.0 }
     }
 
-    var choice = group.own_widths()
+    tops = if every > 1 { load(@tops, row * @steps.size + first) } else { [0.0; group_size] }
+    var choice = group.own_widths(tops)
     if usual is some(width) {
       var widths_here = [0.0; group_size]
       for j in 0..group_size {
@@ -198,10 +213,12 @@ inline fn Group.steps_at(self, position: Int) -> Lanes {
   lanes
 }
 
-inline fn Group.own_widths(self) -> Choice {
+// `known_tops` stands for the positions that the group skips.
+inline fn Group.own_widths(self, known_tops: Lanes) -> Choice {
   var peaks = [1.0; group_size]
   var best = Choice { widths: [0.0; group_size], errors: [0.0; group_size] }
   var tops = [0.0; group_size]
+  for j in 0..group_size { tops[j] = known_tops[j] * @per_step[j] }
   for position in 0..@length {
     steps = @steps_at(position)
     for j in 0..group_size {

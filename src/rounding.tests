@@ -97,3 +97,11 @@ test "a core is estimated closely, however many of its rows are strong" {
   expect estimated.error.is_near(exact.error, 0.05 * exact.error)
   expect estimated.bits.is_near(exact.bits, 0.1 * exact.bits)
 }
+
+test "a long axis is estimated at the width of its peak, wherever that is" {
+  var cells = samples.noisy_matrix(3 * max_positions, 1, 1)
+  cells.cells[each(0..3)] = 20.0
+  fibers = of_cells(cells.rows, cells)
+  (estimated, exact) = (fibers.estimate(1, 1, 1.0), fibers.round(1, 1, 1.0).1)
+  expect estimated.bits.is_near(exact.bits, 0.01 * exact.bits)
+}
