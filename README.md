@@ -14,18 +14,18 @@ That turns 9 MB of CSV into 5 KB, and prints:
     values:         amplitude
     axes:           mass[8] frequency[12] damper_mass[6] stiffness[8] damper_stiffness[6] friction[8]
     entries:        221,184
-    file size:      5,103 bytes
-    compression:    346.8 to 1, against 64-bit floats
+    file size:      5,111 bytes
+    compression:    346.2 to 1, against 64-bit floats
     stored as:      a tensor train
       damper_stiffness: 6 matrices of 1 x 6, 9.2 bits a cell, at most 15
       damper_mass:      6 matrices of 6 x 13, 5.5 bits a cell, at most 16
       frequency:        12 matrices of 13 x 26, 3.7 bits a cell, at most 15
-      stiffness:        8 matrices of 26 x 17, 4.0 bits a cell, at most 15
+      stiffness:        8 matrices of 26 x 17, 4.1 bits a cell, at most 15
       mass:             8 matrices of 17 x 4, 5.8 bits a cell, at most 15
       friction:         8 matrices of 4 x 1, 11.0 bits a cell, at most 16
-    relative error: 0.000997247633761032
-    rms error:      0.00015907638505009518
-    largest error:  0.00349625684899435
+    relative error: 0.0009902997361732136
+    rms error:      0.00015796808817923662
+    largest error:  0.00334082079898973
 
 Values and slices come from just the matrices that they need. A setting that you don't pick keeps
 all of its coordinates, so `slice` with no picks gives back the whole table.

@@ -98,7 +98,7 @@ fn Planner.best_of(take self, take first: Planned, middle: Middle, rivals: [List
 
 // The errors of neighboring cores overlap, so they add up to at least this share less than
 // predicted, nearly always.
-const overlap_share = 0.035
+const overlap_share = 0.025
 
 fn Planner.plan(self, middle: Middle, order: [Int]) -> Planned? {
   factors = @job.factor_halves(middle, order) catch _ { return none }
