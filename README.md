@@ -56,7 +56,8 @@ file can't be read or written.
 
 ## Speed
 Packing holds the table in memory, and usually takes 9 to 12 bytes an entry, or 17 if it has to fit
-noise. From an array, on four cores with AVX-512:
+noise. With one very long setting it takes about 25, or 80 to fit noise. From an array, on four
+cores with AVX-512:
 
 | Table | Limit | Packs in | To | Verifies in | One value |
 |-|-|-|-|-|-|
