@@ -178,9 +178,32 @@ inline fn lanes_at(from: Matrix, row: Int, first: Int) -> [F64; panel_width] {
 
 type Sums = [[F64; panel_width]; tile_rows]
 
-// A step adds at most 4 * 255 * 128 to a sum, which is under 2^17. So this many stay under 2^29,
-// and the `+%` below never wraps. It's there because the processor's instruction has no guard.
+// The most that a step can add to a sum or take from it, and how many steps a sum is given.
+const max_step = depth * 255 * 128
 const max_steps = 4096
+
+// The processor's instruction has no guard, so callers prove that the sum fits.
+inline fn exact_sum(sum: i32, step: i32) -> i32 {
+  proved require i32.min_value() <= sum + step <= i32.max_value()
+  claim result == sum + step
+
+  sum +% step
+}
+
+// Each sum is within what this many steps can come to, or one more if it's before the one at hand.
+spec fn are_bounded(
+  sums: [[i32; panel_width]; tile_rows],
+  steps: Int,
+  row: Int,
+  column: Int,
+) -> Bool {
+  every i in 0..tile_rows {
+    every j in 0..panel_width {
+      most = max_step * if i < row or (i == row and j < column) { steps + 1 } else { steps }
+      -most <= sums[i][j] <= most
+    }
+  }
+}
 
 simd fn add_steps(edit totals: Sums, tile: [TileStep], panel: [PanelStep]) {
   require tile.size <= panel.size
@@ -190,14 +213,21 @@ simd fn add_steps(edit totals: Sums, tile: [TileStep], panel: [PanelStep]) {
     rights = panel[first..][..lefts.size]
     var sums = [[i32(0); panel_width]; tile_rows]
     for k in 0..lefts.size {
+      invariant are_bounded(sums, k, 0, 0)
+
       right = rights[k]
       for i in 0..tile_rows {
+        invariant are_bounded(sums, k, i, 0)
+
         for j in 0..panel_width {
-          sums[i][j] = sums[i][j] +% (
+          invariant are_bounded(sums, k, i, j)
+
+          sums[i][j] = exact_sum(
+            sums[i][j],
             i32(lefts[k][4 * i]) * i32(right[4 * j])
               + i32(lefts[k][4 * i + 1]) * i32(right[4 * j + 1])
               + i32(lefts[k][4 * i + 2]) * i32(right[4 * j + 2])
-              + i32(lefts[k][4 * i + 3]) * i32(right[4 * j + 3])
+              + i32(lefts[k][4 * i + 3]) * i32(right[4 * j + 3]),
           )
         }
       }
