@@ -18,6 +18,38 @@ claim before io.save(_, file, _) { packer.pack returned file }
 // Files are written in just these two ways, which both replace a file whole or not at all.
 claim never uses files except [files.read, io.save, io.save_or_print]
 
+// Nothing is written until the system has said that it's none of the files that were read.
+claim before io.save(to, _, _) { spares_inputs(to) }
+
+claim before io.save_or_print(out, _) {
+  if out is some(to) { spares_inputs(to) }
+}
+
+spec fn spares_inputs(output: Path) -> Bool {
+  (every io.read(input, _) returned _ { io.is_same_file(input, output) returned false })
+    and (every io.read_text(input, _) returned _ { io.is_same_file(input, output) returned false })
+    and (every io.open(input) returned _ { io.is_same_file(input, output) returned false })
+    and (every io.reader_or_stdin(named) returned _ {
+      if named is some(input) { io.is_same_file(input, output) returned false }
+    })
+}
+
+// A new way to open a file has to be added both above and here.
+claim never uses files except [
+  io.read,
+  io.read_text,
+  io.open,
+  io.reader_or_stdin,
+  io.File.size,
+  io.File.read_exact,
+  io.File.read_at,
+  io.Reader.fill,
+  io.stat,
+  io.is_same_file,
+  io.save,
+  io.save_or_print,
+]
+
 // Stores the results of a parameter sweep as a chain of small rounded matrices.
 type Command =
   | pack(input: cli.FileOrDash, Pack)  // pack a CSV or .npy table into one file

@@ -27,3 +27,24 @@ mkfifo pipe
 "$PROGRAM" slice many.ttp -o pipe &
 cmp pipe many.csv
 wait $!
+
+# An input isn't overwritten under another name.
+refused() {
+  status=0
+  "$PROGRAM" "$@" 2> refusal || status=$?
+  [ $status = 1 ]
+  grep -q 'would overwrite an input' refusal
+}
+
+cp many.ttp copy.ttp
+ln -s many.csv soft.csv
+ln many.csv hard.csv
+ln -s many.ttp soft.ttp
+refused pack many.csv -o soft.csv -e 0.1
+refused pack soft.csv -o many.csv -e 0.1
+refused pack many.csv -o hard.csv -e 0.1
+refused pack /dev/stdin -o many.csv -e 0.1 < many.csv
+refused slice many.ttp -o soft.ttp
+refused slice many.ttp -o /dev/stdout >> many.ttp
+cmp many.csv saved.csv
+cmp many.ttp copy.ttp
