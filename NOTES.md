@@ -39,4 +39,5 @@ None.
   near the precision of a float (under about 1e-14), is stored plainly.
 - The same input and limit always give the same file, on any number of cores. Another version of
   the program may pack other bytes.
-- An output file that already exists is replaced.
+- An output file that already exists is replaced, unless it's an input, under any name or as the file
+  that standard input is redirected from.

@@ -100,6 +100,13 @@ fn refuse_overwriting(input: Path?, output: Path?) {
   }
 }
 
+// As in `pack - -o runs.csv < runs.csv`.
+fn refuse_overwriting_stdin(output: Path) {
+  if Stdin.stat_file() is :ok(from) and io.stat(output) is some(to) and from.is_same_file(to) {
+    fail Refusal.output_is_input
+  }
+}
+
 fn read_labels(path: Path?, value_name: Text?) -> Axes? {
   sweep_csv.decode_labels(io.read_text(try path), value_name else axes.default_value_name)
 }
@@ -107,6 +114,7 @@ fn read_labels(path: Path?, value_name: Text?) -> Axes? {
 fn pack(input: Path?, options: Pack) {
   claim never uses files except [files.read, io.save]
 
+  if input is none { refuse_overwriting_stdin(options.out.path()) }
   refuse_overwriting(input, options.out.path())
   refuse_overwriting(options.axes?.path(), options.out.path())
   labels = read_labels(options.axes?.path(), options.value)

@@ -44,7 +44,10 @@ refused pack many.csv -o soft.csv -e 0.1
 refused pack soft.csv -o many.csv -e 0.1
 refused pack many.csv -o hard.csv -e 0.1
 refused pack /dev/stdin -o many.csv -e 0.1 < many.csv
+refused pack - -o many.csv -e 0.1 < many.csv
 refused slice many.ttp -o soft.ttp
 refused slice many.ttp -o /dev/stdout >> many.ttp
 cmp many.csv saved.csv
+cmp many.ttp copy.ttp
+"$PROGRAM" pack - -o copy.ttp -e 0 < many.csv > /dev/null
 cmp many.ttp copy.ttp
