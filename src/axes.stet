@@ -28,16 +28,56 @@ pub type Axes {
   pub readonly value_name: Text,
   pub readonly entry_count: Size,
 }
+  claim are_sound(@list, @value_name)
+  claim @entry_count == combinations(@list)
+
+// There's a setting, each has a coordinate, and no name or coordinate could be taken for another.
+pub spec fn are_sound(list: [Axis], value_name: Text) -> Bool {
+  list.size > 0
+    and all_differ(list.map(axis => axis.name) + [value_name])
+    and every axis in list { axis.coordinates.size > 0 and all_differ(axis.coordinates) }
+}
+
+pub spec fn all_differ(texts: [Text]) -> Bool {
+  every j in 0..texts.size {
+    every i in 0..j { texts[i] != texts[j] }
+  }
+}
+
+pub spec fn combinations(list: [Axis]) -> Int {
+  claim result >= 0
+
+  last = list.last() else return 1
+  combinations(list[..list.size - 1]) * last.coordinates.size
+}
+
+proof fn more_axes_have_more(list: [Axis], count: Int) {
+  require 0 <= count <= list.size, every axis in list { axis.coordinates.size > 0 }
+
+  claim combinations(list[..count]) <= combinations(list)
+
+  if count < list.size { more_axes_have_more(list[..list.size - 1], count) }
+}
 
 pub Axes is Equal
 
 pub fn Axes.new(take list: List<Axis>, value_name: Str) -> Axes fails Problem {
+  claim succeeds == (are_sound(old list, value_name) and combinations(old list) <= Size.largest())
+  claim if succeeds { result.list == old list and result.value_name == value_name }
+
   if list.is_empty() { fail :no_axes }
   names = list.map(axis => axis.name) + [value_name]
   if first_repeat(names) is some(name) { fail :repeated_name(name) }
 
   var entry_count: Size = 1
-  for axis in list {
+  for k, axis in list {
+    invariant entry_count == combinations(list[..k])
+    invariant every earlier in list[..k] {
+      earlier.coordinates.size > 0 and all_differ(earlier.coordinates)
+    }
+
+    prove combinations(list[..k + 1]) == entry_count * axis.coordinates.size
+    proof if are_sound(list, value_name) { more_axes_have_more(list, k + 1) }
     if axis.coordinates.is_empty() { fail :no_coordinates(axis.name) }
     if first_repeat(axis.coordinates) is some(coordinate) {
       fail :repeated_coordinate(axis.name, coordinate)
@@ -63,8 +103,13 @@ pub fn numbered(lengths: [Int], value_name: Str = default_value_name) -> Axes fa
 }
 
 fn first_repeat(texts: [Text]) -> Text? {
+  claim (result is none) == all_differ(texts)
+
   var seen = Set<Text>()
-  for text in texts {
+  for at, text in texts {
+    invariant all_differ(texts[..at])
+    invariant every other: Text { seen.has(other) == texts[..at].has(other) }
+
     if seen.has(text) { return text }
     seen.add(text)
   }
