@@ -9,6 +9,8 @@
 //   1 byte    0 for a plainly rounded table, or 1 for a train
 //   the body  as plain.stet or train.stet describes
 //   4 bytes   the CRC-32 of all that came before
+part proofs/archive
+
 import crc
 import cursor
 import leb128
@@ -43,10 +45,15 @@ pub type Body = plain(Plain) | train(Train)
 pub data Archive { axes: Axes, accuracy: Accuracy, body: Body }
 
 pub fn encode(shape: Axes, measured: Accuracy, method: Method, body: [u8]) -> List<u8> {
-  claim result.size == 34 + encode_axes(shape).size + body.size
+  claim result.size == 34 + axes_bytes(shape).size + body.size
+  claim is_sealed(result)
+  claim result[..result.size - 4]
+    == magic.bytes + [version] + header_bytes(measured, shape, method) + body
 
   var out = concat([magic, [version]])
-  out.put_le64s([measured.relative, measured.rms, measured.largest], number => number.bits())
+  out.put_le64(measured.relative.bits())
+  out.put_le64(measured.rms.bits())
+  out.put_le64(measured.largest.bits())
   out.append(encode_axes(shape))
   out.push(method.tag)
   out.extend(body)
@@ -55,16 +62,35 @@ pub fn encode(shape: Axes, measured: Accuracy, method: Method, body: [u8]) -> Li
 }
 
 fn encode_axes(shape: Axes) -> List<u8> {
+  claim result == axes_bytes(shape)
+
   var out = List<u8>()
   cursor.put_length_prefixed(edit out, shape.value_name)
-  leb128.put(edit out, u64(shape.list.size))
-  for axis in shape.list {
-    cursor.put_length_prefixed(edit out, axis.name)
-    leb128.put(edit out, u64(axis.coordinates.size))
-    for coordinate in axis.coordinates { cursor.put_length_prefixed(edit out, coordinate) }
-  }
-
+  put_axes(edit out, shape.list)
   out
+}
+
+fn put_axes(edit out: List<u8>, list: [Axis]) {
+  claim out == old out + list_bytes(list)
+
+  leb128.put(edit out, u64(list.size))
+  for k, axis in list {
+    invariant out == old out + leb128.encoding(list.size) + list[..k].flat_map(axis_bytes)
+
+    cursor.put_length_prefixed(edit out, axis.name)
+    put_texts(edit out, axis.coordinates)
+  }
+}
+
+fn put_texts(edit out: List<u8>, texts: [Text]) {
+  claim out == old out + texts_bytes(texts)
+
+  leb128.put(edit out, u64(texts.size))
+  for i, text in texts {
+    invariant out == old out + leb128.encoding(texts.size) + texts[..i].flat_map(text_bytes)
+
+    cursor.put_length_prefixed(edit out, text)
+  }
 }
 
 pub fn decode(file: [u8]) -> Archive fails Problem {
@@ -81,6 +107,17 @@ pub fn decode(file: [u8]) -> Archive fails Problem {
 
 spec fn is_sealed(file: [u8]) -> Bool {
   file.size >= 4 and crc.crc32_of(0, file[..file.size - 4]) == file.load_le32(file.size - 4)
+}
+
+// A file opens to just the axes, errors and body that it was made from.
+pub proof fn opens_as_written(shape: Axes, measured: Accuracy, method: Method, bytes: [u8]) {
+  claim if decode_body(shape, method, bytes) returns some(body) {
+    identical(decode(encode(shape, measured, method, bytes)), Archive {
+      axes: shape,
+      accuracy: measured,
+      body,
+    })
+  }
 }
 
 // A file that opens no longer does after any one of its bytes is changed.
@@ -100,10 +137,17 @@ fn read_parts(bytes: [u8]) -> Archive {
 }
 
 fn read_header(edit input: cursor.Cursor) -> (Accuracy, Axes, Method) {
+  claim every header: (Accuracy, Axes, Method) {
+    bytes = header_bytes(header.0, header.1, header.2)
+    if (old input.rest).starts_with(bytes) {
+      succeeds and identical(result, header) and old input.rest == bytes + input.rest
+    }
+  }
+
   measured = Accuracy {
-    relative: F64.from_bits(input.le64()),
-    rms: F64.from_bits(input.le64()),
-    largest: F64.from_bits(input.le64()),
+    relative: read_float(edit input),
+    rms: read_float(edit input),
+    largest: read_float(edit input),
   }
 
   shape = read_axes(edit input)
@@ -127,20 +171,94 @@ pub fn decode_plain_head(head: [u8], file_size: Size) -> (Axes, Rounding, Size)?
   }
 }
 
-// No list is sized by a count from the file, so a false count only runs out of input.
 fn read_axes(edit input: cursor.Cursor) -> Axes {
-  value_name = read_text(edit input)
-  var list = List<Axis>()
-  for _ in 0..input.varint_size() {
-    var axis = Axis { name: read_text(edit input), coordinates: [] }
-    for _ in 0..input.varint_size() { axis.coordinates.push(read_text(edit input)) }
-    list.push(axis)
+  claim every shape: Axes {
+    if (old input.rest).starts_with(axes_bytes(shape)) {
+      succeeds and result == shape and old input.rest == axes_bytes(shape) + input.rest
+    }
   }
 
-  Axes(list, value_name)
+  value_name = read_text(edit input)
+  Axes(read_list(edit input), value_name)
+}
+
+// No list is sized by a count from the file, so a false count only runs out of input.
+fn read_list(edit input: cursor.Cursor) -> List<Axis> {
+  claim every list: List<Axis> {
+    if (old input.rest).starts_with(list_bytes(list)) {
+      succeeds and result == list and old input.rest == list_bytes(list) + input.rest
+    }
+  }
+
+  count = input.varint_size()
+  var found = List<Axis>()
+  for k in 0..count {
+    invariant every list: List<Axis> {
+      if (old input.rest).starts_with(list_bytes(list)) {
+        count == list.size
+          and found == list[..k]
+          and old input.rest == leb128.encoding(count) + list[..k].flat_map(axis_bytes) + input.rest
+      }
+    }
+
+    found.push(read_axis(edit input))
+  }
+
+  found
+}
+
+fn read_axis(edit input: cursor.Cursor) -> Axis {
+  claim every axis: Axis {
+    if (old input.rest).starts_with(axis_bytes(axis)) {
+      succeeds and result == axis and old input.rest == axis_bytes(axis) + input.rest
+    }
+  }
+
+  Axis { name: read_text(edit input), coordinates: read_texts(edit input) }
+}
+
+fn read_texts(edit input: cursor.Cursor) -> List<Text> {
+  claim every texts: List<Text> {
+    if (old input.rest).starts_with(texts_bytes(texts)) {
+      succeeds and result == texts and old input.rest == texts_bytes(texts) + input.rest
+    }
+  }
+
+  count = input.varint_size()
+  var found = List<Text>()
+  for i in 0..count {
+    invariant every texts: List<Text> {
+      if (old input.rest).starts_with(texts_bytes(texts)) {
+        count == texts.size
+          and found == texts[..i]
+          and old input.rest
+            == leb128.encoding(count) + texts[..i].flat_map(text_bytes) + input.rest
+      }
+    }
+
+    found.push(read_text(edit input))
+  }
+
+  found
+}
+
+fn read_float(edit input: cursor.Cursor) -> F64 {
+  claim every number: F64 {
+    if (old input.rest).starts_with(float_bytes(number)) {
+      succeeds and identical(result, number) and old input.rest == float_bytes(number) + input.rest
+    }
+  }
+
+  F64.from_bits(input.le64())
 }
 
 fn read_text(edit input: cursor.Cursor) -> Text {
+  claim every text: Text {
+    if (old input.rest).starts_with(text_bytes(text)) {
+      succeeds and result == text and old input.rest == text_bytes(text) + input.rest
+    }
+  }
+
   input.length_prefixed().utf8() else fail Problem.malformed
 }
 
