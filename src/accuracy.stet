@@ -20,17 +20,19 @@ pub fn scale_for(largest: F64) -> Int { -largest.frexp().1.clamp(-1000, 1000) }
 pub fn Norm.zero() -> Norm { Norm {} }
 
 pub fn Norm.of(values: [F64]) -> Norm {
-  var norm = Norm {}
   blocks = values.chunks(selection.block_size).list()
-  for part in parallel.map(blocks, block => norm_of_block(block)) { norm.add(part) }
+  Norm.of_parts(parallel.map(blocks, block => Norm.of_block(block)))
+}
+
+pub fn Norm.of_parts(parts: [Norm]) -> Norm {
+  var norm = Norm {}
+  for part in parts { norm.add(part) }
   norm
 }
 
 // A block that has a NaN counts as infinite, so that it can't pass for a small error.
-simd fn norm_of_block(values: [F64]) -> Norm { Norm.of_block(values, matrix.largest(values)) }
-
-// `largest` is the largest size among the values.
-pub inline fn Norm.of_block(values: [F64], largest: F64) -> Norm {
+pub simd fn Norm.of_block(values: [F64]) -> Norm {
+  largest = matrix.largest(values)
   factor = F64(1).ldexp(scale_for(largest))
   squares = math.sum_of(values, value => (value * factor) * (value * factor))
   if squares.is_finite() { Norm { largest, squares } } else { infinite }
@@ -47,7 +49,7 @@ pub simd fn Norm.of_differences(found: [F64], original: [F64]) -> Norm {
     (these, those) = (found[start..][..count], original[start..][..count])
     edit differences = block[..count]
     for i in 0..count { differences[i] = these[i] - those[i] }
-    norm.add(norm_of_block(differences))
+    norm.add(Norm.of_block(differences))
   }
 
   norm

@@ -114,6 +114,15 @@ fn read_labels(path: Path?, value_name: Text?) -> Axes? {
 fn pack(input: Path?, options: Pack) {
   claim never uses files except [files.read, io.save]
 
+  // What's saved is faithful to the table that was read, at the limit that was asked for.
+  claim before io.save(to, file, _) {
+    to == options.out.path() and any reading.read_sweep(from, _, _) returned original {
+      from == input and packer.is_faithful(file, original, options.error)
+    }
+  }
+
+  claim if succeeds { io.save returned _ }
+
   if input is none { refuse_overwriting_stdin(options.out.path()) }
   refuse_overwriting(input, options.out.path())
   refuse_overwriting(options.axes?.path(), options.out.path())

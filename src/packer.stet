@@ -12,7 +12,7 @@ import ./sweep { Sweep }
 type Candidate { file: List<u8>, measured: Accuracy }
 
 pub fn pack(original: Sweep, limit: Limit) -> List<u8> {
-  tested claim is_faithful(result, original, limit)
+  claim is_faithful(result, original, limit)
   tested claim if plain_file(original, limit) returns plainly { result.size <= plainly.size }
 
   summary = Summary.of(original.values)
@@ -55,17 +55,21 @@ pub fn measure(body: Body, original: Sweep, norm: Norm) -> Accuracy {
     sum
   })
 
-  var differences = Norm.zero()
-  for part in norms { differences.add(part) }
-  Accuracy.of(differences, norm, original.values.size)
+  Accuracy.of(Norm.of_parts(norms), norm, original.values.size)
 }
 
 // The error goes in the file's header, so the body is measured first. The finished file is then
 // opened, and has to have that very body.
 fn Candidate.of(method: Method, bytes: [u8], original: Sweep, norm: Norm) -> Candidate {
+  proved require identical(norm, Norm.of(original.values))
+  claim every limit: Limit {
+    if result.measured.relative <= limit { is_faithful(result.file, original, limit) }
+  }
+
   body = archive.decode_body(original.axes, method, bytes) else panic("a new body is well formed")
   measured = measure(body, original, norm)
   file = archive.encode(original.axes, measured, method, bytes)
+  proof archive.opens_as_written(original.axes, measured, method, bytes)
   opened = archive.decode(file) catch _ { panic("a new file is well formed") }
   if opened.axes != original.axes or opened.accuracy != measured or opened.body != body {
     panic("the packed file failed its last check")
@@ -76,6 +80,9 @@ fn Candidate.of(method: Method, bytes: [u8], original: Sweep, norm: Norm) -> Can
 
 // This ends because the last rounding that `choose` offers is exact.
 fn round_plainly(original: Sweep, summary: Summary, limit: Limit) -> List<u8> {
+  proved require identical(summary.norm, Norm.of(original.values))
+  claim is_faithful(result, original, limit)
+
   var min_width = 0
   loop {
     rounding = plain.choose(original.values, summary, limit, min_width)
@@ -90,8 +97,13 @@ fn round_plainly(original: Sweep, summary: Summary, limit: Limit) -> List<u8> {
 const max_plans = 8
 
 fn round_as_train(original: Sweep, summary: Summary, limit: Limit) -> List<u8>? {
+  proved require identical(summary.norm, Norm.of(original.values))
+  claim if result is some(file) { is_faithful(file, original, limit) }
+
   var planned = try planner.plan_train(original, summary, limit), best: List<u8>? = none
-  for attempt in 1..=max_plans {
+  for attempt in 1..max_plans + 1 {
+    invariant if best is some(file) { is_faithful(file, original, limit) }
+
     candidate = Candidate.of(:train, planned.factored.encode(planned.plan), original, summary.norm)
     unspent = planned.allowance * (1.0 - (candidate.measured.relative / limit).powi(2))
     if candidate.measured.relative <= limit {

@@ -10,18 +10,20 @@ pub data Summary { norm: Norm, low: F64, high: F64, mean: F64, blocks: List<Norm
 pub fn Summary.of(values: [F64]) -> Summary {
   require values.size > 0
 
+  // `verify` measures against this very norm.
+  claim identical(result.norm, Norm.of(values))
+
   chunks = values.chunks(selection.block_size).list()
   blocks = parallel.map(chunks, chunk => summary_of_block(chunk))
-  var norm = Norm.zero(), low = values[0], high = values[0]
-  for block in blocks {
-    norm.add(block.norm)
-    (low, high) = (min(low, block.low), max(high, block.high))
-  }
+  norms = blocks.map(block => block.norm)
+  norm = Norm.of_parts(norms)
+  var low = values[0], high = values[0]
+  for block in blocks { (low, high) = (min(low, block.low), max(high, block.high)) }
 
   factor = F64(1).ldexp(accuracy.scale_for(norm.largest))
   sum = math.sum_of_pairs(blocks, chunks, (block, chunk) => block.mean * factor * F64(chunk.size))
   mean = (sum / F64(values.size) / factor).clamp(low, high)
-  Summary { norm, low, high, mean, blocks: blocks.map(block => block.norm) }
+  Summary { norm, low, high, mean, blocks: norms }
 }
 
 // Returns a power of two that brings the largest value near 1.
@@ -30,6 +32,8 @@ pub fn Summary.factor(self) -> F64 { F64(1).ldexp(accuracy.scale_for(@norm.large
 type Block { norm: Norm, low: F64, high: F64, mean: F64 }
 
 simd fn summary_of_block(values: [F64]) -> Block {
+  claim identical(result.norm, Norm.of_block(values))
+
   var lows = [values[0]; 16], highs = [values[0]; 16], at = 0
   while at + 16 <= values.size {
     for j in 0..16 {
@@ -47,7 +51,7 @@ simd fn summary_of_block(values: [F64]) -> Block {
   for j in 0..16 { (low, high) = (min(low, lows[j]), max(high, highs[j])) }
   for value in values[at..] { (low, high) = (min(low, value), max(high, value)) }
 
-  norm = Norm.of_block(values, max(low.abs(), high.abs()))
+  norm = Norm.of_block(values)
   factor = F64(1).ldexp(accuracy.scale_for(norm.largest))
   mean = math.sum_of(values, value => value * factor) / F64(values.size) / factor
   Block { norm, low, high, mean: mean.clamp(low, high) }
