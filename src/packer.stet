@@ -2,7 +2,8 @@
 import parallel
 import ./accuracy { Accuracy, Limit, Norm }
 import ./archive { Body, Method }
-import ./plain
+import ./fields { Width }
+import ./plain { Rounding }
 import ./planner
 import ./selection
 import ./summary { Summary }
@@ -13,7 +14,17 @@ type Candidate { file: List<u8>, measured: Accuracy }
 
 pub fn pack(original: Sweep, limit: Limit) -> List<u8> {
   claim is_faithful(result, original, limit)
-  tested claim if plain_file(original, limit) returns plainly { result.size <= plainly.size }
+  claim if plain_file(original, limit) returns plainly { result.size <= plainly.size }
+
+  // Whatever that plain file is, this one is no larger than a table of floats, or than one on any
+  // grid that meets the limit.
+  claim result.size <= table_size(original, 64)
+  claim if plain.fit_f32(original.values) { result.size <= table_size(original, 32) }
+  claim every width: Width {
+    if grid_is_enough(original, Summary.of(original.values), limit, width) {
+      result.size <= table_size(original, width)
+    }
+  }
 
   summary = Summary.of(original.values)
   as_train =
@@ -23,6 +34,21 @@ pub fn pack(original: Sweep, limit: Limit) -> List<u8> {
   // A train has to save something, so a tie goes to the plain table.
   plainly = round_plainly(original, summary, limit)
   if as_train.size < plainly.size { as_train } else { plainly }
+}
+
+// The size of a file that has a grid's 17 bytes, and this many bits for each entry.
+spec fn table_size(original: Sweep, width: Int) -> Int {
+  34 + archive.axes_bytes(original.axes).size + 17 + (original.values.size * width + 7) / 8
+}
+
+// Whether the grid of this width is within the limit, both as predicted and as measured.
+spec fn grid_is_enough(original: Sweep, summary: Summary, limit: Limit, width: Width) -> Bool {
+  plain.is_within(width, original.values, summary, limit)
+    and Candidate.plainly(
+      :grid(plain.grid_for(summary, width)),
+      original,
+      summary.norm,
+    ).measured.relative <= limit
 }
 
 // The file that rounding alone would give. Only claims and tests use it.
@@ -61,9 +87,11 @@ pub fn measure(body: Body, original: Sweep, norm: Norm) -> Accuracy {
 // The error goes in the file's header, so the body is measured first. The finished file is then
 // opened, and has to have that very body.
 fn Candidate.of(method: Method, bytes: [u8], original: Sweep, norm: Norm) -> Candidate {
-  proved require identical(norm, Norm.of(original.values))
+  claim result.file.size == 34 + archive.axes_bytes(original.axes).size + bytes.size
   claim every limit: Limit {
-    if result.measured.relative <= limit { is_faithful(result.file, original, limit) }
+    if identical(norm, Norm.of(original.values)) and result.measured.relative <= limit {
+      is_faithful(result.file, original, limit)
+    }
   }
 
   body = archive.decode_body(original.axes, method, bytes) else panic("a new body is well formed")
@@ -78,16 +106,36 @@ fn Candidate.of(method: Method, bytes: [u8], original: Sweep, norm: Norm) -> Can
   Candidate { file, measured }
 }
 
+fn Candidate.plainly(rounding: Rounding, original: Sweep, norm: Norm) -> Candidate {
+  Candidate.of(:plain, plain.encode(original.values, norm, rounding), original, norm)
+}
+
 // This ends because the last rounding that `choose` offers is exact.
 fn round_plainly(original: Sweep, summary: Summary, limit: Limit) -> List<u8> {
   proved require identical(summary.norm, Norm.of(original.values))
   claim is_faithful(result, original, limit)
+  claim result.size <= table_size(original, if plain.fit_f32(original.values) { 32 } else { 64 })
+  claim every width: Width {
+    if grid_is_enough(original, summary, limit, width) {
+      result.size <= table_size(original, width)
+    }
+  }
+
+  claim every size: Size {
+    if plain.exceeds(size, original.values, summary, limit) { result.size > size }
+  }
 
   var min_width = 0
   loop {
+    invariant min_width >= 0
+    invariant every width: Width {
+      if width < min_width and grid_is_enough(original, summary, limit, width) {
+        plain.fit_f32(original.values) and width >= 32
+      }
+    }
+
     rounding = plain.choose(original.values, summary, limit, min_width)
-    bytes = plain.encode(original.values, summary.norm, rounding)
-    candidate = Candidate.of(:plain, bytes, original, summary.norm)
+    candidate = Candidate.plainly(rounding, original, summary.norm)
     if candidate.measured.relative <= limit { return candidate.file }
     min_width = rounding.width() + 1
   }

@@ -44,7 +44,7 @@ inline fn Grid.nearest_code(self, value: F64, factor: F64) -> F64 {
   }
 }
 
-fn grid_for(summary: Summary, width: Width) -> Grid {
+pub fn grid_for(summary: Summary, width: Width) -> Grid {
   if width == 0 { return Grid { width, low: summary.mean, step: 0.0 } }
 
   Summary { low, high, .. } = summary
@@ -52,22 +52,53 @@ fn grid_for(summary: Summary, width: Width) -> Grid {
   Grid { width, low, step: (high * factor - low * factor) / F64((1 << width) - 1) / factor }
 }
 
+pub fn fit_f32(values: [F64]) -> Bool { values.all(value => F64(F32(value)) == value) }
+
 // Returns the narrowest rounding of at least `min_width` bits that should meet the limit.
 pub fn choose(values: [F64], summary: Summary, limit: Limit, min_width: Int = 0) -> Rounding {
-  fits_f32 = values.all(value => F64(F32(value)) == value)
+  claim match result {
+    :grid(grid) => grid.width >= min_width
+      and identical(grid, grid_for(summary, grid.width))
+      and is_within(grid.width, values, summary, limit)
+      and (grid.width < 32 or not fit_f32(values))
+    :f32 => fit_f32(values)
+    :f64 => not fit_f32(values)
+  }
+
+  claim every width: Width {
+    if min_width <= width < result.width() { not is_within(width, values, summary, limit) }
+  }
+
+  fits_f32 = fit_f32(values)
 
   // Values may lie right on a narrow grid and between the points of a wider one, so each is tried.
-  for width in min_width..=if fits_f32 { 31 } else { fields.max_width } {
+  for width in min_width..if fits_f32 { 32 } else { fields.max_width + 1 } {
+    invariant every tried: Width {
+      if min_width <= tried < width { not is_within(tried, values, summary, limit) }
+    }
+
     if is_within(width, values, summary, limit) { return :grid(grid_for(summary, width)) }
   }
 
   if fits_f32 { :f32 } else { :f64 }
 }
 
-// Whether every rounding that `choose` might return takes more than this many bytes. That's quick
-// to see if the size is small, since narrow grids fail early.
+// Whether every rounding that `choose` might return takes more than this many bytes.
+pub spec fn exceeds(size: Size, values: [F64], summary: Summary, limit: Limit) -> Bool {
+  values.size * 32 > 8 * size and every width: Width {
+    values.size * width > 8 * size or not is_within(width, values, summary, limit)
+  }
+}
+
+// That's quick to see if the size is small, since narrow grids fail early.
 pub fn needs_more_than(size: Size, values: [F64], summary: Summary, limit: Limit) -> Bool {
-  for width in 0..=fields.max_width {
+  claim if result { exceeds(size, values, summary, limit) }
+
+  for width in 0..fields.max_width + 1 {
+    invariant every tried: Width {
+      tried >= width or not is_within(tried, values, summary, limit)
+    }
+
     if values.size * width > 8 * size { return width <= 32 }
     if is_within(width, values, summary, limit) { return false }
   }
@@ -79,7 +110,7 @@ pub fn needs_more_than(size: Size, values: [F64], summary: Summary, limit: Limit
 const job_size = 1 << 15
 
 // Stops as soon as the allowance is spent, which for most widths is in the first batch.
-fn is_within(width: Width, values: [F64], summary: Summary, limit: Limit) -> Bool {
+pub fn is_within(width: Width, values: [F64], summary: Summary, limit: Limit) -> Bool {
   (grid, factor) = (grid_for(summary, width), summary.factor())
   allowance = summary.norm.squares_at(accuracy.scale_for(summary.norm.largest)) * limit * limit
   var spent = 0.0, at = 0
@@ -110,6 +141,8 @@ simd fn Grid.error_in(self, values: [F64], factor: F64) -> F64 {
 }
 
 pub fn encode(values: [F64], norm: Norm, rounding: Rounding) -> List<u8> {
+  claim result.size == rounding.codes_size(values.size) + if rounding is :grid(_) { 17 } else { 1 }
+
   var header = List<u8>()
   match rounding {
     :grid(grid) => {
