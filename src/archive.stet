@@ -105,7 +105,7 @@ pub fn decode(file: [u8]) -> Archive fails Problem {
   read_parts(contents[magic.size + 1..]) catch _ { fail :malformed }
 }
 
-spec fn is_sealed(file: [u8]) -> Bool {
+pub spec fn is_sealed(file: [u8]) -> Bool {
   file.size >= 4 and crc.crc32_of(0, file[..file.size - 4]) == file.load_le32(file.size - 4)
 }
 

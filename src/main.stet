@@ -50,6 +50,17 @@ claim never uses files except [
   io.save_or_print,
 ]
 
+// Nothing is printed or extracted until the packed file's checksum has been found right.
+claim before io.write_stdout(_) { file_is_checked() }
+claim before io.save_or_print(_, _) { file_is_checked() }
+claim never uses Stdout except [io.write_stdout, io.save_or_print, cli.read, cli.report]
+
+spec fn file_is_checked() -> Bool {
+  reading.skim returned some(_)
+    or (any io.read(_, _) returned file { archive.is_sealed(file) })
+    or (any packer.pack(_, _) returned file { archive.is_sealed(file) })
+}
+
 // Stores the results of a parameter sweep as a chain of small rounded matrices.
 type Command =
   | pack(input: cli.FileOrDash, Pack)  // pack a CSV or .npy table into one file

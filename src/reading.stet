@@ -2,6 +2,7 @@
 // Anything else is read in order, and so is a file that has something wrong, to say what that is.
 import cores
 import io
+import ./archive
 import ./axes { Axes }
 import ./csv_chunks
 import ./csv_joining { Joiner, Opening }
@@ -128,31 +129,62 @@ const stretch_size = 1 << 21
 
 // Returns none unless it's a large plain file that's sound, and the picks are of few entries.
 pub fn skim(packed: Path, picks: [Text]) -> Skimmed? {
+  // If nothing changes the file meanwhile, it gives values only if the checksum is right.
+  claim never uses files except [files.read]
+  claim every contents: List<u8> {
+    if succeeds and result is not none and io.holds(packed.display(), contents) {
+      archive.is_sealed(contents)
+    }
+  }
+
   stat = try (io.stat(packed) catch _ { return none })
-  size = Size(stat.size)
-  if stat.kind is not :file or size < min_skimmed_size { return none }
+  if stat.kind is not :file or stat.size < min_skimmed_size { return none }
 
   file = io.open(packed)
+  size = file.size()
   head = try file.read_exact(0, skim_buffer_size)
-  skimmer = try Skimmer(head, file.size(), picks)
+  skimmer = try Skimmer(head, size, picks)
   var first = Stretch.at(0)
   skimmer.add(edit first, head)
 
   starts =
     List.filled_by((size - head.size).ceil_div(stretch_size), k => head.size + k * stretch_size)
-  others = cores.map(starts, start => {
-    var stretch = Stretch.at(start), buffer = List.filled(skim_buffer_size, u8(0))
-    for at in start..min(start + stretch_size, size) by buffer.size {
-      count = file.read_at(at, edit buffer)
-      skimmer.add(edit stretch, buffer[..count])
-    }
+  others = cores.map(starts, start => read_stretch(file, skimmer, start))
+  prove every contents: List<u8> {
+    if io.holds(file.name, contents) { contents.size == size and first.is_of(contents) }
+  }
 
-    stretch
-  })
+  prove every contents: List<u8> {
+    if io.holds(file.name, contents) {
+      every stretch in others { stretch.is_of(contents) }
+    }
+  }
 
   Skimmed {
     values: try skimmer.values([first] + others),
     axes: skimmer.axes,
     chosen: skimmer.chosen,
   }
+}
+
+fn read_stretch(file: io.File, skimmer: Skimmer, start: Size) -> Stretch {
+  claim every contents: List<u8> {
+    if succeeds and io.holds(file.name, contents) and contents.size == skimmer.file_size {
+      result.is_of(contents)
+    }
+  }
+
+  var stretch = Stretch.at(start), buffer = List.filled(skim_buffer_size, u8(0))
+  for _ in start..min(start + stretch_size, skimmer.file_size) by buffer.size {
+    invariant every contents: List<u8> {
+      if io.holds(file.name, contents) and contents.size == skimmer.file_size {
+        stretch.is_of(contents)
+      }
+    }
+
+    count = file.read_at(stretch.end, edit buffer)
+    skimmer.add(edit stretch, buffer[..count])
+  }
+
+  stretch
 }

@@ -48,6 +48,20 @@ test "it gives up on a file with any one bit flipped, or with any part missing" 
   expect skimmer.values([stretch]) is none
 }
 
+test "it gives up unless the stretches are the whole file, in order" {
+  file = file_of(:f32)
+  skimmer = Skimmer(file, file.size, ["axis0=0"]) else panic("it's sound")
+  stretches = List.filled_by(file.size.ceil_div(70), k => {
+    var stretch = Stretch.at(70 * k)
+    skimmer.add(edit stretch, file.chunk_up_to(k, 70))
+    stretch
+  })
+
+  expect stretches.size == 4 and skimmer.values(stretches) is not none
+  order: List<Int> = each([], [0, 1, 3], [1, 2, 3], [0, 2, 1, 3], [0, 1, 2, 3, 3])
+  expect skimmer.values(order.map(k => stretches[k])) is none
+}
+
 test "two checksums make that of both parts" (first: List<u8>, second: List<u8>) {
   expect shifted(crc.crc32(0, first), second.size) ^ crc.crc32(0, second)
     == crc.crc32(0, first + second)
