@@ -126,6 +126,16 @@ pub fn strides(lengths: [Int]) -> List<Int> {
   steps
 }
 
+// The number of the entry that has these coordinates, if there's one.
+pub spec fn entry_named(list: [Axis], coordinates: [Text]) -> Int? {
+  if coordinates.size != list.size { return none }
+  if list.size == 0 { return 0 }
+
+  last = list.size - 1
+  earlier = try entry_named(list[..last], coordinates[..last])
+  earlier * list[last].coordinates.size + try list[last].coordinates.find(coordinates[last])
+}
+
 // Returns an entry's position along each axis.
 pub fn positions_of(entry: Int, lengths: [Int]) -> List<Int> {
   var positions = List.filled(lengths.size, 0), rest = entry

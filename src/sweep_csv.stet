@@ -1,8 +1,8 @@
 // A table as CSV that has a header, and then one row for each run. They're read in any order.
 import csv
-import leb128
 import system
 import ./axes { Axes, Axis }
+import ./runs { Runs }
 import ./sweep { Sweep }
 
 pub type Problem =
@@ -10,8 +10,6 @@ pub type Problem =
   | no_rows
   | no_such_column(Text)
   | not_finite(line: Int, cell: Text)
-  | repeated_run(Text)
-  | missing_runs(rows: Int, needed: Int, first_missing: Text)
 
 pub Problem is Shown {
   fn text(self) -> Text {
@@ -20,23 +18,8 @@ pub Problem is Shown {
       :no_rows => "the table has no rows"
       :no_such_column(name) => "no column is named '{name}'"
       :not_finite(line, cell) => "line {line}: '{cell}' isn't a finite number"
-      :repeated_run(run) => "there's more than one row for {run}"
-      :missing_runs(rows, needed, run) =>
-        "the table has {rows} rows for {needed} combinations of settings, and none for {run}"
     }
   }
-}
-
-// The coordinates that one setting's column has had so far, in the order they first came.
-type Column { coordinates: List<Text> = [], positions: Map<Text, Int> = Map(), latest: Int = 0 }
-
-fn Column.position_of(edit self, cell: Str) -> Int {
-  // Most cells repeat the one above, which saves a lookup.
-  if @coordinates.get(@latest) is some(above) and above == cell { return @latest }
-
-  @latest = @positions.get_or_insert(cell, @coordinates.size)
-  if @latest == @coordinates.size { @coordinates.push(cell) }
-  @latest
 }
 
 // Takes the input a line at a time, so that the text never has to be in memory all at once.
@@ -44,11 +27,7 @@ pub unique type Reader {
   rows: csv.LineReader,
   value_name: Text?,
   value_column: Int = 0,
-  columns: List<Column> = [],
-  // Each row's position along each axis, as varints. Where a row belongs isn't known until the
-  // last row has been read.
-  positions: List<u8> = [],
-  values: List<F64> = [],
+  runs: Runs = Runs(0),
 }
 
 // The values are in the named column, or else in the last one.
@@ -68,20 +47,21 @@ pub fn Reader.add_line(edit self, line: [u8]) fails Problem {
 }
 
 fn Reader.add_row(edit self) fails Problem {
-  if @values.is_empty() { @start_columns() }
-
-  for k, cell in @rows.row {
-    if k == @value_column {
-      value = finite_number(cell) else fail :not_finite(@rows.line, cell)
-      @values.push(value)
-    } else {
-      leb128.put(edit @positions, u64(@columns[k].position_of(cell)))
-    }
+  claim if succeeds {
+    before = if (old @runs).values.is_empty() { [] } else { (old @runs).settings }
+    @runs.settings == before + [@rows.row.without(@value_column)]
+      and identical(@runs.values.last(), finite_number(@rows.row[@value_column]))
   }
+
+  if @runs.values.is_empty() { @start_columns() }
+
+  cell = @rows.row[@value_column]
+  value = finite_number(cell) else fail :not_finite(@rows.line, cell)
+  @runs.add(@rows.row, @value_column, value)
 }
 
 fn Reader.start_columns(edit self) fails Problem {
-  @columns = List.filled(@rows.names.size, Column {})
+  @runs = Runs(@rows.names.size - 1)
   @value_column = if @value_name is some(name) {
     @rows.names.find(name) else fail :no_such_column(name)
   } else {
@@ -94,57 +74,21 @@ fn finite_number(cell: Str) -> F64? {
   if number.is_finite() { number } else { none }
 }
 
-pub fn Reader.finish(take self) -> Sweep fails Problem | axes.Problem {
+pub fn Reader.finish(take self) -> Sweep fails Problem | runs.Problem | axes.Problem {
+  claim if succeeds {
+    runs.is_table_of(
+      result,
+      result.axes.list.map(axis => axis.name),
+      (old @runs).settings,
+      (old @runs).values,
+    )
+  }
+
   if @rows.end() is :invalid(kind) { fail Problem.malformed(@rows.line, kind) }
-  if @values.is_empty() { fail Problem.no_rows }
+  if @runs.values.is_empty() { fail Problem.no_rows }
 
-  var list = List<Axis>()
-  for k, column in @columns {
-    if k != @value_column {
-      list.push(Axis { name: @rows.names[k], coordinates: column.coordinates })
-    }
-  }
-
-  found = Axes(list, @rows.names[@value_column])
-  entries = entries_of(@positions, found.lengths())
-  if entries.size < found.entry_count {
-    fail Problem.missing_runs(entries.size, found.entry_count, found.describe(first_gap(entries)))
-  }
-
-  // There are enough rows, so if none of them is repeated, none is missing.
-  var values = List.filled(found.entry_count, F64.nan())
-  for row, entry in entries {
-    if not values[entry].is_nan() { fail Problem.repeated_run(found.describe(entry)) }
-    values[entry] = @values[row]
-  }
-
-  Sweep { axes: found, values }
-}
-
-// Returns the entry that each row is for.
-fn entries_of(positions: [u8], lengths: [Int]) -> List<Int> {
-  var entries = List<Int>(), at = 0
-  while at < positions.size {
-    var entry = 0
-    for length in lengths {
-      position = leb128.read(positions, edit at) else panic("a row has a position for each axis")
-      entry = entry * length + Int(position)
-    }
-
-    entries.push(entry)
-  }
-
-  entries
-}
-
-// Returns the lowest entry that isn't in the list.
-fn first_gap(entries: [Int]) -> Int {
-  var is_present = List.filled(entries.size, false)
-  for entry in entries {
-    if entry < entries.size { is_present[entry] = true }
-  }
-
-  is_present.find(false) else entries.size
+  names = @rows.names
+  @runs.finish(names[..@value_column] + names[@value_column + 1..], names[@value_column])
 }
 
 // Returns one line of CSV.

@@ -38,10 +38,10 @@ test "each value lands under its own coordinates, whatever order the rows are in
 }
 
 test "a table with a missing or repeated run is refused" {
-  expect parse("a,b,v\n1,1,0\n1,2,0\n2,2,0\n") fails Problem.missing_runs(3, 4, "a=2 b=1")
-  expect parse("a,b,v\n1,1,0\n1,2,0\n2,1,0\n") fails Problem.missing_runs(3, 4, "a=2 b=2")
-  expect parse("a,b,v\n1,1,0\n1,2,0\n2,2,0\n1,2,0\n") fails Problem.repeated_run("a=1 b=2")
-  expect parse("a,v\n1,0\n1,0\n") fails Problem.repeated_run("a=1")
+  expect parse("a,b,v\n1,1,0\n1,2,0\n2,2,0\n") fails runs.Problem.missing_runs(3, 4, "a=2 b=1")
+  expect parse("a,b,v\n1,1,0\n1,2,0\n2,1,0\n") fails runs.Problem.missing_runs(3, 4, "a=2 b=2")
+  expect parse("a,b,v\n1,1,0\n1,2,0\n2,2,0\n1,2,0\n") fails runs.Problem.repeated_run("a=1 b=2")
+  expect parse("a,v\n1,0\n1,0\n") fails runs.Problem.repeated_run("a=1")
 }
 
 test "input that isn't a table of finite numbers is refused" {
