@@ -89,8 +89,9 @@ pub data Batch { radices: List<Int>, codes: List<u32> = [], next_code: Int = 0 }
 
 pub const run_flag: u32 = 1 << 31
 
-// A chunk's rows. Their cells' numbers are from `spellings`.
-pub data Chunk { values: List<F64>, batches: List<Batch>, spellings: Spellings }
+// A chunk's rows. Their cells' numbers are from `spellings`. The last row is kept as text too, to
+// check the finished table against.
+pub data Chunk { values: List<F64>, batches: List<Batch>, spellings: Spellings, last_row: List<u8> }
 
 // `known` has the cells that earlier rows had, if any. The rows are `text[start..end]`, and each
 // has to end with a line feed.
@@ -107,7 +108,8 @@ pub fn read(
     known.cells.size >= 2
 
   var columns = List.filled(known.cells.size, Column {}), rows = Rows {}, at = start
-  var chunk = Chunk { values: [], batches: [], spellings: known }
+  last_row = text[start + (text[start..end].trim_end().find_last('\n') else -1) + 1..end]
+  var chunk = Chunk { values: [], batches: [], spellings: known, last_row }
   chunk.values.reserve((end - start) / 32)
   if not chunk.start_batch(edit columns) { return none }
 

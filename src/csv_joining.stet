@@ -70,6 +70,7 @@ pub type Joiner {
   known: List<List<Int>>,  // The positions of the opening's cells.
   parts: List<Part> = [],
   values: List<F64> = [],
+  last_rows: List<u8> = [],
 }
 
 // Room is made for the rows that this much text probably has.
@@ -111,6 +112,7 @@ pub fn Joiner.add(edit self, take chunk: Chunk) -> Bool {
   positions = @positions_of(chunk.spellings) else return false
   @parts.push(Part { first_row: @values.size, batches: take chunk.batches, positions })
   @values.extend(chunk.values)
+  @last_rows.extend(chunk.last_row)
   true
 }
 
@@ -126,14 +128,33 @@ pub fn Joiner.finish(take self) -> Sweep? {
   if found.entry_count != @values.size or @values.size > u32.max_value() { return none }
 
   lengths = @coordinates.map(column => max(column.size, 1))
-  if parallel.map(@parts, part => part.is_in_order(lengths)).all(each => each) {
-    return Sweep { axes: found, values: take @values }
+  if not parallel.map(@parts, part => part.is_in_order(lengths)).all(each => each) {
+    // There are just enough rows, so if none is missing, none is repeated.
+    bounds = List.filled_by(@parts.size + 1, k => k)
+    entries = parallel.map_parts(edit @parts, bounds, (_, edit one) => one[0].take_entries(lengths))
+    @values = try placed(@values, entries)
   }
 
-  // There are just enough rows, so if none is missing, none is repeated.
-  bounds = List.filled_by(@parts.size + 1, k => k)
-  entries = parallel.map_parts(edit @parts, bounds, (_, edit one) => one[0].take_entries(lengths))
-  Sweep { axes: found, values: try placed(@values, entries) }
+  if @has_last_rows() { Sweep { axes: found, values: take @values } } else { none }
+}
+
+// Reads each chunk's last row again in the plain way, and looks for its value under its
+// coordinates. The packer's own check starts from the table, so it wouldn't see a misplaced row.
+fn Joiner.has_last_rows(self) -> Bool {
+  // The line in front keeps a first cell's byte order mark from being dropped.
+  rows = csv.rows("-\n" + (@last_rows.utf8() else return false), ',') catch _ { return false }
+  rows[1..].all(cells => {
+    if cells.size != @names.size { return false }
+
+    var entry = 0
+    for k, column in @coordinates {
+      if k != @value_column {
+        entry = entry * column.size + (column.get(cells[k]) else return false)
+      }
+    }
+
+    cells[@value_column].trim().to_float()?.bits() == @values[entry].bits()
+  })
 }
 
 // Gives `use` the first entry and the size of each stretch of rows that are in the table's order,

@@ -102,3 +102,15 @@ test "a setting may have more coordinates than the hash table first has room for
   found = in_chunks(text, none, 100, 9000)
   expect found is not none and found == plainly(text, none)
 }
+
+test "it gives up if a chunk's last row isn't where its text says" {
+  text = "a,b,v\n1,x,1\n1,y,2\n2,y,4\n2,x,3\n"
+  opening = Opening.of(text, none) else panic("it's ordinary")
+  var chunk = opening.read(text, opening.rows_start, text.size, true) else panic("it's ordinary")
+  is_misplaced = each(false, true)
+  if is_misplaced { chunk.values.swap(2, 3) }
+
+  var joiner = Joiner(opening, text.size) else panic("it's ordinary")
+  expect joiner.add(chunk)
+  expect joiner.finish()?.values == if is_misplaced { none } else { [1.0, 2.0, 3.0, 4.0] }
+}
