@@ -1,4 +1,6 @@
 // Dense matrices, stored row by row, and their products.
+part proofs/matrix
+
 import parallel
 
 pub data Matrix { rows: Size, columns: Size, cells: List<F64> } where cells.size == rows * columns
@@ -271,6 +273,31 @@ simd fn copy_columns(edit panel: [Lanes], from: Matrix, first: Int) {
   for k in 0..panel.size { panel[k] = load(from.cells, k * from.columns + first, width) }
 }
 
+pub spec fn Panels.at(self, row: Int, column: Int) -> F64 {
+  if column < 0 { return 0.0 }
+  lanes = @lanes.get(column / panel_width * @rows + row) else return 0.0
+  lanes[column % panel_width]
+}
+
+// A cell of a product, once it has taken this many of its terms.
+pub spec fn cell_after(
+  terms: Int,
+  left: [F64],
+  right: Panels,
+  window: Window,
+  row: Int,
+  column: Int,
+  start: F64,
+) -> F64 {
+  if terms <= 0 { return start }
+
+  k = terms - 1
+  (left.get(row * window.rows + k) else 0.0).mul_add(
+    right.at(window.top + k, window.first_column + column),
+    cell_after(k, left, right, window, row, column, start),
+  )
+}
+
 // Puts left * right in `out`, within a window of `right`.
 //
 // Each cell takes its terms strictly in order, by fused multiply-adds. So it comes out the same to
@@ -280,24 +307,80 @@ pub simd fn multiply(edit out: [F64], left: [F64], right: Panels, window: Window
   require window.columns > 0, window.first_column % panel_width == 0
   require left.size == out.size / window.columns * window.rows
 
+  claim if window.rows > 0 and not window.adds {
+    every row in 0..out.size / window.columns {
+      every column in 0..window.columns {
+        identical(
+          out[row * window.columns + column],
+          cell_after(window.rows, left, right, window, row, column, 0.0),
+        )
+      }
+    }
+  }
+
   (rows, inner, columns) = (out.size / window.columns, window.rows, window.columns)
   for column in 0..columns by panel_width {
+    invariant has_reached(out, left, right, window, column, 0, 0)
+
     width = min(panel_width, columns - column)
     top = (window.first_column + column) / panel_width * right.rows + window.top
     for start in 0..inner by panel_depth {
+      invariant has_reached(out, left, right, window, column, start, 0)
+
       panel = right.lanes[top + start..][..min(panel_depth, inner - start)]
       for row in 0..rows by tile_rows {
+        invariant has_reached(out, left, right, window, column, start, row)
+
         // Past the last row, a tile repeats that row, and then doesn't store it.
         last = min(tile_rows, rows - row) - 1
         var sums = [[0.0; panel_width]; tile_rows]
         if window.adds or start > 0 {
           for i in 0..tile_rows {
+            invariant every a in 0..min(i, last + 1) {
+              every b in 0..width { identical(sums[a][b], out[(row + a) * columns + column + b]) }
+            }
+
             sums[i] = load(out, (row + min(i, last)) * columns + column, width)
           }
         }
 
+        prove if not window.adds {
+          every a in 0..last + 1 {
+            every b in 0..width {
+              identical(
+                sums[a][b],
+                cell_after(start, left, right, window, row + a, column + b, 0.0),
+              )
+            }
+          }
+        }
+
         add_to_tile(edit sums, left[row * inner + start..], inner, last, panel)
+        prove if not window.adds {
+          every a in 0..last + 1 {
+            every b in 0..width {
+              identical(
+                sums[a][b],
+                cell_after(start + panel.size, left, right, window, row + a, column + b, 0.0),
+              )
+            }
+          }
+        } by {
+          prove every a in 0..last + 1 {
+            every b in 0..width {
+              identical(
+                sums[a][b],
+                cell_after(start + panel.size, left, right, window, row + a, column + b, 0.0),
+              )
+            }
+          } by {
+            tile_takes_terms(panel.size, left, right, window, row, a, column, b, start, panel)
+          }
+        }
+
         for i in 0..tile_rows {
+          invariant has_reached(out, left, right, window, column, start, row + i)
+
           if i <= last {
             store(edit out, (row + i) * columns + column, width, sums[i])
           }
@@ -314,6 +397,13 @@ inline fn add_to_tile(
   last: Int,
   panel: [Lanes],
 ) {
+  proved require last < tile_rows
+  claim every i in 0..last + 1 {
+    every j in 0..panel_width {
+      identical(sums[i][j], lane_after(panel.size, left, i * stride, panel, j, (old sums)[i][j]))
+    }
+  }
+
   a = left[..panel.size]
   b = left[min(1, last) * stride..][..panel.size]
   c = left[min(2, last) * stride..][..panel.size]
@@ -323,8 +413,16 @@ inline fn add_to_tile(
   g = left[min(6, last) * stride..][..panel.size]
   h = left[last * stride..][..panel.size]
   for k in 0..panel.size {
+    invariant every i in 0..last + 1 {
+      every j in 0..panel_width {
+        identical(sums[i][j], lane_after(k, left, i * stride, panel, j, (old sums)[i][j]))
+      }
+    }
+
     lanes = panel[k]
     factors = [a[k], b[k], c[k], d[k], e[k], f[k], g[k], h[k]]
+    prove every i in 0..last + 1 { identical(left.get(i * stride + k) else 0.0, factors[i]) }
+
     for i in 0..tile_rows {
       for j in 0..panel_width { sums[i][j] = factors[i].mul_add(lanes[j], sums[i][j]) }
     }
@@ -333,6 +431,8 @@ inline fn add_to_tile(
 
 // The lanes past `width` have whatever comes next, if there's anything, since that's quicker.
 pub inline fn load(cells: [F64], at: Int, width: Int) -> Lanes {
+  claim every j in 0..min(width, panel_width) { identical(cells.get(at + j), some(result[j])) }
+
   var lanes = [0.0; panel_width]
   if at + panel_width <= cells.size {
     from = cells[at..][..panel_width]
@@ -347,6 +447,13 @@ pub inline fn load(cells: [F64], at: Int, width: Int) -> Lanes {
 }
 
 inline fn store(edit cells: [F64], at: Int, width: Int, lanes: Lanes) {
+  claim every i in 0..cells.size {
+    identical(
+      cells[i],
+      if at <= i < at + min(width, panel_width) { lanes[i - at] } else { (old cells)[i] },
+    )
+  }
+
   if at + panel_width <= cells.size {
     edit to = cells[at..][..panel_width]
     if width == panel_width {
