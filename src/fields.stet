@@ -36,7 +36,24 @@ pub fn put_bits(edit writer: low_bits.Writer, bytes: [u8], count: Int) {
 pub inline fn get(bytes: [u8], bit: Int, width: Width) -> Int {
   require bit >= 0
 
-  Int(low_bits.peek_at(bytes, bit) & u64(largest_code(width)))
+  claim result == low_bits.number_at(bytes, bit, width)
+
+  bits = low_bits.peek_at(bytes, bit)
+  proof low_bits.buffer_has_number(bits, bytes, bit, 64 - (bit & 7), width)
+  Int(bits & u64(largest_code(width)))
+}
+
+// One load has every field that's within 56 bits of where it starts.
+pub proof fn is_in_word(bytes: [u8], bit: Int, skipped: Int, width: Int) {
+  require bit >= 0, bit / 8 + 8 <= bytes.size, skipped >= 0, width >= 0, skipped + width <= 56
+
+  claim ((bytes.load_le64(bit / 8) >> (bit % 8)) >> skipped) & ((u64(1) << width) - 1)
+    == low_bits.number_at(bytes, bit + skipped, width)
+
+  word = bytes.load_le64(bit / 8)
+  low_bits.load_matches(bytes, bit / 8)
+  low_bits.field_is_number(word, bytes, 8 * (bit / 8), bit % 8 + skipped, width)
+  prove (word >> (bit % 8)) >> skipped == word >> (bit % 8 + skipped) by bits
 }
 
 // Writes a signed number in an Exp-Golomb code: 1 bit for 0, 3 for 1 or -1, 5 up to 3, and so on.

@@ -262,6 +262,9 @@ pub fn Plain.each_block(self, chosen: Selection, strides: [Int], use: fn([F64]))
 
 // Fills `out` with the entries that start at this one.
 simd fn Plain.read_stretch(self, first: Size, edit out: [F64]) {
+  // Four at a time, they have the bits that they have alone.
+  claim every i in 0..out.size { identical(out[i], @value_at(first + i)) }
+
   var done = 0
   if @rounding is :grid(grid) and grid.width <= 14 {
     // Four codes fit in a word, wherever the first starts.
@@ -269,9 +272,18 @@ simd fn Plain.read_stretch(self, first: Size, edit out: [F64]) {
     shifts = [0, u64(grid.width), u64(2 * grid.width), u64(3 * grid.width)]
     var bit = first * grid.width
     while done + 4 <= out.size and bit / 8 + 8 <= @codes.size {
+      invariant bit == (first + done) * grid.width
+      invariant every i in 0..done { identical(out[i], @value_at(first + i)) }
+
       word = @codes.load_le64(bit / 8) >> (bit % 8)
       var codes = [i32(0); 4]
       for j in 0..4 { codes[j] = i32.wrap((word >> Int(shifts[j] & 63)) & mask) }
+      prove every j in 0..4 {
+        codes[j] == fields.get(@codes, (first + done + j) * grid.width, grid.width)
+      } by {
+        fields.is_in_word(@codes, bit, j * grid.width, grid.width)
+      }
+
       for j in 0..4 { out[done + j] = F64(codes[j]).mul_add(grid.step, grid.low) }
       done += 4
       bit += 4 * grid.width

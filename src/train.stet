@@ -3,6 +3,8 @@
 //
 // A cell's values are a step apart and centered on zero, so a width of 1 gives half a step either
 // way, and a width of 0 gives zero.
+part proofs/train
+
 import parallel
 import cursor/low_bits
 import ./fields { Width }
@@ -90,18 +92,40 @@ pub fn decode(bytes: [u8], lengths: [Int]) -> Train? {
 inline fn read_row(codes: [u8], start: Size, widths: [u8], steps: [F64], edit row: [F64]) -> Size {
   require widths.size == row.size, steps.size == row.size
 
+  claim result == start + widths.sum()
+  claim every b in 0..row.size {
+    identical(row[b], cell_in_row(codes, start, widths, steps, b))
+  }
+
   var bit = start, at = 0
   while at < row.size {
+    invariant at <= row.size and bit == start + widths[..at].sum()
+    invariant every b in 0..at {
+      identical(row[b], cell_in_row(codes, start, widths, steps, b))
+    }
+
     // Eight codes of up to 7 bits are all in one word.
     if at + 8 <= row.size
         and widths.load_le64(at) & 0xF8F8_F8F8_F8F8_F8F8 == 0
         and bit / 8 + 8 <= codes.size {
       ends = widths.load_le64(at) *% 0x0101_0101_0101_0101
       word = codes.load_le64(bit / 8) >> (bit % 8)
+      proof ends_are_sums(widths, at)
       var lanes = [0.0; 8]
       for j in 0..8 {
+        invariant every b in 0..j {
+          identical(lanes[b], cell_in_row(codes, start, widths, steps, at + b))
+        }
+
         largest = (u64(1) << Int(widths[at + j] & 7)) - 1
         code = (word >> Int(((ends <<% 8) >> (8 * j)) & 63)) & largest
+        proof fields.is_in_word(
+          codes,
+          bit,
+          widths[..at + j].sum() - widths[..at].sum(),
+          widths[at + j],
+        )
+        proof small_steps_are_exact(code, widths[at + j])
         lanes[j] =
           fields.small_float(largest).mul_add(-0.5, fields.small_float(code)) * steps[at + j]
       }
