@@ -15,7 +15,7 @@ pub fn Columns.of(half: Half, lengths: [Int]) -> Columns {
   own_lengths = half.own(lengths)
   order = selection.whole(own_lengths).offsets(half.strides)
   Columns {
-    panels: Panels.of_columns(half.vectors.columns, order.size, j => order[j], half.vectors.cells),
+    panels: Panels.of_columns(half.vectors.columns, order, half.vectors.cells),
     strides: half.own(axes.strides(own_lengths), 0),
   }
 }

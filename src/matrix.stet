@@ -225,50 +225,102 @@ pub fn Panels.whole(self) -> Window {
 }
 
 pub fn Panels.of(matrix: Matrix) -> Panels {
-  panels_by(
-    matrix.rows,
-    matrix.columns,
-    (first, edit panel) => copy_columns(edit panel, matrix, first),
-  )
+  claim result.rows == matrix.rows and result.columns == matrix.columns
+  claim every row in 0..matrix.rows {
+    every column in 0..matrix.columns {
+      identical(matrix.cells.get(row * matrix.columns + column), some(result.at(row, column)))
+    }
+  }
+
+  panels_of(:rows(matrix), matrix.rows, matrix.columns)
 }
 
 pub fn Panels.of_transposed(matrix: Matrix) -> Panels {
-  Panels.of_columns(matrix.columns, matrix.rows, j => j, matrix.cells)
-}
-
-// Column j is the chunk of `cells` whose number is `chunk_of(j)`.
-pub fn Panels.of_columns(
-  rows: Size,
-  columns: Size,
-  chunk_of: pure fn(Int) -> Int,
-  cells: [F64],
-) -> Panels {
-  panels_by(rows, columns, (first, edit panel) => {
-    for top in 0..rows by panel_depth {
-      edit part = panel[top..min(top + panel_depth, rows)]
-      for j in 0..min(panel_width, columns - first) {
-        column = cells[chunk_of(first + j) * rows + top..][..part.size]
-        for k in 0..part.size { part[k][j] = column[k] }
-      }
+  claim result.rows == matrix.columns and result.columns == matrix.rows
+  claim every row in 0..matrix.rows {
+    every column in 0..matrix.columns {
+      identical(matrix.cells.get(row * matrix.columns + column), some(result.at(column, row)))
     }
-  })
+  }
+
+  panels_of(:chunks(matrix.cells, none), matrix.columns, matrix.rows)
 }
 
-// `fill` is given a panel's first column, and the panel.
-fn panels_by(rows: Size, columns: Size, fill: pure fn(Int, edit [Lanes])) -> Panels {
+// Column j is the chunk of `cells` whose number is `order[j]`.
+pub fn Panels.of_columns(rows: Size, order: [Int], cells: [F64]) -> Panels {
+  panels_of(:chunks(cells, order), rows, order.size)
+}
+
+// Where panels get their cells. With no order, the chunks are the columns as they come.
+type Source = rows(read Matrix) | chunks(cells: [F64], order: [Int]?)
+
+fn panels_of(source: Source, rows: Size, columns: Size) -> Panels {
+  claim result.rows == rows and result.columns == columns
+  claim every row in 0..rows {
+    every column in 0..columns { source.has(rows, row, column, result.at(row, column)) }
+  }
+
   var lanes = List.filled(rows * columns.ceil_div(panel_width), [0.0; panel_width])
   if rows > 0 {
-    lanes.parallel_chunks(2048.round_up(rows), (start, edit job) => {
+    per_job = 2048.ceil_div(rows)
+    lanes.parallel_chunks(per_job * rows, (start, edit job) => {
+      invariant every at in 0..min(start, lanes.size) {
+        is_filled(lanes[at], at, source, rows, columns)
+      }
+
+      prove start == start / rows * rows and job.size == job.size / rows * rows
       for k in 0..job.size / rows {
-        fill((start / rows + k) * panel_width, edit job.chunk(k, rows))
+        invariant every at in 0..k * rows { is_filled(job[at], start + at, source, rows, columns) }
+
+        source.fill(edit job.chunk(k, rows), (start / rows + k) * panel_width, columns)
+        prove every at in k * rows..(k + 1) * rows {
+          is_filled(job[at], start + at, source, rows, columns)
+        } by {
+          splits(start + at, rows, start / rows + k, at - k * rows)
+        }
       }
     })
   }
 
+  proof has_every_cell(Panels { rows, columns, lanes }, source)
   Panels { rows, columns, lanes }
 }
 
+// Fills the panel whose first column this is.
+fn Source.fill(self, edit panel: [Lanes], first: Int, columns: Size) {
+  claim every k in 0..panel.size {
+    every j in 0..min(panel_width, columns - first) { @has(panel.size, k, first + j, panel[k][j]) }
+  }
+
+  (rows, width) = (panel.size, min(panel_width, columns - first))
+  match self {
+    :rows(matrix) => copy_columns(edit panel, matrix, first)
+    :chunks(cells, order) => for top in 0..rows by panel_depth {
+      invariant every k in 0..min(top, rows) {
+        every j in 0..width { @has(rows, k, first + j, panel[k][j]) }
+      }
+
+      edit part = panel[top..min(top + panel_depth, rows)]
+      for j in 0..width {
+        invariant every k in 0..part.size {
+          every i in 0..j { @has(rows, top + k, first + i, part[k][i]) }
+        }
+
+        chunk = if order is some(numbers) { numbers[first + j] } else { first + j }
+        column = cells[chunk * rows + top..][..part.size]
+        for k in 0..part.size { part[k][j] = column[k] }
+      }
+    }
+  }
+}
+
 simd fn copy_columns(edit panel: [Lanes], from: Matrix, first: Int) {
+  claim every k in 0..panel.size {
+    every j in 0..min(panel_width, from.columns - first) {
+      identical(from.cells.get(k * from.columns + first + j), some(panel[k][j]))
+    }
+  }
+
   width = min(panel_width, from.columns - first)
   for k in 0..panel.size { panel[k] = load(from.cells, k * from.columns + first, width) }
 }

@@ -89,7 +89,13 @@ pub fn decode(bytes: [u8], lengths: [Int]) -> Train? {
 }
 
 // Reads a row of cells that starts at this bit, and returns the bit after it.
-inline fn read_row(codes: [u8], start: Size, widths: [u8], steps: [F64], edit row: [F64]) -> Size {
+inline fn read_cells(
+  codes: [u8],
+  start: Size,
+  widths: [u8],
+  steps: [F64],
+  edit row: [F64],
+) -> Size {
   require widths.size == row.size, steps.size == row.size
 
   claim result == start + widths.sum()
@@ -144,18 +150,82 @@ inline fn read_row(codes: [u8], start: Size, widths: [u8], steps: [F64], edit ro
 
 fn Train.first_bit(self, k: Int, position: Int) -> Size { @starts[k] + position * @matrix_bits[k] }
 
+// Cell (a, b) of core k's matrix at this position, as the format describes it.
+spec fn Train.cell(self, k: Int, position: Int, steps: [F64], a: Int, b: Int) -> F64 {
+  core = @layout.cores.get(k) else return 0.0
+  at = a * steps.size + b
+  width = Width.of(core.widths.get(at) else 0) else return 0.0
+  steps_of(low_bits.number_at(@codes, @code_start(k, position, at), width), width)
+    * (steps.get(b) else 0.0)
+}
+
+// The bit at which that matrix has the code of the cell with this number.
+spec fn Train.code_start(self, k: Int, position: Int, cell: Int) -> Int {
+  first = (@starts.get(k) else 0) + position * (@matrix_bits.get(k) else 0)
+  core = @layout.cores.get(k) else return first
+  first + core.widths[..min(max(cell, 0), core.widths.size)].sum()
+}
+
+// Item j of the product of a vector from this end with that matrix, after this many of its terms.
+// They're taken in order, by fused multiply-adds.
+spec fn Train.sum_after(
+  self,
+  terms: Int,
+  vector: [F64],
+  end: End,
+  k: Int,
+  position: Int,
+  steps: [F64],
+  j: Int,
+) -> F64 {
+  if terms <= 0 { return 0.0 }
+
+  i = terms - 1
+  cell = if end is :left {
+    @cell(k, position, steps, i, j)
+  } else {
+    @cell(k, position, steps, j, i)
+  }
+
+  (vector.get(i) else 0.0).mul_add(cell, @sum_after(i, vector, end, k, position, steps, j))
+}
+
+// Reads row a of that matrix, and returns the bit after it.
+inline fn Train.read_row(
+  self,
+  k: Int,
+  position: Int,
+  steps: [F64],
+  a: Int,
+  bit: Size,
+  edit row: [F64],
+) -> Size {
+  proved require a >= 0, bit == @code_start(k, position, a * steps.size)
+  claim result == @code_start(k, position, (a + 1) * steps.size)
+  claim row.size == steps.size
+  claim every b in 0..row.size { identical(row[b], @cell(k, position, steps, a, b)) }
+
+  read_cells(@codes, bit, @layout.cores[k].widths.chunk(a, steps.size), steps, edit row)
+}
+
 // Reads the matrix of core k at this position.
 simd fn Train.read_matrix(self, k: Int, position: Int, steps: [F64], edit cells: [F64]) {
-  core = @layout.cores[k]
+  claim every a in 0..@layout.cores[k].left_rank {
+    every b in 0..steps.size {
+      identical(cells.get(a * steps.size + b), some(@cell(k, position, steps, a, b)))
+    }
+  }
+
   var bit = @first_bit(k, position)
-  for a in 0..core.left_rank {
-    bit = read_row(
-      @codes,
-      bit,
-      core.widths.chunk(a, steps.size),
-      steps,
-      edit cells.chunk(a, steps.size),
-    )
+  for a in 0..@layout.cores[k].left_rank {
+    invariant bit == @code_start(k, position, a * steps.size)
+    invariant every i in 0..a {
+      every b in 0..steps.size {
+        identical(cells.get(i * steps.size + b), some(@cell(k, position, steps, i, b)))
+      }
+    }
+
+    bit = @read_row(k, position, steps, a, bit, edit cells.chunk(a, steps.size))
   }
 }
 
@@ -169,9 +239,22 @@ simd fn Train.vector_times(
   steps: [F64],
   edit out: [F64],
 ) {
+  claim every j in 0..out.size {
+    if identical((old out)[j], 0.0) {
+      identical(out[j], @sum_after(vector.size, vector, :left, k, position, steps, j))
+    }
+  }
+
   var bit = @first_bit(k, position), row = List.filled(steps.size, 0.0)
   for a, x in vector {
-    bit = read_row(@codes, bit, @layout.cores[k].widths.chunk(a, steps.size), steps, edit row)
+    invariant bit == @code_start(k, position, a * steps.size)
+    invariant every j in 0..out.size {
+      if identical((old out)[j], 0.0) {
+        identical(out[j], @sum_after(a, vector, :left, k, position, steps, j))
+      }
+    }
+
+    bit = @read_row(k, position, steps, a, bit, edit row)
     matrix.add_scaled(edit out, row, x)
   }
 }
@@ -185,23 +268,38 @@ simd fn Train.times_vector(
   steps: [F64],
   edit out: [F64],
 ) {
+  claim every j in 0..out.size {
+    identical(out[j], @sum_after(vector.size, vector, :right, k, position, steps, j))
+  }
+
   size = vector.size
   var bit = @first_bit(k, position), rows = List.filled(8 * size, 0.0)
   for top in 0..out.size by 8 {
+    invariant bit == @code_start(k, position, min(top, out.size) * steps.size)
+      and rows.size == 8 * size
+    invariant every j in 0..min(top, out.size) {
+      identical(out[j], @sum_after(size, vector, :right, k, position, steps, j))
+    }
+
     count = min(8, out.size - top)
     for i in 0..count {
-      bit = read_row(
-        @codes,
-        bit,
-        @layout.cores[k].widths.chunk(top + i, size),
-        steps,
-        edit rows.chunk(i, size),
-      )
+      invariant bit == @code_start(k, position, (top + i) * steps.size) and rows.size == 8 * size
+      invariant every a in 0..i {
+        every b in 0..size {
+          identical(rows.get(a * size + b), some(@cell(k, position, steps, top + a, b)))
+        }
+      }
+
+      bit = @read_row(k, position, steps, top + i, bit, edit rows.chunk(i, size))
     }
 
     var sums = [0.0; 8]
     for b, x in vector {
-      for i in 0..8 { sums[i] = rows[i * size + b].mul_add(x, sums[i]) }
+      invariant every i in 0..count {
+        identical(sums[i], @sum_after(b, vector, :right, k, position, steps, top + i))
+      }
+
+      for i in 0..8 { sums[i] = x.mul_add(rows[i * size + b], sums[i]) }
     }
 
     out[top..][..count].copy_from(sums[..count])

@@ -91,3 +91,46 @@ proof fn tile_takes_terms(
     tile_takes_terms(terms - 1, left, right, window, row, i, column, j, start, panel)
   }
 }
+
+// Whether that's the source's cell there.
+spec fn Source.has(self, rows: Int, row: Int, column: Int, cell: F64) -> Bool {
+  match self {
+    :rows(matrix) => column >= matrix.columns
+      or identical(matrix.cells.get(row * matrix.columns + column), some(cell))
+    :chunks(cells, order) => {
+      chunk = if order is some(numbers) { numbers.get(column) else 0 } else { column }
+      identical(cells.get(chunk * rows + row), some(cell))
+    }
+  }
+}
+
+// Whether these are the lanes that belong at this place among the panels.
+spec fn is_filled(lanes: Lanes, at: Int, source: Source, rows: Int, columns: Int) -> Bool {
+  rows > 0 and every j in 0..min(panel_width, columns - at / rows * panel_width) {
+    source.has(rows, at % rows, at / rows * panel_width + j, lanes[j])
+  }
+}
+
+proof fn splits(number: Int, divisor: Int, quotient: Int, rest: Int) {
+  require quotient >= 0, 0 <= rest < divisor, number == quotient * divisor + rest
+
+  claim number / divisor == quotient and number % divisor == rest
+}
+
+proof fn has_every_cell(panels: Panels, source: Source) {
+  require panels.lanes.size == panels.rows * panels.columns.ceil_div(panel_width)
+  require every at, lanes in panels.lanes {
+    is_filled(lanes, at, source, panels.rows, panels.columns)
+  }
+
+  claim every row in 0..panels.rows {
+    every column in 0..panels.columns {
+      source.has(panels.rows, row, column, panels.at(row, column))
+    }
+  } by {
+    at = column / panel_width * panels.rows + row
+    splits(at, panels.rows, column / panel_width, row)
+    prove at < panels.lanes.size
+    prove is_filled(panels.lanes[at], at, source, panels.rows, panels.columns)
+  }
+}
