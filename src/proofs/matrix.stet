@@ -111,7 +111,7 @@ spec fn is_filled(lanes: Lanes, at: Int, source: Source, rows: Int, columns: Int
   }
 }
 
-proof fn splits(number: Int, divisor: Int, quotient: Int, rest: Int) {
+pub proof fn splits(number: Int, divisor: Int, quotient: Int, rest: Int) {
   require quotient >= 0, 0 <= rest < divisor, number == quotient * divisor + rest
 
   claim number / divisor == quotient and number % divisor == rest

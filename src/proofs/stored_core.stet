@@ -77,3 +77,19 @@ proof fn small_steps_are_exact(code: u64, width: Int) {
   prove try_small_codes()
   prove is_exact(Int(code), width)
 }
+
+// A cell of a product of matrices takes the very terms that one vector's product does.
+proof fn sums_agree(of: Extension, terms: Int, panels: Panels, position: Int, row: Int, j: Int) {
+  require 0 <= terms <= panels.rows == of.vectors.columns, 0 <= row < of.vectors.rows
+  require every i in 0..terms {
+    identical(panels.at(i, j), of.core.factor(position, of.end, i, j))
+  }
+
+  claim of.vectors.cells.slice(row * panels.rows, (row + 1) * panels.rows) is some(vector)
+    and identical(
+      matrix.cell_after(terms, of.vectors.cells, panels, panels.whole(), row, j, 0.0),
+      of.core.sum_after(terms, vector, of.end, position, j),
+    )
+
+  if terms > 0 { sums_agree(of, terms - 1, panels, position, row, j) }
+}
