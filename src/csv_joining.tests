@@ -114,3 +114,28 @@ test "it gives up if a chunk's last row isn't where its text says" {
   expect joiner.add(chunk)
   expect joiner.finish()?.values == if is_misplaced { none } else { [1.0, 2.0, 3.0, 4.0] }
 }
+
+test "a chunk may meet the last coordinates in another order, and each may begin with another" {
+  late = each(1..13)
+  var text = "a,b,v\n"
+  for a in 0..3 {
+    for i in 0..14 {
+      b = if a == 0 or i < late { i } else { 13 + late - i }
+      text.add("{a},{"1".repeat(1 + b)},{14 * a + b}\n")
+    }
+  }
+
+  // The opening has the rows before the late ones, and each value of `a` starts a chunk.
+  rows_for = ["0,1,", "0,{"1".repeat(1 + late)},", "1,1,", "2,1,"]
+  starts = rows_for.map(row => (text.find_bytes("\n{row}") else panic("it has that row")) + 1)
+    + [text.size]
+  opening = Opening.of(text[..starts[1]], none) else panic("it's ordinary")
+  var joiner = Joiner(opening, text.size) else panic("it's ordinary")
+  for (from, to) in [(0, 2), (2, 3), (3, 4)] {
+    expect joiner.add(
+      opening.read(text, starts[from], starts[to], true) else panic("it's ordinary")
+    )
+  }
+
+  expect joiner.finish()?.values == List.filled_by(42, entry => F64(entry))
+}

@@ -187,6 +187,16 @@ test "a large CSV file is read just as it is from a pipe, and so is a mistake in
   })
 }
 
+test "a row that runs far past the end of its chunk isn't cut short" with scenarios {
+  with_tool(() => {
+    rows = List.filled_by(32, a => "{a},{"0".repeat(20_000)}{a}\n")
+    write_file("large.csv", "a,v\n" + rows.join(""))
+    expect run_command("pack large.csv -o a.ttp -e 0").exit_code == 0
+    expect run_command("slice a.ttp").stdout
+      == "a,v\n" + List.filled_by(32, a => "{a},{a}\n").join("")
+  })
+}
+
 test "labels that disagree with a CSV's own are refused" with scenarios {
   with_tool(() => {
     write_file("axes.csv", "mass,1,2\ndrag,0.10,high\n")

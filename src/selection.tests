@@ -52,3 +52,11 @@ test "a transposed table has each value under the same coordinates" {
     expect value == F64((at[2] * 3 + at[0]) * 65 + at[1])
   }
 }
+
+test "errors are added up in the groups that stored errors were measured in" {
+  lengths = [3, 1024, 512]
+  pieces = whole(lengths).pieces(piece_entries)
+  expect List.filled_by(pieces.count(), k => pieces.at(k).first_entry(lengths))
+    == [0, 524_288, 1_048_576]
+  expect piece_entries == 524_288 and block_size == 4096
+}
