@@ -189,6 +189,16 @@ fn print_axes(file: [u8], picks: [Text]) {
 }
 
 fn verify(file: [u8], input: Path?) {
+  // It passes only a table that has the file's axes, and is as near as the file says.
+  claim if succeeds {
+    archive.decode(file) returns opened and any reading.read_sweep(from, _, _) returned original {
+      from == input
+        and original.axes == opened.axes
+        and packer.measure(opened.body, original, Norm.of(original.values)).relative
+          <= opened.accuracy.relative
+    }
+  }
+
   opened = archive.decode(file)
   original = reading.read_sweep(input, opened.axes.value_name, opened.axes)
   if original.axes != opened.axes { fail Refusal.other_axes }
