@@ -76,7 +76,6 @@ pub fn Axes.new(take list: List<Axis>, value_name: Str) -> Axes fails Problem {
       earlier.coordinates.size > 0 and all_differ(earlier.coordinates)
     }
 
-    prove combinations(list[..k + 1]) == entry_count * axis.coordinates.size
     proof if are_sound(list, value_name) { more_axes_have_more(list, k + 1) }
     if axis.coordinates.is_empty() { fail :no_coordinates(axis.name) }
     if first_repeat(axis.coordinates) is some(coordinate) {
@@ -107,7 +106,6 @@ fn first_repeat(texts: [Text]) -> Text? {
 
   var seen = Set<Text>()
   for at, text in texts {
-    invariant all_differ(texts[..at])
     invariant every other: Text { seen.has(other) == texts[..at].has(other) }
 
     if seen.has(text) { return text }

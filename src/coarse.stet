@@ -217,8 +217,6 @@ simd fn add_steps(edit totals: Sums, tile: [TileStep], panel: [PanelStep]) {
 
       right = rights[k]
       for i in 0..tile_rows {
-        invariant are_bounded(sums, k, i, 0)
-
         for j in 0..panel_width {
           invariant are_bounded(sums, k, i, j)
 

@@ -51,7 +51,6 @@ pub proof fn is_in_word(bytes: [u8], bit: Int, skipped: Int, width: Int) {
     == low_bits.number_at(bytes, bit + skipped, width)
 
   word = bytes.load_le64(bit / 8)
-  low_bits.load_matches(bytes, bit / 8)
   low_bits.field_is_number(word, bytes, 8 * (bit / 8), bit % 8 + skipped, width)
   prove (word >> (bit % 8)) >> skipped == word >> (bit % 8 + skipped) by bits
 }

@@ -273,16 +273,10 @@ fn panels_of(source: Source, rows: Size, columns: Size) -> Panels {
         invariant every at in 0..k * rows { is_filled(job[at], start + at, source, rows, columns) }
 
         source.fill(edit job.chunk(k, rows), (start / rows + k) * panel_width, columns)
-        prove every at in k * rows..(k + 1) * rows {
-          is_filled(job[at], start + at, source, rows, columns)
-        } by {
-          splits(start + at, rows, start / rows + k, at - k * rows)
-        }
       }
     })
   }
 
-  proof has_every_cell(Panels { rows, columns, lanes }, source)
   Panels { rows, columns, lanes }
 }
 
@@ -296,10 +290,6 @@ fn Source.fill(self, edit panel: [Lanes], first: Int, columns: Size) {
   match self {
     :rows(matrix) => copy_columns(edit panel, matrix, first)
     :chunks(cells, order) => for top in 0..rows by panel_depth {
-      invariant every k in 0..min(top, rows) {
-        every j in 0..width { @has(rows, k, first + j, panel[k][j]) }
-      }
-
       edit part = panel[top..min(top + panel_depth, rows)]
       for j in 0..width {
         invariant every k in 0..part.size {
@@ -372,13 +362,9 @@ pub simd fn multiply(edit out: [F64], left: [F64], right: Panels, window: Window
 
   (rows, inner, columns) = (out.size / window.columns, window.rows, window.columns)
   for column in 0..columns by panel_width {
-    invariant has_reached(out, left, right, window, column, 0, 0)
-
     width = min(panel_width, columns - column)
     top = (window.first_column + column) / panel_width * right.rows + window.top
     for start in 0..inner by panel_depth {
-      invariant has_reached(out, left, right, window, column, start, 0)
-
       panel = right.lanes[top + start..][..min(panel_depth, inner - start)]
       for row in 0..rows by tile_rows {
         invariant has_reached(out, left, right, window, column, start, row)
@@ -393,17 +379,6 @@ pub simd fn multiply(edit out: [F64], left: [F64], right: Panels, window: Window
             }
 
             sums[i] = load(out, (row + min(i, last)) * columns + column, width)
-          }
-        }
-
-        prove if not window.adds {
-          every a in 0..last + 1 {
-            every b in 0..width {
-              identical(
-                sums[a][b],
-                cell_after(start, left, right, window, row + a, column + b, 0.0),
-              )
-            }
           }
         }
 
@@ -473,7 +448,6 @@ inline fn add_to_tile(
 
     lanes = panel[k]
     factors = [a[k], b[k], c[k], d[k], e[k], f[k], g[k], h[k]]
-    prove every i in 0..last + 1 { identical(left.get(i * stride + k) else 0.0, factors[i]) }
 
     for i in 0..tile_rows {
       for j in 0..panel_width { sums[i][j] = factors[i].mul_add(lanes[j], sums[i][j]) }

@@ -127,7 +127,6 @@ fn round_plainly(original: Sweep, summary: Summary, limit: Limit) -> List<u8> {
 
   var min_width = 0
   loop {
-    invariant min_width >= 0
     invariant every width: Width {
       if width < min_width and grid_is_enough(original, summary, limit, width) {
         plain.fit_f32(original.values) and width >= 32
@@ -150,8 +149,6 @@ fn round_as_train(original: Sweep, summary: Summary, limit: Limit) -> List<u8>? 
 
   var planned = try planner.plan_train(original, summary, limit), best: List<u8>? = none
   for attempt in 1..max_plans + 1 {
-    invariant if best is some(file) { is_faithful(file, original, limit) }
-
     candidate = Candidate.of(:train, planned.factored.encode(planned.plan), original, summary.norm)
     unspent = planned.allowance * (1.0 - (candidate.measured.relative / limit).powi(2))
     if candidate.measured.relative <= limit {

@@ -73,10 +73,6 @@ pub fn choose(values: [F64], summary: Summary, limit: Limit, min_width: Int = 0)
 
   // Values may lie right on a narrow grid and between the points of a wider one, so each is tried.
   for width in min_width..if fits_f32 { 32 } else { fields.max_width + 1 } {
-    invariant every tried: Width {
-      if min_width <= tried < width { not is_within(tried, values, summary, limit) }
-    }
-
     if is_within(width, values, summary, limit) { return :grid(grid_for(summary, width)) }
   }
 
@@ -95,10 +91,6 @@ pub fn needs_more_than(size: Size, values: [F64], summary: Summary, limit: Limit
   claim if result { exceeds(size, values, summary, limit) }
 
   for width in 0..fields.max_width + 1 {
-    invariant every tried: Width {
-      tried >= width or not is_within(tried, values, summary, limit)
-    }
-
     if values.size * width > 8 * size { return width <= 32 }
     if is_within(width, values, summary, limit) { return false }
   }

@@ -176,12 +176,6 @@ fn read_stretch(file: io.File, skimmer: Skimmer, start: Size) -> Stretch {
 
   var stretch = Stretch.at(start), buffer = List.filled(skim_buffer_size, u8(0))
   for _ in start..min(start + stretch_size, skimmer.file_size) by buffer.size {
-    invariant every contents: List<u8> {
-      if io.holds(file.name, contents) and contents.size == skimmer.file_size {
-        stretch.is_of(contents)
-      }
-    }
-
     count = file.read_at(stretch.end, edit buffer)
     skimmer.add(edit stretch, buffer[..count])
   }

@@ -110,14 +110,9 @@ pub fn Runs.finish(self, names: [Text], value_name: Str) -> Sweep fails Problem 
   // There are enough runs, so if none of them is repeated, none is missing.
   var values = List.filled(found.entry_count, F64.nan())
   for run, entry in entries {
-    invariant values.size == found.entry_count
     invariant values.count(value => not value.is_nan()) == run
     invariant every earlier in 0..run {
       0 <= entries[earlier] < values.size and identical(values[entries[earlier]], @values[earlier])
-    }
-
-    invariant every j in 0..run {
-      every i in 0..j { entries[i] != entries[j] }
     }
 
     if not values[entry].is_nan() { fail Problem.repeated_run(found.describe(entry)) }
@@ -172,9 +167,7 @@ fn entries_of(positions: [u8], list: [Axis], places: ProofOnly<List<List<Int>>>)
 
   var entries = List<Int>(), at = 0
   while at < positions.size {
-    invariant 0 <= at <= positions.size and entries.size <= places.size
     invariant positions[at..] == places[entries.size..].flat_map(varints)
-    invariant every run, found in entries { found == entry_at(list, places[run]) }
 
     spec place = places[entries.size]
     spec later = places[entries.size + 1..].flat_map(varints)

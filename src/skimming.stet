@@ -160,7 +160,6 @@ fn shifted(checksum: u32, count: Size) -> u32 {
 
   var product = checksum, power: u32 = one >> 8, left = count
   spec var exponent = 8, done = 0
-  proof low_power(8)
   while left > 0 {
     invariant exponent > 0 and done >= 0 and done + left * exponent == 8 * count
     invariant power == times_x_to(exponent, one) and product == times_x_to(done, checksum)

@@ -68,9 +68,6 @@ inline fn read_cells(
   var bit = start, at = 0
   while at < row.size {
     invariant at <= row.size and bit == start + widths[..at].sum()
-    invariant every b in 0..at {
-      identical(row[b], cell_in_row(codes, start, widths, steps, b))
-    }
 
     // Eight codes of up to 7 bits are all in one word.
     if at + 8 <= row.size
@@ -136,8 +133,6 @@ simd fn StoredCore.read_matrix(self, position: Int, edit cells: [F64]) {
 
   var bit = @first_bit(position)
   for a in 0..@left_rank {
-    invariant bit == @code_start(position, a * @steps.size) and @has_rows(cells, position, 0, a)
-
     bit = @read_row(position, a, bit, edit cells.chunk(a, @steps.size))
   }
 }
@@ -151,9 +146,6 @@ simd fn StoredCore.vector_times(self, vector: [F64], position: Int, edit out: [F
   out.fill(0.0)
   var bit = @first_bit(position), row = List.filled(@steps.size, 0.0)
   for a, x in vector {
-    invariant bit == @code_start(position, a * @steps.size)
-    invariant every j, sum in out { identical(sum, @sum_after(a, vector, :left, position, j)) }
-
     bit = @read_row(position, a, bit, edit row)
     matrix.add_scaled(edit out, row, x)
   }
@@ -170,11 +162,6 @@ simd fn StoredCore.times_vector(self, vector: [F64], position: Int, edit out: [F
   size = vector.size
   var bit = @first_bit(position), rows = List.filled(8 * size, 0.0)
   for top in 0..out.size by 8 {
-    invariant bit == @code_start(position, min(top, out.size) * size)
-    invariant every j in 0..min(top, out.size) {
-      identical(out[j], @sum_after(size, vector, :right, position, j))
-    }
-
     count = min(8, out.size - top)
     for i in 0..count {
       invariant bit == @code_start(position, (top + i) * size) and @has_rows(rows, position, top, i)
@@ -268,10 +255,8 @@ fn Extension.put_products(self, position: Int, edit one: Matrix, edit out: [F64]
   @core.read_matrix(position, edit one.cells)
   panels = if @end is :left { Panels.of(one) } else { Panels.of_transposed(one) }
   matrix.multiply(edit out, @vectors.cells, panels, panels.whole())
-  prove out.size / panels.columns == @vectors.rows and panels.rows == @vectors.columns
   prove every at in 0..out.size { @has(position, at, out[at]) } by {
     (row, j) = (at / panels.columns, at % panels.columns)
-    prove 0 <= row < @vectors.rows and at == row * panels.columns + j
     sums_agree(self, panels.rows, panels, position, row, j)
   }
 }

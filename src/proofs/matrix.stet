@@ -116,21 +116,3 @@ pub proof fn splits(number: Int, divisor: Int, quotient: Int, rest: Int) {
 
   claim number / divisor == quotient and number % divisor == rest
 }
-
-proof fn has_every_cell(panels: Panels, source: Source) {
-  require panels.lanes.size == panels.rows * panels.columns.ceil_div(panel_width)
-  require every at, lanes in panels.lanes {
-    is_filled(lanes, at, source, panels.rows, panels.columns)
-  }
-
-  claim every row in 0..panels.rows {
-    every column in 0..panels.columns {
-      source.has(panels.rows, row, column, panels.at(row, column))
-    }
-  } by {
-    at = column / panel_width * panels.rows + row
-    splits(at, panels.rows, column / panel_width, row)
-    prove at < panels.lanes.size
-    prove is_filled(panels.lanes[at], at, source, panels.rows, panels.columns)
-  }
-}

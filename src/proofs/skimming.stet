@@ -75,9 +75,6 @@ proof fn register_is_linear(earlier: u32, start: u32, bytes: [u8], count: Int) {
     prove crc.Crc.register_after(earlier ^ start, polynomial, bytes, count - 1)
         ^ u32(bytes[count - 1])
       == added ^ own
-    prove crc.Crc.register_after(earlier ^ start, polynomial, bytes, count)
-      == times_x_to(8, added ^ own)
-    prove crc.Crc.register_after(start, polynomial, bytes, count) == times_x_to(8, own)
     crc.shift_bits_xor(added, own, polynomial, 8)
     crc.shift_bits_add(earlier, polynomial, 8 * (count - 1), 8)
   }

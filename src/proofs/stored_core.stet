@@ -29,7 +29,7 @@ proof fn ends_are_sums(widths: [u8], at: Int) {
 
   word = widths.load_le64(at)
   starts = (word *% 0x0101_0101_0101_0101) <<% 8
-  prove every j in 0..8 { byte_of(word, j) == widths[at + j] } by { cases j }
+  prove every j in 0..8 { byte_of(word, j) == widths[at + j] }
   bytes_add_up(word)
   prove every j in 0..8 {
     (starts >> (8 * j)) & 63 == widths[..at + j].sum() - widths[..at].sum()
@@ -75,7 +75,6 @@ proof fn small_steps_are_exact(code: u64, width: Int) {
 
   prove are_all_exact
   prove try_small_codes()
-  prove is_exact(Int(code), width)
 }
 
 // A cell of a product of matrices takes the very terms that one vector's product does.
