@@ -16,14 +16,18 @@ None.
 
 ## Other rules
 - A limit has to be at least 0 and less than 1, so that `-e 5`, meant as 5%, can't wipe out a table.
+- The plainly rounded table of rule 5 gives each entry the same number of bits, on an even grid from
+  the lowest value to the highest. It has the fewest bits that meet the limit, and with none, every
+  entry is the mean. If that would take over 52 bits, or over 31 for values that are 32-bit floats,
+  it has the floats themselves.
 - NaN and infinity are refused, since they have no error. A limit of 0 may give back -0 as 0.
 - Coordinates are text, so 1 and 1.0 in one column are two coordinates. Their order is the one in
   which they first appear, and `verify` needs that same order.
 - A pick may spell a number another way, if just one coordinate equals it.
 - A slice keeps every axis, and the table's order of coordinates, whatever order they're picked in.
   Its rows have the last setting changing fastest, and the result in the last column.
-- An array with no `--axes` gets the names axis0, axis1 and so on, with coordinates from 0. Its values
-  are named by `--value`, or else "value". With CSV, `--axes` has to agree with the table.
+- An array with no `--axes` gets the names axis0, axis1 and so on, with coordinates from 0. Its
+  values are named by `--value`, or else "value". With CSV, `--axes` has to agree with the table.
 - Up to three orders that a sample suggests are tried, and the table's own. A setting that's at
   least four times as long as any other is also tried at an end. Once one order has given a train,
   another is dropped if it needs a rank above 64 and also three times as many numbers, or as many as
@@ -39,5 +43,5 @@ None.
   near the precision of a float (under about 1e-14), is stored plainly.
 - The same input and limit always give the same file, on any number of cores. Another version of
   the program may pack other bytes.
-- An output file that already exists is replaced, unless it's an input, under any name or as the file
-  that standard input is redirected from.
+- An output file that already exists is replaced, unless it's an input, under any name or as the
+  file that standard input is redirected from.

@@ -74,29 +74,59 @@ comes from standard input or has unusual rows, such as a comma inside quotes. be
 whole batch.
 
 ## How sure it is
-**Checked on every run.** Before it saves, `pack` extracts every entry from the rounded table, and
-the error has to be within the limit. It then opens the finished file, which has to have the axes
-that it read, that very table and that error. It's proved that `pack` saves only what the packer
-returns. That the packer returns only a file that passes these checks is only tested, and so are the
-checks' own arithmetic, and that it always finds such a file.
+The proofs cover calls that return, so that `pack` always finds a file is only tested.
 
-**Proved.** If any one byte of a file that opens is changed, the file is refused when it's opened
-whole. `get` and a small `slice` read a plain file of over 3 MB in stretches. They check the same
-checksum, but that's only tested.
+**Proved**
+- What `pack` saves opens to the names and coordinates of the table that it read, in their order.
+  The error that's stored is the one that `verify` would measure on that table, and is within your
+  limit. The limit holds because `pack` measures each file that it makes, and keeps only one that
+  meets it. The measuring itself is only tested.
+- `verify` passes only a table that has the file's axes, and that it measures to be no further off
+  than the file says.
+- A file is never larger than the plain one that this program would write. It's also no larger than
+  its header, 17 bytes and the same number of bits for each entry: 64, or 32 if the values are
+  32-bit floats, or the width of any grid that the program both predicts and measures to be within
+  the limit. That it finds every grid that's truly within the limit is only tested.
+- When CSV is read in order, each row's value ends up under that row's coordinates, which keep the
+  order they first came in, and a table is accepted only if it has just one row for each entry.
+  Splitting the text into cells, the header and reading a number are only tested.
+- If any one byte of a file that opens is changed, its checksum is wrong. No command prints or
+  extracts anything from a file until it has found a checksum right. That includes `get` and a small
+  `slice`, which read a plain file of over 3 MB in stretches, as long as nothing changes the file
+  meanwhile.
+- A vector's product with one of a train's matrices has the same bits alone as among any others.
+  Each cell of the last product, of a train's two halves, takes its terms in order whatever is
+  computed beside it. A plain table's codes have the same values read in a row as alone. Which
+  vectors and codes belong to which entry is only tested.
+- No command writes until the system has said that the output isn't any file that it read by name.
+  Files are written only by the two library calls that replace one whole.
+- The sums of bytes that fit noise (`coarse.add_steps`) never wrap.
 
-**Only tested.**
-- A packed file is never larger than the plainly rounded table that this program would write, and
-  that table is as narrow as it can be.
-- CSV and arrays are read and written exactly, and a missing or repeated run is refused. A large
-  file, which is read on all cores, gives just what reading it in order does.
-- An entry has the same bits alone, in a slice and in the whole table.
+**Checked on every run.** A large CSV file is read in chunks, on all cores, by code that isn't
+proved. The last row of each chunk is read again in the plain way, and if the table doesn't have its
+value under its coordinates, the whole file is read in order. The other rows aren't checked. `pack`
+also opens each file that it makes, which has to have the axes, table and error that it was made
+from.
+
+**Only tested**
+- The three errors are the true ones, to 13 digits, and a file is no larger than the narrowest grid
+  that's clearly within the limit. test/exact_errors.py works both out in exact fractions, for
+  values of every size.
+- CSV and arrays are read and written exactly, and a sound table is accepted. A large CSV file gives
+  just what reading it in order does, and is refused if a run is missing or repeated.
+  test/large_csv.py looks up every run by its coordinates.
+- An entry has the same bits alone, in a slice and in the whole table. `pack` measures only the
+  whole table, so test/any_slice.py compares the others with it, at the ranks and sizes where the
+  code takes other paths.
+- Files that earlier versions packed give the same bits and the same errors. test/kept_files.py
+  opens 16 of them.
 - The factoring, the choice of order and the bit widths are good ones.
 - A table of low rank is stored as a train if its noise is under the limit, and takes about the
   space that it would without the noise, at what's left of the limit. test/noise_under_limit.py
   draws such tables, with noise of up to 97% of the limit.
 - A file that's cut short is refused, and a forged one doesn't crash the program.
-- An input that you name is never overwritten, and a crash or a full disk leaves the old file or the
-  new one.
+- The file that standard input is redirected from isn't overwritten, and a crash or a full disk
+  leaves the old file or the new one.
 
 test/full_size.py packs 16.7 million entries, and checks them with its own reader of the format.
 That's described at the top of src/archive.stet, src/plain.stet, src/train.stet and src/layout.stet.
