@@ -110,6 +110,16 @@ test "get prints one value, once each axis is picked" with scenarios {
   })
 }
 
+test "a seed that was never run isn't given another seed's value" with scenarios {
+  with_tool(() => {
+    seeds = "seed,v\n12345678901234567890,1\n77,2\n"
+    expect run_command("pack - -o a.ttp -e 0", input: seeds).exit_code == 0
+    expect run_command("get a.ttp seed=12345678901234567890") == CommandResult { stdout: "1\n" }
+    expect run_command("get a.ttp seed=12345678901234567891")
+      == refusal("'seed=12345678901234567891' isn't one of that setting's coordinates")
+  })
+}
+
 test "slice writes what's picked, or the whole table" with scenarios {
   with_packed(() => {
     expect run_command("slice runs.ttp") == CommandResult { stdout: runs }
