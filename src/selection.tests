@@ -21,6 +21,38 @@ test "a number may be spelled another way, unless that's ambiguous" {
   expect picked(["a=2.00"]) fails :no_such_coordinate("a=2.00")
 }
 
+fn finds(pick: Str, coordinate: Str) -> Bool {
+  only = Axes([Axis { name: "a", coordinates: [coordinate] }], "v")
+  _ = of_picks(only, ["a={pick}"]) catch _ { return false }
+  true
+}
+
+test "a whole number of any length picks itself, and none of its neighbors" (
+  high: u64,
+  low: u32,
+  gap: i8,
+) {
+  number = (i128(high) * i128(each(1, 1_000_000_000_000)) + i128(low)) * i128(each(1, -1))
+  other = number + i128(gap)
+  padded = if other < 0 { "-00{-other}" } else { "+0{other}" }
+  expect finds("{other}", "{number}") == (gap == 0)
+  expect finds(padded, "{number}") == (gap == 0)
+  expect finds("{number}", padded) == (gap == 0)
+}
+
+test "a float is picked however many of its digits were printed" {
+  (short, long) = each(
+    ("0.1", "1.000000000000000056e-01"),
+    ("0.30000000000000004", "3.000000000000000444e-01"),
+    ("1e23", "9.999999999999999161e+22"),
+    ("-1e22", "-10000000000000000000000"),
+    ("0", "-0.0"),
+  )
+
+  expect finds(short, long) and finds(long, short)
+  expect not finds("9007199254740993", "9007199254740992.0")
+}
+
 test "a pick that names nothing is refused" {
   expect picked(["c=1"]) fails :no_such_axis("c=1")
   expect picked(["a"]) fails :no_such_axis("a")
