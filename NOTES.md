@@ -23,7 +23,8 @@ None.
 - NaN and infinity are refused, since they have no error. A limit of 0 may give back -0 as 0.
 - Coordinates are text, so 1 and 1.0 in one column are two coordinates. Their order is the one in
   which they first appear, and `verify` needs that same order.
-- A pick may spell a number another way, if just one coordinate equals it.
+- A pick may spell a number another way, if just one coordinate equals it. A whole number that's
+  written in digits alone counts exactly, and any other as the nearest float.
 - A slice keeps every axis, and the table's order of coordinates, whatever order they're picked in.
   Its rows have the last setting changing fastest, and the result in the last column.
 - An array with no `--axes` gets the names axis0, axis1 and so on, with coordinates from 0. Its

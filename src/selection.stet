@@ -47,9 +47,27 @@ fn locate(from: Axes, pick: Str) -> (Int, Int) fails Problem {
 fn find_coordinate(axis: Axis, wanted: Str) -> Int? {
   if axis.coordinates.find(wanted) is some(position) { return position }
 
-  number = try wanted.to_float()
-  first = try axis.coordinates.find_where(text => text.to_float() == number)
-  if axis.coordinates.count(text => text.to_float() == number) == 1 { first } else { none }
+  first = try axis.coordinates.find_where(text => is_same_number(text, wanted))
+  if axis.coordinates.count(text => is_same_number(text, wanted)) == 1 { first } else { none }
+}
+
+// Long whole numbers, such as seeds, can differ and still round to the same float.
+fn is_same_number(first: Str, second: Str) -> Bool {
+  number = first.to_float() else return false
+  second.to_float() == number and whole_digits(first, number) == whole_digits(second, number)
+}
+
+// Returns the text's own digits if it's a whole number, or else those of its float, to the nearest
+// whole one. They have no sign or leading zeros.
+fn whole_digits(text: Str, number: F64) -> Text {
+  unsigned = text.trim_prefix("+").trim_prefix("-")
+  digits: Text = if unsigned.bytes.all(c => c.is_digit()) {
+    unsigned
+  } else {
+    number.abs().to_fixed(0)
+  }
+
+  digits[digits.skip(0, "0")..]
 }
 
 pub fn Selection.lengths(self) -> List<Int> { @positions.map(positions => positions.size) }
