@@ -1,4 +1,5 @@
 // These tests run the real main on a simulated machine.
+import sim
 import ./npy
 import server/scenarios {
   CommandResult, check_all_or_nothing, check_concurrent, read_file, read_file_bytes, run_command,
@@ -178,6 +179,27 @@ test "a large array is read from a file just as it is from a pipe" with scenario
     write_file("large.npy", array[..array.size - 8])
     expect run_command("pack large.npy -o a.ttp -e 0")
       == refusal("the .npy file doesn't have as many values as its header says")
+  })
+}
+
+fn filled_array(lengths: [Int], value: F64) -> List<u8> {
+  npy.encode_header(lengths) + npy.encode_values(List.filled(lengths[0] * lengths[1], value))
+}
+
+test "an array that's replaced meanwhile doesn't get the old shape and the new values"
+    with scenarios {
+  with_tool(() => {
+    write_file("in", filled_array([200, 400], 1.0))
+    (packed, _) = sim.pause_at_file_operation(
+      each(1..=12),
+      1m,
+      () => run_command("pack in -o a.ttp -e 0"),
+      _ => write_file("in", filled_array([400, 200], 2.0)),
+    )
+
+    if packed.stdout.contains("axis0[200]") {
+      expect run_command("get a.ttp axis0=0 axis1=0").stdout == "1\n"
+    }
   })
 }
 
