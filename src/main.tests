@@ -1,9 +1,11 @@
 // These tests run the real main on a simulated machine.
+import io
 import sim
+import tasks
 import ./npy
 import server/scenarios {
   CommandResult, check_all_or_nothing, check_concurrent, read_file, read_file_bytes, run_command,
-  write_file,
+  write_file, main_host,
 }
 
 const runs = """
@@ -199,6 +201,55 @@ test "an array that's replaced meanwhile doesn't get the old shape and the new v
 
     if packed.stdout.contains("axis0[200]") {
       expect run_command("get a.ttp axis0=0 axis1=0").stdout == "1\n"
+    }
+  })
+}
+
+// Two tables that take as many bytes, for each way of reading one.
+fn two_tables(is_csv: Bool, is_large: Bool) -> List<List<u8>> {
+  rows = if is_large { 400 } else { 8 }
+  List.filled_by(2, value => if is_csv {
+    lines = List.filled_by(rows, a => "{a},{"0".repeat(1600)}{value}\n")
+    concat(["a,v\n", lines.join("")])
+  } else {
+    filled_array(if value == 0 { [200, rows] } else { [rows, 200] }, F64(value))
+  })
+}
+
+test "a table that changes meanwhile is packed as it was or as it is, or refused" with scenarios {
+  tables = two_tables(each(false, true), each(false, true))
+  is_in_place = each(false, true)
+  with_tool(() => {
+    whole_files = tables.map(table => {
+      expect run_command("pack - -o a.ttp -e 0", input: table).exit_code == 0
+      read_file_bytes("a.ttp")
+    })
+
+    var operation = 1
+    loop {
+      write_file("in", tables[0])
+      out = "{operation}.ttp"
+      (packed, change) = sim.pause_at_file_operation(
+        operation,
+        1m,
+        () => run_command("pack in -o {out} -e 0"),
+        _ => if is_in_place {
+          _ = tasks.sleep(1s)
+          write_file("in", tables[1])
+        } else {
+          write_file("new", tables[1])
+          main_host().run_function(() => io.rename("new", "in") catch _ { panic("it's there") })
+        },
+      )
+
+      if packed.exit_code == 0 {
+        expect whole_files.has(read_file_bytes(out))
+      } else {
+        expect is_in_place and packed.exit_code == 3 and read_file_bytes(out) is none
+      }
+
+      if change is none { break }
+      operation += 1
     }
   })
 }
