@@ -46,3 +46,5 @@ None.
   the program may pack other bytes.
 - An output file that already exists is replaced, unless it's an input, under any name or as the
   file that standard input is redirected from.
+- A table that's written to while it's being read by name is refused, with exit code 3. That's told
+  from its size and time, and not for standard input. One that's replaced is read as it was.

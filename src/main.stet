@@ -29,9 +29,6 @@ spec fn spares_inputs(output: Path) -> Bool {
   (every io.read(input, _) returned _ { io.is_same_file(input, output) returned false })
     and (every io.read_text(input, _) returned _ { io.is_same_file(input, output) returned false })
     and (every io.open(input) returned _ { io.is_same_file(input, output) returned false })
-    and (every io.reader_or_stdin(named) returned _ {
-      if named is some(input) { io.is_same_file(input, output) returned false }
-    })
 }
 
 // A new way to open a file has to be added both above and here.
@@ -39,7 +36,9 @@ claim never uses files except [
   io.read,
   io.read_text,
   io.open,
-  io.reader_or_stdin,
+  io.File.reader,
+  io.File.stat,
+  io.File.fail_if_changed,
   io.File.size,
   io.File.read_exact,
   io.File.read_at,

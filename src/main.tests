@@ -188,6 +188,12 @@ fn filled_array(lengths: [Int], value: F64) -> List<u8> {
   npy.encode_header(lengths) + npy.encode_values(List.filled(lengths[0] * lengths[1], value))
 }
 
+// `write_file` writes in place.
+fn replace_file(path: Path, contents: [u8]) {
+  write_file("new", contents)
+  main_host().run_function(() => io.rename("new", path) catch _ { panic("it's there") })
+}
+
 test "an array that's replaced meanwhile doesn't get the old shape and the new values"
     with scenarios {
   with_tool(() => {
@@ -196,7 +202,7 @@ test "an array that's replaced meanwhile doesn't get the old shape and the new v
       each(1..=12),
       1m,
       () => run_command("pack in -o a.ttp -e 0"),
-      _ => write_file("in", filled_array([400, 200], 2.0)),
+      _ => replace_file("in", filled_array([400, 200], 2.0)),
     )
 
     if packed.stdout.contains("axis0[200]") {
@@ -234,11 +240,10 @@ test "a table that changes meanwhile is packed as it was or as it is, or refused
         1m,
         () => run_command("pack in -o {out} -e 0"),
         _ => if is_in_place {
-          _ = tasks.sleep(1s)
+          _ = tasks.sleep(1s)  // So that the file's time changes.
           write_file("in", tables[1])
         } else {
-          write_file("new", tables[1])
-          main_host().run_function(() => io.rename("new", "in") catch _ { panic("it's there") })
+          replace_file("in", tables[1])
         },
       )
 

@@ -14,11 +14,28 @@ import ./sweep_csv
 
 // Reads CSV or an array. `labels` are used only for an array, since CSV has its own.
 pub fn read_sweep(path: Path?, value_name: Text?, labels: Axes?) -> Sweep {
-  var input = io.reader_or_stdin(path)
+  // The name may lead to another file a moment later, so all of the reads share one opening.
+  claim io.open.calls.size <= 1
+
+  named = path else return read_from(io.stdin(), none, value_name, labels)
+  file = io.open(named)
+  if file.stat().kind is not :file { return read_from(file.reader(), none, value_name, labels) }
+
+  large: read io.File? = if file.size() > chunk_size { file } else { none }
+  file.fail_if_changed(() => read_from(file.reader(), large, value_name, labels))
+}
+
+// `large` is the input's file, if it's large enough to gain by being read out of order.
+fn read_from(
+  take input: io.Reader,
+  large: read io.File?,
+  value_name: Text?,
+  labels: Axes?,
+) -> Sweep {
   _ = input.fill(npy.prefix_size)
   if input.buffered().starts_with(npy.magic) {
-    read_array(edit input, path, value_name else axes.default_value_name, labels)
-  } else if reopen(input, path) is some(file) and read_in_chunks(file, value_name) is some(found) {
+    read_array(edit input, large, value_name else axes.default_value_name, labels)
+  } else if large is some(file) and read_in_chunks(file, value_name) is some(found) {
     found
   } else {
     read_rows(edit input, value_name)
@@ -28,18 +45,17 @@ pub fn read_sweep(path: Path?, value_name: Text?, labels: Axes?) -> Sweep {
 // How much a core reads at a time, which stays in its cache.
 const chunk_size = 1 << 19
 
-// Opens the input again to be read out of order, if it's a file and large enough to gain by that.
-fn reopen(input: io.Reader, path: Path?) -> io.File? {
-  if try input.size() > chunk_size { io.open(try path) } else { none }
-}
-
-fn read_array(edit input: io.Reader, path: Path?, value_name: Str, labels: Axes?) -> Sweep {
+fn read_array(
+  edit input: io.Reader,
+  large: read io.File?,
+  value_name: Str,
+  labels: Axes?,
+) -> Sweep {
   header_size = npy.header_size(input.buffered())
   _ = input.fill(header_size)
   header = npy.parse_header(input.buffered())
   input.skip(header_size)
-  if reopen(input, path) is some(file)
-      and file.size() - header_size == header.entry_count * header.item.size {
+  if large is some(file) and file.size() - header_size == header.entry_count * header.item.size {
     return header.finish(read_values(file, header_size, header), labels, value_name)
   }
 
