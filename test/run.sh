@@ -28,6 +28,10 @@ mkfifo pipe
 cmp pipe many.csv
 wait $!
 
+# A packed file can go to standard output.
+"$PROGRAM" pack many.csv -o /dev/stdout -e 0 > printed.ttp 2> report
+cmp printed.ttp many.ttp
+
 # An input isn't overwritten under another name.
 refused() {
   status=0
