@@ -117,6 +117,8 @@ fn refuse_overwriting_stdin(output: Path) {
   }
 }
 
+fn stdout_path() -> Path { "/dev/stdout" }
+
 fn read_labels(path: Path?, value_name: Text?) -> Axes? {
   sweep_csv.decode_labels(io.read_text(try path), value_name else axes.default_value_name)
 }
@@ -132,6 +134,11 @@ fn pack(input: Path?, options: Pack) {
   }
 
   claim if succeeds { io.save returned _ }
+
+  // Nothing is printed into the packed file.
+  claim before io.write_stdout(_) {
+    io.is_same_file(options.out.path(), stdout_path()) returned false
+  }
 
   if input is none { refuse_overwriting_stdin(options.out.path()) }
   refuse_overwriting(input, options.out.path())
