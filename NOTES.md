@@ -48,3 +48,5 @@ None.
   file that standard input is redirected from.
 - A table that's written to while it's being read by name is refused, with exit code 3. That's told
   from its size and time, and not for standard input. One that's replaced is read as it was.
+- If `pack` writes its file to standard output, as with `-o /dev/stdout`, the report goes to
+  standard error.

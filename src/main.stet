@@ -149,12 +149,14 @@ fn pack(input: Path?, options: Pack) {
 
   file = packer.pack(original, options.error)
   io.save(options.out.path(), file)
-  print_info(file)
+  if io.is_same_file(options.out.path(), stdout_path()) {
+    io.print_error(info_of(file).trim_end())
+  } else {
+    io.write_stdout(info_of(file))
+  }
 }
 
-fn print_info(file: [u8]) {
-  io.write_stdout(report.describe(archive.decode(file), file.size))
-}
+fn info_of(file: [u8]) -> Text { report.describe(archive.decode(file), file.size) }
 
 fn print_value(packed: Path, picks: [Text]) {
   if reading.skim(packed, picks) is some(few) {
@@ -217,7 +219,7 @@ fn verify(file: [u8], input: Path?) {
 fn run(command: Command) {
   match command {
     :pack(input, options) => pack(input.path(), options)
-    :info(packed) => print_info(io.read(packed.path()))
+    :info(packed) => io.write_stdout(info_of(io.read(packed.path())))
     :get(packed, picks) => print_value(packed.path(), picks)
     :slice(packed, picks, options) => write_slice(packed.path(), picks, options)
     :axes(packed, picks) => print_axes(io.read(packed.path()), picks)

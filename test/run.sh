@@ -31,6 +31,8 @@ wait $!
 # A packed file can go to standard output.
 "$PROGRAM" pack many.csv -o /dev/stdout -e 0 > printed.ttp 2> report
 cmp printed.ttp many.ttp
+"$PROGRAM" info many.ttp | cmp - report
+"$PROGRAM" pack many.csv -o /dev/stdout -e 0 2> report | cmp - many.ttp
 
 # An input isn't overwritten under another name.
 refused() {
