@@ -2,10 +2,11 @@
 import io
 import sim
 import tasks
+import unix
 import ./npy
 import server/scenarios {
   CommandResult, check_all_or_nothing, check_concurrent, read_file, read_file_bytes, run_command,
-  write_file, main_host,
+  write_file, main_host, start_command,
 }
 
 const runs = """
@@ -370,6 +371,40 @@ test "whatever fails, a large slice is saved whole or not at all" with scenarios
 
 test "whatever fails, a slice is saved whole or not at all" with scenarios {
   with_packed(() => check_all_or_nothing("slice runs.ttp -o all.csv"))
+}
+
+fn file_names() -> List<Text> { main_host().edit_disk(disk => disk.files.keys().sorted()) }
+
+test "a command that's told to stop leaves the old file or the new one, and no other"
+    with scenarios {
+  arguments = each("pack runs.csv -e 0", "slice large.ttp a=0", "slice large.ttp --npy")
+  signal: unix.SignalKind = each(:int, :term, :hup)
+  with_large_packed(_ => {
+    expect run_command("{arguments} -o out").exit_code == 0
+    (finished, names) = (read_file_bytes("out"), file_names())
+    var operation = 1, stopped = 0
+    loop {
+      write_file("out", "old")
+      command = start_command("{arguments} -o out")
+      (exit_code, sent) = sim.pause_at_file_operation(
+        operation,
+        1m,
+        () => command.wait_for_exit(1m),
+        _ => command.signal(signal),
+      )
+
+      expect file_names() == names and command.stderr() == ""
+      if read_file_bytes("out") != finished {
+        expect read_file("out") == "old" and exit_code == Int(signal.exit_code())
+        stopped += 1
+      }
+
+      if sent is none { break }
+      operation += 1
+    }
+
+    expect stopped > 0
+  })
 }
 
 table Concurrent | arguments: Str {
