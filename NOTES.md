@@ -50,3 +50,5 @@ None.
   from its size and time, and not for standard input. One that's replaced is read as it was.
 - If `pack` writes its file to standard output, as with `-o /dev/stdout`, the report goes to
   standard error.
+- A save that's stopped by Ctrl-C, SIGTERM, SIGHUP or SIGXCPU leaves nothing behind. SIGKILL or a
+  power cut can leave a hidden `.NAME.*.saving~` file, which the next save of that name removes.

@@ -148,8 +148,9 @@ fn pack(input: Path?, options: Pack) {
   if labels is some(given) and given.list != original.axes.list { fail Refusal.other_axes }
 
   file = packer.pack(original, options.error)
-  io.save(options.out.path(), file)
-  if io.is_same_file(options.out.path(), stdout_path()) {
+  out = options.out.path()
+  writing.tidily(out, () => io.save(out, file))
+  if io.is_same_file(out, stdout_path()) {
     io.print_error(info_of(file).trim_end())
   } else {
     io.write_stdout(info_of(file))
@@ -221,7 +222,8 @@ fn run(command: Command) {
     :pack(input, options) => pack(input.path(), options)
     :info(packed) => io.write_stdout(info_of(io.read(packed.path())))
     :get(packed, picks) => print_value(packed.path(), picks)
-    :slice(packed, picks, options) => write_slice(packed.path(), picks, options)
+    :slice(packed, picks, options) =>
+      writing.tidily(options.out?.path(), () => write_slice(packed.path(), picks, options))
     :axes(packed, picks) => print_axes(io.read(packed.path()), picks)
     :verify(packed, original) => verify(io.read(packed.path()), original.path())
   }
@@ -232,6 +234,7 @@ fn main() -> u8 {
   run(command) catch e {
     return match e {
       io.Error { reason: :closed, .. } => 141
+      io.Error { reason: :canceled, .. } | NoAnswer(_) => 3  // The signal ends the program.
       io.Error(failure) => io.report(3, "ttpack: {failure}")
       else => io.report(1, "ttpack: {system.unquoted_line("{e}")}")
     }

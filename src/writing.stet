@@ -2,12 +2,23 @@
 import cores
 import io
 import queue
+import sockets
 import tasks
 import ./archive { Archive, Reader }
 import ./axes { Axes }
 import ./npy
 import ./selection { Selection }
 import ./sweep_csv { Rows }
+
+// A signal would leave a save's hidden file behind, so while this runs it cancels the save first.
+// A pipe or a terminal has no such file, and a blocked write to one couldn't be canceled.
+pub fn tidily<E>(to: Path?, save: fn() fails E | io.Error) {
+  path = to else return save()
+  if io.stat(path) is some(stat) and stat.kind is not :file { return save() }
+
+  (_, received) = sockets.until_signal([:int, :term, :hup, :xcpu], 5s, save)
+  if received is some(signal) { Signals.exit_with_signal(signal) }
+}
 
 pub type Format = csv | npy
 
