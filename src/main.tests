@@ -146,6 +146,16 @@ test "verify accepts the table that was packed, and refuses another" with scenar
   })
 }
 
+test "verify refuses a table that has one entry further off than the file reports" with scenarios {
+  with_tool(() => {
+    printed = run_command("pack - -o a.ttp -e 0.01", input: "a,v\n1,100\n2,101\n3,99\n4,100\n")
+    expect printed.stdout.ends_with("largest error:  1\n")
+
+    other = run_command("verify a.ttp -", input: "a,v\n1,101.25\n2,100\n3,100\n4,100\n")
+    expect other.stdout.ends_with("largest error:  1.25\n") and other.exit_code == 1
+  })
+}
+
 test "a table goes out as an array and its labels, and comes back the same" with scenarios {
   with_packed(() => {
     expect run_command("axes runs.ttp mass=1")
