@@ -201,10 +201,12 @@ fn verify(file: [u8], input: Path?) {
   // It passes only a table that has the file's axes, and is as near as the file says.
   claim if succeeds {
     archive.decode(file) returns opened and any reading.read_sweep(from, _, _) returned original {
+      found = packer.measure(opened.body, original, Norm.of(original.values))
       from == input
         and original.axes == opened.axes
-        and packer.measure(opened.body, original, Norm.of(original.values)).relative
-          <= opened.accuracy.relative
+        and found.relative <= opened.accuracy.relative
+        and found.rms <= opened.accuracy.rms
+        and found.largest <= opened.accuracy.largest
     }
   }
 
