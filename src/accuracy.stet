@@ -10,6 +10,10 @@ pub type Limit = F64 where 0.0 <= it < 1.0, "must be at least 0 and less than 1"
 // `relative` is the norm of the differences divided by the norm of the original.
 pub data Accuracy { relative: F64, rms: F64, largest: F64 }
 
+pub fn Accuracy.is_within(self, bound: Accuracy) -> Bool {
+  @relative <= bound.relative and @rms <= bound.rms and @largest <= bound.largest
+}
+
 // The norm of some numbers. `squares` adds them up after scaling by `scale_for(largest)`, since
 // their own squares could overflow or vanish.
 pub type Norm { pub readonly largest: F64 = 0.0, squares: F64 = 0.0 }

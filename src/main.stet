@@ -216,7 +216,7 @@ fn verify(file: [u8], input: Path?) {
 
   measured = packer.measure(opened.body, original, Norm.of(original.values))
   io.write_stdout(report.describe_accuracy(measured))
-  if not (measured.relative <= opened.accuracy.relative) { fail Refusal.other_error }
+  if not measured.is_within(opened.accuracy) { fail Refusal.other_error }
 }
 
 fn run(command: Command) {
