@@ -304,6 +304,14 @@ test "labels that disagree with a CSV's own are refused" with scenarios {
   })
 }
 
+test "a CSV's own labels are accepted, though a setting is named value" with scenarios {
+  with_tool(() => {
+    write_file("axes.csv", "value,1,2\n")
+    packed = run_command("pack - --axes axes.csv -o a.ttp -e 0", input: "value,loss\n1,5\n2,6\n")
+    expect packed.stderr == "" and packed.stdout.starts_with("values:         loss\n")
+  })
+}
+
 test "a table that's refused leaves no file" with scenarios {
   with_tool(() => {
     expect run_command("pack - -o a.ttp -e 0.1", input: runs.replace("2,high,2.5\n", ""))
