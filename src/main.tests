@@ -312,6 +312,21 @@ test "a CSV's own labels are accepted, though a setting is named value" with sce
   })
 }
 
+test "labels that agree with a CSV table change nothing, whatever its names" (drawn: [Text; 2])
+    with scenarios {
+  names: List<Text> = [drawn[0], drawn[1], axes.default_value_name, "axis0"]
+  (setting, result) = (names[each(0..4)], names[each(0..4)])
+  if setting == result { return }
+
+  with_tool(() => {
+    write_file("in.csv", sweep_csv.row_of([setting, result]) + "1,5\n2,6\n")
+    expect run_command("pack in.csv -o a.ttp -e 0").exit_code == 0
+    write_file("axes.csv", run_command("axes a.ttp").stdout)
+    expect run_command("pack in.csv --axes axes.csv -o b.ttp -e 0").stderr == ""
+    expect read_file_bytes("b.ttp") == read_file_bytes("a.ttp")
+  })
+}
+
 test "a table that's refused leaves no file" with scenarios {
   with_tool(() => {
     expect run_command("pack - -o a.ttp -e 0.1", input: runs.replace("2,high,2.5\n", ""))
