@@ -9,7 +9,7 @@ import ./reading
 import ./report
 import ./selection { Selection }
 import ./sweep_csv
-import ./axes { Axes }
+import ./axes { Axes, Axis }
 import ./writing
 
 // A packed file is only saved once it has passed the packer's check.
@@ -119,9 +119,7 @@ fn refuse_overwriting_stdin(output: Path) {
 
 fn stdout_path() -> Path { "/dev/stdout" }
 
-fn read_labels(path: Path?, value_name: Text?) -> Axes? {
-  sweep_csv.decode_labels(io.read_text(try path), value_name else axes.default_value_name)
-}
+fn read_labels(path: Path?) -> List<Axis>? { sweep_csv.decode_labels(io.read_text(try path)) }
 
 fn pack(input: Path?, options: Pack) {
   claim never uses files except [files.read, io.save]
@@ -143,9 +141,9 @@ fn pack(input: Path?, options: Pack) {
   if input is none { refuse_overwriting_stdin(options.out.path()) }
   refuse_overwriting(input, options.out.path())
   refuse_overwriting(options.axes?.path(), options.out.path())
-  labels = read_labels(options.axes?.path(), options.value)
+  labels = read_labels(options.axes?.path())
   original = reading.read_sweep(input, options.value, labels)
-  if labels is some(given) and given.list != original.axes.list { fail Refusal.other_axes }
+  if labels is some(given) and given != original.axes.list { fail Refusal.other_axes }
 
   file = packer.pack(original, options.error)
   out = options.out.path()
@@ -211,7 +209,7 @@ fn verify(file: [u8], input: Path?) {
   }
 
   opened = archive.decode(file)
-  original = reading.read_sweep(input, opened.axes.value_name, opened.axes)
+  original = reading.read_sweep(input, opened.axes.value_name, opened.axes.list)
   if original.axes != opened.axes { fail Refusal.other_axes }
 
   measured = packer.measure(opened.body, original, Norm.of(original.values))

@@ -1,7 +1,7 @@
 // NumPy's .npy files, for arrays of little-endian floats.
 import math
 import parallel
-import ./axes { Axes }
+import ./axes { Axes, Axis }
 import ./selection
 import ./sweep { Sweep }
 
@@ -98,9 +98,14 @@ pub simd fn Item.decode(self, bytes: [u8], edit values: [F64]) {
 simd fn are_finite(values: [F64]) -> Bool { math.sum_of(values, value => value * 0.0) == 0.0 }
 
 // If there are no labels, the axes are numbered.
-pub fn Header.finish(self, take values: List<F64>, labels: Axes?, value_name: Str) -> Sweep {
+pub fn Header.finish(self, take values: List<F64>, labels: List<Axis>?, value_name: Str) -> Sweep {
   if values.size != @entry_count { fail Problem.wrong_length }
-  shape = labels else axes.numbered(@lengths, value_name)
+  shape = if labels is some(list) {
+    Axes(list, value_name)
+  } else {
+    axes.numbered(@lengths, value_name)
+  }
+
   if shape.lengths() != @lengths { fail Problem.other_shape(@lengths, shape.lengths()) }
 
   if @is_fortran_order {

@@ -6,7 +6,7 @@ fn array_file(code: Str, order: Str, shape: Str, values: [u8]) -> List<u8> {
   file_of("\{'descr': '{code}', 'fortran_order': {order}, 'shape': {shape}, }  \n", values)
 }
 
-fn parse(file: [u8], labels: Axes? = none) -> Sweep {
+fn parse(file: [u8], labels: List<Axis>? = none) -> Sweep {
   header = parse_header(file)
   var values = List<F64>()
   _ = header.add_values(file[header_size(file)..], edit values)
@@ -51,5 +51,5 @@ test "an array that isn't a table of finite floats is refused" {
 
 test "labels have to fit the array" {
   file = array_file("<f8", "False", "(2, 3)", encode_values(six))
-  expect parse(file, axes.numbered([3, 2])) fails Problem.other_shape(_, _)
+  expect parse(file, axes.numbered([3, 2]).list) fails Problem.other_shape(_, _)
 }

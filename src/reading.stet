@@ -3,7 +3,7 @@
 import cores
 import io
 import ./archive
-import ./axes { Axes }
+import ./axes { Axes, Axis }
 import ./csv_chunks
 import ./csv_joining { Joiner, Opening }
 import ./npy
@@ -13,7 +13,7 @@ import ./sweep { Sweep }
 import ./sweep_csv
 
 // Reads CSV or an array. `labels` are used only for an array, since CSV has its own.
-pub fn read_sweep(path: Path?, value_name: Text?, labels: Axes?) -> Sweep {
+pub fn read_sweep(path: Path?, value_name: Text?, labels: List<Axis>?) -> Sweep {
   // The name may lead to another file a moment later, so all of the reads share one opening.
   claim io.open.calls.size <= 1
 
@@ -30,7 +30,7 @@ fn read_from(
   take input: io.Reader,
   large: read io.File?,
   value_name: Text?,
-  labels: Axes?,
+  labels: List<Axis>?,
 ) -> Sweep {
   _ = input.fill(npy.prefix_size)
   if input.buffered().starts_with(npy.magic) {
@@ -49,7 +49,7 @@ fn read_array(
   edit input: io.Reader,
   large: read io.File?,
   value_name: Str,
-  labels: Axes?,
+  labels: List<Axis>?,
 ) -> Sweep {
   header_size = npy.header_size(input.buffered())
   _ = input.fill(header_size)

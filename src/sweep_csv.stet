@@ -166,6 +166,6 @@ pub fn encode_labels(list: [Axis]) -> Text {
   list.map(axis => row_of([axis.name] + axis.coordinates)).join("")
 }
 
-pub fn decode_labels(text: Str, value_name: Str) -> Axes {
-  Axes(csv.rows(text, ',').map(row => Axis { name: row[0], coordinates: row[1..] }), value_name)
+pub fn decode_labels(text: Str) -> List<Axis> {
+  csv.rows(text, ',').map(row => Axis { name: row[0], coordinates: row[1..] })
 }

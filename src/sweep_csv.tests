@@ -78,7 +78,7 @@ test "any names, coordinates and values read back exactly" (
   shape = Axes(list, names[2]) catch _ { return }
   numbers = values.map(value => F64(value))
   expect parse(written(shape, numbers)) == Sweep { axes: shape, values: numbers }
-  expect decode_labels(encode_labels(list), names[2]) == shape
+  expect decode_labels(encode_labels(list)) == shape.list
 }
 
 test "rows carry on correctly from one block to the next" {
