@@ -34,6 +34,11 @@ test "the chosen width meets the limit, and one bit less doesn't" {
   expect error_of(values, :grid(Grid { ..grid, width: grid.width - 1, step })) > limit
 }
 
+test "a table that has the largest float takes no more bits than another" {
+  expect chosen([0.0, F64.max_value(), 0.7e308, 1e308], 0.1).width() == 3
+  expect chosen([0.0, F64.max_value() / 2.0, 0.35e308, 0.5e308], 0.1).width() == 3
+}
+
 test "a constant table takes no bits" {
   values = List.filled(7, each(0.0, 0.1, -1e308, 5e-324))
   expect chosen(values, 0.0).width() == 0
