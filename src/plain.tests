@@ -39,6 +39,21 @@ test "a table that has the largest float takes no more bits than another" {
   expect chosen([0.0, F64.max_value() / 2.0, 0.35e308, 0.5e308], 0.1).width() == 3
 }
 
+// One step can't span the widest tables, so the widths start at 2.
+test "a grid runs from the lowest value to the highest, however large they are" (
+  bottom: i32,
+  below_top: u8,
+) {
+  high = F64.from_bits(F64.max_value().bits() - u64(below_top))
+  low = high * (F64(bottom) / 2147483648.0)
+  summary = Summary.of([low, high])
+  for width in 2..=fields.max_width {
+    grid = grid_for(summary, width)
+    expect grid.value_of(0) == low
+    expect (grid.value_of(fields.largest_code(width)) - high).abs() <= 1e-15 * high
+  }
+}
+
 test "a constant table takes no bits" {
   values = List.filled(7, each(0.0, 0.1, -1e308, 5e-324))
   expect chosen(values, 0.0).width() == 0
