@@ -49,7 +49,12 @@ pub fn grid_for(summary: Summary, width: Width) -> Grid {
 
   Summary { low, high, .. } = summary
   factor = summary.factor()
-  Grid { width, low, step: (high * factor - low * factor) / F64((1 << width) - 1) / factor }
+  steps = F64(fields.largest_code(width))
+  var step = (high * factor - low * factor) / steps / factor
+
+  // Rounding the step up could take the top of the grid past the largest float.
+  while steps.mul_add(step, low) == F64.infinity() { step = step.nextafter(0.0) }
+  Grid { width, low, step }
 }
 
 pub fn fit_f32(values: [F64]) -> Bool { values.all(value => F64(F32(value)) == value) }
