@@ -1,7 +1,18 @@
 # Notes
 
 ## Open questions about the spec
-None.
+1. Should a large, noisy table be factored even if that's slow? The spec stores a table plainly "if
+   factoring saves nothing", but the search gives up above a rank of 1,280. A smooth 8^8 table with
+   noise of three times a limit of 1e-8 takes 57 MB, plainly. With `planner.free_rank` at 5,000 it's
+   a train of 9 MB, and takes 5.5 s to pack. At a limit of 1e-3 it's 21 MB against 9. Tables that
+   don't factor would pay that time too.
+2. Should `verify` pass only the very table that was packed? It passes any table for which the
+   file's three errors hold, such as the file's own slice. Asking for the same errors to the last
+   digit would refuse nearly every other table, and a stored hash would refuse them all.
+3. Should CSV with no last line ending be refused? It's allowed, so a file that's cut short inside
+   its very last number is packed with that number, as 2.5 for 2.5e-07.
+4. Is it worth a finer step for small matrices, to factor at limits of 1e-13 and less? Today rule 8
+   stops there, as described below.
 
 ## Rules that must always hold
 1. The values that I get back are within the error limit that I asked for.
@@ -23,6 +34,7 @@ None.
 - NaN and infinity are refused, since they have no error. A limit of 0 may give back -0 as 0.
 - Coordinates are text, so 1 and 1.0 in one column are two coordinates. Their order is the one in
   which they first appear, and `verify` needs that same order.
+- Spaces around a name or a coordinate are part of it, and a pick has to have them too.
 - A pick may spell a number another way, if just one coordinate equals it. A whole number that's
   written in digits alone counts exactly, and any other as the nearest float.
 - A slice keeps every axis, and the table's order of coordinates, whatever order they're picked in.
@@ -36,12 +48,14 @@ None.
   aren't tried.
 - An order is given up if it needs a rank above 1,280 and also about as many numbers as the table
   has entries. A sample may tell that, if what's left looks like noise. So a table of many millions
-  of entries, whose noise is well above the limit, is stored plainly, though a train might halve it.
+  of entries, whose noise is well above the limit, is stored plainly, though a train might be
+  several times smaller.
 - Noise that's above the limit is fitted with directions that are good and not the best, for speed.
   The file is usually within 10% of what a slow search gives, but with a long setting it has been
   measured at 48% larger, and that isn't a bound.
-- Settings with one coordinate have no matrices. A table with fewer than two that vary, or a limit
-  near the precision of a float (under about 1e-14), is stored plainly.
+- Settings with one coordinate have no matrices. A table with fewer than two that vary is stored
+  plainly. So is one whose limit is near the precision of a float. That's usually under about 1e-14,
+  but it can be 1e-13 if a setting has a million coordinates, or if noise takes 99% of the limit.
 - The same input and limit always give the same file, on any number of cores. Another version of
   the program may pack other bytes.
 - An output file that already exists is replaced, unless it's an input, under any name or as the

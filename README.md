@@ -56,8 +56,8 @@ file can't be read or written.
 
 ## Speed
 Packing holds the table in memory, and usually takes 9 to 12 bytes an entry, or 17 if it has to fit
-noise. With one very long setting it takes about 25, or 80 to fit noise. From an array, on four
-cores with AVX-512:
+noise. With one very long setting it takes about 25, or 80 to fit noise, and over 100 more for each
+coordinate. From an array, on four cores with AVX-512:
 
 | Table | Limit | Packs in | To | Verifies in | One value |
 |-|-|-|-|-|-|
@@ -82,7 +82,7 @@ The proofs cover calls that return, so that `pack` always finds a file is only t
   limit. The limit holds because `pack` measures each file that it makes, and keeps only one that
   meets it. The measuring itself is only tested.
 - `verify` passes only a table that has the file's axes, and that it measures to be no further off
-  than the file says.
+  than the file says, by each of the three errors. That needn't be the very table that was packed.
 - A file is never larger than the plain one that this program would write. It's also no larger than
   its header, 17 bytes and the same number of bits for each entry: 64, or 32 if the values are
   32-bit floats, or the width of any grid that the program both predicts and measures to be within
@@ -99,7 +99,8 @@ The proofs cover calls that return, so that `pack` always finds a file is only t
   computed beside it. A plain table's codes have the same values read in a row as alone. Which
   vectors and codes belong to which entry is only tested.
 - No command writes until the system has said that the output isn't any file that it read by name.
-  Files are written only by the two library calls that replace one whole.
+  Files are written only by the two library calls that replace one whole. `pack` prints its report
+  to standard output only once the system has said that its file went elsewhere.
 - The sums of bytes that fit noise (`coarse.add_steps`) never wrap.
 
 **Checked on every run.** A large CSV file is read in chunks, on all cores, by code that isn't
@@ -125,8 +126,11 @@ from.
   space that it would without the noise, at what's left of the limit. test/noise_under_limit.py
   draws such tables, with noise of up to 97% of the limit.
 - A file that's cut short is refused, and a forged one doesn't crash the program.
+- A pick of a whole number, such as a long seed, never finds a neighboring one.
+- A table that's replaced or written to while `pack` reads it by name is packed as it was or as it
+  is, or refused.
 - The file that standard input is redirected from isn't overwritten, and a crash or a full disk
-  leaves the old file or the new one.
+  leaves the old file or the new one. Ctrl-C or SIGTERM leaves no other file beside it.
 
 test/full_size.py packs 16.7 million entries, and checks them with its own reader of the format.
 That's described at the top of src/archive.stet, src/plain.stet, src/train.stet and src/layout.stet.
