@@ -124,6 +124,35 @@ test "a seed that was never run isn't given another seed's value" with scenarios
   })
 }
 
+test "a pick that fits two settings is refused, and the table still comes back" with scenarios {
+  with_tool(() => {
+    runs_of_both = "a,a=b,v\nb=c,c,0\nb=c,d,1\nx,c,2\nx,d,3"
+    described = """
+      values:         v
+      axes:           a[2] a=b[2]
+      entries:        4
+      file size:      73 bytes
+      compression:    0.4 to 1, against 64-bit floats
+      stored as:      a plain table, 2 bits an entry
+      relative error: 0
+      rms error:      0
+      largest error:  0
+
+      """
+
+    write_file("e.csv", runs_of_both)
+    expect run_command("pack e.csv -o e.ttp -e 0") == CommandResult { stdout: described }
+
+    refused = refusal("'a=b=c' fits more than one setting: 'a', 'a=b'")
+    expect run_command("slice e.ttp a=b=c") == refused
+    expect run_command("slice e.ttp a=b=c -o some.csv") == refused and read_file("some.csv") is none
+    expect run_command("get e.ttp a=b=c a=b=d") == refused
+    expect run_command("axes e.ttp a=b=c") == refused
+    expect run_command("get e.ttp a=x a=b=d") == CommandResult { stdout: "3\n" }
+    expect run_command("slice e.ttp") == CommandResult { stdout: "{runs_of_both}\n" }
+  })
+}
+
 test "slice writes what's picked, or the whole table" with scenarios {
   with_packed(() => {
     expect run_command("slice runs.ttp") == CommandResult { stdout: runs }
