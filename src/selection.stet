@@ -33,6 +33,10 @@ pub fn of_picks(from: Axes, picks: [Text]) -> Selection fails Problem {
 
 // Returns a pick's axis and its position there. A name may contain "=", so each one is tried.
 fn locate(from: Axes, pick: Str) -> (Int, Int) fails Problem {
+  // A pick is accepted if it fits just one setting, and then goes to that one.
+  claim succeeds == (from.list.count(axis => position_in(axis, pick) is not none) == 1)
+  claim if succeeds { position_in(from.list[result.0], pick) == result.1 }
+
   var has_axis = false
   for k, axis in from.list {
     coordinate = pick.strip_prefix("{axis.name}=") else continue
@@ -41,6 +45,11 @@ fn locate(from: Axes, pick: Str) -> (Int, Int) fails Problem {
   }
 
   fail if has_axis { :no_such_coordinate(pick) } else { :no_such_axis(pick) }
+}
+
+// Returns none unless the pick fits this axis.
+fn position_in(axis: Axis, pick: Str) -> Int? {
+  find_coordinate(axis, try pick.strip_prefix("{axis.name}="))
 }
 
 // A number may be spelled another way, as 0.1 for 1e-01, if just one coordinate equals it.

@@ -53,6 +53,43 @@ test "a float is picked however many of its digits were printed" {
   expect not finds("9007199254740993", "9007199254740992.0")
 }
 
+// Names and coordinates that run together in many ways. One is a number.
+const names: List<Text> = ["a", "a=", "a=a", "a=a=a", "b"]
+const coordinates: List<Text> = ["=1", "a=1", "a=a", "a=a=1", "a", "", "1.0"]
+
+type NameIndex = Int where 0 <= it < 5
+type CoordinateIndex = Int where 0 <= it < 7
+
+test "a pick goes to the one setting that it could mean, or is refused" (
+  drawn: List<(NameIndex, CoordinateIndex)>,
+) {
+  list = drawn.group_by(((name, _)) => name).map((name, pairs) => Axis {
+    name: names[name],
+    coordinates: Set.of(pairs.map(((_, k)) => coordinates[k])).keys() + ["other"],
+  })
+
+  var meanings = Map<Text, List<(Int, Int)>>()
+  for k, axis in list {
+    for position, text in axis.coordinates {
+      for spelling in Set.of([text, if text == "1.0" { "1" } else { text }]) {
+        meanings.get_or_insert("{axis.name}={spelling}", []).push((k, position))
+      }
+    }
+  }
+
+  for pick, meant in meanings {
+    shape = Axes(list, "v")
+    found: Selection? = of_picks(shape, [pick]) catch _ { none }
+    if meant is [(k, position)] {
+      var expected = whole(shape.lengths())
+      expected.positions[k] = [position]
+      expect found == expected
+    } else {
+      expect found is none
+    }
+  }
+}
+
 test "a pick that names nothing is refused" {
   expect picked(["c=1"]) fails :no_such_axis("c=1")
   expect picked(["a"]) fails :no_such_axis("a")
