@@ -24,6 +24,7 @@
 7. An input that I name is never overwritten, and a failed run leaves no half-written file.
 8. Noise that's under my limit never turns a table that factors well into a plain one.
 9. Files that I've already packed give the same values.
+10. A pick never gives me the values of a setting that I may not have meant.
 
 ## Other rules
 - A limit has to be at least 0 and less than 1, so that `-e 5`, meant as 5%, can't wipe out a table.
@@ -36,7 +37,8 @@
   which they first appear, and `verify` needs that same order.
 - Spaces around a name or a coordinate are part of it, and a pick has to have them too.
 - A pick may spell a number another way, if just one coordinate equals it. A whole number that's
-  written in digits alone counts exactly, and any other as the nearest float.
+  written in digits alone counts exactly, and any other as the nearest float. A pick that's
+  spelled so fits that setting, and is refused if it fits another too, even letter for letter.
 - A slice keeps every axis, and the table's order of coordinates, whatever order they're picked in.
   Its rows have the last setting changing fastest, and the result in the last column.
 - An array with no `--axes` gets the names axis0, axis1 and so on, with coordinates from 0. Its

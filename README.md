@@ -36,6 +36,10 @@ all of its coordinates, so `slice` with no picks gives back the whole table.
     ./ttpack info runs.ttp
     ./ttpack verify runs.ttp runs.csv    # measures the error again, before you delete the original
 
+A name or a coordinate may have "=" in it, but a pick that then fits more than one setting is
+refused. If `a` has the coordinate `b=c` and `a=b` has `c`, neither of those can be picked, since both
+are `a=b=c`. Such a table still packs, and comes back whole.
+
 **CSV** has a header and one row for each combination of the settings, in any order. The result is
 in the last column, or in the one that `--value` names. An input of `-` is standard input.
 
@@ -90,6 +94,8 @@ The proofs cover calls that return, so that `pack` always finds a file is only t
 - When CSV is read in order, each row's value ends up under that row's coordinates, which keep the
   order they first came in, and a table is accepted only if it has just one row for each entry.
   Splitting the text into cells, the header and reading a number are only tested.
+- A pick is accepted if it fits just one setting, and then goes to that one. Otherwise it's refused.
+  Matching it with a setting's name and coordinates, and taking the slice, are only tested.
 - If any one byte of a file that opens is changed, its checksum is wrong. No command prints or
   extracts anything from a file until it has found a checksum right. That includes `get` and a small
   `slice`, which read a plain file of over 3 MB in stretches, as long as nothing changes the file

@@ -4,13 +4,17 @@ import ./axes { Axes, Axis }
 // For each axis, the positions of the chosen coordinates, in rising order.
 pub data Selection { positions: List<List<Int>> }
 
-pub type Problem = no_such_axis(pick: Text) | no_such_coordinate(pick: Text)
+pub type Problem =
+  | no_such_axis(pick: Text)
+  | no_such_coordinate(pick: Text)
+  | several_axes(pick: Text, names: List<Text>)
 
 pub Problem is Shown {
   fn text(self) -> Text {
     match self {
       :no_such_axis(pick) => "'{pick}' isn't NAME=COORDINATE for any of the table's settings"
       :no_such_coordinate(pick) => "'{pick}' isn't one of that setting's coordinates"
+      :several_axes(pick, names) => "'{pick}' fits more than one setting: '{names.join("', '")}'"
     }
   }
 }
@@ -37,13 +41,14 @@ fn locate(from: Axes, pick: Str) -> (Int, Int) fails Problem {
   claim succeeds == (from.list.count(axis => position_in(axis, pick) is not none) == 1)
   claim if succeeds { position_in(from.list[result.0], pick) == result.1 }
 
-  var has_axis = false
+  fitting = from.list.filter(axis => position_in(axis, pick) is not none)
+  if fitting.size > 1 { fail :several_axes(pick, fitting.map(axis => axis.name)) }
+
   for k, axis in from.list {
-    coordinate = pick.strip_prefix("{axis.name}=") else continue
-    has_axis = true
-    if find_coordinate(axis, coordinate) is some(position) { return (k, position) }
+    if position_in(axis, pick) is some(position) { return (k, position) }
   }
 
+  has_axis = from.list.any(axis => pick.starts_with("{axis.name}="))
   fail if has_axis { :no_such_coordinate(pick) } else { :no_such_axis(pick) }
 }
 

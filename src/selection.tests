@@ -90,6 +90,19 @@ test "a pick goes to the one setting that it could mean, or is refused" (
   }
 }
 
+test "a pick that fits several settings names them all, however its number is spelled" {
+  list = [
+    Axis { name: "a=b=c", coordinates: ["1.0"] },
+    Axis { name: "z", coordinates: ["1"] },
+    Axis { name: "a", coordinates: ["b=c=1"] },
+    Axis { name: "a=b", coordinates: ["c=1"] },
+  ]
+
+  expect of_picks(Axes(list, "v"), ["z=1", "a=b=c=1"]) fails :several_axes("a=b=c=1", [
+    "a=b=c", "a", "a=b",
+  ])
+}
+
 test "a pick that names nothing is refused" {
   expect picked(["c=1"]) fails :no_such_axis("c=1")
   expect picked(["a"]) fails :no_such_axis("a")
