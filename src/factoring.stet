@@ -44,6 +44,7 @@ fn Job.goal(self, rows: Size, columns: Size, allowed: F64, number_count: Int) ->
     negligible: negligible_share * min(@allowance, 10.0 * allowed) / F64(@lengths.size),
     allowed,
     max_rank: max(@effort.free_rank, (@effort.max_numbers - number_count) / component_size),
+    is_train: @lengths.size == 2,
   }
 }
 

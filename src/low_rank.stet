@@ -8,6 +8,7 @@ import parallel
 import random
 import ./coarse { Coarse }
 import ./eigen { Eigen }
+import ./forecast
 import ./matrix { Matrix }
 import ./noise
 import ./orthogonal
@@ -21,6 +22,8 @@ pub data Goal {
   max_rank: Int,
   // Whether the matrix is a factor of another, and so holds little to spare.
   is_half: Bool = false,
+  // Whether the two factors are the whole train, so that each column's cells share a width.
+  is_train: Bool = false,
 }
 
 // The matrix is `weights * basis'`, apart from an error of `lost`. The basis has orthonormal
@@ -35,14 +38,21 @@ pub data Split {
 }
 
 // Why there's no split: it would take more than the goal's rank, perhaps because of noise.
-pub type Stop = rank | noise
+pub type Cause = rank | noise
+
+// `bits` is about what the split would take if it had any rank that it needs.
+pub data Stop { cause: Cause, bits: F64? }
 
 // A matrix with no more columns than this is decomposed whole.
 const max_narrow = 128
 
 pub fn split_matrix(take whole: Matrix, goal: Goal) -> Split fails Stop {
   if whole.columns <= max_narrow {
-    return without_noise(turned(whole, Matrix.identity(whole.columns), 0.0, goal), goal)
+    found = turned(whole, Matrix.identity(whole.columns), 0.0, goal) catch cause {
+      fail Stop { cause, bits: none }
+    }
+
+    return without_noise(found, goal)
   }
 
   match take search(View.of(whole), goal) {
@@ -96,10 +106,17 @@ const settled_share = 0.02
 const max_spikes = 48
 
 fn search(take of: View, goal: Goal) -> Kept fails Stop {
-  (rows, columns) = (of.rows(), of.columns())
+  var rest = Remainder(of)
+  take_directions(edit rest, goal) catch cause {
+    fail Stop { cause, bits: forecast.bits_to_finish(rest, goal.allowed, goal.is_train) }
+  }
+}
+
+fn take_directions(edit rest: Remainder, goal: Goal) -> Kept fails Cause {
+  (rows, columns) = (rest.of.rows(), rest.of.columns())
   top_rank = min(columns, goal.max_rank)
   may_run_out = top_rank < min(rows, columns)
-  var rest = Remainder(of), rng = random.new(1)
+  var rng = random.new(1)
 
   // In a small matrix, it's cheap to see first which rows matter.
   if rows * columns <= 1 << 22 { rest.extend(Matrix.zeros(columns, 0), goal.negligible) }
@@ -279,7 +296,7 @@ const noise_leeway = 3.1
 
 // Takes the strongest directions out of a remainder whose spectrum is nearly flat. There a sample
 // says little, and only power iteration on the whole of it finds good ones.
-fn finished_coarsely(rest: Remainder, goal: Goal, edit rng: random.Rng) -> Split fails Stop {
+fn finished_coarsely(rest: Remainder, goal: Goal, edit rng: random.Rng) -> Split fails Cause {
   (blocks, strong_count) = coarse_blocks(rest, goal, edit rng)
   var lost = max(rest.lost - blocks.sum(block => math.sum(block.gains)), 0.0)
 
@@ -316,7 +333,7 @@ fn finished_coarsely(rest: Remainder, goal: Goal, edit rng: random.Rng) -> Split
 
 // Returns the blocks, and how many of the first ones stand out above the noise.
 fn coarse_blocks(rest: Remainder, goal: Goal, edit rng: random.Rng) -> (List<Block>, Size)
-    fails Stop {
+    fails Cause {
   top_rank = min(min(rest.of.rows(), rest.of.columns()), goal.max_rank)
   bytes = Coarse.of(rest)
   var starts = rest.draw(top_rank - rest.rank(), edit rng).rows
@@ -379,7 +396,7 @@ fn iterated(
 fn floor_of(goal: Goal) -> F64 { 0.1 * goal.negligible.sqrt() }
 
 // Turns the basis to the singular vectors of the weights, and drops the ones that don't matter.
-fn turned(weights: Matrix, basis: Matrix, already_lost: F64, goal: Goal) -> Split fails Stop {
+fn turned(weights: Matrix, basis: Matrix, already_lost: F64, goal: Goal) -> Split fails Cause {
   if already_lost > goal.allowed or basis.columns == 0 { fail :rank }
 
   found = orthogonal.spectrum(weights, floor_of(goal))

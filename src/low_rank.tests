@@ -44,8 +44,8 @@ test "noise that's under the allowance is left out, and counted as lost" {
 test "it gives up only if the rank that's allowed is too low" {
   size = each(80, 160)
   original = of_rank(size, size, 40)
-  expect split_matrix(original, goal_for(original, 1e-6, 39)) fails :rank
-  expect split_matrix(original, goal_for(original, 1e-6, 0)) fails :rank
+  expect split_matrix(original, goal_for(original, 1e-6, 39)) fails Stop { cause: :rank, .. }
+  expect split_matrix(original, goal_for(original, 1e-6, 0)) fails Stop { cause: :rank, .. }
   expect split_matrix(original, goal_for(original, 1e-6, 44)).basis.columns == 40
 }
 
@@ -70,7 +70,7 @@ test "a half's noise that's far over the allowance is kept whole, if the rank al
   found = split_matrix(original, Goal { ..goal_for(original, 1e-4, 140), is_half: true })
   expect found.has_noise and error_of(found, original) <= 1e-14
   expect found.strengths[2] > 100.0 * found.strengths[3]
-  expect split_matrix(original, goal_for(original, 1e-4, 70)) fails :noise
+  expect split_matrix(original, goal_for(original, 1e-4, 70)) fails Stop { cause: :noise, .. }
 }
 
 test "noise that's just over the allowance is partly taken out, in nearly the best directions" {

@@ -16,12 +16,31 @@ pub fn count_above_floor(values: [F64], row_size: Size) -> Size? {
 
 // Returns how much more the sample's columns overlap than they would if each cell had a random
 // sign. That's near 0 for noise, however it varies in size, and near `sample.rows / r` at rank r.
-pub simd fn excess_overlap(sample: Matrix, dots: Matrix) -> F64 {
-  var found = 0.0, expected = 0.0
+pub fn excess_overlap(sample: Matrix, dots: Matrix) -> F64 { excess_of(overlap(dots), sample) }
+
+// The same, without what a few strong directions add. Among columns of one length, the overlap is
+// also how far the eigenvalues spread, and the middle half of those tells that for the rest.
+pub fn broad_excess_overlap(sample: Matrix) -> F64 {
+  dots = sample.transposed_times(sample)
+  values = eigen.decompose(dots).values
+  deviation = (values[values.size / 4] - values[values.size * 3 / 4]) / deviations_in_half
+  excess_of(min(overlap(dots), F64(values.size) * deviation * deviation), sample)
+}
+
+// The eigenvalues of noise lie on a semicircle, whose middle half is this many deviations wide.
+const deviations_in_half = 1.616
+
+simd fn overlap(dots: Matrix) -> F64 {
+  var found = 0.0
   for at, dot in dots.cells {
     if at / dots.columns != at % dots.columns { found += dot * dot }
   }
 
+  found
+}
+
+simd fn excess_of(found: F64, sample: Matrix) -> F64 {
+  var expected = 0.0
   for i in 0..sample.rows {
     row = sample.row(i)
     expected += math.dot(row, row).powi(2) - math.sum_of(row, x => (x * x) * (x * x))

@@ -34,3 +34,10 @@ test "half of the rank of noise leaves a tenth of it, unless few of its rows hav
   rows.scale_rows(List.filled_by(64, i => if i % 3 == 0 { 1.0 } else { 0.0 }))
   expect left_after(0.5, rows) < 1e-12
 }
+
+test "the broad excess overlap leaves out a few strong directions, and not a high rank" {
+  spiked = with_structure(2, 0.5)
+  expect excess_overlap(spiked, spiked.transposed_times(spiked)) > 5.0
+  expect broad_excess_overlap(spiked) < 1.0
+  expect broad_excess_overlap(with_structure(100, 100.0)).is_near(4.0, 1.5)
+}

@@ -182,6 +182,33 @@ fn long_axis(lengths: [Int]) -> Int? {
   if lengths.count(length => 4 * length > lengths[longest]) == 1 { longest } else { none }
 }
 
+// Returns an order that needs few numbers if every link has its full rank, as with noise. It has
+// the longest axis in the middle, and about as many entries on either side.
+pub fn for_noise(lengths: [Int]) -> List<Int> {
+  longest_first = lengths.sorted_indexes((a, b) => a > b)
+  var left = List<Int>(), right = List<Int>()
+  for axis in longest_first[1..] {
+    is_left =
+      selection.product(left.map(k => lengths[k])) <= selection.product(right.map(k => lengths[k]))
+    if is_left { left.push(axis) } else { right.push(axis) }
+  }
+
+  left.reversed() + [longest_first[0]] + right
+}
+
+// Returns how many numbers a train has if every link has its full rank.
+pub fn full_numbers(order: [Int], lengths: [Int]) -> Int {
+  entries = selection.product(lengths)
+  var before = 1, numbers = 0
+  for axis in order {
+    after = before * lengths[axis]
+    numbers += min(before, entries / before) * lengths[axis] * min(after, entries / after)
+    before = after
+  }
+
+  numbers
+}
+
 // Returns the most promising orders first, and always includes the table's own or its reverse.
 pub fn propose(values: [F64], lengths: [Int], summary: Summary, limit: F64) -> List<List<Int>> {
   require lengths.all(length => length > 1), values.size == selection.product(lengths)

@@ -59,3 +59,11 @@ test "a long axis is tried at an end, wherever it stands and whatever the sample
   expect orders.all(order => order.sorted() == [0, 1, 2, 3, 4])
   expect orders.any(order => order[0] == place or order[4] == place)
 }
+
+test "the order for noise has the longest axis in the middle, and so about a number an entry" {
+  lengths = [12, 12, 10, 12, 200]
+  order = for_noise(lengths)
+  expect order.sorted() == [0, 1, 2, 3, 4] and order[2] == 4
+  expect full_numbers(order, lengths) == 144 + 144 * 144 + 144 * 200 * 120 + 120 * 120 + 100
+  expect full_numbers([0, 1, 2, 3, 4], lengths) > selection.product(lengths) * 3 / 2
+}

@@ -4,8 +4,9 @@ import ./accuracy { Limit }
 import ./budget { Budget, Plan }
 import ./factoring { Effort, Job, Middle }
 import ./layout { Exponent }
-import ./low_rank { Stop }
+import ./low_rank { Cause, Stop }
 import ./orders
+import ./plain
 import ./selection
 import ./summary { Summary }
 import ./sweep { Sweep }
@@ -13,9 +14,13 @@ import ./sweep { Sweep }
 // Below this, the rounding in a chain of products is itself more than the limit.
 const min_train_limit = 1e-15
 
+// Nobody needs a train at this limit or less, so it isn't worth a slow search.
+const min_slow_limit = 1e-13
+
 // A train with more numbers than the table has entries can still be smaller, since most of them
-// need few bits. But the work grows with the cube of the rank, so it's only tried up to this one.
-const free_rank = 1280
+// need few bits. But the work grows with the cube of the rank, so past this one it's only tried if
+// the table would otherwise be plain, and may be halved.
+const usual_free_rank = 1280
 
 // Once there's one train, other orders only get what's quick, or likely to win.
 const rival_free_rank = 64
@@ -27,7 +32,12 @@ pub data Planned { factored: Budget, plan: Plan, target: F64, allowance: F64, nu
 // `varying` has the table's own number for each of the job's axes.
 type Planner { job: Job, varying: List<Int>, exponent: Exponent }
 
-pub fn plan_train(original: Sweep, summary: Summary, limit: Limit) -> Planned? {
+pub fn plan_train(
+  original: Sweep,
+  summary: Summary,
+  limit: Limit,
+  free_rank: Int = usual_free_rank,
+) -> Planned? {
   norm = summary.norm
   varying = layout.varying_axes(original.axes.lengths())
   if varying.size < 2 or limit < min_train_limit or norm.largest == 0.0 { return none }
@@ -43,11 +53,44 @@ pub fn plan_train(original: Sweep, summary: Summary, limit: Limit) -> Planned? {
   }
 
   planner = Planner { job, varying, exponent: -scale }
-  var waiting = orders.propose(original.values, lengths, summary, limit)
+  var leads = List<Lead>()
+  proposed = orders.propose(original.values, lengths, summary, limit)
+  quick = (copy planner).plan_quickly(proposed, edit leads)
+  if limit <= min_slow_limit { return quick }
+
+  // A plan's size may grow a little once its error is measured.
+  safe_size = quick.map(planned => planned.plan.size * 21 / 20)
+  if safe_size is some(size) and plain.needs_more_than(size, original.values, summary, limit) {
+    return quick
+  }
+
+  plain_size = plain.choose(original.values, summary, limit).codes_size(original.values.size)
+  if safe_size is some(size) and size < plain_size { return quick }
+  planner.plan_slowly(leads, plain_size, quick)
+}
+
+// An order that would give a train of about this many bytes, with any ranks that it needs.
+type Lead { order: List<Int>, size: F64 }
+
+// `bits` is for the two halves. Their cores have more numbers, above all if the axes are short.
+fn Lead.of_middle(order: [Int], bits: F64, lengths: [Int]) -> Lead {
+  across = selection.product(factoring.cut_of(order, lengths).map(k => lengths[k]))
+  in_halves = selection.product(lengths) + across * across
+  Lead { order, size: bits / 8.0 * F64(orders.full_numbers(order, lengths)) / F64(in_halves) }
+}
+
+// Tries the orders in turn, within the job's effort, and notes what each of them would take.
+fn Planner.plan_quickly(
+  take self,
+  take waiting: List<List<Int>>,
+  edit leads: List<Lead>,
+) -> Planned? {
+  lengths = @job.lengths
   while not waiting.is_empty() {
     order = waiting.remove(0)
-    middle = job.split_at(factoring.cut_of(order, lengths)) catch stop {
-      waiting.retain(other => may_do_better(other, order, stop, lengths))
+    middle = @job.split_at(factoring.cut_of(order, lengths)) catch stop {
+      if stop.bits is some(bits) { leads.push(Lead.of_middle(order, bits, lengths)) }
+      waiting.retain(other => may_do_better(other, order, stop.cause, lengths))
       continue
     }
 
@@ -56,17 +99,51 @@ pub fn plan_train(original: Sweep, summary: Summary, limit: Limit) -> Planned? {
       waiting.retain(other => other.map(k => lengths[k]) != order.map(k => lengths[k]))
     }
 
-    first = planner.plan(middle, order) else continue
-    return planner.best_of(first, middle, waiting)
+    planned = @plan(middle, order) catch stop {
+      if stop.bits is some(bits) { leads.push(Lead { order, size: bits / 8.0 }) }
+      continue
+    }
+
+    first = planned else continue
+    leads.push(Lead { order, size: F64(first.plan.size) })
+    return @best_of(first, middle, waiting)
   }
 
   none
 }
 
+// A train that would halve the plain table has to be found. An estimate is usually a little low,
+// and seldom high, so one is followed up if it's under this share of the plain table.
+const max_promising_share = 0.54
+
+// Follows the leads that may halve the plain table, with no cap on the rank.
+fn Planner.plan_slowly(take self, leads: [Lead], plain_size: Int, take best: Planned?) -> Planned? {
+  first = leads.min_by(lead => lead.size) else return best
+  @job.effort.free_rank = @job.values.size
+  for lead in with_order_for_noise(first, @job.lengths) {
+    if lead.size >= max_promising_share * F64(plain_size) { break }
+
+    middle = @job.split_at(factoring.cut_of(lead.order, @job.lengths)) catch _ { continue }
+    planned = (@plan(middle, lead.order) catch _ { none }) else continue
+    if 2 * planned.plan.size < plain_size { return planned }
+    if planned.plan.size < (best?.plan.size else plain_size) { best = planned }
+  }
+
+  best
+}
+
+// The orders were proposed for low ranks. At full ranks another may need far fewer numbers, and
+// then it comes first.
+fn with_order_for_noise(lead: Lead, lengths: [Int]) -> List<Lead> {
+  order = orders.for_noise(lengths)
+  share = F64(orders.full_numbers(order, lengths)) / F64(orders.full_numbers(lead.order, lengths))
+  if share < 0.85 { [Lead { order, size: share * lead.size }, lead] } else { [lead] }
+}
+
 // Whether it's worth trying an order, after the table couldn't be split at another's middle.
-fn may_do_better(order: [Int], failed: [Int], stop: Stop, lengths: [Int]) -> Bool {
+fn may_do_better(order: [Int], failed: [Int], cause: Cause, lengths: [Int]) -> Bool {
   (cut, failed_cut) = (factoring.cut_of(order, lengths), factoring.cut_of(failed, lengths))
-  match stop {
+  match cause {
     :rank => cut != failed_cut
     :noise => selection.product(cut.map(k => lengths[k]))
       < selection.product(failed_cut.map(k => lengths[k]))
@@ -80,11 +157,11 @@ fn Planner.best_of(take self, take first: Planned, middle: Middle, rivals: [List
   groups = rivals.group_by(order => factoring.cut_of(order, @job.lengths)).entry_list()
   found = parallel.map(groups, group => {
     if group.key == middle.across {
-      return parallel.map(group.value, order => @plan(middle, order))
+      return parallel.map(group.value, order => @plan(middle, order) catch _ { none })
     }
 
     own = @job.split_at(group.key) catch _ { return [] }
-    parallel.map(group.value, order => @plan(own, order))
+    parallel.map(group.value, order => @plan(own, order) catch _ { none })
   })
 
   for group in take found {
@@ -100,8 +177,8 @@ fn Planner.best_of(take self, take first: Planned, middle: Middle, rivals: [List
 // predicted, nearly always.
 const overlap_share = 0.025
 
-fn Planner.plan(self, middle: Middle, order: [Int]) -> Planned? {
-  factors = @job.factor_halves(middle, order) catch _ { return none }
+fn Planner.plan(self, middle: Middle, order: [Int]) -> Planned? fails Stop {
+  factors = @job.factor_halves(middle, order)
   (allowance, number_count) = (@job.allowance, factors.number_count)
   target = allowance + overlap_share * (allowance - factors.lost)
   factored = Budget(factors, order.map(k => @varying[k]), @exponent)
