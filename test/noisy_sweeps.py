@@ -13,6 +13,7 @@ HALVED = [
     ([12] * 6, 2e-7, 1e-8, 4_000_000),
     ([7] * 8, 5e-6, 1e-6, 4_200_000),
     ([12] * 4 + [200], 5e-6, 1e-8, 6_000_000),  # It takes the long setting in the middle.
+    ([7] * 8, 2e-12, 2e-13, 6_500_000),  # The strongest cells are over 2^52 steps.
     ([16] * 6, 5e-6, 1e-6, 11_500_000),
     ([8] * 8, 5e-8, 1e-8, 12_000_000),
 ]
