@@ -55,6 +55,24 @@ test "each fiber's width is the best that a plain search finds near its peak" (
   expect cost.error.is_near(total, 1e-9)
 }
 
+test "no cell is clipped for lack of bits, and the error is as predicted" (
+  bits: [u8; 3],
+  seed: u8,
+) {
+  var cells = samples.noisy_matrix(4, 3, seed)
+  cells.scale_columns(bits.map(count => F64(1).ldexp(10 + count % 60)))
+  (found, cost) = of_cells(4, cells).round(1, 3, 1.0)
+  var total = 0.0
+  for b, fiber in fibers_in(cells, 4) {
+    step = layout.step_of(1.0, found.scales[b])
+    error = plain_error(fiber.map(x => x / step), Width(found.widths[b])) * step * step
+    expect error.sqrt() <= max(2.0, 1e-15 * matrix.largest(fiber))
+    total += error
+  }
+
+  expect cost.error.is_near(total, 1e-9 * total)
+}
+
 test "a large core of noise has nearly all its widths alike, and is estimated closely" {
   cells = samples.noisy_matrix(8 * 70, 125, 1)
   fibers = of_cells(8, cells)
