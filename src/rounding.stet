@@ -6,7 +6,7 @@ import parallel
 import ./factoring { Core }
 import ./fields { Width }
 import ./layout { CoreLayout, Scale }
-import ./matrix
+import ./matrix { Matrix }
 import ./train
 
 const group_size = matrix.panel_width
@@ -19,7 +19,8 @@ pub type Fibers {
   scales: List<Scale>,
   // What a step is in each column's cells, at a unit of 1. It's 1 but for the scale's rounding.
   steps: List<F64>,
-  every: Int,  // One position in this many is enough for an estimate.
+  column_tops: List<F64>,  // Each column's largest size, in those steps.
+  every: Int,              // One position in this many is enough for an estimate.
   // The sum of the squares of each row of fibers.
   row_squares: List<F64>,
   // Each fiber's largest size, which decides its width. It's empty unless positions are skipped.
@@ -36,7 +37,27 @@ pub fn Fibers.of(take core: Core, axis: Size) -> Fibers {
   row_squares = core.cells.cells.chunks(core.length * steps.size).map(row => matrix.squares(row))
   every = sampling_stride(core)
   tops = if every > 1 { tops_of(core) } else { List<F64>() }
-  Fibers { axis, core, scales, steps, every, row_squares, tops }
+  column_tops = column_tops_of(core.cells, steps)
+  Fibers { axis, core, scales, steps, column_tops, every, row_squares, tops }
+}
+
+simd fn column_tops_of(cells: Matrix, steps: [F64]) -> List<F64> {
+  var tops = List.filled(cells.columns, 0.0)
+  for i in 0..cells.rows {
+    row = cells.row(i)[..tops.size]
+    for b in 0..tops.size {
+      tops[b] = if row[b].abs() > tops[b] { row[b].abs() } else { tops[b] }
+    }
+  }
+
+  List.filled_by(tops.size, b => tops[b] / steps[b])
+}
+
+// In a large train at a fine limit, the strongest columns are more steps than the widest width can
+// reach. Returns the power of two that such a column's step is multiplied by, and 1 for any other.
+inline fn stretch_for(column_top: F64, unit: F64) -> F64 {
+  over = column_top / (unit * largest_peak)
+  if over > 1.0 { F64.from_bits(over.bits() >> 52 << 52) } else { 1.0 }
 }
 
 fn tops_of(core: Core) -> List<F64> {
@@ -120,7 +141,11 @@ pub fn Fibers.round(self, left_rank: Size, right_rank: Size, unit: F64) -> (Core
   })
 
   for cost in costs { total.add(cost) }
-  scales = copy @scales[..right_rank]
+  scales = List.filled_by(right_rank, b => {
+    doublings = stretch_for(@column_tops[b], unit).frexp().1 - 1
+    Scale(@scales[b] + 4 * doublings)
+  })
+
   (CoreLayout { axis: @axis, length: @core.length, left_rank, scales, widths }, total)
 }
 
@@ -160,7 +185,10 @@ simd fn Fibers.round_row(
   var cost = Cost {}, previous = -1.0
   for first in 0..widths.size by group_size {
     count = min(group_size, widths.size - first)
-    steps = load(@steps, first)
+    var steps = load(@steps, first)
+    column_tops = load(@column_tops, first)
+    for j in 0..group_size { steps[j] *= stretch_for(column_tops[j], unit) }
+
     var group = Group {
       cells: cells[first..],
       length,
