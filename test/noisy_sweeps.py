@@ -14,6 +14,7 @@ HALVED = [
     ([7] * 8, 5e-6, 1e-6, 4_200_000),
     ([12] * 4 + [200], 5e-6, 1e-8, 6_000_000),  # It takes the long setting in the middle.
     ([7] * 8, 2e-12, 2e-13, 6_500_000),  # The strongest cells are over 2^52 steps.
+    ([40] * 4, 1.1e-11, 1.1e-13, 5_500_000),  # The directions have to be orthogonal to 15 digits.
     ([16] * 6, 5e-6, 1e-6, 11_500_000),
     ([8] * 8, 5e-8, 1e-8, 12_000_000),
 ]
