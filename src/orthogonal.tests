@@ -74,3 +74,13 @@ test "the quick spectrum agrees with the fine one, above its floor" {
 test "a matrix of zeros has no components" {
   expect spectrum(Matrix.zeros(3, 2), 1e-15).strengths == []
 }
+
+test "a spectrum's directions give the matrix back to 14 digits, however many are weak" {
+  set_time_limit(120s)
+  size = each(20, 100, 200)
+  var whole = samples.noisy_matrix(size, 2, 1).times(samples.noisy_matrix(2, size, 2))
+  whole.add(samples.noisy_matrix(size, size, 3), each(1e-12, 1e-10, 1e-7))
+  directions = spectrum(whole, 1e-16 * matrix.squares(whole.cells).sqrt()).directions
+  rebuilt = whole.times_transposed(directions).times(directions)
+  expect samples.relative_error(rebuilt.cells, whole.cells) <= 5e-15
+}
