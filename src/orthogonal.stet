@@ -236,7 +236,11 @@ fn rotate_across(edit first: Group, edit second: Group, floor: F64) {
 simd fn rotate(edit a: Vector, edit b: Vector, floor: F64) -> Bool {
   if min(a.squares, b.squares) <= floor * floor { return false }
   overlap = math.dot(a.cells, b.cells)
-  tolerance = 2.0 * F64.epsilon() * F64(a.cells.size).sqrt()
+
+  // What's left of the overlap moves that share of the longer one, which has to be under the floor.
+  least = 2.0 * F64.epsilon()
+  tolerance =
+    (floor / max(a.squares, b.squares).sqrt()).clamp(least, least * F64(a.cells.size).sqrt())
   if overlap.abs() <= tolerance * a.squares.sqrt() * b.squares.sqrt() { return false }
 
   ratio = (b.squares - a.squares) / (2.0 * overlap)
