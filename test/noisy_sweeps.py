@@ -1,5 +1,8 @@
 #!/usr/bin/env python3
-"""Packs large smooth sweeps whose noise is above the limit, using $PROGRAM."""
+"""Packs large smooth sweeps whose noise is above the limit, using $PROGRAM.
+
+Given the argument `largest`, it packs tables of about 50 million entries, which takes minutes.
+"""
 import array
 import itertools
 import math
@@ -7,6 +10,7 @@ import os
 import resource
 import struct
 import subprocess
+import sys
 
 # The lengths, the noise, the limit, and the most bytes that the file may take.
 HALVED = [
@@ -19,6 +23,10 @@ HALVED = [
     ([8] * 8, 5e-8, 1e-8, 12_000_000),
 ]
 HOPELESS = ([8] * 8, 5e-2, 1e-3, 20_971_762)
+
+if sys.argv[1:] == ["largest"]:
+    HALVED = [([7100] * 2, 2e-7, 1e-8, 60_000_000), ([19] * 4 + [20] * 2, 5e-8, 1e-8, 36_000_000)]
+    HOPELESS = ([19] * 4 + [20] * 2, 5e-2, 1e-3, 78_192_988)
 
 
 def run(*arguments):
