@@ -1,18 +1,7 @@
 # Notes
 
 ## Open questions about the spec
-1. Should a large, noisy table be factored even if that's slow? The spec stores a table plainly "if
-   factoring saves nothing", but the search gives up above a rank of 1,280. A smooth 8^8 table with
-   noise of three times a limit of 1e-8 takes 57 MB, plainly. With `planner.free_rank` at 5,000 it's
-   a train of 9 MB, and takes 5.5 s to pack. At a limit of 1e-3 it's 21 MB against 9. Tables that
-   don't factor would pay that time too.
-2. Should `verify` pass only the very table that was packed? It passes any table for which the
-   file's three errors hold, such as the file's own slice. Asking for the same errors to the last
-   digit would refuse nearly every other table, and a stored hash would refuse them all.
-3. Should CSV with no last line ending be refused? It's allowed, so a file that's cut short inside
-   its very last number is packed with that number, as 2.5 for 2.5e-07.
-4. Is it worth a finer step for small matrices, to factor at limits of 1e-13 and less? Today rule 8
-   stops there, as described below.
+None.
 
 ## Rules that must always hold
 1. The values that I get back are within the error limit that I asked for.
@@ -22,9 +11,12 @@
 5. My file is never larger than the plainly rounded table would be.
 6. A damaged file, or a table with a missing or repeated run, is refused and never guessed at.
 7. An input that I name is never overwritten, and a failed run leaves no half-written file.
-8. Noise that's under my limit never turns a table that factors well into a plain one.
+8. Noise that's under my limit never turns a table that factors well into a plain one, at any limit
+   above 1e-13.
 9. Files that I've already packed give the same values.
 10. A pick never gives me the values of a setting that I may not have meant.
+11. A table isn't stored plainly when factoring would more than halve it, within the limits that
+    README.md gives.
 
 ## Other rules
 - A limit has to be at least 0 and less than 1, so that `-e 5`, meant as 5%, can't wipe out a table.
@@ -37,8 +29,9 @@
   which they first appear, and `verify` needs that same order.
 - Spaces around a name or a coordinate are part of it, and a pick has to have them too.
 - A pick may spell a number another way, if just one coordinate equals it. A whole number that's
-  written in digits alone counts exactly, and any other as the nearest float. A pick that's
-  spelled so fits that setting, and is refused if it fits another too, even letter for letter.
+  written in digits alone counts exactly, and any other as the nearest float. A pick that's spelled
+  so fits that setting, and is refused if it fits another too, even letter for letter. One that
+  equals several of a setting's coordinates, and is spelled as none of them, doesn't fit it.
 - A slice keeps every axis, and the table's order of coordinates, whatever order they're picked in.
   Its rows have the last setting changing fastest, and the result in the last column.
 - An array with no `--axes` gets the names axis0, axis1 and so on, with coordinates from 0. Its
@@ -48,16 +41,17 @@
   another is dropped if it needs a rank above 64 and also three times as many numbers, or as many as
   the table has entries. If noise had to be fitted, orders with the same lengths as that train's
   aren't tried.
-- An order is given up if it needs a rank above 1,280 and also about as many numbers as the table
-  has entries. A sample may tell that, if what's left looks like noise. So a table of many millions
-  of entries, whose noise is well above the limit, is stored plainly, though a train might be
-  several times smaller.
+- At first, an order is given up if it needs a rank above 1,280 and also about as many numbers as
+  the table has entries. If the table would then be plain, the most promising order is factored with
+  no cap, provided that it's estimated to take under 54% of the plain table. So is the order that
+  has the longest setting in the middle, if that needs 15% fewer numbers. A train that's found this
+  way is kept if it saves anything.
 - Noise that's above the limit is fitted with directions that are good and not the best, for speed.
   The file is usually within 10% of what a slow search gives, but with a long setting it has been
   measured at 48% larger, and that isn't a bound.
 - Settings with one coordinate have no matrices. A table with fewer than two that vary is stored
-  plainly. So is one whose limit is near the precision of a float. That's usually under about 1e-14,
-  but it can be 1e-13 if a setting has a million coordinates, or if noise takes 99% of the limit.
+  plainly. So is one whose limit is near the precision of a float. Trains aren't needed at 1e-13 or
+  less, though a smooth table often gets one.
 - The same input and limit always give the same file, on any number of cores. Another version of
   the program may pack other bytes.
 - An output file that already exists is replaced, unless it's an input, under any name or as the

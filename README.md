@@ -2,7 +2,8 @@
 Stores the results of a parameter sweep in one small file, within an error that you choose. It
 factors the table into a tensor train, a chain of small matrices whose product gives any entry. It
 tries several orders for the settings, trims weak components, and spends what's left of the error
-on bit widths. If that saves nothing, it stores a plainly rounded table.
+on bit widths. If that saves nothing, or would be slow and save less than half, it stores a plainly
+rounded table.
 
 ## Trying it
     stet build -o tmp/ttpack && cd tmp
@@ -37,11 +38,13 @@ all of its coordinates, so `slice` with no picks gives back the whole table.
     ./ttpack verify runs.ttp runs.csv    # measures the error again, before you delete the original
 
 A name or a coordinate may have "=" in it, but a pick that then fits more than one setting is
-refused. If `a` has the coordinate `b=c` and `a=b` has `c`, neither of those can be picked, since both
-are `a=b=c`. Such a table still packs, and comes back whole.
+refused. If `a` has the coordinate `b=c` and `a=b` has `c`, neither of those can be picked, since
+both are `a=b=c`. Such a table still packs, and comes back whole.
 
 **CSV** has a header and one row for each combination of the settings, in any order. The result is
-in the last column, or in the one that `--value` names. An input of `-` is standard input.
+in the last column, or in the one that `--value` names. An input of `-` is standard input. The last
+line needn't have a line ending, so a file that's cut inside its very last number can't be told from
+a whole one.
 
 **NumPy arrays** of 32-bit or 64-bit floats work too. Their labels go in a CSV file that has a row
 for each axis, with its name and then its coordinates.
@@ -55,12 +58,14 @@ of the summed squared values. One entry can be off by more, and the report gives
 difference. If your values are all near 300 and vary by 0.01, a limit of 1e-3 allows losing all of
 that variation, so look at the rms error too. A limit of 0 keeps every value.
 
+**`verify`** passes any table that has the file's axes, and for which the file's three errors hold.
+
 The exit code is 1 for a table, file or pick that's refused, 2 for a wrong command line, and 3 if a
 file can't be read or written.
 
 ## Speed
 Packing holds the table in memory, and usually takes 9 to 12 bytes an entry, or 17 if it has to fit
-noise. With one very long setting it takes about 25, or 80 to fit noise, and over 100 more for each
+a little noise. With one very long setting it takes about 25, or 80 to fit noise, and over 100 more for each
 coordinate. From an array, on four cores with AVX-512:
 
 | Table | Limit | Packs in | To | Verifies in | One value |
@@ -76,6 +81,33 @@ an array in 0.1 to 0.3 s, and as 1 GB of CSV about as fast as the disk takes it.
 A CSV file is read at about 5 GB a second. It's 200 MB a second, with three times the memory, if it
 comes from standard input or has unusual rows, such as a comma inside quotes. bench/load.py times a
 whole batch.
+
+## Large noisy tables
+Noise that's above the limit has to be stored, and factoring it is slow. So `pack` estimates from a
+sample what a train would take, and does that work only if it may halve the plain table.
+
+- A train that would take under 45% of the plain table is found. That falls to 39% if many of a
+  setting's coordinates have the very same values, noise and all. From there to about 70%, a table
+  may go either way. These figures are from drawn tables, and aren't bounds.
+- That's for the trains that this program can make, in the orders that it tries, and for limits
+  above 1e-13. There's no size at which the search gives up, but it has only been tried up to 52
+  million entries, and `pack` fails if memory runs out.
+- A table that factoring can't help is nearly always told apart quickly. But one with a few spikes
+  scattered among zeros, a sharp crease or values of wildly different sizes can look promising. It
+  then takes as long as a train would, and may still be stored plainly.
+
+Such a train takes 45 to 90 bytes an entry to pack, or up to 180 if the noise is uneven. The time
+grows eightfold for four times the entries, and is longest for loud noise at a fine limit:
+
+| Table | Noise | Limit | Packs in | Memory | To | Plainly |
+|-|-|-|-|-|-|-|
+| 12^6 entries | 12 times the limit | 1e-8 | 2.7 s | 0.2 GB | 3.2 MB | 10 MB |
+| 8^8 | 3 times | 1e-8 | 4.6 s | 1 GB | 8.9 MB | 57 MB |
+| 8^8 | 12 times | 1e-8 | 31 s | 1.2 GB | 18 MB | 57 MB |
+| 8^8 | 58 times | 1e-8 | 70 s | 1.2 GB | 27 MB | 57 MB |
+| 8^8 | 29 times | 1e-3 | 0.1 s | 0.2 GB | 21 MB, plain | 21 MB |
+| 52 million, in six settings | 3 times | 1e-8 | 25 s | 2.8 GB | 27 MB | 182 MB |
+| 50 million, in four settings | 58 times | 1e-8 | 7.5 minutes | 4.3 GB | 81 MB | 187 MB |
 
 ## How sure it is
 The proofs cover calls that return, so that `pack` always finds a file is only tested.
@@ -131,6 +163,9 @@ from.
 - A table of low rank is stored as a train if its noise is under the limit, and takes about the
   space that it would without the noise, at what's left of the limit. test/noise_under_limit.py
   draws such tables, with noise of up to 97% of the limit.
+- A noisy table isn't stored plainly if a train would halve it, within the limits above.
+  test/noise_over_limit.py draws such tables, test/noisy_sweeps.py has fixed ones, and slow/noise.sh
+  runs both on more and larger tables.
 - A file that's cut short is refused, and a forged one doesn't crash the program.
 - A pick of a whole number, such as a long seed, never finds a neighboring one.
 - A table that's replaced or written to while `pack` reads it by name is packed as it was or as it

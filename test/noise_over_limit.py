@@ -16,7 +16,7 @@ import sys
 FIRST, TABLES = map(int, sys.argv[1:] or [0, 7])
 
 # README.md promises a train if it would take less than this share of the plain table.
-PROMISED_SHARE = 0.43
+PROMISED_SHARE = 0.45
 
 # How many settings are on each side of the table's middle.
 SIDES = [(1, 1), (3, 3), (1, 3), (6, 6), (2, 4), (2, 2), (4, 4), (1, 2), (9, 9)]
