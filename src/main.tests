@@ -175,6 +175,29 @@ test "verify accepts the table that was packed, and refuses another" with scenar
   })
 }
 
+test "verify passes another table, if the file's three errors hold for it" with scenarios {
+  with_tool(() => {
+    described = """
+      values:         v
+      axes:           a[4]
+      entries:        4
+      file size:      65 bytes
+      compression:    0.5 to 1, against 64-bit floats
+      stored as:      a plain table, 0 bits an entry
+      relative error: 0.6
+      rms error:      3
+      largest error:  3
+
+      """
+
+    write_file("m.csv", "a,v\n1,1\n2,7\n3,7\n4,1\n")
+    write_file("near.csv", "a,v\n1,4\n2,4\n3,4\n4,4\n")
+    expect run_command("pack m.csv -o m.ttp -e 0.7") == CommandResult { stdout: described }
+    expect run_command("verify m.ttp near.csv")
+      == CommandResult { stdout: "relative error: 0\nrms error:      0\nlargest error:  0\n" }
+  })
+}
+
 test "verify refuses a table that has one entry further off than the file reports" with scenarios {
   with_tool(() => {
     printed = run_command("pack - -o a.ttp -e 0.01", input: "a,v\n1,100\n2,101\n3,99\n4,100\n")
