@@ -65,8 +65,8 @@ file can't be read or written.
 
 ## Speed
 Packing holds the table in memory, and usually takes 9 to 12 bytes an entry, or 17 if it has to fit
-a little noise. With one very long setting it takes about 25, or 80 to fit noise, and over 100 more for each
-coordinate. From an array, on four cores with AVX-512:
+a little noise. With one very long setting it takes about 25, or 80 to fit noise, and over 100 more
+for each coordinate. From an array, on four cores with AVX-512:
 
 | Table | Limit | Packs in | To | Verifies in | One value |
 |-|-|-|-|-|-|
@@ -83,8 +83,9 @@ comes from standard input or has unusual rows, such as a comma inside quotes. be
 whole batch.
 
 ## Large noisy tables
-Noise that's above the limit has to be stored, and factoring it is slow. So `pack` estimates from a
-sample what a train would take, and does that work only if it may halve the plain table.
+Noise that's above the limit has to be stored, and in a table of millions of entries, factoring it is
+slow. So `pack` estimates from a sample what a train would take, and does the slowest work only if
+that may halve the plain table.
 
 - A train that would take under 45% of the plain table is found. That falls to 39% if many of a
   setting's coordinates have the very same values, noise and all. From there to about 70%, a table
