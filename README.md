@@ -91,7 +91,7 @@ that may halve the plain table.
   setting's coordinates have the very same values, noise and all. From there to about 70%, a table
   may go either way. These figures are from drawn tables, and aren't bounds.
 - That's for the trains that this program can make, in the orders that it tries, and for limits
-  above 1e-13. There's no size at which the search gives up, but it has only been tried up to 52
+  above 1e-13. There's no size at which the search gives up, but it has only been tried up to 57
   million entries, and `pack` fails if memory runs out.
 - A table that factoring can't help is nearly always told apart quickly. But one with a few spikes
   scattered among zeros, a sharp crease or values of wildly different sizes can look promising. It
@@ -108,7 +108,7 @@ grows eightfold for four times the entries, and is longest for loud noise at a f
 | 8^8 | 58 times | 1e-8 | 70 s | 1.2 GB | 27 MB | 57 MB |
 | 8^8 | 29 times | 1e-3 | 0.1 s | 0.2 GB | 21 MB, plain | 21 MB |
 | 52 million, in six settings | 3 times | 1e-8 | 25 s | 2.8 GB | 27 MB | 182 MB |
-| 50 million, in four settings | 58 times | 1e-8 | 7.5 minutes | 4.3 GB | 81 MB | 187 MB |
+| 50 million, in four settings | 58 times | 1e-8 | 7.5 minutes | 3.6 GB | 81 MB | 187 MB |
 
 ## How sure it is
 The proofs cover calls that return, so that `pack` always finds a file is only tested.
