@@ -4,11 +4,12 @@
 None.
 
 ## Rules that must always hold
-1. The values that I get back are within the error limit that I asked for.
+1. The values that I get back are within the error limit, if I asked for one.
 2. The error that's reported is the error of the values that I get back, after all rounding.
 3. My axis names, lengths and coordinates come back exactly, in their original order.
 4. An entry has the same value whether I ask for it alone, in a slice or in the whole table.
-5. My file is never larger than the plainly rounded table would be.
+5. My file is never larger than the plainly rounded table would be, apart from 64 bytes at most to
+   record a tolerance.
 6. A damaged file, or a table with a missing or repeated run, is refused and never guessed at.
 7. An input that I name is never overwritten, and a failed run leaves no half-written file.
 8. Noise that's under my limit never turns a table that factors well into a plain one, at any limit
@@ -17,14 +18,23 @@ None.
 10. A pick never gives me the values of a setting that I may not have meant.
 11. A table isn't stored plainly when factoring would more than halve it, within the limits that
     README.md gives.
+12. Every value that I get back is within my tolerance of its original, with no slack for rounding.
+13. If the file for my limit alone keeps my tolerance, adding the tolerance costs 64 bytes at most.
+14. A version of the program that doesn't know tolerances refuses a file that has one.
 
 ## Other rules
 - A limit has to be at least 0 and less than 1, so that `-e 5`, meant as 5%, can't wipe out a table.
 - The plainly rounded table of rule 5 gives each entry the same number of bits, on an even grid from
-  the lowest value to the highest. It has the fewest bits that meet the limit, and with none, every
-  entry is the mean. If that would take over 52 bits, or over 31 for values that are 32-bit floats,
-  it has the floats themselves.
-- NaN and infinity are refused, since they have no error. A limit of 0 may give back -0 as 0.
+  the lowest value to the highest. It has the fewest bits that meet the limit and the tolerance, and
+  with none, every entry is the mean. If that would take over 52 bits, or over 31 for values that
+  are 32-bit floats, it has the floats themselves.
+- A few awkward entries don't make the whole table pay for their precision. With `--rtol`, a steep
+  table packs about as well as its logarithms would, and up to two more bits an entry for zeros and
+  mixed signs.
+- Even if a tolerance would allow it, no value comes back further off than the largest float, since
+  the report couldn't give that error. Here rule 2 outranks rule 5.
+- NaN and infinity are refused, since they have no error. A limit of 0 or a tolerance may give back
+  -0 as 0.
 - Coordinates are text, so 1 and 1.0 in one column are two coordinates. Their order is the one in
   which they first appear, and `verify` needs that same order.
 - Spaces around a name or a coordinate are part of it, and a pick has to have them too.
@@ -52,13 +62,13 @@ None.
 - Settings with one coordinate have no matrices. A table with fewer than two that vary is stored
   plainly. So is one whose limit is near the precision of a float. Trains aren't needed at 1e-13 or
   less, though a smooth table often gets one.
-- The same input and limit always give the same file, on any number of cores. Another version of
-  the program may pack other bytes.
+- The same input, limit and tolerance always give the same file, on any number of cores. Another
+  version of the program may pack other bytes.
 - An output file that already exists is replaced, unless it's an input, under any name or as the
   file that standard input is redirected from.
 - A table that's written to while it's being read by name is refused, with exit code 3. That's told
   from its size and time, and not for standard input. One that's replaced is read as it was.
 - If `pack` writes its file to standard output, as with `-o /dev/stdout`, the report goes to
-  standard error.
+  standard error. With `--quiet` it goes nowhere.
 - A save that's stopped by Ctrl-C, SIGTERM, SIGHUP or SIGXCPU leaves nothing behind. SIGKILL or a
   power cut can leave a hidden `.NAME.*.saving~` file, which the next save of that name removes.
