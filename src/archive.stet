@@ -2,7 +2,8 @@
 // bytes and then its UTF-8.
 //
 //   4 bytes   "TTPK"
-//   1 byte    the format's version, 1
+//   1 byte    the format's version: 2 if the file has a tolerance, and otherwise 1
+//   16 bytes  only in version 2: atol and rtol, as floats
 //   24 bytes  the measured relative, root-mean-square and largest errors, as floats
 //   a text    the name of the values
 //   a count   of axes. Each has its name, a count of coordinates and those, all as texts
@@ -19,10 +20,14 @@ import ./axes { Axes, Axis }
 import ./halves { Halves }
 import ./plain { Plain, Rounding }
 import ./selection { Selection }
+import ./tolerance { Absolute, Relative, Tolerance }
 import ./train { Train }
 
 const magic = "TTPK"
-const version: u8 = 1
+
+// Programs from before tolerances refuse any version but the first.
+const first_version: u8 = 1
+const tolerance_version: u8 = 2
 
 pub table Problem | message: Str {
   not_packed      | "the file isn't a packed table"
@@ -42,15 +47,21 @@ pub table Method | tag: u8 {
 
 pub type Body = plain(Plain) | train(Train)
 
-pub data Archive { axes: Axes, accuracy: Accuracy, body: Body }
+pub data Archive { axes: Axes, tolerance: Tolerance?, accuracy: Accuracy, body: Body }
 
-pub fn encode(shape: Axes, measured: Accuracy, method: Method, body: [u8]) -> List<u8> {
-  claim result.size == 34 + axes_bytes(shape).size + body.size
+pub fn encode(
+  shape: Axes,
+  measured: Accuracy,
+  method: Method,
+  body: [u8],
+  kept: Tolerance? = none,
+) -> List<u8> {
+  claim result.size == 33 + version_bytes(kept).size + axes_bytes(shape).size + body.size
   claim is_sealed(result)
   claim result[..result.size - 4]
-    == magic.bytes + [version] + header_bytes(measured, shape, method) + body
+    == magic.bytes + version_bytes(kept) + header_bytes(measured, shape, method) + body
 
-  var out = concat([magic, [version]])
+  var out = concat([magic, encode_version(kept)])
   out.put_le64(measured.relative.bits())
   out.put_le64(measured.rms.bits())
   out.put_le64(measured.largest.bits())
@@ -58,6 +69,16 @@ pub fn encode(shape: Axes, measured: Accuracy, method: Method, body: [u8]) -> Li
   out.push(method.tag)
   out.extend(body)
   out.put_le32(crc.crc32(0, out))
+  out
+}
+
+fn encode_version(kept: Tolerance?) -> List<u8> {
+  claim result == version_bytes(kept)
+
+  given = kept else return [first_version]
+  var out: List<u8> = [tolerance_version]
+  out.put_le64(given.atol.bits())
+  out.put_le64(given.rtol.bits())
   out
 }
 
@@ -98,22 +119,29 @@ pub fn decode(file: [u8]) -> Archive fails Problem {
 
   if not file.starts_with(magic) { fail :not_packed }
   if file.size < magic.size + 1 + 4 { fail :bad_checksum }
-  if file[magic.size] != version { fail :unknown_version }
+  if not (first_version <= file[magic.size] <= tolerance_version) { fail :unknown_version }
 
   contents = file[..file.size - 4]
   if crc.crc32(0, contents) != file.load_le32(contents.size) { fail :bad_checksum }
-  read_parts(contents[magic.size + 1..]) catch _ { fail :malformed }
+  read_parts(contents[magic.size..]) catch _ { fail :malformed }
 }
 
 pub spec fn is_sealed(file: [u8]) -> Bool {
   file.size >= 4 and crc.crc32_of(0, file[..file.size - 4]) == file.load_le32(file.size - 4)
 }
 
-// A file opens to just the axes, errors and body that it was made from.
-pub proof fn opens_as_written(shape: Axes, measured: Accuracy, method: Method, bytes: [u8]) {
+// A file opens to just the axes, tolerance, errors and body that it was made from.
+pub proof fn opens_as_written(
+  shape: Axes,
+  measured: Accuracy,
+  method: Method,
+  bytes: [u8],
+  kept: Tolerance?,
+) {
   claim if decode_body(shape, method, bytes) returns some(body) {
-    identical(decode(encode(shape, measured, method, bytes)), Archive {
+    identical(decode(encode(shape, measured, method, bytes, kept)), Archive {
       axes: shape,
+      tolerance: kept,
       accuracy: measured,
       body,
     })
@@ -131,9 +159,28 @@ pub proof fn damage_is_refused(file: [u8], at: Int, byte: u8) {
 
 fn read_parts(bytes: [u8]) -> Archive {
   var input = cursor.new(bytes)
+  kept = read_version(edit input)
   (measured, shape, method) = read_header(edit input)
   body = decode_body(shape, method, input.rest) else fail Problem.malformed
-  Archive { axes: shape, accuracy: measured, body }
+  Archive { axes: shape, tolerance: kept, accuracy: measured, body }
+}
+
+// Reads the version, and the tolerance if that has one.
+fn read_version(edit input: cursor.Cursor) -> Tolerance? {
+  claim every kept: Tolerance? {
+    if (old input.rest).starts_with(version_bytes(kept)) {
+      succeeds and identical(result, kept) and old input.rest == version_bytes(kept) + input.rest
+    }
+  }
+
+  version = input.u8()
+  if version == first_version { return none }
+  if version != tolerance_version { fail Problem.unknown_version }
+
+  Tolerance {
+    atol: Absolute.of(read_float(edit input)) else fail Problem.malformed,
+    rtol: Relative.of(read_float(edit input)) else fail Problem.malformed,
+  }
 }
 
 fn read_header(edit input: cursor.Cursor) -> (Accuracy, Axes, Method) {
@@ -158,7 +205,8 @@ fn read_header(edit input: cursor.Cursor) -> (Accuracy, Axes, Method) {
 // Reads the start of a plain file of this size, and returns its axes, its rounding and where its
 // codes start. None of that can be trusted until the checksum has been checked.
 pub fn decode_plain_head(head: [u8], file_size: Size) -> (Axes, Rounding, Size)? {
-  var input = cursor.new(try head.strip_prefix(concat([magic, [version]])))
+  var input = cursor.new(try head.strip_prefix(magic))
+  _ = read_version(edit input) catch _ { return none }
   (_, shape, method) = read_header(edit input) catch _ { return none }
   if method is not :plain { return none }
 

@@ -22,6 +22,23 @@ test "the format, worked by hand" {
     == resealed(concat(["TTPK", [1], errors, [1, 'v', 1, 1, 'a', 2, 1, 'x', 2, 'y', 'z', 0, 7]]))
 }
 
+test "a tolerance comes after a version of its own, and the rest is the same" (kept: Tolerance) {
+  shape = axes.numbered([1])
+  body = plain.encode([1.0], Norm.of([1.0]), :f32)
+  (without, file) =
+    (encode(shape, measured, :plain, body), encode(shape, measured, :plain, body, kept))
+  numbers = [kept.atol, kept.rtol].flat_map(number => number.bits().le_bytes().list())
+  expect file == resealed(concat(["TTPK", [2], numbers, without[5..without.size - 4]]))
+  expect decode(file).tolerance == kept and decode(without).tolerance is none
+}
+
+test "a forged tolerance that's out of range is refused" {
+  (atol, rtol) = each((-1.0, 0.0), (F64.infinity(), 0.0), (0.0, 1.0), (0.0, F64.nan()))
+  file = sample()
+  numbers = concat([atol.bits().le_bytes(), rtol.bits().le_bytes()])
+  expect decode(resealed(concat(["TTPK", [2], numbers, file[5..file.size - 4]]))) fails :malformed
+}
+
 test "any names and coordinates come back exactly" (first: Axis, second: Axis, value_name: Text) {
   shape = Axes([first, second], value_name) catch _ { return }
   file = plain_file(shape)
@@ -66,6 +83,6 @@ test "a forged train with a right checksum is refused or read, and never crashes
 
 test "the refusal says what kind of file it is" {
   expect decode("a,b\n1,2\n") fails :not_packed
-  expect decode(resealed(concat(["TTPK", [2]]))) fails :unknown_version
+  expect decode(resealed(concat(["TTPK", [3]]))) fails :unknown_version
   expect decode(sample()[..40]) fails :bad_checksum
 }

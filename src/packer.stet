@@ -97,7 +97,7 @@ fn Candidate.of(method: Method, bytes: [u8], original: Sweep, norm: Norm) -> Can
   body = archive.decode_body(original.axes, method, bytes) else panic("a new body is well formed")
   measured = measure(body, original, norm)
   file = archive.encode(original.axes, measured, method, bytes)
-  proof archive.opens_as_written(original.axes, measured, method, bytes)
+  proof archive.opens_as_written(original.axes, measured, method, bytes, none)
   opened = archive.decode(file) catch _ { panic("a new file is well formed") }
   if opened.axes != original.axes or opened.accuracy != measured or opened.body != body {
     panic("the packed file failed its last check")

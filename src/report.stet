@@ -3,6 +3,7 @@ import ./accuracy { Accuracy }
 import ./archive { Archive }
 import ./axes { Axes }
 import ./layout { CoreLayout }
+import ./tolerance { Tolerance }
 
 pub fn describe(opened: Archive, file_size: Size) -> Text {
   count = opened.axes.entry_count
@@ -16,6 +17,7 @@ pub fn describe(opened: Archive, file_size: Size) -> Text {
     "compression:    {ratio.to_fixed(1)} to 1, against 64-bit floats\n",
     describe_body(opened),
     describe_accuracy(opened.accuracy),
+    describe_tolerance(opened.tolerance),
   ].join("")
 }
 
@@ -50,6 +52,11 @@ pub fn describe_accuracy(measured: Accuracy) -> Text {
     "rms error:      {measured.rms}\n",
     "largest error:  {measured.largest}\n",
   ].join("")
+}
+
+fn describe_tolerance(kept: Tolerance?) -> Text {
+  given = kept else return ""
+  "tolerance:      atol {given.atol}, rtol {given.rtol}\n"
 }
 
 // A name from someone else's file mustn't be able to drive the terminal, or forge a line.

@@ -1,12 +1,13 @@
 import ./accuracy { Accuracy, Norm }
 import ./fields { Width }
 import ./plain { Grid }
+import ./tolerance { Tolerance }
 
-fn file_of(rounding: Rounding) -> List<u8> {
+fn file_of(rounding: Rounding, kept: Tolerance? = none) -> List<u8> {
   shape = axes.numbered([5, 7]) catch _ { panic("they're valid") }
   values = List.filled_by(35, i => F64(i).sin())
   measured = Accuracy { relative: 0.5, rms: 0.5, largest: 0.5 }
-  archive.encode(shape, measured, :plain, plain.encode(values, Norm.of(values), rounding))
+  archive.encode(shape, measured, :plain, plain.encode(values, Norm.of(values), rounding), kept)
 }
 
 // The file comes in stretches of this size, which each come in two pieces.
@@ -30,6 +31,11 @@ test "skimming gives what opening the whole file does, however it's cut" (width:
     expected = opened.body.values([5, 7], selection.of_picks(opened.axes, picks))
     expect skimmed(file, picks, 1 + Int(cut)) == expected
   }
+}
+
+test "a file that has a tolerance is skimmed too" {
+  file = file_of(:f64, Tolerance { atol: 0.5, rtol: 0.25 })
+  expect skimmed(file, ["axis0=1", "axis1=2"], 50) == [F64(9).sin()]
 }
 
 test "it gives up on a file with any one bit flipped, or with any part missing" {

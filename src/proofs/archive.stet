@@ -2,6 +2,11 @@
 // that if they come next, it returns the same part and moves past them.
 part of archive
 
+pub spec fn version_bytes(kept: Tolerance?) -> List<u8> {
+  given = kept else return [first_version]
+  [tolerance_version] + float_bytes(given.atol) + float_bytes(given.rtol)
+}
+
 spec fn header_bytes(measured: Accuracy, shape: Axes, method: Method) -> List<u8> {
   float_bytes(measured.relative)
     + float_bytes(measured.rms)
