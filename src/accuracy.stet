@@ -3,9 +3,16 @@ import math
 import parallel
 import ./matrix
 import ./selection
+import ./tolerance { Tolerance }
 
 // The relative error that a user allows. At 1, a table of zeros would do.
 pub type Limit = F64 where 0.0 <= it < 1.0, "must be at least 0 and less than 1"
+
+// All that a user asked for.
+pub data Bounds { limit: Limit? = none, tolerance: Tolerance? = none }
+
+// With no limit, the error still has to be one that the report can give.
+pub fn Bounds.max_relative(self) -> F64 { @limit else F64.max_value() }
 
 // `relative` is the norm of the differences divided by the norm of the original.
 pub data Accuracy { relative: F64, rms: F64, largest: F64 }

@@ -1,4 +1,4 @@
-import ./accuracy { Norm }
+import ./accuracy { Bounds, Norm }
 import ./packer
 import ./samples
 
@@ -69,7 +69,10 @@ test "a file that's cut short or has more at its end is refused, even with a rig
 }
 
 test "a forged train with a right checksum is refused or read, and never crashes" {
-  file = packer.pack(samples.of_function([6, 5, 6], x => (x[0] + x[1] * x[2]).sin()), 0.01)
+  file = packer.pack(samples.of_function([6, 5, 6], x => (x[0] + x[1] * x[2]).sin()), Bounds {
+    limit: 0.01,
+  })
+
   expect decode(file).body is :train(_)
   for bit in 0..8 * (file.size - 4) {
     var forged = copy file[..file.size - 4]

@@ -2,7 +2,7 @@
 import cli
 import io
 import system
-import ./accuracy { Limit, Norm }
+import ./accuracy { Bounds, Limit, Norm }
 import ./archive
 import ./packer
 import ./reading
@@ -10,6 +10,7 @@ import ./report
 import ./selection { Selection }
 import ./sweep_csv
 import ./axes { Axes, Axis }
+import ./tolerance { Absolute, Relative, Tolerance }
 import ./writing
 
 // A packed file is only saved once it has passed the packer's check.
@@ -71,9 +72,20 @@ type Command =
 
 data Pack {
   out: cli.File,    // the packed file to write
-  error: Limit,     // the relative error to allow over the whole table, such as 1e-4
+  error: Limit?,    // the relative error to allow over the whole table, such as 1e-4
+  atol: Absolute?,  // let each value be off by at most A + R * |value|
+  rtol: Relative?,  // the R of that. If only one of the two is given, the other is 0
   value: Text?,     // the CSV column that has the results, if it isn't the last
   axes: cli.File?,  // a .npy's labels: CSV with a row of NAME,COORDINATE... for each axis
+}
+
+// `abs` turns -0 into 0.
+fn Pack.bounds(self) -> Bounds {
+  if @atol is none and @rtol is none { return Bounds { limit: @error } }
+  Bounds {
+    limit: @error,
+    tolerance: Tolerance { atol: (@atol else 0.0).abs(), rtol: (@rtol else 0.0).abs() },
+  }
 }
 
 data Extract {
@@ -87,6 +99,8 @@ Extract is cli.Cli { out as "-o --out FILE" }
 Pack is cli.Cli {
   out as "-o --out FILE",
   error as "-e --error LIMIT",
+  atol as "--atol A",
+  rtol as "--rtol R",
   value as "--value NAME",
   axes as "--axes FILE"
 }
@@ -124,10 +138,10 @@ fn read_labels(path: Path?) -> List<Axis>? { sweep_csv.decode_labels(io.read_tex
 fn pack(input: Path?, options: Pack) {
   claim never uses files except [files.read, io.save]
 
-  // What's saved is faithful to the table that was read, at the limit that was asked for.
+  // What's saved is faithful to the table that was read, within the bounds that were asked for.
   claim before io.save(to, file, _) {
     to == options.out.path() and any reading.read_sweep(from, _, _) returned original {
-      from == input and packer.is_faithful(file, original, options.error)
+      from == input and packer.is_faithful(file, original, options.bounds())
     }
   }
 
@@ -145,7 +159,7 @@ fn pack(input: Path?, options: Pack) {
   original = reading.read_sweep(input, options.value, labels)
   if labels is some(given) and given != original.axes.list { fail Refusal.other_axes }
 
-  file = packer.pack(original, options.error)
+  file = packer.pack(original, options.bounds())
   out = options.out.path()
   writing.tidily(out, () => io.save(out, file))
   if io.is_same_file(out, stdout_path()) {
@@ -231,6 +245,10 @@ fn run(command: Command) {
 
 fn main() -> u8 {
   command = cli.read<Command>("ttpack") catch e { return cli.report(e) }
+  if command is :pack(_, options) and options.bounds() == (Bounds {}) {
+    return cli.report(cli.invalid("ttpack pack", "give --error, --atol or --rtol"))
+  }
+
   run(command) catch e {
     return match e {
       io.Error { reason: :closed, .. } => 141

@@ -397,6 +397,46 @@ test "a limit has to be at least 0 and less than 1" with scenarios {
   })
 }
 
+test "pack needs a limit or a tolerance, and each has to be in range" with scenarios {
+  (options, named) = each(
+    ("", "--error, --atol or --rtol"),
+    ("--atol 0.5 --rtol 1", "rtol"),
+    ("--rtol=-0.1", "rtol"),
+    ("--rtol nan", "rtol"),
+    ("--error 1e-3 --atol=-0.5", "atol"),
+    ("--atol inf", "atol"),
+    ("--atol 1e999", "atol"),
+    ("--atol nan", "atol"),
+  )
+
+  with_tool(() => {
+    refused = run_command("pack runs.csv -o a.ttp {options}")
+    expect refused.exit_code == 2 and refused.stdout == "" and refused.stderr.contains(named)
+  })
+}
+
+test "the report ends with the tolerance, whose other part is 0" with scenarios {
+  (options, line) = each(
+    ("--rtol 1e-2", "atol 0, rtol 0.01"),
+    ("--atol 0.25", "atol 0.25, rtol 0"),
+    ("--atol=-0 --rtol 0.5 -e 0.1", "atol 0, rtol 0.5"),
+  )
+
+  with_tool(() => {
+    printed = run_command("pack runs.csv -o a.ttp {options}").stdout
+    expect printed.ends_with("\nlargest error:  0\ntolerance:      {line}\n")
+    expect run_command("info a.ttp") == CommandResult { stdout: printed }
+  })
+}
+
+test "a tolerance of 0 keeps every value, whatever the limit" with scenarios {
+  with_tool(() => {
+    text = "a,t,v\n2,9,0.1\n2,1,3.25\n1,9,-2\n1,1,1000.5\n"
+    expect run_command("pack - -o s.ttp --error 0.5 --atol 0", input: text).exit_code == 0
+    expect run_command("slice s.ttp") == CommandResult { stdout: text }
+  })
+}
+
 test "the input is never overwritten" with scenarios {
   with_packed(() => {
     expect run_command("slice runs.ttp -o runs.ttp")

@@ -1,6 +1,6 @@
 // Chooses how to store a table, and checks the finished file against it.
 import parallel
-import ./accuracy { Accuracy, Limit, Norm }
+import ./accuracy { Accuracy, Bounds, Limit, Norm }
 import ./archive { Body, Method }
 import ./fields { Width }
 import ./plain { Rounding }
@@ -8,60 +8,69 @@ import ./planner
 import ./selection
 import ./summary { Summary }
 import ./sweep { Sweep }
+import ./tolerance { Tolerance }
 
-// A finished file, and the error that it was measured to have.
-type Candidate { file: List<u8>, measured: Accuracy }
+// A finished file, the error that it was measured to have, and whether it's within the bounds.
+type Candidate { file: List<u8>, measured: Accuracy, is_within: Bool }
 
-pub fn pack(original: Sweep, limit: Limit) -> List<u8> {
-  claim is_faithful(result, original, limit)
-  claim if plain_file(original, limit) returns plainly { result.size <= plainly.size }
+pub fn pack(original: Sweep, bounds: Bounds) -> List<u8> {
+  claim is_faithful(result, original, bounds)
+  claim if plain_file(original, bounds) returns plainly { result.size <= plainly.size }
 
   // Whatever that plain file is, this one is no larger than a table of floats, or than one on any
-  // grid that meets the limit.
-  claim result.size <= table_size(original, 64)
-  claim if plain.fit_f32(original.values) { result.size <= table_size(original, 32) }
+  // grid that meets the bounds.
+  claim result.size <= table_size(original, bounds, 64)
+  claim if plain.fit_f32(original.values) { result.size <= table_size(original, bounds, 32) }
   claim every width: Width {
-    if grid_is_enough(original, Summary.of(original.values), limit, width) {
-      result.size <= table_size(original, width)
+    if grid_is_enough(original, Summary.of(original.values), bounds, width) {
+      result.size <= table_size(original, bounds, width)
     }
   }
 
   summary = Summary.of(original.values)
   as_train =
-    round_as_train(original, summary, limit) else return round_plainly(original, summary, limit)
-  if plain.needs_more_than(as_train.size, original.values, summary, limit) { return as_train }
+    round_as_train(original, summary, bounds) else return round_plainly(original, summary, bounds)
+  if plain.needs_more_than(as_train.size, original.values, summary, bounds) { return as_train }
 
   // A train has to save something, so a tie goes to the plain table.
-  plainly = round_plainly(original, summary, limit)
+  plainly = round_plainly(original, summary, bounds)
   if as_train.size < plainly.size { as_train } else { plainly }
 }
 
 // The size of a file that has a grid's 17 bytes, and this many bits for each entry.
-spec fn table_size(original: Sweep, width: Int) -> Int {
-  34 + archive.axes_bytes(original.axes).size + 17 + (original.values.size * width + 7) / 8
+spec fn table_size(original: Sweep, bounds: Bounds, width: Int) -> Int {
+  frame_size(original, bounds) + 17 + (original.values.size * width + 7) / 8
 }
 
-// Whether the grid of this width is within the limit, both as predicted and as measured.
-spec fn grid_is_enough(original: Sweep, summary: Summary, limit: Limit, width: Width) -> Bool {
-  plain.is_within(width, original.values, summary, limit)
+// The size of all but a file's body. A tolerance takes 16 bytes.
+spec fn frame_size(original: Sweep, bounds: Bounds) -> Int {
+  34 + archive.axes_bytes(original.axes).size + if bounds.tolerance is none { 0 } else { 16 }
+}
+
+// Whether the grid of this width is within the bounds, both as predicted and as measured.
+spec fn grid_is_enough(original: Sweep, summary: Summary, bounds: Bounds, width: Width) -> Bool {
+  plain.is_within(width, original.values, summary, bounds)
     and Candidate.plainly(
       :grid(plain.grid_for(summary, width)),
       original,
       summary.norm,
-    ).measured.relative <= limit
+      bounds,
+    ).is_within
 }
 
 // The file that rounding alone would give. Only claims and tests use it.
-fn plain_file(original: Sweep, limit: Limit) -> List<u8> {
-  round_plainly(original, Summary.of(original.values), limit)
+fn plain_file(original: Sweep, bounds: Bounds) -> List<u8> {
+  round_plainly(original, Summary.of(original.values), bounds)
 }
 
 // Opens the file as a user would, and compares all that it holds with the original. Only claims and
 // tests use it.
-pub fn is_faithful(file: [u8], original: Sweep, limit: Limit) -> Bool {
+pub fn is_faithful(file: [u8], original: Sweep, bounds: Bounds) -> Bool {
   opened = archive.decode(file) catch _ { return false }
   opened.axes == original.axes
-    and opened.accuracy.relative <= limit
+    and opened.tolerance == bounds.tolerance
+    and first_outside(opened.body, original, bounds.tolerance) is none
+    and opened.accuracy.relative <= bounds.max_relative()
     and opened.accuracy == measure(opened.body, original, Norm.of(original.values))
 }
 
@@ -84,58 +93,95 @@ pub fn measure(body: Body, original: Sweep, norm: Norm) -> Accuracy {
   Accuracy.of(Norm.of_parts(norms), norm, original.values.size)
 }
 
+// An entry, and the value that a packed file gives for it.
+pub data Stray { entry: Int, found: F64 }
+
+// Extracts every entry, and returns the first that's outside the tolerance, if there is one.
+pub fn first_outside(body: Body, original: Sweep, kept: Tolerance?) -> Stray? {
+  given = try kept
+  lengths = original.axes.lengths()
+  pieces = selection.whole(lengths).pieces(selection.piece_entries)
+  reader = body.reader(lengths, selection.whole(lengths))
+  firsts = parallel.filled_by(pieces.count(), index => {
+    piece = pieces.at(index)
+    var first: Stray? = none, at = piece.first_entry(lengths)
+    reader.each_block(piece, found => {
+      if first is none
+          and given.first_outside(found, original.values[at..][..found.size]) is some(i) {
+        first = Stray { entry: at + i, found: found[i] }
+      }
+
+      at += found.size
+    })
+
+    first
+  })
+
+  try firsts.first_where(first => first is not none)
+}
+
 // The error goes in the file's header, so the body is measured first. The finished file is then
 // opened, and has to have that very body.
-fn Candidate.of(method: Method, bytes: [u8], original: Sweep, norm: Norm) -> Candidate {
-  claim result.file.size == 34 + archive.axes_bytes(original.axes).size + bytes.size
-  claim every limit: Limit {
-    if identical(norm, Norm.of(original.values)) and result.measured.relative <= limit {
-      is_faithful(result.file, original, limit)
-    }
+fn Candidate.of(
+  method: Method,
+  bytes: [u8],
+  original: Sweep,
+  norm: Norm,
+  bounds: Bounds,
+) -> Candidate {
+  claim result.file.size == frame_size(original, bounds) + bytes.size
+  claim if identical(norm, Norm.of(original.values)) and result.is_within {
+    is_faithful(result.file, original, bounds)
   }
 
   body = archive.decode_body(original.axes, method, bytes) else panic("a new body is well formed")
   measured = measure(body, original, norm)
-  file = archive.encode(original.axes, measured, method, bytes)
-  proof archive.opens_as_written(original.axes, measured, method, bytes, none)
+  file = archive.encode(original.axes, measured, method, bytes, bounds.tolerance)
+  proof archive.opens_as_written(original.axes, measured, method, bytes, bounds.tolerance)
   opened = archive.decode(file) catch _ { panic("a new file is well formed") }
-  if opened.axes != original.axes or opened.accuracy != measured or opened.body != body {
+  if opened.axes != original.axes
+      or opened.tolerance != bounds.tolerance
+      or opened.accuracy != measured
+      or opened.body != body {
     panic("the packed file failed its last check")
   }
 
-  Candidate { file, measured }
+  is_within = measured.relative <= bounds.max_relative()
+    and first_outside(body, original, bounds.tolerance) is none
+  Candidate { file, measured, is_within }
 }
 
-fn Candidate.plainly(rounding: Rounding, original: Sweep, norm: Norm) -> Candidate {
-  Candidate.of(:plain, plain.encode(original.values, norm, rounding), original, norm)
+fn Candidate.plainly(rounding: Rounding, original: Sweep, norm: Norm, bounds: Bounds) -> Candidate {
+  Candidate.of(:plain, plain.encode(original.values, norm, rounding), original, norm, bounds)
 }
 
 // This ends because the last rounding that `choose` offers is exact.
-fn round_plainly(original: Sweep, summary: Summary, limit: Limit) -> List<u8> {
+fn round_plainly(original: Sweep, summary: Summary, bounds: Bounds) -> List<u8> {
   proved require identical(summary.norm, Norm.of(original.values))
-  claim is_faithful(result, original, limit)
-  claim result.size <= table_size(original, if plain.fit_f32(original.values) { 32 } else { 64 })
+  claim is_faithful(result, original, bounds)
+  claim result.size
+    <= table_size(original, bounds, if plain.fit_f32(original.values) { 32 } else { 64 })
   claim every width: Width {
-    if grid_is_enough(original, summary, limit, width) {
-      result.size <= table_size(original, width)
+    if grid_is_enough(original, summary, bounds, width) {
+      result.size <= table_size(original, bounds, width)
     }
   }
 
   claim every size: Size {
-    if plain.exceeds(size, original.values, summary, limit) { result.size > size }
+    if plain.exceeds(size, original.values, summary, bounds) { result.size > size }
   }
 
   var min_width = 0
   loop {
     invariant every width: Width {
-      if width < min_width and grid_is_enough(original, summary, limit, width) {
+      if width < min_width and grid_is_enough(original, summary, bounds, width) {
         plain.fit_f32(original.values) and width >= 32
       }
     }
 
-    rounding = plain.choose(original.values, summary, limit, min_width)
-    candidate = Candidate.plainly(rounding, original, summary.norm)
-    if candidate.measured.relative <= limit { return candidate.file }
+    rounding = plain.choose(original.values, summary, bounds, min_width)
+    candidate = Candidate.plainly(rounding, original, summary.norm, bounds)
+    if candidate.is_within { return candidate.file }
     min_width = rounding.width() + 1
   }
 }
@@ -143,15 +189,17 @@ fn round_plainly(original: Sweep, summary: Summary, limit: Limit) -> List<u8> {
 // A plan's error is only a prediction, so if measuring shows that it's off, another is made.
 const max_plans = 8
 
-fn round_as_train(original: Sweep, summary: Summary, limit: Limit) -> List<u8>? {
+fn round_as_train(original: Sweep, summary: Summary, bounds: Bounds) -> List<u8>? {
   proved require identical(summary.norm, Norm.of(original.values))
-  claim if result is some(file) { is_faithful(file, original, limit) }
+  claim if result is some(file) { is_faithful(file, original, bounds) }
 
+  limit = try bounds.limit
   var planned = try planner.plan_train(original, summary, limit), best: List<u8>? = none
   for attempt in 1..max_plans + 1 {
-    candidate = Candidate.of(:train, planned.factored.encode(planned.plan), original, summary.norm)
+    candidate =
+      Candidate.of(:train, planned.factored.encode(planned.plan), original, summary.norm, bounds)
     unspent = planned.allowance * (1.0 - (candidate.measured.relative / limit).powi(2))
-    if candidate.measured.relative <= limit {
+    if candidate.is_within {
       if best is some(earlier) and earlier.size <= candidate.file.size { break }
       best = candidate.file
 

@@ -12,13 +12,13 @@ fn unpacked(file: [u8]) -> List<F64> {
 test "noise is stored plainly unless a train is smaller, within the limit and with its true error" {
   original = samples.noise([6, 5, 7], 1)
   limit = each(0.5, 1e-2, 1e-7, 1e-14)
-  file = pack(original, limit)
+  file = pack(original, Bounds { limit })
   error = samples.relative_error(unpacked(file), original.values)
   expect error <= limit
   expect archive.decode(file).accuracy.relative.is_near(error, error * 1e-12)
 
   // At the loosest limit a train really is smaller, since it can give some cells no bits at all.
-  plainly = plain_file(original, limit)
+  plainly = plain_file(original, Bounds { limit })
   expect if limit == 0.5 { file.size < plainly.size } else { file == plainly }
 }
 
@@ -29,12 +29,12 @@ fn smooth(lengths: [Int], unit: F64 = 1.0) -> Sweep {
 test "a smooth table is stored as a smaller train, just within the limit and with its true error" {
   original = smooth([7, 6, 1, 8, 7])
   limit = each(1e-2, 1e-4, 1e-8, 1e-12)
-  file = pack(original, limit)
+  file = pack(original, Bounds { limit })
   error = samples.relative_error(unpacked(file), original.values)
   expect 0.7 * limit <= error <= limit
   expect archive.decode(file).accuracy.relative.is_near(error, error * 1e-12)
   expect archive.decode(file).body is :train(_)
-  plainly = plain.choose(original.values, Summary.of(original.values), limit)
+  plainly = plain.choose(original.values, Summary.of(original.values), Bounds { limit })
   expect file.size < plain.encode(original.values, Norm.of(original.values), plainly).size
 }
 
@@ -42,8 +42,8 @@ test "a table whose settings come in a bad order packs as small as in a good one
   lengths = [6, 1, 6, 6, 6]
   good = samples.of_function(lengths, x => (9.0 * x[0] * x[2]).cos() * (7.0 * x[3] * x[4]).cos())
   bad = samples.of_function(lengths, x => (9.0 * x[0] * x[3]).cos() * (7.0 * x[2] * x[4]).cos())
-  file = pack(bad, 1e-6)
-  expect file.size <= pack(good, 1e-6).size * 11 / 10
+  file = pack(bad, Bounds { limit: 1e-6 })
+  expect file.size <= pack(good, Bounds { limit: 1e-6 }).size * 11 / 10
   expect archive.decode(file).axes == bad.axes
   expect samples.relative_error(unpacked(file), bad.values) <= 1e-6
 }
@@ -51,14 +51,14 @@ test "a table whose settings come in a bad order packs as small as in a good one
 test "a train that has more numbers than the table is still used if it's smaller" {
   lengths: List<Int> = each([3, 700], [700, 3])
   original = samples.of_function(lengths, x => 1.0 / (1.0 + x[0] + x[1]))
-  file = pack(original, 1e-8)
+  file = pack(original, Bounds { limit: 1e-8 })
   :train(stored) = archive.decode(file).body else panic("it's a train")
   expect stored.layout.cores.sum(core => core.length * core.widths.size) > original.values.size
 }
 
 test "a train works for values of any size" {
   unit = each(1e-310, 1e-200, -1e200, 1.7e308)
-  file = pack(smooth([9, 8, 7], unit), 1e-3)
+  file = pack(smooth([9, 8, 7], unit), Bounds { limit: 1e-3 })
   expect archive.decode(file).body is :train(_)
   found = unpacked(file).map(value => value / unit)
   expect samples.relative_error(found, smooth([9, 8, 7]).values) <= 1e-3
@@ -67,18 +67,20 @@ test "a train works for values of any size" {
 test "a table of zeros with one spike keeps the spike" {
   var values = List.filled(9 * 9 * 9, 0.0)
   values[each(0, 400, 728)] = 1.0
-  expect samples.relative_error(unpacked(pack(samples.of_values([9, 9, 9], values), 1e-6)), values)
-    <= 1e-6
+  expect samples.relative_error(
+    unpacked(pack(samples.of_values([9, 9, 9], values), Bounds { limit: 1e-6 })),
+    values,
+  ) <= 1e-6
 }
 
 test "a limit of 0 gives back any finite values" (first: Finite, rest: List<Finite>) {
   values = [first] + rest
-  expect unpacked(pack(samples.of_values([values.size], values), 0.0)) == values
+  expect unpacked(pack(samples.of_values([values.size], values), Bounds { limit: 0.0 })) == values
 }
 
 test "a limit of 0 keeps a value whose square is lost beside the others" {
   values = [1e300, 0.0, 1e-300]
-  expect unpacked(pack(samples.of_values([3], values), 0.0)) == values
+  expect unpacked(pack(samples.of_values([3], values), Bounds { limit: 0.0 })) == values
 }
 
 test "any finite table packs under any limit" (
@@ -89,25 +91,27 @@ test "any finite table packs under any limit" (
 ) {
   pattern = [first] + rest
   values = List.filled_by(selection.product(lengths), i => pattern[i % pattern.size])
-  file = pack(samples.of_values(lengths, values), limit)
+  file = pack(samples.of_values(lengths, values), Bounds { limit })
   expect archive.decode(file).accuracy.relative <= limit
   expect unpacked(file).all(value => value.is_finite())
 }
 
 test "the last check refuses other axes, other values, a false report and a missed limit" {
   original = samples.noise([2, 3], 1)
-  file = pack(original, 0.1)
-  expect is_faithful(file, original, 0.1)
-  expect not is_faithful(file, samples.of_values([3, 2], original.values), 0.1)
-  expect not is_faithful(file, samples.noise([2, 3], 2), 0.1)
-  expect not is_faithful(file, original, 0.001)
-  expect not is_faithful(file[1..], original, 0.1)
+  file = pack(original, Bounds { limit: 0.1 })
+  expect is_faithful(file, original, Bounds { limit: 0.1 })
+  expect not is_faithful(file, samples.of_values([3, 2], original.values), Bounds { limit: 0.1 })
+  expect not is_faithful(file, samples.noise([2, 3], 2), Bounds { limit: 0.1 })
+  expect not is_faithful(file, original, Bounds { limit: 0.001 })
+  expect not is_faithful(file[1..], original, Bounds { limit: 0.1 })
 
-  rounding = plain.choose(original.values, Summary.of(original.values), 0.1)
+  rounding = plain.choose(original.values, Summary.of(original.values), Bounds { limit: 0.1 })
   body = plain.encode(original.values, Norm.of(original.values), rounding)
-  honest = Candidate.of(:plain, body, original, Norm.of(original.values))
+  honest = Candidate.of(:plain, body, original, Norm.of(original.values), Bounds {})
   flattering = Accuracy { ..honest.measured, relative: honest.measured.relative / 2.0 }
-  expect not is_faithful(archive.encode(original.axes, flattering, :plain, body), original, 0.1)
+  expect not is_faithful(archive.encode(original.axes, flattering, :plain, body), original, Bounds {
+    limit: 0.1,
+  })
 }
 
 type Digits = Int where 0 <= it <= 14
@@ -123,7 +127,7 @@ test "any mix of structure and noise is within its limit, with its true error" (
   for i, value in noise { original.values[i] += value * F64(0.1).powi(noise_digits) }
 
   limit = 0.9 * F64(0.1).powi(limit_digits)
-  file = pack(original, limit)
+  file = pack(original, Bounds { limit })
   error = samples.relative_error(unpacked(file), original.values)
   expect error <= limit
   expect archive.decode(file).accuracy.relative.is_near(error, error * 1e-12)
@@ -137,4 +141,40 @@ test "noise doesn't stop an order with other lengths from being tried" {
   planned =
     planner.plan_train(original, Summary.of(original.values), 1e-3) else panic("it's a train")
   expect planned.plan.shape.cores[1].length == 300
+}
+
+test "any finite table keeps any tolerance and limit, in no more than the plain table's size" (
+  lengths: [Length; 3],
+  first: Finite,
+  rest: List<Finite>,
+  limit: Limit?,
+  given: Tolerance,
+) {
+  pattern = [first] + rest
+  values = List.filled_by(selection.product(lengths), i => pattern[i % pattern.size])
+  (original, bounds) = (samples.of_values(lengths, values), Bounds { limit, tolerance: given })
+  file = pack(original, bounds)
+  for i, found in unpacked(file) { expect given.keeps(found, values[i]) }
+  expect archive.decode(file).accuracy.relative <= (limit else F64.max_value())
+  expect file.size <= plain_file(original, bounds).size
+}
+
+test "no value is further off than the report can say, whatever the tolerance" {
+  top = F64.max_value()
+  original = samples.of_values([9], [-top] + List.filled(8, top))
+  file = pack(original, Bounds { tolerance: Tolerance { atol: top, rtol: 0.99 } })
+  expect archive.decode(file).accuracy.largest.is_finite()
+}
+
+test "the last check refuses a value outside the tolerance, and a file that records another" {
+  original = samples.of_values([3], [0.0, 1.0, 5.0])
+  (loose, tight) = (Tolerance { atol: 3.0, rtol: 0.0 }, Tolerance { atol: 2.0, rtol: 0.0 })
+  file = pack(original, Bounds { tolerance: loose })
+  expect is_faithful(file, original, Bounds { tolerance: loose })
+  expect not is_faithful(file, original, Bounds { tolerance: Tolerance { atol: 4.0, rtol: 0.0 } })
+
+  mean = Rounding.grid(plain.grid_for(Summary.of(original.values), 0))
+  missed = Candidate.plainly(mean, original, Norm.of(original.values), Bounds { tolerance: tight })
+  expect not missed.is_within
+    and not is_faithful(missed.file, original, Bounds { tolerance: tight })
 }

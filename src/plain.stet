@@ -6,11 +6,12 @@
 import cursor
 import math
 import parallel
-import ./accuracy { Limit, Norm }
+import ./accuracy { Bounds, Limit, Norm }
 import ./fields { Width }
 import ./matrix
 import ./selection { Selection }
 import ./summary { Summary }
+import ./tolerance { Tolerance }
 
 pub data Grid { width: Width, low: F64, step: F64 }
 
@@ -59,45 +60,45 @@ pub fn grid_for(summary: Summary, width: Width) -> Grid {
 
 pub fn fit_f32(values: [F64]) -> Bool { values.all(value => F64(F32(value)) == value) }
 
-// Returns the narrowest rounding of at least `min_width` bits that should meet the limit.
-pub fn choose(values: [F64], summary: Summary, limit: Limit, min_width: Int = 0) -> Rounding {
+// Returns the narrowest rounding of at least `min_width` bits that should meet the bounds.
+pub fn choose(values: [F64], summary: Summary, bounds: Bounds, min_width: Int = 0) -> Rounding {
   claim match result {
     :grid(grid) => grid.width >= min_width
       and identical(grid, grid_for(summary, grid.width))
-      and is_within(grid.width, values, summary, limit)
+      and is_within(grid.width, values, summary, bounds)
       and (grid.width < 32 or not fit_f32(values))
     :f32 => fit_f32(values)
     :f64 => not fit_f32(values)
   }
 
   claim every width: Width {
-    if min_width <= width < result.width() { not is_within(width, values, summary, limit) }
+    if min_width <= width < result.width() { not is_within(width, values, summary, bounds) }
   }
 
   fits_f32 = fit_f32(values)
 
   // Values may lie right on a narrow grid and between the points of a wider one, so each is tried.
   for width in min_width..if fits_f32 { 32 } else { fields.max_width + 1 } {
-    if is_within(width, values, summary, limit) { return :grid(grid_for(summary, width)) }
+    if is_within(width, values, summary, bounds) { return :grid(grid_for(summary, width)) }
   }
 
   if fits_f32 { :f32 } else { :f64 }
 }
 
 // Whether every rounding that `choose` might return takes more than this many bytes.
-pub spec fn exceeds(size: Size, values: [F64], summary: Summary, limit: Limit) -> Bool {
+pub spec fn exceeds(size: Size, values: [F64], summary: Summary, bounds: Bounds) -> Bool {
   values.size * 32 > 8 * size and every width: Width {
-    values.size * width > 8 * size or not is_within(width, values, summary, limit)
+    values.size * width > 8 * size or not is_within(width, values, summary, bounds)
   }
 }
 
 // That's quick to see if the size is small, since narrow grids fail early.
-pub fn needs_more_than(size: Size, values: [F64], summary: Summary, limit: Limit) -> Bool {
-  claim if result { exceeds(size, values, summary, limit) }
+pub fn needs_more_than(size: Size, values: [F64], summary: Summary, bounds: Bounds) -> Bool {
+  claim if result { exceeds(size, values, summary, bounds) }
 
   for width in 0..fields.max_width + 1 {
     if values.size * width > 8 * size { return width <= 32 }
-    if is_within(width, values, summary, limit) { return false }
+    if is_within(width, values, summary, bounds) { return false }
   }
 
   false
@@ -106,16 +107,34 @@ pub fn needs_more_than(size: Size, values: [F64], summary: Summary, limit: Limit
 // A multiple of 8, so that a job's codes start on a byte.
 const job_size = 1 << 15
 
+pub fn is_within(width: Width, values: [F64], summary: Summary, bounds: Bounds) -> Bool {
+  grid = grid_for(summary, width)
+  if bounds.limit is some(limit) and not grid.meets(limit, values, summary) { return false }
+
+  (given, factor) = (bounds.tolerance else return true, summary.factor())
+  jobs = values.chunks(job_size).list()
+  parallel.find_where(jobs, job => not grid.keeps(given, job, factor)) is none
+}
+
+simd fn Grid.keeps(self, given: Tolerance, values: [F64], factor: F64) -> Bool {
+  var rounded = [0.0; 512]
+  for block in values.chunks(rounded.size) {
+    edit these = rounded[..block.size]
+    for i, value in block { these[i] = @nearest_code(value, factor).mul_add(@step, @low) }
+    if given.first_outside(these, block) is not none { return false }
+  }
+
+  true
+}
+
 // Stops as soon as the allowance is spent, which for most widths is in the first batch.
-pub fn is_within(width: Width, values: [F64], summary: Summary, limit: Limit) -> Bool {
-  (grid, factor) = (grid_for(summary, width), summary.factor())
+fn Grid.meets(self, limit: Limit, values: [F64], summary: Summary) -> Bool {
+  factor = summary.factor()
   allowance = summary.norm.squares_at(accuracy.scale_for(summary.norm.largest)) * limit * limit
   var spent = 0.0, at = 0
   while at < values.size {
     batch = values[at..].first_items(at.clamp(job_size, 64 * job_size))
-    spent += math.sum(
-      parallel.map(batch.chunks(job_size).list(), job => grid.error_in(job, factor))
-    )
+    spent += math.sum(parallel.map(batch.chunks(job_size).list(), job => @error_in(job, factor)))
     if not (spent <= allowance) { return false }
     at += batch.size
   }

@@ -13,7 +13,9 @@ fn error_of(values: [F64], rounding: Rounding) -> F64 {
   Accuracy.of(differences, Norm.of(values), values.size).relative
 }
 
-fn chosen(values: [F64], limit: Limit) -> Rounding { choose(values, Summary.of(values), limit) }
+fn chosen(values: [F64], limit: Limit) -> Rounding {
+  choose(values, Summary.of(values), Bounds { limit })
+}
 
 test "the format, worked by hand" {
   values = [1.0, 2.5, 1.5, 2.0, 2.5]
@@ -32,6 +34,21 @@ test "the chosen width meets the limit, and one bit less doesn't" {
 
   step = grid.step * (F64((1 << grid.width) - 1) / F64((1 << (grid.width - 1)) - 1))
   expect error_of(values, :grid(Grid { ..grid, width: grid.width - 1, step })) > limit
+}
+
+test "with a tolerance, it's the narrowest width that meets all of the bounds" {
+  values = [0.0, 1.0, 3.0, 7.0, 7.0]
+  (limit, atol, rtol, width): (Limit?, F64, F64, Int) = each(
+    (none, 3.6, 0.0, 0),
+    (none, 3.0, 0.0, 1),
+    (none, 1.0, 0.0, 2),
+    (none, 0.0, 0.9, 3),
+    (0.01, 3.6, 0.0, 3),
+    (0.9, 1.0, 0.0, 2),
+  )
+
+  bounds = Bounds { limit, tolerance: Tolerance { atol, rtol } }
+  expect choose(values, Summary.of(values), bounds).width() == width
 }
 
 test "a table that has the largest float takes no more bits than another" {
@@ -118,6 +135,6 @@ test "a table that takes several jobs has the plain version's summary and codes"
   :grid(grid) = chosen(values, 1e-3) else panic("a grid is enough")
   bytes = encode(values, summary.norm, :grid(grid))
   expect bytes[17..] == plain_codes(values, grid)
-  expect needs_more_than(bytes.size - 18, values, summary, 1e-3)
-  expect not needs_more_than(bytes.size, values, summary, 1e-3)
+  expect needs_more_than(bytes.size - 18, values, summary, Bounds { limit: 1e-3 })
+  expect not needs_more_than(bytes.size, values, summary, Bounds { limit: 1e-3 })
 }

@@ -1,6 +1,6 @@
 // Factors a table in several orders, and picks the one whose plan is smallest.
 import parallel
-import ./accuracy { Limit }
+import ./accuracy { Bounds, Limit }
 import ./budget { Budget, Plan }
 import ./factoring { Effort, Job, Middle }
 import ./layout { Exponent }
@@ -58,13 +58,15 @@ pub fn plan_train(
   quick = (copy planner).plan_quickly(proposed, edit leads)
   if limit <= min_slow_limit { return quick }
 
+  bounds = Bounds { limit }
+
   // A plan's size may grow a little once its error is measured.
   safe_size = quick.map(planned => planned.plan.size * 21 / 20)
-  if safe_size is some(size) and plain.needs_more_than(size, original.values, summary, limit) {
+  if safe_size is some(size) and plain.needs_more_than(size, original.values, summary, bounds) {
     return quick
   }
 
-  plain_size = plain.choose(original.values, summary, limit).codes_size(original.values.size)
+  plain_size = plain.choose(original.values, summary, bounds).codes_size(original.values.size)
   if safe_size is some(size) and size < plain_size { return quick }
   planner.plan_slowly(leads, plain_size, quick)
 }

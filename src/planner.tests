@@ -13,7 +13,8 @@ fn capped(original: Sweep, limit: Limit) -> Planned? {
 }
 
 fn plain_size_of(original: Sweep, limit: Limit) -> Int {
-  plain.choose(original.values, Summary.of(original.values), limit).codes_size(original.values.size)
+  plain.choose(original.values, Summary.of(original.values), Bounds { limit })
+    .codes_size(original.values.size)
 }
 
 test "the cap on the rank is lifted for a train that halves the table" {
