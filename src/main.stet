@@ -68,7 +68,7 @@ type Command =
   | get(packed: cli.File, picks: List<Text>)  // print one value. Each pick is NAME=COORDINATE
   | slice(packed: cli.File, picks: List<Text>, Extract)  // write what's picked, or the whole table
   | axes(packed: cli.File, picks: List<Text>)  // print the names and coordinates
-  | verify(packed: cli.File, original: cli.FileOrDash)  // measure the error again
+  | verify(packed: cli.File, original: cli.FileOrDash)  // check the error and tolerance again
 
 data Pack {
   out: cli.File,    // the packed file to write
@@ -105,7 +105,12 @@ Pack is cli.Cli {
   axes as "--axes FILE"
 }
 
-type Refusal = output_is_input | not_picked(Text) | other_axes | other_error
+type Refusal =
+  | output_is_input
+  | not_picked(Text)
+  | other_axes
+  | other_error
+  | outside_tolerance(entry: Text, found: F64, original: F64)
 
 Refusal is Shown {
   fn text(self) -> Text {
@@ -114,6 +119,7 @@ Refusal is Shown {
       :not_picked(name) => "pick one coordinate of '{name}', or use slice"
       :other_axes => "the table has other axes or coordinates, or has them in another order"
       :other_error => "that's more than the error that the packed file reports"
+      :outside_tolerance(entry, found, original) => "{entry} is outside the tolerance: the packed file has {found}, and the table has {original}"
     }
   }
 }
@@ -210,12 +216,14 @@ fn print_axes(file: [u8], picks: [Text]) {
 }
 
 fn verify(file: [u8], input: Path?) {
-  // It passes only a table that has the file's axes, and is as near as the file says.
+  // It passes only a table that has the file's axes, keeps its tolerance, and is as near as it
+  // says.
   claim if succeeds {
     archive.decode(file) returns opened and any reading.read_sweep(from, _, _) returned original {
       found = packer.measure(opened.body, original, Norm.of(original.values))
       from == input
         and original.axes == opened.axes
+        and packer.first_outside(opened.body, original, opened.tolerance) is none
         and found.relative <= opened.accuracy.relative
         and found.rms <= opened.accuracy.rms
         and found.largest <= opened.accuracy.largest
@@ -225,6 +233,11 @@ fn verify(file: [u8], input: Path?) {
   opened = archive.decode(file)
   original = reading.read_sweep(input, opened.axes.value_name, opened.axes.list)
   if original.axes != opened.axes { fail Refusal.other_axes }
+
+  if packer.first_outside(opened.body, original, opened.tolerance) is some(stray) {
+    entry = opened.axes.describe(stray.entry)
+    fail Refusal.outside_tolerance(entry, stray.found, original.values[stray.entry])
+  }
 
   measured = packer.measure(opened.body, original, Norm.of(original.values))
   io.write_stdout(report.describe_accuracy(measured))

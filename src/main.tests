@@ -208,6 +208,34 @@ test "verify refuses a table that has one entry further off than the file report
   })
 }
 
+const wide_runs = "a,t,v\n1,1,0\n1,2,1e-30\n1,3,-5\n2,1,4e20\n2,2,-3e-12\n2,3,7\n"
+
+test "verify names the first entry that's outside the tolerance, and prints nothing"
+    with scenarios {
+  with_tool(() => {
+    printed = run_command("pack - -o w.ttp --rtol 0.01", input: wide_runs).stdout
+    expect run_command("get w.ttp a=1 t=1") == CommandResult { stdout: "0\n" }
+
+    verified = run_command("verify w.ttp -", input: wide_runs)
+    expect verified.exit_code == 0 and verified.stdout.lines().size == 3
+    expect printed.ends_with("{verified.stdout}tolerance:      atol 0, rtol 0.01\n")
+
+    found = run_command("get w.ttp a=1 t=2").stdout.trim()
+    moved = wide_runs.replace("1e-30", "2e-30").replace("-3e-12", "3e-12")
+    expect run_command("verify w.ttp -", input: moved) == refusal(
+      "a=1 t=2 is outside the tolerance: the packed file has {found}, and the table has 2e-30"
+    )
+  })
+}
+
+test "verify still checks the errors of a table that's within the tolerance" with scenarios {
+  with_tool(() => {
+    expect run_command("pack - -o a.ttp --atol 3", input: "a,v\n1,1\n2,3\n").exit_code == 0
+    other = run_command("verify a.ttp -", input: "a,v\n1,-1\n2,5\n")
+    expect other.exit_code == 1 and other.stdout.ends_with("largest error:  3\n")
+  })
+}
+
 test "a table goes out as an array and its labels, and comes back the same" with scenarios {
   with_packed(() => {
     expect run_command("axes runs.ttp mass=1")

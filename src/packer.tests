@@ -178,3 +178,14 @@ test "the last check refuses a value outside the tolerance, and a file that reco
   expect not missed.is_within
     and not is_faithful(missed.file, original, Bounds { tolerance: tight })
 }
+
+test "the first entry outside the tolerance is found, in whichever piece it is" {
+  var original = samples.of_values([3, 500, 700], List.filled(1_050_000, 1.0))
+  exact = Tolerance { atol: 0.0, rtol: 0.0 }
+  bytes = plain.encode([], Norm.zero(), :grid(plain.Grid { width: 0, low: 1.0, step: 0.0 }))
+  body = archive.decode_body(original.axes, :plain, bytes) else panic("it's well formed")
+  for entry in [1_049_999, 700_000, 354_097, 350_001] {
+    original.values[entry] = 2.0
+    expect first_outside(body, original, exact) == Stray { entry, found: 1.0 }
+  }
+}
