@@ -77,6 +77,7 @@ data Pack {
   rtol: Relative?,  // the R of that. If only one of the two is given, the other is 0
   value: Text?,     // the CSV column that has the results, if it isn't the last
   axes: cli.File?,  // a .npy's labels: CSV with a row of NAME,COORDINATE... for each axis
+  quiet: Bool,      // print no report
 }
 
 // `abs` turns -0 into 0.
@@ -168,6 +169,8 @@ fn pack(input: Path?, options: Pack) {
   file = packer.pack(original, options.bounds())
   out = options.out.path()
   writing.tidily(out, () => io.save(out, file))
+  if options.quiet { return }
+
   if io.is_same_file(out, stdout_path()) {
     io.print_error(info_of(file).trim_end())
   } else {

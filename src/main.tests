@@ -53,6 +53,16 @@ test "pack prints what info does" with scenarios {
   })
 }
 
+test "a quiet pack writes the same file, and prints only failures" with scenarios {
+  with_packed(() => {
+    expect run_command("pack runs.csv -o a.ttp -e 0.01 --quiet") == CommandResult {}
+    expect read_file_bytes("a.ttp") == read_file_bytes("runs.ttp")
+    expect run_command("pack runs.csv -o runs.csv --atol 0 --quiet")
+      == refusal("the output would overwrite an input")
+    expect run_command("pack runs.csv -o a.ttp --quiet").exit_code == 2
+  })
+}
+
 test "a table that factoring can't shrink is stored plainly" with scenarios {
   with_tool(() => {
     small = "a,t,v\n2,9,0\n2,1,3\n1,9,2\n1,1,1\n"
