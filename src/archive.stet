@@ -7,8 +7,9 @@
 //   24 bytes  the measured relative, root-mean-square and largest errors, as floats
 //   a text    the name of the values
 //   a count   of axes. Each has its name, a count of coordinates and those, all as texts
-//   1 byte    0 for a plainly rounded table, or 1 for a train
-//   the body  as plain.stet or train.stet describes
+//   1 byte    0 for a plainly rounded table, 1 for a train, or 2 for either with corrections
+//   the body  as plain.stet or train.stet describes. Corrections are as in corrections.stet, and
+//             are followed by a 0 or a 1, and that body
 //   4 bytes   the CRC-32 of all that came before
 part proofs/archive
 
@@ -17,6 +18,7 @@ import cursor
 import leb128
 import ./accuracy { Accuracy }
 import ./axes { Axes, Axis }
+import ./corrections { Corrections }
 import ./halves { Halves }
 import ./plain { Plain, Rounding }
 import ./selection { Selection }
@@ -43,9 +45,10 @@ pub Problem is Shown {
 pub table Method | tag: u8 {
   plain          | 0
   train          | 1
+  corrected      | 2
 }
 
-pub type Body = plain(Plain) | train(Train)
+pub type Body = plain(Plain) | train(Train) | corrected(Corrections, base: Body)
 
 pub data Archive { axes: Axes, tolerance: Tolerance?, accuracy: Accuracy, body: Body }
 
@@ -198,8 +201,12 @@ fn read_header(edit input: cursor.Cursor) -> (Accuracy, Axes, Method) {
   }
 
   shape = read_axes(edit input)
+  (measured, shape, read_method(edit input))
+}
+
+fn read_method(edit input: cursor.Cursor) -> Method {
   tag = input.u8()
-  (measured, shape, Method.all.first_where(each => each.tag == tag) else fail Problem.malformed)
+  Method.all.first_where(each => each.tag == tag) else fail Problem.malformed
 }
 
 // Reads the start of a plain file of this size, and returns its axes, its rounding and where its
@@ -316,6 +323,13 @@ pub fn decode_body(shape: Axes, method: Method, bytes: [u8]) -> Body? {
   match method {
     :plain => :plain(try plain.decode(bytes, shape.entry_count))
     :train => :train(try train.decode(bytes, shape.lengths()))
+    :corrected => {
+      var input = cursor.new(bytes)
+      added = try (corrections.read_from(edit input, shape.entry_count) catch _ { return none })
+      base_method = read_method(edit input) catch _ { return none }
+      if base_method is :corrected { return none }
+      :corrected(added, try decode_body(shape, base_method, input.rest))
+    }
   }
 }
 
@@ -325,7 +339,10 @@ pub fn Body.values(self, lengths: [Int], chosen: Selection) -> List<F64> {
 }
 
 // What a slice's pieces share. Every value that's measured, or printed from a train, is from here.
-pub type Reader = plain(Plain, strides: List<Int>) | train(Halves)
+pub type Reader =
+  | plain(Plain, strides: List<Int>)
+  | train(Halves)
+  | corrected(read Corrections, base: Reader, strides: List<Int>)
 
 pub fn Body.reader(self, lengths: [Int], chosen: Selection) -> Reader {
   from self
@@ -333,6 +350,8 @@ pub fn Body.reader(self, lengths: [Int], chosen: Selection) -> Reader {
   match self {
     :plain(stored) => :plain(stored, axes.strides(lengths))
     :train(stored) => :train(stored.halves(chosen))
+    :corrected(added, base) =>
+      :corrected(added, base.reader(lengths, chosen), axes.strides(lengths))
   }
 }
 
@@ -341,15 +360,30 @@ pub fn Reader.least_piece(self) -> Int {
   match self {
     :plain(_, _) => 1
     :train(both) => 256 * min(both.rank(), 512)
+    :corrected(_, base, _) => base.least_piece()
   }
 }
 
 // Passes on the entries of one of the slice's pieces, with the last axis changing fastest. Each
 // block but the last has `selection.block_size` of them.
 pub fn Reader.each_block(self, piece: Selection, use: fn([F64])) {
+  :corrected(added, base, strides) = self else return @each_base_block(piece, use)
+  entries = piece.offsets(strides)
+  var block = List<F64>(), done = 0
+  base.each_base_block(piece, found => {
+    block.clear()
+    block.extend(found)
+    added.apply(entries[done..][..found.size], edit block)
+    done += found.size
+    use(block)
+  })
+}
+
+fn Reader.each_base_block(self, piece: Selection, use: fn([F64])) {
   match self {
     :plain(stored, strides) => stored.each_block(piece, strides, use)
     :train(both) => both.each_block(piece, use)
+    :corrected(_, _, _) => panic("a base has no corrections of its own")
   }
 }
 

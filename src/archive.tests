@@ -1,4 +1,5 @@
 import ./accuracy { Bounds, Norm }
+import ./corrections { Draft }
 import ./packer
 import ./samples
 
@@ -50,6 +51,28 @@ test "any names and coordinates come back exactly" (first: Axis, second: Axis, v
 test "a slice has the selected entries" {
   file = sample()
   expect decode(file).body.values([2, 3], Selection { positions: [[1], [0, 2]] }) == [3.0, 5.0]
+}
+
+// The corrections that take a base of zeros to the numbers of the entries.
+fn counting_corrections(count: Size) -> List<u8> {
+  var draft = Draft(Tolerance { atol: 0.5, rtol: 0.0 }), found = List.filled(count, 0.0)
+  draft.add(0, List.filled(count, 0.0), List.filled_by(count, i => F64(i)), edit found)
+  draft.finish()
+}
+
+const zeros = List.filled(17, u8(0))
+
+test "a corrected slice has the selected entries" {
+  shape = axes.numbered([90, 70])
+  file = encode(shape, measured, :corrected, concat([counting_corrections(6300), [0], zeros]))
+  chosen = each(selection.whole([90, 70]), Selection { positions: [[0, 14, 89], [0, 45, 69]] })
+  expect decode(file).body.values([90, 70], chosen) == chosen.offsets([70, 1]).map(i => F64(i))
+}
+
+test "corrections of corrections are refused" {
+  added = counting_corrections(6)
+  body = concat([added, [2], added, [0], zeros])
+  expect decode(encode(axes.numbered([2, 3]), measured, :corrected, body)) fails :malformed
 }
 
 test "a file with any one bit flipped is refused" {

@@ -1,6 +1,6 @@
 // Describes a packed file for people.
 import ./accuracy { Accuracy }
-import ./archive { Archive }
+import ./archive { Archive, Body }
 import ./axes { Axes }
 import ./layout { CoreLayout }
 import ./tolerance { Tolerance }
@@ -15,17 +15,18 @@ pub fn describe(opened: Archive, file_size: Size) -> Text {
     "entries:        {count.with_commas()}\n",
     "file size:      {file_size.with_commas()} bytes\n",
     "compression:    {ratio.to_fixed(1)} to 1, against 64-bit floats\n",
-    describe_body(opened),
+    describe_body(opened.body, opened.axes),
     describe_accuracy(opened.accuracy),
     describe_tolerance(opened.tolerance),
   ].join("")
 }
 
-fn describe_body(opened: Archive) -> Text {
-  match opened.body {
+fn describe_body(body: Body, shape: Axes) -> Text {
+  match body {
     :plain(stored) => "stored as:      a plain table, {stored.rounding.width()} bits an entry\n"
-    :train(stored) =>
-      "stored as:      a tensor train\n{describe_cores(stored.layout.cores, opened.axes)}"
+    :train(stored) => "stored as:      a tensor train\n{describe_cores(stored.layout.cores, shape)}"
+    :corrected(added, base) =>
+      "{describe_body(base, shape)}corrections:    {added.count().with_commas()}\n"
   }
 }
 

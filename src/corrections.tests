@@ -1,0 +1,42 @@
+type Finite = F64 where it.is_finite()
+
+// Returns the values that the draft promised, and its bytes.
+fn drafted(take draft: Draft, base: [F64], original: [F64]) -> (List<F64>, List<u8>) {
+  var found = List.filled(base.size, 0.0)
+  draft.add(0, base, original, edit found)
+  (found, draft.finish())
+}
+
+fn opened(bytes: [u8], entry_count: Size) -> Corrections {
+  var input = cursor.new(bytes)
+  (read_from(edit input, entry_count) catch _ { none }) else panic("they're well formed")
+}
+
+fn applied(bytes: [u8], take values: List<F64>) -> List<F64> {
+  opened(bytes, values.size).apply(List.filled_by(values.size, i => i), edit values)
+  values
+}
+
+test "only what's outside the tolerance is corrected, by whole steps" {
+  base = [1.0, 1.0, 1.0, 1.0]
+  (found, bytes) = drafted(Draft(Tolerance { atol: 0.25, rtol: 0.0 }), base, [1.25, 2.1, 0.4, 1e30])
+  expect found == [1.0, 2.0, 0.5, 1e30] and applied(bytes, base.list()) == found
+  expect opened(bytes, 4).moved.count == 2 and opened(bytes, 4).exact.count == 1
+}
+
+test "a value that's far smaller than the base's gets a finer step, and a zero is exact" {
+  given = Tolerance { atol: 0.0, rtol: 0.01 }
+  (found, bytes) = drafted(Draft(given), [1.0, 1.0], [-1.234e-5, 0.0])
+  expect given.keeps(found[0], -1.234e-5) and found[1] == 0.0
+  expect opened(bytes, 2).moved.count == 1
+}
+
+test "any base is brought within any tolerance, to the values that were promised" (
+  given: Tolerance,
+  pairs: List<(F64, Finite)>,
+) {
+  (base, original) = (pairs.map(pair => pair.0), pairs.map(pair => F64(pair.1)))
+  (found, bytes) = drafted(Draft(given), base, original)
+  expect given.first_outside(found, original) is none
+  expect applied(bytes, base) == found
+}
