@@ -77,6 +77,11 @@ pub fn Norm.squares_at(self, scale: Int) -> F64 {
   @squares.ldexp(2 * (scale - scale_for(@largest)))
 }
 
+// Returns the root of the mean square, if there are this many numbers.
+pub fn Norm.rms(self, count: Int) -> F64 {
+  (@squares / F64(count)).sqrt().ldexp(-scale_for(@largest))
+}
+
 pub fn Accuracy.of(differences: Norm, original: Norm, entry_count: Int) -> Accuracy {
   if differences.largest == 0.0 { return Accuracy { relative: 0.0, rms: 0.0, largest: 0.0 } }
 
@@ -85,7 +90,7 @@ pub fn Accuracy.of(differences: Norm, original: Norm, entry_count: Int) -> Accur
   Accuracy {
     // An error too small for a float still isn't none, and mustn't meet a limit of 0.
     relative: max(ratio, F64.from_bits(1)),
-    rms: (differences.squares / F64(entry_count)).sqrt().ldexp(-scale),
+    rms: differences.rms(entry_count),
     largest: differences.largest,
   }
 }

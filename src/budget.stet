@@ -11,7 +11,7 @@ import ./train
 
 // A factored table that's ready to be trimmed and rounded. It's the cores' product times
 // 2^exponent, apart from what was lost.
-pub type Budget { cores: List<Fibers>, lost: F64, exponent: Exponent }
+pub type Budget { cores: List<Fibers>, pub readonly lost: F64, exponent: Exponent }
 
 // `order` has each core's axis.
 pub fn Budget.new(take factors: Factors, order: [Int], exponent: Exponent) -> Budget {

@@ -33,7 +33,7 @@ const negligible_share = 0.01
 
 // `allowance` is a sum of squares, once the values are multiplied by `factor`. That has to bring
 // the largest near 1.
-pub data Job { values: [F64], lengths: [Int], factor: F64, allowance: F64, effort: Effort }
+pub data Job { values: [F64], lengths: List<Int>, factor: F64, allowance: F64, effort: Effort }
   where lengths.size >= 2, allowance >= 1e-200
 
 // The goal for one link, when the cores hold `number_count` numbers so far.

@@ -3,6 +3,7 @@ import parallel
 import ./accuracy { Accuracy, Bounds, Limit, Norm }
 import ./archive { Body, Method }
 import ./fields { Width }
+import ./fitting
 import ./plain { Rounding }
 import ./planner
 import ./selection
@@ -11,7 +12,7 @@ import ./sweep { Sweep }
 import ./tolerance { Tolerance }
 
 // A finished file, the error that it was measured to have, and whether it's within the bounds.
-type Candidate { file: List<u8>, measured: Accuracy, is_within: Bool }
+type Candidate { file: List<u8>, body_size: Size, measured: Accuracy, is_within: Bool }
 
 pub fn pack(original: Sweep, bounds: Bounds) -> List<u8> {
   claim is_faithful(result, original, bounds)
@@ -28,13 +29,18 @@ pub fn pack(original: Sweep, bounds: Bounds) -> List<u8> {
   }
 
   summary = Summary.of(original.values)
-  as_train =
-    round_as_train(original, summary, bounds) else return round_plainly(original, summary, bounds)
-  if plain.needs_more_than(as_train.size, original.values, summary, bounds) { return as_train }
+  found = if bounds.tolerance is some(given) {
+    fit_tolerance(original, summary, bounds, given)
+  } else {
+    round_as_train(original, summary, bounds)
+  }
 
-  // A train has to save something, so a tie goes to the plain table.
+  Candidate { file, .. } = take found else return round_plainly(original, summary, bounds)
+  if plain.needs_more_than(file.size, original.values, summary, bounds) { return file }
+
+  // Anything else has to save something, so a tie goes to the plain table.
   plainly = round_plainly(original, summary, bounds)
-  if as_train.size < plainly.size { as_train } else { plainly }
+  if file.size < plainly.size { file } else { plainly }
 }
 
 // The size of a file that has a grid's 17 bytes, and this many bits for each entry.
@@ -148,8 +154,11 @@ fn Candidate.of(
 
   is_within = measured.relative <= bounds.max_relative()
     and first_outside(body, original, bounds.tolerance) is none
-  Candidate { file, measured, is_within }
+  Candidate { file, body_size: bytes.size, measured, is_within }
 }
+
+// The checksum comes after it.
+fn Candidate.body(self) -> List<u8> { copy @file[..@file.size - 4].last_items(@body_size) }
 
 fn Candidate.plainly(rounding: Rounding, original: Sweep, norm: Norm, bounds: Bounds) -> Candidate {
   Candidate.of(:plain, plain.encode(original.values, norm, rounding), original, norm, bounds)
@@ -189,19 +198,19 @@ fn round_plainly(original: Sweep, summary: Summary, bounds: Bounds) -> List<u8> 
 // A plan's error is only a prediction, so if measuring shows that it's off, another is made.
 const max_plans = 8
 
-fn round_as_train(original: Sweep, summary: Summary, bounds: Bounds) -> List<u8>? {
+fn round_as_train(original: Sweep, summary: Summary, bounds: Bounds) -> Candidate? {
   proved require identical(summary.norm, Norm.of(original.values))
-  claim if result is some(file) { is_faithful(file, original, bounds) }
+  claim if result is some(found) { is_faithful(found.file, original, bounds) }
 
   limit = try bounds.limit
-  var planned = try planner.plan_train(original, summary, limit), best: List<u8>? = none
+  var planned = try planner.plan_train(original, summary, limit), best: Candidate? = none
   for attempt in 1..max_plans + 1 {
     candidate =
       Candidate.of(:train, planned.factored.encode(planned.plan), original, summary.norm, bounds)
     unspent = planned.allowance * (1.0 - (candidate.measured.relative / limit).powi(2))
     if candidate.is_within {
-      if best is some(earlier) and earlier.size <= candidate.file.size { break }
-      best = candidate.file
+      if best is some(earlier) and earlier.file.size <= candidate.file.size { break }
+      best = candidate
 
       // That would buy less than a tenth of a bit for each number.
       if attempt > 1 or unspent <= 0.14 * planned.plan.rounding_error { break }
@@ -213,4 +222,21 @@ fn round_as_train(original: Sweep, summary: Summary, bounds: Bounds) -> List<u8>
   }
 
   best
+}
+
+// The search starts from the train for the limit alone, so if that keeps the tolerance, nothing
+// larger is chosen.
+fn fit_tolerance(
+  original: Sweep,
+  summary: Summary,
+  bounds: Bounds,
+  given: Tolerance,
+) -> Candidate? {
+  proved require identical(summary.norm, Norm.of(original.values))
+  claim if result is some(found) { is_faithful(found.file, original, bounds) }
+
+  known = round_as_train(original, summary, Bounds { limit: bounds.limit })?.body()
+  fit = try fitting.smallest(original, summary, given, bounds.limit, known)
+  candidate = Candidate.of(fit.method, fit.bytes, original, summary.norm, bounds)
+  if candidate.is_within { candidate } else { none }
 }

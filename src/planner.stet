@@ -32,29 +32,49 @@ pub data Planned { factored: Budget, plan: Plan, target: F64, allowance: F64, nu
 // `varying` has the table's own number for each of the job's axes.
 type Planner { job: Job, varying: List<Int>, exponent: Exponent }
 
+// Returns none if the table can't be a train at this limit.
+fn Planner.of(original: Sweep, summary: Summary, limit: Limit, effort: Effort) -> Planner? {
+  from original
+
+  norm = summary.norm
+  varying = layout.varying_axes(original.axes.lengths())
+  if varying.size < 2 or limit < min_train_limit or norm.largest == 0.0 { return none }
+
+  scale = accuracy.scale_for(norm.largest)
+  job = Job {
+    values: original.values,
+    lengths: original.axes.lengths().filter(length => length > 1),
+    factor: F64(1).ldexp(scale),
+    allowance: norm.squares_at(scale) * limit * limit,
+    effort,
+  }
+
+  Planner { job, varying, exponent: -scale }
+}
+
+// This never goes beyond the effort, whatever a train might save.
+pub fn plan_train_within(
+  original: Sweep,
+  summary: Summary,
+  limit: Limit,
+  effort: Effort,
+) -> Planned? {
+  planner = try Planner.of(original, summary, limit, effort)
+  var leads = List<Lead>()
+  proposed = orders.propose(original.values, planner.job.lengths, summary, limit)
+  planner.plan_quickly(proposed, edit leads)
+}
+
 pub fn plan_train(
   original: Sweep,
   summary: Summary,
   limit: Limit,
   free_rank: Int = usual_free_rank,
 ) -> Planned? {
-  norm = summary.norm
-  varying = layout.varying_axes(original.axes.lengths())
-  if varying.size < 2 or limit < min_train_limit or norm.largest == 0.0 { return none }
-
-  lengths = original.axes.lengths().filter(length => length > 1)
-  scale = accuracy.scale_for(norm.largest)
-  job = Job {
-    values: original.values,
-    lengths,
-    factor: F64(1).ldexp(scale),
-    allowance: norm.squares_at(scale) * limit * limit,
-    effort: Effort { free_rank, max_numbers: original.values.size },
-  }
-
-  planner = Planner { job, varying, exponent: -scale }
+  effort = Effort { free_rank, max_numbers: original.values.size }
+  planner = try Planner.of(original, summary, limit, effort)
   var leads = List<Lead>()
-  proposed = orders.propose(original.values, lengths, summary, limit)
+  proposed = orders.propose(original.values, planner.job.lengths, summary, limit)
   quick = (copy planner).plan_quickly(proposed, edit leads)
   if limit <= min_slow_limit { return quick }
 

@@ -1,0 +1,199 @@
+// Searches for the smallest body that keeps a tolerance.
+//
+// Corrections can make any base keep it, so this only has to weigh sizes. A finer base is larger
+// and needs fewer corrections. Each base that's tried is corrected in full, so no size is a guess.
+import parallel
+import random
+import ./accuracy { Accuracy, Bounds, Norm }
+import ./archive { Method }
+import ./corrections { Draft }
+import ./factoring { Effort }
+import ./fields { Width }
+import ./plain { Grid }
+import ./planner { Planned }
+import ./selection
+import ./summary { Summary }
+import ./sweep { Sweep }
+import ./tolerance { Tolerance }
+
+pub data Fit { method: Method, bytes: List<u8> }
+
+// `size` is what a body has to be smaller than, to become the best.
+type Search { original: read Sweep, norm: Norm, max_relative: F64, size: Int, best: Fit? = none }
+
+// The table that a base is fitted to. Most of its values may be off by about `reach`.
+type Target { table: read Sweep, summary: read Summary, reach: F64, blank: Draft }
+
+// Returns none unless it finds a body that's smaller than the plain one. `known` is a train to try.
+pub fn smallest(
+  original: Sweep,
+  summary: Summary,
+  given: Tolerance,
+  limit: accuracy.Limit?,
+  known: List<u8>?,
+) -> Fit? {
+  bounds = Bounds { limit, tolerance: given }
+  size = 17 + plain.choose(original.values, summary, bounds).codes_size(original.values.size)
+  var search = Search { original, norm: summary.norm, max_relative: bounds.max_relative(), size }
+  reaches = sorted_sample(original.values).map(value => given.at(value)).filter(each => each > 0.0)
+  reach = reaches.sorted().get(reaches.size / 2) else 0.0
+  target = Target { table: original, summary, reach, blank: Draft(given) }
+  if known is some(bytes) { _ = search.consider(Fit { method: :train, bytes }, target) }
+
+  search.try_trains(target)
+  search.try_grids(target)
+  search.best
+}
+
+const sample_size = 4096
+
+fn sorted_sample(values: [F64]) -> List<F64> {
+  if values.size <= sample_size { return values.sorted() }
+
+  var rng = random.new(1)
+  List.filled_by(sample_size, _ => values[rng.below(values.size)]).sorted()
+}
+
+// How a base did. A flawless one needs no corrections, so a finer one can't do better.
+type Outcome = flawless | better | worse
+
+fn Search.consider(edit self, take base: Fit, target: Target) -> Outcome {
+  (draft, measured) = @corrected(base, target.blank) else return :worse
+  if not (measured.relative <= @max_relative) { return :worse }
+
+  is_flawless = draft.size() == 0
+  fit = if is_flawless {
+    base
+  } else {
+    Fit { method: :corrected, bytes: concat([draft.finish(), [base.method.tag], base.bytes]) }
+  }
+
+  if fit.bytes.size >= @size { return :worse }
+  (@size, @best) = (fit.bytes.size, fit)
+  if is_flawless { :flawless } else { :better }
+}
+
+// Returns a base's corrections and the error that they leave, or none as soon as they're too large.
+fn Search.corrected(self, base: Fit, blank: Draft) -> (Draft, Accuracy)? {
+  (lengths, values) = (@original.axes.lengths(), @original.values[..])
+  body = archive.decode_body(@original.axes, base.method, base.bytes) else panic("it's well formed")
+  reader = body.reader(lengths, selection.whole(lengths))
+  pieces = selection.whole(lengths).pieces(selection.piece_entries)
+  var all = copy blank, differences = Norm.zero(), done = 0
+  while done < pieces.count() {
+    room = @size - base.bytes.size - all.size()
+    batch = parallel.filled_by(min(max(done, 4), pieces.count() - done), k => {
+      piece = pieces.at(done + k)
+      var draft = copy blank, sum = Norm.zero(), at = piece.first_entry(lengths)
+      var block = [0.0; selection.block_size]
+      reader.each_block(piece, from_base => if draft.size() < room {
+        edit found = block[..from_base.size]
+        draft.add(at, from_base, values[at..][..found.size], edit found)
+        sum.add(Norm.of_differences(found, values[at..][..found.size]))
+        at += found.size
+      })
+
+      (draft, sum)
+    })
+
+    done += batch.size
+    for (draft, sum) in take batch {
+      all.append(draft)
+      differences.add(sum)
+    }
+
+    if base.bytes.size + all.size() >= @size { return none }
+  }
+
+  (all, Accuracy.of(differences, @norm, values.size))
+}
+
+// Tries grids that cover all of the values, all but the rarest, and just the middle one.
+fn Search.try_grids(edit self, target: Target) {
+  sample = sorted_sample(target.table.values)
+  (rare, median) = (sample.size.ceil_div(512), sample[sample.size / 2])
+  for (low, high) in [
+    (target.summary.low, target.summary.high),
+    (
+      min(sample.get(rare) else median, median),
+      max(sample.get(sample.size - 1 - rare) else median, median),
+    ),
+    (median, median),
+  ] {
+    rounding = plain.Rounding.grid(grid_over(low, high, target.reach) else continue)
+    if rounding.codes_size(target.table.values.size) >= @size { continue }
+
+    bytes = plain.encode(target.table.values, target.summary.norm, rounding)
+    _ = @consider(Fit { method: :plain, bytes }, target)
+  }
+}
+
+// Returns the narrowest grid that has a point within `reach` of every value from `low` to `high`.
+fn grid_over(low: F64, high: F64, reach: F64) -> Grid? {
+  (middle, radius) = (low + (high / 2.0 - low / 2.0), high / 2.0 - low / 2.0)
+  if radius <= reach { return Grid { width: 0, low: middle, step: 0.0 } }
+
+  width = Width(try (radius / reach).log2().ceil().to_int(0, fields.max_width))
+  Grid { width, low: middle - reach * F64(fields.largest_code(width)), step: 2.0 * reach }
+}
+
+// The table is factored at root-mean-square errors that are this many times apart.
+const rung_ratio = 4.0
+
+// Finds the finest rung at which the table factors quickly, and goes on from there both ways.
+fn Search.try_trains(edit self, target: Target) {
+  count = target.table.values.size
+  quick = Effort { free_rank: (count.isqrt() / 4).clamp(4, 64), max_numbers: 0 }
+  start = target.reach / rung_ratio
+  if not (start > 0.0) { return }
+
+  var rms = start, first: Rung? = none
+  while rms < target.summary.high / 4.0 - target.summary.low / 4.0 and @may_gain(rms / start) {
+    rung = @try_rung(target, rms, quick)
+    if first is none { first = rung }
+    if first is not none and rung?.has_gained != true { break }
+    rms *= rung_ratio
+  }
+
+  var last = first else Rung { has_gained: false, finer: start }
+  while last.finer is some(finer) {
+    rung =
+      @try_rung(target, finer, Effort { ..quick, max_numbers: min(8 * @size, count) }) else break
+    if last.has_gained and not rung.has_gained { break }
+    last = rung
+  }
+}
+
+// Whether a base that's this many times too coarse could still win. If even a sixteenth of the
+// entries needed correcting, each doubling would take a bit for each of those.
+fn Search.may_gain(self, coarseness: F64) -> Bool {
+  (coarseness.log2() - 2.0) * F64(@original.values.size) / 16.0 < 8.0 * F64(@size)
+}
+
+// What came of a rung. `finer` is the next one down, if that could do better.
+type Rung { has_gained: Bool, finer: F64? }
+
+// Factors the table once, and rounds that ever more finely. Returns none if it gives no train
+// that's small enough.
+fn Search.try_rung(edit self, target: Target, rms: F64, effort: Effort) -> Rung? {
+  limit = try accuracy.Limit.of(rms / target.summary.norm.rms(target.table.values.size))
+  planned = try planner.plan_train_within(target.table, target.summary, limit, effort)
+  var plan = planned.plan, spare = planned.allowance - planned.factored.lost
+  var has_gained = false, halvings = 0
+  if plan.size >= @size { return none }
+
+  while plan.size < @size {
+    match @consider(Fit { method: :train, bytes: planned.factored.encode(plan) }, target) {
+      :flawless => return Rung { has_gained: true, finer: none }
+      :better => has_gained = true
+
+      // Four halvings reach the next rung. If that's under the noise, only more of them can gain.
+      :worse => if halvings >= 3 { return Rung { has_gained, finer: rms / rung_ratio } }
+    }
+
+    (spare, halvings) = (spare / 2.0, halvings + 1)
+    plan = planned.factored.plan(planned.factored.lost + spare) else break
+  }
+
+  Rung { has_gained, finer: none }
+}

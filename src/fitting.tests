@@ -1,0 +1,57 @@
+// These go through the packer, and look at what the finished file gives back.
+import random
+import ./packer
+import ./samples
+
+// Returns the file's size, once every value has been found within the bounds.
+fn packed_size(original: Sweep, atol: F64, rtol: F64, limit: accuracy.Limit? = none) -> Int {
+  given = Tolerance { atol, rtol }
+  file = packer.pack(original, Bounds { limit, tolerance: given })
+  lengths = original.axes.lengths()
+  found = archive.decode(file).body.values(lengths, selection.whole(lengths))
+  expect given.first_outside(found, original.values) is none
+  if limit is some(most) {
+    expect samples.relative_error(found, original.values) <= most
+  }
+
+  file.size
+}
+
+const shape = [8, 7, 9, 8, 6]
+const entries = 8 * 7 * 9 * 8 * 6
+
+fn smooth(x: [F64]) -> F64 { 1.0 / (1.0 + x[0] * x[4] + x.sum()) }
+
+// Changes each value, given a number from -1 to 1 that's drawn for it.
+fn changed(take table: Sweep, change: fn(F64, F64) -> F64) -> Sweep {
+  var rng = random.new(1)
+  for edit value in table.values { value = change(value, 2.0 * rng.float() - 1.0) }
+  table
+}
+
+test "values that cross zero don't make the whole table pay for their precision" {
+  crossing = samples.of_function(shape, x => smooth(x) - 0.3)
+  nearest = crossing.values.map(value => value.abs()).min() else panic("there are values")
+  expect packed_size(crossing, 0.0, 0.01) < packed_size(crossing, 0.01 * nearest, 0.0) * 3 / 4
+}
+
+test "noise that's under the tolerance costs little, and above it little more than its own bits" {
+  clean = packed_size(samples.of_function(shape, smooth), 1e-5, 0.0)
+  (noise, most) = each((8e-6, 2 * clean), (16e-5, 2 * clean + entries * 5 / 8))
+  noisy = changed(samples.of_function(shape, smooth), (value, u) => value + noise * u)
+  expect packed_size(noisy, 1e-5, 0.0) < most
+}
+
+test "a few far values don't widen the grid for noise" {
+  noise = changed(samples.of_function([entries], _ => 0.0), (_, u) => u)
+  spiked = changed(noise, (value, u) => if u.abs() < 5e-4 { 1e9 } else { value })
+  expect packed_size(spiked, 1e-3, 0.0) < packed_size(noise, 1e-3, 0.0) + 300
+}
+
+test "if the file for the limit alone keeps the tolerance, adding that takes 16 bytes at most" {
+  (limit, noise) = (each(0.3, 1e-3, 1e-7), each(0.0, 1e-3, 1.0))
+  original = changed(samples.of_function([7, 6, 5, 4, 3], smooth), (value, u) => value + noise * u)
+  alone = packer.pack(original, Bounds { limit })
+  atol = archive.decode(alone).accuracy.largest.nextafter(9.0)
+  expect packed_size(original, atol, 0.0, limit) <= alone.size + 16
+}
