@@ -8,7 +8,7 @@
 import cursor
 import leb128
 import ./marks { Mark, Marks, Note }
-import ./tolerance { Tolerance }
+import ./tolerance { Absolute, Tolerance }
 
 // From a value in the base, a step is twice the smaller of `absolute + relative * |value|` and
 // `most`.
@@ -50,23 +50,42 @@ pub fn Corrections.apply(self, entries: [Int], edit values: [F64]) {
   })
 }
 
-// Corrections that are being made, in the order of their entries.
-pub type Draft { tolerance: Tolerance, pace: Pace, moved: marks.Writer, exact: marks.Writer }
+// Corrections that are being made, in the order of their entries. Each value has to keep both the
+// tolerance and the cap.
+pub type Draft {
+  tolerance: Tolerance,
+  cap: Tolerance,
+  pace: Pace,
+  moved: marks.Writer,
+  exact: marks.Writer,
+}
 
-pub fn Draft.new(given: Tolerance) -> Draft {
-  pace = Pace { absolute: given.atol, relative: given.rtol, most: F64.infinity() }
-  Draft { tolerance: given, pace, moved: marks.Writer(), exact: marks.Writer() }
+// No value is left more than `cap` off, even if the tolerance would allow it.
+pub fn Draft.new(given: Tolerance, cap: Absolute = F64.max_value()) -> Draft {
+  Draft {
+    tolerance: given,
+    cap: Tolerance { atol: cap, rtol: 0.0 },
+    pace: Pace { absolute: given.atol, relative: given.rtol, most: cap },
+    moved: marks.Writer(),
+    exact: marks.Writer(),
+  }
+}
+
+inline fn Draft.accepts(self, found: F64, original: F64) -> Bool {
+  @tolerance.keeps(found, original) and @cap.keeps(found, original)
 }
 
 // Corrects a stretch of entries from the one numbered `first`. `found` gets the values that `apply`
 // will give.
 pub fn Draft.add(edit self, first: Int, base: [F64], original: [F64], edit found: [F64]) {
   found.copy_from(base)
-  start = @tolerance.first_outside(found, original) else return
-  for i in start..found.size {
-    if not @tolerance.keeps(found[i], original[i]) {
-      found[i] = @correct(first + i, base[i], original[i])
-    }
+  if @tolerance.first_outside(found, original) is none
+      and @cap.first_outside(found, original) is none {
+    return
+  }
+
+  for i in 0..found.size {
+    if not @accepts(found[i], original[i]) { found[i] = @correct(first + i, base[i], original[i]) }
   }
 }
 
@@ -75,7 +94,7 @@ fn Draft.correct(edit self, entry: Int, base: F64, original: F64) -> F64 {
     step = @pace.step(base, level)
     steps = ((original - base) / step).round_half_even().to_int(-(1 << 50), 1 << 50) else break
     found = F64(steps).mul_add(step, base)
-    if @tolerance.keeps(found, original) {
+    if @accepts(found, original) {
       @moved.add(Mark { entry, notes: [Note(level), Note(leb128.zigzag(steps))] })
       return found
     }

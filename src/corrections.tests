@@ -31,12 +31,14 @@ test "a value that's far smaller than the base's gets a finer step, and a zero i
   expect opened(bytes, 2).moved.count == 1
 }
 
-test "any base is brought within any tolerance, to the values that were promised" (
+test "any base is brought within any tolerance and cap, to the values that were promised" (
   given: Tolerance,
+  cap: Absolute,
   pairs: List<(F64, Finite)>,
 ) {
   (base, original) = (pairs.map(pair => pair.0), pairs.map(pair => F64(pair.1)))
-  (found, bytes) = drafted(Draft(given), base, original)
+  (found, bytes) = drafted(Draft(given, cap), base, original)
+  for i, value in found { expect (value - original[i]).abs() <= cap }
   expect given.first_outside(found, original) is none
   expect applied(bytes, base) == found
 }

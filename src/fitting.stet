@@ -2,10 +2,12 @@
 //
 // Corrections can make any base keep it, so this only has to weigh sizes. A finer base is larger
 // and needs fewer corrections. Each base that's tried is corrected in full, so no size is a guess.
+import math
 import parallel
 import random
-import ./accuracy { Accuracy, Bounds, Norm }
+import ./accuracy { Accuracy, Bounds, Limit, Norm }
 import ./archive { Method }
+import ./budget
 import ./corrections { Draft }
 import ./factoring { Effort }
 import ./fields { Width }
@@ -14,35 +16,66 @@ import ./planner { Planned }
 import ./selection
 import ./summary { Summary }
 import ./sweep { Sweep }
-import ./tolerance { Tolerance }
+import ./tolerance { Absolute, Tolerance }
 
 pub data Fit { method: Method, bytes: List<u8> }
 
 // `size` is what a body has to be smaller than, to become the best.
 type Search { original: read Sweep, norm: Norm, max_relative: F64, size: Int, best: Fit? = none }
 
-// The table that a base is fitted to. Most of its values may be off by about `reach`.
-type Target { table: read Sweep, summary: read Summary, reach: F64, blank: Draft }
+// The table that a base is fitted to. Most of its values may be off by about `reach`. A base is
+// corrected from each of the blank drafts in turn, until it meets the limit.
+type Target { table: read Sweep, summary: read Summary, reach: F64, blanks: List<Draft> }
 
 // Returns none unless it finds a body that's smaller than the plain one. `known` is a train to try.
 pub fn smallest(
   original: Sweep,
   summary: Summary,
   given: Tolerance,
-  limit: accuracy.Limit?,
+  limit: Limit?,
   known: List<u8>?,
 ) -> Fit? {
   bounds = Bounds { limit, tolerance: given }
   size = 17 + plain.choose(original.values, summary, bounds).codes_size(original.values.size)
   var search = Search { original, norm: summary.norm, max_relative: bounds.max_relative(), size }
-  reaches = sorted_sample(original.values).map(value => given.at(value)).filter(each => each > 0.0)
+  caps = caps_for(original.values, summary, given, limit)
+  usual_cap = caps.get(1) else caps[0]
+  reaches = sorted_sample(original.values)
+    .map(value => min(given.at(value), usual_cap))
+    .filter(each => each > 0.0)
   reach = reaches.sorted().get(reaches.size / 2) else 0.0
-  target = Target { table: original, summary, reach, blank: Draft(given) }
+  target = Target { table: original, summary, reach, blanks: caps.map(cap => Draft(given, cap)) }
   if known is some(bytes) { _ = search.consider(Fit { method: :train, bytes }, target) }
 
   search.try_trains(target)
   search.try_grids(target)
   search.best
+}
+
+// A limit is met by capping how far any value is off, which costs only the entries whose tolerance
+// is wider. The first cap is none at all. The second is enough if errors are spread evenly over
+// what's allowed, and the third whatever they are.
+fn caps_for(values: [F64], summary: Summary, given: Tolerance, limit: Limit?) -> List<Absolute> {
+  uncapped: List<Absolute> = [F64.max_value()]
+  rms = (limit else return uncapped) * summary.norm.rms(values.size)
+  chunks = values.chunks(selection.piece_entries).list()
+  uncapped + [2.9, 1.0].map(leeway => {
+    times = budget.largest_passing(1.0, 2.0, times => {
+      cap = times * rms
+      sums = parallel.map(chunks, chunk => squares_allowed(chunk, given, cap, rms))
+      cap.is_finite() and math.sum(sums) <= leeway * F64(values.size)
+    })
+
+    Absolute((times else 0.0) * rms)
+  })
+}
+
+// Returns the sum of the squares of how far the values may be off, in these units.
+simd fn squares_allowed(values: [F64], given: Tolerance, cap: F64, unit: F64) -> F64 {
+  math.sum_of(values, value => {
+    allowed = min(given.at(value), cap) / unit
+    allowed * allowed
+  })
 }
 
 const sample_size = 4096
@@ -58,9 +91,15 @@ fn sorted_sample(values: [F64]) -> List<F64> {
 type Outcome = flawless | better | worse
 
 fn Search.consider(edit self, take base: Fit, target: Target) -> Outcome {
-  (draft, measured) = @corrected(base, target.blank) else return :worse
-  if not (measured.relative <= @max_relative) { return :worse }
+  for blank in target.blanks {
+    (draft, measured) = @corrected(base, blank) else break
+    if measured.relative <= @max_relative { return @keep_if_smaller(base, draft) }
+  }
 
+  :worse
+}
+
+fn Search.keep_if_smaller(edit self, take base: Fit, take draft: Draft) -> Outcome {
   is_flawless = draft.size() == 0
   fit = if is_flawless {
     base
@@ -176,7 +215,7 @@ type Rung { has_gained: Bool, finer: F64? }
 // Factors the table once, and rounds that ever more finely. Returns none if it gives no train
 // that's small enough.
 fn Search.try_rung(edit self, target: Target, rms: F64, effort: Effort) -> Rung? {
-  limit = try accuracy.Limit.of(rms / target.summary.norm.rms(target.table.values.size))
+  limit = try Limit.of(rms / target.summary.norm.rms(target.table.values.size))
   planned = try planner.plan_train_within(target.table, target.summary, limit, effort)
   var plan = planned.plan, spare = planned.allowance - planned.factored.lost
   var has_gained = false, halvings = 0

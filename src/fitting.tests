@@ -55,3 +55,23 @@ test "if the file for the limit alone keeps the tolerance, adding that takes 16 
   atol = archive.decode(alone).accuracy.largest.nextafter(9.0)
   expect packed_size(original, atol, 0.0, limit) <= alone.size + 16
 }
+
+test "a limit that's tighter than the tolerance holds too, and noise is still only corrected" {
+  noisy = changed(samples.of_function(shape, smooth), (value, u) => value + 1e-4 * u)
+  expect packed_size(noisy, 1e-3, 0.0, 2e-5) < 2000 + entries * 5 / 8
+}
+
+test "a limit is met by correcting just the few values that it's about" {
+  table = changed(samples.of_function([entries], _ => 0.0), (_, u) => if u.abs() < 1e-3 {
+    1e9 * u
+  } else {
+    1.0 + u / 2.0
+  })
+
+  expect packed_size(table, 0.0, 0.1, 1e-5) < packed_size(table, 0.0, 0.1) + 200
+}
+
+test "a cap is found for a limit whose square is too small for a float" {
+  table = samples.of_values([3, 8], List.filled(24, 0.11))
+  expect packed_size(table, 3.0, 1e-78, 4e-274) < 200
+}
