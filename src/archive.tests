@@ -57,7 +57,7 @@ test "a slice has the selected entries" {
 fn counting_corrections(count: Size) -> List<u8> {
   var draft = Draft(Tolerance { atol: 0.5, rtol: 0.0 }), found = List.filled(count, 0.0)
   draft.add(0, List.filled(count, 0.0), List.filled_by(count, i => F64(i)), edit found)
-  draft.finish()
+  draft.finish(corrections.signs_of([], :linear))
 }
 
 const zeros = List.filled(17, u8(0))

@@ -1,13 +1,17 @@
 // What brings each value of a plain table or a train, the base, within a tolerance. Most entries
 // need nothing. One that does is moved by some steps, or failing that, is stored exactly.
 //
+//   a scaling as scaling.stet describes. Steps are taken before a value is unscaled
 //   24 bytes  the `Pace`, as floats
 //   marks     for the entries that are moved. Their notes are a level, and a zigzag coded number of
 //             steps. Each level halves the step
+//   marks     where each run of negative values starts and ends, if the scaling drops signs
+//   marks     the same for zeros
 //   marks     for the exact entries. Their notes are the high and the low 32 bits of the float
 import cursor
 import leb128
 import ./marks { Mark, Marks, Note }
+import ./scaling { Scaling }
 import ./tolerance { Absolute, Tolerance }
 
 // From a value in the base, a step is twice the smaller of `absolute + relative * |value|` and
@@ -21,17 +25,27 @@ inline fn Pace.step(self, base: F64, level: Int) -> F64 {
   min(@relative.mul_add(base.abs(), @absolute), @most).ldexp(1 - level)
 }
 
-pub type Corrections { pace: Pace, moved: Marks, exact: Marks }
+pub type Corrections {
+  pub readonly scaling: Scaling,
+  pace: Pace,
+  moved: Marks,
+  negatives: Marks,
+  zeros: Marks,
+  exact: Marks,
+}
 
 // Returns none if they don't fit a table of this many entries.
 pub fn read_from(edit input: cursor.Cursor, entry_count: Size) -> Corrections? {
   Corrections {
+    scaling: try scaling.read_from(edit input),
     pace: Pace {
       absolute: F64.from_bits(input.le64()),
       relative: F64.from_bits(input.le64()),
       most: F64.from_bits(input.le64()),
     },
     moved: try marks.read_from(edit input, entry_count),
+    negatives: try marks.read_from(edit input, entry_count),
+    zeros: try marks.read_from(edit input, entry_count),
     exact: try marks.read_from(edit input, entry_count),
   }
 }
@@ -45,9 +59,31 @@ pub fn Corrections.apply(self, entries: [Int], edit values: [F64]) {
     values[i] = steps.mul_add(@pace.step(values[i], notes[0]), values[i])
   })
 
+  @scaling.unscale(edit values)
+  @negatives.each_in_run(entries, i => { values[i] = -values[i] })
+  @zeros.each_in_run(entries, i => { values[i] = 0.0 })
   @exact.each_marked(entries, (i, notes) => {
     values[i] = F64.from_bits((u64(notes[0]) <<% 32) | u64(notes[1]))
   })
+}
+
+// Returns the stored runs of negative values and of zeros, which are empty unless they're needed.
+pub fn signs_of(values: [F64], scaled_by: Scaling) -> List<u8> {
+  var negatives = marks.Writer(), zeros = marks.Writer(), is_negative = false, is_zero = false
+  for entry, value in if scaled_by.drops_signs() { values } else { [] } {
+    if (value == 0.0) != is_zero {
+      zeros.add(Mark { entry })
+      is_zero = not is_zero
+    }
+
+    // A zero goes on with either sign's run.
+    if not is_zero and (value < 0.0) != is_negative {
+      negatives.add(Mark { entry })
+      is_negative = not is_negative
+    }
+  }
+
+  negatives.finish() + zeros.finish()
 }
 
 // Corrections that are being made, in the order of their entries. Each value has to keep both the
@@ -55,6 +91,7 @@ pub fn Corrections.apply(self, entries: [Int], edit values: [F64]) {
 pub type Draft {
   tolerance: Tolerance,
   cap: Tolerance,
+  scaling: Scaling,
   pace: Pace,
   moved: marks.Writer,
   exact: marks.Writer,
@@ -65,10 +102,20 @@ pub fn Draft.new(given: Tolerance, cap: Absolute = F64.max_value()) -> Draft {
   Draft {
     tolerance: given,
     cap: Tolerance { atol: cap, rtol: 0.0 },
+    scaling: :linear,
     pace: Pace { absolute: given.atol, relative: given.rtol, most: cap },
     moved: marks.Writer(),
     exact: marks.Writer(),
   }
+}
+
+// The same for a base of scaled values, which may usually be off by `reach`.
+pub fn Draft.scaled(take self, scaled_by: Scaling, reach: F64) -> Draft {
+  Draft { ..self, scaling: scaled_by, pace: Pace { absolute: reach, relative: 0.0, most: reach } }
+}
+
+inline fn with_sign_of(magnitude: F64, original: F64) -> F64 {
+  if original == 0.0 { 0.0 } else { magnitude.copysign(original) }
 }
 
 inline fn Draft.accepts(self, found: F64, original: F64) -> Bool {
@@ -77,8 +124,15 @@ inline fn Draft.accepts(self, found: F64, original: F64) -> Bool {
 
 // Corrects a stretch of entries from the one numbered `first`. `found` gets the values that `apply`
 // will give.
-pub fn Draft.add(edit self, first: Int, base: [F64], original: [F64], edit found: [F64]) {
+pub simd fn Draft.add(edit self, first: Int, base: [F64], original: [F64], edit found: [F64]) {
+  require base.size == found.size, original.size == found.size
+
   found.copy_from(base)
+  @scaling.unscale(edit found)
+  if @scaling.drops_signs() {
+    for i in 0..found.size { found[i] = with_sign_of(found[i], original[i]) }
+  }
+
   if @tolerance.first_outside(found, original) is none
       and @cap.first_outside(found, original) is none {
     return
@@ -90,10 +144,12 @@ pub fn Draft.add(edit self, first: Int, base: [F64], original: [F64], edit found
 }
 
 fn Draft.correct(edit self, entry: Int, base: F64, original: F64) -> F64 {
+  wanted = @scaling.scaled(original)
   for level in 0..=max_level {
     step = @pace.step(base, level)
-    steps = ((original - base) / step).round_half_even().to_int(-(1 << 50), 1 << 50) else break
-    found = F64(steps).mul_add(step, base)
+    steps = ((wanted - base) / step).round_half_even().to_int(-(1 << 50), 1 << 50) else break
+    unscaled = @scaling.unscaled(F64(steps).mul_add(step, base))
+    found = if @scaling.drops_signs() { with_sign_of(unscaled, original) } else { unscaled }
     if @accepts(found, original) {
       @moved.add(Mark { entry, notes: [Note(level), Note(leb128.zigzag(steps))] })
       return found
@@ -117,10 +173,16 @@ pub fn Draft.append(edit self, take later: Draft) {
 // counted.
 pub fn Draft.size(self) -> Int { @moved.size + @exact.size }
 
-pub fn Draft.finish(take self) -> List<u8> {
+// Whether the base gives the table as it is.
+pub fn Draft.is_empty(self) -> Bool { @scaling is :linear and @size() == 0 }
+
+// `signs` is from `signs_of`.
+pub fn Draft.finish(take self, signs: [u8]) -> List<u8> {
   var out = List<u8>()
+  @scaling.put(edit out)
   out.put_le64s([@pace.absolute, @pace.relative, @pace.most], number => number.bits())
   out.append((take @moved).finish())
+  out.extend(signs)
   out.append((take @exact).finish())
   out
 }

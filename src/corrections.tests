@@ -4,7 +4,8 @@ type Finite = F64 where it.is_finite()
 fn drafted(take draft: Draft, base: [F64], original: [F64]) -> (List<F64>, List<u8>) {
   var found = List.filled(base.size, 0.0)
   draft.add(0, base, original, edit found)
-  (found, draft.finish())
+  signs = signs_of(original, draft.scaling)
+  (found, draft.finish(signs))
 }
 
 fn opened(bytes: [u8], entry_count: Size) -> Corrections {
@@ -31,13 +32,25 @@ test "a value that's far smaller than the base's gets a finer step, and a zero i
   expect opened(bytes, 2).moved.count == 1
 }
 
+test "logarithms get their signs and zeros back with no corrections" {
+  draft = Draft(Tolerance { atol: 0.0, rtol: 0.01 }).scaled(:logarithmic, 0.014)
+  (base, original) = ([1.0, 2.0, 9.0, -1.0, 0.0, 7.0], [-2.0, -4.01, -0.0, -0.5, 1.0, 0.0])
+  (_, bytes) = drafted(draft, base, original)
+  expect applied(bytes, base.list()).map(value => "{value}") == ["-2", "-4", "0", "-0.5", "1", "0"]
+  expect opened(bytes, 6).count() == 0
+}
+
 test "any base is brought within any tolerance and cap, to the values that were promised" (
   given: Tolerance,
   cap: Absolute,
   pairs: List<(F64, Finite)>,
 ) {
   (base, original) = (pairs.map(pair => pair.0), pairs.map(pair => F64(pair.1)))
-  (found, bytes) = drafted(Draft(given, cap), base, original)
+  (found, bytes) = drafted(
+    each(Draft(given, cap), Draft(given, cap).scaled(:logarithmic, given.rtol)),
+    base,
+    original,
+  )
   for i, value in found { expect (value - original[i]).abs() <= cap }
   expect given.first_outside(found, original) is none
   expect applied(bytes, base) == found

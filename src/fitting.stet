@@ -13,6 +13,7 @@ import ./factoring { Effort }
 import ./fields { Width }
 import ./plain { Grid }
 import ./planner { Planned }
+import ./scaling { Scaling }
 import ./selection
 import ./summary { Summary }
 import ./sweep { Sweep }
@@ -21,11 +22,25 @@ import ./tolerance { Absolute, Tolerance }
 pub data Fit { method: Method, bytes: List<u8> }
 
 // `size` is what a body has to be smaller than, to become the best.
-type Search { original: read Sweep, norm: Norm, max_relative: F64, size: Int, best: Fit? = none }
+type Search {
+  original: read Sweep,
+  summary: read Summary,
+  tolerance: Tolerance,
+  max_relative: F64,
+  caps: List<Absolute>,
+  size: Int,
+  best: Fit? = none,
+}
 
 // The table that a base is fitted to. Most of its values may be off by about `reach`. A base is
 // corrected from each of the blank drafts in turn, until it meets the limit.
-type Target { table: read Sweep, summary: read Summary, reach: F64, blanks: List<Draft> }
+type Target {
+  table: read Sweep,
+  summary: read Summary,
+  reach: F64,
+  blanks: List<Draft>,
+  signs: [u8],
+}
 
 // Returns none unless it finds a body that's smaller than the plain one. `known` is a train to try.
 pub fn smallest(
@@ -36,20 +51,75 @@ pub fn smallest(
   known: List<u8>?,
 ) -> Fit? {
   bounds = Bounds { limit, tolerance: given }
-  size = 17 + plain.choose(original.values, summary, bounds).codes_size(original.values.size)
-  var search = Search { original, norm: summary.norm, max_relative: bounds.max_relative(), size }
-  caps = caps_for(original.values, summary, given, limit)
-  usual_cap = caps.get(1) else caps[0]
-  reaches = sorted_sample(original.values)
-    .map(value => min(given.at(value), usual_cap))
-    .filter(each => each > 0.0)
-  reach = reaches.sorted().get(reaches.size / 2) else 0.0
-  target = Target { table: original, summary, reach, blanks: caps.map(cap => Draft(given, cap)) }
-  if known is some(bytes) { _ = search.consider(Fit { method: :train, bytes }, target) }
+  var search = Search {
+    original,
+    summary,
+    tolerance: given,
+    max_relative: bounds.max_relative(),
+    caps: caps_for(original.values, summary, given, limit),
+    size: 17 + plain.choose(original.values, summary, bounds).codes_size(original.values.size),
+  }
 
-  search.try_trains(target)
-  search.try_grids(target)
+  if known is some(bytes) {
+    signs = corrections.signs_of(original.values, :linear)
+    _ = search.consider(Fit { method: :train, bytes }, search.blanks(), signs)
+  }
+
+  sample = sorted_sample(original.values)
+  magnitudes = sample.map(value => value.abs()).filter(magnitude => magnitude > 0.0).sorted()
+  for scaled_by in scalings_for(given, summary, magnitudes) {
+    search.try_scaling(scaled_by, median(magnitudes) else summary.norm.largest)
+  }
+
   search.best
+}
+
+// The likeliest comes first, since what it finds cuts the others' searches short. `magnitudes` is a
+// sorted sample.
+fn scalings_for(given: Tolerance, summary: Summary, magnitudes: [F64]) -> List<Scaling> {
+  if given.atol >= given.rtol * summary.norm.largest { return [:linear] }
+
+  count = magnitudes.size
+  is_steep = count > 0 and magnitudes[3 * count / 4] > 8.0 * magnitudes[count / 4]
+  if is_steep { [:logarithmic, :linear] } else { [:linear, :logarithmic] }
+}
+
+fn median(sorted: [F64]) -> F64? { sorted.get(sorted.size / 2) }
+
+fn Search.blanks(self) -> List<Draft> { @caps.map(cap => Draft(@tolerance, cap)) }
+
+// `usual` is the magnitude of a usual value.
+fn Search.try_scaling(edit self, scaled_by: Scaling, usual: F64) {
+  (original, summary) = (@original, @summary)
+  signs = corrections.signs_of(original.values, scaled_by)
+  if signs.size >= @size { return }
+
+  cap = @caps.get(1) else @caps[0]
+  if scaled_by is :linear {
+    reach = min(@tolerance.at(usual), cap)
+    return @try_bases(Target { table: original, summary, reach, blanks: @blanks(), signs })
+  }
+
+  reach = min(@tolerance.rtol, cap / usual).log1p() / F64(2).ln()
+  table = scaled(original, scaled_by, usual)
+  blanks = @blanks().map(blank => blank.scaled(scaled_by, reach))
+  @try_bases(Target { table, summary: Summary.of(table.values), reach, blanks, signs })
+}
+
+fn scaled(original: Sweep, scaled_by: Scaling, usual: F64) -> Sweep {
+  var values = List.filled(original.values.size, 0.0)
+  values.parallel_chunks(selection.piece_entries, (first, edit part) => {
+    for i, value in original.values[first..][..part.size] {
+      part[i] = scaled_by.scaled(if value == 0.0 { usual } else { value })
+    }
+  })
+
+  Sweep { axes: original.axes, values }
+}
+
+fn Search.try_bases(edit self, target: Target) {
+  @try_trains(target)
+  @try_grids(target)
 }
 
 // A limit is met by capping how far any value is off, which costs only the entries whose tolerance
@@ -90,21 +160,21 @@ fn sorted_sample(values: [F64]) -> List<F64> {
 // How a base did. A flawless one needs no corrections, so a finer one can't do better.
 type Outcome = flawless | better | worse
 
-fn Search.consider(edit self, take base: Fit, target: Target) -> Outcome {
-  for blank in target.blanks {
-    (draft, measured) = @corrected(base, blank) else break
-    if measured.relative <= @max_relative { return @keep_if_smaller(base, draft) }
+fn Search.consider(edit self, take base: Fit, blanks: [Draft], signs: [u8]) -> Outcome {
+  for blank in blanks {
+    (draft, measured) = @corrected(base, blank, @size - base.bytes.size - signs.size) else break
+    if measured.relative <= @max_relative { return @keep_if_smaller(base, draft, signs) }
   }
 
   :worse
 }
 
-fn Search.keep_if_smaller(edit self, take base: Fit, take draft: Draft) -> Outcome {
+fn Search.keep_if_smaller(edit self, take base: Fit, take draft: Draft, signs: [u8]) -> Outcome {
   is_flawless = draft.size() == 0
-  fit = if is_flawless {
+  fit = if draft.is_empty() {
     base
   } else {
-    Fit { method: :corrected, bytes: concat([draft.finish(), [base.method.tag], base.bytes]) }
+    Fit { method: :corrected, bytes: concat([draft.finish(signs), [base.method.tag], base.bytes]) }
   }
 
   if fit.bytes.size >= @size { return :worse }
@@ -112,20 +182,20 @@ fn Search.keep_if_smaller(edit self, take base: Fit, take draft: Draft) -> Outco
   if is_flawless { :flawless } else { :better }
 }
 
-// Returns a base's corrections and the error that they leave, or none as soon as they're too large.
-fn Search.corrected(self, base: Fit, blank: Draft) -> (Draft, Accuracy)? {
+// Returns a base's corrections and the error that they leave, or none once they fill the room.
+fn Search.corrected(self, base: Fit, blank: Draft, room: Int) -> (Draft, Accuracy)? {
   (lengths, values) = (@original.axes.lengths(), @original.values[..])
   body = archive.decode_body(@original.axes, base.method, base.bytes) else panic("it's well formed")
   reader = body.reader(lengths, selection.whole(lengths))
   pieces = selection.whole(lengths).pieces(selection.piece_entries)
   var all = copy blank, differences = Norm.zero(), done = 0
   while done < pieces.count() {
-    room = @size - base.bytes.size - all.size()
+    left = room - all.size()
     batch = parallel.filled_by(min(max(done, 4), pieces.count() - done), k => {
       piece = pieces.at(done + k)
       var draft = copy blank, sum = Norm.zero(), at = piece.first_entry(lengths)
       var block = [0.0; selection.block_size]
-      reader.each_block(piece, from_base => if draft.size() < room {
+      reader.each_block(piece, from_base => if draft.size() < left {
         edit found = block[..from_base.size]
         draft.add(at, from_base, values[at..][..found.size], edit found)
         sum.add(Norm.of_differences(found, values[at..][..found.size]))
@@ -141,29 +211,26 @@ fn Search.corrected(self, base: Fit, blank: Draft) -> (Draft, Accuracy)? {
       differences.add(sum)
     }
 
-    if base.bytes.size + all.size() >= @size { return none }
+    if all.size() >= room { return none }
   }
 
-  (all, Accuracy.of(differences, @norm, values.size))
+  (all, Accuracy.of(differences, @summary.norm, values.size))
 }
 
 // Tries grids that cover all of the values, all but the rarest, and just the middle one.
 fn Search.try_grids(edit self, target: Target) {
   sample = sorted_sample(target.table.values)
-  (rare, median) = (sample.size.ceil_div(512), sample[sample.size / 2])
+  rare = min(sample.size.ceil_div(512), (sample.size - 1) / 2)
   for (low, high) in [
     (target.summary.low, target.summary.high),
-    (
-      min(sample.get(rare) else median, median),
-      max(sample.get(sample.size - 1 - rare) else median, median),
-    ),
-    (median, median),
+    (sample[rare], sample[sample.size - 1 - rare]),
+    (sample[sample.size / 2], sample[sample.size / 2]),
   ] {
     rounding = plain.Rounding.grid(grid_over(low, high, target.reach) else continue)
-    if rounding.codes_size(target.table.values.size) >= @size { continue }
+    if rounding.codes_size(target.table.values.size) >= @size - target.signs.size { continue }
 
     bytes = plain.encode(target.table.values, target.summary.norm, rounding)
-    _ = @consider(Fit { method: :plain, bytes }, target)
+    _ = @consider(Fit { method: :plain, bytes }, target.blanks, target.signs)
   }
 }
 
@@ -219,10 +286,14 @@ fn Search.try_rung(edit self, target: Target, rms: F64, effort: Effort) -> Rung?
   planned = try planner.plan_train_within(target.table, target.summary, limit, effort)
   var plan = planned.plan, spare = planned.allowance - planned.factored.lost
   var has_gained = false, halvings = 0
-  if plan.size >= @size { return none }
+  if plan.size >= @size - target.signs.size { return none }
 
-  while plan.size < @size {
-    match @consider(Fit { method: :train, bytes: planned.factored.encode(plan) }, target) {
+  while plan.size < @size - target.signs.size {
+    match @consider(
+      Fit { method: :train, bytes: planned.factored.encode(plan) },
+      target.blanks,
+      target.signs,
+    ) {
       :flawless => return Rung { has_gained: true, finer: none }
       :better => has_gained = true
 

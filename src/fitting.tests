@@ -75,3 +75,29 @@ test "a cap is found for a limit whose square is too small for a float" {
   table = samples.of_values([3, 8], List.filled(24, 0.11))
   expect packed_size(table, 3.0, 1e-78, 4e-274) < 200
 }
+
+fn steep(x: [F64]) -> F64 { (-200.0 * smooth(x)).exp() }
+
+// What the steep table's logarithms take, if they're kept as closely as an rtol of 1e-3 asks.
+fn size_of_logarithms() -> Int {
+  packed_size(samples.of_function(shape, x => steep(x).ln()), F64(1e-3).log1p(), 0.0)
+}
+
+test "a steep table packs about as well as its logarithms, at any size and either sign" {
+  unit = each(1.0, -1e300, 1e-200)
+  table = samples.of_function(shape, x => unit * steep(x))
+  expect packed_size(table, 0.0, 1e-3) < size_of_logarithms() * 5 / 4
+}
+
+test "signs cost about a bit an entry if they're scattered, and far less in runs" {
+  scattered = changed(samples.of_function(shape, steep), (value, u) => value.copysign(u))
+  expect packed_size(scattered, 0.0, 1e-3) < size_of_logarithms() * 5 / 4 + entries / 8 + 100
+
+  in_runs = samples.of_function(shape, x => steep(x).copysign(x[1] - 0.5))
+  expect packed_size(in_runs, 0.0, 1e-3) < size_of_logarithms() * 5 / 4
+}
+
+test "values that are drawn from many orders of magnitude get a grid of logarithms" {
+  table = changed(samples.of_function([entries], _ => 0.0), (_, u) => F64(10).pow(20.0 * u))
+  expect packed_size(table, 0.0, 1e-2) < packed_size(table, 1e20, 0.0) + entries * 13 / 8 + 100
+}

@@ -25,8 +25,11 @@ fn describe_body(body: Body, shape: Axes) -> Text {
   match body {
     :plain(stored) => "stored as:      a plain table, {stored.rounding.width()} bits an entry\n"
     :train(stored) => "stored as:      a tensor train\n{describe_cores(stored.layout.cores, shape)}"
-    :corrected(added, base) =>
-      "{describe_body(base, shape)}corrections:    {added.count().with_commas()}\n"
+    :corrected(added, base) => [
+      describe_body(base, shape),
+      if added.scaling is :linear { "" } else { "scale:          logarithmic\n" },
+      "corrections:    {added.count().with_commas()}\n",
+    ].join("")
   }
 }
 
