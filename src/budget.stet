@@ -70,11 +70,14 @@ type Choice { share: F64, ranks: List<Int>, trimmed: F64, unit: F64, bits: F64 }
 // Whether a choice is costed from a sample of each large core, or from all of it.
 type Costing = sampled | exact
 
+fn Budget.cell_count(self, ranks: [Int]) -> Int {
+  List.filled_by(@cores.size, k => ranks[k] * @cores[k].core.length * ranks[k + 1]).sum()
+}
+
 // Trims with this share of what's left to spend, and rounds with the rest.
 fn Budget.choose(self, costing: Costing, left: F64, share: F64, guess: F64?) -> Choice? {
   (ranks, trimmed) = trim(@cores.map(fibers => fibers.core), share * left)
-  count = List.filled_by(@cores.size, k => ranks[k] * @cores[k].core.length * ranks[k + 1]).sum()
-  start = guess else (12.0 * (left - trimmed) / F64(count)).sqrt()
+  start = guess else (12.0 * (left - trimmed) / F64(@cell_count(ranks))).sqrt()
   var bits = 0.0
   unit = try largest_passing(start, if guess is none { 1.15 } else { 1.05 }, unit => {
     var cost = Cost {}
@@ -126,6 +129,16 @@ fn Budget.plan_by(self, costing: Costing, allowance: F64) -> Plan? {
   }
 
   Choice { ranks, trimmed, unit, .. } = try best
+  @plan_with(ranks, trimmed, unit)
+}
+
+// A plan that only trims, by up to this much, and whose rounding is too fine to matter beside that.
+pub fn Budget.plan_trimmed(self, allowed: F64) -> Plan {
+  (ranks, trimmed) = trim(@cores.map(fibers => fibers.core), allowed)
+  @plan_with(ranks, trimmed, (0.01 * allowed / F64(@cell_count(ranks))).sqrt())
+}
+
+fn Budget.plan_with(self, ranks: [Int], trimmed: F64, unit: F64) -> Plan {
   rounded = parallel.filled_by(@cores.size, k => @cores[k].round(ranks[k], ranks[k + 1], unit))
   rounding_error = rounded.sum(each => each.1.error) * unit * unit
   shape = Layout { unit, exponent: @exponent, cores: rounded.map(each => each.0) }

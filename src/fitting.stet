@@ -11,6 +11,7 @@ import ./budget
 import ./corrections { Draft }
 import ./factoring { Effort }
 import ./fields { Width }
+import ./holes
 import ./plain { Grid }
 import ./planner { Planned }
 import ./scaling { Scaling }
@@ -101,7 +102,11 @@ fn Search.try_scaling(edit self, scaled_by: Scaling, usual: F64) {
   }
 
   reach = min(@tolerance.rtol, cap / usual).log1p() / F64(2).ln()
-  table = scaled(original, scaled_by, usual)
+  var table = scaled(original, scaled_by, usual)
+  if original.values.has(0.0) {
+    holes.fill(edit table, original.values.map(value => value == 0.0), reach, @quick_effort())
+  }
+
   blanks = @blanks().map(blank => blank.scaled(scaled_by, reach))
   @try_bases(Target { table, summary: Summary.of(table.values), reach, blanks, signs })
 }
@@ -246,10 +251,15 @@ fn grid_over(low: F64, high: F64, reach: F64) -> Grid? {
 // The table is factored at root-mean-square errors that are this many times apart.
 const rung_ratio = 4.0
 
+// This allows only ranks that are too low to fit noise.
+fn Search.quick_effort(self) -> Effort {
+  Effort { free_rank: (@original.values.size.isqrt() / 4).clamp(4, 64), max_numbers: 0 }
+}
+
 // Finds the finest rung at which the table factors quickly, and goes on from there both ways.
 fn Search.try_trains(edit self, target: Target) {
   count = target.table.values.size
-  quick = Effort { free_rank: (count.isqrt() / 4).clamp(4, 64), max_numbers: 0 }
+  quick = @quick_effort()
   start = target.reach / rung_ratio
   if not (start > 0.0) { return }
 

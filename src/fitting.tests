@@ -101,3 +101,26 @@ test "values that are drawn from many orders of magnitude get a grid of logarith
   table = changed(samples.of_function([entries], _ => 0.0), (_, u) => F64(10).pow(20.0 * u))
   expect packed_size(table, 0.0, 1e-2) < packed_size(table, 1e20, 0.0) + entries * 13 / 8 + 100
 }
+
+test "zeros among a steep table's values cost two bits an entry at most, with mixed signs" {
+  set_time_limit(120s)
+  share = each(0.1, 0.33)
+  table = changed(samples.of_function(shape, steep), (value, u) => if u.abs() < share {
+    0.0
+  } else {
+    value.copysign(u)
+  })
+
+  expect packed_size(table, 0.0, 1e-3) < size_of_logarithms() * 5 / 4 + entries / 4
+}
+
+test "a few zeros cost a few bytes each" {
+  table = changed(samples.of_function(shape, steep), (value, u) => if u.abs() < 1e-3 {
+    0.0
+  } else {
+    value
+  })
+
+  expect packed_size(table, 0.0, 1e-3)
+    < size_of_logarithms() * 5 / 4 + 4 * table.values.count(value => value == 0.0)
+}
