@@ -47,7 +47,11 @@ test "any base is brought within any tolerance and cap, to the values that were 
 ) {
   (base, original) = (pairs.map(pair => pair.0), pairs.map(pair => F64(pair.1)))
   (found, bytes) = drafted(
-    each(Draft(given, cap), Draft(given, cap).scaled(:logarithmic, given.rtol)),
+    each(
+      Draft(given, cap),
+      Draft(given, cap).scaled(:logarithmic, given.rtol),
+      Draft(given, cap).scaled(:softened(-3.0), given.rtol),
+    ),
     base,
     original,
   )

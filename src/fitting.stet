@@ -29,6 +29,7 @@ type Search {
   tolerance: Tolerance,
   max_relative: F64,
   caps: List<Absolute>,
+  plain_size: Int,
   size: Int,
   best: Fit? = none,
 }
@@ -52,13 +53,15 @@ pub fn smallest(
   known: List<u8>?,
 ) -> Fit? {
   bounds = Bounds { limit, tolerance: given }
+  plain_size = 17 + plain.choose(original.values, summary, bounds).codes_size(original.values.size)
   var search = Search {
     original,
     summary,
     tolerance: given,
     max_relative: bounds.max_relative(),
     caps: caps_for(original.values, summary, given, limit),
-    size: 17 + plain.choose(original.values, summary, bounds).codes_size(original.values.size),
+    plain_size,
+    size: plain_size,
   }
 
   if known is some(bytes) {
@@ -82,7 +85,20 @@ fn scalings_for(given: Tolerance, summary: Summary, magnitudes: [F64]) -> List<S
 
   count = magnitudes.size
   is_steep = count > 0 and magnitudes[3 * count / 4] > 8.0 * magnitudes[count / 4]
-  if is_steep { [:logarithmic, :linear] } else { [:linear, :logarithmic] }
+  var scalings: List<Scaling> = if is_steep {
+    [:logarithmic, :linear]
+  } else {
+    [:linear, :logarithmic]
+  }
+
+  // Under the knee, atol is most of the tolerance, and logarithms would magnify noise that it
+  // allows.
+  knee = given.atol / given.rtol
+  if knee > 0.0 and (knee + summary.norm.largest).is_finite() {
+    scalings.insert(if is_steep { 0 } else { 2 }, :softened(knee.log2()))
+  }
+
+  scalings
 }
 
 fn median(sorted: [F64]) -> F64? { sorted.get(sorted.size / 2) }
@@ -103,7 +119,7 @@ fn Search.try_scaling(edit self, scaled_by: Scaling, usual: F64) {
 
   reach = min(@tolerance.rtol, cap / usual).log1p() / F64(2).ln()
   var table = scaled(original, scaled_by, usual)
-  if original.values.has(0.0) {
+  if scaled_by.drops_signs() and original.values.has(0.0) {
     holes.fill(edit table, original.values.map(value => value == 0.0), reach, @quick_effort())
   }
 
@@ -115,12 +131,16 @@ fn scaled(original: Sweep, scaled_by: Scaling, usual: F64) -> Sweep {
   var values = List.filled(original.values.size, 0.0)
   values.parallel_chunks(selection.piece_entries, (first, edit part) => {
     for i, value in original.values[first..][..part.size] {
-      part[i] = scaled_by.scaled(if value == 0.0 { usual } else { value })
+      part[i] =
+        scaled_by.scaled(if value == 0.0 and scaled_by.drops_signs() { usual } else { value })
     }
   })
 
   Sweep { axes: original.axes, values }
 }
+
+// Returns the size that a base has to be under, even if it needs no corrections.
+fn Search.room_in(self, target: Target) -> Int { @size - target.signs.size }
 
 fn Search.try_bases(edit self, target: Target) {
   @try_trains(target)
@@ -232,7 +252,7 @@ fn Search.try_grids(edit self, target: Target) {
     (sample[sample.size / 2], sample[sample.size / 2]),
   ] {
     rounding = plain.Rounding.grid(grid_over(low, high, target.reach) else continue)
-    if rounding.codes_size(target.table.values.size) >= @size - target.signs.size { continue }
+    if rounding.codes_size(target.table.values.size) >= @room_in(target) { continue }
 
     bytes = plain.encode(target.table.values, target.summary.norm, rounding)
     _ = @consider(Fit { method: :plain, bytes }, target.blanks, target.signs)
@@ -256,28 +276,54 @@ fn Search.quick_effort(self) -> Effort {
   Effort { free_rank: (@original.values.size.isqrt() / 4).clamp(4, 64), max_numbers: 0 }
 }
 
-// Finds the finest rung at which the table factors quickly, and goes on from there both ways.
-fn Search.try_trains(edit self, target: Target) {
-  count = target.table.values.size
-  quick = @quick_effort()
-  start = target.reach / rung_ratio
-  if not (start > 0.0) { return }
+// Once the plain table has been halved, a train may hold no more numbers than this, which takes
+// about a second. The time for more grows with the square of the rank.
+const max_optional_numbers = 1 << 20
 
-  var rms = start, first: Rung? = none
-  while rms < target.summary.high / 4.0 - target.summary.low / 4.0 and @may_gain(rms / start) {
-    rung = @try_rung(target, rms, quick)
-    if first is none { first = rung }
-    if first is not none and rung?.has_gained != true { break }
-    rms *= rung_ratio
+fn Search.has_halved(self) -> Bool { 2 * @size < @plain_size }
+
+fn Search.full_effort(self) -> Effort {
+  most = if @has_halved() { max_optional_numbers } else { @original.values.size }
+  Effort { ..@quick_effort(), max_numbers: min(min(8 * @size, most), @original.values.size) }
+}
+
+// Finds the finest rung at which the table factors, quickly if it can, and goes on both ways.
+fn Search.try_trains(edit self, target: Target) {
+  // From further off than the middle of the plain table's bits, corrections couldn't halve it.
+  top = target.summary.high / 4.0 - target.summary.low / 4.0
+  middle = min(top, 2.0 * top.sqrt() * target.reach.sqrt())
+  if @climb(target, top, @quick_effort()) is some(first) {
+    @descend(target, first)
+    if @has_halved() { return }
   }
 
-  var last = first else Rung { has_gained: false, finer: start }
+  if @climb(target, middle, @full_effort()) is some(first) { @descend(target, first) }
+}
+
+// Goes to ever finer rungs, until one that has gained is followed by one that doesn't.
+fn Search.descend(edit self, target: Target, first: Rung) {
+  var last = first
   while last.finer is some(finer) {
-    rung =
-      @try_rung(target, finer, Effort { ..quick, max_numbers: min(8 * @size, count) }) else break
+    rung = @try_rung(target, finer, @full_effort()) else break
     if last.has_gained and not rung.has_gained { break }
     last = rung
   }
+}
+
+// Goes from a rung that suits the reach to ever coarser ones, until one has given a train and the
+// next isn't promising. Returns the first that gave one.
+fn Search.climb(edit self, target: Target, top: F64, effort: Effort) -> Rung? {
+  start = target.reach / rung_ratio
+  var rms = start, first: Rung? = none
+  while 0.0 < rms < top and @may_gain(rms / start) {
+    rung = @try_rung(target, rms, effort)
+    if first is none { first = rung }
+    is_promising = rung is some(tried) and (tried.has_gained or tried.is_full)
+    if first is not none and not is_promising { break }
+    rms *= rung_ratio
+  }
+
+  first
 }
 
 // Whether a base that's this many times too coarse could still win. If even a sixteenth of the
@@ -286,34 +332,37 @@ fn Search.may_gain(self, coarseness: F64) -> Bool {
   (coarseness.log2() - 2.0) * F64(@original.values.size) / 16.0 < 8.0 * F64(@size)
 }
 
-// What came of a rung. `finer` is the next one down, if that could do better.
-type Rung { has_gained: Bool, finer: F64? }
+// What came of a rung. A full one needed about as many numbers as the table has entries, so it has
+// fitted noise, and a much coarser one may do better. `finer` is the next one down, if that could
+// do better.
+type Rung { has_gained: Bool, is_full: Bool, finer: F64? }
 
 // Factors the table once, and rounds that ever more finely. Returns none if it gives no train
 // that's small enough.
 fn Search.try_rung(edit self, target: Target, rms: F64, effort: Effort) -> Rung? {
-  limit = try Limit.of(rms / target.summary.norm.rms(target.table.values.size))
+  count = target.table.values.size
+  limit = try Limit.of(rms / target.summary.norm.rms(count))
   planned = try planner.plan_train_within(target.table, target.summary, limit, effort)
-  var plan = planned.plan, spare = planned.allowance - planned.factored.lost
-  var has_gained = false, halvings = 0
-  if plan.size >= @size - target.signs.size { return none }
+  (lost, is_full) = (planned.factored.lost, 4 * planned.number_count > 3 * count)
+  var plan = planned.plan, spare = planned.allowance - lost, has_gained = false, halvings = 0
+  if plan.size >= @room_in(target) { return none }
 
-  while plan.size < @size - target.signs.size {
-    match @consider(
-      Fit { method: :train, bytes: planned.factored.encode(plan) },
-      target.blanks,
-      target.signs,
-    ) {
-      :flawless => return Rung { has_gained: true, finer: none }
+  while plan.size < @room_in(target) {
+    base = Fit { method: :train, bytes: planned.factored.encode(plan) }
+    match @consider(base, target.blanks, target.signs) {
+      :flawless => return Rung { has_gained: true, is_full, finer: none }
       :better => has_gained = true
 
-      // Four halvings reach the next rung. If that's under the noise, only more of them can gain.
-      :worse => if halvings >= 3 { return Rung { has_gained, finer: rms / rung_ratio } }
+      // Four halvings reach the next rung. More go on while they gain, as they do under noise.
+      :worse => if halvings >= 3 {
+        reached = ((lost + spare) / planned.allowance).sqrt()
+        return Rung { has_gained, is_full, finer: rms * min(reached, 1.0 / rung_ratio) }
+      }
     }
 
     (spare, halvings) = (spare / 2.0, halvings + 1)
-    plan = planned.factored.plan(planned.factored.lost + spare) else break
+    plan = planned.factored.plan(lost + spare) else break
   }
 
-  Rung { has_gained, finer: none }
+  Rung { has_gained, is_full, finer: none }
 }

@@ -124,3 +124,17 @@ test "a few zeros cost a few bytes each" {
   expect packed_size(table, 0.0, 1e-3)
     < size_of_logarithms() * 5 / 4 + 4 * table.values.count(value => value == 0.0)
 }
+
+test "a table whose rank is too high to be quick is still a train, with noise above the tolerance" {
+  set_time_limit(120s)
+  product = samples.noisy_matrix(60, 16, 1).times(samples.noisy_matrix(16, 60, 2))
+  table = changed(samples.of_values([60, 60], product.cells), (value, u) => value + 4e-12 * u)
+  file = packer.pack(table, Bounds { tolerance: Tolerance { atol: 1e-12, rtol: 0.0 } })
+  expect file.size < 3600 * 44 / 8 * 3 / 4
+}
+
+test "atol lets go of noise that swamps a steep table's smallest values" {
+  atol = 1e-3 * steep([0.5; 5])
+  noisy = changed(samples.of_function(shape, steep), (value, u) => value + 0.1 * atol * u)
+  expect packed_size(noisy, atol, 1e-3) < packed_size(noisy, 0.0, 1e-3) / 5
+}

@@ -1,15 +1,19 @@
 // What a base holds: the values themselves, or their logarithms, in which a relative tolerance is
 // the same for every entry.
 //
-//   1 byte  0 for the values, or 1 for the base-2 logarithms of their magnitudes
+//   1 byte   0 for the values, 1 for the base-2 logarithms of their magnitudes, or 2 for softened ones
+//   8 bytes  only for softened ones: `floor`, as a float
 import cursor
 
-pub type Scaling = linear | logarithmic
+// A softened logarithm is log2(|value| + 2^floor) - floor, with the value's sign. It passes
+// smoothly through zero, so that what's well under 2^floor hardly counts.
+pub type Scaling = linear | logarithmic | softened(floor: F64)
 
 pub fn Scaling.put(self, edit out: List<u8>) {
   match self {
     :linear => out.push(0)
     :logarithmic => out.push(1)
+    :softened(floor) => out.extend(concat([[2], floor.bits().le_bytes()]))
   }
 }
 
@@ -17,6 +21,7 @@ pub fn read_from(edit input: cursor.Cursor) -> Scaling? {
   match input.u8() {
     0 => :linear
     1 => :logarithmic
+    2 => :softened(F64.from_bits(input.le64()))
     else => none
   }
 }
@@ -29,6 +34,7 @@ pub inline fn Scaling.scaled(self, value: F64) -> F64 {
   match self {
     :linear => value
     :logarithmic => value.abs().log2()
+    :softened(floor) => ((value.abs() + exp2(floor)).log2() - floor).copysign(value)
   }
 }
 
@@ -36,6 +42,7 @@ pub inline fn Scaling.unscaled(self, number: F64) -> F64 {
   match self {
     :linear => number
     :logarithmic => exp2(number)
+    :softened(floor) => unsoftened(number, floor)
   }
 }
 
@@ -43,7 +50,12 @@ pub simd fn Scaling.unscale(self, edit numbers: [F64]) {
   match self {
     :linear => {}
     :logarithmic => for edit number in numbers { number = exp2(number) }
+    :softened(floor) => for edit number in numbers { number = unsoftened(number, floor) }
   }
+}
+
+inline fn unsoftened(number: F64, floor: F64) -> F64 {
+  (exp2(number.abs() + floor) - exp2(floor)).copysign(number)
 }
 
 // The Taylor series of 2^x, from its last term. Term k is ln(2)^k / k!.
