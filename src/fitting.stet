@@ -4,19 +4,18 @@
 // and needs fewer corrections. Each base that's tried is corrected in full, so no size is a guess.
 import math
 import parallel
-import random
 import ./accuracy { Accuracy, Bounds, Limit, Norm }
 import ./archive { Method }
 import ./budget
 import ./corrections { Draft }
 import ./factoring { Effort }
 import ./fields { Width }
-import ./holes
+import ./holes { Filling }
 import ./plain { Grid }
 import ./planner { Planned }
 import ./scaling { Scaling }
 import ./selection
-import ./summary { Summary }
+import ./summary { Summary, bulk_of, sorted_sample }
 import ./sweep { Sweep }
 import ./tolerance { Absolute, Tolerance }
 
@@ -71,10 +70,15 @@ pub fn smallest(
 
   sample = sorted_sample(original.values)
   magnitudes = sample.map(value => value.abs()).filter(magnitude => magnitude > 0.0).sorted()
+  usual = median(magnitudes) else summary.norm.largest
+  var winner: Scaling = :linear
   for scaled_by in scalings_for(given, summary, magnitudes) {
-    search.try_scaling(scaled_by, median(magnitudes) else summary.norm.largest)
+    before = search.size
+    search.try_scaling(scaled_by, usual, drops_spikes: false)
+    if search.size < before { winner = scaled_by }
   }
 
+  search.try_scaling(winner, usual, drops_spikes: true)
   search.best
 }
 
@@ -106,46 +110,36 @@ fn median(sorted: [F64]) -> F64? { sorted.get(sorted.size / 2) }
 fn Search.blanks(self) -> List<Draft> { @caps.map(cap => Draft(@tolerance, cap)) }
 
 // `usual` is the magnitude of a usual value.
-fn Search.try_scaling(edit self, scaled_by: Scaling, usual: F64) {
+fn Search.try_scaling(edit self, scaled_by: Scaling, usual: F64, drops_spikes: Bool) {
   (original, summary) = (@original, @summary)
   signs = corrections.signs_of(original.values, scaled_by)
-  if signs.size >= @size { return }
+  if signs.size >= @size or (drops_spikes and not @may_have_spikes(signs.size)) { return }
 
   cap = @caps.get(1) else @caps[0]
-  if scaled_by is :linear {
-    reach = min(@tolerance.at(usual), cap)
-    return @try_bases(Target { table: original, summary, reach, blanks: @blanks(), signs })
+  var reach = min(@tolerance.at(usual), cap), blanks = @blanks()
+  if scaled_by is not :linear {
+    reach = min(@tolerance.rtol, cap / usual).log1p() / F64(2).ln()
+    blanks = blanks.map(blank => blank.scaled(scaled_by, reach))
+  } else if not drops_spikes {
+    return @try_bases(Target { table: original, summary, reach, blanks, signs })
   }
 
-  reach = min(@tolerance.rtol, cap / usual).log1p() / F64(2).ln()
-  var table = scaled(original, scaled_by, usual)
-  if scaled_by.drops_signs() and original.values.has(0.0) {
-    holes.fill(edit table, original.values.map(value => value == 0.0), reach, @quick_effort())
+  var table = holes.scaled(original, scaled_by, usual)
+  if reach > 0.0 and (drops_spikes or (scaled_by.drops_signs() and original.values.has(0.0))) {
+    Filling { original, scaled_by, reach, effort: @quick_effort(), drops_spikes }.fill(edit table)
   }
 
-  blanks = @blanks().map(blank => blank.scaled(scaled_by, reach))
   @try_bases(Target { table, summary: Summary.of(table.values), reach, blanks, signs })
 }
 
-fn scaled(original: Sweep, scaled_by: Scaling, usual: F64) -> Sweep {
-  var values = List.filled(original.values.size, 0.0)
-  values.parallel_chunks(selection.piece_entries, (first, edit part) => {
-    for i, value in original.values[first..][..part.size] {
-      part[i] =
-        scaled_by.scaled(if value == 0.0 and scaled_by.drops_signs() { usual } else { value })
-    }
-  })
-
-  Sweep { axes: original.axes, values }
+// Looking for spikes takes seconds in a large table, so there it has to have something to save.
+fn Search.may_have_spikes(self, signs_size: Size) -> Bool {
+  count = @original.values.size
+  count <= 1 << 21 or 64 * (@size - signs_size) > count
 }
 
 // Returns the size that a base has to be under, even if it needs no corrections.
 fn Search.room_in(self, target: Target) -> Int { @size - target.signs.size }
-
-fn Search.try_bases(edit self, target: Target) {
-  @try_trains(target)
-  @try_grids(target)
-}
 
 // A limit is met by capping how far any value is off, which costs only the entries whose tolerance
 // is wider. The first cap is none at all. The second is enough if errors are spread evenly over
@@ -171,15 +165,6 @@ simd fn squares_allowed(values: [F64], given: Tolerance, cap: F64, unit: F64) ->
     allowed = min(given.at(value), cap) / unit
     allowed * allowed
   })
-}
-
-const sample_size = 4096
-
-fn sorted_sample(values: [F64]) -> List<F64> {
-  if values.size <= sample_size { return values.sorted() }
-
-  var rng = random.new(1)
-  List.filled_by(sample_size, _ => values[rng.below(values.size)]).sorted()
 }
 
 // How a base did. A flawless one needs no corrections, so a finer one can't do better.
@@ -245,10 +230,9 @@ fn Search.corrected(self, base: Fit, blank: Draft, room: Int) -> (Draft, Accurac
 // Tries grids that cover all of the values, all but the rarest, and just the middle one.
 fn Search.try_grids(edit self, target: Target) {
   sample = sorted_sample(target.table.values)
-  rare = min(sample.size.ceil_div(512), (sample.size - 1) / 2)
   for (low, high) in [
     (target.summary.low, target.summary.high),
-    (sample[rare], sample[sample.size - 1 - rare]),
+    bulk_of(sample),
     (sample[sample.size / 2], sample[sample.size / 2]),
   ] {
     rounding = plain.Rounding.grid(grid_over(low, high, target.reach) else continue)
@@ -287,17 +271,20 @@ fn Search.full_effort(self) -> Effort {
   Effort { ..@quick_effort(), max_numbers: min(min(8 * @size, most), @original.values.size) }
 }
 
-// Finds the finest rung at which the table factors, quickly if it can, and goes on both ways.
-fn Search.try_trains(edit self, target: Target) {
-  // From further off than the middle of the plain table's bits, corrections couldn't halve it.
+// The quick ones come first, since a small body cuts short the search for the others.
+fn Search.try_bases(edit self, target: Target) {
   top = target.summary.high / 4.0 - target.summary.low / 4.0
-  middle = min(top, 2.0 * top.sqrt() * target.reach.sqrt())
-  if @climb(target, top, @quick_effort()) is some(first) {
-    @descend(target, first)
+  first = @climb(target, top, @quick_effort())
+  @try_grids(target)
+  if first is some(rung) {
+    @descend(target, rung)
     if @has_halved() { return }
   }
 
-  if @climb(target, middle, @full_effort()) is some(first) { @descend(target, first) }
+  // From further off than the middle of the plain table's bits, corrections couldn't halve it.
+  middle = 2.0 * top.sqrt() * target.reach.sqrt()
+  furthest = min(top, if @has_halved() { target.reach } else { middle })
+  if @climb(target, furthest, @full_effort()) is some(rung) { @descend(target, rung) }
 }
 
 // Goes to ever finer rungs, until one that has gained is followed by one that doesn't.

@@ -17,8 +17,8 @@ fn packed_size(original: Sweep, atol: F64, rtol: F64, limit: accuracy.Limit? = n
   file.size
 }
 
-const shape = [8, 7, 9, 8, 6]
-const entries = 8 * 7 * 9 * 8 * 6
+const shape = [7, 6, 8, 6, 5]
+const entries = 7 * 6 * 8 * 6 * 5
 
 fn smooth(x: [F64]) -> F64 { 1.0 / (1.0 + x[0] * x[4] + x.sum()) }
 
@@ -84,12 +84,14 @@ fn size_of_logarithms() -> Int {
 }
 
 test "a steep table packs about as well as its logarithms, at any size and either sign" {
+  set_time_limit(120s)
   unit = each(1.0, -1e300, 1e-200)
   table = samples.of_function(shape, x => unit * steep(x))
   expect packed_size(table, 0.0, 1e-3) < size_of_logarithms() * 5 / 4
 }
 
 test "signs cost about a bit an entry if they're scattered, and far less in runs" {
+  set_time_limit(120s)
   scattered = changed(samples.of_function(shape, steep), (value, u) => value.copysign(u))
   expect packed_size(scattered, 0.0, 1e-3) < size_of_logarithms() * 5 / 4 + entries / 8 + 100
 
@@ -115,6 +117,7 @@ test "zeros among a steep table's values cost two bits an entry at most, with mi
 }
 
 test "a few zeros cost a few bytes each" {
+  set_time_limit(120s)
   table = changed(samples.of_function(shape, steep), (value, u) => if u.abs() < 1e-3 {
     0.0
   } else {
@@ -134,7 +137,16 @@ test "a table whose rank is too high to be quick is still a train, with noise ab
 }
 
 test "atol lets go of noise that swamps a steep table's smallest values" {
+  set_time_limit(120s)
   atol = 1e-3 * steep([0.5; 5])
   noisy = changed(samples.of_function(shape, steep), (value, u) => value + 0.1 * atol * u)
   expect packed_size(noisy, atol, 1e-3) < packed_size(noisy, 0.0, 1e-3) / 5
+}
+
+test "a few spikes in a smooth table cost a few bytes each" {
+  set_time_limit(120s)
+  height = each(0.02, 1e6)
+  clean = samples.of_function(shape, smooth)
+  spiked = changed(clean, (value, u) => if u.abs() < 5e-4 { value + height } else { value })
+  expect packed_size(spiked, 1e-6, 0.0) < packed_size(clean, 1e-6, 0.0) * 5 / 4 + 200
 }

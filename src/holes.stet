@@ -1,17 +1,40 @@
-// Fills the entries that a base needn't fit, such as zeros among logarithms, with values that go
-// with the rest. Any others would be noise, which a train has to pay for.
+// Scales a table, and fills the entries that a base needn't fit with values that go with the rest.
+// Those are zeros among logarithms, and spikes that are cheaper to correct. Left as they are,
+// they'd be noise that a train has to pay for.
 //
 // The table is factored coarsely, the holes take that train's values, and that's repeated ever more
-// finely. Each train has to be too coarse to fit what's still wrong in the holes, or it would keep
-// it.
+// finely. Each train has to be too coarse to fit what's still wrong, or it would keep it.
 import parallel
 import ./accuracy { Limit, Norm }
 import ./factoring { Effort }
 import ./planner
+import ./scaling { Scaling }
 import ./selection
 import ./summary { Summary }
 import ./sweep { Sweep }
 import ./train { Train }
+
+// `usual` stands in for a value that can't be scaled.
+pub fn scaled(original: Sweep, scaled_by: Scaling, usual: F64) -> Sweep {
+  var values = List.filled(original.values.size, 0.0)
+  values.parallel_chunks(selection.piece_entries, (first, edit part) => {
+    for i, value in original.values[first..][..part.size] {
+      part[i] =
+        scaled_by.scaled(if value == 0.0 and scaled_by.drops_signs() { usual } else { value })
+    }
+  })
+
+  Sweep { axes: original.axes, values }
+}
+
+// A table whose holes are to be good to about `reach`, once it's scaled.
+pub data Filling {
+  original: read Sweep,
+  scaled_by: Scaling,
+  reach: F64,
+  effort: Effort,
+  drops_spikes: Bool,
+}
 
 // A few holes take under ten rounds. Four in five entries, or a whole region, may take them all.
 const max_rounds = 60
@@ -19,26 +42,41 @@ const max_rounds = 60
 // A round's error is at least this many times what the last one moved, since more is still wrong.
 const margin = 3.0
 
-// The holes have to start within the range of the other values. It stops once they're good to about
-// `reach`, or the table no longer factors within the effort.
-pub fn fill(edit table: Sweep, is_hole: [Bool], reach: F64, effort: Effort) {
-  var summary = Summary.of(table.values), rms = summary.high / 8.0 - summary.low / 8.0
+// An entry is a spike if it's this many times a round's error from that round's train.
+const spike_height = 12.0
+
+// `table` starts as `scaled` gives it. This stops early if it no longer factors within the effort.
+pub fn Filling.fill(self, edit table: Sweep) {
+  if @drops_spikes { flatten_far_values(edit table.values) }
+
+  // A spike has to be seen in some round before it's strong enough for a train to fit.
+  max_gain = if @drops_spikes { 2.0 } else { 8.0 }
+  var rms = F64.infinity()
   for _ in 0..max_rounds {
+    summary = Summary.of(table.values)
+    rms = min(rms, summary.high / 8.0 - summary.low / 8.0)
     limit = Limit.of(min(rms / summary.norm.rms(table.values.size), 0.9)) else return
-    planned = planner.plan_train_within(table, summary, limit, effort) else return
+    planned = planner.plan_train_within(table, summary, limit, @effort) else return
     plan = planned.factored.plan_trimmed((planned.allowance - planned.factored.lost) / 4.0)
     bytes = planned.factored.encode(plan)
     stored = train.decode(bytes, table.axes.lengths()) else panic("a new train is well formed")
-    moved = refill(edit table, is_hole, stored)
-    if rms < reach / 4.0 { return }
+    furthest = if @drops_spikes { max(spike_height * rms, 2.0 * @reach) } else { F64.max_value() }
+    moved = @refill(edit table, stored, furthest)
+    if rms < @reach / 4.0 { return }
 
-    rms = (margin * moved).clamp(rms / 8.0, rms)
-    summary = Summary.of(table.values)
+    rms = (margin * moved).clamp(rms / max_gain, rms)
   }
 }
 
-// Returns how far that moved the table, as a root mean square.
-fn refill(edit table: Sweep, is_hole: [Bool], from: Train) -> F64 {
+// Even the coarsest train would fit a spike that outweighs the rest of the table.
+fn flatten_far_values(edit values: [F64]) {
+  (low, high) = summary.bulk_of(summary.sorted_sample(values))
+  for edit value in values { value = value.clamp(low - (high - low), high + (high - low)) }
+}
+
+// Gives the train's value to each entry that's further from it than `furthest`, as the logarithm of
+// zero always is. Returns how far that moved the table, as a root mean square.
+fn Filling.refill(self, edit table: Sweep, from: Train, furthest: F64) -> F64 {
   lengths = table.axes.lengths()
   pieces = selection.whole(lengths).pieces(selection.piece_entries)
   both = from.halves(selection.whole(lengths))
@@ -47,8 +85,16 @@ fn refill(edit table: Sweep, is_hole: [Bool], from: Train) -> F64 {
     var moved = Norm.zero(), at = 0, block = [0.0; selection.block_size]
     both.each_block(pieces.at(k), found => {
       edit filled = block[..found.size]
-      for i, value in found {
-        filled[i] = if is_hole[starts[k] + at + i] { value } else { part[at + i] }
+      for i, value in @original.values[starts[k] + at..][..found.size] {
+        own = @scaled_by.scaled(value)
+        is_hole = (own - found[i]).abs() > furthest
+        filled[i] = if not is_hole {
+          own
+        } else if found[i].is_finite() {
+          found[i]
+        } else {
+          part[at + i]
+        }
       }
 
       moved.add(Norm.of_differences(filled, part[at..][..found.size]))

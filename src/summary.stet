@@ -1,6 +1,7 @@
-// What one pass over a table finds out about it.
+// What one pass over a table, or a sample of it, finds out about it.
 import math
 import parallel
+import random
 import ./accuracy { Norm }
 import ./selection
 
@@ -55,4 +56,19 @@ simd fn summary_of_block(values: [F64]) -> Block {
   factor = F64(1).ldexp(accuracy.scale_for(norm.largest))
   mean = math.sum_of(values, value => value * factor) / F64(values.size) / factor
   Block { norm, low, high, mean: mean.clamp(low, high) }
+}
+
+const sample_size = 4096
+
+pub fn sorted_sample(values: [F64]) -> List<F64> {
+  if values.size <= sample_size { return values.sorted() }
+
+  var rng = random.new(1)
+  List.filled_by(sample_size, _ => values[rng.below(values.size)]).sorted()
+}
+
+// Returns the lowest and the highest of a sorted sample, apart from the rarest at each end.
+pub fn bulk_of(sample: [F64]) -> (F64, F64) {
+  rare = min(sample.size.ceil_div(512), (sample.size - 1) / 2)
+  (sample[rare], sample[sample.size - 1 - rare])
 }
