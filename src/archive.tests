@@ -57,7 +57,7 @@ test "a slice has the selected entries" {
 fn counting_corrections(count: Size) -> List<u8> {
   var draft = Draft(Tolerance { atol: 0.5, rtol: 0.0 }), found = List.filled(count, 0.0)
   draft.add(0, List.filled(count, 0.0), List.filled_by(count, i => F64(i)), edit found)
-  draft.finish(corrections.signs_of([], :linear))
+  draft.finish([])
 }
 
 const zeros = List.filled(17, u8(0))
@@ -91,12 +91,26 @@ test "a file that's cut short or has more at its end is refused, even with a rig
   expect decode(resealed(file[..file.size - 4] + [0])) fails :malformed
 }
 
+test "forged corrections with a right checksum are refused or read, and never crash" {
+  var table = samples.of_function([5, 6, 4], x => (x[1] - 0.5) * (-60.0 * x.sum()).exp())
+  table.values[7] = 5e-324
+  file = packer.pack(table, Bounds { tolerance: Tolerance { atol: 0.0, rtol: 1e-3 } })
+  expect decode(file).body is :corrected(added, _)
+    and added.scaling is :logarithmic
+    and added.count() > 0
+  expect_no_forgery_crashes(file)
+}
+
 test "a forged train with a right checksum is refused or read, and never crashes" {
   file = packer.pack(samples.of_function([6, 5, 6], x => (x[0] + x[1] * x[2]).sin()), Bounds {
     limit: 0.01,
   })
 
   expect decode(file).body is :train(_)
+  expect_no_forgery_crashes(file)
+}
+
+fn expect_no_forgery_crashes(file: [u8]) {
   for bit in 0..8 * (file.size - 4) {
     var forged = copy file[..file.size - 4]
     forged[bit / 8] ^= u8(1) << (bit % 8)

@@ -5,7 +5,7 @@
 //   24 bytes  the `Pace`, as floats
 //   marks     for the entries that are moved. Their notes are a level, and a zigzag coded number of
 //             steps. Each level halves the step
-//   marks     where each run of negative values starts and ends, if the scaling drops signs
+//   marks     only if the scaling drops signs: where each run of negative values starts and ends
 //   marks     the same for zeros
 //   marks     for the exact entries. Their notes are the high and the low 32 bits of the float
 import cursor
@@ -36,16 +36,18 @@ pub type Corrections {
 
 // Returns none if they don't fit a table of this many entries.
 pub fn read_from(edit input: cursor.Cursor, entry_count: Size) -> Corrections? {
+  scaled_by = try scaling.read_from(edit input)
+  has_signs = scaled_by.drops_signs()
   Corrections {
-    scaling: try scaling.read_from(edit input),
+    scaling: scaled_by,
     pace: Pace {
       absolute: F64.from_bits(input.le64()),
       relative: F64.from_bits(input.le64()),
       most: F64.from_bits(input.le64()),
     },
     moved: try marks.read_from(edit input, entry_count),
-    negatives: try marks.read_from(edit input, entry_count),
-    zeros: try marks.read_from(edit input, entry_count),
+    negatives: if has_signs { try marks.read_from(edit input, entry_count) } else { Marks.empty() },
+    zeros: if has_signs { try marks.read_from(edit input, entry_count) } else { Marks.empty() },
     exact: try marks.read_from(edit input, entry_count),
   }
 }
@@ -67,10 +69,12 @@ pub fn Corrections.apply(self, entries: [Int], edit values: [F64]) {
   })
 }
 
-// Returns the stored runs of negative values and of zeros, which are empty unless they're needed.
+// Returns the stored runs of negative values and of zeros, or nothing if the scaling keeps signs.
 pub fn signs_of(values: [F64], scaled_by: Scaling) -> List<u8> {
+  if not scaled_by.drops_signs() { return [] }
+
   var negatives = marks.Writer(), zeros = marks.Writer(), is_negative = false, is_zero = false
-  for entry, value in if scaled_by.drops_signs() { values } else { [] } {
+  for entry, value in values {
     if (value == 0.0) != is_zero {
       zeros.add(Mark { entry })
       is_zero = not is_zero

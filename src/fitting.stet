@@ -64,8 +64,7 @@ pub fn smallest(
   }
 
   if known is some(bytes) {
-    signs = corrections.signs_of(original.values, :linear)
-    _ = search.consider(Fit { method: :train, bytes }, search.blanks(), signs)
+    _ = search.consider(Fit { method: :train, bytes }, search.blanks(), [])
   }
 
   sample = sorted_sample(original.values)

@@ -150,3 +150,16 @@ test "a few spikes in a smooth table cost a few bytes each" {
   spiked = changed(clean, (value, u) => if u.abs() < 5e-4 { value + height } else { value })
   expect packed_size(spiked, 1e-6, 0.0) < packed_size(clean, 1e-6, 0.0) * 5 / 4 + 200
 }
+
+test "a train for the limit alone is kept, though it's barely under the plain table" {
+  table = samples.of_values(
+    [4, 2],
+    [
+      1.0, 0.6666666865348816, 0.800000011920929, 0.5333333611488342,
+      0.6666666865348816, 0.4444444477558136, 0.5714285969734192, 0.380952388048172,
+    ],
+  )
+
+  limit = 0.004028047113001595
+  expect packed_size(table, 0.6, 0.0, limit) <= packer.pack(table, Bounds { limit }).size + 16
+}

@@ -135,7 +135,9 @@ pub type Marks { chunks: List<StoredChunk>, pub readonly count: Int }
 // `before` is how many marks the earlier chunks have.
 type StoredChunk { first: Int, count: Size, before: Int, bytes: [u8] }
 
-// Returns none unless the chunks start in order, within a table of this many entries.
+pub fn Marks.empty() -> Marks { Marks { chunks: [], count: 0 } }
+
+// Returns none unless the chunks start within a table of this many entries.
 pub fn read_from(edit input: cursor.Cursor, entry_count: Size) -> Marks? {
   var chunks = List<StoredChunk>(), first = 0, before = 0
   for _ in 0..input.varint_size() {
