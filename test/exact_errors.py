@@ -11,6 +11,7 @@ import os
 import random
 import struct
 import subprocess
+import sys
 from fractions import Fraction
 
 TABLES = 300
@@ -73,8 +74,13 @@ def check_errors(report, found, original):
     return squared_error
 
 
-def plain_size(values, limit):
-    """The bytes that a plain body needs: the narrowest even grid within the limit, or else floats."""
+def bounds_of(values, atol, rtol):
+    """How far each value may be off, in whole numbers of the tiniest float."""
+    return [whole([float(atol)])[0] + math.floor(Fraction(rtol) * abs(x)) for x in whole(values)]
+
+
+def plain_size(values, limit, bounds=None):
+    """The bytes that a plain body needs: the narrowest even grid within all bounds, or else floats."""
     numbers, count = whole(values), len(values)
     low, span = min(numbers), max(numbers) - min(numbers)
     if span == 0:
@@ -95,6 +101,8 @@ def plain_size(values, limit):
 
         # The grid's points are floats, and so is its step, so each may be off by this much.
         rounding = (max(map(abs, numbers)) >> 49) + 2**width
+        if bounds and any(abs(x) // max(steps, 1) + rounding >= bound for x, bound in zip(misses, bounds)):
+            continue
         if math.isqrt(sum(x * x for x in misses)) // max(steps, 1) + rounding * (math.isqrt(count) + 1) < allowed:
             return 17 + (count * width + 7) // 8
     return 17 + count * (4 if are_singles else 8)
@@ -128,11 +136,60 @@ def check(seed):
     return b"a tensor train" in packed.stdout
 
 
-trains = 0
+def check_tolerance(seed):
+    """Returns how the table was stored."""
+    rng = random.Random(seed)
+    lengths = [19, 23, 21] if seed % 25 == 0 else [rng.randint(1, 9) for _ in range(rng.randint(1, 4))]
+    original = draw_values(rng, lengths)
+    if rng.random() < 0.3:
+        original = [value * rng.choice([0, -1, 1, 1, 1, 1]) for value in original]
+
+    size = abs(rng.choice(original))
+    atol = rng.choice([0, 0, 0, 5e-324, 1 / 8, size, size * 10 ** rng.uniform(-17, 0), size * 10 ** rng.uniform(-6, 0)])
+    rtol = rng.choice([0, 0, 1e-300, 1 - 2**-53, 0.5, 10 ** rng.uniform(-17, 0), *[10 ** rng.uniform(-6, 0)] * 3])
+    limit = rng.choice([None, None, None, 0, 10 ** rng.uniform(-14, 0), 10 ** rng.uniform(-4, 0)])
+    options = ["--atol", atol, "--rtol", rtol] + ["-e", limit] * (limit is not None)
+    write_array("table.npy", lengths, original)
+    packed = run("pack", "table.npy", "-o", "table.ttp", *options)
+    assert packed.returncode == 0 and run("verify", "table.ttp", "table.npy").returncode == 0, packed
+
+    def found_within(path, bounds):
+        found = list(array.array("d", run("slice", path, "--npy").stdout[128:]))
+        misses = [abs(x - y) for x, y in zip(whole(found), whole(original), strict=True)]
+        return found if all(miss <= bound for miss, bound in zip(misses, bounds)) else None
+
+    bounds = bounds_of(original, atol, rtol)
+    found = found_within("table.ttp", bounds)
+    assert found
+    squared_error = check_errors(packed.stdout.rpartition(b"tolerance:")[0], found, original)
+    assert limit is None or squared_error <= (Fraction(limit) * (1 + SLACK)) ** 2
+
+    # A grid doesn't count if the report couldn't give its largest error.
+    reportable = [min(bound, whole([sys.float_info.max])[0]) for bound in bounds]
+    most = header_size(lengths) + plain_size(original, 1e300 if limit is None else limit, reportable)
+    if limit is not None:
+        assert run("pack", "table.npy", "-o", "alone.ttp", "-e", limit).returncode == 0
+        most = min(most, os.path.getsize("alone.ttp")) if found_within("alone.ttp", bounds) else most
+    assert os.path.getsize("table.ttp") <= most + 16
+
+    # `verify` draws the line just where fractions do.
+    entry, side = rng.randrange(len(found)), rng.choice([1, -1])
+    edge = found[entry] + side * (atol + rtol * abs(found[entry])) / (1 - side * math.copysign(rtol, found[entry]))
+    for value in filter(math.isfinite, [edge, math.nextafter(edge, math.inf), math.nextafter(edge, -math.inf)]):
+        write_array("other.npy", lengths, original[:entry] + [value] + original[entry + 1 :])
+        is_outside = abs(whole([found[entry]])[0] - whole([value])[0]) > bounds_of([value], atol, rtol)[0]
+        verified = run("verify", "table.ttp", "other.npy")
+        assert (b"outside the tolerance" in verified.stderr) == is_outside == (verified.stdout == b"")
+    return tuple(words in packed.stdout for words in [b"a tensor train", b"logarithmic", b"corrections"])
+
+
+trains, ways = 0, set()
 for seed in range(TABLES):
     try:
         trains += check(seed)
+        ways.add(check_tolerance(seed))
     except AssertionError as error:
         raise AssertionError(f"seed {seed}") from error
 
 assert TABLES / 20 < trains < TABLES / 2, trains
+assert len(ways) == 6, ways
