@@ -29,7 +29,15 @@ def noisy(x, noise):
     return smooth(x, noise) + 0.004 * noise
 
 
-# Each table's lengths, its values, its limit, and how it has to be stored.
+def steep(x, noise):
+    return math.prod([smooth(x, noise)] * 64)
+
+
+def awkward(x, noise):
+    return 1e300 if noise > 0.998 else round(1.2 * noise) * steep(x, noise) * (1 + noise / 100)
+
+
+# Each table's lengths, its values, its limit or its options, and how it has to be stored.
 TABLES = {
     "reordered": ([7, 6, 1, 8, 5, 9], smooth, 1e-5, "a tensor train"),
     "tied_middle": ([9, 9, 9], smooth, 1e-4, "a tensor train"),
@@ -44,6 +52,10 @@ TABLES = {
     "wide_grid": ([7, 9], lambda x, noise: noise, 1e-13, "a plain table, 44 bits"),
     "singles": ([7, 9], lambda x, noise: array.array("f", [noise * noise])[0], 0, "a plain table, 32 bits"),
     "doubles": ([7, 9], lambda x, noise: noise, 0, "a plain table, 64 bits"),
+    "grid_tolerance": ([7, 9], lambda x, noise: noise, ["--atol", 0.01], "a plain table, 7 bits"),
+    "crossing": ([9, 8, 7, 6], lambda x, noise: smooth(x, noise) - 0.5, ["--rtol", 1e-2], "corrections"),
+    "logarithms": ([9, 8, 7, 9], awkward, ["--rtol", 1e-3], "logarithmic"),
+    "softened": ([9, 8, 7, 6], lambda x, noise: steep(x, noise) + 1e-23 * noise, ["--atol", 1e-22, "--rtol", 1e-3], "logarithmic"),
 }
 
 
@@ -75,7 +87,7 @@ def keep(name, commit):
     write_table(name)
     packed = KEPT / f"{name}-{commit}.ttp"
     assert not packed.exists()
-    report = run("pack", "table.csv", "-o", packed, "-e", limit).decode()
+    report = run("pack", "table.csv", "-o", packed, *(limit if isinstance(limit, list) else ["-e", limit])).decode()
     assert stored_as in report, report
     digest = hashlib.sha256(values_in(packed, math.prod(lengths))).hexdigest()
     with open(KEPT / "digests.txt", "a") as file:
@@ -96,7 +108,7 @@ def check(packed, digest):
         assert alone.tobytes() == values[8 * entry : 8 * entry + 8], (packed, picks)
 
     # Measuring again has to give the stored errors to the last digit, or `verify` could refuse them.
-    assert run("info", packed).endswith(run("verify", packed, "table.csv")), packed
+    assert run("info", packed).split(b"tolerance:")[0].endswith(run("verify", packed, "table.csv")), packed
 
 
 def main():

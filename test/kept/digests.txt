@@ -14,3 +14,7 @@ ca249bc73331f4c561764bf6d101729561614c51d837bac7edf8bdcd4397192f doubles-08a17be
 8ca84b9f1d7b35a0ee7ca344d432d5c2091b066eb978f088e9cc56cfaa522deb reordered-cd1d7f7.ttp
 52987370e70e8d0723033941e01ab8daed8a3554bdea8a2d35d85892e7cb5646 noise-cd1d7f7.ttp
 c6750775a1de8373265d97dbad75455b33f191163f9cba5df5c0bab3001eee06 wide_codes-d8f0a7e.ttp
+23211d67fdc2b4d7306e5baf5557772a37cd6ffd6024624a2ae7d355b7be061c grid_tolerance-02e59cf.ttp
+9b071c302f5fd3066f958c7401195a5938ea09c45854df2e8b8b2dcee91d8960 crossing-02e59cf.ttp
+d6846dccb3632368548ad768d364c453b96481820f7eed8f4c217a8a5e812097 logarithms-02e59cf.ttp
+970bf4a04fd6dc293fd62c52536f7cfb1fcb066a8fdb4f5854b1aea5d64b1e75 softened-02e59cf.ttp
