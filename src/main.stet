@@ -153,6 +153,7 @@ fn pack(input: Path?, options: Pack) {
   }
 
   claim if succeeds { io.save returned _ }
+  claim if options.quiet { io.write_stdout never called and io.print_error never called }
 
   // Nothing is printed into the packed file.
   claim before io.write_stdout(_) {
@@ -232,6 +233,9 @@ fn verify(file: [u8], input: Path?) {
         and found.largest <= opened.accuracy.largest
     }
   }
+
+  // It prints nothing for a table that has an entry outside the tolerance.
+  claim before io.write_stdout(_) { packer.first_outside returned none }
 
   opened = archive.decode(file)
   original = reading.read_sweep(input, opened.axes.value_name, opened.axes.list)

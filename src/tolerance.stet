@@ -43,8 +43,15 @@ fn Tolerance.keeps_exactly(self, found: F64, original: F64) -> Bool {
 pub simd fn Tolerance.first_outside(self, found: [F64], original: [F64]) -> Size? {
   require found.size == original.size
 
+  claim every i in 0..(result else found.size) { @keeps(found[i], original[i]) }
+  claim if result is some(i) { i < found.size and not @keeps(found[i], original[i]) }
+
   var doubtful = 0
   for i in 0..found.size {
+    invariant if doubtful == 0 {
+      every k in 0..i { @clearly_keeps(found[k], original[k]) }
+    }
+
     doubtful += if @clearly_keeps(found[i], original[i]) { 0 } else { 1 }
   }
 
