@@ -46,6 +46,8 @@ None.
   Its rows have the last setting changing fastest, and the result in the last column.
 - An array with no `--axes` gets the names axis0, axis1 and so on, with coordinates from 0. Its
   values are named by `--value`, or else "value". With CSV, `--axes` has to agree with the table.
+- With a tolerance, the file is the smallest that a short search finds, and may not be the smallest
+  there is. It may hold corrections even for `--atol 0`, if that's smaller.
 - Up to three orders that a sample suggests are tried, and the table's own. A setting that's at
   least four times as long as any other is also tried at an end. Once one order has given a train,
   another is dropped if it needs a rank above 64 and also three times as many numbers, or as many as

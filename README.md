@@ -3,7 +3,7 @@ Stores the results of a parameter sweep in one small file, within an error that 
 factors the table into a tensor train, a chain of small matrices whose product gives any entry. It
 tries several orders for the settings, trims weak components, and spends what's left of the error
 on bit widths. If that saves nothing, or would be slow and save less than half, it stores a plainly
-rounded table.
+rounded table. You can limit the error of the whole table, of every single entry, or both.
 
 ## Trying it
     stet build -o tmp/ttpack && cd tmp
@@ -58,7 +58,29 @@ of the summed squared values. One entry can be off by more, and the report gives
 difference. If your values are all near 300 and vary by 0.01, a limit of 1e-3 allows losing all of
 that variation, so look at the rms error too. A limit of 0 keeps every value.
 
-**`verify`** passes any table that has the file's axes, and for which the file's three errors hold.
+**A tolerance** is on each entry. With `--atol A` and `--rtol R`, every value comes back within
+A + R × |original|, with no slack for rounding. If you give just one of them, the other is 0.
+
+| If you | Use |
+|-|-|
+| use the table as a whole, as in sums, fits or plots, and want the smallest file soonest | `--error` |
+| read single values, and know how far off they may be in their own units | `--atol` |
+| read single values of very different sizes. Zeros stay 0, and no sign changes | `--rtol` |
+| do that, but values under some size are only noise or don't matter | `--rtol` and `--atol` |
+| need every value as it is | `--atol 0` |
+
+`pack` needs at least one of the three, and all that you give hold. `--quiet` leaves out its report.
+
+    ./ttpack pack runs.csv -o runs.ttp --rtol 1e-2
+
+That takes 3 KB, and the report ends with `tolerance:      atol 0, rtol 0.01`. Entries that the
+train or the plain table would leave outside the tolerance are corrected one by one, and the report
+counts those `corrections`. With `--rtol` it may be the logarithms that are stored, and then the
+report says `scale: logarithmic`. Versions from before tolerances refuse such a file, as they do any
+that has one.
+
+**`verify`** passes any table that has the file's axes, and for which the file's three errors and
+its tolerance hold. If an entry is outside the tolerance, it names the first, and prints no errors.
 
 The exit code is 1 for a table, file or pick that's refused, 2 for a wrong command line, and 3 if a
 file can't be read or written.
@@ -82,10 +104,42 @@ A CSV file is read at about 5 GB a second. It's 200 MB a second, with three time
 comes from standard input or has unusual rows, such as a comma inside quotes. bench/load.py times a
 whole batch.
 
+## What a tolerance costs
+`pack` tries many trains and grids, and checks each against every entry. For a smooth table that
+takes 5 to 20 times as long as a limit does. It needs about 10 bytes an entry, or 17 with `--rtol`,
+and up to 40 if most entries need correcting. With a limit too, it first does all that the limit
+alone would. For 8^8 entries:
+
+| Table | Options | Packs in | Memory | To |
+|-|-|-|-|-|
+| smooth | `--atol 1e-6` | 0.5 s | 0.16 GB | 3 KB |
+| smooth, over dozens of orders of magnitude | `--rtol 1e-3` | 1 s | 0.3 GB | 4 KB |
+| the same, with one in ten entries zero | `--rtol 1e-3` | 9 s | 0.4 GB | 1.6 MB |
+| smooth, crossing zero | `--rtol 1e-3` | 1 s | 0.16 GB | 215 KB |
+| smooth, with noise of 100 times the tolerance | `--atol 1e-6` | 4 s | 0.35 GB | 17 MB |
+| only noise | `--atol 1e-3` | 1 s | 0.3 GB | 21 MB, plain |
+
+A smooth table of 10^8 entries takes 4 s and 1.6 GB with `--rtol`. Reading a corrected table takes
+about twice as long, or up to ten times if most entries have a correction or a sign of their own.
+One value takes under 4 ms.
+
+- Some tables of 16 million entries take 10 to 30 s: those of high rank, steep ones that also cross
+  zero or have a region of zeros, and those with a setting of a million coordinates, which also take
+  70 bytes an entry.
+- Signs and zeros cost next to nothing in long runs, and about a bit an entry each if they're
+  scattered. Zeros have no logarithm, so `pack` works out stand-ins that a train can fit. That has
+  been tried with up to four in five entries zero, and isn't sure to succeed. Where a region of
+  zeros has a curved edge, the file has come to about two bits an entry.
+- Spikes in a smooth table are corrected and not fitted, if they're up to about one entry in 200.
+  Past two million entries, they're looked for only if the file would take over a bit for every
+  eight.
+- The slow search that's described next runs only for a limit. For a tolerance, noise is corrected,
+  and a train holds no more numbers than the table has entries.
+
 ## Large noisy tables
-Noise that's above the limit has to be stored, and in a table of millions of entries, factoring it is
-slow. So `pack` estimates from a sample what a train would take, and does the slowest work only if
-that may halve the plain table.
+Noise that's above the limit has to be stored, and in a table of millions of entries, factoring it
+is slow. So `pack` estimates from a sample what a train would take, and does the slowest work only
+if that may halve the plain table.
 
 - A train that would take under 45% of the plain table is found. That falls to 39% if many of a
   setting's coordinates have the very same values, noise and all. From there to about 70%, a table
@@ -118,12 +172,18 @@ The proofs cover calls that return, so that `pack` always finds a file is only t
   The error that's stored is the one that `verify` would measure on that table, and is within your
   limit. The limit holds because `pack` measures each file that it makes, and keeps only one that
   meets it. The measuring itself is only tested.
+- It records your tolerance, and `verify`'s search finds no entry outside it. That too is checked on
+  every file that `pack` makes. Among 4,096 entries at a time, the search finds just the first that
+  fails the comparison. That it goes through the whole table, and that the comparison is exact, are
+  only tested.
 - `verify` passes only a table that has the file's axes, and that it measures to be no further off
   than the file says, by each of the three errors. That needn't be the very table that was packed.
+  It prints and passes only once its search has found no entry outside the file's tolerance.
 - A file is never larger than the plain one that this program would write. It's also no larger than
   its header, 17 bytes and the same number of bits for each entry: 64, or 32 if the values are
   32-bit floats, or the width of any grid that the program both predicts and measures to be within
-  the limit. That it finds every grid that's truly within the limit is only tested.
+  the limit and the tolerance. A tolerance adds 16 bytes to the header. That it finds every grid
+  that's truly within them is only tested.
 - When CSV is read in order, each row's value ends up under that row's coordinates, which keep the
   order they first came in, and a table is accepted only if it has just one row for each entry.
   Splitting the text into cells, the header and reading a number are only tested.
@@ -139,19 +199,24 @@ The proofs cover calls that return, so that `pack` always finds a file is only t
   vectors and codes belong to which entry is only tested.
 - No command writes until the system has said that the output isn't any file that it read by name.
   Files are written only by the two library calls that replace one whole. `pack` prints its report
-  to standard output only once the system has said that its file went elsewhere.
+  to standard output only once the system has said that its file went elsewhere, and none with
+  `--quiet`.
 - The sums of bytes that fit noise (`coarse.add_steps`) never wrap.
 
 **Checked on every run.** A large CSV file is read in chunks, on all cores, by code that isn't
 proved. The last row of each chunk is read again in the plain way, and if the table doesn't have its
 value under its coordinates, the whole file is read in order. The other rows aren't checked. `pack`
-also opens each file that it makes, which has to have the axes, table and error that it was made
-from.
+also opens each file that it makes, which has to have the axes, tolerance, table and error that it
+was made from.
 
 **Only tested**
 - The three errors are the true ones, to 13 digits, and a file is no larger than the narrowest grid
   that's clearly within the limit. test/exact_errors.py works both out in exact fractions, for
   values of every size.
+- A tolerance holds exactly, and `verify` draws its line at the very same float. If the file for a
+  limit alone keeps a tolerance, adding that takes 16 bytes at most. The same script checks those.
+- Awkward entries, steep tables, zeros and signs cost little. test/tolerances.py has such sweeps, up
+  to 16.7 million entries, and compares their single values and slices with the whole table.
 - CSV and arrays are read and written exactly, and a sound table is accepted. A large CSV file gives
   just what reading it in order does, and is refused if a run is missing or repeated.
   test/large_csv.py looks up every run by its coordinates.
@@ -159,7 +224,7 @@ from.
   whole table, so test/any_slice.py compares the others with it, at the ranks and sizes where the
   code takes other paths.
 - Files that earlier versions packed give the same bits and the same errors. test/kept_files.py
-  opens 16 of them.
+  opens 20 of them.
 - The factoring, the choice of order and the bit widths are good ones.
 - A table of low rank is stored as a train if its noise is under the limit, and takes about the
   space that it would without the noise, at what's left of the limit. test/noise_under_limit.py
@@ -176,3 +241,4 @@ from.
 
 test/full_size.py packs 16.7 million entries, and checks them with its own reader of the format.
 That's described at the top of src/archive.stet, src/plain.stet, src/train.stet and src/layout.stet.
+Corrections are described in src/corrections.stet, src/scaling.stet and src/marks.stet.
