@@ -213,6 +213,7 @@ simd fn add_steps(edit totals: Sums, tile: [TileStep], panel: [PanelStep]) {
     rights = panel[first..][..lefts.size]
     var sums = [[i32(0); panel_width]; tile_rows]
     for k in 0..lefts.size {
+      // The sums are bounded by how many steps they've taken.
       invariant are_bounded(sums, k, 0, 0)
 
       right = rights[k]
