@@ -76,8 +76,8 @@ A + R × |original|, with no slack for rounding. If you give just one of them, t
 That takes 3 KB, and the report ends with `tolerance:      atol 0, rtol 0.01`. Entries that the
 train or the plain table would leave outside the tolerance are corrected one by one, and the report
 counts those `corrections`. With `--rtol` it may be the logarithms that are stored, and then the
-report says `scale: logarithmic`. Versions from before tolerances refuse such a file, as they do any
-that has one.
+report says `scale: logarithmic`. Versions from before tolerances refuse any file that
+has one.
 
 **`verify`** passes any table that has the file's axes, and for which the file's three errors and
 its tolerance hold. If an entry is outside the tolerance, it names the first, and prints no errors.
