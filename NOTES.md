@@ -1,7 +1,13 @@
 # Notes
 
 ## Open questions about the spec
-None.
+- The ticket for `--resume` counts any packed file at the output as done. One from another table or
+  other options can break rules 1, 2, 3, 5 and 12, so those outrank the ticket, and such a file is
+  packed again, as it would be without `--resume`. Should it be refused instead?
+- A file that was packed more finely than I now ask is kept if it meets rule 5, though packing again
+  might shrink it. So rules 8, 11 and 13 hold for the options that a file was packed with. A file
+  doesn't record its limit, and only the search that `--resume` is there to skip could tell more. Is
+  that enough?
 
 ## Rules that must always hold
 1. The values that I get back are within the error limit, if I asked for one.
@@ -21,6 +27,7 @@ None.
 12. Every value that I get back is within my tolerance of its original, with no slack for rounding.
 13. If the file for my limit alone keeps my tolerance, adding the tolerance costs 64 bytes at most.
 14. A version of the program that doesn't know tolerances refuses a file that has one.
+15. A file that `pack` says is already packed keeps its bytes and its modification time.
 
 ## Other rules
 - A limit has to be at least 0 and less than 1, so that `-e 5`, meant as 5%, can't wipe out a table.
@@ -66,8 +73,14 @@ None.
   less, though a smooth table often gets one.
 - The same input, limit and tolerance always give the same file, on any number of cores. Another
   version of the program may pack other bytes.
-- An output file that already exists is replaced, unless it's an input, under any name or as the
-  file that standard input is redirected from.
+- An output file that already exists is replaced, unless `--resume` finds it done. It's refused if
+  it's an input, under any name or as the file that standard input is redirected from.
+- `--resume` reads the whole input, and refuses all that `pack` refuses without it. The output is
+  done if it has that table's axes and name for the values, its three errors and any tolerance that
+  it records are true of that table, and it meets rules 1, 5 and 12 for the options that I give now.
+  It needn't record the tolerance that I give now. Files' times play no part.
+- An output that's damaged, can't be read or has an unknown format version isn't done. Nor is the
+  file that standard output or standard error is redirected to, which printing would change.
 - A table that's written to while it's being read by name is refused, with exit code 3. That's told
   from its size and time, and not for standard input. One that's replaced is read as it was.
 - If `pack` writes its file to standard output, as with `-o /dev/stdout`, the report goes to
