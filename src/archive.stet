@@ -31,6 +31,9 @@ const magic = "TTPK"
 const first_version: u8 = 1
 const tolerance_version: u8 = 2
 
+// The bytes that recording a tolerance adds to a file.
+pub const tolerance_size = 16
+
 pub table Problem | message: Str {
   not_packed      | "the file isn't a packed table"
   unknown_version | "the file was packed by another version of this program"

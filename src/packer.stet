@@ -80,6 +80,33 @@ pub fn is_faithful(file: [u8], original: Sweep, bounds: Bounds) -> Bool {
     and opened.accuracy == measure(opened.body, original, Norm.of(original.values))
 }
 
+// Whether a file that was packed earlier will do for this table and these bounds. It may have been
+// packed from another table, or for other bounds, so every entry is checked.
+pub fn will_do(file: [u8], original: Sweep, bounds: Bounds) -> Bool {
+  opened = archive.decode(file) catch _ { return false }
+  if opened.axes != original.axes or not (opened.accuracy.relative <= bounds.max_relative()) {
+    return false
+  }
+
+  summary = Summary.of(original.values)
+  if opened.accuracy != measure(opened.body, original, summary.norm) { return false }
+  if first_outside(opened.body, original, opened.tolerance) is not none { return false }
+  if bounds.tolerance != opened.tolerance
+      and first_outside(opened.body, original, bounds.tolerance) is not none {
+    return false
+  }
+
+  // The plain file for these bounds has to be at least this large.
+  spare = if opened.tolerance is none { 0 } else { max_tolerance_cost }
+  least = file.size - spare + if bounds.tolerance is none { 0 } else { archive.tolerance_size }
+  least <= 0
+    or plain.needs_more_than(least, original.values, summary, bounds)
+    or least <= round_plainly(original, summary, bounds).size
+}
+
+// How much larger than the plain table a file may be, if it records a tolerance (NOTES.md, rule 5).
+const max_tolerance_cost = 64
+
 // Extracts every entry, a piece at a time, and compares it with the original, whose norm is given.
 pub fn measure(body: Body, original: Sweep, norm: Norm) -> Accuracy {
   lengths = original.axes.lengths()

@@ -189,3 +189,67 @@ test "the first entry outside the tolerance is found, in whichever piece it is" 
     expect first_outside(body, original, exact) == Stray { entry, found: 1.0 }
   }
 }
+
+fn within(atol: F64) -> Bounds { Bounds { tolerance: Tolerance { atol, rtol: 0.0 } } }
+
+test "any file will do for the table and the bounds that it was packed for" (
+  lengths: [Length; 3],
+  first: Finite,
+  rest: List<Finite>,
+  bounds: Bounds,
+) {
+  pattern = [first] + rest
+  values = List.filled_by(selection.product(lengths), i => pattern[i % pattern.size])
+  original = samples.of_values(lengths, values)
+  expect will_do(pack(original, bounds), original, bounds)
+}
+
+test "a train will do for just the bounds that it meets, whatever it was packed for" {
+  original = smooth([9, 8, 7])
+  file = pack(original, each(Bounds { limit: 1e-4 }, within(1e-4)))
+  Accuracy { relative, largest, .. } = archive.decode(file).accuracy
+  expect will_do(file, original, Bounds { limit: relative })
+  expect will_do(file, original, Bounds { limit: 2.0 * relative })
+  expect not will_do(file, original, Bounds { limit: relative.nextafter(0.0) })
+  expect will_do(file, original, within(1.001 * largest))
+  expect not will_do(file, original, within(0.999 * largest))
+  expect not will_do(file, original, Bounds { ..within(2.0 * largest), limit: relative / 2.0 })
+  expect not will_do(file, original, Bounds { ..within(largest / 2.0), limit: 2.0 * relative })
+}
+
+test "a file won't do for other axes, or if its errors aren't those of this table" {
+  (original, bounds) = (samples.of_values([4], [1.0, 7.0, 7.0, 1.0]), Bounds { limit: 0.7 })
+  file = pack(original, bounds)
+  expect will_do(file, original, bounds)
+  expect not will_do(file, samples.of_values([2, 2], original.values), bounds)
+  expect not will_do(file, samples.of_values([2], [1.0, 7.0]), bounds)
+
+  // These are both within the limit, and the first is nearer than the file says.
+  expect not will_do(file, samples.of_values([4], [1.0, 7.0, 7.0, each(4.0, 0.5)]), bounds)
+}
+
+test "a file won't do if it records a tolerance that it doesn't keep, though its errors are true" {
+  bounds = Bounds { tolerance: Tolerance { atol: 0.0, rtol: 0.25 } }
+  original = samples.of_values([3], [1.0, 8.0, 7.0])
+  other = samples.of_values([3], [0.0, 7.0, 8.0])
+  body = plain.encode([1.0, 8.0, 8.0], Norm.zero(), :f64)
+  files = [original, other].map(table => {
+    Candidate.of(:plain, body, table, Norm.of(table.values), bounds).file
+  })
+
+  expect will_do(files[0], original, Bounds { limit: 0.5 })
+  expect not will_do(files[1], other, Bounds { limit: 0.5 })
+}
+
+test "a file won't do if it's larger than the plain table, but for 64 bytes with a tolerance" {
+  (recorded, most) = each((Bounds { limit: 0.0 }, 0), (within(0.0), 64))
+  loose = each(Bounds { limit: 0.9 }, within(9.0))
+  for bytes in 1..70 {
+    // These take a bit each, and none under the loose bounds.
+    original = samples.of_values([8 * bytes], List.filled_by(8 * bytes, i => F64(i % 2)))
+    file = plain_file(original, recorded)
+    excess = file.size - plain_file(original, Bounds { limit: 0.9 }).size
+    expect will_do(file, original, loose) == (excess <= most)
+    expect will_do(file, original, Bounds { limit: 0.1 })
+  }
+}
