@@ -25,7 +25,7 @@ import ./selection { Selection }
 import ./tolerance { Absolute, Relative, Tolerance }
 import ./train { Train }
 
-const magic = "TTPK"
+pub const magic = "TTPK"
 
 // Programs from before tolerances refuse any version but the first.
 const first_version: u8 = 1

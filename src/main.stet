@@ -16,8 +16,9 @@ import ./writing
 // A packed file is only saved once it has passed the packer's check.
 claim before io.save(_, file, _) { packer.pack returned file }
 
-// Files are written in just these two ways, which both replace a file whole or not at all.
-claim never uses files except [files.read, io.save, io.save_or_print]
+// Files are written in just these two ways, which both replace a file whole or not at all. A sync
+// changes nothing in one.
+claim never uses files except [files.read, io.save, io.save_or_print, io.sync, io.sync_parent]
 
 // Nothing is written until the system has said that it's none of the files that were read.
 claim before io.save(to, _, _) { spares_inputs(to) }
@@ -48,7 +49,13 @@ claim never uses files except [
   io.is_same_file,
   io.save,
   io.save_or_print,
+  io.sync,
+  io.sync_parent,
+  read_earlier,
 ]
+
+// That one isn't an input. It's only `pack`'s own output, which is read before it's replaced.
+claim never uses read_earlier except [pack]
 
 // Nothing is printed or extracted until the packed file's checksum has been found right.
 claim before io.write_stdout(_) { file_is_checked() }
@@ -59,6 +66,7 @@ spec fn file_is_checked() -> Bool {
   reading.skim returned some(_)
     or (any io.read(_, _) returned file { archive.is_sealed(file) })
     or (any packer.pack(_, _) returned file { archive.is_sealed(file) })
+    or (any read_earlier(_) returned some(file) { archive.is_sealed(file) })
 }
 
 // Stores the results of a parameter sweep as a chain of small rounded matrices.
@@ -78,6 +86,7 @@ data Pack {
   value: Text?,     // the CSV column that has the results, if it isn't the last
   axes: cli.File?,  // a .npy's labels: CSV with a row of NAME,COORDINATE... for each axis
   quiet: Bool,      // print no report
+  resume: Bool,     // keep the output if it already holds this table within these limits
 }
 
 // `abs` turns -0 into 0.
@@ -139,11 +148,25 @@ fn refuse_overwriting_stdin(output: Path) {
 }
 
 fn stdout_path() -> Path { "/dev/stdout" }
+fn stderr_path() -> Path { "/dev/stderr" }
+
+// Returns what's at the output, if it's an ordinary file that starts as a packed one does, and that
+// nothing is printed into.
+fn read_earlier(out: Path) -> List<u8>? {
+  claim never uses files except [files.read]
+
+  if (try io.stat(out)).kind is not :file { return none }
+  if io.is_same_file(out, stdout_path()) or io.is_same_file(out, stderr_path()) { return none }
+
+  var input = io.reader(out)
+  _ = input.fill(archive.magic.size)
+  if input.buffered().starts_with(archive.magic) { input.read_all() } else { none }
+}
 
 fn read_labels(path: Path?) -> List<Axis>? { sweep_csv.decode_labels(io.read_text(try path)) }
 
 fn pack(input: Path?, options: Pack) {
-  claim never uses files except [files.read, io.save]
+  claim never uses files except [files.read, io.save, io.sync, io.sync_parent]
 
   // What's saved is faithful to the table that was read, within the bounds that were asked for.
   claim before io.save(to, file, _) {
@@ -152,8 +175,14 @@ fn pack(input: Path?, options: Pack) {
     }
   }
 
-  claim if succeeds { io.save returned _ }
-  claim if options.quiet { io.write_stdout never called and io.print_error never called }
+  claim if succeeds {
+    io.save returned _ or (options.resume and packer.will_do returned true)
+  }
+
+  claim before read_earlier(path) { options.resume and path == options.out.path() }
+  claim if options.quiet {
+    io.write_stdout never called and io.print_error never called and Log.line never called
+  }
 
   // Nothing is printed into the packed file.
   claim before io.write_stdout(_) {
@@ -167,8 +196,21 @@ fn pack(input: Path?, options: Pack) {
   original = reading.read_sweep(input, options.value, labels)
   if labels is some(given) and given != original.axes.list { fail Refusal.other_axes }
 
-  file = packer.pack(original, options.bounds())
+  // An output that can't be read isn't known to be done, and may still be replaced.
   out = options.out.path()
+  if options.resume
+      and (read_earlier(out) catch _ { none }) is some(earlier)
+      and packer.will_do(earlier, original, options.bounds()) {
+    // The run that saved it may have been cut off before its last sync.
+    io.sync(out)
+    io.sync_parent(out)
+    if options.quiet { return }
+
+    io.write_stdout(info_of(earlier))
+    return Log.line("ttpack: {out} is already packed")
+  }
+
+  file = packer.pack(original, options.bounds())
   writing.tidily(out, () => io.save(out, file))
   if options.quiet { return }
 
