@@ -82,12 +82,16 @@ def values_in(packed, count):
     return run("slice", packed, "--npy")[-8 * count :]
 
 
+def options_for(limit):
+    return limit if isinstance(limit, list) else ["-e", limit]
+
+
 def keep(name, commit):
     lengths, _, limit, stored_as = TABLES[name]
     write_table(name)
     packed = KEPT / f"{name}-{commit}.ttp"
     assert not packed.exists()
-    report = run("pack", "table.csv", "-o", packed, *(limit if isinstance(limit, list) else ["-e", limit])).decode()
+    report = run("pack", "table.csv", "-o", packed, *options_for(limit)).decode()
     assert stored_as in report, report
     digest = hashlib.sha256(values_in(packed, math.prod(lengths))).hexdigest()
     with open(KEPT / "digests.txt", "a") as file:
@@ -109,6 +113,13 @@ def check(packed, digest):
 
     # Measuring again has to give the stored errors to the last digit, or `verify` could refuse them.
     assert run("info", packed).split(b"tolerance:")[0].endswith(run("verify", packed, "table.csv")), packed
+
+    # A batch that an earlier version began can be carried on.
+    limit = TABLES[name][2]
+    pathlib.Path("done.ttp").write_bytes(packed.read_bytes())
+    os.utime("done.ttp", (1e9, 1e9))
+    run("pack", "table.csv", "-o", "done.ttp", "--resume", "--quiet", *options_for(limit))
+    assert os.path.getmtime("done.ttp") == 1e9, packed
 
 
 def main():
