@@ -175,11 +175,19 @@ fn pack(input: Path?, options: Pack) {
     }
   }
 
+  // Only --resume saves nothing, and only if what's at the output is true to that same table.
+  claim before read_earlier(path) { options.resume and path == options.out.path() }
   claim if succeeds {
-    io.save returned _ or (options.resume and packer.will_do returned true)
+    io.save returned _ or any read_earlier(_) returned some(earlier) {
+      any reading.read_sweep(from, _, _) returned original {
+        from == input and packer.is_true_to(earlier, original, options.bounds())
+      }
+    }
   }
 
-  claim before read_earlier(path) { options.resume and path == options.out.path() }
+  // A file that will do, or that's said to be already packed, isn't written.
+  claim io.save never called or (packer.will_do never returned true and Log.line never called)
+
   claim if options.quiet {
     io.write_stdout never called and io.print_error never called and Log.line never called
   }

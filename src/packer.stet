@@ -80,9 +80,32 @@ pub fn is_faithful(file: [u8], original: Sweep, bounds: Bounds) -> Bool {
     and opened.accuracy == measure(opened.body, original, Norm.of(original.values))
 }
 
+// The same, but the file may record another tolerance, so long as it keeps both.
+pub spec fn is_true_to(file: [u8], original: Sweep, bounds: Bounds) -> Bool {
+  is_faithful(file, original, bounds)
+    or (archive.decode(file) returns opened
+      and is_faithful(file, original, Bounds { ..bounds, tolerance: opened.tolerance })
+      and first_outside(opened.body, original, bounds.tolerance) is none)
+}
+
 // Whether a file that was packed earlier will do for this table and these bounds. It may have been
 // packed from another table, or for other bounds, so every entry is checked.
 pub fn will_do(file: [u8], original: Sweep, bounds: Bounds) -> Bool {
+  claim if result {
+    archive.is_sealed(file) and is_true_to(file, original, bounds)
+  }
+
+  claim if result and archive.decode(file) returns opened {
+    if plain_file(original, bounds) returns plainly {
+      file.size <= plainly.size + if opened.tolerance is none { 0 } else { 64 }
+    }
+  }
+
+  // So any file that `pack` makes will do, for the same table and bounds.
+  claim if is_faithful(file, original, bounds) and plain_file(original, bounds) returns plainly {
+    if file.size <= plainly.size { result }
+  }
+
   opened = archive.decode(file) catch _ { return false }
   if opened.axes != original.axes or not (opened.accuracy.relative <= bounds.max_relative()) {
     return false
@@ -90,9 +113,9 @@ pub fn will_do(file: [u8], original: Sweep, bounds: Bounds) -> Bool {
 
   summary = Summary.of(original.values)
   if opened.accuracy != measure(opened.body, original, summary.norm) { return false }
-  if first_outside(opened.body, original, opened.tolerance) is not none { return false }
-  if bounds.tolerance != opened.tolerance
-      and first_outside(opened.body, original, bounds.tolerance) is not none {
+  if first_outside(opened.body, original, bounds.tolerance) is not none { return false }
+  if opened.tolerance != bounds.tolerance
+      and first_outside(opened.body, original, opened.tolerance) is not none {
     return false
   }
 
