@@ -82,6 +82,21 @@ has one.
 **`verify`** passes any table that has the file's axes, and for which the file's three errors and
 its tolerance hold. If an entry is outside the tolerance, it names the first, and prints no errors.
 
+**`--resume`** lets a batch that was cut off carry on, and can stay in your loop.
+
+    for table in *.csv; do ./ttpack pack "$table" -o "${table%.csv}.ttp" --rtol 1e-2 --resume; done
+
+If the output already holds the table, `pack` leaves its bytes and its time alone, prints its
+report, says "already packed" on standard error, and exits with 0. `--quiet` leaves out both. To be
+sure of that, it reads the input and checks every entry, as `verify` does. In any other case it packs
+as usual, and replaces the file:
+
+- The table has changed, so that the file's axes, errors or tolerance are no longer true of it.
+- The file misses the limit or the tolerance that you now give, or is larger than a plain table for
+  them would be (by over 64 bytes, if it records a tolerance). A finer file is otherwise kept, with
+  its own report. So to shrink your files under a looser limit, run once without `--resume`.
+- The output is damaged, isn't a packed file, or is a pipe, a device or a standard stream.
+
 The exit code is 1 for a table, file or pick that's refused, 2 for a wrong command line, and 3 if a
 file can't be read or written.
 
@@ -103,6 +118,9 @@ an array in 0.1 to 0.3 s, and as 1 GB of CSV about as fast as the disk takes it.
 A CSV file is read at about 5 GB a second. It's 200 MB a second, with three times the memory, if it
 comes from standard input or has unusual rows, such as a comma inside quotes. bench/load.py times a
 whole batch.
+
+`--resume` passes over a table in about the time that `verify` takes. For a noisy 8^8 array with a
+tolerance, that's 0.1 to 0.3 s. The trains under "Large noisy tables" take over a second.
 
 ## What a tolerance costs
 `pack` tries many trains and grids, and checks each against every entry. For a smooth table that
@@ -179,11 +197,17 @@ The proofs cover calls that return, so that `pack` always finds a file is only t
 - `verify` passes only a table that has the file's axes, and that it measures to be no further off
   than the file says, by each of the three errors. That needn't be the very table that was packed.
   It prints and passes only once its search has found no entry outside the file's tolerance.
-- A file is never larger than the plain one that this program would write. It's also no larger than
-  its header, 17 bytes and the same number of bits for each entry: 64, or 32 if the values are
-  32-bit floats, or the width of any grid that the program both predicts and measures to be within
-  the limit and the tolerance. A tolerance adds 16 bytes to the header. That it finds every grid
-  that's truly within them is only tested.
+- `pack` succeeds without saving only under `--resume`, and only if the file that it read at the
+  output opens to the table's names and coordinates, stores the error that `verify` would measure,
+  is within your limit, and has no entry that the search finds outside your tolerance or its own.
+  Its check passes no file that's larger than the plain one, but for 64 bytes with a tolerance, and
+  passes any that `pack` makes for the same table and options. A run in which a file passes, or is
+  called already packed, saves nothing.
+- A file that's saved is never larger than the plain one that this program would write. It's also no
+  larger than its header, 17 bytes and the same number of bits for each entry: 64, or 32 if the
+  values are 32-bit floats, or the width of any grid that the program both predicts and measures to
+  be within the limit and the tolerance. A tolerance adds 16 bytes to the header. That it finds
+  every grid that's truly within them is only tested.
 - When CSV is read in order, each row's value ends up under that row's coordinates, which keep the
   order they first came in, and a table is accepted only if it has just one row for each entry.
   Splitting the text into cells, the header and reading a number are only tested.
@@ -197,7 +221,7 @@ The proofs cover calls that return, so that `pack` always finds a file is only t
   Each cell of the last product, of a train's two halves, takes its terms in order whatever is
   computed beside it. A plain table's codes have the same values read in a row as alone. Which
   vectors and codes belong to which entry is only tested.
-- No command writes until the system has said that the output isn't any file that it read by name.
+- No command writes until the system has said that the output isn't any input that it read by name.
   Files are written only by the two library calls that replace one whole. `pack` prints its report
   to standard output only once the system has said that its file went elsewhere, and none with
   `--quiet`.
@@ -232,6 +256,9 @@ was made from.
 - A noisy table isn't stored plainly if a train would halve it, within the limits above.
   test/noise_over_limit.py draws such tables, test/noisy_sweeps.py has fixed ones, and slow/noise.sh
   runs both on more and larger tables.
+- `--resume` finds a finished file, even an earlier version's, and never counts a pipe, a device or
+  a standard stream. test/resuming.py tries real ones. It syncs the file and the output's folder, so
+  a power cut doesn't undo what it called done. For a link, that's the link's folder.
 - A file that's cut short is refused, and a forged one doesn't crash the program.
 - A pick of a whole number, such as a long seed, never finds a neighboring one.
 - A table that's replaced or written to while `pack` reads it by name is packed as it was or as it
