@@ -8,6 +8,8 @@
   might shrink it. So rules 8, 11 and 13 hold for the options that a file was packed with. A file
   doesn't record its limit, and only the search that `--resume` is there to skip could tell more. Is
   that enough?
+- That ticket says that output to a pipe is always written. `pack` has always refused any pipe but a
+  standard stream, with exit code 3, and does the same with `--resume`. Should it write to one?
 
 ## Rules that must always hold
 1. The values that I get back are within the error limit, if I asked for one.

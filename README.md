@@ -88,8 +88,8 @@ its tolerance hold. If an entry is outside the tolerance, it names the first, an
 
 If the output already holds the table, `pack` leaves its bytes and its time alone, prints its
 report, says "already packed" on standard error, and exits with 0. `--quiet` leaves out both. To be
-sure of that, it reads the input and checks every entry, as `verify` does. In any other case it packs
-as usual, and replaces the file:
+sure of that, it reads the input and checks every entry, as `verify` does. In these cases it does
+just what it would without `--resume`:
 
 - The table has changed, so that the file's axes, errors or tolerance are no longer true of it.
 - The file misses the limit or the tolerance that you now give, or is larger than a plain table for
