@@ -183,55 +183,56 @@ grows eightfold for four times the entries, and is longest for loud noise at a f
 | 50 million, in four settings | 58 times | 1e-8 | 7.5 minutes | 3.6 GB | 81 MB | 187 MB |
 
 ## How sure it is
-The proofs cover calls that return, so that `pack` always finds a file is only tested.
+The proofs leave out three jobs that the rules below share. These are only tested:
+- Working out a table's errors, and whether each entry is within a tolerance. So what's proved is
+  that `pack` and `verify` make the same measurements and act on them, and not that those are right.
+- Passing your options on as you gave them, and printing the values that come back.
+- Succeeding when it should: that `pack` always finds a file, and `verify` passes a sound table.
 
 **Proved**
-- What `pack` saves opens to the names and coordinates of the table that it read, in their order.
-  The error that's stored is the one that `verify` would measure on that table, and is within your
-  limit. The limit holds because `pack` measures each file that it makes, and keeps only one that
-  meets it. The measuring itself is only tested.
-- It records your tolerance, and `verify`'s search finds no entry outside it. That too is checked on
-  every file that `pack` makes. Among 4,096 entries at a time, the search finds just the first that
-  fails the comparison. That it goes through the whole table, and that the comparison is exact, are
-  only tested.
-- `verify` passes only a table that has the file's axes, and that it measures to be no further off
-  than the file says, by each of the three errors. That needn't be the very table that was packed.
-  It prints and passes only once its search has found no entry outside the file's tolerance.
-- `pack` succeeds without saving only under `--resume`, and only if the file that it read at the
-  output opens to the table's names and coordinates, stores the error that `verify` would measure,
-  is within your limit, and has no entry that the search finds outside your tolerance or its own.
-  Its check passes no file that's larger than the plain one, but for 64 bytes with a tolerance, and
-  passes any that `pack` makes for the same table and options. A run in which a file passes, or is
-  called already packed, saves nothing.
-- A file that's saved is never larger than the plain one that this program would write. It's also no
-  larger than its header, 17 bytes and the same number of bits for each entry: 64, or 32 if the
-  values are 32-bit floats, or the width of any grid that the program both predicts and measures to
-  be within the limit and the tolerance. A tolerance adds 16 bytes to the header. That it finds
-  every grid that's truly within them is only tested.
-- When CSV is read in order, each row's value ends up under that row's coordinates, which keep the
-  order they first came in, and a table is accepted only if it has just one row for each entry.
-  Splitting the text into cells, the header and reading a number are only tested.
+- A file that `pack` saves has the names and coordinates of the table that it read, in their order.
+- That file records your tolerance and its measured errors. It's measured to be within your limit,
+  and no entry is found outside the tolerance. That holds because `pack` checks every file that it
+  makes, and saves only one that passes.
+- The search for an entry outside a tolerance takes 4,096 at a time, and finds the first of them
+  that fails its comparison. That it goes through the whole table is only tested.
+- `verify` passes a table only if it has the file's axes, is measured to be within the file's three
+  errors, and has no entry that's found outside the file's tolerance. That needn't be the very table
+  that was packed. If it finds such an entry, it prints no errors.
+- `pack` succeeds without saving only under `--resume`, and only if the file at the output passes
+  the same checks as a new one, with one difference: it has to keep your tolerance, but may record
+  another that it also keeps, or none. `verify` later checks only the one that's recorded.
+- The check for `--resume` passes any file that `pack` makes for the same table and options. It
+  passes none that's larger than the plain file, or over 64 bytes larger if it records a tolerance.
+  A run in which a file passes, or is called already packed, saves nothing.
+- A file that's saved is never larger than the plain one that this program would write. Apart from
+  its header and 17 bytes, it takes at most 64 bits an entry, or 32 if the values are 32-bit floats.
+  Nor does it take more than any evenly rounded table that the program finds to be within your limit
+  and tolerance. That it finds every such table is only tested.
+- In CSV from standard input, a pipe or a file of up to 512 KB, each row's value ends up under that
+  row's coordinates, which keep the order they first came in. The table is accepted only if it has
+  just one row for each entry. Splitting the text into rows and cells, and reading the header and
+  the numbers, are only tested. Reading arrays and larger CSV files isn't proved.
 - A pick is accepted if it fits just one setting, and then goes to that one. Otherwise it's refused.
   Matching it with a setting's name and coordinates, and taking the slice, are only tested.
-- If any one byte of a file that opens is changed, its checksum is wrong. No command prints or
-  extracts anything from a file until it has found a checksum right. That includes `get` and a small
-  `slice`, which read a plain file of over 3 MB in stretches, as long as nothing changes the file
-  meanwhile.
-- A vector's product with one of a train's matrices has the same bits alone as among any others.
-  Each cell of the last product, of a train's two halves, takes its terms in order whatever is
-  computed beside it. A plain table's codes have the same values read in a row as alone. Which
-  vectors and codes belong to which entry is only tested.
-- No command writes until the system has said that the output isn't any input that it read by name.
-  Files are written only by the two library calls that replace one whole. `pack` prints its report
-  to standard output only once the system has said that its file went elsewhere, and none with
+- If any one byte of a sound packed file is changed, its checksum is wrong. No command prints or
+  extracts anything from a file until it has found the checksum right. For `get` and a small `slice`
+  of a plain file of over 3 MB, that assumes that nothing changes the file while it's being read.
+- Multiplying a train's matrices, or reading a plain table's numbers, gives the very same result for
+  one entry as for many at once. Choosing the right matrices and numbers for an entry, and applying
+  corrections and logarithms, are only tested.
+- Nothing is written to the file that `-o` names until the system has said that it isn't an input
+  that you named. Where your shell sends the output, as with `>>`, isn't checked, and nor is a file
+  that you pipe in. Files are written only by two library calls, which replace a file whole.
+- `pack` prints its report to standard output only if its file went elsewhere, and prints none with
   `--quiet`.
-- The sums of bytes that fit noise (`coarse.add_steps`) never wrap.
+- The whole-number sums that are used to fit noise never wrap around.
 
-**Checked on every run.** A large CSV file is read in chunks, on all cores, by code that isn't
-proved. The last row of each chunk is read again in the plain way, and if the table doesn't have its
-value under its coordinates, the whole file is read in order. The other rows aren't checked. `pack`
-also opens each file that it makes, which has to have the axes, tolerance, table and error that it
-was made from.
+**Checked on every run.** A CSV file of over 512 KB is read in chunks, on all cores, by code that
+isn't proved. The last row of each chunk is read again, and if the table doesn't have its value
+under its coordinates, the whole file is read as a small one is. The other rows aren't checked.
+`pack` also opens each file that it makes, which has to have the axes, tolerance, table and error
+that it was made from.
 
 **Only tested**
 - The three errors are the true ones, to 13 digits, and a file is no larger than the narrowest grid
@@ -242,7 +243,7 @@ was made from.
 - Awkward entries, steep tables, zeros and signs cost little. test/tolerances.py has such sweeps, up
   to 16.7 million entries, and compares their single values and slices with the whole table.
 - CSV and arrays are read and written exactly, and a sound table is accepted. A large CSV file gives
-  just what reading it in order does, and is refused if a run is missing or repeated.
+  just what reading it as a small one does, and is refused if a run is missing or repeated.
   test/large_csv.py looks up every run by its coordinates.
 - An entry has the same bits alone, in a slice and in the whole table. `pack` measures only the
   whole table, so test/any_slice.py compares the others with it, at the ranks and sizes where the
