@@ -68,3 +68,82 @@ I saw each of these. They aren't counted as bugs, but could hurt a user.
 - **A pick can find a neighboring seed** if the table spells it with a point.
   `seed=9007199254740992` gives the value for `9007199254740993.0`, and `seed=9007199254740993` is
   refused. That follows NOTES.md, but README.md says that a whole number never finds a neighbor.
+
+## 2027-01-09, at b1b6679
+A second look at the same code, where the review above didn't go. I found three more bugs: two in
+time, and one in the file's size. I saw no wrong value and no panic.
+
+**Tried**
+- 9,300 tables of 27 structured kinds (fronts, creases, ties, diagonals, regions of a fill value),
+  with up to 23 settings that vary or one very long one, and up to 17 million entries. I worked out
+  their errors apart from the program, and packed some again on one to three cores. One more had 309
+  million entries.
+- Rule 8 on 7,700 tables with even or uneven noise of up to 99.5% of the limit. Rule 11 on 4,300
+  pairs of options, where the file for one shows what the other could reach.
+- 2,300 drawn slices of large files, as CSV and as arrays, against the whole table.
+- 2,500 tables with odd names and coordinates, through `slice`, `get`, `verify`, `axes` and `--axes`.
+- Very long and non-UTF-8 file names, file modes, hard and dangling links, and `/dev/stdout`.
+
+Times are from four Intel Xeon cores with AVX-512. Bugs 3 and 5 use this `fill.py`. It makes a
+smooth table in which one coordinate's runs all failed, and are marked with a fill value:
+
+    import array, itertools, sys
+    fill, n, d = float(sys.argv[1]), *map(int, sys.argv[2:4])
+    v = array.array("d", (1 / (1 + sum(at) / 50) if at[2] else fill
+                          for at in itertools.product(range(n), repeat=d)))
+    h = repr({"descr": "<f8", "fortran_order": False, "shape": (n,) * d}).encode()
+    sys.stdout.buffer.write(b"\x93NUMPY\1\0" + bytes([len(h), 0]) + h + v.tobytes())
+
+### Bug 3: a large fill value makes a smooth table take minutes to pack with a tolerance
+    python3 fill.py 9.969209968386869e36 8 8 > t.npy    # netCDF's default fill value
+    ttpack pack t.npy -o t.ttp --rtol 1e-4
+
+**Right:** a second or two. README.md gives 1 s for a smooth 8^8 table "over dozens of orders of
+magnitude", and with a fill of -9999 this one takes 2 s.
+
+**It did:** take 311 s, to write 1,005 bytes. A fill of 1e20 takes 52 s. With just 10^6 entries
+(`10 6`), netCDF's value takes 32 s, where -9999 takes 0.8 s.
+
+A profile looks like bug 2's, but this table has no noise, its file has five corrections, and the
+time grows with the fill value. So time it again once bug 2 is fixed. Do the same for a noiseless
+8^8 table with a crease, max(0, x - 0.5) for a weighted mean x of the settings, which took 123 s with
+`--atol 1e-5`.
+
+### Bug 4: picking many coordinates of a long setting takes over a minute
+    awk 'BEGIN { print "mass,t,y"; for (m = 1; m <= 2; m++) for (i = 0; i < 1e6; i++)
+      printf "%d,%.3f,%.9g\n", m, i / 1000, m / (1 + i / 1e5) }' > t.csv
+    ttpack pack t.csv -o t.ttp -e 1e-4
+    ttpack slice t.ttp $(seq -f t=%g 0 999)    # each whole second, which is 2,000 rows
+
+**Right:** under a second. `slice` writes all two million rows in 0.3 s. README.md allows a setting
+of a million coordinates, and picks are the only way to ask for a part of one.
+
+**It did:** take 76 s, and then give the right rows. With the picks spelled as the table has them
+(`t=%.3f`) it took 22 s. The time grows in step with the number of picks.
+
+### Bug 5: with a large fill value, `--atol` stores a smooth table plainly, at 400 times the size
+    python3 fill.py 1e20 10 6 > t.npy
+    ttpack pack t.npy -o t.ttp --atol 1e-4
+
+**Right:** a train of a few KB, by rule 11. With a fill of -9999 the program writes one of 938
+bytes. I added exact corrections to that file by hand, for the filled entries. It then had 3,037
+bytes, and `verify` passed it against this table.
+
+**It did:** write 1,208,344 bytes, as "a plain table, 0 bits an entry" with 949,588 corrections. A
+fill of 1e10 gives a train of 25 KB, 1e12 gives 486 KB, and 1e15 is plain. netCDF's value in a
+corner of one entry in 100 is plain too, but not in one of 1,000.
+
+README.md promises to correct spikes only up to one entry in 200, so the owner could excuse this.
+I count it because these entries aren't scattered: they add just 1 to the table's rank.
+
+### More gaps for the owner to decide
+I saw each of these. They aren't counted as bugs, but could hurt a user.
+- **With `--error` alone, a fill value wipes out every real result.** For bug 5's table and
+  `-e 1e-6`, `get` gives 2.7e13 for an entry of 0.89. The limit is met, and `verify` has only that
+  to check. Should `pack` warn when the rms error is larger than most of the values?
+- **An array from `slice --npy` can have its coordinates out of order.** Rows that came as m=3, 1, 2,
+  as runs that finish on a cluster do, give an array in that order, with no labels. `verify` also
+  refuses the same rows once they're sorted. Both follow NOTES.md.
+- **`--atol 0` doesn't keep a CSV result that a float can't hold.** 9007199254740993 comes back as
+  9007199254740992, and 1e-400 as 0. `verify` passes, with errors of 0. README.md says "every value
+  as it is".
