@@ -1,6 +1,8 @@
 #!/usr/bin/env python3
 """Times $PROGRAM on sweeps that need many corrections, against smooth ones of the same size."""
-from packing import Packed, smooth, uniform
+import random
+
+from packing import Packed, smooth, sums, uniform
 
 
 def check_noisy_sweep():
@@ -12,4 +14,22 @@ def check_noisy_sweep():
     assert noisy.size <= 18_000_000 and noisy.seconds <= 20 * clean.seconds, (noisy, clean)
 
 
+def check_drawn_sweeps(seed):
+    """No kind of tolerance makes noise or a crease slow. The bounds are twice what was measured."""
+    rng, lengths = random.Random(seed), [12] * 6
+    weights = [rng.uniform(1, 3) for _ in lengths]
+    mixes = sums(lengths, lambda axis, position: weights[axis] * position / 11 / sum(weights))
+    values = [1 / (1 + 3 * mix) for mix in mixes]
+    for names in [["--atol"], ["--rtol"], ["--atol", "--rtol"]]:
+        tolerance = 10 ** rng.uniform(-7, -5)
+        options = [f"{name}={tolerance}" for name in names]
+        clean = Packed(values, lengths, *options)
+        level, fold = tolerance * 10 ** rng.uniform(1, 3), rng.uniform(0.4, 0.6)
+        noisy = Packed((x + rng.gauss(0, level) for x in values), lengths, *options)
+        assert noisy.seconds <= 65 * clean.seconds, (options, noisy, clean)
+        creased = Packed((1 + max(0, mix - fold) for mix in mixes), lengths, *options)
+        assert creased.seconds <= 135 * clean.seconds, (options, creased, clean)
+
+
 check_noisy_sweep()
+check_drawn_sweeps(1)
