@@ -50,7 +50,7 @@ test "any base is brought within any tolerance and cap, to the values that were 
     each(
       Draft(given, cap),
       Draft(given, cap).scaled(:logarithmic, given.rtol),
-      Draft(given, cap).scaled(:softened(-3.0), given.rtol),
+      Draft(given, cap).scaled(scaling.softened_at(-3.0), given.rtol),
     ),
     base,
     original,

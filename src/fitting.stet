@@ -98,7 +98,7 @@ fn scalings_for(given: Tolerance, summary: Summary, magnitudes: [F64]) -> List<S
   // allows.
   knee = given.atol / given.rtol
   if knee > 0.0 and (knee + summary.norm.largest).is_finite() {
-    scalings.insert(if is_steep { 0 } else { 2 }, :softened(knee.log2()))
+    scalings.insert(if is_steep { 0 } else { 2 }, scaling.softened_at(knee.log2()))
   }
 
   scalings

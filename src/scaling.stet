@@ -6,14 +6,18 @@
 import cursor
 
 // A softened logarithm is log2(|value| + 2^floor) - floor, with the value's sign. It passes
-// smoothly through zero, so that what's well under 2^floor hardly counts.
-pub type Scaling = linear | logarithmic | softened(floor: F64)
+// smoothly through zero, so that what's well under 2^floor, the knee, hardly counts.
+pub type Scaling = linear | logarithmic | softened(floor: F64, knee: F64)
+
+// The knee is worked out just here. In a loop, the compiler would do that ahead of the `match`,
+// from whatever bits another case left in `floor`, and on some processors that's very slow.
+pub fn softened_at(floor: F64) -> Scaling { :softened(floor, exp2(floor)) }
 
 pub fn Scaling.put(self, edit out: List<u8>) {
   match self {
     :linear => out.push(0)
     :logarithmic => out.push(1)
-    :softened(floor) => out.extend(concat([[2], floor.bits().le_bytes()]))
+    :softened(floor, _) => out.extend(concat([[2], floor.bits().le_bytes()]))
   }
 }
 
@@ -21,7 +25,7 @@ pub fn read_from(edit input: cursor.Cursor) -> Scaling? {
   match input.u8() {
     0 => :linear
     1 => :logarithmic
-    2 => :softened(F64.from_bits(input.le64()))
+    2 => softened_at(F64.from_bits(input.le64()))
     else => none
   }
 }
@@ -34,7 +38,7 @@ pub inline fn Scaling.scaled(self, value: F64) -> F64 {
   match self {
     :linear => value
     :logarithmic => value.abs().log2()
-    :softened(floor) => ((value.abs() + exp2(floor)).log2() - floor).copysign(value)
+    :softened(floor, knee) => ((value.abs() + knee).log2() - floor).copysign(value)
   }
 }
 
@@ -42,7 +46,7 @@ pub inline fn Scaling.unscaled(self, number: F64) -> F64 {
   match self {
     :linear => number
     :logarithmic => exp2(number)
-    :softened(floor) => unsoftened(number, floor)
+    :softened(floor, knee) => unsoftened(number, floor, knee)
   }
 }
 
@@ -50,12 +54,14 @@ pub simd fn Scaling.unscale(self, edit numbers: [F64]) {
   match self {
     :linear => {}
     :logarithmic => for edit number in numbers { number = exp2(number) }
-    :softened(floor) => for edit number in numbers { number = unsoftened(number, floor) }
+    :softened(floor, knee) => for edit number in numbers {
+      number = unsoftened(number, floor, knee)
+    }
   }
 }
 
-inline fn unsoftened(number: F64, floor: F64) -> F64 {
-  (exp2(number.abs() + floor) - exp2(floor)).copysign(number)
+inline fn unsoftened(number: F64, floor: F64, knee: F64) -> F64 {
+  (exp2(number.abs() + floor) - knee).copysign(number)
 }
 
 // The Taylor series of 2^x, from its last term. Term k is ln(2)^k / k!.

@@ -10,7 +10,7 @@ test "exp2 is within a few last places of the library's" (drawn: i32) {
 }
 
 test "a block is unscaled to the bits that each number has alone" (numbers: List<F64>) {
-  scaling: Scaling = each(:linear, :logarithmic, :softened(-7.5))
+  scaling: Scaling = each(:linear, :logarithmic, softened_at(-7.5))
   var block = copy numbers
   scaling.unscale(edit block)
   expect block.map(value => value.bits()) == numbers.map(number => scaling.unscaled(number).bits())
@@ -18,6 +18,6 @@ test "a block is unscaled to the bits that each number has alone" (numbers: List
 
 test "softened logarithms, worked by hand" {
   (value, number) = each((0.0, 0.0), (0.25, 1.0), (-1.75, -3.0))
-  expect Scaling.softened(-2.0).scaled(value) == number
-  expect Scaling.softened(-2.0).unscaled(number) == value
+  expect softened_at(-2.0).scaled(value) == number
+  expect softened_at(-2.0).unscaled(number) == value
 }
