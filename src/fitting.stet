@@ -1,11 +1,13 @@
 // Searches for the smallest body that keeps a tolerance.
 //
 // Corrections can make any base keep it, so this only has to weigh sizes. A finer base is larger
-// and needs fewer corrections. Each base that's tried is corrected in full, so no size is a guess.
+// and needs fewer corrections. A base may be turned down on a sample, but it's only kept once it
+// has been corrected in full.
 import math
 import parallel
+import random
 import ./accuracy { Accuracy, Bounds, Limit, Norm }
-import ./archive { Method }
+import ./archive { Method, Reader }
 import ./budget
 import ./corrections { Draft }
 import ./factoring { Effort }
@@ -14,14 +16,15 @@ import ./holes { Filling }
 import ./plain { Grid }
 import ./planner { Planned }
 import ./scaling { Scaling }
-import ./selection
+import ./selection { Selection }
 import ./summary { Summary, bulk_of, sorted_sample }
 import ./sweep { Sweep }
 import ./tolerance { Absolute, Tolerance }
 
 pub data Fit { method: Method, bytes: List<u8> }
 
-// `size` is what a body has to be smaller than, to become the best.
+// `size` is what a body has to be smaller than, to become the best. `size_with_noise` is what it
+// was when a train that fitted the noise failed to beat it.
 type Search {
   original: read Sweep,
   summary: read Summary,
@@ -31,6 +34,7 @@ type Search {
   plain_size: Int,
   size: Int,
   best: Fit? = none,
+  size_with_noise: Int? = none,
 }
 
 // The table that a base is fitted to. Most of its values may be off by about `reach`. A base is
@@ -196,22 +200,14 @@ fn Search.corrected(self, base: Fit, blank: Draft, room: Int) -> (Draft, Accurac
   (lengths, values) = (@original.axes.lengths(), @original.values[..])
   body = archive.decode_body(@original.axes, base.method, base.bytes) else panic("it's well formed")
   reader = body.reader(lengths, selection.whole(lengths))
+  if @sample_overflows(reader, blank, room) { return none }
+
   pieces = selection.whole(lengths).pieces(selection.piece_entries)
   var all = copy blank, differences = Norm.zero(), done = 0
   while done < pieces.count() {
     left = room - all.size()
     batch = parallel.filled_by(min(max(done, 4), pieces.count() - done), k => {
-      piece = pieces.at(done + k)
-      var draft = copy blank, sum = Norm.zero(), at = piece.first_entry(lengths)
-      var block = [0.0; selection.block_size]
-      reader.each_block(piece, from_base => if draft.size() < left {
-        edit found = block[..from_base.size]
-        draft.add(at, from_base, values[at..][..found.size], edit found)
-        sum.add(Norm.of_differences(found, values[at..][..found.size]))
-        at += found.size
-      })
-
-      (draft, sum)
+      @corrected_piece(reader, pieces.at(done + k), blank, left)
     })
 
     done += batch.size
@@ -224,6 +220,48 @@ fn Search.corrected(self, base: Fit, blank: Draft, room: Int) -> (Draft, Accurac
   }
 
   (all, Accuracy.of(differences, @summary.norm, values.size))
+}
+
+// Stops short once the corrections fill the room.
+fn Search.corrected_piece(
+  self,
+  reader: Reader,
+  piece: Selection,
+  blank: Draft,
+  room: Int,
+) -> (Draft, Norm) {
+  var draft = copy blank, sum = Norm.zero(), at = piece.first_entry(@original.axes.lengths())
+  var block = [0.0; selection.block_size]
+  reader.each_block(piece, from_base => if draft.size() < room {
+    edit found = block[..from_base.size]
+    values = @original.values[at..][..found.size]
+    draft.add(at, from_base, values, edit found)
+    sum.add(Norm.of_differences(found, values))
+    at += found.size
+  })
+
+  (draft, sum)
+}
+
+// About the most that a piece's corrections take by themselves, and wouldn't among the others.
+const piece_overhead = 100
+
+// Whether a sixteenth of a large table shows, by three standard errors, that the corrections
+// wouldn't fit.
+fn Search.sample_overflows(self, reader: Reader, blank: Draft, room: Int) -> Bool {
+  pieces = selection.whole(@original.axes.lengths()).pieces(1 << 15)
+  count = pieces.count() / 16
+  if count < 16 { return false }
+
+  var rng = random.new(1)
+  sizes = parallel.map(List.filled_by(count, k => 16 * k + rng.below(16)), index => {
+    (draft, _) = @corrected_piece(reader, pieces.at(index), blank, room)
+    F64(draft.finish([]).size - piece_overhead)
+  })
+
+  mean = math.sum(sizes) / F64(count)
+  standard_error = math.sum_of(sizes, size => (size - mean) * (size - mean)).sqrt() / F64(count - 1)
+  (mean - 3.0 * standard_error) * F64(pieces.count()) >= F64(room)
 }
 
 // Tries grids that cover all of the values, all but the rarest, and just the middle one.
@@ -259,14 +297,18 @@ fn Search.quick_effort(self) -> Effort {
   Effort { free_rank: (@original.values.size.isqrt() / 4).clamp(4, 64), max_numbers: 0 }
 }
 
-// Once the plain table has been halved, a train may hold no more numbers than this, which takes
-// about a second. The time for more grows with the square of the rank.
+// Once the search is settled, a train may hold no more numbers than this, which takes about a
+// second. The time for more grows with the square of the rank.
 const max_optional_numbers = 1 << 20
 
-fn Search.has_halved(self) -> Bool { 2 * @size < @plain_size }
+// It's settled once the plain table has been halved. So it is once fitting the noise hasn't paid,
+// since that noise is there in any scaling, unless something has then saved a tenth.
+fn Search.is_settled(self) -> Bool {
+  2 * @size < @plain_size or (@size_with_noise is some(size) and 10 * @size > 9 * size)
+}
 
 fn Search.full_effort(self) -> Effort {
-  most = if @has_halved() { max_optional_numbers } else { @original.values.size }
+  most = if @is_settled() { max_optional_numbers } else { @original.values.size }
   Effort { ..@quick_effort(), max_numbers: min(min(8 * @size, most), @original.values.size) }
 }
 
@@ -277,12 +319,12 @@ fn Search.try_bases(edit self, target: Target) {
   @try_grids(target)
   if first is some(rung) {
     @descend(target, rung)
-    if @has_halved() { return }
+    if @is_settled() { return }
   }
 
   // From further off than the middle of the plain table's bits, corrections couldn't halve it.
   middle = 2.0 * top.sqrt() * target.reach.sqrt()
-  furthest = min(top, if @has_halved() { target.reach } else { middle })
+  furthest = min(top, if @is_settled() { target.reach } else { middle })
   if @climb(target, furthest, @full_effort()) is some(rung) { @descend(target, rung) }
 }
 
@@ -291,7 +333,14 @@ fn Search.descend(edit self, target: Target, first: Rung) {
   var last = first
   while last.finer is some(finer) {
     rung = @try_rung(target, finer, @full_effort()) else break
-    if last.has_gained and not rung.has_gained { break }
+    if last.has_gained and not rung.has_gained {
+      if rung.is_full and target.table.values.size > max_optional_numbers {
+        @size_with_noise = @size
+      }
+
+      break
+    }
+
     last = rung
   }
 }
@@ -335,15 +384,17 @@ fn Search.try_rung(edit self, target: Target, rms: F64, effort: Effort) -> Rung?
 
   while plan.size < @room_in(target) {
     base = Fit { method: :train, bytes: planned.factored.encode(plan) }
+    before = @size
     match @consider(base, target.blanks, target.signs) {
       :flawless => return Rung { has_gained: true, is_full, finer: none }
       :better => has_gained = true
+      :worse => {}
+    }
 
-      // Four halvings reach the next rung. More go on while they gain, as they do under noise.
-      :worse => if halvings >= 3 {
-        reached = ((lost + spare) / planned.allowance).sqrt()
-        return Rung { has_gained, is_full, finer: rms * min(reached, 1.0 / rung_ratio) }
-      }
+    // Four halvings reach the next rung. More go on while they gain, as they do under noise.
+    if halvings >= 3 and not @is_worth_halving(before - @size, plan.size) {
+      reached = ((lost + spare) / planned.allowance).sqrt()
+      return Rung { has_gained, is_full, finer: rms * min(reached, 1.0 / rung_ratio) }
     }
 
     (spare, halvings) = (spare / 2.0, halvings + 1)
@@ -351,4 +402,10 @@ fn Search.try_rung(edit self, target: Target, rms: F64, effort: Effort) -> Rung?
   }
 
   Rung { has_gained, is_full, finer: none }
+}
+
+// Each halving takes a pass over the table. Once a body is nearly all corrections, the gains only
+// dwindle, but a large base's may pick up again.
+fn Search.is_worth_halving(self, last_gain: Int, base_size: Int) -> Bool {
+  last_gain > 0 and (256 * last_gain >= @size or 1024 * base_size >= @size)
 }

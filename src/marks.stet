@@ -36,6 +36,8 @@ fn put_long(edit writer: low_bits.Writer, number: Int) {
 // Returns about the shortest code for these numbers.
 fn Code.of(numbers: [Int]) -> Code {
   least = numbers.min() else 0
+  if numbers.all(number => number == least) { return Code { least, order: 0, has_tail: false } }
+
   var counts = [0; fields.max_width + 1]
   for number in numbers { counts[u64(number - least).bit_width()] += 1 }
 
@@ -66,6 +68,8 @@ fn put_column(edit writer: low_bits.Writer, numbers: [Int]) {
   Code { least, order, has_tail } = Code.of(numbers)
   put_long(edit writer, least)
   put_long(edit writer, 2 * order + if has_tail { 1 } else { 0 })
+  if order == 0 and not has_tail { return }
+
   for number in numbers {
     tail = (number - least) >> order
     if tail >= max_unary {
