@@ -1,6 +1,10 @@
 #!/usr/bin/env python3
 """Packs smooth sweeps in which some runs failed and were marked, using $PROGRAM."""
-from packing import Packed, smooth, uniform
+import math
+import random
+import sys
+
+from packing import Packed, smooth, sums, uniform
 
 SIX = [10] * 6
 
@@ -11,4 +15,39 @@ def check_scattered_case():
     assert packed.is_train and packed.size <= 50_000, packed
 
 
+def drawn_sweep(rng, may_be_steep):
+    """Returns the lengths and values of a smooth sweep, and a tolerance of either kind."""
+    lengths = rng.choice([[8] * 6, [12, 9, 7, 11, 6], [20, 16, 24, 12]])
+    weights = [rng.uniform(1, 3) for _ in lengths]
+    mixes = sums(lengths, lambda axis, position: weights[axis] * position / (lengths[axis] - 1) / sum(weights))
+    option = rng.choice(["--atol", "--rtol"])
+    shapes = [lambda mix: 1 / (1 + 3 * mix), lambda mix: math.sin(5 * mix) - 0.3, lambda mix: -2 - mix * mix]
+    if may_be_steep and option == "--rtol":
+        shapes.append(lambda mix: math.exp(-40 * mix * mix))
+    return lengths, list(map(rng.choice(shapes), mixes)), f"{option}={10 ** rng.uniform(-6, -4)}"
+
+
+def check_any_failures(seed):
+    """Whichever one in 200 of the runs failed, and however they're marked, each costs a few bytes."""
+    rng = random.Random(seed)
+    lengths, values, option = drawn_sweep(rng, may_be_steep=True)
+    clean = Packed(values, lengths, option)
+    count, start = len(values) // 200, rng.randrange(len(values) // 2)
+    scattered = rng.sample(range(len(values)), count)
+    marker, height = rng.choice([-9999, 0, -1, 99, 1e20, -1e300]), rng.choice([0.05, 2, 100, 1e30])
+    for entries, mark, bytes_each in [
+        (scattered, lambda _: marker, 4),
+        (scattered, lambda value: value + height * rng.uniform(-1, 1), 12),
+        (rng.choice([range(start, start + count), range(start % 200, len(values), 200)]), lambda _: marker, 4),
+        (sorted(range(len(values)), key=values.__getitem__)[:count], lambda _: marker, 12),
+    ]:
+        marked = values.copy()
+        for entry in entries:
+            marked[entry] = mark(values[entry])
+        packed = Packed(marked, lengths, option)
+        assert packed.is_train and packed.size <= 2 * clean.size + bytes_each * count, (seed, packed, clean)
+
+
 check_scattered_case()
+for seed in range(int(sys.argv[1]) if sys.argv[1:] else 8):
+    check_any_failures(seed)
