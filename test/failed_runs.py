@@ -15,6 +15,18 @@ def check_scattered_case():
     assert packed.is_train and packed.size <= 50_000, packed
 
 
+def with_block(values, lengths, axes, marker):
+    """`axes` maps some settings to a coordinate. The runs that have all of those are marked."""
+    misses = sums(lengths, lambda axis, position: axis in axes and position != axes[axis])
+    return (value if missed else marker for value, missed in zip(values, misses))
+
+
+def check_block_cases():
+    for axes in [{2: 0}, {2: 0, 4: 3}]:
+        packed = Packed(with_block(smooth(SIX), SIX, axes, 1e20), SIX, "--atol", 1e-4)
+        assert packed.is_train and packed.size <= 30_000, packed
+
+
 def drawn_sweep(rng, may_be_steep):
     """Returns the lengths and values of a smooth sweep, and a tolerance of either kind."""
     lengths = rng.choice([[8] * 6, [12, 9, 7, 11, 6], [20, 16, 24, 12]])
@@ -49,5 +61,6 @@ def check_any_failures(seed):
 
 
 check_scattered_case()
+check_block_cases()
 for seed in range(int(sys.argv[1]) if sys.argv[1:] else 8):
     check_any_failures(seed)
