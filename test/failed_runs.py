@@ -60,7 +60,21 @@ def check_any_failures(seed):
         assert packed.is_train and packed.size <= 2 * clean.size + bytes_each * count, (seed, packed, clean)
 
 
+def check_any_block(seed):
+    """A block of any one value, at any coordinate or pair of them, costs four bits an entry at most."""
+    rng = random.Random(seed)
+    lengths, values, option = drawn_sweep(rng, may_be_steep=False)
+    clean = Packed(values, lengths, option)
+    axes = {axis: rng.randrange(lengths[axis]) for axis in rng.sample(range(len(lengths)), rng.choice([1, 2]))}
+    count = len(values) // math.prod(lengths[axis] for axis in axes)
+    for size in [9999, 10 ** rng.uniform(6, 16), 10 ** rng.uniform(16, 308), sys.float_info.max]:
+        marker = rng.choice([size, -size])
+        packed = Packed(with_block(values, lengths, axes, marker), lengths, option)
+        assert packed.is_train and packed.size <= 2 * clean.size + count // 2, (seed, marker, packed, clean)
+
+
 check_scattered_case()
 check_block_cases()
 for seed in range(int(sys.argv[1]) if sys.argv[1:] else 8):
     check_any_failures(seed)
+    check_any_block(seed)
