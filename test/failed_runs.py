@@ -27,6 +27,16 @@ def check_block_cases():
         assert packed.is_train and packed.size <= 30_000, packed
 
 
+def check_fill_value_case():
+    lengths = [8] * 8
+    values = smooth(lengths)
+    small, large = (
+        Packed(with_block(values, lengths, {2: 0}, marker), lengths, "--rtol", 1e-4)
+        for marker in [-9999, 9.969209968386869e36]
+    )
+    assert large.size <= 2_000 and large.seconds <= 4 * small.seconds, (large, small)
+
+
 def drawn_sweep(rng, may_be_steep):
     """Returns the lengths and values of a smooth sweep, and a tolerance of either kind."""
     lengths = rng.choice([[8] * 6, [12, 9, 7, 11, 6], [20, 16, 24, 12]])
@@ -75,6 +85,7 @@ def check_any_block(seed):
 
 check_scattered_case()
 check_block_cases()
+check_fill_value_case()
 for seed in range(int(sys.argv[1]) if sys.argv[1:] else 8):
     check_any_failures(seed)
     check_any_block(seed)
