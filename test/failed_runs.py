@@ -71,7 +71,8 @@ def check_any_failures(seed):
 
 
 def check_any_block(seed):
-    """A block of any one value, at any coordinate or pair of them, costs four bits an entry at most."""
+    """A block of any one value, at any coordinate or pair of them, costs four bits an entry at most,
+    and takes about as long as no block does."""
     rng = random.Random(seed)
     lengths, values, option = drawn_sweep(rng, may_be_steep=False)
     clean = Packed(values, lengths, option)
@@ -81,6 +82,7 @@ def check_any_block(seed):
         marker = rng.choice([size, -size])
         packed = Packed(with_block(values, lengths, axes, marker), lengths, option)
         assert packed.is_train and packed.size <= 2 * clean.size + count // 2, (seed, marker, packed, clean)
+        assert packed.seconds <= 5 * clean.seconds + 1, (seed, marker, packed, clean)
 
 
 check_scattered_case()
