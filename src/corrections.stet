@@ -10,8 +10,10 @@
 //   marks     for the exact entries. Their notes are the high and the low 32 bits of the float
 import cursor
 import leb128
+import parallel
 import ./marks { Mark, Marks, Note }
 import ./scaling { Scaling }
+import ./selection
 import ./tolerance { Absolute, Tolerance }
 
 // From a value in the base, a step is twice the smaller of `absolute + relative * |value|` and
@@ -95,19 +97,22 @@ pub fn signs_of(values: [F64], scaled_by: Scaling) -> List<u8> {
 pub type Draft {
   tolerance: Tolerance,
   cap: Tolerance,
-  scaling: Scaling,
+  pub readonly scaling: Scaling,
   pace: Pace,
+  marker: F64?,
   moved: marks.Writer,
   exact: marks.Writer,
 }
 
-// No value is left more than `cap` off, even if the tolerance would allow it.
-pub fn Draft.new(given: Tolerance, cap: Absolute = F64.max_value()) -> Draft {
+// No value is left more than `cap` off, even if the tolerance would allow it. An entry that has the
+// `marker` is never moved, since exact values that are all alike take fewer bits than steps do.
+pub fn Draft.new(given: Tolerance, cap: Absolute = F64.max_value(), marker: F64? = none) -> Draft {
   Draft {
     tolerance: given,
     cap: Tolerance { atol: cap, rtol: 0.0 },
     scaling: :linear,
     pace: Pace { absolute: given.atol, relative: given.rtol, most: cap },
+    marker,
     moved: marks.Writer(),
     exact: marks.Writer(),
   }
@@ -148,6 +153,8 @@ pub simd fn Draft.add(edit self, first: Int, base: [F64], original: [F64], edit 
 }
 
 fn Draft.correct(edit self, entry: Int, base: F64, original: F64) -> F64 {
+  if @marker == original { return @keep_exactly(entry, original) }
+
   wanted = @scaling.scaled(original)
   for level in 0..=max_level {
     step = @pace.step(base, level)
@@ -162,9 +169,31 @@ fn Draft.correct(edit self, entry: Int, base: F64, original: F64) -> F64 {
     if @tolerance.at(original) == 0.0 { break }
   }
 
-  bits = original.bits()
-  @exact.add(Mark { entry, notes: [Note(bits >> 32), Note(bits & 0xFFFF_FFFF)] })
+  @keep_exactly(entry, original)
+}
+
+fn Draft.keep_exactly(edit self, entry: Int, original: F64) -> F64 {
+  @exact.add(exact_mark(entry, original))
   original
+}
+
+fn exact_mark(entry: Int, value: F64) -> Mark {
+  Mark { entry, notes: [Note(value.bits() >> 32), Note(value.bits() & 0xFFFF_FFFF)] }
+}
+
+// Returns about how many bytes it takes to correct every entry that has this marker.
+pub fn size_for_marker(values: [F64], marker: F64) -> Int {
+  parallel
+    .map(values.chunks(selection.piece_entries).list(), chunk => {
+      var exact = marks.Writer()
+      for entry, value in chunk {
+        if value == marker { exact.add(exact_mark(entry, value)) }
+      }
+
+      exact.end_chunk()
+      exact.size
+    })
+    .sum()
 }
 
 // Adds the corrections for entries that all come after these.

@@ -32,6 +32,14 @@ test "a value that's far smaller than the base's gets a finer step, and a zero i
   expect opened(bytes, 2).moved.count == 1
 }
 
+test "a marker is stored exactly, though steps could reach it, and many take few bytes" {
+  draft = Draft(Tolerance { atol: 1e-3, rtol: 0.0 }, marker: -9999.0)
+  (base, original) = (List.filled_by(500, i => F64(i)), List.filled(500, -9999.0))
+  (found, bytes) = drafted(draft, base, original)
+  expect found == original and applied(bytes, base) == original
+  expect bytes.size < 60 and size_for_marker(original, -9999.0) < 30
+}
+
 test "logarithms get their signs and zeros back with no corrections" {
   draft = Draft(Tolerance { atol: 0.0, rtol: 0.01 }).scaled(:logarithmic, 0.014)
   (base, original) = ([1.0, 2.0, 9.0, -1.0, 0.0, 7.0], [-2.0, -4.01, -0.0, -0.5, 1.0, 0.0])
@@ -49,6 +57,7 @@ test "any base is brought within any tolerance and cap, to the values that were 
   (found, bytes) = drafted(
     each(
       Draft(given, cap),
+      Draft(given, cap, original.first()).scaled(:logarithmic, given.rtol),
       Draft(given, cap).scaled(:logarithmic, given.rtol),
       Draft(given, cap).scaled(scaling.softened_at(-3.0), given.rtol),
     ),

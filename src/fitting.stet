@@ -13,6 +13,7 @@ import ./corrections { Draft }
 import ./factoring { Effort }
 import ./fields { Width }
 import ./holes { Filling }
+import ./markers { Markers }
 import ./plain { Grid }
 import ./planner { Planned }
 import ./scaling { Scaling }
@@ -23,28 +24,33 @@ import ./tolerance { Absolute, Tolerance }
 
 pub data Fit { method: Method, bytes: List<u8> }
 
-// `size` is what a body has to be smaller than, to become the best. `size_with_noise` is what it
-// was when a train that fitted the noise failed to beat it.
 type Search {
   original: read Sweep,
   summary: read Summary,
   tolerance: Tolerance,
   max_relative: F64,
   caps: List<Absolute>,
+  usual: F64,  // The usual magnitude of a result.
+  markers: Markers?,
+  markers_size: Int,  // What it takes to correct the main marker everywhere.
   plain_size: Int,
-  size: Int,
+  size: Int,  // What a body has to be smaller than, to become the best.
   best: Fit? = none,
-  size_with_noise: Int? = none,
+  winner: Scaling = :linear,     // The best one's scaling.
+  size_with_noise: Int? = none,  // The size that a train which fitted the noise failed to beat.
 }
 
-// The table that a base is fitted to. Most of its values may be off by about `reach`. A base is
-// corrected from each of the blank drafts in turn, until it meets the limit.
+// The table that a base is fitted to. Most of its values may be off by about `reach`, and no rung
+// is coarser than `top`. A base is corrected from each of the blank drafts in turn, until it meets
+// the limit. That takes `fixed_size` bytes or more, whatever the base.
 type Target {
   table: read Sweep,
   summary: read Summary,
   reach: F64,
+  top: F64,
   blanks: List<Draft>,
   signs: [u8],
+  fixed_size: Int,
 }
 
 // Returns none unless it finds a body that's smaller than the plain one. `known` is a train to try.
@@ -57,12 +63,22 @@ pub fn smallest(
 ) -> Fit? {
   bounds = Bounds { limit, tolerance: given }
   plain_size = 17 + plain.choose(original.values, summary, bounds).codes_size(original.values.size)
+  sample = sorted_sample(original.values)
+  found = markers.find(original.values, sample)
+  magnitudes = sample
+    .filter(value => value != 0.0 and not markers.is_among(found, value))
+    .map(value => value.abs())
+    .sorted()
+
   var search = Search {
     original,
     summary,
     tolerance: given,
     max_relative: bounds.max_relative(),
     caps: caps_for(original.values, summary, given, limit),
+    usual: median(magnitudes) else summary.norm.largest,
+    markers: found,
+    markers_size: found.map(each => corrections.size_for_marker(original.values, each.main)) else 0,
     plain_size,
     size: plain_size,
   }
@@ -71,18 +87,25 @@ pub fn smallest(
     _ = search.consider(Fit { method: :train, bytes }, search.blanks(), [])
   }
 
-  sample = sorted_sample(original.values)
-  magnitudes = sample.map(value => value.abs()).filter(magnitude => magnitude > 0.0).sorted()
-  usual = median(magnitudes) else summary.norm.largest
-  var winner: Scaling = :linear
-  for scaled_by in scalings_for(given, summary, magnitudes) {
-    before = search.size
-    search.try_scaling(scaled_by, usual, drops_spikes: false)
-    if search.size < before { winner = scaled_by }
+  scalings = scalings_for(given, summary, magnitudes)
+  search.try_scalings(scalings)
+  _ = search.try_scaling(search.winner, :without_spikes)
+  search.best
+}
+
+// What a base is fitted to. A quick pass is a whole one that gives up unless its first rung works.
+type Pass = whole | quick | without_markers | without_spikes
+
+// Markers cost least in the train, if they're in a block and not too large for its floats. Where
+// that isn't so, trying it is slow until there's a small body to beat.
+fn Search.try_scalings(edit self, scalings: [Scaling]) {
+  var waiting = scalings.list()
+  if @markers is not none {
+    waiting.retain(scaled_by => not @try_scaling(scaled_by, :quick))
+    for scaled_by in scalings { _ = @try_scaling(scaled_by, :without_markers) }
   }
 
-  search.try_scaling(winner, usual, drops_spikes: true)
-  search.best
+  for scaled_by in waiting { _ = @try_scaling(scaled_by, :whole) }
 }
 
 // The likeliest comes first, since what it finds cuts the others' searches short. `magnitudes` is a
@@ -110,39 +133,63 @@ fn scalings_for(given: Tolerance, summary: Summary, magnitudes: [F64]) -> List<S
 
 fn median(sorted: [F64]) -> F64? { sorted.get(sorted.size / 2) }
 
-fn Search.blanks(self) -> List<Draft> { @caps.map(cap => Draft(@tolerance, cap)) }
+fn Search.blanks(self) -> List<Draft> { @caps.map(cap => Draft(@tolerance, cap, @markers?.main)) }
 
-// `usual` is the magnitude of a usual value.
-fn Search.try_scaling(edit self, scaled_by: Scaling, usual: F64, drops_spikes: Bool) {
-  (original, summary) = (@original, @summary)
-  signs = corrections.signs_of(original.values, scaled_by)
-  if signs.size >= @size or (drops_spikes and not @may_have_spikes(signs.size)) { return }
-
+// Returns false if a quick pass gave up.
+fn Search.try_scaling(edit self, scaled_by: Scaling, pass: Pass) -> Bool {
+  (original, drops_spikes) = (@original, pass is :without_spikes)
   cap = @caps.get(1) else @caps[0]
-  var reach = min(@tolerance.at(usual), cap), blanks = @blanks()
+  var reach = min(@tolerance.at(@usual), cap), blanks = @blanks()
   if scaled_by is not :linear {
-    reach = min(@tolerance.rtol, cap / usual).log1p() / F64(2).ln()
+    reach = min(@tolerance.rtol, cap / @usual).log1p() / F64(2).ln()
     blanks = blanks.map(blank => blank.scaled(scaled_by, reach))
-  } else if not drops_spikes {
-    return @try_bases(Target { table: original, summary, reach, blanks, signs })
   }
 
-  var table = holes.scaled(original, scaled_by, usual)
-  if reach > 0.0 and (drops_spikes or (scaled_by.drops_signs() and original.values.has(0.0))) {
-    Filling { original, scaled_by, reach, effort: @quick_effort(), drops_spikes }.fill(edit table)
+  // A train's floats can't hold both the results and a marker that's this much larger.
+  is_too_large = scaled_by is :linear and reach < 1e-13 * @summary.norm.largest
+  drops_markers = pass is :without_markers or (drops_spikes and is_too_large)
+  dropped = if drops_markers { @markers } else { none }
+  signs = corrections.signs_of(original.values, scaled_by)
+  fixed_size = signs.size + if drops_markers { @markers_size } else { 0 }
+  if not @may_save(fixed_size, drops_spikes) { return true }
+
+  if scaled_by is :linear and not drops_spikes and dropped is none {
+    top = @top_for(@summary, scaled_by, reach)
+    target = Target { table: original, summary: @summary, reach, top, blanks, signs, fixed_size }
+    return @try_bases(target, pass)
   }
 
-  @try_bases(Target { table, summary: Summary.of(table.values), reach, blanks, signs })
+  var table = holes.scaled(original, scaled_by, @usual, dropped)
+  has_zeros = scaled_by.drops_signs() and original.values.has(0.0)
+  if reach > 0.0 and (drops_spikes or dropped is not none or has_zeros) {
+    filling = Filling { original, scaled_by, reach, effort: @quick_effort(), drops_spikes, dropped }
+    filling.fill(edit table)
+  }
+
+  summary = Summary.of(table.values)
+  top = @top_for(summary, scaled_by, reach)
+  @try_bases(Target { table, summary, reach, top, blanks, signs, fixed_size }, pass)
 }
 
-// Looking for spikes takes seconds in a large table, so there it has to have something to save.
-fn Search.may_have_spikes(self, signs_size: Size) -> Bool {
-  count = @original.values.size
-  count <= 1 << 21 or 64 * (@size - signs_size) > count
+// A base that's further off than the results are apart is no use, however large the markers are.
+fn Search.top_for(self, summary: Summary, scaled_by: Scaling, reach: F64) -> F64 {
+  top = summary.high / 4.0 - summary.low / 4.0
+  if scaled_by is :linear and @markers is some(found) {
+    return min(top, max(found.high / 4.0 - found.low / 4.0, 16.0 * reach))
+  }
+
+  top
 }
 
-// Returns the size that a base has to be under, even if it needs no corrections.
-fn Search.room_in(self, target: Target) -> Int { @size - target.signs.size }
+// Whether a pass has enough to save. Looking for spikes takes seconds in a large table, so there it
+// needs more.
+fn Search.may_save(self, fixed_size: Int, drops_spikes: Bool) -> Bool {
+  (room, count) = (@size - fixed_size, @original.values.size)
+  64 * room > @size and (not drops_spikes or count <= 1 << 21 or 64 * room > count)
+}
+
+// Returns the size that a base has to be under, even if it fits every entry that it's meant to.
+fn Search.room_in(self, target: Target) -> Int { @size - target.fixed_size }
 
 // A limit is met by capping how far any value is off, which costs only the entries whose tolerance
 // is wider. The first cap is none at all. The second is enough if errors are spread evenly over
@@ -183,7 +230,7 @@ fn Search.consider(edit self, take base: Fit, blanks: [Draft], signs: [u8]) -> O
 }
 
 fn Search.keep_if_smaller(edit self, take base: Fit, take draft: Draft, signs: [u8]) -> Outcome {
-  is_flawless = draft.size() == 0
+  (is_flawless, scaled_by) = (draft.size() == 0, draft.scaling)
   fit = if draft.is_empty() {
     base
   } else {
@@ -191,7 +238,7 @@ fn Search.keep_if_smaller(edit self, take base: Fit, take draft: Draft, signs: [
   }
 
   if fit.bytes.size >= @size { return :worse }
-  (@size, @best) = (fit.bytes.size, fit)
+  (@size, @best, @winner) = (fit.bytes.size, fit, scaled_by)
   if is_flawless { :flawless } else { :better }
 }
 
@@ -313,19 +360,23 @@ fn Search.full_effort(self) -> Effort {
 }
 
 // The quick ones come first, since a small body cuts short the search for the others.
-fn Search.try_bases(edit self, target: Target) {
-  top = target.summary.high / 4.0 - target.summary.low / 4.0
+// Returns false if a quick pass gave up.
+fn Search.try_bases(edit self, target: Target, pass: Pass) -> Bool {
+  top = if pass is :quick { min(target.top, target.reach) } else { target.top }
   first = @climb(target, top, @quick_effort())
+  if pass is :quick and first is none { return false }
+
   @try_grids(target)
   if first is some(rung) {
     @descend(target, rung)
-    if @is_settled() { return }
+    if @is_settled() { return true }
   }
 
   // From further off than the middle of the plain table's bits, corrections couldn't halve it.
-  middle = 2.0 * top.sqrt() * target.reach.sqrt()
-  furthest = min(top, if @is_settled() { target.reach } else { middle })
+  middle = 2.0 * target.top.sqrt() * target.reach.sqrt()
+  furthest = min(target.top, if @is_settled() { target.reach } else { middle })
   if @climb(target, furthest, @full_effort()) is some(rung) { @descend(target, rung) }
+  true
 }
 
 // Goes to ever finer rungs, until one that has gained is followed by one that doesn't.

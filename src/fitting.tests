@@ -151,6 +151,22 @@ test "a few spikes in a smooth table cost a few bytes each" {
   expect packed_size(spiked, 1e-6, 0.0) < packed_size(clean, 1e-6, 0.0) * 5 / 4 + 200
 }
 
+test "failed runs cost a few bytes each, however they're marked" {
+  set_time_limit(120s)
+  ((atol, rtol), marker) = each(((1e-5, 0.0), -9999.0), ((0.0, 1e-4), 1e300), ((1e-5, 0.0), 0.0))
+  clean = samples.of_function(shape, smooth)
+  marked = changed(clean, (value, u) => if u.abs() < 5e-3 { marker } else { value })
+  expect packed_size(marked, atol, rtol) < packed_size(clean, atol, rtol) * 5 / 4 + 200
+}
+
+test "a block that's too large for a train's floats is corrected, with a limit too" {
+  set_time_limit(120s)
+  (marker, limit): (F64, Limit?) = each((1e20, none), (-F64.max_value(), 1e-3))
+  marked = samples.of_function(shape, x => if x[1] == 0.5 { marker } else { smooth(x) })
+  clean_size = packed_size(samples.of_function(shape, smooth), 1e-4, 0.0)
+  expect packed_size(marked, 1e-4, 0.0, limit) < clean_size * 5 / 4 + entries / 6 / 4
+}
+
 test "a train for the limit alone is kept, though it's barely under the plain table" {
   table = samples.of_values(
     [4, 2],

@@ -1,12 +1,13 @@
 // Scales a table, and fills the entries that a base needn't fit with values that go with the rest.
-// Those are zeros among logarithms, and spikes that are cheaper to correct. Left as they are,
-// they'd be noise that a train has to pay for.
+// Those are zeros among logarithms, and markers and spikes that are cheaper to correct. Left as
+// they are, they'd be noise that a train has to pay for.
 //
 // The table is factored coarsely, the holes take that train's values, and that's repeated ever more
 // finely. Each train has to be too coarse to fit what's still wrong, or it would keep it.
 import parallel
 import ./accuracy { Limit, Norm }
 import ./factoring { Effort }
+import ./markers { Markers }
 import ./planner
 import ./scaling { Scaling }
 import ./selection
@@ -14,11 +15,14 @@ import ./summary { Summary }
 import ./sweep { Sweep }
 import ./train { Train }
 
-// `usual` stands in for a value that can't be scaled.
-pub fn scaled(original: Sweep, scaled_by: Scaling, usual: F64) -> Sweep {
+// `usual` stands in for a value that can't be scaled. The nearest that a result could be to it
+// stands in for the `dropped` markers.
+pub fn scaled(original: Sweep, scaled_by: Scaling, usual: F64, dropped: Markers? = none) -> Sweep {
+  stand_in = dropped.map(known => usual.clamp(known.low, known.high)) else usual
   var values = List.filled(original.values.size, 0.0)
   values.parallel_chunks(selection.piece_entries, (first, edit part) => {
-    for i, value in original.values[first..][..part.size] {
+    for i, own in original.values[first..][..part.size] {
+      value = if markers.is_among(dropped, own) { stand_in } else { own }
       part[i] =
         scaled_by.scaled(if value == 0.0 and scaled_by.drops_signs() { usual } else { value })
     }
@@ -34,6 +38,7 @@ pub data Filling {
   reach: F64,
   effort: Effort,
   drops_spikes: Bool,
+  dropped: Markers? = none,
 }
 
 // A few holes take under ten rounds. Four in five entries, or a whole region, may take them all.
@@ -74,8 +79,9 @@ fn flatten_far_values(edit values: [F64]) {
   for edit value in values { value = value.clamp(low - (high - low), high + (high - low)) }
 }
 
-// Gives the train's value to each entry that's further from it than `furthest`, as the logarithm of
-// zero always is. Returns how far that moved the table, as a root mean square.
+// Gives the train's value to each dropped marker, and each entry that's further from it than
+// `furthest`, as the logarithm of zero always is. Returns how far that moved the table, as a root
+// mean square.
 fn Filling.refill(self, edit table: Sweep, from: Train, furthest: F64) -> F64 {
   lengths = table.axes.lengths()
   pieces = selection.whole(lengths).pieces(selection.piece_entries)
@@ -87,7 +93,7 @@ fn Filling.refill(self, edit table: Sweep, from: Train, furthest: F64) -> F64 {
       edit filled = block[..found.size]
       for i, value in @original.values[starts[k] + at..][..found.size] {
         own = @scaled_by.scaled(value)
-        is_hole = (own - found[i]).abs() > furthest
+        is_hole = (own - found[i]).abs() > furthest or markers.is_among(@dropped, value)
         filled[i] = if not is_hole {
           own
         } else if found[i].is_finite() {
