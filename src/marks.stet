@@ -91,8 +91,19 @@ pub type Writer { chunks: List<Chunk> = [], waiting: List<Mark> = [], pub readon
 pub fn Writer.new() -> Writer { Writer {} }
 
 pub fn Writer.add(edit self, mark: Mark) {
+  if @is_after_long_run(mark.entry) { @end_chunk() }
   @waiting.push(mark)
   if @waiting.size == max_chunk_marks { @end_chunk() }
+}
+
+// One gap in a chunk costs a bit for each of its marks. For this many, a new chunk costs less.
+const long_run = 256
+
+fn Writer.is_after_long_run(self, entry: Int) -> Bool {
+  if @waiting.size < long_run { return false }
+
+  last = @waiting[@waiting.size - 1].entry
+  last - @waiting[0].entry == @waiting.size - 1 and entry > last + 1
 }
 
 pub fn Writer.end_chunk(edit self) {

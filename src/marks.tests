@@ -60,6 +60,12 @@ test "marks with no notes take about a bit for each entry at most" {
   expect F64(8 * stored(marks).size) <= 1.07 * 40_000.0
 }
 
+test "long runs of marks take a few bytes each, and read back" {
+  marks = List.filled_by(20_000, entry => Mark { entry }).filter(mark => mark.entry % 2000 < 500)
+  expect stored(marks).size < 10 * 10
+  expect marks_at(stored(marks), List.filled_by(20_000, entry => entry)) == marks
+}
+
 test "marks that are cut short or outside the table are refused" {
   bytes = stored([Mark { entry: 5 }, Mark { entry: 9 }])
   for size in 0..bytes.size { expect opened(bytes[..size]) is none }
