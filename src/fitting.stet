@@ -87,7 +87,7 @@ pub fn smallest(
     _ = search.consider(Fit { method: :train, bytes }, search.blanks(), [])
   }
 
-  scalings = scalings_for(given, summary, magnitudes)
+  scalings = scalings_for(given, summary, magnitudes, found)
   search.try_scalings(scalings)
   _ = search.try_scaling(search.winner, :without_spikes)
   search.best
@@ -110,16 +110,18 @@ fn Search.try_scalings(edit self, scalings: [Scaling]) {
 
 // The likeliest comes first, since what it finds cuts the others' searches short. `magnitudes` is a
 // sorted sample.
-fn scalings_for(given: Tolerance, summary: Summary, magnitudes: [F64]) -> List<Scaling> {
+fn scalings_for(
+  given: Tolerance,
+  summary: Summary,
+  magnitudes: [F64],
+  found: Markers?,
+) -> List<Scaling> {
   if given.atol >= given.rtol * summary.norm.largest { return [:linear] }
 
   count = magnitudes.size
   is_steep = count > 0 and magnitudes[3 * count / 4] > 8.0 * magnitudes[count / 4]
-  var scalings: List<Scaling> = if is_steep {
-    [:logarithmic, :linear]
-  } else {
-    [:linear, :logarithmic]
-  }
+  logarithms = logarithms_for(found)
+  var scalings: List<Scaling> = if is_steep { [logarithms, :linear] } else { [:linear, logarithms] }
 
   // Under the knee, atol is most of the tolerance, and logarithms would magnify noise that it
   // allows.
@@ -129,6 +131,14 @@ fn scalings_for(given: Tolerance, summary: Summary, magnitudes: [F64]) -> List<S
   }
 
   scalings
+}
+
+// If only markers have the other sign, signs needn't be stored: a knee far under the results leaves
+// their logarithms as they are, and takes the markers' through zero.
+fn logarithms_for(found: Markers?) -> Scaling {
+  Markers { low, high, main } = found else return :logarithmic
+  knee = (if main < 0.0 { low } else { -high }) / 1024.0
+  if knee >= 1e-300 { scaling.softened_at(knee.log2()) } else { :logarithmic }
 }
 
 fn median(sorted: [F64]) -> F64? { sorted.get(sorted.size / 2) }

@@ -167,6 +167,20 @@ test "a block that's too large for a train's floats is corrected, with a limit t
   expect packed_size(marked, 1e-4, 0.0, limit) < clean_size * 5 / 4 + entries / 6 / 4
 }
 
+test "under rtol, a block of the other sign costs little more than one of the same sign" {
+  set_time_limit(120s)
+  sign = each(1.0, -1.0)
+  sizes = [1e20, -1e20].map(
+    marker => packed_size(
+      samples.of_function(shape, x => sign * if x[3] == 0.5 { marker } else { smooth(x) }),
+      0.0,
+      1e-3,
+    )
+  )
+
+  expect sizes[1] < sizes[0] * 5 / 4
+}
+
 test "a train for the limit alone is kept, though it's barely under the plain table" {
   table = samples.of_values(
     [4, 2],
