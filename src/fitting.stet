@@ -12,7 +12,7 @@ import ./budget
 import ./corrections { Draft }
 import ./factoring { Effort }
 import ./fields { Width }
-import ./holes { Filling }
+import ./holes { Filling, Spikes }
 import ./markers { Markers }
 import ./plain { Grid }
 import ./planner { Planned }
@@ -36,8 +36,9 @@ type Search {
   plain_size: Int,
   size: Int,  // What a body has to be smaller than, to become the best.
   best: Fit? = none,
-  winner: Scaling = :linear,     // The best one's scaling.
+  winner: Scaling = :linear,  // The best one's scaling.
   size_with_noise: Int? = none,  // The size that a train which fitted the noise failed to beat.
+  may_have_more_spikes: Bool = false,  // As the latest filling said.
 }
 
 // The table that a base is fitted to. Most of its values may be off by about `reach`, and no rung
@@ -89,12 +90,18 @@ pub fn smallest(
 
   scalings = scalings_for(given, summary, magnitudes, found)
   search.try_scalings(scalings)
-  _ = search.try_scaling(search.winner, :without_spikes)
+  search.try_without_spikes(scalings[0])
   search.best
 }
 
 // What a base is fitted to. A quick pass is a whole one that gives up unless its first rung works.
-type Pass = whole | quick | without_markers | without_spikes
+table Pass               | spikes: Spikes {
+  whole                  | :kept
+  quick                  | :kept
+  without_markers        | :kept
+  without_spikes         | :sparse
+  without_crowded_spikes | :crowded
+}
 
 // Markers cost least in the train, if they're in a block and not too large for its floats. Where
 // that isn't so, trying it is slow until there's a small body to beat.
@@ -106,6 +113,18 @@ fn Search.try_scalings(edit self, scalings: [Scaling]) {
   }
 
   for scaled_by in waiting { _ = @try_scaling(scaled_by, :whole) }
+}
+
+// In a table this small, a train can take in many spikes, and then hides that they're there.
+const max_hiding_entries = 1 << 17
+
+// Crowded spikes can make the wrong scaling win, so they're sought in the likeliest.
+fn Search.try_without_spikes(edit self, likeliest: Scaling) {
+  count = @original.values.size
+  _ = @try_scaling(@winner, :without_spikes)
+  if (@may_have_more_spikes or count <= max_hiding_entries) and 16 * @size > count {
+    _ = @try_scaling(likeliest, :without_crowded_spikes)
+  }
 }
 
 // The likeliest comes first, since what it finds cuts the others' searches short. `magnitudes` is a
@@ -147,7 +166,7 @@ fn Search.blanks(self) -> List<Draft> { @caps.map(cap => Draft(@tolerance, cap, 
 
 // Returns false if a quick pass gave up.
 fn Search.try_scaling(edit self, scaled_by: Scaling, pass: Pass) -> Bool {
-  (original, drops_spikes) = (@original, pass is :without_spikes)
+  (original, spikes) = (@original, pass.spikes)
   cap = @caps.get(1) else @caps[0]
   var reach = min(@tolerance.at(@usual), cap), blanks = @blanks()
   if scaled_by is not :linear {
@@ -157,13 +176,13 @@ fn Search.try_scaling(edit self, scaled_by: Scaling, pass: Pass) -> Bool {
 
   // A train's floats can't hold both the results and a marker that's this much larger.
   is_too_large = scaled_by is :linear and reach < 1e-13 * @summary.norm.largest
-  drops_markers = pass is :without_markers or (drops_spikes and is_too_large)
+  drops_markers = pass is :without_markers or (spikes is not :kept and is_too_large)
   dropped = if drops_markers { @markers } else { none }
   signs = corrections.signs_of(original.values, scaled_by)
   fixed_size = signs.size + if drops_markers { @markers_size } else { 0 }
-  if not @may_save(fixed_size, drops_spikes) { return true }
+  if not @may_save(fixed_size, spikes) { return true }
 
-  if scaled_by is :linear and not drops_spikes and dropped is none {
+  if scaled_by is :linear and spikes is :kept and dropped is none {
     top = @top_for(@summary, scaled_by, reach)
     target = Target { table: original, summary: @summary, reach, top, blanks, signs, fixed_size }
     return @try_bases(target, pass)
@@ -171,9 +190,9 @@ fn Search.try_scaling(edit self, scaled_by: Scaling, pass: Pass) -> Bool {
 
   var table = holes.scaled(original, scaled_by, @usual, dropped)
   has_zeros = scaled_by.drops_signs() and original.values.has(0.0)
-  if reach > 0.0 and (drops_spikes or dropped is not none or has_zeros) {
-    filling = Filling { original, scaled_by, reach, effort: @quick_effort(), drops_spikes, dropped }
-    filling.fill(edit table)
+  if reach > 0.0 and (spikes is not :kept or dropped is not none or has_zeros) {
+    filling = Filling { original, scaled_by, reach, effort: @quick_effort(), spikes, dropped }
+    @may_have_more_spikes = filling.fill(edit table)
   }
 
   summary = Summary.of(table.values)
@@ -193,9 +212,9 @@ fn Search.top_for(self, summary: Summary, scaled_by: Scaling, reach: F64) -> F64
 
 // Whether a pass has enough to save. Looking for spikes takes seconds in a large table, so there it
 // needs more.
-fn Search.may_save(self, fixed_size: Int, drops_spikes: Bool) -> Bool {
+fn Search.may_save(self, fixed_size: Int, spikes: Spikes) -> Bool {
   (room, count) = (@size - fixed_size, @original.values.size)
-  64 * room > @size and (not drops_spikes or count <= 1 << 21 or 64 * room > count)
+  64 * room > @size and (spikes is :kept or count <= 1 << 21 or 64 * room > count)
 }
 
 // Returns the size that a base has to be under, even if it fits every entry that it's meant to.

@@ -36,6 +36,7 @@ test "values that cross zero don't make the whole table pay for their precision"
 }
 
 test "noise that's under the tolerance costs little, and above it little more than its own bits" {
+  set_time_limit(120s)
   clean = packed_size(samples.of_function(shape, smooth), 1e-5, 0.0)
   (noise, most) = each((8e-6, 2 * clean), (16e-5, 2 * clean + entries * 5 / 8))
   noisy = changed(samples.of_function(shape, smooth), (value, u) => value + noise * u)
@@ -49,6 +50,7 @@ test "a few far values don't widen the grid for noise" {
 }
 
 test "if the file for the limit alone keeps the tolerance, adding that takes 16 bytes at most" {
+  set_time_limit(120s)
   (limit, noise) = (each(0.3, 1e-3, 1e-7), each(0.0, 1e-3, 1.0))
   original = changed(samples.of_function([7, 6, 5, 4, 3], smooth), (value, u) => value + noise * u)
   alone = packer.pack(original, Bounds { limit })

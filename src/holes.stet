@@ -31,13 +31,16 @@ pub fn scaled(original: Sweep, scaled_by: Scaling, usual: F64, dropped: Markers?
   Sweep { axes: original.axes, values }
 }
 
+// Which spikes are holes. Crowded ones are sought with a lower bar, which can take in real results.
+pub type Spikes = kept | sparse | crowded
+
 // A table whose holes are to be good to about `reach`, once it's scaled.
 pub data Filling {
   original: read Sweep,
   scaled_by: Scaling,
   reach: F64,
   effort: Effort,
-  drops_spikes: Bool,
+  spikes: Spikes,
   dropped: Markers? = none,
 }
 
@@ -51,49 +54,63 @@ const margin = 3.0
 const spike_height = 12.0
 
 // `table` starts as `scaled` gives it. This stops early if it no longer factors within the effort.
-pub fn Filling.fill(self, edit table: Sweep) {
-  if @drops_spikes { flatten_far_values(edit table.values) }
+// Returns whether it may have left many spikes in.
+pub fn Filling.fill(self, edit table: Sweep) -> Bool {
+  if @spikes is not :kept {
+    flatten_far_values(edit table.values, if @spikes is :crowded { 64 } else { 512 })
+  }
 
   // A spike has to be seen in some round before it's strong enough for a train to fit.
-  max_gain = if @drops_spikes { 2.0 } else { 8.0 }
-  var rms = F64.infinity()
+  max_gain = if @spikes is :kept { 8.0 } else { 2.0 }
+  var rms = F64.infinity(), furthest = F64.max_value(), has_more = true
   for _ in 0..max_rounds {
     summary = Summary.of(table.values)
     rms = min(rms, summary.high / 8.0 - summary.low / 8.0)
-    limit = Limit.of(min(rms / summary.norm.rms(table.values.size), 0.9)) else return
-    planned = planner.plan_train_within(table, summary, limit, @effort) else return
+    limit = Limit.of(min(rms / summary.norm.rms(table.values.size), 0.9)) else break
+    planned = planner.plan_train_within(table, summary, limit, @effort) else break
     plan = planned.factored.plan_trimmed((planned.allowance - planned.factored.lost) / 4.0)
     bytes = planned.factored.encode(plan)
     stored = train.decode(bytes, table.axes.lengths()) else panic("a new train is well formed")
-    furthest = if @drops_spikes { max(spike_height * rms, 2.0 * @reach) } else { F64.max_value() }
-    moved = @refill(edit table, stored, furthest)
-    if rms < @reach / 4.0 { return }
+
+    // Spikes that are just under the bar can be most of this round's error. The next round would
+    // have to fit them, so they're taken now.
+    is_last_chance = @spikes is :crowded and 5.0 * planned.factored.lost > planned.allowance
+    height = if is_last_chance { spike_height / 2.0 } else { spike_height }
+    if @spikes is not :kept { furthest = min(furthest, max(height * rms, 2.0 * @reach)) }
+
+    (moved, near_misses) = @refill(edit table, stored, furthest)
+    has_more = 8192 * near_misses > table.values.size
+    if rms < @reach / 4.0 { break }
 
     rms = (margin * moved).clamp(rms / max_gain, rms)
   }
+
+  has_more
 }
 
 // Even the coarsest train would fit a spike that outweighs the rest of the table.
-fn flatten_far_values(edit values: [F64]) {
-  (low, high) = summary.bulk_of(summary.sorted_sample(values))
+fn flatten_far_values(edit values: [F64], one_in: Int) {
+  (low, high) = summary.bulk_of(summary.sorted_sample(values), one_in)
   for edit value in values { value = value.clamp(low - (high - low), high + (high - low)) }
 }
 
 // Gives the train's value to each dropped marker, and each entry that's further from it than
 // `furthest`, as the logarithm of zero always is. Returns how far that moved the table, as a root
-// mean square.
-fn Filling.refill(self, edit table: Sweep, from: Train, furthest: F64) -> F64 {
+// mean square, and how many other entries were over half as far.
+fn Filling.refill(self, edit table: Sweep, from: Train, furthest: F64) -> (F64, Int) {
   lengths = table.axes.lengths()
   pieces = selection.whole(lengths).pieces(selection.piece_entries)
   both = from.halves(selection.whole(lengths))
   starts = List.filled_by(pieces.count(), k => pieces.at(k).first_entry(lengths))
-  norms = parallel.map_parts(edit table.values, starts + [table.values.size], (k, edit part) => {
-    var moved = Norm.zero(), at = 0, block = [0.0; selection.block_size]
+  parts = parallel.map_parts(edit table.values, starts + [table.values.size], (k, edit part) => {
+    var moved = Norm.zero(), near_misses = 0, at = 0, block = [0.0; selection.block_size]
     both.each_block(pieces.at(k), found => {
       edit filled = block[..found.size]
       for i, value in @original.values[starts[k] + at..][..found.size] {
         own = @scaled_by.scaled(value)
-        is_hole = (own - found[i]).abs() > furthest or markers.is_among(@dropped, value)
+        miss = (own - found[i]).abs()
+        is_hole = miss > furthest or markers.is_among(@dropped, value)
+        if not is_hole and miss > furthest / 2.0 { near_misses += 1 }
         filled[i] = if not is_hole {
           own
         } else if found[i].is_finite() {
@@ -108,8 +125,8 @@ fn Filling.refill(self, edit table: Sweep, from: Train, furthest: F64) -> F64 {
       at += found.size
     })
 
-    moved
+    (moved, near_misses)
   })
 
-  Norm.of_parts(norms).rms(table.values.size)
+  (Norm.of_parts(parts.map(part => part.0)).rms(table.values.size), parts.sum(part => part.1))
 }

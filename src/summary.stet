@@ -67,8 +67,8 @@ pub fn sorted_sample(values: [F64]) -> List<F64> {
   List.filled_by(sample_size, _ => values[rng.below(values.size)]).sorted()
 }
 
-// Returns the lowest and the highest of a sorted sample, apart from the rarest at each end.
-pub fn bulk_of(sample: [F64]) -> (F64, F64) {
-  rare = min(sample.size.ceil_div(512), (sample.size - 1) / 2)
+// Returns the lowest and the highest of a sorted sample, apart from one in so many at each end.
+pub fn bulk_of(sample: [F64], one_in: Int = 512) -> (F64, F64) {
+  rare = min(sample.size.ceil_div(one_in), (sample.size - 1) / 2)
   (sample[rare], sample[sample.size - 1 - rare])
 }
