@@ -26,7 +26,8 @@ pub fn whole(lengths: [Int]) -> Selection {
 // Each pick is NAME=COORDINATE. An axis that no pick names keeps all of its coordinates.
 pub fn of_picks(from: Axes, picks: [Text]) -> Selection fails Problem {
   var chosen = whole(from.lengths())
-  found = picks.map(pick => locate(from, pick))
+  lookups = from.list.map(axis => Lookup.of(axis, picks))
+  found = picks.map(pick => locate(lookups, pick))
   for k, edit positions in chosen.positions {
     picked = Set.of(found.filter(((axis, _)) => axis == k).map(((_, position)) => position))
     if not picked.is_empty() { positions.retain(position => picked.has(position)) }
@@ -36,40 +37,82 @@ pub fn of_picks(from: Axes, picks: [Text]) -> Selection fails Problem {
 }
 
 // Returns a pick's axis and its position there. A name may contain "=", so each one is tried.
-fn locate(from: Axes, pick: Str) -> (Int, Int) fails Problem {
+fn locate(lookups: [Lookup], pick: Str) -> (Int, Int) fails Problem {
   // A pick is accepted if it fits just one setting, and then goes to that one.
-  claim succeeds == (from.list.count(axis => position_in(axis, pick) is not none) == 1)
-  claim if succeeds { position_in(from.list[result.0], pick) == result.1 }
+  claim succeeds == (lookups.count(axis => position_in(axis, pick) is not none) == 1)
+  claim if succeeds { position_in(lookups[result.0], pick) == result.1 }
 
-  fitting = from.list.filter(axis => position_in(axis, pick) is not none)
+  fitting = lookups.filter(axis => position_in(axis, pick) is not none)
   if fitting.size > 1 { fail :several_axes(pick, fitting.map(axis => axis.name)) }
 
-  for k, axis in from.list {
+  for k, axis in lookups {
     if position_in(axis, pick) is some(position) { return (k, position) }
   }
 
-  has_axis = from.list.any(axis => pick.starts_with("{axis.name}="))
+  has_axis = lookups.any(axis => pick.starts_with("{axis.name}="))
   fail if has_axis { :no_such_coordinate(pick) } else { :no_such_axis(pick) }
 }
 
+// An axis's name, and the position of each coordinate that's picked there, as the pick spells it.
+// It's frozen so that copying one for each pick costs nothing.
+type Lookup { name: Text, positions: Frozen<Map<Text, Int>> }
+
 // Returns none unless the pick fits this axis.
-fn position_in(axis: Axis, pick: Str) -> Int? {
-  find_coordinate(axis, try pick.strip_prefix("{axis.name}="))
+fn position_in(axis: Lookup, pick: Str) -> Int? {
+  axis.positions.get(try pick.strip_prefix("{axis.name}="))
 }
 
-// A number may be spelled another way, as 0.1 for 1e-01, if just one coordinate equals it.
-fn find_coordinate(axis: Axis, wanted: Str) -> Int? {
-  if axis.coordinates.find(wanted) is some(position) { return position }
+// This goes through the coordinates twice at most, however many picks there are. A number may be
+// spelled another way, as 0.1 for 1e-01, if just one coordinate equals it.
+fn Lookup.of(axis: Axis, picks: [Text]) -> Lookup {
+  var wanted = Set<Text>(), positions = Map<Text, Int>()
+  for pick in picks {
+    if pick.strip_prefix("{axis.name}=") is some(text) { wanted.add(text) }
+  }
 
-  first = try axis.coordinates.find_where(text => is_same_number(text, wanted))
-  if axis.coordinates.count(text => is_same_number(text, wanted)) == 1 { first } else { none }
+  for position, text in axis.coordinates {
+    if positions.size == wanted.size { break }
+    if wanted.has(text) { positions[text] = position }
+  }
+
+  wanted.retain(text => not positions.has(text))
+  equals = positions_by_number(axis.coordinates, wanted.filter_map(text => Number.of(text)))
+  for text in wanted {
+    if Number.of(text) is some(number) and equals.get(number) is some([position]) {
+      positions[text] = position
+    }
+  }
+
+  Lookup { name: axis.name, positions: Frozen.of(positions) }
+}
+
+// Returns the positions of the coordinates that equal each of these numbers, and perhaps others.
+fn positions_by_number(coordinates: [Text], numbers: [Number]) -> Map<Number, List<Int>> {
+  var found = Map<Number, List<Int>>()
+  if numbers.is_empty() { return found }
+
+  // Digits are slow to work out, so floats are compared first.
+  floats = Set.of(numbers.map(number => number.float))
+  for position, text in coordinates {
+    if text.to_float() is some(value) and floats.has(bits_of(value)) {
+      found.get_or_insert(Number.of(text) else continue, []).push(position)
+    }
+  }
+
+  found
 }
 
 // Long whole numbers, such as seeds, can differ and still round to the same float.
-fn is_same_number(first: Str, second: Str) -> Bool {
-  number = first.to_float() else return false
-  second.to_float() == number and whole_digits(first, number) == whole_digits(second, number)
+type Number { float: u64, digits: Text }
+
+fn Number.of(text: Str) -> Number? {
+  value = try text.to_float()
+  if value.is_nan() { return none }
+  Number { float: bits_of(value), digits: whole_digits(text, value) }
 }
+
+// Equal floats get the same bits, since adding 0 turns -0 into 0.
+fn bits_of(value: F64) -> u64 { (value + 0.0).bits() }
 
 // Returns the text's own digits if it's a whole number, or else those of its float, to the nearest
 // whole one. They have no sign or leading zeros.

@@ -53,6 +53,46 @@ test "a float is picked however many of its digits were printed" {
   expect not finds("9007199254740993", "9007199254740992.0")
 }
 
+// The rule for one pick, one coordinate at a time.
+fn slowly_found(texts: [Text], wanted: Str) -> Int? {
+  if texts.find(wanted) is some(position) { return position }
+
+  number = try wanted.to_float()
+  equal = List.filled_by(texts.size, i => i).filter(i => {
+    texts[i].to_float() == number and whole_digits(texts[i], number) == whole_digits(wanted, number)
+  })
+
+  if equal is [position] { position } else { none }
+}
+
+const spellings: List<Text> = [
+  "1", "1.0", "01", "1e0", "-1", "0", "-0", "0.0", "1e-400", "0.1", "1e-01", " 1", "", "nan", "NaN",
+  "inf", "1e999", "-inf", "9007199254740992", "9007199254740993", "09007199254740993",
+  "9007199254740992.0", "1e22", "10000000000000000000000",
+]
+
+type Spelling = Int where 0 <= it < 24
+
+test "many picks find just what each would alone, or the first that finds nothing is refused" (
+  had: List<Spelling>,
+  asked: List<Spelling>,
+) {
+  texts = Set.of(had.first_items(8).map(k => spellings[k])).keys() + ["other"]
+  shape = Axes([Axis { name: "a", coordinates: texts }], "v")
+  wanted = asked.map(k => spellings[k])
+  if wanted.first_where(text => slowly_found(texts, text) is none) is some(missing) {
+    expect of_picks(shape, wanted.map(text => "a={text}")) fails :no_such_coordinate("a={missing}")
+  }
+
+  fitting = spellings.filter(text => slowly_found(texts, text) is not none) + ["other"]
+  lookup = Lookup.of(shape.list[0], spellings.map(text => "a={text}"))
+  for text in spellings {
+    expect position_in(lookup, "a={text}") == slowly_found(texts, text)
+  }
+
+  expect of_picks(shape, fitting.map(text => "a={text}")) == whole(shape.lengths())
+}
+
 // Names and coordinates that run together in many ways. One is a number.
 const names: List<Text> = ["a", "a=", "a=a", "a=a=a", "b"]
 const coordinates: List<Text> = ["=1", "a=1", "a=a", "a=a=1", "a", "", "1.0"]
