@@ -115,14 +115,10 @@ fn Search.try_scalings(edit self, scalings: [Scaling]) {
   for scaled_by in waiting { _ = @try_scaling(scaled_by, :whole) }
 }
 
-// In a table this small, a train can take in many spikes, and then hides that they're there.
-const max_hiding_entries = 1 << 17
-
 // Crowded spikes can make the wrong scaling win, so they're sought in the likeliest.
 fn Search.try_without_spikes(edit self, likeliest: Scaling) {
-  count = @original.values.size
   _ = @try_scaling(@winner, :without_spikes)
-  if (@may_have_more_spikes or count <= max_hiding_entries) and 16 * @size > count {
+  if @may_have_more_spikes and 16 * @size > @original.values.size {
     _ = @try_scaling(likeliest, :without_crowded_spikes)
   }
 }
@@ -194,6 +190,9 @@ fn Search.try_scaling(edit self, scaled_by: Scaling, pass: Pass) -> Bool {
     filling = Filling { original, scaled_by, reach, effort: @quick_effort(), spikes, dropped }
     @may_have_more_spikes = filling.fill(edit table)
   }
+
+  // With no spikes and no body to beat, this would only repeat the whole pass.
+  if spikes is not :kept and @best is none and table.values == original.values { return true }
 
   summary = Summary.of(table.values)
   top = @top_for(summary, scaled_by, reach)

@@ -53,21 +53,29 @@ const margin = 3.0
 // An entry is a spike if it's this many times a round's error from that round's train.
 const spike_height = 12.0
 
-// `table` starts as `scaled` gives it. This stops early if it no longer factors within the effort.
-// Returns whether it may have left many spikes in.
+// In a table this small, a train can take in many spikes, and then hides that they're there.
+const max_hiding_entries = 1 << 17
+
+// `table` starts as `scaled` gives it. This stops early if it no longer factors within the effort,
+// and returns whether it may have left crowded spikes in.
 pub fn Filling.fill(self, edit table: Sweep) -> Bool {
+  sample = summary.sorted_sample(table.values)
+  (wide, narrow) = (summary.bulk_of(sample), summary.bulk_of(sample, one_in: 64))
   if @spikes is not :kept {
-    flatten_far_values(edit table.values, if @spikes is :crowded { 64 } else { 512 })
+    flatten_far_values(edit table.values, if @spikes is :crowded { narrow } else { wide })
   }
 
   // A spike has to be seen in some round before it's strong enough for a train to fit.
   max_gain = if @spikes is :kept { 8.0 } else { 2.0 }
-  var rms = F64.infinity(), furthest = F64.max_value(), has_more = true
+  var rms = F64.infinity(), furthest = F64.max_value()
+  may_hide = table.values.size <= max_hiding_entries
+  has_wide_tails = wide.1 - wide.0 > 2.0 * (narrow.1 - narrow.0)
+  var may_be_crowded = has_wide_tails
   for _ in 0..max_rounds {
-    summary = Summary.of(table.values)
-    rms = min(rms, summary.high / 8.0 - summary.low / 8.0)
-    limit = Limit.of(min(rms / summary.norm.rms(table.values.size), 0.9)) else break
-    planned = planner.plan_train_within(table, summary, limit, @effort) else break
+    now = Summary.of(table.values)
+    rms = min(rms, now.high / 8.0 - now.low / 8.0)
+    limit = Limit.of(min(rms / now.norm.rms(table.values.size), 0.9)) else break
+    planned = planner.plan_train_within(table, now, limit, @effort) else break
     plan = planned.factored.plan_trimmed((planned.allowance - planned.factored.lost) / 4.0)
     bytes = planned.factored.encode(plan)
     stored = train.decode(bytes, table.axes.lengths()) else panic("a new train is well formed")
@@ -79,18 +87,18 @@ pub fn Filling.fill(self, edit table: Sweep) -> Bool {
     if @spikes is not :kept { furthest = min(furthest, max(height * rms, 2.0 * @reach)) }
 
     (moved, near_misses) = @refill(edit table, stored, furthest)
-    has_more = 8192 * near_misses > table.values.size
-    if rms < @reach / 4.0 { break }
+    if rms < @reach / 4.0 { return may_hide and has_wide_tails }
 
+    may_be_crowded = may_hide or 8192 * near_misses > table.values.size
     rms = (margin * moved).clamp(rms / max_gain, rms)
   }
 
-  has_more
+  may_be_crowded
 }
 
 // Even the coarsest train would fit a spike that outweighs the rest of the table.
-fn flatten_far_values(edit values: [F64], one_in: Int) {
-  (low, high) = summary.bulk_of(summary.sorted_sample(values), one_in)
+fn flatten_far_values(edit values: [F64], bulk: (F64, F64)) {
+  (low, high) = bulk
   for edit value in values { value = value.clamp(low - (high - low), high + (high - low)) }
 }
 
@@ -110,7 +118,7 @@ fn Filling.refill(self, edit table: Sweep, from: Train, furthest: F64) -> (F64, 
         own = @scaled_by.scaled(value)
         miss = (own - found[i]).abs()
         is_hole = miss > furthest or markers.is_among(@dropped, value)
-        if not is_hole and miss > furthest / 2.0 { near_misses += 1 }
+        near_misses += Int((furthest < 2.0 * miss) & (miss <= furthest))
         filled[i] = if not is_hole {
           own
         } else if found[i].is_finite() {
