@@ -134,6 +134,33 @@ test "a seed that was never run isn't given another seed's value" with scenarios
   })
 }
 
+test "several picks may each be spelled their own way, unless one is ambiguous" with scenarios {
+  with_tool(() => {
+    times = "m,t,y\n1,2.000,0\n1,0.500,1\n1,1.000,2\n1,0.000,3\n"
+      + "2,2.000,4\n2,0.500,5\n2,1.000,6\n2,0.000,7\n"
+    expect run_command("pack - -o t.ttp -e 0 --quiet", input: times) == CommandResult {}
+    expect run_command("slice t.ttp t=0 t=1e0 t=2.000 t=2 m=2")
+      == CommandResult { stdout: "m,t,y\n2,2.000,4\n2,1.000,6\n2,0.000,7\n" }
+    expect run_command("slice t.ttp t=0 t=1.5 t=2")
+      == refusal("'t=1.5' isn't one of that setting's coordinates")
+
+    seeds = "k,y\n1,0\n1.0,1\n9007199254740993,2\n9007199254740992,3\n"
+    expect run_command("pack - -o k.ttp -e 0 --quiet", input: seeds) == CommandResult {}
+    expect run_command("slice k.ttp k=09007199254740992 k=1.0")
+      == CommandResult { stdout: "k,y\n1.0,1\n9007199254740992,3\n" }
+    expect run_command("slice k.ttp k=1 k=1.00")
+      == refusal("'k=1.00' isn't one of that setting's coordinates")
+  })
+}
+
+test "a marker comes back within the tolerance, like any other value" with scenarios {
+  with_tool(() => {
+    failed = "a,b,v\n1,1,1e20\n1,2,0.98\n1,3,0.96\n2,1,1e20\n2,2,0.96\n2,3,-9999\n"
+    expect run_command("pack - -o f.ttp --atol 1e-4 --quiet", input: failed) == CommandResult {}
+    expect run_command("get f.ttp a=2 b=1") == CommandResult { stdout: "100000000000000000000\n" }
+  })
+}
+
 test "a pick that fits two settings is refused, and the table still comes back" with scenarios {
   with_tool(() => {
     runs_of_both = "a,a=b,v\nb=c,c,0\nb=c,d,1\nx,c,2\nx,d,3"
