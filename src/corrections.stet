@@ -142,14 +142,30 @@ pub simd fn Draft.add(edit self, first: Int, base: [F64], original: [F64], edit 
     for i in 0..found.size { found[i] = with_sign_of(found[i], original[i]) }
   }
 
-  if @tolerance.first_outside(found, original) is none
-      and @cap.first_outside(found, original) is none {
-    return
+  for start in 0..found.size by scan_size {
+    end = min(start + scan_size, found.size)
+    if @clearly_accepts_all(found[start..end], original[start..end]) { continue }
+
+    for i in start..end {
+      if not @accepts(found[i], original[i]) {
+        found[i] = @correct(first + i, base[i], original[i])
+      }
+    }
+  }
+}
+
+// This many entries are checked side by side, and then one by one if any may need correcting.
+const scan_size = 32
+
+inline fn Draft.clearly_accepts_all(self, found: [F64], original: [F64]) -> Bool {
+  require found.size == original.size
+
+  var kept = 0
+  for i, value in original {
+    kept += Int(@tolerance.clearly_keeps(found[i], value) & @cap.clearly_keeps(found[i], value))
   }
 
-  for i in 0..found.size {
-    if not @accepts(found[i], original[i]) { found[i] = @correct(first + i, base[i], original[i]) }
-  }
+  kept == found.size
 }
 
 fn Draft.correct(edit self, entry: Int, base: F64, original: F64) -> F64 {

@@ -13,7 +13,7 @@ pub data Tolerance { atol: Absolute, rtol: Relative }
 pub inline fn Tolerance.at(self, original: F64) -> F64 { @rtol.mul_add(original.abs(), @atol) }
 
 // Each side is rounded just once, which can make the two equal but can't reverse their order.
-inline fn Tolerance.clearly_keeps(self, found: F64, original: F64) -> Bool {
+pub inline fn Tolerance.clearly_keeps(self, found: F64, original: F64) -> Bool {
   ((found - original).abs() < @at(original)) | (found == original)
 }
 
