@@ -1,15 +1,10 @@
 # Notes
 
 ## Open questions about the spec
-- The ticket for `--resume` counts any packed file at the output as done. One from another table or
-  other options can break rules 1, 2, 3, 5 and 12, so those outrank the ticket, and such a file is
-  packed again, as it would be without `--resume`. Should it be refused instead?
-- A file that was packed more finely than I now ask is kept if it meets rule 5, though packing again
-  might shrink it. So rules 8, 11 and 13 hold for the options that a file was packed with. A file
-  doesn't record its limit, and only the search that `--resume` is there to skip could tell more. Is
-  that enough?
-- That ticket says that output to a pipe is always written. `pack` has always refused any pipe but a
-  standard stream, with exit code 3, and does the same with `--resume`. Should it write to one?
+- A block of markers that's too large for a train is corrected entry by entry, so that the file's
+  format stays as it is. In the last setting but one, that takes 35 KB for a million entries, where
+  the third takes 3 KB. A new kind of correction could make any block cost a few bytes, but today's
+  versions would refuse such files. Is that wanted?
 
 ## Rules that must always hold
 1. The values that I get back are within the error limit, if I asked for one.
@@ -30,6 +25,8 @@
 13. If the file for my limit alone keeps my tolerance, adding the tolerance costs 64 bytes at most.
 14. A version of the program that doesn't know tolerances refuses a file that has one.
 15. A file that `pack` says is already packed keeps its bytes and its modification time.
+16. Marked failures don't turn a smooth sweep into a plain table, within the limits that README.md
+    gives.
 
 ## Other rules
 - A limit has to be at least 0 and less than 1, so that `-e 5`, meant as 5%, can't wipe out a table.
@@ -40,6 +37,8 @@
 - A few awkward entries don't make the whole table pay for their precision. With `--rtol`, a steep
   table packs about as well as its logarithms would, and up to two more bits an entry for zeros and
   mixed signs.
+- A marker is an entry like any other, and comes back within the tolerance, not always exactly.
+  Its size doesn't multiply the time to pack.
 - Even if a tolerance would allow it, no value comes back further off than the largest float, since
   the report couldn't give that error. Here rule 2 outranks rule 5.
 - NaN and infinity are refused, since they have no error. A limit of 0 or a tolerance may give back
@@ -51,6 +50,7 @@
   written in digits alone counts exactly, and any other as the nearest float. A pick that's spelled
   so fits that setting, and is refused if it fits another too, even letter for letter. One that
   equals several of a setting's coordinates, and is spelled as none of them, doesn't fit it.
+- If several picks are refused, the message is about the first.
 - A slice keeps every axis, and the table's order of coordinates, whatever order they're picked in.
   Its rows have the last setting changing fastest, and the result in the last column.
 - An array with no `--axes` gets the names axis0, axis1 and so on, with coordinates from 0. Its
@@ -81,11 +81,15 @@
   done if it has that table's axes and name for the values, its three errors and any tolerance that
   it records are true of that table, and it meets rules 1, 5 and 12 for the options that I give now.
   It needn't record the tolerance that I give now. Files' times play no part.
+- An output that isn't done is packed again, and not refused. A finer file is kept under a looser
+  limit, so rules 8, 11, 13 and 16 hold for the options that a file was packed with.
 - An output that's damaged, can't be read or has an unknown format version isn't done. Nor is the
   file that standard output or standard error is redirected to, which printing would change.
 - A table that's written to while it's being read by name is refused, with exit code 3. That's told
   from its size and time, and not for standard input. One that's replaced is read as it was.
 - If `pack` writes its file to standard output, as with `-o /dev/stdout`, the report goes to
   standard error. With `--quiet` it goes nowhere.
-- A save that's stopped by Ctrl-C, SIGTERM, SIGHUP or SIGXCPU leaves nothing behind. SIGKILL or a
-  power cut can leave a hidden `.NAME.*.saving~` file, which the next save of that name removes.
+- `pack` refuses a named pipe as its output, with exit code 3, with or without `--resume`.
+- A save that's stopped by Ctrl-C, SIGTERM, SIGHUP or SIGXCPU leaves nothing behind. Another
+  signal or a power cut can leave a hidden `.NAME.*.saving~` file, which the next save of that name
+  removes.
