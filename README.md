@@ -41,10 +41,21 @@ A name or a coordinate may have "=" in it, but a pick that then fits more than o
 refused. If `a` has the coordinate `b=c` and `a=b` has `c`, neither of those can be picked, since
 both are `a=b=c`. Such a table still packs, and comes back whole.
 
+A pick may spell a number another way, as `t=1` for `1.000`, and thousands of picks take about as
+long as one. A long seed is told from its neighbors only if it's in digits alone, in the table and
+in the pick. With a point, it counts as the nearest float, so `seed=9007199254740992` finds
+`9007199254740993.0`.
+
 **CSV** has a header and one row for each combination of the settings, in any order. The result is
 in the last column, or in the one that `--value` names. An input of `-` is standard input. The last
 line needn't have a line ending, so a file that's cut inside its very last number can't be told from
-a whole one.
+a whole one. Nor can one that's cut just where the first setting changes, which packs as a smaller
+table. Each result is read as the nearest 64-bit float, and errors are measured from that. So even
+`--atol 0` gives 9007199254740993 back as 9007199254740992, and 1e-400 as 0.
+
+Coordinates keep the order in which they first appear, which needn't be sorted. An array from
+`slice --npy` is in that order too, and has no labels, so keep what `axes` prints beside it.
+`verify` needs that same order, and may refuse the same rows once they're sorted.
 
 **NumPy arrays** of 32-bit or 64-bit floats work too. Their labels go in a CSV file that has a row
 for each axis, with its name and then its coordinates.
@@ -57,6 +68,11 @@ for each axis, with its name and then its coordinates.
 of the summed squared values. One entry can be off by more, and the report gives the largest
 difference. If your values are all near 300 and vary by 0.01, a limit of 1e-3 allows losing all of
 that variation, so look at the rms error too. A limit of 0 keeps every value.
+
+**If you mark failed runs with a large value, give a tolerance.** Under `--error` alone, a marker
+such as 1e20 is nearly all of the summed squares, and can swamp every real result. With one
+coordinate marked so and a limit of 1e-6, a result near 1 has come back as 2.7e13, though the limit
+was met and `verify` passed. A tolerance prevents that, since it holds for each entry.
 
 **A tolerance** is on each entry. With `--atol A` and `--rtol R`, every value comes back within
 A + R × |original|, with no slack for rounding. If you give just one of them, the other is 0.
@@ -89,13 +105,23 @@ its tolerance hold. If an entry is outside the tolerance, it names the first, an
 If the output already holds the table, `pack` leaves its bytes and its time alone, prints its
 report, says "already packed" on standard error, and exits with 0. `--quiet` leaves out both. To be
 sure of that, it reads the input and checks every entry, as `verify` does. In these cases it does
-just what it would without `--resume`:
+just what it would without `--resume`, and gives no warning before it replaces a file:
 
-- The table has changed, so that the file's axes, errors or tolerance are no longer true of it.
+- The table has changed, so that the file's axes, errors or tolerance are no longer true of it. That
+  includes an input that has been cut short.
 - The file misses the limit or the tolerance that you now give, or is larger than a plain table for
   them would be (by over 64 bytes, if it records a tolerance). A finer file is otherwise kept, with
   its own report. So to shrink your files under a looser limit, run once without `--resume`.
-- The output is damaged, isn't a packed file, or is a pipe, a device or a standard stream.
+- The output is damaged, isn't a packed file, is in a later version's format, or is a pipe, a device
+  or a standard stream. A named pipe is refused either way.
+
+A file that's kept may record another tolerance than you now give, or none. Its values keep yours,
+but `info` shows only the recorded one, and `verify` checks only that.
+
+Only `-o` is checked against the inputs that you name or redirect. `cat t.csv | ttpack pack - -o
+t.csv` replaces the original, and `ttpack slice t.ttp >> t.ttp` damages the packed file. A signal
+such as SIGUSR1, SIGUSR2, SIGQUIT or SIGKILL, or a power cut, can leave a hidden `.NAME.*.saving~`
+file, which the next save of that name removes.
 
 The exit code is 1 for a table, file or pick that's refused, 2 for a wrong command line, and 3 if a
 file can't be read or written.
@@ -123,7 +149,7 @@ whole batch.
 tolerance, that's 0.1 to 0.3 s. The trains under "Large noisy tables" take over a second.
 
 ## What a tolerance costs
-`pack` tries many trains and grids, and checks each against every entry. For a smooth table that
+`pack` tries many trains and grids, and checks the best against every entry. For a smooth table that
 takes 5 to 20 times as long as a limit does. It needs about 10 bytes an entry, or 17 with `--rtol`,
 and up to 40 if most entries need correcting. With a limit too, it first does all that the limit
 alone would. For 8^8 entries:
@@ -133,26 +159,51 @@ alone would. For 8^8 entries:
 | smooth | `--atol 1e-6` | 0.5 s | 0.16 GB | 3 KB |
 | smooth, over dozens of orders of magnitude | `--rtol 1e-3` | 1 s | 0.3 GB | 4 KB |
 | the same, with one in ten entries zero | `--rtol 1e-3` | 9 s | 0.4 GB | 1.6 MB |
-| smooth, crossing zero | `--rtol 1e-3` | 1 s | 0.16 GB | 215 KB |
+| smooth, crossing zero | `--rtol 1e-3` | 1 to 1.5 s | 0.16 GB | 215 KB |
 | smooth, with noise of 100 times the tolerance | `--atol 1e-6` | 4 s | 0.35 GB | 17 MB |
 | only noise | `--atol 1e-3` | 1 s | 0.3 GB | 21 MB, plain |
+| smooth, with one in 200 runs marked -9999 | `--atol 1e-5` | 2.5 s | 0.3 GB | 99 KB |
+| smooth, with one coordinate marked 1e20 | `--atol 1e-4` | 1.3 s | 0.3 GB | 46 KB |
+| the same, marked 9.97e36 | `--rtol 1e-4` | 1 s | 0.3 GB | 1 KB |
 
-A smooth table of 10^8 entries takes 4 s and 1.6 GB with `--rtol`. Reading a corrected table takes
-about twice as long, or up to ten times if most entries have a correction or a sign of their own.
-One value takes under 4 ms.
+A smooth table of 10^8 entries takes 4 s and 1.6 GB with `--rtol`, and a noisy one 30 s with
+`--atol`. Reading a corrected table takes about twice as long, or up to ten times if most entries
+have a correction or a sign of their own. One value takes under 4 ms.
 
-- Some tables of 16 million entries take 10 to 30 s: those of high rank, steep ones that also cross
-  zero or have a region of zeros, and those with a setting of a million coordinates, which also take
-  70 bytes an entry.
+- Some tables of 16 million entries take 10 to 30 s: those of high rank or with a crease, steep ones
+  that also cross zero or have a region of zeros, and those with a setting of a million coordinates,
+  which also take 70 bytes an entry. So may noise of 1,000 times the tolerance, and noise under
+  `--rtol`, with a limit too, or with markers.
 - Signs and zeros cost next to nothing in long runs, and about a bit an entry each if they're
   scattered. Zeros have no logarithm, so `pack` works out stand-ins that a train can fit. That has
   been tried with up to four in five entries zero, and isn't sure to succeed. Where a region of
   zeros has a curved edge, the file has come to about two bits an entry.
-- Spikes in a smooth table are corrected and not fitted, if they're up to about one entry in 200.
-  Past two million entries, they're looked for only if the file would take over a bit for every
-  eight.
 - The slow search that's described next runs only for a limit. For a tolerance, noise is corrected,
   and a train holds no more numbers than the table has entries.
+
+## Failed runs and spikes
+With either tolerance, a smooth sweep stays a train when some of its runs are marked as failed.
+`pack` finds the markers by itself, and they come back within the tolerance like any other value.
+Their size and sign don't multiply the time.
+
+- Up to about one entry in 200 may be a marker or a spike, wherever those are. Scattered markers of
+  one value cost one to four bytes each, and spikes that all differ up to 12. A region with a curved
+  edge can cost as much as spikes do.
+- A marker that's over 16 times as far out as any result may be far more common than that, and has
+  been tried at one entry in four. A nearer one, such as 0 or -1, may be at up to one in 20, if it's
+  repeated as no result is or stands well apart from them all.
+- A block of one value, such as all the runs at one coordinate or at a pair, may have any size. It
+  costs next to nothing if the train can hold it: under `--atol`, up to about 10^12 times the
+  tolerance, and under `--rtol`, up to nearly the largest float if the results don't cross zero.
+- Otherwise each of a block's entries is corrected. That takes a fifth of a bit each if they're in
+  long stretches or evenly spaced, and up to four bits if they're in short ones, as in the last
+  setting but one. For one coordinate of a 10^6 table, the file has 3 KB or 35 KB, and for 8^8,
+  46 KB or 765 KB.
+- Only the commonest marker is that cheap. Blocks of two different huge values can cost eight bytes
+  an entry where they interleave.
+- Past two million entries, spikes that aren't markers are looked for only if the file would take
+  over a bit for every eight. In a table that's under `--atol` apart from a narrow peak, they may
+  leave just corrections on a plain table of 0 bits, at about half a bit an entry.
 
 ## Large noisy tables
 Noise that's above the limit has to be stored, and in a table of millions of entries, factoring it
@@ -242,6 +293,9 @@ that it was made from.
   limit alone keeps a tolerance, adding that takes 16 bytes at most. The same script checks those.
 - Awkward entries, steep tables, zeros and signs cost little. test/tolerances.py has such sweeps, up
   to 16.7 million entries, and compares their single values and slices with the whole table.
+- Markers and spikes cost what's said above, and a marker's size doesn't multiply the time.
+  test/failed_runs.py draws such sweeps. test/rough_sweeps.py times noisy and creased ones against
+  smooth ones, and test/many_picks.py times picks against the whole table.
 - CSV and arrays are read and written exactly, and a sound table is accepted. A large CSV file gives
   just what reading it as a small one does, and is refused if a run is missing or repeated.
   test/large_csv.py looks up every run by its coordinates.
@@ -261,7 +315,8 @@ that it was made from.
   a standard stream. test/resuming.py tries real ones. It syncs the file and the output's folder, so
   a power cut doesn't undo what it called done. For a link, that's the link's folder.
 - A file that's cut short is refused, and a forged one doesn't crash the program.
-- A pick of a whole number, such as a long seed, never finds a neighboring one.
+- A pick of a whole number, such as a long seed, never finds a neighboring one, if both are in
+  digits alone. Many picks find just what each would alone.
 - A table that's replaced or written to while `pack` reads it by name is packed as it was or as it
   is, or refused.
 - The file that standard input is redirected from isn't overwritten, and a crash or a full disk
