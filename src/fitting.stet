@@ -135,7 +135,7 @@ fn scalings_for(
 
   count = magnitudes.size
   is_steep = count > 0 and magnitudes[3 * count / 4] > 8.0 * magnitudes[count / 4]
-  logarithms = logarithms_for(found)
+  logarithms = logarithms_for(found, given)
   var scalings: List<Scaling> = if is_steep { [logarithms, :linear] } else { [:linear, logarithms] }
 
   // Under the knee, atol is most of the tolerance, and logarithms would magnify noise that it
@@ -149,22 +149,30 @@ fn scalings_for(
 }
 
 // If only markers have the other sign, signs needn't be stored: a knee far under the results leaves
-// their logarithms as they are, and takes the markers' through zero.
-fn logarithms_for(found: Markers?) -> Scaling {
+// their logarithms as they are, and takes the markers' through zero. That costs some of a float's
+// precision, which the finest tolerances can't spare.
+fn logarithms_for(found: Markers?, given: Tolerance) -> Scaling {
   Markers { low, high, main } = found else return :logarithmic
   knee = (if main < 0.0 { low } else { -high }) / 1024.0
-  if knee >= 1e-300 { scaling.softened_at(knee.log2()) } else { :logarithmic }
+  if knee >= 1e-300 and given.rtol >= 1e-11 {
+    scaling.softened_at(knee.log2())
+  } else {
+    :logarithmic
+  }
 }
 
 fn median(sorted: [F64]) -> F64? { sorted.get(sorted.size / 2) }
 
-fn Search.blanks(self) -> List<Draft> { @caps.map(cap => Draft(@tolerance, cap, @markers?.main)) }
+fn Search.blanks(self, marker: F64? = none) -> List<Draft> {
+  @caps.map(cap => Draft(@tolerance, cap, marker))
+}
 
 // Returns false if a quick pass gave up.
 fn Search.try_scaling(edit self, scaled_by: Scaling, pass: Pass) -> Bool {
   (original, spikes) = (@original, pass.spikes)
   cap = @caps.get(1) else @caps[0]
-  var reach = min(@tolerance.at(@usual), cap), blanks = @blanks()
+  var reach = min(@tolerance.at(@usual), cap)
+  var blanks = @blanks(if pass is :whole | :quick { none } else { @markers?.main })
   if scaled_by is not :linear {
     reach = min(@tolerance.rtol, cap / @usual).log1p() / F64(2).ln()
     blanks = blanks.map(blank => blank.scaled(scaled_by, reach))

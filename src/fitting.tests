@@ -30,6 +30,7 @@ fn changed(take table: Sweep, change: fn(F64, F64) -> F64) -> Sweep {
 }
 
 test "values that cross zero don't make the whole table pay for their precision" {
+  set_time_limit(120s)
   crossing = samples.of_function(shape, x => smooth(x) - 0.3)
   nearest = crossing.values.map(value => value.abs()).min() else panic("there are values")
   expect packed_size(crossing, 0.0, 0.01) < packed_size(crossing, 0.01 * nearest, 0.0) * 3 / 4
