@@ -295,7 +295,8 @@ that it was made from.
   to 16.7 million entries, and compares their single values and slices with the whole table.
 - Markers and spikes cost what's said above, and a marker's size doesn't multiply the time.
   test/failed_runs.py draws such sweeps. test/rough_sweeps.py times noisy and creased ones against
-  smooth ones, and test/many_picks.py times picks against the whole table.
+  smooth ones, and test/many_picks.py times picks against the whole table. slow/tolerances.sh runs
+  the first two on more tables.
 - CSV and arrays are read and written exactly, and a sound table is accepted. A large CSV file gives
   just what reading it as a small one does, and is refused if a run is missing or repeated.
   test/large_csv.py looks up every run by its coordinates.

@@ -88,6 +88,6 @@ def check_any_block(seed):
 check_scattered_case()
 check_block_cases()
 check_fill_value_case()
-for seed in range(int(sys.argv[1]) if sys.argv[1:] else 8):
+for seed in range(int(sys.argv[1]) if sys.argv[1:] else 4):
     check_any_failures(seed)
     check_any_block(seed)

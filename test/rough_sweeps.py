@@ -1,6 +1,7 @@
 #!/usr/bin/env python3
 """Times $PROGRAM on sweeps that need many corrections, against smooth ones of the same size."""
 import random
+import sys
 
 from packing import Packed, smooth, sums, uniform
 
@@ -14,13 +15,13 @@ def check_noisy_sweep():
     assert noisy.size <= 18_000_000 and noisy.seconds <= 20 * clean.seconds, (noisy, clean)
 
 
-def check_drawn_sweeps(seed):
+def check_drawn_sweeps(seed, kinds):
     """No kind of tolerance makes noise or a crease slow. The bounds are twice what was measured."""
     rng, lengths = random.Random(seed), [12] * 6
     weights = [rng.uniform(1, 3) for _ in lengths]
     mixes = sums(lengths, lambda axis, position: weights[axis] * position / 11 / sum(weights))
     values = [1 / (1 + 3 * mix) for mix in mixes]
-    for names in [["--atol"], ["--rtol"], ["--atol", "--rtol"]]:
+    for names in kinds:
         tolerance = 10 ** rng.uniform(-7, -5)
         options = [f"{name}={tolerance}" for name in names]
         clean = Packed(values, lengths, *options)
@@ -32,4 +33,4 @@ def check_drawn_sweeps(seed):
 
 
 check_noisy_sweep()
-check_drawn_sweeps(1)
+check_drawn_sweeps(1, [["--atol"], ["--rtol"], ["--atol", "--rtol"]] if sys.argv[1:] == ["all"] else [["--atol"]])
