@@ -113,15 +113,16 @@ just what it would without `--resume`, and gives no warning before it replaces a
   them would be (by over 64 bytes, if it records a tolerance). A finer file is otherwise kept, with
   its own report. So to shrink your files under a looser limit, run once without `--resume`.
 - The output is damaged, isn't a packed file, is in a later version's format, or is a pipe, a device
-  or a standard stream. A named pipe is refused either way.
+  or a standard stream. `pack` refuses a named pipe either way, with exit code 3.
 
 A file that's kept may record another tolerance than you now give, or none. Its values keep yours,
 but `info` shows only the recorded one, and `verify` checks only that.
 
 Only `-o` is checked against the inputs that you name or redirect. `cat t.csv | ttpack pack - -o
-t.csv` replaces the original, and `ttpack slice t.ttp >> t.ttp` damages the packed file. A signal
-such as SIGUSR1, SIGUSR2, SIGQUIT or SIGKILL, or a power cut, can leave a hidden `.NAME.*.saving~`
-file, which the next save of that name removes.
+t.csv` replaces the original, and `ttpack slice t.ttp >> t.ttp` damages the packed file. A save
+that's stopped by Ctrl-C, SIGTERM, SIGHUP or SIGXCPU leaves nothing behind. Another signal, such as
+SIGUSR1, SIGUSR2, SIGQUIT or SIGKILL, or a power cut, can leave a hidden `.NAME.*.saving~` file,
+which the next save of that name removes.
 
 The exit code is 1 for a table, file or pick that's refused, 2 for a wrong command line, and 3 if a
 file can't be read or written.
@@ -183,8 +184,8 @@ have a correction or a sign of their own. One value takes under 4 ms.
 
 ## Failed runs and spikes
 With either tolerance, a smooth sweep stays a train when some of its runs are marked as failed.
-`pack` finds the markers by itself, and they come back within the tolerance like any other value.
-Their size and sign don't multiply the time.
+`pack` finds the markers by itself, and they come back within the tolerance like any other value,
+which isn't always exactly. Their size and sign don't multiply the time.
 
 - Up to about one entry in 200 may be a marker or a spike, wherever those are. Scattered markers of
   one value cost one to four bytes each, and spikes that all differ up to 12. A region with a curved
