@@ -747,3 +747,39 @@ test "two commands at once act as if one ran after the other" (
 ) with scenarios {
   with_packed(() => check_concurrent(first.arguments, second.arguments))
 }
+
+test "a table with quoted cells outlasts refused commands, until --resume finds it changed"
+    with scenarios {
+  with_tool(() => {
+    write_file("q.csv", "site,loss,t\r\n\"a,b\",3,10\r\nc,0,5\r\nc,1,10\r\n\"a,b\",2,5\r\n")
+    expect run_command("pack q.csv -o q.ttp -e 0 --value loss --quiet") == CommandResult {}
+    expect run_command("slice q.ttp -o q.ttp") == refusal("the output would overwrite an input")
+    expect run_command("pack - -o q.ttp -e 0", input: "a,b,v\n1,1,0\n1,2,1\n2,1,2\n")
+      == refusal("the table has 3 rows for 4 combinations of settings, and none for a=2 b=2")
+
+    expect run_command("info q.ttp") == CommandResult { stdout: sites_info(78, 2) }
+    expect run_command("slice q.ttp t=5")
+      == CommandResult { stdout: "site,t,loss\n\"a,b\",5,2\nc,5,0\n" }
+    expect run_command("get q.ttp site=c") == refusal("pick one coordinate of 't', or use slice")
+
+    changed = "site,t,loss\n\"a,b\",10,7\n\"a,b\",5,7\nc,10,7\nc,5,7\n"
+    expect run_command("pack - -o q.ttp -e 0 --resume", input: changed)
+      == CommandResult { stdout: sites_info(77, 0) }
+    expect run_command("get q.ttp t=1e1 site=a,b") == CommandResult { stdout: "7\n" }
+  })
+}
+
+fn sites_info(file_size: Int, bits: Int) -> Text {
+  """
+    values:         loss
+    axes:           site[2] t[2]
+    entries:        4
+    file size:      {file_size} bytes
+    compression:    0.4 to 1, against 64-bit floats
+    stored as:      a plain table, {bits} bits an entry
+    relative error: 0
+    rms error:      0
+    largest error:  0
+
+    """
+}
