@@ -1,4 +1,4 @@
-type Finite = F64 where it.is_finite()
+import ./samples { Finite }
 
 // Returns the values that the draft promised, and its bytes.
 fn drafted(take draft: Draft, base: [F64], original: [F64]) -> (List<F64>, List<u8>) {

@@ -1,4 +1,4 @@
-import ./samples
+import ./samples { Finite }
 import ./summary
 
 fn found_in(values: [F64]) -> Markers? { find(values, summary.sorted_sample(values)) }
@@ -51,8 +51,6 @@ test "smooth, steep, flat and stepped tables have none" {
   expect found_in(results(false).map(value => if value > 0.5 { value + 1e6 } else { value }))
     is none
 }
-
-type Finite = F64 where it.is_finite()
 
 test "any table that has markers has results too, and its main marker" (drawn: List<Finite>) {
   values = drawn.map(value => F64(value)) + [0.0]

@@ -1,7 +1,6 @@
-import ./samples
+import ./samples { Finite }
 
 type Length = Int where 1 <= it <= 5
-type Finite = F64 where it.is_finite()
 
 fn unpacked(file: [u8]) -> List<F64> {
   opened = archive.decode(file) catch _ { panic("it was just packed") }
@@ -89,9 +88,7 @@ test "any finite table packs under any limit" (
   rest: List<Finite>,
   limit: Limit,
 ) {
-  pattern = [first] + rest
-  values = List.filled_by(selection.product(lengths), i => pattern[i % pattern.size])
-  file = pack(samples.of_values(lengths, values), Bounds { limit })
+  file = pack(samples.repeating(lengths, [first] + rest), Bounds { limit })
   expect archive.decode(file).accuracy.relative <= limit
   expect unpacked(file).all(value => value.is_finite())
 }
@@ -150,11 +147,10 @@ test "any finite table keeps any tolerance and limit, in no more than the plain 
   limit: Limit?,
   given: Tolerance,
 ) {
-  pattern = [first] + rest
-  values = List.filled_by(selection.product(lengths), i => pattern[i % pattern.size])
-  (original, bounds) = (samples.of_values(lengths, values), Bounds { limit, tolerance: given })
+  original = samples.repeating(lengths, [first] + rest)
+  bounds = Bounds { limit, tolerance: given }
   file = pack(original, bounds)
-  for i, found in unpacked(file) { expect given.keeps(found, values[i]) }
+  for i, found in unpacked(file) { expect given.keeps(found, original.values[i]) }
   expect archive.decode(file).accuracy.relative <= (limit else F64.max_value())
   expect file.size <= plain_file(original, bounds).size
 }
@@ -198,9 +194,7 @@ test "any file will do for the table and the bounds that it was packed for" (
   rest: List<Finite>,
   bounds: Bounds,
 ) {
-  pattern = [first] + rest
-  values = List.filled_by(selection.product(lengths), i => pattern[i % pattern.size])
-  original = samples.of_values(lengths, values)
+  original = samples.repeating(lengths, [first] + rest)
   expect will_do(pack(original, bounds), original, bounds)
 }
 

@@ -1,10 +1,12 @@
-// Tables that several modules' tests use.
+// Values and tables that several modules' tests use.
 import random
 import ./axes
 import ./factoring { Effort, Factors, Job }
 import ./matrix { Matrix }
 import ./selection
 import ./sweep { Sweep }
+
+pub type Finite = F64 where it.is_finite()
 
 pub fn of_values(lengths: [Int], values: [F64]) -> Sweep {
   Sweep { axes: axes.numbered(lengths) catch _ { panic("no axis is empty") }, values }
@@ -18,6 +20,10 @@ pub fn of_function(lengths: [Int], f: fn([F64]) -> F64) -> Sweep {
   })
 
   of_values(lengths, values)
+}
+
+pub fn repeating(lengths: [Int], pattern: [F64]) -> Sweep {
+  of_values(lengths, List.filled_by(selection.product(lengths), i => pattern[i % pattern.size]))
 }
 
 pub fn noise(lengths: [Int], seed: Int) -> Sweep {

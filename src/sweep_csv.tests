@@ -1,4 +1,5 @@
 import random
+import ./samples { Finite }
 
 fn parse(text: [u8], value_name: Text? = none) -> Sweep {
   var reader = Reader(value_name)
@@ -55,8 +56,6 @@ test "input that isn't a table of finite numbers is refused" {
   expect parse("a,v\n1,2,3\n") fails Problem.malformed(2, :wrong_cell_count)
   expect parse("a,v\n\"1,2\n") fails Problem.malformed(2, :unclosed_quote)
 }
-
-type Finite = F64 where it.is_finite()
 
 fn written(shape: Axes, values: [F64]) -> List<u8> {
   var bytes = header(shape).into_bytes()

@@ -1,6 +1,5 @@
 import big
-
-type Finite = F64 where it.is_finite()
+import ./samples { Finite }
 
 const tiniest = F64.from_bits(1)
 
