@@ -7,13 +7,13 @@ program changes its way of extracting.
 import array
 import itertools
 import math
-import os
 import random
 import struct
 import subprocess
 import zlib
 
-PROGRAM = os.environ["PROGRAM"]
+from packing import attempt, command, run
+
 WIDTH = 3
 
 # Each train's lengths, the order of its cores, and the ranks between those.
@@ -55,10 +55,6 @@ def save_train(rng, lengths, order, ranks):
     save(lengths, 1, struct.pack("<d", 0.1) + count(0) + links + shape + rng.randbytes((cells * WIDTH + 7) // 8))
 
 
-def run(*arguments):
-    return subprocess.run([PROGRAM, *arguments], check=True, stdout=subprocess.PIPE).stdout
-
-
 def draw_slice(rng, lengths):
     def draw_positions(n):
         first = rng.randrange(n)
@@ -84,7 +80,7 @@ def entries_of(chosen, lengths):
 
 def from_whole_table(entries, lengths):
     """Returns a map from each of these entries to its bits, without holding the table."""
-    whole = subprocess.Popen([PROGRAM, "slice", "table.ttp", "--npy"], stdout=subprocess.PIPE)
+    whole = subprocess.Popen(command("slice", "table.ttp", "--npy"), stdout=subprocess.PIPE)
     whole.stdout.read(128)
     bits, first, waiting = {}, 0, sorted(entries, reverse=True)
     while block := array.array("Q", whole.stdout.read(1 << 20)):
@@ -127,9 +123,9 @@ def check_damage(lengths):
     for damaged in itertools.chain(changed, [sound[:-1], sound + b"\0"]):
         with open("damaged.ttp", "wb") as file:
             file.write(damaged)
-        for command in ["get", "slice"]:
+        for name in ["get", "slice"]:
             picks = picks_for([[0]] * len(lengths), lengths)
-            refusal = subprocess.run([PROGRAM, command, "damaged.ttp", *picks], capture_output=True)
+            refusal = attempt(name, "damaged.ttp", *picks)
             assert (refusal.returncode, refusal.stdout) == (1, b"") and b"checksum is wrong" in refusal.stderr
 
 

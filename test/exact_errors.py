@@ -9,27 +9,16 @@ import itertools
 import math
 import os
 import random
-import struct
-import subprocess
 import sys
 from fractions import Fraction
+
+from packing import attempt, run, write_array
 
 TABLES = 300
 TINIEST = Fraction(5e-324)
 
 # How far rounding may take a measured error from the true one, as a share of it.
 SLACK = Fraction(1, 10**13)
-
-
-def run(*arguments):
-    return subprocess.run([os.environ["PROGRAM"], *map(str, arguments)], capture_output=True)
-
-
-def write_array(path, lengths, values):
-    header = repr({"descr": "<f8", "fortran_order": False, "shape": tuple(lengths)}).encode() + b"\n"
-    with open(path, "wb") as file:
-        file.write(b"\x93NUMPY\x01\x00" + struct.pack("<H", len(header)) + header)
-        array.array("d", values).tofile(file)
 
 
 def draw_values(rng, lengths):
@@ -120,10 +109,10 @@ def check(seed):
     original = draw_values(rng, lengths)
     limit = rng.choice([0, 1e-300, 1e-15, 0.999, *[10 ** rng.uniform(-14, 0) for _ in range(8)]])
     write_array("table.npy", lengths, original)
-    packed = run("pack", "table.npy", "-o", "table.ttp", "-e", limit)
+    packed = attempt("pack", "table.npy", "-o", "table.ttp", "-e", limit)
     assert packed.returncode == 0, packed
 
-    found = list(array.array("d", run("slice", "table.ttp", "--npy").stdout[128:]))
+    found = list(array.array("d", run("slice", "table.ttp", "--npy")[128:]))
     assert check_errors(packed.stdout, found, original) <= (Fraction(limit) * (1 + SLACK)) ** 2
     assert os.path.getsize("table.ttp") <= header_size(lengths) + plain_size(original, limit)
 
@@ -132,7 +121,7 @@ def check(seed):
     other[rng.choice([0, -1, rng.randrange(len(other))])] /= rng.choice([2, 1 + 1e-15])
     write_array("other.npy", lengths, other)
     if any(other):
-        check_errors(run("verify", "table.ttp", "other.npy").stdout, found, other)
+        check_errors(attempt("verify", "table.ttp", "other.npy").stdout, found, other)
     return b"a tensor train" in packed.stdout
 
 
@@ -150,11 +139,11 @@ def check_tolerance(seed):
     limit = rng.choice([None, None, None, 0, 10 ** rng.uniform(-14, 0), 10 ** rng.uniform(-4, 0)])
     options = ["--atol", atol, "--rtol", rtol] + ["-e", limit] * (limit is not None)
     write_array("table.npy", lengths, original)
-    packed = run("pack", "table.npy", "-o", "table.ttp", *options)
-    assert packed.returncode == 0 and run("verify", "table.ttp", "table.npy").returncode == 0, packed
+    packed = attempt("pack", "table.npy", "-o", "table.ttp", *options)
+    assert packed.returncode == 0 and attempt("verify", "table.ttp", "table.npy").returncode == 0, packed
 
     def found_within(path, bounds):
-        found = list(array.array("d", run("slice", path, "--npy").stdout[128:]))
+        found = list(array.array("d", run("slice", path, "--npy")[128:]))
         misses = [abs(x - y) for x, y in zip(whole(found), whole(original), strict=True)]
         return found if all(miss <= bound for miss, bound in zip(misses, bounds)) else None
 
@@ -168,7 +157,7 @@ def check_tolerance(seed):
     reportable = [min(bound, whole([sys.float_info.max])[0]) for bound in bounds]
     most = header_size(lengths) + plain_size(original, 1e300 if limit is None else limit, reportable)
     if limit is not None:
-        assert run("pack", "table.npy", "-o", "alone.ttp", "-e", limit).returncode == 0
+        run("pack", "table.npy", "-o", "alone.ttp", "-e", limit)
         most = min(most, os.path.getsize("alone.ttp")) if found_within("alone.ttp", bounds) else most
     assert os.path.getsize("table.ttp") <= most + 16
 
@@ -178,7 +167,7 @@ def check_tolerance(seed):
     for value in filter(math.isfinite, [edge, math.nextafter(edge, math.inf), math.nextafter(edge, -math.inf)]):
         write_array("other.npy", lengths, original[:entry] + [value] + original[entry + 1 :])
         is_outside = abs(whole([found[entry]])[0] - whole([value])[0]) > bounds_of([value], atol, rtol)[0]
-        verified = run("verify", "table.ttp", "other.npy")
+        verified = attempt("verify", "table.ttp", "other.npy")
         assert (b"outside the tolerance" in verified.stderr) == is_outside == (verified.stdout == b"")
     return tuple(words in packed.stdout for words in [b"a tensor train", b"logarithmic", b"corrections"])
 

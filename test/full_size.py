@@ -8,20 +8,15 @@ import array
 import itertools
 import math
 import operator
-import os
 import random
 import struct
-import subprocess
 import zlib
+
+from packing import attempt, run, write_array
 
 LIMIT = 1e-4
 NAMES = list("abcdefgh")
 COORDINATES = ["0.70", "0.10", "0.20", "0.30", "0.40", "0.50", "0.60", "0.00"]
-
-
-def run(*arguments):
-    command = [os.environ["PROGRAM"], *arguments]
-    return subprocess.run(command, check=True, stdout=subprocess.PIPE).stdout
 
 
 def make_table():
@@ -31,10 +26,7 @@ def make_table():
     for a, b, c, d in halves:
         values.extend([math.tanh(4 * (a * e + b * f - c * g - d * h)) for e, f, g, h in halves])
 
-    header = repr({"descr": "<f8", "fortran_order": False, "shape": (8,) * 8}).encode() + b"\n"
-    with open("table.npy", "wb") as file:
-        file.write(b"\x93NUMPY\x01\x00" + struct.pack("<H", len(header)) + header)
-        values.tofile(file)
+    write_array("table.npy", [8] * 8, values)
     with open("axes.csv", "w") as file:
         file.writelines(",".join([name, *COORDINATES]) + "\n" for name in NAMES)
     return values
@@ -118,7 +110,7 @@ def norm(numbers):
 
 def main():
     original = make_table()
-    run("pack", "table.npy", "--axes", "axes.csv", "-o", "table.ttp", "-e", str(LIMIT))
+    run("pack", "table.npy", "--axes", "axes.csv", "-o", "table.ttp", "-e", LIMIT)
     packed = open("table.ttp", "rb").read()
     reported, value_at = read_train(packed)
     assert len(packed) < 20_000, len(packed)
@@ -149,7 +141,7 @@ def main():
     damaged = bytearray(open("slice.ttp", "rb").read())
     damaged[len(damaged) // 2] ^= 1
     open("damaged.ttp", "wb").write(damaged)
-    refusal = subprocess.run([os.environ["PROGRAM"], "get", "damaged.ttp", *picks], capture_output=True)
+    refusal = attempt("get", "damaged.ttp", *picks)
     assert refusal.returncode == 1 and b"checksum is wrong" in refusal.stderr
 
 

@@ -14,8 +14,9 @@ import math
 import os
 import pathlib
 import random
-import subprocess
 import sys
+
+from packing import run, uniform_noise
 
 KEPT = pathlib.Path(__file__).resolve().parent / "kept"
 
@@ -59,21 +60,14 @@ TABLES = {
 }
 
 
-def run(*arguments):
-    command = [os.environ["PROGRAM"], *map(str, arguments)]
-    return subprocess.run(command, check=True, stdout=subprocess.PIPE).stdout
-
-
 def write_table(name):
     """Writes table.csv, and returns each axis as its name and then its coordinates."""
     lengths, value_of, _, _ = TABLES[name]
     axes = [[f"é{k}", *[f"{length - i}.0" for i in range(length)]] for k, length in enumerate(lengths)]
-    seed = 1
     with open("table.csv", "w", encoding="utf-8") as file:
         file.write(",".join(axis[0] for axis in axes) + ",result\n")
-        for positions in itertools.product(*map(range, lengths)):
-            seed = seed * 16807 % 2147483647
-            value = value_of([i / n for i, n in zip(positions, lengths)], 2 * seed / 2147483647 - 1)
+        for positions, noise in zip(itertools.product(*map(range, lengths)), uniform_noise()):
+            value = value_of([i / n for i, n in zip(positions, lengths)], noise)
             file.write(",".join(axis[1 + i] for axis, i in zip(axes, positions)) + f",{value!r}\n")
     return axes
 

@@ -7,14 +7,11 @@ import csv
 import itertools
 import os
 import random
-import subprocess
+
+from packing import attempt, run
 
 TABLES = 24
 CHUNK_SIZE = 1 << 19
-
-
-def run(*arguments, text=None):
-    return subprocess.run([os.environ["PROGRAM"], *arguments], input=text, capture_output=True)
 
 
 def draw_axes(rng):
@@ -62,14 +59,14 @@ def check(seed):
         assert len(text) > CHUNK_SIZE
         with open("table.csv", "wb") as file:
             file.write(text)
-        return run("pack", source, "--value", "v", "-o", "table.ttp", "-e", "0", text=text * (source == "-"))
+        return attempt("pack", source, "--value", "v", "-o", "table.ttp", "-e", "0", input=text * (source == "-"))
 
     lines = [line(names, "v")] + [line(each, results[each]) for each in runs]
     came = [list(dict.fromkeys(column)) for column in zip(*runs)]
     expected = [(*each, float(results[each])) for each in itertools.product(*came)]
     for source in ["table.csv", "-"]:
         assert pack(lines, source).returncode == 0
-        header, *rows = csv.reader(run("slice", "table.ttp").stdout.decode().splitlines())
+        header, *rows = csv.reader(run("slice", "table.ttp").decode().splitlines())
         assert header == [*names, "v"] and [(*row[:-1], float(row[-1])) for row in rows] == expected
         os.remove("table.ttp")
 

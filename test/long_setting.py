@@ -4,7 +4,8 @@ import array
 import itertools
 import math
 import os
-import subprocess
+
+from packing import run, uniform_noise
 
 
 def product(*settings):
@@ -30,18 +31,12 @@ CASES = [
 ]
 
 
-def run(*arguments):
-    command = [os.environ["PROGRAM"], *arguments]
-    return subprocess.run(command, check=True, stdout=subprocess.PIPE).stdout
-
-
 def write_table(lengths, result_of):
-    values, seed = [], 1
+    values, runs = [], itertools.product(*[range(1, length + 1) for length in lengths])
     with open("table.csv", "w") as file:
         file.write(",".join("abcdef"[: len(lengths)]) + ",v\n")
-        for settings in itertools.product(*[range(1, length + 1) for length in lengths]):
-            seed = seed * 16807 % 2147483647
-            value = f"{result_of(*settings) * (1 + 0.001 * (2 * seed / 2147483647 - 1)):.7g}"
+        for settings, noise in zip(runs, uniform_noise()):
+            value = f"{result_of(*settings) * (1 + 0.001 * noise):.7g}"
             file.write(f"{','.join(map(str, settings))},{value}\n")
             values.append(float(value))
     return values
@@ -50,7 +45,7 @@ def write_table(lengths, result_of):
 def main():
     for lengths, result_of, limit, max_bytes in CASES:
         original = write_table(lengths, result_of)
-        report = run("pack", "table.csv", "-o", "table.ttp", "-e", str(limit)).decode()
+        report = run("pack", "table.csv", "-o", "table.ttp", "-e", limit).decode()
         assert "a tensor train" in report and os.path.getsize("table.ttp") <= max_bytes, report
         assert report.endswith(run("verify", "table.ttp", "table.csv").decode())
 

@@ -9,9 +9,9 @@ import array
 import math
 import os
 import random
-import struct
-import subprocess
 import sys
+
+from packing import run, write_array
 
 FIRST, TABLES = map(int, sys.argv[1:] or [0, 7])
 
@@ -23,11 +23,6 @@ SIDES = [(1, 1), (3, 3), (1, 3), (6, 6), (2, 4), (2, 2), (4, 4), (1, 2), (9, 9)]
 
 # How loud the noise is at a place along each side, from 0 to 1.
 LOUDNESS = [lambda x, y: 1, lambda x, y: 0.03**x, lambda x, y: 0.2 ** (x + y), lambda x, y: x + y > 0.5]
-
-
-def run(*arguments):
-    command = [os.environ["PROGRAM"], *arguments]
-    return subprocess.run(command, check=True, stdout=subprocess.PIPE).stdout
 
 
 def draw_side(rng, settings):
@@ -69,11 +64,8 @@ def make_table(rng, down, across, noise, loudness):
 
 def pack(lengths, values, limit):
     """Returns the report, and the bits that an entry took."""
-    header = repr({"descr": "<f8", "fortran_order": False, "shape": tuple(lengths)}).encode() + b"\n"
-    with open("table.npy", "wb") as file:
-        file.write(b"\x93NUMPY\x01\x00" + struct.pack("<H", len(header)) + header)
-        values.tofile(file)
-    report = run("pack", "table.npy", "-o", "table.ttp", "-e", str(limit)).decode()
+    write_array("table.npy", lengths, values)
+    report = run("pack", "table.npy", "-o", "table.ttp", "-e", limit).decode()
     return report, 8 * os.path.getsize("table.ttp") / len(values)
 
 

@@ -5,12 +5,11 @@ Each has to pack as a train, and its noise may cost little more than the error t
 it's compared with the same table without noise, at what's left of the limit. Only large cores are
 sampled, so this needs the built program, $PROGRAM.
 """
-import array
 import math
 import os
 import random
-import struct
-import subprocess
+
+from packing import run, write_array
 
 TABLES = 120
 
@@ -36,12 +35,9 @@ def draw_product(rng, lengths):
 
 def pack(lengths, values, limit):
     """Returns the report and the file's size."""
-    header = repr({"descr": "<f8", "fortran_order": False, "shape": tuple(lengths)}).encode() + b"\n"
-    with open("table.npy", "wb") as file:
-        file.write(b"\x93NUMPY\x01\x00" + struct.pack("<H", len(header)) + header)
-        array.array("d", values).tofile(file)
-    command = [os.environ["PROGRAM"], "pack", "table.npy", "-o", "table.ttp", "-e", str(limit)]
-    return subprocess.check_output(command, text=True), os.path.getsize("table.ttp")
+    write_array("table.npy", lengths, values)
+    report = run("pack", "table.npy", "-o", "table.ttp", "-e", limit).decode()
+    return report, os.path.getsize("table.ttp")
 
 
 def fault_in(seed):

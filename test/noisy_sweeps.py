@@ -7,10 +7,9 @@ import array
 import itertools
 import math
 import os
-import resource
-import struct
-import subprocess
 import sys
+
+from packing import Timer, run, sums, uniform_noise, write_array
 
 # The lengths, the noise, the limit, and the most bytes that the file may take.
 HALVED = [
@@ -29,46 +28,19 @@ if sys.argv[1:] == ["largest"]:
     HOPELESS = ([19] * 4 + [20] * 2, 5e-2, 1e-3, 78_192_988)
 
 
-def run(*arguments):
-    command = [os.environ["PROGRAM"], *arguments]
-    return subprocess.run(command, check=True, stdout=subprocess.PIPE, text=True).stdout
-
-
-def draws():
-    seed = 1
-    while True:
-        seed = seed * 16807 % 2147483647
-        yield 2 * seed / 2147483647 - 1
-
-
-def write_table(lengths, noise):
-    sums = [0]
-    for length in lengths:
-        sums = [total + setting for total in sums for setting in range(1, length + 1)]
-
-    header = repr({"descr": "<f8", "fortran_order": False, "shape": tuple(lengths)}).encode() + b"\n"
-    with open("table.npy", "wb") as file:
-        file.write(b"\x93NUMPY\x01\x00" + struct.pack("<H", len(header)) + header)
-        array.array("d", ((1 + noise * x) / total for total, x in zip(sums, DRAWS))).tofile(file)
-
-
-def pack(limit):
-    """Returns the report, and the processor's seconds, which other load changes little."""
-    before = resource.getrusage(resource.RUSAGE_CHILDREN).ru_utime
-    report = run("pack", "table.npy", "-o", "table.ttp", "-e", str(limit))
-    return report, resource.getrusage(resource.RUSAGE_CHILDREN).ru_utime - before
-
-
 def check(lengths, noise, limit, max_bytes):
-    write_table(lengths, noise)
-    report, seconds = pack(limit)
+    """Returns the processor time that packing took."""
+    totals = sums(lengths, lambda _axis, position: position + 1)
+    write_array("table.npy", lengths, ((1 + noise * x) / total for total, x in zip(totals, DRAWS)))
+    with Timer() as timer:
+        report = run("pack", "table.npy", "-o", "table.ttp", "-e", limit).decode()
     assert os.path.getsize("table.ttp") <= max_bytes, report
-    assert report.endswith(run("verify", "table.ttp", "table.npy"))
+    assert report.endswith(run("verify", "table.ttp", "table.npy").decode())
     assert float(report.split("relative error:")[1].split()[0]) <= limit, report
-    return seconds
+    return timer.user_seconds
 
 
-DRAWS = array.array("d", itertools.islice(draws(), max(math.prod(case[0]) for case in HALVED)))
+DRAWS = array.array("d", itertools.islice(uniform_noise(), max(math.prod(case[0]) for case in HALVED)))
 for case in HALVED:
     factoring_seconds = check(*case)
 

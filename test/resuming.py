@@ -4,17 +4,16 @@ import array
 import os
 import pathlib
 import random
-import resource
 import struct
 import subprocess
 
-PIPE = subprocess.PIPE
+from packing import Timer, attempt, run, write_array
+
 OUT = pathlib.Path("out.ttp")
 
 
 def pack(*arguments, **streams):
-    command = [os.environ["PROGRAM"], "pack", *map(str, arguments)]
-    return subprocess.run(command, check=True, timeout=300, **{"stdout": PIPE, "stderr": PIPE, **streams})
+    return attempt("pack", *arguments, check=True, timeout=300, **streams)
 
 
 def state(path):
@@ -25,7 +24,7 @@ def state(path):
 def check_passed_over(table, out, *options, **streams):
     os.utime(out, (1e9, 1e9))  # It's older than the input, as a copy may be.
     before = state(out)
-    report = subprocess.check_output([os.environ["PROGRAM"], "info", out])
+    report = run("info", out)
     done = pack(table, "-o", out, "--resume", *options, **streams)
     (line,) = done.stderr.decode().splitlines()
     assert done.stdout == report and "already packed" in line and str(out) in line, done
@@ -68,16 +67,8 @@ def check_small():
 def check_named_pipe():
     """`pack` doesn't save to one, and mustn't wait to read from it."""
     os.mkfifo("pipe")
-    command = [os.environ["PROGRAM"], "pack", "s.csv", "-e", "0", "-o", "pipe"]
-    plain, resumed = (subprocess.run(command + more, capture_output=True, timeout=60) for more in [[], ["--resume"]])
+    plain, resumed = (attempt("pack", "s.csv", "-e", 0, "-o", "pipe", *more, timeout=60) for more in [[], ["--resume"]])
     assert (resumed.returncode, resumed.stderr) == (plain.returncode, plain.stderr)
-
-
-def processor_seconds(work):
-    """Other load changes these little."""
-    before = resource.getrusage(resource.RUSAGE_CHILDREN).ru_utime
-    work()
-    return resource.getrusage(resource.RUSAGE_CHILDREN).ru_utime - before
 
 
 def check_large():
@@ -86,18 +77,16 @@ def check_large():
     for first in halves:
         values.extend([(1 + rng.random() / 1e3) / (8 + first + second) for second in halves])
 
-    header = repr({"descr": "<f8", "fortran_order": False, "shape": (8,) * 8}).encode() + b"\n"
-    with open("table.npy", "wb") as file:
-        file.write(b"\x93NUMPY\x01\x00" + struct.pack("<H", len(header)) + header)
-        values.tofile(file)
-
+    write_array("table.npy", [8] * 8, values)
     arguments = ["table.npy", "-o", OUT, "--atol", 1e-6, "--resume"]
-    packing = processor_seconds(lambda: pack(*arguments))
-    passing = processor_seconds(lambda: check_passed_over("table.npy", OUT, "--atol", 1e-6))
-    assert passing < packing / 5, (passing, packing)
+    with Timer() as packing:
+        pack(*arguments)
+    with Timer() as passing:
+        check_passed_over("table.npy", OUT, "--atol", 1e-6)
+    assert passing.user_seconds < packing.user_seconds / 5, (passing.user_seconds, packing.user_seconds)
 
     # The pipe is read to its end, so its writer doesn't fail.
-    with subprocess.Popen(["cat", "table.npy"], stdout=PIPE) as writer:
+    with subprocess.Popen(["cat", "table.npy"], stdout=subprocess.PIPE) as writer:
         check_passed_over("-", OUT, "--atol", 1e-6, stdin=writer.stdout)
     assert writer.returncode == 0
 
@@ -108,7 +97,7 @@ def check_large():
         file.write(struct.pack("<d", values[-1] + 3e-6))
     os.utime("table.npy", ns=(stat.st_atime_ns, stat.st_mtime_ns))
     assert pack(*arguments).stderr == b""
-    subprocess.run([os.environ["PROGRAM"], "verify", OUT, "table.npy"], check=True, stdout=PIPE)
+    run("verify", OUT, "table.npy")
 
 
 check_small()

@@ -3,7 +3,7 @@
 import random
 import sys
 
-from packing import Packed, smooth, sums, uniform
+from packing import Packed, smooth, sums, uniform_noise
 
 
 def check_noisy_sweep():
@@ -11,7 +11,7 @@ def check_noisy_sweep():
     lengths = [8] * 8
     values = smooth(lengths)
     clean = Packed(values, lengths, "--atol", 1e-6)
-    noisy = Packed((x + 1e-4 * (2 * u - 1) for x, u in zip(values, uniform())), lengths, "--atol", 1e-6)
+    noisy = Packed((x + 1e-4 * u for x, u in zip(values, uniform_noise())), lengths, "--atol", 1e-6)
     assert noisy.size <= 18_000_000 and noisy.seconds <= 20 * clean.seconds, (noisy, clean)
 
 

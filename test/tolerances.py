@@ -11,11 +11,9 @@ import subprocess
 import sys
 from fractions import Fraction
 
+from packing import run, uniform_noise, write_array
+
 DAMPER = pathlib.Path(__file__).resolve().parent.parent / "examples" / "damper.py"
-
-
-def run(*arguments):
-    return subprocess.run([os.environ["PROGRAM"], *map(str, arguments)], check=True, stdout=subprocess.PIPE).stdout
 
 
 def damper():
@@ -25,11 +23,8 @@ def damper():
 
 def drawn(entry):
     """`entry` is given the first setting, the sum of all six, and noise from -1 to 1."""
-    values, seed = [], 1
-    for settings in itertools.product(range(1, 9), repeat=6):
-        seed = seed * 16807 % 2147483647
-        values.append(entry(settings[0], sum(settings), 2 * seed / 2147483647 - 1))
-    return values
+    runs = itertools.product(range(1, 9), repeat=6)
+    return [entry(settings[0], sum(settings), noise) for settings, noise in zip(runs, uniform_noise())]
 
 
 def steep(_a, t, u):
@@ -56,11 +51,7 @@ def check_slices(found, lengths):
 
 
 def check(values, most, lengths=(8,) * 6, **options):
-    header = repr({"descr": "<f8", "fortran_order": False, "shape": lengths}).encode() + b"\n"
-    with open("table.npy", "wb") as file:
-        file.write(b"\x93NUMPY\x01\x00" + struct.pack("<H", len(header)) + header)
-        array.array("d", values).tofile(file)
-
+    write_array("table.npy", lengths, values)
     flags = [f"--{name}={number}" for name, number in options.items()]
     assert run("pack", "table.npy", "-o", "table.ttp", "--quiet", *flags) == b""
     assert os.path.getsize("table.ttp") <= most, (options, os.path.getsize("table.ttp"), most)
