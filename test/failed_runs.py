@@ -1,5 +1,6 @@
 #!/usr/bin/env python3
 """Packs smooth sweeps in which some runs failed and were marked, using $PROGRAM."""
+import itertools
 import math
 import random
 import sys
@@ -35,6 +36,20 @@ def check_fill_value_case():
         for marker in [-9999, 9.969209968386869e36]
     )
     assert large.size <= 2_000 and large.seconds <= 4 * small.seconds, (large, small)
+
+
+def check_flipped_signs_case():
+    """Its logarithms win at first, and their file is so nearly all signs that spikes aren't sought
+    there. Filling in for the zero hints at them, so they're still sought in the values themselves."""
+    rng, lengths = random.Random(1), [128, 32, 32]
+    factors = [[rng.choice([1, -1]) for _ in range(length)] for length in lengths]
+    factors[0][5] /= 100
+    values = list(map(math.prod, itertools.product(*factors)))
+    for entry in rng.sample(range(len(values)), len(values) // 200):
+        values[entry] *= -1
+    values[7] = 0
+    packed = Packed(values, lengths, "--rtol", 1e-3)
+    assert packed.is_train and packed.size <= 4_000, packed
 
 
 def drawn_sweep(rng, may_be_steep):
@@ -88,6 +103,7 @@ def check_any_block(seed):
 check_scattered_case()
 check_block_cases()
 check_fill_value_case()
+check_flipped_signs_case()
 for seed in range(int(sys.argv[1]) if sys.argv[1:] else 4):
     check_any_failures(seed)
     check_any_block(seed)
