@@ -4,12 +4,13 @@ import io
 import system
 import ./accuracy { Bounds, Limit, Norm }
 import ./archive
+import ./axes { Axes, Axis }
 import ./packer
+import ./picking
 import ./reading
 import ./report
 import ./selection { Selection }
 import ./sweep_csv
-import ./axes { Axes, Axis }
 import ./tolerance { Absolute, Relative, Tolerance }
 import ./writing
 
@@ -239,7 +240,7 @@ fn print_value(packed: Path, picks: [Text]) {
 
   file = io.read(packed)
   opened = archive.decode(file)
-  chosen = selection.of_picks(opened.axes, picks)
+  chosen = picking.select(opened.axes, picks)
   refuse_several(opened.axes, chosen)
   io.write_stdout("{opened.body.values(opened.axes.lengths(), chosen)[0]}\n")
 }
@@ -259,13 +260,13 @@ fn write_slice(packed: Path, picks: [Text], options: Extract) {
 
   file = io.read(packed)
   opened = archive.decode(file)
-  chosen = selection.of_picks(opened.axes, picks)
+  chosen = picking.select(opened.axes, picks)
   writing.write_slice(options.out?.path(), format, opened, chosen)
 }
 
 fn print_axes(file: [u8], picks: [Text]) {
   opened = archive.decode(file)
-  chosen = selection.of_picks(opened.axes, picks)
+  chosen = picking.select(opened.axes, picks)
   io.write_stdout(sweep_csv.encode_labels(chosen.axes_in(opened.axes)))
 }
 

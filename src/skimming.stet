@@ -6,6 +6,7 @@ part proofs/skimming
 import crc
 import ./archive
 import ./axes { Axes }
+import ./picking
 import ./plain { Rounding }
 import ./selection { Selection }
 
@@ -27,7 +28,7 @@ pub fn Skimmer.new(head: [u8], file_size: Size, picks: [Text]) -> Skimmer? {
   claim if result is some(skimmer) { skimmer.file_size == file_size }
 
   (shape, rounding, codes_start) = try archive.decode_plain_head(head, file_size)
-  chosen = selection.of_picks(shape, picks) catch _ { return none }
+  chosen = picking.select(shape, picks) catch _ { return none }
   if chosen.entry_count() > max_entries { return none }
 
   width = rounding.width()

@@ -1,5 +1,6 @@
 import ./accuracy { Accuracy, Norm }
 import ./fields { Width }
+import ./picking
 import ./plain { Grid }
 import ./tolerance { Tolerance }
 
@@ -28,7 +29,7 @@ test "skimming gives what opening the whole file does, however it's cut" (width:
   all_picks: List<List<Text>> = [[], ["axis1=3"], ["axis0=0", "axis1=0"], ["axis0=4", "axis1=6"]]
   for picks in all_picks {
     opened = archive.decode(file)
-    expected = opened.body.values([5, 7], selection.of_picks(opened.axes, picks))
+    expected = opened.body.values([5, 7], picking.select(opened.axes, picks))
     expect skimmed(file, picks, 1 + Int(cut)) == expected
   }
 }
