@@ -1,8 +1,8 @@
 // Measures how far one table is from another, for values of any size from 5e-324 to 1.8e308.
 import math
 import parallel
+import ./grouping
 import ./matrix
-import ./selection
 import ./tolerance { Tolerance }
 
 // The relative error that a user allows. At 1, a table of zeros would do.
@@ -31,7 +31,7 @@ pub fn scale_for(largest: F64) -> Int { -largest.frexp().1.clamp(-1000, 1000) }
 pub fn Norm.zero() -> Norm { Norm {} }
 
 pub fn Norm.of(values: [F64]) -> Norm {
-  blocks = values.chunks(selection.block_size).list()
+  blocks = values.chunks(grouping.block_size).list()
   Norm.of_parts(parallel.map(blocks, block => Norm.of_block(block)))
 }
 
@@ -54,7 +54,7 @@ const infinite = Norm { largest: F64.infinity(), squares: F64.infinity() }
 pub simd fn Norm.of_differences(found: [F64], original: [F64]) -> Norm {
   require found.size == original.size
 
-  var norm = Norm {}, block = [0.0; selection.block_size]
+  var norm = Norm {}, block = [0.0; grouping.block_size]
   for start in 0..found.size by block.size {
     count = min(block.size, found.size - start)
     (these, those) = (found[start..][..count], original[start..][..count])

@@ -368,7 +368,7 @@ pub fn Reader.least_piece(self) -> Int {
 }
 
 // Passes on the entries of one of the slice's pieces, with the last axis changing fastest. Each
-// block but the last has `selection.block_size` of them.
+// block but the last has `grouping.block_size` of them.
 pub fn Reader.each_block(self, piece: Selection, use: fn([F64])) {
   :corrected(added, base, strides) = self else return @each_base_block(piece, use)
   entries = piece.offsets(strides)

@@ -117,6 +117,12 @@ fn first_repeat(texts: [Text]) -> Text? {
 
 pub fn Axes.lengths(self) -> List<Int> { @list.map(axis => axis.coordinates.size) }
 
+pub fn product(lengths: [Int]) -> Int {
+  var count = 1
+  for length in lengths { count *= length }
+  count
+}
+
 // Returns, for each axis, how many entries apart two neighbors along it are.
 pub fn strides(lengths: [Int]) -> List<Int> {
   var steps = List.filled(lengths.size, 1)

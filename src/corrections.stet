@@ -11,9 +11,9 @@
 import cursor
 import leb128
 import parallel
+import ./grouping
 import ./marks { Mark, Marks, Note }
 import ./scaling { Scaling }
-import ./selection
 import ./tolerance { Absolute, Tolerance }
 
 // From a value in the base, a step is twice the smaller of `absolute + relative * |value|` and
@@ -200,7 +200,7 @@ fn exact_mark(entry: Int, value: F64) -> Mark {
 // Returns about how many bytes it takes to correct every entry that has this marker.
 pub fn size_for_marker(values: [F64], marker: F64) -> Int {
   parallel
-    .map(values.chunks(selection.piece_entries).list(), chunk => {
+    .map(values.chunks(grouping.piece_entries).list(), chunk => {
       var exact = marks.Writer()
       for entry, value in chunk {
         if value == marker { exact.add(exact_mark(entry, value)) }

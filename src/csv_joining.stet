@@ -4,7 +4,6 @@ import masks
 import parallel
 import ./axes { Axes, Axis }
 import ./csv_chunks { Batch, Chunk, Spellings }
-import ./selection
 import ./sweep { Sweep }
 
 // What the start of the text says about all of it. Each chunk begins with these `spellings`, so
@@ -170,7 +169,7 @@ inline fn Part.all_stretches(self, lengths: [Int], use: fn(Int, Int) -> Bool) ->
       split -= 1
     }
 
-    low_size = selection.product(lengths[split..])
+    low_size = axes.product(lengths[split..])
     var code = 0, high_code = -low_size, high_entry = 0
     for item in batch.codes {
       var count = 1

@@ -27,9 +27,9 @@ fn any_table(edit rng: random.Rng) -> Text {
   prefixes = lengths.map(_ => ["", "0.", "é ", "a_long_name_", "x".repeat(70)][rng.below(5)])
   (place, ending) = (rng.below(lengths.size + 1), ["\n", "\r\n"][rng.below(2)])
   (order, is_quoting) = (rng.below(3), rng.below(4) == 0)
-  count = min(selection.product(lengths), 200)
+  count = min(axes.product(lengths), 200)
   kept = if count < 200 { lengths } else { lengths.map(length => min(length, 5)) }
-  var rows = List.filled_by(selection.product(kept), entry => {
+  var rows = List.filled_by(axes.product(kept), entry => {
     positions = if order == 0 {
       axes.positions_of(entry, kept.reversed()).reversed()
     } else {

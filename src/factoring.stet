@@ -1,9 +1,10 @@
 // Factors a table into a tensor train, before any trimming or rounding.
 import parallel
+import ./axes
 import ./low_rank { Goal, Split, Stop }
 import ./matrix { Matrix }
-import ./selection
 import ./train
+import ./transposing
 import ./view { View }
 
 // One axis's part of the train. The cell in row `a * length + i` and column b joins component a of
@@ -53,7 +54,7 @@ fn Job.goal(self, rows: Size, columns: Size, allowed: F64, number_count: Int) ->
 pub fn cut_of(order: [Int], lengths: [Int]) -> List<Int> {
   link = train.middle(order.map(k => lengths[k]))
   sides = [order[..link].sorted(), order[link..].sorted()]
-  sides.min_by(side => (selection.product(side.map(k => lengths[k])), -side[side.size - 1]))
+  sides.min_by(side => (axes.product(side.map(k => lengths[k])), -side[side.size - 1]))
     else panic("there are two sides")
 }
 
@@ -104,7 +105,7 @@ type HalfCore { length: Size, cells: Matrix, inner: List<F64>, outer: List<F64> 
 
 // Returns the cells with the two links swapped.
 fn HalfCore.mirrored(self) -> Matrix {
-  cells = selection.transposed(@cells.cells, [@inner.size, @length, @outer.size], [2, 1, 0])
+  cells = transposing.transposed(@cells.cells, [@inner.size, @length, @outer.size], [2, 1, 0])
   Matrix { rows: @outer.size * @length, columns: @inner.size, cells }
 }
 
@@ -115,7 +116,7 @@ type Side { cores: List<HalfCore> = [], lost: F64 = 0.0, numbers: Int = 0 }
 fn Job.peel(self, half: Matrix, strengths: [F64], outward: [Int], allowed: F64) -> Side fails Stop {
   stored = outward.sorted()
   places = outward.map(axis => stored.partition_point(other => other < axis))
-  cells = selection.transposed(
+  cells = transposing.transposed(
     half.cells,
     stored.map(k => @lengths[k]) + [half.columns],
     [stored.size] + places,

@@ -1,7 +1,6 @@
 import math
 import ./axes
 import ./samples
-import ./selection
 import ./sweep { Sweep }
 
 const ample = Effort { free_rank: 0, max_numbers: 1 << 20 }
@@ -14,7 +13,7 @@ fn factors_of(original: Sweep, limit: F64, effort: Effort = ample) -> Factors? {
 // Multiplies the chain out for each entry, as `Factors` describes it.
 fn rebuilt(cores: [Core]) -> List<F64> {
   lengths: List<Int> = cores.map(core => Int(core.length))
-  List.filled_by(selection.product(lengths), entry => {
+  List.filled_by(axes.product(lengths), entry => {
     var vector: List<F64> = [1.0]
     for k, i in axes.positions_of(entry, lengths) {
       core = cores[k]

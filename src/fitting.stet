@@ -12,6 +12,7 @@ import ./budget
 import ./corrections { Draft }
 import ./factoring { Effort }
 import ./fields { Width }
+import ./grouping
 import ./holes { Filling, Spikes }
 import ./markers { Markers }
 import ./plain { Grid }
@@ -233,7 +234,7 @@ fn Search.room_in(self, target: Target) -> Int { @size - target.fixed_size }
 fn caps_for(values: [F64], summary: Summary, given: Tolerance, limit: Limit?) -> List<Absolute> {
   uncapped: List<Absolute> = [F64.max_value()]
   rms = (limit else return uncapped) * summary.norm.rms(values.size)
-  chunks = values.chunks(selection.piece_entries).list()
+  chunks = values.chunks(grouping.piece_entries).list()
   uncapped + [2.9, 1.0].map(leeway => {
     times = budget.largest_passing(1.0, 2.0, times => {
       cap = times * rms
@@ -285,7 +286,7 @@ fn Search.corrected(self, base: Fit, blank: Draft, room: Int) -> (Draft, Accurac
   reader = body.reader(lengths, selection.whole(lengths))
   if @sample_overflows(reader, blank, room) { return none }
 
-  pieces = selection.whole(lengths).pieces(selection.piece_entries)
+  pieces = selection.whole(lengths).pieces(grouping.piece_entries)
   var all = copy blank, differences = Norm.zero(), done = 0
   while done < pieces.count() {
     left = room - all.size()
@@ -314,7 +315,7 @@ fn Search.corrected_piece(
   room: Int,
 ) -> (Draft, Norm) {
   var draft = copy blank, sum = Norm.zero(), at = piece.first_entry(@original.axes.lengths())
-  var block = [0.0; selection.block_size]
+  var block = [0.0; grouping.block_size]
   reader.each_block(piece, from_base => if draft.size() < room {
     edit found = block[..from_base.size]
     values = @original.values[at..][..found.size]

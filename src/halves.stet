@@ -1,6 +1,7 @@
 // A slice of a train, with each half of the chain multiplied out. An entry is then the dot product
 // of a vector from each half, and a stretch of entries is one product of matrices.
 import ./axes
+import ./grouping
 import ./matrix { Matrix, Panels, Window }
 import ./selection { Selection }
 
@@ -42,7 +43,7 @@ pub fn Halves.rank(self) -> Size { @rows.vectors.columns }
 pub fn Halves.each_block(self, piece: Selection, use: fn([F64])) {
   // A product stays in the cache, unless the rank is so high that reading the columns costs more.
   parts = piece.pieces(1024 * @rank().clamp(64, 512))
-  var product = Product {}, block = List.filled(min(piece.entry_count(), selection.block_size), 0.0)
+  var product = Product {}, block = List.filled(min(piece.entry_count(), grouping.block_size), 0.0)
   var filled = 0
   for index in 0..parts.count() {
     @multiply(parts.at(index), edit product)
@@ -104,7 +105,7 @@ fn Halves.multiply(self, part: Selection, edit product: Product) {
   row_strides = @rows.own(axes.strides(@rows.own(lengths)), 0)
   strides = List.filled_by(split, k => row_strides[k] * columns + @columns.strides[k])
   product.starts = selection.whole(lengths[..split]).offsets(strides).map(at => skipped + at)
-  product.run = selection.product(lengths[split..])
+  product.run = axes.product(lengths[split..])
   product.shape = (lengths, skipped)
 }
 

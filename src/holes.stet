@@ -7,6 +7,7 @@
 import parallel
 import ./accuracy { Limit, Norm }
 import ./factoring { Effort }
+import ./grouping
 import ./markers { Markers }
 import ./planner
 import ./scaling { Scaling }
@@ -20,7 +21,7 @@ import ./train { Train }
 pub fn scaled(original: Sweep, scaled_by: Scaling, usual: F64, dropped: Markers? = none) -> Sweep {
   stand_in = dropped.map(known => usual.clamp(known.low, known.high)) else usual
   var values = List.filled(original.values.size, 0.0)
-  values.parallel_chunks(selection.piece_entries, (first, edit part) => {
+  values.parallel_chunks(grouping.piece_entries, (first, edit part) => {
     for i, own in original.values[first..][..part.size] {
       value = if markers.is_among(dropped, own) { stand_in } else { own }
       part[i] =
@@ -107,11 +108,11 @@ fn flatten_far_values(edit values: [F64], bulk: (F64, F64)) {
 // mean square, and how many other entries were over half as far.
 fn Filling.refill(self, edit table: Sweep, from: Train, furthest: F64) -> (F64, Int) {
   lengths = table.axes.lengths()
-  pieces = selection.whole(lengths).pieces(selection.piece_entries)
+  pieces = selection.whole(lengths).pieces(grouping.piece_entries)
   both = from.halves(selection.whole(lengths))
   starts = List.filled_by(pieces.count(), k => pieces.at(k).first_entry(lengths))
   parts = parallel.map_parts(edit table.values, starts + [table.values.size], (k, edit part) => {
-    var moved = Norm.zero(), near_misses = 0, at = 0, block = [0.0; selection.block_size]
+    var moved = Norm.zero(), near_misses = 0, at = 0, block = [0.0; grouping.block_size]
     both.each_block(pieces.at(k), found => {
       edit filled = block[..found.size]
       for i, value in @original.values[starts[k] + at..][..found.size] {

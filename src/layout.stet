@@ -9,8 +9,8 @@ import cursor
 import leb128
 import masks
 import cursor/low_bits
+import ./axes
 import ./fields { Width }
-import ./selection
 
 // In quarters of a bit. This range is far wider than the 52 bits that strengths can differ by.
 pub type Scale = Int where -4000 <= it <= 4000
@@ -103,7 +103,7 @@ pub fn decode(bytes: [u8], lengths: [Int]) -> (Layout, [u8])? {
   // No table needs a rank above the number of entries on either side of the link, and a higher one
   // could make a small file take a huge amount of memory.
   var reader = low_bits.reader(input.rest), cores = List<CoreLayout>()
-  var left_rank: Size = 1, on_left = 1, on_right = selection.product(lengths)
+  var left_rank: Size = 1, on_left = 1, on_right = axes.product(lengths)
   for link in links {
     length = lengths[link.axis]
     on_left *= length

@@ -1,7 +1,7 @@
 // Finds a table's markers: values that stand for a failed run, as -9999 or 1e20 may, and so don't
 // go with its results. A wrong guess can cost time or space, but never accuracy.
 import parallel
-import ./selection
+import ./grouping
 
 // The results are from `low` to `high`. `main` is a marker, and the commonest if one is over half.
 pub data Markers { low: F64, high: F64, main: F64 }
@@ -39,7 +39,7 @@ inline fn octave_of(number: F64) -> Int { Int(number.bits() >> 52) % octave_coun
 
 // Goes out from the center, starting at the octave `first`, until a gap has a value beyond it.
 fn octave_before_gap(values: [F64], center: F64, first: Int) -> Int? {
-  parts = parallel.map(values.chunks(selection.piece_entries).list(), chunk => {
+  parts = parallel.map(values.chunks(grouping.piece_entries).list(), chunk => {
     var is_seen = [false; octave_count]
     for value in chunk { is_seen[octave_of(value - center)] = true }
     is_seen

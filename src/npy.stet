@@ -2,8 +2,8 @@
 import math
 import parallel
 import ./axes { Axes, Axis }
-import ./selection
 import ./sweep { Sweep }
+import ./transposing
 
 pub const magic: [u8] = [0x93, 'N', 'U', 'M', 'P', 'Y']
 
@@ -110,7 +110,7 @@ pub fn Header.finish(self, take values: List<F64>, labels: List<Axis>?, value_na
 
   if @is_fortran_order {
     backward = List.filled_by(@lengths.size, k => @lengths.size - 1 - k)
-    values = selection.transposed(values, @lengths.reversed(), backward)
+    values = transposing.transposed(values, @lengths.reversed(), backward)
   }
 
   if not parallel.map(values.chunks(1 << 16).list(), part => are_finite(part)).all(each => each) {

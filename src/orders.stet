@@ -8,8 +8,8 @@ import parallel
 import random
 import ./accuracy { Norm }
 import ./axes
+import ./grouping
 import ./matrix { Matrix }
-import ./selection
 import ./summary { Summary }
 
 // A set of axes, with a bit for each. A table can't have more than 56 that vary.
@@ -31,9 +31,9 @@ fn sample_entries(values: [F64], lengths: [Int], norms: [Norm], scale: Int) -> L
     } else {
       block = rng.weighted(weights) else panic("the table isn't all zeros")
       within = rng.weighted(
-        values.chunk_up_to(block, selection.block_size).map(x => (x * factor) * (x * factor))
+        values.chunk_up_to(block, grouping.block_size).map(x => (x * factor) * (x * factor))
       )
-      block * selection.block_size + (within else panic("the block has weight"))
+      block * grouping.block_size + (within else panic("the block has weight"))
     }
 
     axes.positions_of(entry, lengths)
@@ -79,7 +79,7 @@ const small_sample_size = 64
 
 // Estimates the rank between these axes and the others.
 fn Sampler.rank(self, side: AxisSet) -> F64 {
-  on_side = selection.product(List.filled_by(@lengths.size, k => {
+  on_side = axes.product(List.filled_by(@lengths.size, k => {
     if side & bit_of(k) != 0 { @lengths[k] } else { 1 }
   }))
 
@@ -188,8 +188,7 @@ pub fn for_noise(lengths: [Int]) -> List<Int> {
   longest_first = lengths.sorted_indexes((a, b) => a > b)
   var left = List<Int>(), right = List<Int>()
   for axis in longest_first[1..] {
-    is_left =
-      selection.product(left.map(k => lengths[k])) <= selection.product(right.map(k => lengths[k]))
+    is_left = axes.product(left.map(k => lengths[k])) <= axes.product(right.map(k => lengths[k]))
     if is_left { left.push(axis) } else { right.push(axis) }
   }
 
@@ -198,7 +197,7 @@ pub fn for_noise(lengths: [Int]) -> List<Int> {
 
 // Returns how many numbers a train has if every link has its full rank.
 pub fn full_numbers(order: [Int], lengths: [Int]) -> Int {
-  entries = selection.product(lengths)
+  entries = axes.product(lengths)
   var before = 1, numbers = 0
   for axis in order {
     after = before * lengths[axis]
@@ -211,7 +210,7 @@ pub fn full_numbers(order: [Int], lengths: [Int]) -> Int {
 
 // Returns the most promising orders first, and always includes the table's own or its reverse.
 pub fn propose(values: [F64], lengths: [Int], summary: Summary, limit: F64) -> List<List<Int>> {
-  require lengths.all(length => length > 1), values.size == selection.product(lengths)
+  require lengths.all(length => length > 1), values.size == axes.product(lengths)
 
   scale = accuracy.scale_for(summary.norm.largest)
   entries = sample_entries(values, lengths, summary.blocks, scale)

@@ -65,5 +65,5 @@ test "the order for noise has the longest axis in the middle, and so about a num
   order = for_noise(lengths)
   expect order.sorted() == [0, 1, 2, 3, 4] and order[2] == 4
   expect full_numbers(order, lengths) == 144 + 144 * 144 + 144 * 200 * 120 + 120 * 120 + 100
-  expect full_numbers([0, 1, 2, 3, 4], lengths) > selection.product(lengths) * 3 / 2
+  expect full_numbers([0, 1, 2, 3, 4], lengths) > axes.product(lengths) * 3 / 2
 }

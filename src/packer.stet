@@ -4,6 +4,7 @@ import ./accuracy { Accuracy, Bounds, Limit, Norm }
 import ./archive { Body, Method }
 import ./fields { Width }
 import ./fitting
+import ./grouping
 import ./plain { Rounding }
 import ./planner
 import ./selection
@@ -133,7 +134,7 @@ const max_tolerance_cost = 64
 // Extracts every entry, a piece at a time, and compares it with the original, whose norm is given.
 pub fn measure(body: Body, original: Sweep, norm: Norm) -> Accuracy {
   lengths = original.axes.lengths()
-  pieces = selection.whole(lengths).pieces(selection.piece_entries)
+  pieces = selection.whole(lengths).pieces(grouping.piece_entries)
   reader = body.reader(lengths, selection.whole(lengths))
   norms = parallel.filled_by(pieces.count(), index => {
     piece = pieces.at(index)
@@ -156,7 +157,7 @@ pub data Stray { entry: Int, found: F64 }
 pub fn first_outside(body: Body, original: Sweep, kept: Tolerance?) -> Stray? {
   given = try kept
   lengths = original.axes.lengths()
-  pieces = selection.whole(lengths).pieces(selection.piece_entries)
+  pieces = selection.whole(lengths).pieces(grouping.piece_entries)
   reader = body.reader(lengths, selection.whole(lengths))
   firsts = parallel.filled_by(pieces.count(), index => {
     piece = pieces.at(index)

@@ -8,6 +8,7 @@ import math
 import parallel
 import ./accuracy { Bounds, Limit, Norm }
 import ./fields { Width }
+import ./grouping
 import ./matrix
 import ./selection { Selection }
 import ./summary { Summary }
@@ -264,11 +265,11 @@ pub fn Plain.each_block(self, chosen: Selection, strides: [Int], use: fn([F64]))
 
   count = chosen.entry_count()
   if last - first >= count {
-    for entries in chosen.offsets(strides).chunks(selection.block_size) { use(@values_at(entries)) }
+    for entries in chosen.offsets(strides).chunks(grouping.block_size) { use(@values_at(entries)) }
     return
   }
 
-  var block = List.filled(min(count, selection.block_size), 0.0)
+  var block = List.filled(min(count, grouping.block_size), 0.0)
   for start in 0..count by block.size {
     block.truncate(count - start)
     @read_stretch(first + start, edit block)

@@ -1,13 +1,13 @@
 // Factors a table in several orders, and picks the one whose plan is smallest.
 import parallel
 import ./accuracy { Bounds, Limit }
+import ./axes
 import ./budget { Budget, Plan }
 import ./factoring { Effort, Job, Middle }
 import ./layout { Exponent }
 import ./low_rank { Cause, Stop }
 import ./orders
 import ./plain
-import ./selection
 import ./summary { Summary }
 import ./sweep { Sweep }
 
@@ -96,8 +96,8 @@ type Lead { order: List<Int>, size: F64 }
 
 // `bits` is for the two halves. Their cores have more numbers, above all if the axes are short.
 fn Lead.of_middle(order: [Int], bits: F64, lengths: [Int]) -> Lead {
-  across = selection.product(factoring.cut_of(order, lengths).map(k => lengths[k]))
-  in_halves = selection.product(lengths) + across * across
+  across = axes.product(factoring.cut_of(order, lengths).map(k => lengths[k]))
+  in_halves = axes.product(lengths) + across * across
   Lead { order, size: bits / 8.0 * F64(orders.full_numbers(order, lengths)) / F64(in_halves) }
 }
 
@@ -167,8 +167,7 @@ fn may_do_better(order: [Int], failed: [Int], cause: Cause, lengths: [Int]) -> B
   (cut, failed_cut) = (factoring.cut_of(order, lengths), factoring.cut_of(failed, lengths))
   match cause {
     :rank => cut != failed_cut
-    :noise => selection.product(cut.map(k => lengths[k]))
-      < selection.product(failed_cut.map(k => lengths[k]))
+    :noise => axes.product(cut.map(k => lengths[k])) < axes.product(failed_cut.map(k => lengths[k]))
   }
 }
 

@@ -3,7 +3,6 @@ import random
 import ./axes
 import ./factoring { Effort, Factors, Job }
 import ./matrix { Matrix }
-import ./selection
 import ./sweep { Sweep }
 
 pub type Finite = F64 where it.is_finite()
@@ -14,7 +13,7 @@ pub fn of_values(lengths: [Int], values: [F64]) -> Sweep {
 
 // The function is given each setting as a number from 0 up to 1.
 pub fn of_function(lengths: [Int], f: fn([F64]) -> F64) -> Sweep {
-  values = List.filled_by(selection.product(lengths), entry => {
+  values = List.filled_by(axes.product(lengths), entry => {
     positions = axes.positions_of(entry, lengths)
     f(List.filled_by(lengths.size, k => F64(positions[k]) / F64(lengths[k])))
   })
@@ -23,12 +22,12 @@ pub fn of_function(lengths: [Int], f: fn([F64]) -> F64) -> Sweep {
 }
 
 pub fn repeating(lengths: [Int], pattern: [F64]) -> Sweep {
-  of_values(lengths, List.filled_by(selection.product(lengths), i => pattern[i % pattern.size]))
+  of_values(lengths, List.filled_by(axes.product(lengths), i => pattern[i % pattern.size]))
 }
 
 pub fn noise(lengths: [Int], seed: Int) -> Sweep {
   var rng = random.new(seed)
-  of_values(lengths, List.filled_by(selection.product(lengths), _ => rng.normal()))
+  of_values(lengths, List.filled_by(axes.product(lengths), _ => rng.normal()))
 }
 
 pub fn noisy_matrix(rows: Size, columns: Size, seed: Int) -> Matrix {

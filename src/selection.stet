@@ -10,13 +10,7 @@ pub fn whole(lengths: [Int]) -> Selection {
 
 pub fn Selection.lengths(self) -> List<Int> { @positions.map(positions => positions.size) }
 
-pub fn Selection.entry_count(self) -> Int { product(@lengths()) }
-
-pub fn product(lengths: [Int]) -> Int {
-  var count = 1
-  for length in lengths { count *= length }
-  count
-}
+pub fn Selection.entry_count(self) -> Int { axes.product(@lengths()) }
 
 // Returns the axes that the slice has as a table of its own.
 pub fn Selection.axes_in(self, from: Axes) -> List<Axis> {
@@ -45,11 +39,9 @@ pub fn Selection.number_of(self, piece: Selection) -> Int {
 }
 
 // Returns the offset of each selected entry, in a table whose axes have these strides.
-pub fn Selection.offsets(self, strides: [Int]) -> List<Int> { offsets_of(@positions, strides) }
-
-fn offsets_of(positions: [List<Int>], strides: [Int]) -> List<Int> {
+pub fn Selection.offsets(self, strides: [Int]) -> List<Int> {
   var offsets: List<Int> = [0]
-  for k, along_axis in positions {
+  for k, along_axis in @positions {
     var longer = List<Int>()
     longer.reserve(offsets.size * along_axis.size)
     for offset in offsets {
@@ -61,35 +53,6 @@ fn offsets_of(positions: [List<Int>], strides: [Int]) -> List<Int> {
 
   offsets
 }
-
-// Returns the same entries with their axes in another order. Axis k of the result is order[k].
-pub fn transposed(values: [F64], lengths: [Int], order: [Int]) -> List<F64> {
-  old_strides = axes.strides(lengths)
-  strides = order.map(axis => old_strides[axis])
-  positions = whole(order.map(axis => lengths[axis])).positions
-
-  // Two short lists of offsets stand in for one that would be as long as the table.
-  var split = order.size, run = 1
-  while split > 0 and run < 4096 {
-    split -= 1
-    run *= positions[split].size
-  }
-
-  starts = offsets_of(positions[..split], strides[..split])
-  within_run = offsets_of(positions[split..], strides[split..])
-  var moved = List.filled(values.size, 0.0)
-  moved.parallel_chunks(run, (first, edit part) => {
-    start = starts[first / run]
-    for i, edit value in part { value = values[start + within_run[i]] }
-  })
-
-  moved
-}
-
-// How many entries a core extracts at a time, and how many of those are passed on at once. Errors
-// are added up in these same groups, so with others an old file's error would differ slightly.
-pub const piece_entries = 1 << 19
-pub const block_size = 4096
 
 // A selection cut into pieces that follow one another, so that it needn't be in memory at once.
 // Each piece has one position on the axes before `axis`, `span` on that one, and all of the rest.
@@ -105,7 +68,7 @@ pub fn Selection.pieces(self, max_entries: Int) -> Pieces {
   Pieces { all: self, axis, span, counts: lengths[..axis] + [lengths[axis].ceil_div(span)] }
 }
 
-pub fn Pieces.count(self) -> Int { product(@counts) }
+pub fn Pieces.count(self) -> Int { axes.product(@counts) }
 
 pub fn Pieces.at(self, index: Int) -> Selection {
   places = axes.positions_of(index, @counts)

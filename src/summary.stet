@@ -3,9 +3,9 @@ import math
 import parallel
 import random
 import ./accuracy { Norm }
-import ./selection
+import ./grouping
 
-// `blocks` has the norm of each `selection.block_size` entries.
+// `blocks` has the norm of each `grouping.block_size` entries.
 pub data Summary { norm: Norm, low: F64, high: F64, mean: F64, blocks: List<Norm> }
 
 pub fn Summary.of(values: [F64]) -> Summary {
@@ -14,7 +14,7 @@ pub fn Summary.of(values: [F64]) -> Summary {
   // `verify` measures against this very norm.
   claim identical(result.norm, Norm.of(values))
 
-  chunks = values.chunks(selection.block_size).list()
+  chunks = values.chunks(grouping.block_size).list()
   blocks = parallel.map(chunks, chunk => summary_of_block(chunk))
   norms = blocks.map(block => block.norm)
   norm = Norm.of_parts(norms)

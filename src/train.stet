@@ -7,9 +7,10 @@ part stored_core, proofs/stored_core
 
 import parallel
 import cursor/low_bits
+import ./axes
 import ./fields { Width }
-import ./layout { Layout }
 import ./halves { Half, Halves }
+import ./layout { Layout }
 import ./matrix { Matrix, Panels }
 import ./selection { Selection }
 
@@ -106,7 +107,7 @@ fn Train.core(self, k: Int) -> StoredCore {
 // mustn't depend on what's selected, since multiplying in another order changes the last bits.
 pub fn middle(lengths: [Int]) -> Int {
   links = List.filled_by(lengths.size - 1, k => k + 1)
-  links.min_by(k => max(selection.product(lengths[..k]), selection.product(lengths[k..])))
+  links.min_by(k => max(axes.product(lengths[..k]), axes.product(lengths[k..])))
     else panic("a train has two cores or more")
 }
 

@@ -1,5 +1,6 @@
 import random
 import ./axes
+import ./grouping
 import ./layout { CoreLayout }
 
 const lengths = [3, 1, 2, 5, 4]
@@ -122,8 +123,8 @@ fn any_layout(of_table: [Int], seed: Int) -> Layout {
   (usual, widest) = (rng.below(9), [0, 7, 52][rng.below(3)])
   var cores = List<CoreLayout>()
   for k, axis in order {
-    on_left = selection.product(order[..k + 1].map(each => of_table[each]))
-    rank = 1 + rng.below(min(on_left, selection.product(of_table) / on_left))
+    on_left = axes.product(order[..k + 1].map(each => of_table[each]))
+    rank = 1 + rng.below(min(on_left, axes.product(of_table) / on_left))
     scales = List.filled_by(rank, _ => layout.Scale(rng.below(9) - 4))
     widths = List.filled_by(left_rank * rank, _ => {
       u8(if rng.below(8) == 0 { rng.below(widest + 1) } else { usual })
@@ -161,7 +162,7 @@ test "a piece that takes several products comes in whole blocks, and in order" {
   whole = selection.whole(of_table)
   var found = List<F64>()
   stored.halves(whole).each_block(whole, block => {
-    expect found.size % selection.block_size == 0
+    expect found.size % grouping.block_size == 0
     found.extend(block)
   })
 

@@ -27,7 +27,7 @@ pub fn View.of_table(values: [F64], lengths: [Int], across: [Int], factor: F64) 
     factor,
     row_starts: selection.whole(down_lengths).offsets(strides),
     run_starts: selection.whole(across_lengths).offsets(strides),
-    run: selection.product(lengths[split..]),
+    run: axes.product(lengths[split..]),
   }
 }
 

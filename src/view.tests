@@ -1,5 +1,6 @@
 import math
 import ./samples
+import ./transposing
 
 test "a view has the table's entries under their own coordinates, and projects as a matrix does" {
   lengths = [3, 5, 2, 70]
@@ -8,7 +9,7 @@ test "a view has the table's entries under their own coordinates, and projects a
   seen = View.of_table(values, lengths, across, 0.5)
   order = [0, 1, 2, 3].filter(k => not across.has(k)) + across
   whole = seen.to_matrix()
-  expect whole.cells == selection.transposed(values, lengths, order).map(x => 0.5 * x)
+  expect whole.cells == transposing.transposed(values, lengths, order).map(x => 0.5 * x)
   expect seen.pick([2, 0]).cells == whole.row(2) + whole.row(0)
 
   directions = samples.noisy_matrix(seen.columns(), 3, 2)
