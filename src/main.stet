@@ -4,12 +4,12 @@ import io
 import system
 import ./accuracy { Bounds, Limit, Norm }
 import ./archive
-import ./axes { Axes, Axis }
+import ./axes { Axis }
+import ./extracting
 import ./packer
 import ./picking
 import ./reading
 import ./report
-import ./selection { Selection }
 import ./sweep_csv
 import ./tolerance { Absolute, Relative, Tolerance }
 import ./writing
@@ -64,7 +64,7 @@ claim before io.save_or_print(_, _) { file_is_checked() }
 claim never uses Stdout except [io.write_stdout, io.save_or_print, cli.read, cli.report]
 
 spec fn file_is_checked() -> Bool {
-  reading.skim returned some(_)
+  extracting.skim returned some(_)
     or (any io.read(_, _) returned file { archive.is_sealed(file) })
     or (any packer.pack(_, _) returned file { archive.is_sealed(file) })
     or (any read_earlier(_) returned some(file) { archive.is_sealed(file) })
@@ -233,35 +233,20 @@ fn pack(input: Path?, options: Pack) {
 fn info_of(file: [u8]) -> Text { report.describe(archive.decode(file), file.size) }
 
 fn print_value(packed: Path, picks: [Text]) {
-  if reading.skim(packed, picks) is some(few) {
-    refuse_several(few.axes, few.chosen)
-    return io.write_stdout("{few.values[0]}\n")
-  }
+  extracting.with_picked(packed, picks, picked => {
+    if picked.chosen.positions.find_where(positions => positions.size > 1) is some(k) {
+      fail Refusal.not_picked(picked.axes.list[k].name)
+    }
 
-  file = io.read(packed)
-  opened = archive.decode(file)
-  chosen = picking.select(opened.axes, picks)
-  refuse_several(opened.axes, chosen)
-  io.write_stdout("{opened.body.values(opened.axes.lengths(), chosen)[0]}\n")
-}
-
-fn refuse_several(shape: Axes, chosen: Selection) {
-  if chosen.positions.find_where(positions => positions.size > 1) is some(k) {
-    fail Refusal.not_picked(shape.list[k].name)
-  }
+    io.write_stdout("{picked.values()[0]}\n")
+  })
 }
 
 fn write_slice(packed: Path, picks: [Text], options: Extract) {
-  refuse_overwriting(packed, options.out?.path())
+  out = options.out?.path()
+  refuse_overwriting(packed, out)
   format: writing.Format = if options.npy { :npy } else { :csv }
-  if reading.skim(packed, picks) is some(few) {
-    return writing.write_values(options.out?.path(), format, few.axes, few.chosen, few.values)
-  }
-
-  file = io.read(packed)
-  opened = archive.decode(file)
-  chosen = picking.select(opened.axes, picks)
-  writing.write_slice(options.out?.path(), format, opened, chosen)
+  extracting.with_picked(packed, picks, picked => writing.write_slice(out, format, picked))
 }
 
 fn print_axes(file: [u8], picks: [Text]) {

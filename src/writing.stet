@@ -4,8 +4,9 @@ import io
 import queue
 import sockets
 import tasks
-import ./archive { Archive, Reader }
+import ./archive { Body, Reader }
 import ./axes { Axes }
+import ./extracting { Picked }
 import ./npy
 import ./selection { Selection }
 import ./sweep_csv { Rows }
@@ -53,25 +54,28 @@ fn Encoder.add_to(self, edit out: List<u8>, first: Int, values: [F64]) {
   }
 }
 
-// With no path, these print.
-pub fn write_values(to: Path?, format: Format, shape: Axes, chosen: Selection, values: [F64]) {
+// With no path, this prints.
+pub fn write_slice(to: Path?, format: Format, picked: Picked) {
+  (shape, chosen) = (picked.axes, picked.chosen)
+  encoder = Encoder(format, shape, chosen)
+  if picked.source is :body(body) and chosen.entry_count() > min_piece_entries {
+    slice = Slice { body, lengths: shape.lengths(), chosen, encoder }
+    return slice.write(to, header(format, shape, chosen))
+  }
+
   var bytes = header(format, shape, chosen)
-  Encoder(format, shape, chosen).add_to(edit bytes, 0, values)
+  encoder.add_to(edit bytes, 0, picked.values())
   io.save_or_print(to, add => add(bytes))
 }
 
-pub fn write_slice(to: Path?, format: Format, opened: Archive, chosen: Selection) {
-  if chosen.entry_count() <= min_piece_entries {
-    values = opened.body.values(opened.axes.lengths(), chosen)
-    return write_values(to, format, opened.axes, chosen, values)
-  }
+type Slice { body: read Body, lengths: List<Int>, chosen: read Selection, encoder: Encoder }
 
-  slice = Slice { opened, chosen, encoder: Encoder(format, opened.axes, chosen) }
+fn Slice.write(self, to: Path?, heading: [u8]) {
   _ = queue.Queue<Batch>.new(1).with_handle(
     batches => tasks.all(
-      () => slice.make_batches(batch => queue.put(batches, batch)),
+      () => @make_batches(batch => queue.put(batches, batch)),
       () => io.save_or_print(to, add => {
-        add(header(format, opened.axes, chosen))
+        add(heading)
         loop {
           :ok(batch) = queue.pop(batches) else fail NoAnswer {}
           if batch.is_empty() { break }
@@ -87,14 +91,12 @@ type Batch = List<List<u8>>
 
 const batch_pieces = 12
 
-type Slice { opened: read Archive, chosen: read Selection, encoder: Encoder }
-
 // Stops if `put` returns false.
 fn Slice.make_batches(self, put: fn(take Batch) -> Bool) {
   sections = @chosen.pieces(section_entries)
   for index in 0..sections.count() {
     section = sections.at(index)
-    reader = @opened.body.reader(@opened.axes.lengths(), section)
+    reader = @body.reader(@lengths, section)
     pieces = section.pieces(max(min_piece_entries, reader.least_piece()))
 
     // The text of large pieces would take much memory, so it's made from their values in parts.
