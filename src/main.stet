@@ -10,6 +10,7 @@ import ./packer
 import ./picking
 import ./reading
 import ./report
+import ./sweep { Sweep }
 import ./sweep_csv
 import ./tolerance { Absolute, Relative, Tolerance }
 import ./writing
@@ -151,21 +152,6 @@ fn refuse_overwriting_stdin(output: Path) {
 fn stdout_path() -> Path { "/dev/stdout" }
 fn stderr_path() -> Path { "/dev/stderr" }
 
-// Returns what's at the output, if it's an ordinary file that starts as a packed one does, and that
-// nothing is printed into.
-fn read_earlier(out: Path) -> List<u8>? {
-  claim never uses files except [files.read]
-
-  if (try io.stat(out)).kind is not :file { return none }
-  if io.is_same_file(out, stdout_path()) or io.is_same_file(out, stderr_path()) { return none }
-
-  var input = io.reader(out)
-  _ = input.fill(archive.magic.size)
-  if input.buffered().starts_with(archive.magic) { input.read_all() } else { none }
-}
-
-fn read_labels(path: Path?) -> List<Axis>? { sweep_csv.decode_labels(io.read_text(try path)) }
-
 fn pack(input: Path?, options: Pack) {
   claim never uses files except [files.read, io.save, io.sync, io.sync_parent]
 
@@ -198,36 +184,70 @@ fn pack(input: Path?, options: Pack) {
     io.is_same_file(options.out.path(), stdout_path()) returned false
   }
 
-  if input is none { refuse_overwriting_stdin(options.out.path()) }
-  refuse_overwriting(input, options.out.path())
-  refuse_overwriting(options.axes?.path(), options.out.path())
+  refuse_overwriting_inputs(input, options)
+  original = read_original(input, options)
+  (out, bounds) = (options.out.path(), options.bounds())
+  kept = if options.resume { keep_if_done(out, original, bounds) } else { none }
+  was_done = kept is not none
+  file = kept else pack_and_save(out, original, bounds)
+  if not options.quiet { print_report(out, file, was_done) }
+}
+
+fn refuse_overwriting_inputs(input: Path?, options: Pack) {
+  out = options.out.path()
+  if input is none { refuse_overwriting_stdin(out) }
+  refuse_overwriting(input, out)
+  refuse_overwriting(options.axes?.path(), out)
+}
+
+fn read_original(input: Path?, options: Pack) -> Sweep {
   labels = read_labels(options.axes?.path())
   original = reading.read_sweep(input, options.value, labels)
   if labels is some(given) and given != original.axes.list { fail Refusal.other_axes }
+  original
+}
 
+fn read_labels(path: Path?) -> List<Axis>? { sweep_csv.decode_labels(io.read_text(try path)) }
+
+// Returns the file that's at the output, if it will do.
+fn keep_if_done(out: Path, original: Sweep, bounds: Bounds) -> List<u8>? {
   // An output that can't be read isn't known to be done, and may still be replaced.
-  out = options.out.path()
-  if options.resume
-      and (read_earlier(out) catch _ { none }) is some(earlier)
-      and packer.will_do(earlier, original, options.bounds()) {
-    // The run that saved it may have been cut off before its last sync.
-    io.sync(out)
-    io.sync_parent(out)
-    if options.quiet { return }
+  earlier = try (read_earlier(out) catch _ { none })
+  if not packer.will_do(earlier, original, bounds) { return none }
 
-    io.write_stdout(info_of(earlier))
-    return Log.line("ttpack: {out} is already packed")
-  }
+  // The run that saved it may have been cut off before its last sync.
+  io.sync(out)
+  io.sync_parent(out)
+  earlier
+}
 
-  file = packer.pack(original, options.bounds())
+// Returns what's at the output, if it's an ordinary file that starts as a packed one does, and that
+// nothing is printed into.
+fn read_earlier(out: Path) -> List<u8>? {
+  claim never uses files except [files.read]
+
+  if (try io.stat(out)).kind is not :file { return none }
+  if io.is_same_file(out, stdout_path()) or io.is_same_file(out, stderr_path()) { return none }
+
+  var input = io.reader(out)
+  _ = input.fill(archive.magic.size)
+  if input.buffered().starts_with(archive.magic) { input.read_all() } else { none }
+}
+
+fn pack_and_save(out: Path, original: Sweep, bounds: Bounds) -> List<u8> {
+  file = packer.pack(original, bounds)
   writing.tidily(out, () => io.save(out, file))
-  if options.quiet { return }
+  file
+}
 
+fn print_report(out: Path, file: [u8], was_done: Bool) {
   if io.is_same_file(out, stdout_path()) {
     io.print_error(info_of(file).trim_end())
   } else {
     io.write_stdout(info_of(file))
   }
+
+  if was_done { Log.line("ttpack: {out} is already packed") }
 }
 
 fn info_of(file: [u8]) -> Text { report.describe(archive.decode(file), file.size) }
