@@ -120,31 +120,33 @@ pub fn will_do(file: [u8], original: Sweep, bounds: Bounds) -> Bool {
     return false
   }
 
-  // The plain file for these bounds has to be at least this large.
-  spare = if opened.tolerance is none { 0 } else { max_tolerance_cost }
-  least = file.size - spare + if bounds.tolerance is none { 0 } else { archive.tolerance_size }
-  least <= 0
-    or plain.needs_more_than(least, original.values, summary, bounds)
-    or least <= round_plainly(original, summary, bounds).size
+  excess = allowed_excess(opened.tolerance, bounds.tolerance)
+  plain_takes_at_least(file.size - excess, original, summary, bounds)
 }
 
 // How much larger than the plain table a file may be, if it records a tolerance (NOTES.md, rule 5).
 const max_tolerance_cost = 64
 
-// Extracts every entry, a piece at a time, and compares it with the original, whose norm is given.
-pub fn measure(body: Body, original: Sweep, norm: Norm) -> Accuracy {
-  lengths = original.axes.lengths()
-  pieces = selection.whole(lengths).pieces(grouping.piece_entries)
-  reader = body.reader(lengths, selection.whole(lengths))
-  norms = parallel.filled_by(pieces.count(), index => {
-    piece = pieces.at(index)
-    var sum = Norm.zero(), at = piece.first_entry(lengths)
-    reader.each_block(piece, found => {
-      sum.add(Norm.of_differences(found, original.values[at..][..found.size]))
-      at += found.size
-    })
+// Returns how many bytes larger a file may be than the plain file for the tolerance that's `asked`
+// for. That one is itself larger than the plain table, if it has a tolerance to record.
+fn allowed_excess(recorded: Tolerance?, asked: Tolerance?) -> Int {
+  over_plain_table = if recorded is none { 0 } else { max_tolerance_cost }
+  over_plain_table - if asked is none { 0 } else { archive.tolerance_size }
+}
 
-    sum
+// Whether the plain file for these bounds has this size or more. It's only made if that's in doubt.
+fn plain_takes_at_least(size: Int, original: Sweep, summary: Summary, bounds: Bounds) -> Bool {
+  proved require identical(summary.norm, Norm.of(original.values))
+
+  size <= 0
+    or plain.needs_more_than(size, original.values, summary, bounds)
+    or size <= round_plainly(original, summary, bounds).size
+}
+
+// Compares every entry with the original, whose norm is given.
+pub fn measure(body: Body, original: Sweep, norm: Norm) -> Accuracy {
+  norms = compare_pieces(body, original, Norm.zero(), (edit sum, _, found, values) => {
+    sum.add(Norm.of_differences(found, values))
   })
 
   Accuracy.of(Norm.of_parts(norms), norm, original.values.size)
@@ -153,28 +155,41 @@ pub fn measure(body: Body, original: Sweep, norm: Norm) -> Accuracy {
 // An entry, and the value that a packed file gives for it.
 pub data Stray { entry: Int, found: F64 }
 
-// Extracts every entry, and returns the first that's outside the tolerance, if there is one.
+// Returns the first entry that's outside the tolerance, if there is one.
 pub fn first_outside(body: Body, original: Sweep, kept: Tolerance?) -> Stray? {
   given = try kept
-  lengths = original.axes.lengths()
-  pieces = selection.whole(lengths).pieces(grouping.piece_entries)
-  reader = body.reader(lengths, selection.whole(lengths))
-  firsts = parallel.filled_by(pieces.count(), index => {
-    piece = pieces.at(index)
-    var first: Stray? = none, at = piece.first_entry(lengths)
-    reader.each_block(piece, found => {
-      if first is none
-          and given.first_outside(found, original.values[at..][..found.size]) is some(i) {
-        first = Stray { entry: at + i, found: found[i] }
-      }
-
-      at += found.size
-    })
-
-    first
+  firsts = compare_pieces<Stray?>(body, original, none, (edit first, at, found, values) => {
+    if first is none and given.first_outside(found, values) is some(i) {
+      first = Stray { entry: at + i, found: found[i] }
+    }
   })
 
   try firsts.first_where(first => first is not none)
+}
+
+// Extracts every entry, and returns a result for each piece. That begins as `start`, and `compare`
+// is given it with each block in turn: the number of its first entry, its values and the
+// original's. The search has a walk of its own, so that one slip can't both make a bad file and
+// pass it.
+fn compare_pieces<T: Plain>(
+  body: Body,
+  original: Sweep,
+  start: T,
+  compare: pure fn(edit T, Int, [F64], [F64]),
+) -> List<T> {
+  lengths = original.axes.lengths()
+  pieces = selection.whole(lengths).pieces(grouping.piece_entries)
+  reader = body.reader(lengths, selection.whole(lengths))
+  parallel.filled_by(pieces.count(), index => {
+    piece = pieces.at(index)
+    var so_far = start, at = piece.first_entry(lengths)
+    reader.each_block(piece, found => {
+      compare(edit so_far, at, found, original.values[at..][..found.size])
+      at += found.size
+    })
+
+    so_far
+  })
 }
 
 // The error goes in the file's header, so the body is measured first. The finished file is then
