@@ -53,6 +53,9 @@ pub table Method | tag: u8 {
 
 pub type Body = plain(Plain) | train(Train) | corrected(Corrections, base: Body)
 
+// A body as it's stored, which is how the packer and the search pass one around.
+pub data EncodedBody { method: Method, bytes: List<u8> }
+
 pub data Archive { axes: Axes, tolerance: Tolerance?, accuracy: Accuracy, body: Body }
 
 pub fn encode(

@@ -7,7 +7,7 @@ import math
 import parallel
 import random
 import ./accuracy { Accuracy, Bounds, Limit, Norm }
-import ./archive { Method, Reader }
+import ./archive { EncodedBody, Reader }
 import ./budget
 import ./corrections { Draft }
 import ./factoring { Effort }
@@ -23,8 +23,6 @@ import ./summary { Summary, bulk_of, sorted_sample }
 import ./sweep { Sweep }
 import ./tolerance { Absolute, Tolerance }
 
-pub data Fit { method: Method, bytes: List<u8> }
-
 type Search {
   original: read Sweep,
   summary: read Summary,
@@ -34,9 +32,9 @@ type Search {
   usual: F64,  // The usual magnitude of a result.
   markers: Markers?,
   markers_size: Int,  // What it takes to correct the main marker everywhere.
-  plain_size: Int,
-  size: Int,  // What a body has to be smaller than, to become the best.
-  best: Fit? = none,
+  plain_size: Int,    // The plain body's, if it's a grid. Floats take 16 bytes less than this.
+  size: Int,          // What a body has to be smaller than, to become the best.
+  best: EncodedBody? = none,
   winner: Scaling = :linear,  // The best one's scaling.
   size_with_noise: Int? = none,  // The size that a train which fitted the noise failed to beat.
   may_have_more_spikes: Bool = false,  // As the latest filling said.
@@ -61,10 +59,10 @@ pub fn smallest(
   summary: Summary,
   given: Tolerance,
   limit: Limit?,
-  known: List<u8>?,
-) -> Fit? {
+  known: EncodedBody?,
+) -> EncodedBody? {
   bounds = Bounds { limit, tolerance: given }
-  plain_size = 17 + plain.choose(original.values, summary, bounds).codes_size(original.values.size)
+  plain_size = plain.grid_header_size + plain.least_codes_size(original.values, summary, bounds)
   sample = sorted_sample(original.values)
   found = markers.find(original.values, sample)
   magnitudes = sample
@@ -85,9 +83,7 @@ pub fn smallest(
     size: plain_size,
   }
 
-  if known is some(bytes) {
-    _ = search.consider(Fit { method: :train, bytes }, search.blanks(), [])
-  }
+  if known is some(train) { _ = search.consider(train, search.blanks(), []) }
 
   scalings = scalings_for(given, summary, magnitudes, found)
   search.try_scalings(scalings)
@@ -257,7 +253,7 @@ simd fn squares_allowed(values: [F64], given: Tolerance, cap: F64, unit: F64) ->
 // How a base did. A flawless one needs no corrections, so a finer one can't do better.
 type Outcome = flawless | better | worse
 
-fn Search.consider(edit self, take base: Fit, blanks: [Draft], signs: [u8]) -> Outcome {
+fn Search.consider(edit self, take base: EncodedBody, blanks: [Draft], signs: [u8]) -> Outcome {
   for blank in blanks {
     (draft, measured) = @corrected(base, blank, @size - base.bytes.size - signs.size) else break
     if measured.relative <= @max_relative { return @keep_if_smaller(base, draft, signs) }
@@ -266,12 +262,20 @@ fn Search.consider(edit self, take base: Fit, blanks: [Draft], signs: [u8]) -> O
   :worse
 }
 
-fn Search.keep_if_smaller(edit self, take base: Fit, take draft: Draft, signs: [u8]) -> Outcome {
+fn Search.keep_if_smaller(
+  edit self,
+  take base: EncodedBody,
+  take draft: Draft,
+  signs: [u8],
+) -> Outcome {
   (is_flawless, scaled_by) = (draft.size() == 0, draft.scaling)
   fit = if draft.is_empty() {
     base
   } else {
-    Fit { method: :corrected, bytes: concat([draft.finish(signs), [base.method.tag], base.bytes]) }
+    EncodedBody {
+      method: :corrected,
+      bytes: concat([draft.finish(signs), [base.method.tag], base.bytes]),
+    }
   }
 
   if fit.bytes.size >= @size { return :worse }
@@ -280,7 +284,7 @@ fn Search.keep_if_smaller(edit self, take base: Fit, take draft: Draft, signs: [
 }
 
 // Returns a base's corrections and the error that they leave, or none once they fill the room.
-fn Search.corrected(self, base: Fit, blank: Draft, room: Int) -> (Draft, Accuracy)? {
+fn Search.corrected(self, base: EncodedBody, blank: Draft, room: Int) -> (Draft, Accuracy)? {
   (lengths, values) = (@original.axes.lengths(), @original.values[..])
   body = archive.decode_body(@original.axes, base.method, base.bytes) else panic("it's well formed")
   reader = body.reader(lengths, selection.whole(lengths))
@@ -360,7 +364,7 @@ fn Search.try_grids(edit self, target: Target) {
     if rounding.codes_size(target.table.values.size) >= @room_in(target) { continue }
 
     bytes = plain.encode(target.table.values, target.summary.norm, rounding)
-    _ = @consider(Fit { method: :plain, bytes }, target.blanks, target.signs)
+    _ = @consider(EncodedBody { method: :plain, bytes }, target.blanks, target.signs)
   }
 }
 
@@ -471,7 +475,7 @@ fn Search.try_rung(edit self, target: Target, rms: F64, effort: Effort) -> Rung?
   if plan.size >= @room_in(target) { return none }
 
   while plan.size < @room_in(target) {
-    base = Fit { method: :train, bytes: planned.factored.encode(plan) }
+    base = EncodedBody { method: :train, bytes: planned.factored.encode(plan) }
     before = @size
     match @consider(base, target.blanks, target.signs) {
       :flawless => return Rung { has_gained: true, is_full, finer: none }

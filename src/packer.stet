@@ -1,7 +1,7 @@
 // Chooses how to store a table, and checks the finished file against it.
 import parallel
 import ./accuracy { Accuracy, Bounds, Limit, Norm }
-import ./archive { Body, Method }
+import ./archive { Body, EncodedBody }
 import ./fields { Width }
 import ./fitting
 import ./grouping
@@ -12,8 +12,9 @@ import ./summary { Summary }
 import ./sweep { Sweep }
 import ./tolerance { Tolerance }
 
-// A finished file, the error that it was measured to have, and whether it's within the bounds.
-type Candidate { file: List<u8>, body_size: Size, measured: Accuracy, is_within: Bool }
+// A body, its finished file, the error that it was measured to have, and whether it's within the
+// bounds.
+type Candidate { body: EncodedBody, file: List<u8>, measured: Accuracy, is_within: Bool }
 
 pub fn pack(original: Sweep, bounds: Bounds) -> List<u8> {
   claim is_faithful(result, original, bounds)
@@ -194,40 +195,33 @@ fn compare_pieces<T: Plain>(
 
 // The error goes in the file's header, so the body is measured first. The finished file is then
 // opened, and has to have that very body.
-fn Candidate.of(
-  method: Method,
-  bytes: [u8],
-  original: Sweep,
-  norm: Norm,
-  bounds: Bounds,
-) -> Candidate {
-  claim result.file.size == frame_size(original, bounds) + bytes.size
+fn Candidate.of(take body: EncodedBody, original: Sweep, norm: Norm, bounds: Bounds) -> Candidate {
+  claim result.file.size == frame_size(original, bounds) + (old body).bytes.size
   claim if identical(norm, Norm.of(original.values)) and result.is_within {
     is_faithful(result.file, original, bounds)
   }
 
-  body = archive.decode_body(original.axes, method, bytes) else panic("a new body is well formed")
-  measured = measure(body, original, norm)
+  (method, bytes) = (body.method, body.bytes[..])
+  stored = archive.decode_body(original.axes, method, bytes) else panic("a new body is well formed")
+  measured = measure(stored, original, norm)
   file = archive.encode(original.axes, measured, method, bytes, bounds.tolerance)
   proof archive.opens_as_written(original.axes, measured, method, bytes, bounds.tolerance)
   opened = archive.decode(file) catch _ { panic("a new file is well formed") }
   if opened.axes != original.axes
       or opened.tolerance != bounds.tolerance
       or opened.accuracy != measured
-      or opened.body != body {
+      or opened.body != stored {
     panic("the packed file failed its last check")
   }
 
   is_within = measured.relative <= bounds.max_relative()
-    and first_outside(body, original, bounds.tolerance) is none
-  Candidate { file, body_size: bytes.size, measured, is_within }
+    and first_outside(stored, original, bounds.tolerance) is none
+  Candidate { body, file, measured, is_within }
 }
 
-// The checksum comes after it.
-fn Candidate.body(self) -> List<u8> { copy @file[..@file.size - 4].last_items(@body_size) }
-
 fn Candidate.plainly(rounding: Rounding, original: Sweep, norm: Norm, bounds: Bounds) -> Candidate {
-  Candidate.of(:plain, plain.encode(original.values, norm, rounding), original, norm, bounds)
+  body = EncodedBody { method: :plain, bytes: plain.encode(original.values, norm, rounding) }
+  Candidate.of(body, original, norm, bounds)
 }
 
 // This ends because the last rounding that `choose` offers is exact.
@@ -271,8 +265,8 @@ fn round_as_train(original: Sweep, summary: Summary, bounds: Bounds) -> Candidat
   limit = try bounds.limit
   var planned = try planner.plan_train(original, summary, limit), best: Candidate? = none
   for attempt in 1..max_plans + 1 {
-    candidate =
-      Candidate.of(:train, planned.factored.encode(planned.plan), original, summary.norm, bounds)
+    body = EncodedBody { method: :train, bytes: planned.factored.encode(planned.plan) }
+    candidate = Candidate.of(body, original, summary.norm, bounds)
     unspent = planned.allowance * (1.0 - (candidate.measured.relative / limit).powi(2))
     if candidate.is_within {
       if best is some(earlier) and earlier.file.size <= candidate.file.size { break }
@@ -301,8 +295,8 @@ fn fit_tolerance(
   proved require identical(summary.norm, Norm.of(original.values))
   claim if result is some(found) { is_faithful(found.file, original, bounds) }
 
-  known = round_as_train(original, summary, Bounds { limit: bounds.limit })?.body()
-  fit = try fitting.smallest(original, summary, given, bounds.limit, known)
-  candidate = Candidate.of(fit.method, fit.bytes, original, summary.norm, bounds)
+  known = round_as_train(original, summary, Bounds { limit: bounds.limit })?.body
+  body = try fitting.smallest(original, summary, given, bounds.limit, known)
+  candidate = Candidate.of(body, original, summary.norm, bounds)
   if candidate.is_within { candidate } else { none }
 }

@@ -103,12 +103,10 @@ test "the last check refuses other axes, other values, a false report and a miss
   expect not is_faithful(file[1..], original, Bounds { limit: 0.1 })
 
   rounding = plain.choose(original.values, Summary.of(original.values), Bounds { limit: 0.1 })
-  body = plain.encode(original.values, Norm.of(original.values), rounding)
-  honest = Candidate.of(:plain, body, original, Norm.of(original.values), Bounds {})
+  honest = Candidate.plainly(rounding, original, Norm.of(original.values), Bounds {})
   flattering = Accuracy { ..honest.measured, relative: honest.measured.relative / 2.0 }
-  expect not is_faithful(archive.encode(original.axes, flattering, :plain, body), original, Bounds {
-    limit: 0.1,
-  })
+  forged = archive.encode(original.axes, flattering, :plain, honest.body.bytes)
+  expect not is_faithful(forged, original, Bounds { limit: 0.1 })
 }
 
 type Digits = Int where 0 <= it <= 14
@@ -226,9 +224,9 @@ test "a file won't do if it records a tolerance that it doesn't keep, though its
   bounds = Bounds { tolerance: Tolerance { atol: 0.0, rtol: 0.25 } }
   original = samples.of_values([3], [1.0, 8.0, 7.0])
   other = samples.of_values([3], [0.0, 7.0, 8.0])
-  body = plain.encode([1.0, 8.0, 8.0], Norm.zero(), :f64)
+  body = EncodedBody { method: :plain, bytes: plain.encode([1.0, 8.0, 8.0], Norm.zero(), :f64) }
   files = [original, other].map(table => {
-    Candidate.of(:plain, body, table, Norm.of(table.values), bounds).file
+    Candidate.of(body, table, Norm.of(table.values), bounds).file
   })
 
   expect will_do(files[0], original, Bounds { limit: 0.5 })

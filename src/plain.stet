@@ -19,6 +19,9 @@ pub data Grid { width: Width, low: F64, step: F64 }
 // The two kinds of floats are for limits that no grid of their size can meet. Both are exact.
 pub type Rounding = grid(Grid) | f32 | f64
 
+// What comes before a grid's codes. Floats have only the first byte.
+pub const grid_header_size = 17
+
 const f32_tag: u8 = 0xF4
 const f64_tag: u8 = 0xF8
 
@@ -84,6 +87,11 @@ pub fn choose(values: [F64], summary: Summary, bounds: Bounds, min_width: Int = 
   }
 
   if fits_f32 { :f32 } else { :f64 }
+}
+
+// Returns how many bytes the codes of that rounding take, without their header.
+pub fn least_codes_size(values: [F64], summary: Summary, bounds: Bounds) -> Int {
+  choose(values, summary, bounds).codes_size(values.size)
 }
 
 // Whether every rounding that `choose` might return takes more than this many bytes.

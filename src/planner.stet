@@ -86,9 +86,10 @@ pub fn plan_train(
     return quick
   }
 
-  plain_size = plain.choose(original.values, summary, bounds).codes_size(original.values.size)
-  if safe_size is some(size) and size < plain_size { return quick }
-  planner.plan_slowly(leads, plain_size, quick)
+  // Leads are only estimates, so they're weighed against the plain table's codes alone.
+  plain_codes_size = plain.least_codes_size(original.values, summary, bounds)
+  if safe_size is some(size) and size < plain_codes_size { return quick }
+  planner.plan_slowly(leads, plain_codes_size, quick)
 }
 
 // An order that would give a train of about this many bytes, with any ranks that it needs.
@@ -139,16 +140,21 @@ fn Planner.plan_quickly(
 const max_promising_share = 0.54
 
 // Follows the leads that may halve the plain table, with no cap on the rank.
-fn Planner.plan_slowly(take self, leads: [Lead], plain_size: Int, take best: Planned?) -> Planned? {
+fn Planner.plan_slowly(
+  take self,
+  leads: [Lead],
+  plain_codes_size: Int,
+  take best: Planned?,
+) -> Planned? {
   first = leads.min_by(lead => lead.size) else return best
   @job.effort.free_rank = @job.values.size
   for lead in with_order_for_noise(first, @job.lengths) {
-    if lead.size >= max_promising_share * F64(plain_size) { break }
+    if lead.size >= max_promising_share * F64(plain_codes_size) { break }
 
     middle = @job.split_at(factoring.cut_of(lead.order, @job.lengths)) catch _ { continue }
     planned = (@plan(middle, lead.order) catch _ { none }) else continue
-    if 2 * planned.plan.size < plain_size { return planned }
-    if planned.plan.size < (best?.plan.size else plain_size) { best = planned }
+    if 2 * planned.plan.size < plain_codes_size { return planned }
+    if planned.plan.size < (best?.plan.size else plain_codes_size) { best = planned }
   }
 
   best
