@@ -6,34 +6,25 @@
 import math
 import parallel
 import random
-import ./accuracy { Accuracy, Bounds, Limit, Norm }
+import ./accuracy { Accuracy, Limit, Norm }
 import ./archive { EncodedBody, Reader }
-import ./budget
 import ./corrections { Draft }
 import ./factoring { Effort }
 import ./fields { Width }
 import ./grouping
 import ./holes { Filling, Spikes }
-import ./markers { Markers }
 import ./plain { Grid }
 import ./planner { Planned }
 import ./scaling { Scaling }
 import ./selection { Selection }
 import ./summary { Summary, bulk_of, sorted_sample }
+import ./survey { Survey }
 import ./sweep { Sweep }
-import ./tolerance { Absolute, Tolerance }
+import ./tolerance { Tolerance }
 
 type Search {
-  original: read Sweep,
-  summary: read Summary,
-  tolerance: Tolerance,
-  max_relative: F64,
-  caps: List<Absolute>,
-  usual: F64,  // The usual magnitude of a result.
-  markers: Markers?,
-  markers_size: Int,  // What it takes to correct the main marker everywhere.
-  plain_size: Int,    // The plain body's, if it's a grid. Floats take 16 bytes less than this.
-  size: Int,          // What a body has to be smaller than, to become the best.
+  survey: read Survey,
+  size: Int,  // What a body has to be smaller than, to become the best.
   best: EncodedBody? = none,
   winner: Scaling = :linear,  // The best one's scaling.
   size_with_noise: Int? = none,  // The size that a train which fitted the noise failed to beat.
@@ -61,33 +52,12 @@ pub fn smallest(
   limit: Limit?,
   known: EncodedBody?,
 ) -> EncodedBody? {
-  bounds = Bounds { limit, tolerance: given }
-  plain_size = plain.grid_header_size + plain.least_codes_size(original.values, summary, bounds)
-  sample = sorted_sample(original.values)
-  found = markers.find(original.values, sample)
-  magnitudes = sample
-    .filter(value => value != 0.0 and not markers.is_among(found, value))
-    .map(value => value.abs())
-    .sorted()
+  survey = Survey.of(original, summary, given, limit)
+  var search = Search { survey, size: survey.plain_size }
+  if known is some(train) { _ = search.consider(train, survey.blanks(:linear), []) }
 
-  var search = Search {
-    original,
-    summary,
-    tolerance: given,
-    max_relative: bounds.max_relative(),
-    caps: caps_for(original.values, summary, given, limit),
-    usual: median(magnitudes) else summary.norm.largest,
-    markers: found,
-    markers_size: found.map(each => corrections.size_for_marker(original.values, each.main)) else 0,
-    plain_size,
-    size: plain_size,
-  }
-
-  if known is some(train) { _ = search.consider(train, search.blanks(), []) }
-
-  scalings = scalings_for(given, summary, magnitudes, found)
-  search.try_scalings(scalings)
-  search.try_without_spikes(scalings[0])
+  search.try_scalings(survey.scalings)
+  search.try_without_spikes(survey.scalings[0])
   search.best
 }
 
@@ -104,7 +74,7 @@ table Pass               | spikes: Spikes {
 // that isn't so, trying it is slow until there's a small body to beat.
 fn Search.try_scalings(edit self, scalings: [Scaling]) {
   var waiting = scalings.list()
-  if @markers is not none {
+  if @survey.markers is not none {
     waiting.retain(scaled_by => not @try_scaling(scaled_by, :quick))
     for scaled_by in scalings { _ = @try_scaling(scaled_by, :without_markers) }
   }
@@ -115,81 +85,42 @@ fn Search.try_scalings(edit self, scalings: [Scaling]) {
 // Crowded spikes can make the wrong scaling win, so they're sought in the likeliest.
 fn Search.try_without_spikes(edit self, likeliest: Scaling) {
   _ = @try_scaling(@winner, :without_spikes)
-  if @may_have_more_spikes and 16 * @size > @original.values.size {
+  if @may_have_more_spikes and 16 * @size > @survey.original.values.size {
     _ = @try_scaling(likeliest, :without_crowded_spikes)
   }
 }
 
-// The likeliest comes first, since what it finds cuts the others' searches short. `magnitudes` is a
-// sorted sample.
-fn scalings_for(
-  given: Tolerance,
-  summary: Summary,
-  magnitudes: [F64],
-  found: Markers?,
-) -> List<Scaling> {
-  if given.atol >= given.rtol * summary.norm.largest { return [:linear] }
-
-  count = magnitudes.size
-  is_steep = count > 0 and magnitudes[3 * count / 4] > 8.0 * magnitudes[count / 4]
-  logarithms = logarithms_for(found, given)
-  var scalings: List<Scaling> = if is_steep { [logarithms, :linear] } else { [:linear, logarithms] }
-
-  // Under the knee, atol is most of the tolerance, and logarithms would magnify noise that it
-  // allows.
-  knee = given.atol / given.rtol
-  if knee > 0.0 and (knee + summary.norm.largest).is_finite() {
-    scalings.insert(if is_steep { 0 } else { 2 }, scaling.softened_at(knee.log2()))
-  }
-
-  scalings
-}
-
-// If only markers have the other sign, signs needn't be stored: a knee far under the results leaves
-// their logarithms as they are, and takes the markers' through zero. That costs some of a float's
-// precision, which the finest tolerances can't spare.
-fn logarithms_for(found: Markers?, given: Tolerance) -> Scaling {
-  Markers { low, high, main } = found else return :logarithmic
-  knee = (if main < 0.0 { low } else { -high }) / 1024.0
-  if knee >= 1e-300 and given.rtol >= 1e-11 {
-    scaling.softened_at(knee.log2())
-  } else {
-    :logarithmic
-  }
-}
-
-fn median(sorted: [F64]) -> F64? { sorted.get(sorted.size / 2) }
-
-fn Search.blanks(self, marker: F64? = none) -> List<Draft> {
-  @caps.map(cap => Draft(@tolerance, cap, marker))
-}
-
 // Returns false if a quick pass gave up.
 fn Search.try_scaling(edit self, scaled_by: Scaling, pass: Pass) -> Bool {
-  (original, spikes) = (@original, pass.spikes)
-  cap = @caps.get(1) else @caps[0]
-  var reach = min(@tolerance.at(@usual), cap)
-  var blanks = @blanks(if pass is :whole | :quick { none } else { @markers?.main })
-  if scaled_by is not :linear {
-    reach = min(@tolerance.rtol, cap / @usual).log1p() / F64(2).ln()
-    blanks = blanks.map(blank => blank.scaled(scaled_by, reach))
-  }
+  (original, spikes) = (@survey.original, pass.spikes)
+  reach = @survey.reach_in(scaled_by)
+  blanks =
+    @survey.blanks(scaled_by, if pass is :whole | :quick { none } else { @survey.markers?.main })
 
   // A train's floats can't hold both the results and a marker that's this much larger.
-  is_too_large = scaled_by is :linear and reach < 1e-13 * @summary.norm.largest
+  is_too_large = scaled_by is :linear and reach < 1e-13 * @survey.summary.norm.largest
   drops_markers = pass is :without_markers or (spikes is not :kept and is_too_large)
-  dropped = if drops_markers { @markers } else { none }
+  dropped = if drops_markers { @survey.markers } else { none }
   signs = corrections.signs_of(original.values, scaled_by)
-  fixed_size = signs.size + if drops_markers { @markers_size } else { 0 }
+  fixed_size = signs.size + if drops_markers { @survey.markers_size } else { 0 }
   if not @may_save(fixed_size, spikes) { return true }
 
   if scaled_by is :linear and spikes is :kept and dropped is none {
-    top = @top_for(@summary, scaled_by, reach)
-    target = Target { table: original, summary: @summary, reach, top, blanks, signs, fixed_size }
+    top = @top_for(@survey.summary, scaled_by, reach)
+    target = Target {
+      table: original,
+      summary: @survey.summary,
+      reach,
+      top,
+      blanks,
+      signs,
+      fixed_size,
+    }
+
     return @try_bases(target, pass)
   }
 
-  var table = holes.scaled(original, scaled_by, @usual, dropped)
+  var table = holes.scaled(original, scaled_by, @survey.usual, dropped)
   has_zeros = scaled_by.drops_signs() and original.values.has(0.0)
   if reach > 0.0 and (spikes is not :kept or dropped is not none or has_zeros) {
     filling = Filling { original, scaled_by, reach, effort: @quick_effort(), spikes, dropped }
@@ -207,7 +138,7 @@ fn Search.try_scaling(edit self, scaled_by: Scaling, pass: Pass) -> Bool {
 // A base that's further off than the results are apart is no use, however large the markers are.
 fn Search.top_for(self, summary: Summary, scaled_by: Scaling, reach: F64) -> F64 {
   top = summary.high / 4.0 - summary.low / 4.0
-  if scaled_by is :linear and @markers is some(found) {
+  if scaled_by is :linear and @survey.markers is some(found) {
     return min(top, max(found.high / 4.0 - found.low / 4.0, 16.0 * reach))
   }
 
@@ -217,38 +148,12 @@ fn Search.top_for(self, summary: Summary, scaled_by: Scaling, reach: F64) -> F64
 // Whether a pass has enough to save. Looking for spikes takes seconds in a large table, so there it
 // needs more.
 fn Search.may_save(self, fixed_size: Int, spikes: Spikes) -> Bool {
-  (room, count) = (@size - fixed_size, @original.values.size)
+  (room, count) = (@size - fixed_size, @survey.original.values.size)
   64 * room > @size and (spikes is :kept or count <= 1 << 21 or 64 * room > count)
 }
 
 // Returns the size that a base has to be under, even if it fits every entry that it's meant to.
 fn Search.room_in(self, target: Target) -> Int { @size - target.fixed_size }
-
-// A limit is met by capping how far any value is off, which costs only the entries whose tolerance
-// is wider. The first cap is none at all. The second is enough if errors are spread evenly over
-// what's allowed, and the third whatever they are.
-fn caps_for(values: [F64], summary: Summary, given: Tolerance, limit: Limit?) -> List<Absolute> {
-  uncapped: List<Absolute> = [F64.max_value()]
-  rms = (limit else return uncapped) * summary.norm.rms(values.size)
-  chunks = values.chunks(grouping.piece_entries).list()
-  uncapped + [2.9, 1.0].map(leeway => {
-    times = budget.largest_passing(1.0, 2.0, times => {
-      cap = times * rms
-      sums = parallel.map(chunks, chunk => squares_allowed(chunk, given, cap, rms))
-      cap.is_finite() and math.sum(sums) <= leeway * F64(values.size)
-    })
-
-    Absolute((times else 0.0) * rms)
-  })
-}
-
-// Returns the sum of the squares of how far the values may be off, in these units.
-simd fn squares_allowed(values: [F64], given: Tolerance, cap: F64, unit: F64) -> F64 {
-  math.sum_of(values, value => {
-    allowed = min(given.at(value), cap) / unit
-    allowed * allowed
-  })
-}
 
 // How a base did. A flawless one needs no corrections, so a finer one can't do better.
 type Outcome = flawless | better | worse
@@ -256,7 +161,7 @@ type Outcome = flawless | better | worse
 fn Search.consider(edit self, take base: EncodedBody, blanks: [Draft], signs: [u8]) -> Outcome {
   for blank in blanks {
     (draft, measured) = @corrected(base, blank, @size - base.bytes.size - signs.size) else break
-    if measured.relative <= @max_relative { return @keep_if_smaller(base, draft, signs) }
+    if measured.relative <= @survey.max_relative { return @keep_if_smaller(base, draft, signs) }
   }
 
   :worse
@@ -285,8 +190,9 @@ fn Search.keep_if_smaller(
 
 // Returns a base's corrections and the error that they leave, or none once they fill the room.
 fn Search.corrected(self, base: EncodedBody, blank: Draft, room: Int) -> (Draft, Accuracy)? {
-  (lengths, values) = (@original.axes.lengths(), @original.values[..])
-  body = archive.decode_body(@original.axes, base.method, base.bytes) else panic("it's well formed")
+  (lengths, values) = (@survey.original.axes.lengths(), @survey.original.values[..])
+  body = archive.decode_body(@survey.original.axes, base.method, base.bytes)
+    else panic("it's well formed")
   reader = body.reader(lengths, selection.whole(lengths))
   if @sample_overflows(reader, blank, room) { return none }
 
@@ -307,7 +213,7 @@ fn Search.corrected(self, base: EncodedBody, blank: Draft, room: Int) -> (Draft,
     if all.size() >= room { return none }
   }
 
-  (all, Accuracy.of(differences, @summary.norm, values.size))
+  (all, Accuracy.of(differences, @survey.summary.norm, values.size))
 }
 
 // Stops short once the corrections fill the room.
@@ -318,11 +224,11 @@ fn Search.corrected_piece(
   blank: Draft,
   room: Int,
 ) -> (Draft, Norm) {
-  var draft = copy blank, sum = Norm.zero(), at = piece.first_entry(@original.axes.lengths())
+  var draft = copy blank, sum = Norm.zero(), at = piece.first_entry(@survey.original.axes.lengths())
   var block = [0.0; grouping.block_size]
   reader.each_block(piece, from_base => if draft.size() < room {
     edit found = block[..from_base.size]
-    values = @original.values[at..][..found.size]
+    values = @survey.original.values[at..][..found.size]
     draft.add(at, from_base, values, edit found)
     sum.add(Norm.of_differences(found, values))
     at += found.size
@@ -337,7 +243,7 @@ const piece_overhead = 100
 // Whether a sixteenth of a large table shows, by three standard errors, that the corrections
 // wouldn't fit.
 fn Search.sample_overflows(self, reader: Reader, blank: Draft, room: Int) -> Bool {
-  pieces = selection.whole(@original.axes.lengths()).pieces(1 << 15)
+  pieces = selection.whole(@survey.original.axes.lengths()).pieces(1 << 15)
   count = pieces.count() / 16
   if count < 16 { return false }
 
@@ -382,7 +288,7 @@ const rung_ratio = 4.0
 
 // This allows only ranks that are too low to fit noise.
 fn Search.quick_effort(self) -> Effort {
-  Effort { free_rank: (@original.values.size.isqrt() / 4).clamp(4, 64), max_numbers: 0 }
+  Effort { free_rank: (@survey.original.values.size.isqrt() / 4).clamp(4, 64), max_numbers: 0 }
 }
 
 // Once the search is settled, a train may hold no more numbers than this, which takes about a
@@ -392,12 +298,12 @@ const max_optional_numbers = 1 << 20
 // It's settled once the plain table has been halved. So it is once fitting the noise hasn't paid,
 // since that noise is there in any scaling, unless something has then saved a tenth.
 fn Search.is_settled(self) -> Bool {
-  2 * @size < @plain_size or (@size_with_noise is some(size) and 10 * @size > 9 * size)
+  2 * @size < @survey.plain_size or (@size_with_noise is some(size) and 10 * @size > 9 * size)
 }
 
 fn Search.full_effort(self) -> Effort {
-  most = if @is_settled() { max_optional_numbers } else { @original.values.size }
-  Effort { ..@quick_effort(), max_numbers: min(min(8 * @size, most), @original.values.size) }
+  most = if @is_settled() { max_optional_numbers } else { @survey.original.values.size }
+  Effort { ..@quick_effort(), max_numbers: min(min(8 * @size, most), @survey.original.values.size) }
 }
 
 // The quick ones come first, since a small body cuts short the search for the others.
@@ -456,7 +362,7 @@ fn Search.climb(edit self, target: Target, top: F64, effort: Effort) -> Rung? {
 // Whether a base that's this many times too coarse could still win. If even a sixteenth of the
 // entries needed correcting, each doubling would take a bit for each of those.
 fn Search.may_gain(self, coarseness: F64) -> Bool {
-  (coarseness.log2() - 2.0) * F64(@original.values.size) / 16.0 < 8.0 * F64(@size)
+  (coarseness.log2() - 2.0) * F64(@survey.original.values.size) / 16.0 < 8.0 * F64(@size)
 }
 
 // What came of a rung. A full one needed about as many numbers as the table has entries, so it has

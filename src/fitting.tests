@@ -1,10 +1,11 @@
 // These go through the packer, and look at what the finished file gives back.
 import random
+import ./accuracy { Bounds }
 import ./packer
 import ./samples
 
 // Returns the file's size, once every value has been found within the bounds.
-fn packed_size(original: Sweep, atol: F64, rtol: F64, limit: accuracy.Limit? = none) -> Int {
+fn packed_size(original: Sweep, atol: F64, rtol: F64, limit: Limit? = none) -> Int {
   given = Tolerance { atol, rtol }
   file = packer.pack(original, Bounds { limit, tolerance: given })
   lengths = original.axes.lengths()
