@@ -1,22 +1,17 @@
 // Searches for the smallest body that keeps a tolerance.
 //
 // Corrections can make any base keep it, so this only has to weigh sizes. A finer base is larger
-// and needs fewer corrections. A base may be turned down on a sample, but it's only kept once it
-// has been corrected in full.
-import math
-import parallel
-import random
-import ./accuracy { Accuracy, Limit, Norm }
-import ./archive { EncodedBody, Reader }
+// and needs fewer corrections.
+import ./accuracy { Limit }
+import ./archive { EncodedBody }
+import ./contest { Contest }
 import ./corrections { Draft }
 import ./factoring { Effort }
 import ./fields { Width }
-import ./grouping
 import ./holes { Filling, Spikes }
 import ./plain { Grid }
 import ./planner { Planned }
 import ./scaling { Scaling }
-import ./selection { Selection }
 import ./summary { Summary, bulk_of, sorted_sample }
 import ./survey { Survey }
 import ./sweep { Sweep }
@@ -24,10 +19,7 @@ import ./tolerance { Tolerance }
 
 type Search {
   survey: read Survey,
-  size: Int,  // What a body has to be smaller than, to become the best.
-  best: EncodedBody? = none,
-  winner: Scaling = :linear,  // The best one's scaling.
-  size_with_noise: Int? = none,  // The size that a train which fitted the noise failed to beat.
+  contest: Contest,
   may_have_more_spikes: Bool = false,  // As the latest filling said.
 }
 
@@ -53,12 +45,14 @@ pub fn smallest(
   known: EncodedBody?,
 ) -> EncodedBody? {
   survey = Survey.of(original, summary, given, limit)
-  var search = Search { survey, size: survey.plain_size }
-  if known is some(train) { _ = search.consider(train, survey.blanks(:linear), []) }
+  var search = Search { survey, contest: Contest(survey) }
+  if known is some(train) {
+    _ = search.contest.consider(train, survey.blanks(:linear), [])
+  }
 
   search.try_scalings(survey.scalings)
   search.try_without_spikes(survey.scalings[0])
-  search.best
+  search.contest.best
 }
 
 // What a base is fitted to. A quick pass is a whole one that gives up unless its first rung works.
@@ -84,8 +78,8 @@ fn Search.try_scalings(edit self, scalings: [Scaling]) {
 
 // Crowded spikes can make the wrong scaling win, so they're sought in the likeliest.
 fn Search.try_without_spikes(edit self, likeliest: Scaling) {
-  _ = @try_scaling(@winner, :without_spikes)
-  if @may_have_more_spikes and 16 * @size > @survey.original.values.size {
+  _ = @try_scaling(@contest.winner, :without_spikes)
+  if @may_have_more_spikes and 16 * @contest.size > @survey.original.values.size {
     _ = @try_scaling(likeliest, :without_crowded_spikes)
   }
 }
@@ -128,7 +122,9 @@ fn Search.try_scaling(edit self, scaled_by: Scaling, pass: Pass) -> Bool {
   }
 
   // With no spikes and no body to beat, this would only repeat the whole pass.
-  if spikes is not :kept and @best is none and table.values == original.values { return true }
+  if spikes is not :kept and @contest.best is none and table.values == original.values {
+    return true
+  }
 
   summary = Summary.of(table.values)
   top = @top_for(summary, scaled_by, reach)
@@ -148,115 +144,12 @@ fn Search.top_for(self, summary: Summary, scaled_by: Scaling, reach: F64) -> F64
 // Whether a pass has enough to save. Looking for spikes takes seconds in a large table, so there it
 // needs more.
 fn Search.may_save(self, fixed_size: Int, spikes: Spikes) -> Bool {
-  (room, count) = (@size - fixed_size, @survey.original.values.size)
-  64 * room > @size and (spikes is :kept or count <= 1 << 21 or 64 * room > count)
+  (room, count) = (@contest.size - fixed_size, @survey.original.values.size)
+  64 * room > @contest.size and (spikes is :kept or count <= 1 << 21 or 64 * room > count)
 }
 
 // Returns the size that a base has to be under, even if it fits every entry that it's meant to.
-fn Search.room_in(self, target: Target) -> Int { @size - target.fixed_size }
-
-// How a base did. A flawless one needs no corrections, so a finer one can't do better.
-type Outcome = flawless | better | worse
-
-fn Search.consider(edit self, take base: EncodedBody, blanks: [Draft], signs: [u8]) -> Outcome {
-  for blank in blanks {
-    (draft, measured) = @corrected(base, blank, @size - base.bytes.size - signs.size) else break
-    if measured.relative <= @survey.max_relative { return @keep_if_smaller(base, draft, signs) }
-  }
-
-  :worse
-}
-
-fn Search.keep_if_smaller(
-  edit self,
-  take base: EncodedBody,
-  take draft: Draft,
-  signs: [u8],
-) -> Outcome {
-  (is_flawless, scaled_by) = (draft.size() == 0, draft.scaling)
-  fit = if draft.is_empty() {
-    base
-  } else {
-    EncodedBody {
-      method: :corrected,
-      bytes: concat([draft.finish(signs), [base.method.tag], base.bytes]),
-    }
-  }
-
-  if fit.bytes.size >= @size { return :worse }
-  (@size, @best, @winner) = (fit.bytes.size, fit, scaled_by)
-  if is_flawless { :flawless } else { :better }
-}
-
-// Returns a base's corrections and the error that they leave, or none once they fill the room.
-fn Search.corrected(self, base: EncodedBody, blank: Draft, room: Int) -> (Draft, Accuracy)? {
-  (lengths, values) = (@survey.original.axes.lengths(), @survey.original.values[..])
-  body = archive.decode_body(@survey.original.axes, base.method, base.bytes)
-    else panic("it's well formed")
-  reader = body.reader(lengths, selection.whole(lengths))
-  if @sample_overflows(reader, blank, room) { return none }
-
-  pieces = selection.whole(lengths).pieces(grouping.piece_entries)
-  var all = copy blank, differences = Norm.zero(), done = 0
-  while done < pieces.count() {
-    left = room - all.size()
-    batch = parallel.filled_by(min(max(done, 4), pieces.count() - done), k => {
-      @corrected_piece(reader, pieces.at(done + k), blank, left)
-    })
-
-    done += batch.size
-    for (draft, sum) in take batch {
-      all.append(draft)
-      differences.add(sum)
-    }
-
-    if all.size() >= room { return none }
-  }
-
-  (all, Accuracy.of(differences, @survey.summary.norm, values.size))
-}
-
-// Stops short once the corrections fill the room.
-fn Search.corrected_piece(
-  self,
-  reader: Reader,
-  piece: Selection,
-  blank: Draft,
-  room: Int,
-) -> (Draft, Norm) {
-  var draft = copy blank, sum = Norm.zero(), at = piece.first_entry(@survey.original.axes.lengths())
-  var block = [0.0; grouping.block_size]
-  reader.each_block(piece, from_base => if draft.size() < room {
-    edit found = block[..from_base.size]
-    values = @survey.original.values[at..][..found.size]
-    draft.add(at, from_base, values, edit found)
-    sum.add(Norm.of_differences(found, values))
-    at += found.size
-  })
-
-  (draft, sum)
-}
-
-// About the most that a piece's corrections take by themselves, and wouldn't among the others.
-const piece_overhead = 100
-
-// Whether a sixteenth of a large table shows, by three standard errors, that the corrections
-// wouldn't fit.
-fn Search.sample_overflows(self, reader: Reader, blank: Draft, room: Int) -> Bool {
-  pieces = selection.whole(@survey.original.axes.lengths()).pieces(1 << 15)
-  count = pieces.count() / 16
-  if count < 16 { return false }
-
-  var rng = random.new(1)
-  sizes = parallel.map(List.filled_by(count, k => 16 * k + rng.below(16)), index => {
-    (draft, _) = @corrected_piece(reader, pieces.at(index), blank, room)
-    F64(draft.finish([]).size - piece_overhead)
-  })
-
-  mean = math.sum(sizes) / F64(count)
-  standard_error = math.sum_of(sizes, size => (size - mean) * (size - mean)).sqrt() / F64(count - 1)
-  (mean - 3.0 * standard_error) * F64(pieces.count()) >= F64(room)
-}
+fn Search.room_in(self, target: Target) -> Int { @contest.size - target.fixed_size }
 
 // Tries grids that cover all of the values, all but the rarest, and just the middle one.
 fn Search.try_grids(edit self, target: Target) {
@@ -270,7 +163,7 @@ fn Search.try_grids(edit self, target: Target) {
     if rounding.codes_size(target.table.values.size) >= @room_in(target) { continue }
 
     bytes = plain.encode(target.table.values, target.summary.norm, rounding)
-    _ = @consider(EncodedBody { method: :plain, bytes }, target.blanks, target.signs)
+    _ = @contest.consider(EncodedBody { method: :plain, bytes }, target.blanks, target.signs)
   }
 }
 
@@ -295,15 +188,12 @@ fn Search.quick_effort(self) -> Effort {
 // second. The time for more grows with the square of the rank.
 const max_optional_numbers = 1 << 20
 
-// It's settled once the plain table has been halved. So it is once fitting the noise hasn't paid,
-// since that noise is there in any scaling, unless something has then saved a tenth.
-fn Search.is_settled(self) -> Bool {
-  2 * @size < @survey.plain_size or (@size_with_noise is some(size) and 10 * @size > 9 * size)
-}
-
 fn Search.full_effort(self) -> Effort {
-  most = if @is_settled() { max_optional_numbers } else { @survey.original.values.size }
-  Effort { ..@quick_effort(), max_numbers: min(min(8 * @size, most), @survey.original.values.size) }
+  most = if @contest.is_settled() { max_optional_numbers } else { @survey.original.values.size }
+  Effort {
+    ..@quick_effort(),
+    max_numbers: min(min(8 * @contest.size, most), @survey.original.values.size),
+  }
 }
 
 // The quick ones come first, since a small body cuts short the search for the others.
@@ -316,12 +206,12 @@ fn Search.try_bases(edit self, target: Target, pass: Pass) -> Bool {
   @try_grids(target)
   if first is some(rung) {
     @descend(target, rung)
-    if @is_settled() { return true }
+    if @contest.is_settled() { return true }
   }
 
   // From further off than the middle of the plain table's bits, corrections couldn't halve it.
   middle = 2.0 * target.top.sqrt() * target.reach.sqrt()
-  furthest = min(target.top, if @is_settled() { target.reach } else { middle })
+  furthest = min(target.top, if @contest.is_settled() { target.reach } else { middle })
   if @climb(target, furthest, @full_effort()) is some(rung) { @descend(target, rung) }
   true
 }
@@ -333,7 +223,7 @@ fn Search.descend(edit self, target: Target, first: Rung) {
     rung = @try_rung(target, finer, @full_effort()) else break
     if last.has_gained and not rung.has_gained {
       if rung.is_full and target.table.values.size > max_optional_numbers {
-        @size_with_noise = @size
+        @contest.give_up_on_noise()
       }
 
       break
@@ -362,7 +252,7 @@ fn Search.climb(edit self, target: Target, top: F64, effort: Effort) -> Rung? {
 // Whether a base that's this many times too coarse could still win. If even a sixteenth of the
 // entries needed correcting, each doubling would take a bit for each of those.
 fn Search.may_gain(self, coarseness: F64) -> Bool {
-  (coarseness.log2() - 2.0) * F64(@survey.original.values.size) / 16.0 < 8.0 * F64(@size)
+  (coarseness.log2() - 2.0) * F64(@survey.original.values.size) / 16.0 < 8.0 * F64(@contest.size)
 }
 
 // What came of a rung. A full one needed about as many numbers as the table has entries, so it has
@@ -382,15 +272,15 @@ fn Search.try_rung(edit self, target: Target, rms: F64, effort: Effort) -> Rung?
 
   while plan.size < @room_in(target) {
     base = EncodedBody { method: :train, bytes: planned.factored.encode(plan) }
-    before = @size
-    match @consider(base, target.blanks, target.signs) {
+    before = @contest.size
+    match @contest.consider(base, target.blanks, target.signs) {
       :flawless => return Rung { has_gained: true, is_full, finer: none }
       :better => has_gained = true
       :worse => {}
     }
 
     // Four halvings reach the next rung. More go on while they gain, as they do under noise.
-    if halvings >= 3 and not @is_worth_halving(before - @size, plan.size) {
+    if halvings >= 3 and not @is_worth_halving(before - @contest.size, plan.size) {
       reached = ((lost + spare) / planned.allowance).sqrt()
       return Rung { has_gained, is_full, finer: rms * min(reached, 1.0 / rung_ratio) }
     }
@@ -405,5 +295,5 @@ fn Search.try_rung(edit self, target: Target, rms: F64, effort: Effort) -> Rung?
 // Each halving takes a pass over the table. Once a body is nearly all corrections, the gains only
 // dwindle, but a large base's may pick up again.
 fn Search.is_worth_halving(self, last_gain: Int, base_size: Int) -> Bool {
-  last_gain > 0 and (256 * last_gain >= @size or 1024 * base_size >= @size)
+  last_gain > 0 and (256 * last_gain >= @contest.size or 1024 * base_size >= @contest.size)
 }

@@ -3,6 +3,7 @@ import random
 import ./accuracy { Bounds }
 import ./packer
 import ./samples
+import ./selection
 
 // Returns the file's size, once every value has been found within the bounds.
 fn packed_size(original: Sweep, atol: F64, rtol: F64, limit: Limit? = none) -> Int {
