@@ -6,6 +6,7 @@ import ./archive { EncodedBody }
 import ./bases { Target }
 import ./contest { Contest }
 import ./corrections
+import ./crowding
 import ./holes { Filling, Spikes }
 import ./scaling { Scaling }
 import ./summary { Summary }
@@ -109,7 +110,9 @@ fn Search.try_scaling(edit self, scaled_by: Scaling, pass: Pass) -> Bool {
       dropped,
     }
 
-    @may_have_more_spikes = filling.fill(edit table)
+    had_wide_tails = crowding.has_wide_tails(table.values)
+    ending = filling.fill(edit table)
+    @may_have_more_spikes = crowding.is_likely(ending, had_wide_tails, table.values.size)
   }
 
   // With no spikes and no body to beat, this would only repeat the whole pass.

@@ -4,12 +4,14 @@
 //
 // The table is factored coarsely, the holes take that train's values, and that's repeated ever more
 // finely. Each train has to be too coarse to fit what's still wrong, or it would keep it.
+//
+// A marker is a value that stands for a failed run. It has nothing to do with marks.stet.
 import parallel
 import ./accuracy { Limit, Norm }
 import ./factoring { Effort }
 import ./grouping
 import ./markers { Markers }
-import ./planner
+import ./planner { Planned }
 import ./scaling { Scaling }
 import ./selection
 import ./summary { Summary }
@@ -33,7 +35,16 @@ pub fn scaled(original: Sweep, scaled_by: Scaling, usual: F64, dropped: Markers?
 }
 
 // Which spikes are holes. Crowded ones are sought with a lower bar, which can take in real results.
-pub type Spikes = kept | sparse | crowded
+// - `rare_one_in`: values that are far beyond all but one in so many are flattened at the start.
+// - `max_gain`: a round is at most this many times finer than the last, since a spike has to be
+//   seen in some round before it's strong enough for a train to fit.
+// - `height`: an entry is a spike if it's this many times a round's error from that round's train.
+// - `last_height`: the same, for a round that's the last chance to see it.
+pub table Spikes | rare_one_in: Int? | max_gain: F64 | height: F64? | last_height: F64? {
+  kept           | none              | 8.0           | none         | none
+  sparse         | 512               | 2.0           | 12.0         | 12.0
+  crowded        | 64                | 2.0           | 12.0         | 6.0
+}
 
 // A table whose holes are to be good to about `reach`, once it's scaled.
 pub data Filling {
@@ -51,27 +62,15 @@ const max_rounds = 60
 // A round's error is at least this many times what the last one moved, since more is still wrong.
 const margin = 3.0
 
-// An entry is a spike if it's this many times a round's error from that round's train.
-const spike_height = 12.0
+// A filling stops short if the table no longer factors within the effort, or the rounds run out. A
+// near miss is an entry that was over halfway to being a hole in the last round.
+pub type Ending = finished | never_began | stopped_short(near_misses: Int)
 
-// In a table this small, a train can take in many spikes, and then hides that they're there.
-const max_hiding_entries = 1 << 17
+// `table` starts as `scaled` gives it.
+pub fn Filling.fill(self, edit table: Sweep) -> Ending {
+  if @spikes.rare_one_in is some(one_in) { flatten_far_values(edit table.values, one_in) }
 
-// `table` starts as `scaled` gives it. This stops early if it no longer factors within the effort,
-// and returns whether it may have left crowded spikes in.
-pub fn Filling.fill(self, edit table: Sweep) -> Bool {
-  sample = summary.sorted_sample(table.values)
-  (wide, narrow) = (summary.bulk_of(sample), summary.bulk_of(sample, one_in: 64))
-  if @spikes is not :kept {
-    flatten_far_values(edit table.values, if @spikes is :crowded { narrow } else { wide })
-  }
-
-  // A spike has to be seen in some round before it's strong enough for a train to fit.
-  max_gain = if @spikes is :kept { 8.0 } else { 2.0 }
-  var rms = F64.infinity(), furthest = F64.max_value()
-  may_hide = table.values.size <= max_hiding_entries
-  has_wide_tails = wide.1 - wide.0 > 2.0 * (narrow.1 - narrow.0)
-  var may_be_crowded = has_wide_tails
+  var rms = F64.infinity(), furthest = F64.max_value(), ending = Ending.never_began
   for _ in 0..max_rounds {
     now = Summary.of(table.values)
     rms = min(rms, now.high / 8.0 - now.low / 8.0)
@@ -81,25 +80,29 @@ pub fn Filling.fill(self, edit table: Sweep) -> Bool {
     bytes = planned.factored.encode(plan)
     stored = train.decode(bytes, table.axes.lengths()) else panic("a new train is well formed")
 
-    // Spikes that are just under the bar can be most of this round's error. The next round would
-    // have to fit them, so they're taken now.
-    is_last_chance = @spikes is :crowded and 5.0 * planned.factored.lost > planned.allowance
-    height = if is_last_chance { spike_height / 2.0 } else { spike_height }
-    if @spikes is not :kept { furthest = min(furthest, max(height * rms, 2.0 * @reach)) }
+    if @spikes.height_in(planned) is some(height) {
+      furthest = min(furthest, max(height * rms, 2.0 * @reach))
+    }
 
     (moved, near_misses) = @refill(edit table, stored, furthest)
-    if rms < @reach / 4.0 { return may_hide and has_wide_tails }
+    if rms < @reach / 4.0 { return :finished }
 
-    may_be_crowded = may_hide or 8192 * near_misses > table.values.size
-    rms = (margin * moved).clamp(rms / max_gain, rms)
+    ending = :stopped_short(near_misses)
+    rms = (margin * moved).clamp(rms / @spikes.max_gain, rms)
   }
 
-  may_be_crowded
+  ending
+}
+
+// Spikes that are just under the bar can be most of a round's error. The next round would have to
+// fit them, so this one is the last chance.
+fn Spikes.height_in(self, round: Planned) -> F64? {
+  if 5.0 * round.factored.lost > round.allowance { @last_height } else { @height }
 }
 
 // Even the coarsest train would fit a spike that outweighs the rest of the table.
-fn flatten_far_values(edit values: [F64], bulk: (F64, F64)) {
-  (low, high) = bulk
+fn flatten_far_values(edit values: [F64], one_in: Int) {
+  (low, high) = summary.bulk_of(summary.sorted_sample(values), one_in)
   for edit value in values { value = value.clamp(low - (high - low), high + (high - low)) }
 }
 

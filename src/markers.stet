@@ -1,5 +1,7 @@
 // Finds a table's markers: values that stand for a failed run, as -9999 or 1e20 may, and so don't
 // go with its results. A wrong guess can cost time or space, but never accuracy.
+//
+// These have nothing to do with marks.stet, which is how a file lists its corrections.
 import parallel
 import ./grouping
 

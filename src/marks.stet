@@ -1,5 +1,6 @@
 // Some of a table's entries, in order, each with two numbers. They're stored in chunks, so that
-// finding one entry's mark takes just one chunk.
+// finding one entry's mark takes just one chunk. They have nothing to do with the markers of failed
+// runs, in markers.stet.
 //
 //   a count   of chunks
 //   for each  three counts: how far its first entry is past the last chunk's, or past 0, how many

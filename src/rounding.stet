@@ -210,7 +210,7 @@ simd fn Fibers.round_row(
         widths_here[j] = if j < count { F64(width) } else { 0.0 }
       }
 
-      errors = group.errors([train.reach(width) + 0.5; group_size]).0
+      errors = group.errors([train.farthest_steps(width) + 0.5; group_size]).0
       group.keep_better(edit choice, widths_here, errors, bits_to_differ)
     }
 

@@ -15,14 +15,14 @@ import ./matrix { Matrix, Panels }
 import ./selection { Selection }
 
 // Returns how many steps from zero a code's value is.
-pub inline fn steps_of(code: Int, width: Width) -> F64 { F64(code) - reach(width) }
+pub inline fn steps_of(code: Int, width: Width) -> F64 { F64(code) - farthest_steps(width) }
 
 // Returns how many steps from zero the farthest value of this width is.
-pub inline fn reach(width: Width) -> F64 { 0.5 * F64(fields.largest_code(width)) }
+pub inline fn farthest_steps(width: Width) -> F64 { 0.5 * F64(fields.largest_code(width)) }
 
 pub inline fn nearest_code(steps: F64, width: Width) -> Int {
   // Adding before rounding would lose the fraction at the largest widths.
-  (steps.floor() + (reach(width) + 0.5)).to_int_clamped(0, fields.largest_code(width))
+  (steps.floor() + (farthest_steps(width) + 0.5)).to_int_clamped(0, fields.largest_code(width))
 }
 
 fn code_bytes(shape: Layout, matrix_bits: [Int]) -> i128 {
