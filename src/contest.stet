@@ -6,7 +6,7 @@ import ./scaling { Scaling }
 import ./survey { Survey }
 
 pub type Contest {
-  pub readonly survey: read Survey,
+  survey: read Survey,
   pub readonly size: Int,  // What a body has to be smaller than, to become the best.
   pub readonly best: EncodedBody? = none,
   pub readonly winner: Scaling = :linear,  // The best one's scaling.
@@ -52,7 +52,7 @@ fn Contest.keep_if_smaller(
   signs: [u8],
 ) -> Outcome {
   (is_flawless, scaled_by) = (draft.size() == 0, draft.scaling)
-  fit = if draft.is_empty() {
+  body = if draft.is_empty() {
     base
   } else {
     EncodedBody {
@@ -61,7 +61,7 @@ fn Contest.keep_if_smaller(
     }
   }
 
-  if fit.bytes.size >= @size { return :worse }
-  (@size, @best, @winner) = (fit.bytes.size, fit, scaled_by)
+  if body.bytes.size >= @size { return :worse }
+  (@size, @best, @winner) = (body.bytes.size, body, scaled_by)
   if is_flawless { :flawless } else { :better }
 }

@@ -1,6 +1,6 @@
 // Chooses how to store a table, and checks the finished file against it.
 import parallel
-import ./accuracy { Accuracy, Bounds, Limit, Norm }
+import ./accuracy { Accuracy, Bounds, Norm }
 import ./archive { Body, EncodedBody }
 import ./fields { Width }
 import ./fitting

@@ -86,7 +86,7 @@ test "any finite table packs under any limit" (
   lengths: [Length; 3],
   first: Finite,
   rest: List<Finite>,
-  limit: Limit,
+  limit: accuracy.Limit,
 ) {
   file = pack(samples.repeating(lengths, [first] + rest), Bounds { limit })
   expect archive.decode(file).accuracy.relative <= limit
@@ -142,7 +142,7 @@ test "any finite table keeps any tolerance and limit, in no more than the plain 
   lengths: [Length; 3],
   first: Finite,
   rest: List<Finite>,
-  limit: Limit?,
+  limit: accuracy.Limit?,
   given: Tolerance,
 ) {
   original = samples.repeating(lengths, [first] + rest)
